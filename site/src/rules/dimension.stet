@@ -1,0 +1,90 @@
+// One dimension of the drawing, with the steel that forms it and the parts that were measured.
+import ./units { Length, Mm }
+
+// An outer dimension is measured across plastic, as a length or a wall is. A hole is measured
+// across the gap that steel leaves, as a bore, a slot or a pocket is.
+pub table Kind | label: Str {
+  outer        | "Outer"
+  hole         | "Hole"
+}
+
+pub data Limits { lower: Length, upper: Length }
+  where lower < upper, "must have a lower limit that's below the upper one"
+
+// A size that's exactly on a limit passes.
+pub fn Limits.accepts(self, size: Mm) -> Bool { @lower <= size <= @upper }
+
+// How far a size is over the upper limit, or under the lower one if it's negative.
+pub fn Limits.miss(self, size: Mm) -> Mm {
+  claim (result == 0) == (@lower <= size <= @upper)
+  claim @lower <= size - result <= @upper
+
+  if size > @upper { return size - @upper }
+  if size < @lower { return size - @lower }
+  0
+}
+
+pub fn Limits.middle(self) -> Mm { Mm.units((@lower.units + @upper.units) / 2) }
+
+pub fn Limits.width(self) -> Mm { @upper - @lower }
+
+// One measured part. Cavities and shots are numbered from 1, as they are in the shop.
+pub data Sample { cavity: Int, shot: Int, size: Length }
+
+// The percentage of a cut that reaches another dimension. A cut across a diameter reaches each wall
+// by 50, and a cut in the wall reaches the diameter by 200. A link has no sign, because only the
+// dimension's kind decides which way it moves.
+pub type Share = Int where 1 <= it <= 200, "must be from 1 to 200"
+
+// Says that a dimension moves when the steel of the dimension `source` is cut or welded.
+pub data Link { source: Int, share: Share }
+
+pub data Dimension {
+  key id: Int,
+  name: Text,
+  kind: Kind,
+  limits: Limits,
+  // What the toolroom calls its steel. A wall between two faces has none, and moves by its links.
+  steel_name: Text? = none,
+  // The customer won't grant a concession on a critical dimension.
+  is_critical: Bool = false,
+  links: List<Link> = [],
+  // The measured size of the steel in each cavity.
+  steel_sizes: Map<Int, Length> = Map(),
+  samples: List<Sample> = [],
+}
+
+pub fn Dimension.has_own_steel(self) -> Bool { @steel_name is not none }
+
+pub fn Dimension.follows(self, source: Int) -> Bool { @links.any(link => link.source == source) }
+
+pub fn Dimension.samples_in(self, cavity: Int) -> List<Sample> {
+  @samples.filter(sample => sample.cavity == cavity)
+}
+
+pub fn Dimension.is_measured_in(self, cavity: Int) -> Bool {
+  @samples.any(sample => sample.cavity == cavity)
+}
+
+pub fn Dimension.measured_cavities(self) -> List<Int> { distinct_cavities(@samples) }
+
+pub fn Dimension.average_in(self, cavity: Int) -> Mm? {
+  units.mean(@samples_in(cavity).map(sample => Mm(sample.size)))
+}
+
+// Each sample is judged by itself, and no average comes into it.
+pub fn Dimension.failing_samples(self) -> List<Sample> {
+  claim result == @samples.filter(it => it.size < @limits.lower or it.size > @limits.upper)
+
+  @samples.filter(sample => not @limits.accepts(sample.size))
+}
+
+// The cavities that these samples came from, in order.
+pub fn distinct_cavities(samples: [Sample]) -> List<Int> {
+  var cavities = List<Int>()
+  for sample in samples {
+    if not cavities.has(sample.cavity) { cavities.push(sample.cavity) }
+  }
+
+  cavities.sorted()
+}

@@ -1,0 +1,22 @@
+// Small dimensions for the rules' tests to start from.
+import ./dimension { Dimension, Kind, Limits, Sample }
+import ./units { Length }
+
+// A dimension with steel of its own, and a list of shots for each cavity.
+pub fn measured(
+  id: Int,
+  kind: Kind,
+  lower: Length,
+  upper: Length,
+  cavities: List<List<Length>>,
+) -> Dimension {
+  var samples = List<Sample>()
+  for cavity, shots in cavities {
+    for shot, size in shots {
+      samples.push(Sample { cavity: cavity + 1, shot: shot + 1, size })
+    }
+  }
+
+  limits = Limits { lower, upper }
+  Dimension { id, name: "Size {id}", kind, limits, steel_name: "Insert {id}", samples }
+}

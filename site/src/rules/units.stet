@@ -1,0 +1,39 @@
+// Sizes are exact decimals, so a sample that sits on a limit is never failed by a rounding error.
+
+// Millimeters, to the micron.
+pub type Mm = Decimal(3)
+
+// A size on a drawing, a part or a piece of steel.
+pub type Length = Mm where 0 < it <= 10_000, "must be above 0, and at most 10,000 mm"
+
+pub type Percent = Decimal(2)
+
+// 100%, in a Percent's units.
+pub const whole = 10_000
+
+// Divides to the nearest whole number. A half goes away from zero, so that a cut and a weld of the
+// same depth move a part equally far.
+pub fn divide_rounded(amount: Int, divisor: Int) -> Int {
+  require divisor > 0
+
+  if amount >= 0 {
+    (2 * amount + divisor) / (2 * divisor)
+  } else {
+    -((divisor - 2 * amount) / (2 * divisor))
+  }
+}
+
+pub fn mean(sizes: [Mm]) -> Mm? {
+  if sizes.is_empty() { return none }
+  Mm.units(divide_rounded(sizes.sum(size => size.units), sizes.size))
+}
+
+pub fn median(sizes: [Mm]) -> Mm? {
+  if sizes.is_empty() { return none }
+  in_order = sizes.sorted()
+  mean([in_order[(sizes.size - 1) / 2], in_order[sizes.size / 2]])
+}
+
+expect divide_rounded(5, 2) == 3 and divide_rounded(-5, 2) == -3 and divide_rounded(-4, 3) == -1
+expect mean([1.000, 1.001, 1.004]) == some(1.002) and mean([]) is none
+expect median([9, 1, 2]) == some(2) and median([9, 1, 2, 3]) == some(2.5) and median([]) is none
