@@ -1,0 +1,32 @@
+import ./fixtures { measured }
+
+fn sizes(forecast: Forecast, dimension: Dimension) -> List<Mm> {
+  dimension.samples.map(sample => forecast.size(dimension, sample))
+}
+
+test "a cut enlarges an outer dimension and shrinks a hole, less the shrinkage, in its cavity" {
+  var forecast = Forecast { shrinkage: 2 }
+  forecast.plan.set_removal(1, [2], 0.1)
+  expect sizes(forecast, measured(1, :outer, 9, 11, [[10], [10, 10.02]])) == [10, 10.098, 10.118]
+  expect sizes(forecast, measured(1, :hole, 9, 11, [[10], [10, 10.02]])) == [10, 9.902, 9.922]
+}
+
+test "a wall takes its share of the work on each of its faces" {
+  links = [Link { source: 1, share: 50 }, Link { source: 2, share: 50 }]
+  var wall = Dimension { ..measured(3, :outer, 1.95, 2.05, [[2]]), links }
+  wall.steel_sizes[1] = 2.01
+  var forecast = Forecast { shrinkage: 0 }
+  forecast.plan.set_removal(1, [1], 0.12)
+  expect sizes(forecast, wall) == [2.06] and forecast.misses(wall).size == 1
+
+  forecast.plan.set_removal(2, [1], -0.04)
+  expect sizes(forecast, wall) == [2.04] and forecast.misses(wall).is_empty()
+  expect finished_steel(forecast.plan, wall, 1) == some(2.05)
+  expect finished_steel(forecast.plan, wall, 2) is none
+}
+
+test "less shrinkage enlarges holes and outer dimensions alike, in proportion to their size" {
+  forecast = Forecast { shrinkage: 0.5, plan: Plan { process: -0.1 } }
+  expect sizes(forecast, measured(1, :outer, 99, 101, [[100], [99.9]])) == [100.1, 100]
+  expect sizes(forecast, measured(2, :hole, 9, 11, [[10]])) == [10.01]
+}
