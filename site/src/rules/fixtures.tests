@@ -20,3 +20,8 @@ pub fn measured(
   limits = Limits { lower, upper }
   Dimension { id, name: "Size {id}", kind, limits, steel_name: "Insert {id}", samples }
 }
+
+pub fn with_steel(take dimension: Dimension, sizes: List<Length>) -> Dimension {
+  for index, size in sizes { dimension.steel_sizes[index + 1] = size }
+  dimension
+}
