@@ -1,0 +1,69 @@
+// The check that every suggestion has to pass. The searches elsewhere only propose.
+import ./dimension { Dimension, Sample }
+import ./forecast { Forecast }
+import ./units { Mm }
+
+spec fn is_within(dimension: Dimension, size: Mm) -> Bool {
+  dimension.limits.lower <= size <= dimension.limits.upper
+}
+
+spec fn distance_outside(dimension: Dimension, size: Mm) -> Int {
+  max(0, max(dimension.limits.lower.units - size.units, size.units - dimension.limits.upper.units))
+}
+
+// A sample that would pass before the change would still pass after it.
+pub spec fn keeps_passing(dimensions: [Dimension], before: Forecast, after: Forecast) -> Bool {
+  every it in dimensions {
+    every sample in it.samples {
+      if is_within(it, before.size(it, sample)) { is_within(it, after.size(it, sample)) }
+    }
+  }
+}
+
+// No sample ends up further outside its limits, even one that was already failing.
+pub spec fn worsens_nothing(dimensions: [Dimension], before: Forecast, after: Forecast) -> Bool {
+  every it in dimensions {
+    every sample in it.samples {
+      distance_outside(it, after.size(it, sample)) <= distance_outside(it, before.size(it, sample))
+    }
+  }
+}
+
+// A sample that passed at the trial isn't moved to anywhere outside its limits. This matters when
+// the plan so far has already pushed it out, since a smaller overcut is still an overcut.
+pub spec fn spares_good_parts(dimensions: [Dimension], before: Forecast, after: Forecast) -> Bool {
+  every it in dimensions {
+    every sample in it.samples {
+      if is_within(it, sample.size) and after.size(it, sample) != before.size(it, sample) {
+        is_within(it, after.size(it, sample))
+      }
+    }
+  }
+}
+
+pub spec fn is_harmless(dimensions: [Dimension], before: Forecast, after: Forecast) -> Bool {
+  keeps_passing(dimensions, before, after)
+    and worsens_nothing(dimensions, before, after)
+    and spares_good_parts(dimensions, before, after)
+}
+
+// How far outside its limits a suggestion may leave a sample that it moves.
+pub fn allowance(before: Forecast, dimension: Dimension, sample: Sample) -> Mm {
+  as_measured = dimension.limits.miss(sample.size).abs()
+  as_planned = dimension.limits.miss(before.size(dimension, sample)).abs()
+  min(as_measured, as_planned)
+}
+
+fn is_harmed(dimension: Dimension, sample: Sample, before: Forecast, after: Forecast) -> Bool {
+  size = after.size(dimension, sample)
+  size != before.size(dimension, sample)
+    and dimension.limits.miss(size).abs() > allowance(before, dimension, sample)
+}
+
+// The first dimension that going from `before` to `after` would harm.
+pub fn first_harmed(dimensions: [Dimension], before: Forecast, after: Forecast) -> Size? {
+  claim if result is none { is_harmless(dimensions, before, after) }
+  claim if result is some(at) { at < dimensions.size }
+
+  dimensions.find_where(it => it.samples.any(sample => is_harmed(it, sample, before, after)))
+}

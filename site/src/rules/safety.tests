@@ -1,0 +1,30 @@
+import ./dimension { Link }
+import ./fixtures { measured }
+import ./plan { Removal }
+import ./units { Length }
+
+fn floor_of(shots: List<Length>) -> Dimension {
+  Dimension { ..measured(2, :outer, 1.45, 1.55, [shots]), links: [Link { source: 1, share: 100 }] }
+}
+
+fn cut(depth: Removal) -> Forecast {
+  var forecast = Forecast { shrinkage: 0 }
+  forecast.plan.set_removal(1, [1], depth)
+  forecast
+}
+
+test "a cut may take the largest linked sample up to its limit, and no further" {
+  floor = [floor_of([1.46, 1.52])]
+  expect first_harmed(floor, cut(0), cut(0.03)) is none
+  expect first_harmed(floor, cut(0), cut(0.031)) == some(0)
+}
+
+test "a linked sample that already fails may get better, but not worse" {
+  expect first_harmed([floor_of([1.40])], cut(0), cut(0.01)) is none
+  expect first_harmed([floor_of([1.60])], cut(0), cut(0.01)) == some(0)
+}
+
+test "a smaller overcut still harms a part that passed at the trial" {
+  expect first_harmed([floor_of([1.52])], cut(0.2), cut(0.1)) == some(0)
+  expect first_harmed([floor_of([1.52])], cut(0.2), cut(0.02)) is none
+}
