@@ -1,0 +1,32 @@
+// The ways to settle a miss, and the reasons that one of them may be closed.
+import ./forecast { Forecast }
+import ./plan { ProcessChange, Removal, Work }
+
+// Work on the steel of the dimension `source`. It replaces whatever was planned there.
+pub data SteelWork { source: Int, cavities: List<Int>, removal: Removal }
+
+pub type Fix = steel(SteelWork) | process(ProcessChange) | concession(id: Int)
+
+pub type Obstacle =
+  // The fix would work, but it would harm the dimension that's named.
+  | harms(fix: Fix, name: Text)
+  // A linked dimension has no samples in this cavity, so nobody can say that the work is safe.
+  | unmeasured(work: SteelWork, name: Text, cavity: Int)
+  // The shots are spread wider than the limits.
+  | scatter(cavities: List<Int>)
+  | too_deep(cavities: List<Int>)
+  | no_steel
+  | beyond_process
+  | critical
+
+pub type Advice = open(Fix) | closed(Obstacle)
+
+pub fn applied(take forecast: Forecast, fix: Fix) -> Forecast {
+  match fix {
+    :steel(work) => forecast.plan.set_removal(work.source, work.cavities, work.removal)
+    :process(change) => forecast.plan.process = change
+    :concession(id) => forecast.plan.set_concession(id, true)
+  }
+
+  forecast
+}

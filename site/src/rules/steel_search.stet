@@ -1,0 +1,122 @@
+// Finds how much steel to cut or add, to bring a dimension in without harming those linked to it.
+import ./diagnosis
+import ./dimension { Dimension, Sample, distinct_cavities }
+import ./fix { Advice, SteelWork }
+import ./forecast { Forecast }
+import ./plan { Removal, deepest, removal_for }
+import ./safety
+import ./units { Mm, divide_rounded }
+
+// The toolroom would rather work to a multiple of this many microns.
+const toolroom_step = 5
+
+// The removals that would do, in microns. There are none if `least` is above `most`.
+data Depths { least: Int, most: Int }
+
+fn Depths.is_empty(self) -> Bool { @least > @most }
+
+fn Depths.has(self, depth: Int) -> Bool { @least <= depth <= @most }
+
+fn Depths.overlap(self, other: Depths) -> Depths {
+  Depths { least: max(@least, other.least), most: min(@most, other.most) }
+}
+
+// No work is best. After that, the middle leaves the most room for error on both sides.
+fn Depths.best(self) -> Removal {
+  if @has(0) { return 0 }
+  middle = (@least + @most) / 2
+  round = divide_rounded(middle, toolroom_step) * toolroom_step
+  Mm.units(if @has(round) { round } else { middle })
+}
+
+// The first depth at which `holds` is true, given that it stays true from there on.
+fn first_depth(holds: fn(Int) -> Bool) -> Int {
+  var low = -deepest.units, high = deepest.units + 1
+  while low < high {
+    middle = (low + high).floor_div(2)
+    if holds(middle) { high = middle } else { low = middle + 1 }
+  }
+
+  low
+}
+
+// The depths of `work` that leave each sample no further outside its limits than `allowed` says.
+// A deeper cut only ever adds plastic, so they're one unbroken run, and halving finds its ends.
+fn depths_for(
+  forecast: Forecast,
+  work: SteelWork,
+  dimension: Dimension,
+  allowed: fn(Sample) -> Mm,
+) -> Depths {
+  samples = dimension.samples.filter(sample => work.cavities.has(sample.cavity))
+  var tried = copy forecast
+  least = first_depth(depth => {
+    tried.plan.set_removal(work.source, work.cavities, Mm.units(depth))
+    samples.all(sample => extra_plastic(tried, dimension, sample) >= -allowed(sample))
+  })
+
+  too_deep = first_depth(depth => {
+    tried.plan.set_removal(work.source, work.cavities, Mm.units(depth))
+    samples.any(sample => extra_plastic(tried, dimension, sample) > allowed(sample))
+  })
+
+  Depths { least, most: too_deep - 1 }
+}
+
+// A sample's miss, counted as positive when the part has too much plastic there.
+fn extra_plastic(forecast: Forecast, dimension: Dimension, sample: Sample) -> Mm {
+  removal_for(dimension.kind, dimension.limits.miss(forecast.size(dimension, sample)))
+}
+
+// Looks for one depth, on the steel of `source`, that settles `target` in all of `cavities`.
+fn search(
+  dimensions: [Dimension],
+  forecast: Forecast,
+  target: Dimension,
+  source: Int,
+  cavities: List<Int>,
+) -> Advice {
+  place = SteelWork { source, cavities, removal: 0 }
+  var depths = depths_for(forecast, place, target, _ => 0)
+  if depths.is_empty() {
+    is_scattered = cavities.any(it => diagnosis.scatter(target, it) >= target.limits.width())
+    return :closed(if is_scattered { :scatter(cavities) } else { :too_deep(cavities) })
+  }
+
+  wanted = SteelWork { ..place, removal: depths.best() }
+  for other in dimensions {
+    if other.id == target.id or not (other.id == source or other.follows(source)) { continue }
+    if cavities.first_where(it => not other.is_measured_in(it)) is some(cavity) {
+      return :closed(:unmeasured(wanted, other.name, cavity))
+    }
+
+    safe = depths_for(forecast, place, other, sample => safety.allowance(forecast, other, sample))
+    depths = depths.overlap(safe)
+    if depths.is_empty() { return :closed(:harms(:steel(wanted), other.name)) }
+  }
+
+  :open(:steel(SteelWork { ..place, removal: depths.best() }))
+}
+
+// Cavities that only share the common error get one depth if they can, so that the toolroom has
+// one setup for them. An odd cavity gets its own.
+pub fn proposals(
+  dimensions: [Dimension],
+  forecast: Forecast,
+  target: Dimension,
+  source: Int,
+) -> List<Advice> {
+  found = diagnosis.diagnose(target) else return []
+  failing = distinct_cavities(forecast.misses(target))
+  odd = found.odd_cavities().map(it => it.cavity).filter(cavity => failing.has(cavity))
+  alike = failing.filter(cavity => not odd.has(cavity))
+  for_odd = odd.map(cavity => search(dimensions, forecast, target, source, [cavity]))
+  if alike.is_empty() { return for_odd }
+
+  together = search(dimensions, forecast, target, source, alike)
+  if together is :open(_) { return [together] + for_odd }
+
+  apart = alike.map(cavity => search(dimensions, forecast, target, source, [cavity]))
+  is_one_obstacle = together is :closed(:harms(_, _)) and apart.all(it => it is :closed(_))
+  (if is_one_obstacle { [together] } else { apart }) + for_odd
+}

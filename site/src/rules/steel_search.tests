@@ -1,0 +1,61 @@
+import ./dimension { Link }
+import ./fixtures { measured }
+import ./units { Length }
+
+fn advice_for(dimensions: List<Dimension>, target: Int = 0) -> List<Advice> {
+  proposals(dimensions, Forecast { shrinkage: 0 }, dimensions[target], 1)
+}
+
+fn work(cavities: List<Int>, removal: Removal) -> SteelWork {
+  SteelWork { source: 1, cavities, removal }
+}
+
+fn height(cavities: List<List<Length>>) -> Dimension { measured(1, :outer, 11.95, 12.05, cavities) }
+
+fn floor(cavities: List<List<Length>>) -> Dimension {
+  Dimension { ..measured(2, :outer, 1.45, 1.55, cavities), links: [Link { source: 1, share: 100 }] }
+}
+
+test "with nothing in the way, a fix centers the shots, at a round depth" {
+  expect advice_for([height([[11.911, 11.923]])]) == [:open(:steel(work([1], 0.085)))]
+  expect advice_for([height([[12.1]])]) == [:open(:steel(work([1], -0.1)))]
+  expect advice_for([measured(1, :hole, 4.95, 5.05, [[5.1]])]) == [:open(:steel(work([1], 0.1)))]
+}
+
+test "a tight tolerance gets a depth to the micron" {
+  pin = measured(1, :outer, 1.999, 2.001, [[1.993]])
+  expect advice_for([pin]) == [:open(:steel(work([1], 0.007)))]
+}
+
+test "alike cavities share a depth, an odd one has its own, and a good one is left alone" {
+  advice = advice_for([height([[11.93], [11.92], [12.1], [11.95], [11.93]])])
+  expect advice == [:open(:steel(work([1, 2, 5], 0.075))), :open(:steel(work([3], -0.1)))]
+}
+
+test "a cut stops short of the middle when a linked dimension has little room" {
+  // The height needs at least 0.020, and the floor has room for 0.040.
+  expect advice_for([height([[11.93]]), floor([[1.51]])]) == [:open(:steel(work([1], 0.03)))]
+  expect advice_for([height([[11.93]]), floor([[1.53]])]) == [:open(:steel(work([1], 0.02)))]
+}
+
+test "a cut that would push a linked dimension out is refused, in just the cavities where it would" {
+  advice = advice_for([height([[11.93], [11.93]]), floor([[1.531], [1.51]])])
+  expect advice
+    == [:closed(:harms(:steel(work([1], 0.07)), "Size 2")), :open(:steel(work([2], 0.03)))]
+}
+
+test "no work is suggested while a linked dimension hasn't been measured" {
+  advice = advice_for([height([[11.93]]), floor([[]])])
+  expect advice == [:closed(:unmeasured(work([1], 0.07), "Size 2", 1))]
+}
+
+test "a dimension can be settled through the steel that it follows" {
+  advice = advice_for([height([[12]]), floor([[1.43]])], target: 1)
+  expect advice == [:open(:steel(work([1], 0.035)))]
+}
+
+test "steel can't mend scatter, or a miss of over ten millimeters" {
+  expect advice_for([height([[11.9, 12.01]])]) == [:closed(:scatter([1]))]
+  expect advice_for([height([[1.2]])]) == [:closed(:too_deep([1]))]
+  expect advice_for([height([[120]])]) == [:closed(:too_deep([1]))]
+}
