@@ -21,12 +21,13 @@ pub type Obstacle =
 
 pub type Advice = open(Fix) | closed(Obstacle)
 
-pub fn applied(take forecast: Forecast, fix: Fix) -> Forecast {
+pub fn applied(before: Forecast, fix: Fix) -> Forecast {
+  var after = copy before
   match fix {
-    :steel(work) => forecast.plan.set_removal(work.source, work.cavities, work.removal)
-    :process(change) => forecast.plan.process = change
-    :concession(id) => forecast.plan.set_concession(id, true)
+    :steel(work) => after.plan.set_removal(work.source, work.cavities, work.removal)
+    :process(change) => after.plan.process = change
+    :concession(id) => after.plan.set_concession(id, true)
   }
 
-  forecast
+  after
 }

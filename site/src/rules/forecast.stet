@@ -58,6 +58,11 @@ pub fn Forecast.misses(self, dimension: Dimension) -> List<Sample> {
   dimension.samples.filter(sample => not @passes(dimension, sample))
 }
 
+// A dimension that has since been marked critical isn't conceded, whatever the plan says.
+pub fn Forecast.is_conceded(self, dimension: Dimension) -> Bool {
+  @plan.concessions.has(dimension.id) and not dimension.is_critical
+}
+
 // Removing more steel, from any faces at all, never shrinks an outer dimension or enlarges a hole.
 // Read from `deeper` back to `before`, it says the opposite of adding steel.
 pub proof fn cutting_only_adds_plastic(

@@ -1,0 +1,148 @@
+// What the page suggests: the ways to settle one dimension, and a plan for the whole part.
+import ./dimension { Dimension }
+import ./fix { Advice, Fix, applied }
+import ./forecast { Forecast }
+import ./plan { ProcessChange }
+import ./safety { is_harmless, keeps_passing, worsens_nothing }
+import ./steel_search
+import ./units { Percent }
+
+// How far the press can move the shrinkage, either way, and still make sound parts.
+pub type ProcessRange = Percent where 0 <= it <= 1, "must be from 0 to 1"
+
+// From the cheapest to the last resort.
+pub type Cost = free | cut | small_concession | weld | large_concession
+
+// A customer is likely to accept a miss of up to a quarter of the tolerance.
+pub fn cost_of(fix: Fix, forecast: Forecast, target: Dimension) -> Cost {
+  match fix {
+    :steel(work) if work.removal > 0 => :cut
+    :steel(work) if work.removal < 0 => :weld
+    :steel(_) | :process(_) => :free
+    :concession(_) => {
+      is_small = target.samples.all(sample => {
+        target.limits.miss(forecast.size(target, sample)).abs() * 4 <= target.limits.width()
+      })
+
+      if is_small { :small_concession } else { :large_concession }
+    }
+  }
+}
+
+// Of the settings that settle `target` and harm nothing, this takes the middle one.
+fn process_proposal(
+  dimensions: [Dimension],
+  forecast: Forecast,
+  target: Dimension,
+  range: ProcessRange,
+) -> Advice {
+  var settling = List<Fix>()
+  for step in -range.units..=range.units {
+    fix = Fix.process(ProcessChange(Percent.units(step)))
+    if applied(forecast, fix).misses(target).is_empty() { settling.push(fix) }
+  }
+
+  gentlest = settling.min_by(fix => applied(forecast, fix).plan.process.abs())
+    else return :closed(:beyond_process)
+  safe = settling.filter(fix => vetted(dimensions, forecast, :open(fix)) is :open(_))
+  vetted(dimensions, forecast, :open(safe.get(safe.size / 2) else gentlest))
+}
+
+fn proposals(
+  dimensions: [Dimension],
+  forecast: Forecast,
+  target: Dimension,
+  range: ProcessRange,
+) -> List<Advice> {
+  if forecast.misses(target).is_empty() { return [] }
+
+  var found = List<Advice>()
+  for source in dimensions {
+    if source.has_own_steel() and (source.id == target.id or target.follows(source.id)) {
+      found.append(steel_search.proposals(dimensions, forecast, target, source.id))
+    }
+  }
+
+  if found.is_empty() { found.push(:closed(:no_steel)) }
+  found.push(process_proposal(dimensions, forecast, target, range))
+  found.push(if target.is_critical { :closed(:critical) } else { :open(:concession(target.id)) })
+  found
+}
+
+// Closes a way that would do harm, whichever search proposed it.
+fn vetted(dimensions: [Dimension], forecast: Forecast, advice: Advice) -> Advice {
+  claim if result is :open(fix) { is_harmless(dimensions, forecast, applied(forecast, fix)) }
+
+  :open(fix) = advice else return advice
+  harmed = safety.first_harmed(dimensions, forecast, applied(forecast, fix)) else return advice
+  :closed(:harms(fix, dimensions[harmed].name))
+}
+
+// The open ways come first, from the cheapest. There are none at all if `target` has no misses.
+pub fn ways_to_settle(
+  dimensions: [Dimension],
+  forecast: Forecast,
+  target: Dimension,
+  range: ProcessRange,
+) -> List<Advice> {
+  claim every advice in result {
+    if advice is :open(fix) { is_harmless(dimensions, forecast, applied(forecast, fix)) }
+  }
+
+  var proposed = proposals(dimensions, forecast, target, range)
+  proposed.sort_by(advice => match advice {
+    :open(fix) => Int(cost_of(fix, forecast, target))
+    :closed(_) => Cost.all.size
+  })
+
+  proposed.map(advice => vetted(dimensions, forecast, advice))
+}
+
+// Whether `target` still has a miss that the fix is meant for.
+fn is_needed(fix: Fix, forecast: Forecast, target: Dimension) -> Bool {
+  if forecast.is_conceded(target) { return false }
+  forecast.misses(target).any(sample => fix is not :steel(work) or work.cavities.has(sample.cavity))
+}
+
+// Takes each way to settle `target` that's still needed and costs no more than `budget`.
+fn settle(
+  dimensions: [Dimension],
+  start: Forecast,
+  target: Dimension,
+  range: ProcessRange,
+  budget: Cost,
+) -> Forecast {
+  claim worsens_nothing(dimensions, start, result)
+
+  var forecast = copy start
+  for advice in ways_to_settle(dimensions, start, target, range) {
+    invariant worsens_nothing(dimensions, start, forecast)
+
+    // Two fixes that are each safe may not be safe together, so each is vetted again in its turn.
+    :open(fix) = vetted(dimensions, forecast, advice) else continue
+    if Int(cost_of(fix, start, target)) <= Int(budget) and is_needed(fix, forecast, target) {
+      forecast = applied(forecast, fix)
+    }
+  }
+
+  forecast
+}
+
+// Adds to the plan until nothing more can be settled. Every dimension gets its chance at a cheap
+// fix before any gets a dearer one, since one change of process often settles several.
+pub fn settle_all(dimensions: [Dimension], start: Forecast, range: ProcessRange) -> Forecast {
+  claim keeps_passing(dimensions, start, result) and worsens_nothing(dimensions, start, result)
+
+  var forecast = copy start
+  for budget in Cost.all {
+    invariant worsens_nothing(dimensions, start, forecast)
+
+    for target in dimensions {
+      invariant worsens_nothing(dimensions, start, forecast)
+
+      forecast = settle(dimensions, forecast, target, range, budget)
+    }
+  }
+
+  forecast
+}

@@ -1,0 +1,100 @@
+import ./dimension { Kind, Link, Share }
+import ./fix { SteelWork }
+import ./fixtures { measured }
+import ./plan { Plan }
+import ./units { Length, Mm }
+
+const untouched = Forecast { shrinkage: 0 }
+
+fn steel(removal: Mm) -> Fix { :steel(SteelWork { source: 1, cavities: [1], removal }) }
+
+test "the ways come from the cheapest, and a near miss is conceded before it's welded" {
+  long = measured(1, :outer, 99.9, 100.1, [[100.12]])
+  expect ways_to_settle([long], untouched, long, 0.1)
+    == [:open(:process(0.06)), :open(:concession(1)), :open(steel(-0.12))]
+
+  far = measured(1, :outer, 99.9, 100.1, [[100.3]])
+  expect ways_to_settle([far], untouched, far, 0.1)
+    == [:open(steel(-0.3)), :open(:concession(1)), :closed(:beyond_process)]
+}
+
+test "the process isn't changed if that would push another dimension out" {
+  short = measured(1, :outer, 99.9, 100.1, [[99.85]])
+  full = measured(2, :hole, 79.95, 80.05, [[80.04]])
+  ways = ways_to_settle([short, full], untouched, short, 0.1)
+  expect ways.last() == some(:closed(:harms(:process(-0.05), "Size 2")))
+}
+
+test "a critical dimension with no steel to work on is left unsettled" {
+  wall = Dimension { ..measured(1, :outer, 1.9, 2.1, [[2.2]]), steel_name: none, is_critical: true }
+  expect ways_to_settle([wall], untouched, wall, 0.1)
+    == [:closed(:no_steel), :closed(:beyond_process), :closed(:critical)]
+  expect settle_all([wall], untouched, 0.1) == untouched
+}
+
+test "two cuts that each fit a shared wall aren't both made in full" {
+  outside = measured(1, :outer, 41.95, 42.05, [[41.89]])
+  inside = measured(2, :hole, 37.95, 38.05, [[38.11]])
+  links = [Link { source: 1, share: 50 }, Link { source: 2, share: 50 }]
+  wall = Dimension { ..measured(3, :outer, 1.95, 2.05, [[2]]), links, steel_name: none }
+  settled = settle_all([outside, inside, wall], untouched, 0)
+  expect settled.plan.removal(1, 1) == 0.08 and settled.plan.removal(2, 1) == 0
+  expect settled.is_conceded(inside) and settled.misses(wall).is_empty()
+}
+
+// Generated parts have a height, a bore and a wall that's linked to both, all close to their
+// limits.
+type Error = Int where -90 <= it <= 90
+data Shots { first: Error, spread: Int where 0 <= it <= 30 }
+data Cavity { height: Shots, bore: Shots, wall: Shots }
+
+fn generated(id: Int, kind: Kind, cavities: List<Shots>) -> Dimension {
+  measured(id, kind, 19.95, 20.05, cavities.map(it => {
+    [Length(Mm.units(20_000 + it.first)), Length(Mm.units(20_000 + it.first + it.spread))]
+  }))
+}
+
+fn part(cavities: [Cavity], share: Share) -> List<Dimension> {
+  links = [Link { source: 1, share }, Link { source: 2, share: 50 }]
+  [
+    generated(1, :outer, cavities.map(it => it.height)),
+    generated(2, :hole, cavities.map(it => it.bore)),
+    Dimension { ..generated(3, :outer, cavities.map(it => it.wall)), links, steel_name: none },
+  ]
+}
+
+test "a fix is found whenever trying every depth finds one" (cavity: Cavity, share: Share) {
+  dimensions = part([cavity], share)
+  start = Forecast { shrinkage: 1.5 }
+  if start.misses(dimensions[0]).is_empty() { return }
+
+  exists = List.filled_by(401, i => applied(start, steel(Mm.units(i - 200)))).any(after => {
+    after.misses(dimensions[0]).is_empty() and safety.first_harmed(dimensions, start, after) is none
+  })
+
+  expect exists
+    == ways_to_settle(dimensions, start, dimensions[0], 0).any(it => it is :open(:steel(_)))
+}
+
+test "each open way settles what it's for" (cavities: [Cavity; 3], share: Share) {
+  dimensions = part(cavities, share)
+  start = Forecast { shrinkage: 0.6, plan: Plan { process: 0.02 } }
+  for target in dimensions {
+    for advice in ways_to_settle(dimensions, start, target, 0.1) {
+      :open(fix) = advice else continue
+      expect not is_needed(fix, applied(start, fix), target)
+    }
+  }
+}
+
+test "a suggested plan settles everything, and fails no good part" (
+  cavities: [Cavity; 3],
+  share: Share,
+) {
+  dimensions = part(cavities, share)
+  settled = settle_all(dimensions, Forecast { shrinkage: 0.6 }, 0.1)
+  for it in dimensions {
+    expect settled.misses(it).is_empty() or settled.is_conceded(it)
+    expect settled.misses(it).all(sample => it.failing_samples().has(sample))
+  }
+}
