@@ -1,0 +1,166 @@
+// Everything that's known about one mold trial, and the edits that can be made to it.
+import json { Json }
+import ./advice { ProcessRange }
+import ./dimension { Dimension, Sample }
+import ./forecast { Forecast, Shrinkage, finished_steel }
+import ./plan { Plan }
+import ./shrinkage
+import ./units { Length }
+
+pub const max_shots = 10
+
+pub type CavityCount = Int where 1 <= it <= 128, "must be from 1 to 128"
+pub type ShotCount = Int where 1 <= it <= max_shots, "must be from 1 to 10"
+pub type Round = Int where 0 <= it <= 99, "must be from 0 to 99"
+
+pub data Setup {
+  mold: Text = "",
+  part: Text = "",
+  material: Text = "",
+  // The 1 of "T1".
+  round: Round = 1,
+  cavities: CavityCount = 4,
+  shots: ShotCount = 3,
+  // The shrinkage that the steel was sized for.
+  planned_shrinkage: Shrinkage = 0.5,
+  process_range: ProcessRange = 0.1,
+}
+
+pub fn Setup.cavity_numbers(self) -> List<Int> { List.filled_by(@cavities, index => index + 1) }
+
+pub fn Setup.has_cavity(self, cavity: Int) -> Bool { 1 <= cavity <= @cavities }
+
+pub fn Setup.has_place_for(self, sample: Sample) -> Bool {
+  @has_cavity(sample.cavity) and 1 <= sample.shot <= @shots
+}
+
+pub type Trial {
+  pub readonly setup: Setup,
+  pub readonly dimensions: List<Dimension>,
+  pub readonly plan: Plan = Plan {},
+}
+
+pub Trial is Json
+
+pub fn Trial.new(take setup: Setup) -> Trial { Trial { setup, dimensions: [] } }
+
+pub fn Trial.dimension(self, id: Int) -> read Dimension? {
+  @dimensions.first_where(it => it.id == id)
+}
+
+pub fn Trial.unused_id(self) -> Int {
+  var id = 1
+  while @dimension(id) is not none { id += 1 }
+  id
+}
+
+// Until steel and parts have both been measured, the planned shrinkage stands in for the estimate.
+pub fn Trial.forecast(self) -> Forecast {
+  Forecast { shrinkage: shrinkage.of_part(@dimensions) else @setup.planned_shrinkage, plan: @plan }
+}
+
+// Trying a correction never changes a measurement.
+pub fn Trial.set_plan(edit self, take plan: Plan) {
+  claim identical(@dimensions, old @dimensions)
+
+  @plan = plan
+}
+
+// How many measurements are in cavities or shots that `setup` doesn't have.
+pub fn Trial.readings_outside(self, setup: Setup) -> Int {
+  @dimensions.sum(it => {
+    it.samples.count(sample => not setup.has_place_for(sample))
+      + it.steel_sizes.count((cavity, _) => not setup.has_cavity(cavity))
+  })
+}
+
+pub fn Trial.set_setup(edit self, take setup: Setup) {
+  @setup = setup
+  @drop_loose_ends()
+}
+
+// Adds a dimension, or changes what the drawing says about one. That keeps its measurements.
+pub fn Trial.define(edit self, take dimension: Dimension) {
+  if @dimensions.find_where(it => it.id == dimension.id) is some(at) {
+    (samples, steel_sizes) = (@dimensions[at].samples, @dimensions[at].steel_sizes)
+    @dimensions[at] = Dimension { ..dimension, samples, steel_sizes }
+  } else {
+    @dimensions.push(dimension)
+  }
+
+  @drop_loose_ends()
+}
+
+pub fn Trial.remove(edit self, id: Int) {
+  @dimensions.retain(it => it.id != id)
+  @drop_loose_ends()
+}
+
+// Replaces all that was measured of one dimension in one cavity.
+pub fn Trial.record(edit self, id: Int, cavity: Int, steel: Length?, shots: [Length?]) {
+  at = @dimensions.find_where(it => it.id == id) else return
+  edit dimension = @dimensions[at]
+  dimension.samples.retain(sample => sample.cavity != cavity)
+  for index, shot in shots {
+    if shot is some(size) {
+      dimension.samples.push(Sample { cavity, shot: index + 1, size })
+    }
+  }
+
+  dimension.samples.sort_by(sample => (sample.cavity, sample.shot))
+  if steel is some(size) {
+    dimension.steel_sizes[cavity] = size
+  } else {
+    _ = dimension.steel_sizes.swap_remove(cavity)
+  }
+}
+
+// Starts the next trial, with the steel as the plan leaves it and no parts measured yet.
+pub fn Trial.advance(edit self) {
+  for edit dimension in @dimensions {
+    var finished = Map<Int, Length>()
+    for cavity in @setup.cavity_numbers() {
+      size = finished_steel(@plan, dimension, cavity) else continue
+      finished[cavity] = Length.of(size) else continue
+    }
+
+    dimension.steel_sizes = finished
+    dimension.samples.clear()
+  }
+
+  @plan = Plan {}
+  @setup.round = Round.of(@setup.round + 1) else @setup.round
+}
+
+// Drops whatever refers to a dimension, a cavity or a shot that's gone.
+fn Trial.drop_loose_ends(edit self) {
+  ids = @dimensions.map(it => it.id)
+  with_steel = @dimensions.filter(it => it.has_own_steel()).map(it => it.id)
+  for edit dimension in @dimensions {
+    id = dimension.id
+    dimension.links.retain(link => link.source != id and with_steel.has(link.source))
+    dimension.samples.retain(sample => @setup.has_place_for(sample))
+    dimension.steel_sizes.retain((cavity, _) => @setup.has_cavity(cavity))
+  }
+
+  @plan.removals.retain(((id, cavity), _) => with_steel.has(id) and @setup.has_cavity(cavity))
+  @plan.concessions.retain(id => ids.has(id))
+  @plan.process = @plan.process.clamp(-@setup.process_range, @setup.process_range)
+}
+
+// Reads a saved trial. One that contradicts itself is refused, since mending it could hide a
+// sample.
+pub fn Trial.read(text: Str) -> Trial? {
+  trial = try json.try_decode<Trial>(text)
+  var tidied = copy trial
+  tidied.drop_loose_ends()
+  has_repeats = has_repeat(trial.dimensions.map(it => it.id))
+    or trial.dimensions.any(
+      it => has_repeat(it.samples.map(sample => (sample.cavity, sample.shot)))
+    )
+    or trial.dimensions.any(it => has_repeat(it.links.map(link => link.source)))
+  if has_repeats or tidied != trial { return none }
+  trial
+}
+
+fn has_repeat<T: Key + Copy + Owned>(items: [T]) -> Bool { Set.of(items).size < items.size }

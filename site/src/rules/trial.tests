@@ -1,0 +1,74 @@
+import ./dimension { Limits, Link }
+import ./fixtures { measured, with_steel }
+
+// A bore, and a wall that follows it, with a cut planned in the second of two cavities.
+fn bushing() -> Trial {
+  var trial = Trial(Setup { cavities: 2, shots: 2 })
+  trial.define(with_steel(measured(1, :hole, 9.9, 10.1, [[10, 10], [10.2, 10.2]]), [10.1, 10.302]))
+  wall = with_steel(measured(2, :outer, 1.9, 2.1, [[1.98], [1.88]]), [2, 1.899])
+  trial.define(Dimension { ..wall, links: [Link { source: 1, share: 50 }] })
+  var plan = Plan { process: 0.1 }
+  plan.set_removal(1, [2], 0.2)
+  plan.set_concession(1, true)
+  trial.set_plan(plan)
+  trial
+}
+
+test "the forecast uses the planned shrinkage only until there's an estimate" {
+  expect Trial(Setup {}).forecast().shrinkage == 0.5
+  expect bushing().forecast().shrinkage == 0.99
+}
+
+test "changing the limits keeps the measurements" {
+  var trial = bushing()
+  trial.define(measured(1, :hole, 9.9, 10.3, []))
+  expect trial.dimensions[0].limits == Limits { lower: 9.9, upper: 10.3 }
+  expect trial.dimensions[0].samples.size == 4 and trial.dimensions[0].steel_sizes.size == 2
+}
+
+test "a dimension that's removed leaves nothing for a new one with its id to inherit" {
+  var trial = bushing()
+  trial.remove(1)
+  expect trial.unused_id() == 1
+  expect trial.dimensions[0].links.is_empty() and trial.plan == Plan { process: 0.1 }
+}
+
+test "a smaller setup says how many readings it would lose, and narrows the plan" {
+  var trial = bushing()
+  smaller = Setup { cavities: 1, shots: 1, process_range: 0.05 }
+  expect trial.readings_outside(smaller) == 6
+  trial.set_setup(smaller)
+  expect trial.readings_outside(smaller) == 0
+  expect trial.plan.removals.is_empty() and trial.plan.process == 0.05
+}
+
+test "recording a cavity replaces only that cavity, and a blank shot keeps the others' numbers" {
+  var trial = bushing()
+  trial.record(1, 1, none, [none, 9.95])
+  expect trial.dimensions[0].samples.map(it => (it.cavity, it.shot)) == [(1, 2), (2, 1), (2, 2)]
+  expect trial.dimensions[0].steel_sizes.keys() == [2]
+}
+
+test "the next trial starts from the finished steel" {
+  var trial = bushing()
+  trial.advance()
+  expect trial.setup.round == 2 and trial.plan.is_empty()
+  expect trial.dimensions.all(it => it.samples.is_empty())
+  expect trial.dimensions[0].steel_sizes.values() == [10.1, 10.102]
+  expect trial.dimensions[1].steel_sizes.values() == [2, 1.999]
+}
+
+test "a saved trial reads back, unless it contradicts itself" {
+  text = json.encode(bushing())
+  expect Trial.read(text) == some(bushing())
+  expect Trial.read("\{}") is none
+  for (good, bad) in [
+    (`"cavities":2`, `"cavities":1`),
+    (`"id":2`, `"id":1`),
+    (`"shot":2`, `"shot":1`),
+    (`"source":1`, `"source":7`),
+    (`"upper":10.100`, `"upper":9.000`),
+  ] {
+    expect text.contains(good) and Trial.read(text.replace(good, bad)) is none
+  }
+}
