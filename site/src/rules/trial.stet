@@ -82,8 +82,9 @@ pub fn Trial.set_setup(edit self, take setup: Setup) {
 // Adds a dimension, or changes what the drawing says about one. That keeps its measurements.
 pub fn Trial.define(edit self, take dimension: Dimension) {
   if @dimensions.find_where(it => it.id == dimension.id) is some(at) {
-    (samples, steel_sizes) = (@dimensions[at].samples, @dimensions[at].steel_sizes)
-    @dimensions[at] = Dimension { ..dimension, samples, steel_sizes }
+    earlier = replace(edit @dimensions[at], dimension)
+    @dimensions[at].samples = earlier.samples
+    @dimensions[at].steel_sizes = earlier.steel_sizes
   } else {
     @dimensions.push(dimension)
   }

@@ -1,0 +1,108 @@
+// Says how each sample and each dimension stands, as measured and after the plan.
+import ./dimension { Dimension, Sample }
+import ./forecast { Forecast }
+import ./units { Mm }
+
+// From the best to the worst.
+pub table Outcome | label: Str      | tone: Literal {
+  unmeasured      | "Not measured"  | "muted"
+  passes          | "Passes"        | "success"
+  fixed           | "Fixed by plan" | "success"
+  conceded        | "Concession"    | "warning"
+  unsettled       | "Unsettled"     | "danger"
+  pushed_out      | "Pushed out"    | "danger"
+}
+
+pub fn Outcome.needs_attention(self) -> Bool { self is :unsettled | :pushed_out }
+
+table outcome_from(passed: Bool, will_pass: Bool, is_conceded: Bool) -> Outcome {
+  true  | true  | _     => :passes
+  false | true  | _     => :fixed
+  _     | false | true  => :conceded
+  false | false | false => :unsettled
+  true  | false | false => :pushed_out
+}
+
+pub fn sample_outcome(forecast: Forecast, dimension: Dimension, sample: Sample) -> Outcome {
+  passed = dimension.limits.accepts(sample.size)
+  outcome_from(passed, forecast.passes(dimension, sample), forecast.is_conceded(dimension))
+}
+
+// A dimension stands as its worst sample does.
+pub fn outcome(forecast: Forecast, dimension: Dimension) -> Outcome {
+  claim if result == :passes {
+    every it in dimension.samples { dimension.limits.lower <= it.size <= dimension.limits.upper }
+  }
+
+  var worst = Outcome.unmeasured
+  for sample in dimension.samples {
+    found = sample_outcome(forecast, dimension, sample)
+    if Int(found) > Int(worst) { worst = found }
+  }
+
+  worst
+}
+
+// A line in the list of failing samples.
+pub data Failure {
+  id: Int,
+  name: Text,
+  sample: Sample,
+  // As measured, so it's 0 for a sample that only the plan would push out.
+  miss: Mm,
+  // Whether its cavity's average is within the limits, and would have hidden it.
+  has_good_average: Bool,
+  forecast: Mm,
+  outcome: Outcome,
+}
+
+fn failure(forecast: Forecast, dimension: Dimension, sample: Sample) -> Failure {
+  average = dimension.average_in(sample.cavity) else panic("the sample's cavity has an average")
+  Failure {
+    id: dimension.id,
+    name: dimension.name,
+    sample,
+    miss: dimension.limits.miss(sample.size),
+    has_good_average: dimension.limits.accepts(average),
+    forecast: forecast.size(dimension, sample),
+    outcome: sample_outcome(forecast, dimension, sample),
+  }
+}
+
+// Every sample that failed, whatever its average or the plan, and any that the plan would fail.
+pub fn failures(dimensions: [Dimension], forecast: Forecast) -> List<Failure> {
+  claim every it in dimensions {
+    every sample in it.samples {
+      if sample.size < it.limits.lower or sample.size > it.limits.upper {
+        any line in result { line.id == it.id and line.sample == sample }
+      }
+    }
+  }
+
+  claim every line in result { line.outcome != :passes }
+
+  var lines = List<Failure>()
+  for dimension in dimensions {
+    for sample in dimension.samples {
+      if sample_outcome(forecast, dimension, sample) != :passes {
+        lines.push(failure(forecast, dimension, sample))
+      }
+    }
+  }
+
+  lines
+}
+
+// Counts of samples.
+pub data Tally { measured: Int, failed: Int, unsettled: Int, conceded: Int, pushed_out: Int }
+
+// `pushed_out` counts every good sample that the plan would fail, even under a concession.
+pub fn tally(dimensions: [Dimension], lines: [Failure]) -> Tally {
+  Tally {
+    measured: dimensions.sum(it => it.samples.size),
+    failed: lines.count(line => line.miss != 0),
+    unsettled: lines.count(line => line.outcome.needs_attention()),
+    conceded: lines.count(line => line.outcome == :conceded),
+    pushed_out: lines.count(line => line.miss == 0),
+  }
+}

@@ -1,0 +1,38 @@
+import ./fixtures { measured }
+import ./plan { Removal }
+
+const length = measured(1, :outer, 9.95, 10.05, [[9.94, 10, 10.03]])
+
+fn cut(depth: Removal, is_conceded: Bool = false) -> Forecast {
+  var forecast = Forecast { shrinkage: 0 }
+  forecast.plan.set_removal(1, [1], depth)
+  forecast.plan.set_concession(1, is_conceded)
+  forecast
+}
+
+test "a failing sample is listed though its average passes, and stays listed once it's fixed" {
+  [line] = failures([length], cut(0)) else panic("one sample fails")
+  expect line.sample.shot == 1 and line.miss == -0.01 and line.has_good_average
+  expect line.outcome == :unsettled
+  expect failures([length], cut(0.015)) == [Failure { ..line, forecast: 9.955, outcome: :fixed }]
+}
+
+test "a good sample that the plan would fail joins the list" {
+  lines = failures([length], cut(0.03))
+  expect lines.map(line => (line.sample.shot, line.outcome)) == [(1, :fixed), (3, :pushed_out)]
+  expect tally([length], lines)
+    == Tally { measured: 3, failed: 1, unsettled: 1, conceded: 0, pushed_out: 1 }
+}
+
+test "a dimension stands as its worst sample does" {
+  expect outcome(cut(0), length) == :unsettled and outcome(cut(0.015), length) == :fixed
+  expect outcome(cut(0.03), length) == :pushed_out
+  expect outcome(cut(0), measured(1, :outer, 9, 11, [])) == :unmeasured
+  expect outcome(cut(0), measured(1, :outer, 9, 11, [[10]])) == :passes
+}
+
+test "a concession settles a miss, unless the dimension is critical" {
+  asked = cut(0, is_conceded: true)
+  expect outcome(asked, length) == :conceded
+  expect outcome(asked, Dimension { ..length, is_critical: true }) == :unsettled
+}
