@@ -1,0 +1,12 @@
+import ./rules/advice
+import ./rules/review
+
+test "the example's suggested plan uses all four kinds of fix, and leaves nothing unsettled" {
+  trial = sensor_cover()
+  settled = advice.settle_all(trial.dimensions, trial.forecast(), trial.setup.process_range)
+  expect settled.plan.process == -0.07
+  expect settled.plan.removal(1, 1) == 0.08 and settled.plan.removal(8, 2) == 0.035
+  expect settled.plan.removal(7, 3) == -0.065 and settled.plan.removals.size == 6
+  expect settled.plan.concessions == Set.of([5])
+  expect review.failures(trial.dimensions, settled).all(line => not line.outcome.needs_attention())
+}
