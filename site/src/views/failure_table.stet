@@ -1,0 +1,74 @@
+// Every sample that failed. It has no pages and no filter, so nothing can take one off the list.
+import fields
+import extra/data_table
+import ../rules/review { Failure, Outcome }
+import ../rules/units { Mm }
+import ../state
+import ../words
+import ./outcome_badge { OutcomeBadge }
+
+data Row {
+  id: Text,
+  name: Text,
+  cavity: Int,
+  shot: Int,
+  measured: Mm,
+  miss: Mm,
+  note: Text,
+  forecast: Mm,
+  outcome: Outcome,
+}
+
+pub Row is fields.Fields
+
+const columns = [
+  data_table.column("name", "Dimension"),
+  data_table.column("cavity", "Cavity"),
+  data_table.column("shot", "Shot"),
+  data_table.column("measured", "Measured"),
+  data_table.column("miss", "Out by"),
+  data_table.column("note", "Note"),
+  data_table.column("forecast", "After plan"),
+  data_table.column("outcome", "Outcome"),
+]
+
+fn row_for(failure: Failure) -> Row {
+  sample = failure.sample
+  Row {
+    id: "{failure.id}-{sample.cavity}-{sample.shot}",
+    name: failure.name,
+    cavity: sample.cavity,
+    shot: sample.shot,
+    measured: sample.size,
+    miss: failure.miss,
+    note: note_for(failure),
+    forecast: failure.forecast,
+    outcome: failure.outcome,
+  }
+}
+
+fn note_for(failure: Failure) -> Text {
+  if failure.miss == 0 { return "Passed at the trial" }
+  if failure.has_good_average { "Average passes" } else { "" }
+}
+
+pub view FailureTable() {
+  live rows = state.failures.map(row_for)
+  live table = data_table.table(@rows, row => row.id, columns, is_paged: false)
+
+  <data_table.Table
+    table={@table}
+    label="Failing samples"
+    empty="No sample is outside its limits."
+    class="failures pin-first"
+    cards={false}
+  >
+    view cell(row, field) {
+      match field {
+        "miss" => "{words.signed(row.miss)}"
+        "outcome" => <OutcomeBadge outcome={row.outcome}/>
+        else => "{@table.cell_text(row, field)}"
+      }
+    }
+  </data_table.Table>
+}

@@ -1,0 +1,54 @@
+// The few figures that say how the trial stands.
+import ../rules/shrinkage
+import ../state
+
+pub view Summary() {
+  <dl class="stats">
+    <AtTheTrial/>
+    <AfterThePlan/>
+    <Shrinkage/>
+  </dl>
+}
+
+view AtTheTrial() {
+  live failing = state.dimensions.count(it => not it.failing_samples().is_empty())
+
+  <div id="at-the-trial">
+    <dt>"Failed at the trial"</dt>
+    <dd>"{state.tally.failed} of {state.tally.measured}"</dd>
+    <dd>"samples, in {@failing.with_noun("dimension", "dimensions")}"</dd>
+  </div>
+}
+
+view AfterThePlan() {
+  live tally = state.tally
+
+  <div id="after-the-plan">
+    <dt>"Still unsettled"</dt>
+    <dd class={if @tally.unsettled > 0 { "danger" } else { "success" }}>
+      "{@tally.unsettled}"
+    </dd>
+    if @tally.pushed_out > 0 {
+      <dd class="danger">
+        "the plan fails {@tally.pushed_out.with_noun("good sample", "good samples")}"
+      </dd>
+    } else if @tally.conceded > 0 {
+      <dd>"and {@tally.conceded} under concession"</dd>
+    } else {
+      <dd>"after the plan so far"</dd>
+    }
+  </div>
+}
+
+view Shrinkage() {
+  <div id="shrinkage">
+    <dt>"Shrinkage"</dt>
+    if shrinkage.of_part(state.dimensions) is some(estimate) {
+      <dd>"{estimate}%"</dd>
+      <dd>"the steel was sized for {state.setup.planned_shrinkage}%"</dd>
+    } else {
+      <dd>"No estimate"</dd>
+      <dd>"using the planned {state.setup.planned_shrinkage}%"</dd>
+    }
+  </div>
+}
