@@ -14,6 +14,16 @@ main.flow {
   max-width: 84rem;
 }
 
+.badge.work-cut {
+  color: var(--cut);
+  background: color-mix(in srgb, var(--cut) 13%, transparent);
+}
+
+.badge.work-weld {
+  color: var(--weld);
+  background: color-mix(in srgb, var(--weld) 13%, transparent);
+}
+
 @media screen {
   .failures {
     max-height: 32rem;

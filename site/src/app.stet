@@ -1,6 +1,33 @@
 // A correction sheet for the first parts out of an injection mold.
+import widgets/shortcuts { Command }
+import widgets/toasts
+import widgets/tooltips
+import ./state
 import ./views/corrections { Corrections }
+import ./views/top_bar { TopBar }
+
+type Shortcut = undo | redo
+
+const commands = [
+  Command { id: Shortcut.undo, label: "Undo", keys: "mod+z" },
+  Command { id: Shortcut.redo, label: "Redo", keys: "mod+shift+z" },
+]
 
 view Page() {
-  <main class="flow"><Corrections/></main>
+  var listener = shortcuts.Listener()
+
+  <div
+    on.keydown={
+      shortcut = @listener.press(event, commands) else return
+      match shortcut {
+        :undo => state.undo_edit()
+        :redo => state.redo_edit()
+      }
+    }
+  >
+    <TopBar/>
+    <main class="flow"><Corrections/></main>
+    <toasts.ToastList/>
+    <tooltips.Tooltips/>
+  </div>
 }

@@ -1,10 +1,18 @@
 // The trial that's open, which is saved in the browser, and all that's worked out from it.
 import storage
+import extra/undo
 import ./example
+import ./rules/plan { Plan }
 import ./rules/review
 import ./rules/trial { Trial }
 
-live store = storage.slot("trial", example.sensor_cover(), from_text: Trial.read)
+// An Undo would erase what another tab has done, so its changes end this tab's history.
+live store = storage.slot(
+  "trial",
+  example.sensor_cover(),
+  from_text: Trial.read,
+  on.outside_change: forget_history(),
+)
 
 pub live trial = @store.value
 pub live setup = @trial.setup
@@ -19,3 +27,50 @@ var chosen_id: Int? = none
 pub live chosen = @dimensions.first_where(it => some(it.id) == @chosen_id) else @dimensions.first()
 
 pub fn choose(id: Int) { @chosen_id = id }
+
+var history = undo.History<Trial>.new(max_steps: 200)
+
+// The slider that's being dragged. All its moves make one step of the history.
+var gesture: Text? = none
+
+pub live can_undo = @history.can_undo()
+pub live can_redo = @history.can_redo()
+
+// Every edit comes through here, so every edit is saved and can be undone.
+pub fn save(take changed: Trial, slider: Text? = none) {
+  if changed == @trial { return }
+  if slider is none or slider != @gesture { @history.record(@trial) }
+  @gesture = slider
+  @store.set(changed)
+}
+
+pub fn end_drag() { @gesture = none }
+
+pub fn change(make_change: fn(edit Trial), slider: Text? = none) {
+  var changed = copy @trial
+  make_change(edit changed)
+  save(changed, slider: slider)
+}
+
+pub fn change_plan(make_change: fn(edit Plan), slider: Text? = none) {
+  var plan = copy @trial.plan
+  make_change(edit plan)
+  change(it => it.set_plan(plan), slider: slider)
+}
+
+pub fn undo_edit() {
+  var earlier = copy @trial
+  if @history.undo(edit earlier) { @store.set(earlier) }
+  end_drag()
+}
+
+pub fn redo_edit() {
+  var later = copy @trial
+  if @history.redo(edit later) { @store.set(later) }
+  end_drag()
+}
+
+fn forget_history() {
+  @history.clear()
+  end_drag()
+}

@@ -21,6 +21,12 @@ pub data Plan {
 
 pub fn Plan.removal(self, id: Int, cavity: Int) -> Mm { @removals.get((id, cavity)) else 0 }
 
+// The removal that all these cavities have, if they have the same.
+pub fn Plan.shared_removal(self, id: Int, cavities: [Int]) -> Mm? {
+  first = @removal(id, try cavities.first())
+  if cavities.all(cavity => @removal(id, cavity) == first) { first } else { none }
+}
+
 pub fn Plan.set_removal(edit self, id: Int, cavities: [Int], removal: Removal) {
   for cavity in cavities {
     if removal == 0 {
@@ -82,6 +88,7 @@ test "a correction that's set back to nothing leaves an empty plan" {
   var plan = Plan {}
   plan.set_removal(1, [1, 3], 0.05)
   expect plan.removal(1, 3) == 0.05 and plan.removal(1, 2) == 0 and plan.removal(2, 3) == 0
+  expect plan.shared_removal(1, [1, 3]) == some(0.05) and plan.shared_removal(1, [1, 2]) is none
   plan.set_removal(1, [1, 2, 3], 0)
   expect plan.is_empty()
 }

@@ -1,6 +1,7 @@
 // The screen where misses are looked into and corrections are tried.
 import ../state
 import ../words
+import ./bench { Bench }
 import ./dimension_list { DimensionList }
 import ./failure_table { FailureTable }
 import ./summary { Summary }
@@ -15,6 +16,7 @@ pub view Corrections() {
   <Summary/>
   <div class="workspace">
     <div class="stack"><DimensionList/></div>
+    if state.chosen is some(dimension) { <Bench key={dimension.id} dimension={dimension}/> }
   </div>
   <section>
     <h2>"Failing samples"</h2>

@@ -1,0 +1,68 @@
+import test_tabs { css, open_tab }
+
+with test_tabs
+
+test "the chart splits a dimension's error into common and local parts" {
+  tab = open_tab("/")
+  tab.click("Work on Latch slot")
+  expect tab.texts(css(".lane .error"))
+    == ["−0.001 common", "0.000 local", "+0.001 local", "−0.068 local", "−0.001 local"]
+  expect tab.texts(css(".lane .notable")) == ["−0.068 local"]
+}
+
+test "enlarging an outer dimension is a cut, and enlarging a hole is a weld" {
+  tab = open_tab("/")
+  tab.type("Steel size change for All cavities", "0.1")
+  tab.press("enter")
+  expect tab.texts(css(".lane .badge")) == List.filled(5, "Cut 0.100")
+  expect tab.texts(css("#after-the-plan dd"))[0] == "28"
+
+  tab.click("Work on Latch slot")
+  tab.type("Steel size change for Cavity 3", "0.07")
+  tab.press("enter")
+  expect tab.texts(css(".lane .badge")) == ["Weld 0.070"]
+  expect tab.value("Steel size change for All cavities") == ""
+  expect tab.texts(css("#after-the-plan dd"))[0] == "25"
+}
+
+test "a sample is drawn where the plan would put it, with a ring where it was" {
+  tab = open_tab("/")
+  tab.type("Steel size change for Cavity 1", "0.1")
+  tab.press("enter")
+
+  // The chart runs from 41.850 to 42.150, and the first shot goes from 41.884 to 41.983.
+  lane = ".lane:nth-child(3)"
+  styles = ["band", "ring:nth-child(2)", "dot:nth-child(3)"].map(mark => {
+    tab.attribute(css("{lane} .{mark}"), "style") else ""
+  })
+
+  expect styles[0].contains("left: 33.3%") and styles[0].contains("width: 33.3%")
+  expect styles[1].contains("left: 11.3%") and styles[2].contains("left: 44.3%")
+  expect tab.count(css("{lane} .out")) == 0 and tab.count(css(".lane.all .out")) == 9
+}
+
+test "a whole drag is one step to undo, and the plan outlasts a reload" {
+  tab = open_tab("/")
+  slider = css(`[aria-label="Drag Cavity 2"]`)
+  width = tab.bounding_box(slider).width
+  tab.point_at(slider, width * 0.2, 8.0)
+  tab.pointer_down()
+  for part in [0.3, 0.4, 0.5] { tab.point_at(slider, width * part, 8.0) }
+  tab.pointer_up()
+
+  // The cavity averaged 41.894, and the middle of the slider is 42.000.
+  expect tab.texts(css(".lane .badge")) == ["Cut 0.106"]
+  tab.click("Undo")
+  expect tab.count(css(".lane .badge")) == 0 and tab.is_disabled("Undo")
+  tab.press("ctrl+shift+z")
+  tab.reload()
+  expect tab.texts(css(".lane .badge")) == ["Cut 0.106"]
+}
+
+test "a correction of over ten millimeters is refused" {
+  tab = open_tab("/")
+  tab.type("Steel size change for Cavity 1", "42")
+  tab.press("enter")
+  expect tab.is_visible("A correction can be at most 10.000 mm.")
+  expect tab.value("Steel size change for Cavity 1") == "0.000" and tab.is_disabled("Undo")
+}

@@ -1,0 +1,31 @@
+// The bar along the top of every screen.
+import icons { Icon }
+import ../state
+
+pub view TopBar() {
+  <header class="top-bar">
+    <span class="brand">
+      <Icon name={icons.ruler_dimension_line}/>"Mold Trial Correction Sheet"
+    </span>
+    <div class="tools">
+      <button
+        class="ghost icon"
+        aria-label="Undo"
+        data-tip="Undo"
+        disabled={not state.can_undo}
+        on.click={state.undo_edit()}
+      >
+        <Icon name={icons.undo_2}/>
+      </button>
+      <button
+        class="ghost icon"
+        aria-label="Redo"
+        data-tip="Redo"
+        disabled={not state.can_redo}
+        on.click={state.redo_edit()}
+      >
+        <Icon name={icons.redo_2}/>
+      </button>
+    </div>
+  </header>
+}
