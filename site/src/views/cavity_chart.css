@@ -6,7 +6,7 @@
 
 .lane {
   display: grid;
-  grid-template-columns: 7rem minmax(0, 1fr) 11.5rem;
+  grid-template-columns: var(--lane-columns);
   gap: 0 1rem;
   align-items: center;
   padding: 0.25rem 0.5rem;
@@ -122,7 +122,6 @@ input[type="range"]::-moz-range-thumb {
   }
 
   .lane {
-    grid-template-columns: 1fr auto;
     gap: 0.375rem;
     padding: 0.5rem 0.75rem;
   }

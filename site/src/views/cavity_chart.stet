@@ -15,7 +15,7 @@ pub view CavityChart(dimension: Dimension) {
   live found = diagnose(dimension)
   live odd = (@found?.odd_cavities() else []).map(it => it.cavity)
 
-  <div class="chart" class.fixed={not dimension.has_own_steel()}>
+  <div class="chart">
     <Heading dimension={dimension}/>
     if state.setup.cavities > 1 {
       <Lane

@@ -1,0 +1,65 @@
+// Says in plain sentences what the measurements of a dimension show.
+import ./rules/diagnosis { CavityError, Diagnosis, diagnose }
+import ./rules/dimension { Dimension }
+import ./rules/shrinkage
+import ./rules/trial { Setup }
+import ./rules/units { Mm }
+import ./words
+
+pub fn findings(dimension: Dimension, setup: Setup) -> List<Text> {
+  found = diagnose(dimension) else return ["No part has been measured for this dimension yet."]
+  var sentences = errors(found)
+  for it in found.unstable_cavities() {
+    sentences.push(
+      "Cavity {it.cavity} scatters by {it.scatter} from shot to shot, which is wider than the limits."
+    )
+  }
+
+  for cavity in shrinkage.doubtful_cavities(dimension) {
+    sentences.push(
+      "In cavity {cavity} the steel and the parts differ by over 10%, so check for a typing slip."
+    )
+  }
+
+  missing = setup.cavity_numbers().filter(cavity => not dimension.is_measured_in(cavity))
+  if not missing.is_empty() {
+    sentences.push("There are no samples from {words.cavities(missing, setup)}.")
+  }
+
+  sentences
+}
+
+fn errors(found: Diagnosis) -> List<Text> {
+  if found.cavities.size == 1 {
+    return ["The parts average {away(found.common)} the middle of the limits."]
+  }
+
+  odd = found.odd_cavities()
+  common = if found.has_common_error() {
+    "Common error: the typical cavity runs {away(found.common)} the middle of the limits."
+  } else {
+    "No common error: the typical cavity runs near the middle of the limits."
+  }
+
+  if odd.is_empty() { return [common, "No cavity stands apart from the rest."] }
+
+  // With no third cavity to side with either, neither can be called the odd one.
+  if found.cavities is [first, second] {
+    gap = (first.average - second.average).abs()
+    return [common, "Local error: cavities {first.cavity} and {second.cavity} are {gap} apart."]
+  }
+
+  [common] + odd.map(local_error)
+}
+
+fn local_error(it: CavityError) -> Text {
+  error = "Local error: cavity {it.cavity} runs {away(it.local)} the typical one."
+  offset = it.steel_offset else return error
+  if it.is_explained_by_steel() == some(true) {
+    "{error} Its steel is {away(offset)} too, which accounts for it."
+  } else {
+    "{error} Its steel doesn’t account for that, so check its gate and cooling before any cut."
+  }
+}
+
+fn away(error: Mm) -> Text { "{error.abs()} {if error < 0 { "under" } else { "over" }}" }

@@ -1,0 +1,29 @@
+import test_tabs { css, open_tab }
+
+with test_tabs
+
+test "the bench says whether an error is common or local" {
+  tab = open_tab("/")
+  expect tab.texts(css(".findings")) == [
+    "Common error: the typical cavity runs 0.110 under the middle of the limits. No cavity stands apart from the rest.",
+  ]
+  tab.click("Work on Latch slot")
+  expect tab.texts(css(".findings")) == [
+    "No common error: the typical cavity runs near the middle of the limits. Local error: cavity 3 runs 0.068 under the typical one. Its steel is 0.068 under too, which accounts for it.",
+  ]
+}
+
+test "a cut that's made by hand shows the linked dimension that it pushes out" {
+  tab = open_tab("/")
+  tab.click("Work on Height")
+  expect tab.texts(css(".linked .standing > *")) == ["Passes", "takes 100% of this work"]
+  tab.type("Drag All cavities", "50")
+  expect tab.texts(css(".linked .badge")) == ["Pushed out"]
+  expect tab.attribute(css("#bench svg[role=img]"), "aria-label")
+    == some("A cut makes the part larger")
+  expect tab.texts(css("#after-the-plan dd")) == ["40", "the plan fails 12 good samples"]
+
+  tab.click("Floor thickness")
+  expect tab.texts(css(".linked .standing > *")) == ["Fixed by plan", "passes on 100% of its work"]
+  expect tab.count(css("#bench input")) == 0
+}
