@@ -1,7 +1,7 @@
 // Puts numbers and lists into the page's words.
 import ./rules/dimension { Limits }
 import ./rules/trial { Setup }
-import ./rules/units { Mm }
+import ./rules/units { Mm, Percent }
 
 pub fn signed(amount: Mm) -> Text {
   if amount == 0 { return "{amount}" }
@@ -9,6 +9,10 @@ pub fn signed(amount: Mm) -> Text {
 }
 
 pub fn limits(range: Limits) -> Text { "{range.lower} – {range.upper}" }
+
+pub fn packing(shrinkage_change: Percent) -> Text {
+  if shrinkage_change < 0 { "Pack harder" } else { "Pack less" }
+}
 
 pub fn series(items: [Text]) -> Text {
   last = items.last() else return ""

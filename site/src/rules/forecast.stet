@@ -58,6 +58,19 @@ pub fn Forecast.misses(self, dimension: Dimension) -> List<Sample> {
   dimension.samples.filter(sample => not @passes(dimension, sample))
 }
 
+// The drawing's limits, widened just enough to take in every sample after the plan.
+pub fn Forecast.limits_needed(self, dimension: Dimension) -> (Mm, Mm) {
+  claim every it in dimension.samples { result.0 <= @size(dimension, it) <= result.1 }
+
+  var lower = Mm(dimension.limits.lower), upper = Mm(dimension.limits.upper)
+  for sample in dimension.samples {
+    lower = min(lower, @size(dimension, sample))
+    upper = max(upper, @size(dimension, sample))
+  }
+
+  (lower, upper)
+}
+
 // A dimension that has since been marked critical isn't conceded, whatever the plan says.
 pub fn Forecast.is_conceded(self, dimension: Dimension) -> Bool {
   @plan.concessions.has(dimension.id) and not dimension.is_critical

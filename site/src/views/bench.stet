@@ -8,6 +8,7 @@ import ../words
 import ./cavity_chart { CavityChart }
 import ./links { Links }
 import ./section { Section }
+import ./ways { Ways }
 
 pub view Bench(dimension: Dimension) {
   live removals = state.setup.cavity_numbers()
@@ -26,6 +27,7 @@ pub view Bench(dimension: Dimension) {
       <Links dimension={dimension}/>
     </div>
     <Hint dimension={dimension}/>
+    <Ways dimension={dimension}/>
   </article>
 }
 

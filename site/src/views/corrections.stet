@@ -1,10 +1,24 @@
 // The screen where misses are looked into and corrections are tried.
+import icons { Icon }
+import widgets/toasts
+import ../rules/advice
+import ../rules/plan { Plan }
 import ../state
 import ../words
 import ./bench { Bench }
 import ./dimension_list { DimensionList }
 import ./failure_table { FailureTable }
+import ./process { Process }
 import ./summary { Summary }
+
+fn suggest_plan() {
+  plan = advice.settle_all(state.dimensions, state.forecast, state.setup.process_range).plan
+  state.change(it => it.set_plan(plan))
+  left = state.tally.unsettled
+  if left > 0 {
+    toasts.show("No safe fix was found for {left.with_noun("sample", "samples")}.", kind: :warning)
+  }
+}
 
 pub view Corrections() {
   <header>
@@ -12,10 +26,21 @@ pub view Corrections() {
       <h1>{words.title(state.setup)}</h1>
       <p>{words.subtitle(state.setup)}</p>
     </hgroup>
+    <button
+      class="ghost"
+      disabled={state.trial.plan.is_empty()}
+      on.click={state.change(it => it.set_plan(Plan {}))}
+    >
+      "Clear the plan"
+    </button>
+    <button class="primary" disabled={state.tally.unsettled == 0} on.click={suggest_plan()}>
+      <Icon name={icons.wand_sparkles}/>
+      if state.trial.plan.is_empty() { "Suggest a plan" } else { "Suggest the rest" }
+    </button>
   </header>
   <Summary/>
   <div class="workspace">
-    <div class="stack"><DimensionList/></div>
+    <div class="stack"><DimensionList/><Process/></div>
     if state.chosen is some(dimension) { <Bench key={dimension.id} dimension={dimension}/> }
   </div>
   <section>

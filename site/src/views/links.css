@@ -12,6 +12,9 @@
 }
 
 button {
+  display: flex;
+  gap: 0.375rem;
+  align-items: center;
   justify-content: start;
   text-align: start;
   white-space: normal;

@@ -1,0 +1,80 @@
+// Puts each way to settle a miss into words, and the reason when it's closed.
+import ./rules/dimension { Dimension }
+import ./rules/fix { Advice, Fix, Obstacle, SteelWork }
+import ./rules/plan { work_for }
+import ./rules/trial { Trial }
+import ./words
+
+pub data Wording { title: Text, detail: Text }
+
+pub fn wording(advice: Advice, target: Dimension, trial: Trial) -> Wording {
+  match advice {
+    :open(fix) => Wording { title: title(fix), detail: detail(fix, target, trial) }
+    :closed(obstacle) => refusal(obstacle, trial)
+  }
+}
+
+fn title(fix: Fix) -> Text {
+  match fix {
+    :steel(work) => match work_for(work.removal) {
+      some(kind) => "{kind.label} {work.removal.abs()}"
+      none => "Leave the steel alone"
+    }
+    :process(change) => if change == 0 { "Leave the process alone" } else { "Change the process" }
+    :concession(_) => "Ask for a concession"
+  }
+}
+
+fn detail(fix: Fix, target: Dimension, trial: Trial) -> Text {
+  forecast = trial.forecast()
+  match fix {
+    :steel(work) if work.removal < 0 => "{place(work, trial)}. Adding steel is slow and costly."
+    :steel(work) => "{place(work, trial)}."
+    :process(change) if change == 0 => "It passes at the trial’s own settings."
+    :process(change) =>
+      "{words.packing(change)}, for a shrinkage of {forecast.shrinkage + change}%."
+    :concession(_) => {
+      (lower, upper) = forecast.limits_needed(target)
+      "The customer would have to accept {lower} – {upper}."
+    }
+  }
+}
+
+fn place(work: SteelWork, trial: Trial) -> Text {
+  steel =
+    trial.dimension(work.source)?.steel_name else panic("only a dimension’s own steel is worked")
+  "{steel}, in {words.cavities(work.cavities, trial.setup)}"
+}
+
+fn refusal(obstacle: Obstacle, trial: Trial) -> Wording {
+  setup = trial.setup
+  (heading, reason): (Text, Text) = match obstacle {
+    :harms(:steel(work), name) => (
+      steel_refusal(work),
+      "{place(work, trial)}: enough to settle this would leave {name} out of limits.",
+    )
+    :harms(_, name) => ("No process change", "It would leave {name} out of limits.")
+    :unmeasured(work, name, cavity) =>
+      (steel_refusal(work), "{name} would move too, so measure it in cavity {cavity} first.")
+    :scatter(cavities) => (
+      "No steel size fits",
+      "The shots from {words.cavities(cavities, setup)} vary too much. Steady the process first.",
+    )
+    :too_deep(cavities) => (
+      "No steel size fits",
+      "The miss in {words.cavities(cavities, setup)} is too large to correct. Check the numbers.",
+    )
+    :no_steel => ("No steel to work on", "Give it steel of its own, or a link, on the drawing.")
+    :beyond_process => (
+      "No process change",
+      "Nothing within ±{setup.process_range}% of shrinkage brings every sample in.",
+    )
+    :critical => ("No concession", "This dimension is critical.")
+  }
+
+  Wording { title: heading, detail: reason }
+}
+
+fn steel_refusal(work: SteelWork) -> Text {
+  if work.removal < 0 { "No weld" } else { "No cut" }
+}

@@ -1,0 +1,94 @@
+// The ways to settle the dimension on the bench, and the ones that the plan already has.
+import icons { Icon }
+import ../advice_words { wording }
+import ../rules/advice { ways_to_settle }
+import ../rules/dimension { Dimension }
+import ../rules/fix { Advice, Fix, applied }
+import ../state
+
+pub view Ways(dimension: Dimension) {
+  live is_conceded = state.forecast.is_conceded(dimension)
+  live ways = ways_to_settle(state.dimensions, state.forecast, dimension, state.setup.process_range)
+    .filter(advice => not (@is_conceded and advice is :open(:concession(_))))
+
+  <div class="stack settling" tabindex="-1">
+    <Planned dimension={dimension}/>
+    if not @ways.is_empty() {
+      <ul class="ways" aria-label="Ways to settle {dimension.name}">
+        for i, advice in @ways key i {
+          <Way advice={advice} dimension={dimension} is_best={i == 0 and not @is_conceded}/>
+        }
+      </ul>
+    }
+  </div>
+}
+
+view Way(advice: Advice, dimension: Dimension, is_best: Bool) {
+  live said = wording(advice, dimension, state.trial)
+
+  // The cards move up once one is taken, so the second half of a double click would take another.
+  fn take_up(fix: Fix, clicks: Int) {
+    if clicks > 1 { return }
+    plan = applied(state.forecast, fix).plan
+    state.change(it => it.set_plan(plan))
+  }
+
+  <li class.closed={advice is :closed(_)}>
+    <b><Icon name={icon_for(advice)}/>{@said.title}</b>
+    <small>{@said.detail}</small>
+    if advice is :open(fix) {
+      <button
+        class="small"
+        class.best={is_best}
+        aria-label="Try: {@said.title}. {@said.detail}"
+        on.click={take_up(fix, event.click_count)}
+      >
+        if is_best { "Try the suggestion" } else { "Try this" }
+      </button>
+    }
+  </li>
+}
+
+fn icon_for(advice: Advice) -> icons.Drawing {
+  match advice {
+    :open(:steel(work)) => if work.removal < 0 { icons.flame } else { icons.drill }
+    :open(:process(_)) => icons.gauge
+    :open(:concession(_)) => icons.handshake
+    :closed(_) => icons.ban
+  }
+}
+
+view Planned(dimension: Dimension) {
+  live has_steel_work = state.trial.plan.removals.any(((id, _), _) => id == dimension.id)
+  live is_conceded = state.forecast.is_conceded(dimension)
+  live is_in_limits =
+    not dimension.samples.is_empty() and state.forecast.misses(dimension).is_empty()
+
+  <div class="row planned">
+    if @is_in_limits {
+      <span class="status success">
+        if state.trial.plan.is_empty() {
+          "Every sample is within its limits."
+        } else {
+          "With this plan, every sample is within its limits."
+        }
+      </span>
+    } else if @is_conceded {
+      (lower, upper) = state.forecast.limits_needed(dimension)
+      <span class="status warning">"The customer is asked to accept {lower} – {upper}."</span>
+    }
+    if @is_conceded {
+      <button
+        class="small"
+        on.click={state.change_plan(it => it.set_concession(dimension.id, false))}
+      >
+        "Withdraw the concession"
+      </button>
+    }
+    if @has_steel_work {
+      <button class="small" on.click={state.change_plan(it => it.clear_steel(dimension.id))}>
+        "Take back the steel work"
+      </button>
+    }
+  </div>
+}

@@ -1,0 +1,82 @@
+import test_tabs { BrowserTab, css, open_tab }
+
+with test_tabs
+
+fn ways(tab: BrowserTab) -> List<Text> { tab.texts(css(".ways li > :not(button)")) }
+
+test "a suggested cut settles its dimension, and the linked wall still passes" {
+  tab = open_tab("/")
+  expect ways(tab) == [
+    "Cut 0.110",
+    "Cavity side walls, in all cavities.",
+    "Ask for a concession",
+    "The customer would have to accept 41.881 – 42.050.",
+    "No process change",
+    "Nothing within ±0.10% of shrinkage brings every sample in.",
+  ]
+  tab.click(css(".best"))
+  expect tab.texts(css(".dimensions .badge"))[..3] == ["Fixed by plan", "Passes", "Passes"]
+  expect ways(tab).is_empty()
+    and tab.is_visible("With this plan, every sample is within its limits.")
+  tab.click("Take back the steel work")
+  expect tab.is_disabled("Clear the plan")
+}
+
+test "a cut that would push the floor out isn't offered, and a concession is" {
+  tab = open_tab("/")
+  tab.click("Work on Height")
+  expect ways(tab)[..4] == [
+    "Ask for a concession",
+    "The customer would have to accept 11.927 – 12.050.",
+    "No cut",
+    "Cavity floor, in all cavities: enough to settle this would leave Floor thickness out of limits.",
+  ]
+  expect tab.count(css(".ways button")) == 1
+  tab.click(css(".best"))
+  expect tab.texts(css("#after-the-plan dd")) == ["28", "and 12 under concession"]
+  tab.click("Withdraw the concession")
+  expect tab.texts(css("#after-the-plan dd"))[0] == "40"
+}
+
+test "a critical hole that's too small can only be welded" {
+  tab = open_tab("/")
+  tab.click("Work on Latch slot")
+  expect ways(tab)[..2]
+    == ["Weld 0.070", "Latch core, in cavity 3. Adding steel is slow and costly."]
+  expect ways(tab)[4..] == ["No concession", "This dimension is critical."]
+}
+
+test "an overcut is answered with a smaller cut, and not with a weld" {
+  tab = open_tab("/")
+  tab.type("Drag All cavities", "200")
+  expect ways(tab)[0] == "Cut 0.110"
+  tab.click("Work on Inner width")
+  tab.type("Drag Cavity 1", "-100")
+  expect ways(tab)[0] == "Leave the steel alone"
+}
+
+test "the process moves every dimension, and the suggestion sets its slider" {
+  tab = open_tab("/")
+  tab.type("Process", "-10")
+  expect tab.texts(css(".process output")) == ["Pack less: shrinkage 0.62% → 0.72%"]
+  expect tab.texts(css(".dimensions .badge"))[1] == "Pushed out"
+  tab.click("Work on Overall length")
+  tab.click(css(".best"))
+  expect tab.texts(css(".process output")) == ["Pack harder: shrinkage 0.62% → 0.55%"]
+  expect tab.value("Process") == "7"
+}
+
+test "a suggested plan settles the example, and its failing samples are still counted" {
+  tab = open_tab("/")
+  tab.click("Suggest a plan")
+  expect tab.texts(css(".dimensions .badge")) == [
+    "Fixed by plan", "Passes", "Passes", "Fixed by plan", "Concession", "Passes", "Fixed by plan",
+    "Fixed by plan",
+  ]
+  expect tab.texts(css("#at-the-trial dd"))[0] == "40 of 96"
+  expect tab.texts(css("#after-the-plan dd")) == ["0", "and 12 under concession"]
+  expect tab.texts(css(".failures tr")).has("Outer width 1 1 41.884 −0.066 41.993 Fixed by plan")
+  expect tab.is_disabled("Suggest the rest") and tab.count(css(".toast")) == 0
+  tab.click("Clear the plan")
+  expect tab.texts(css("#after-the-plan dd"))[0] == "40"
+}
