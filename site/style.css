@@ -25,7 +25,7 @@ main.flow {
 }
 
 @media screen {
-  .failures {
+  section > .failures {
     max-height: 32rem;
   }
 }

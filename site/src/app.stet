@@ -1,9 +1,12 @@
 // A correction sheet for the first parts out of an injection mold.
 import widgets/shortcuts { Command }
+import widgets/tabs
 import widgets/toasts
 import widgets/tooltips
+import ./screen
 import ./state
 import ./views/corrections { Corrections }
+import ./views/sheet { Sheet }
 import ./views/top_bar { TopBar }
 
 type Shortcut = undo | redo
@@ -26,7 +29,14 @@ view Page() {
     }
   >
     <TopBar/>
-    <main class="flow"><Corrections/></main>
+    <tabs.Panel id="screens">
+      <main class="flow">
+        match screen.current {
+          :corrections => <Corrections/>
+          :sheet => <Sheet/>
+        }
+      </main>
+    </tabs.Panel>
     <toasts.ToastList/>
     <tooltips.Tooltips/>
   </div>

@@ -1,6 +1,7 @@
 // Says in plain sentences what the measurements of a dimension show.
 import ./rules/diagnosis { CavityError, Diagnosis, diagnose }
-import ./rules/dimension { Dimension }
+import ./rules/dimension { Dimension, distinct_cavities }
+import ./rules/forecast { Forecast }
 import ./rules/shrinkage
 import ./rules/trial { Setup }
 import ./rules/units { Mm }
@@ -21,12 +22,33 @@ pub fn findings(dimension: Dimension, setup: Setup) -> List<Text> {
     )
   }
 
-  missing = setup.cavity_numbers().filter(cavity => not dimension.is_measured_in(cavity))
+  missing = unmeasured(dimension, setup)
   if not missing.is_empty() {
     sentences.push("There are no samples from {words.cavities(missing, setup)}.")
   }
 
   sentences
+}
+
+// What a plan leaves open in a dimension. A good part that it would fail is named even under a
+// concession, since the plan is what spoils it.
+pub fn loose_ends(dimension: Dimension, forecast: Forecast, setup: Setup) -> List<Text> {
+  misses = forecast.misses(dimension)
+  spoiled = distinct_cavities(misses.filter(it => dimension.limits.accepts(it.size)))
+  still_out = distinct_cavities(misses.filter(it => not dimension.limits.accepts(it.size)))
+  problems: List<(Text, List<Int>)> = [
+    ("has good samples that this plan would push out of limits", spoiled),
+    ("is still out of limits", if forecast.is_conceded(dimension) { [] } else { still_out }),
+    ("hasn’t been measured", unmeasured(dimension, setup)),
+  ]
+
+  problems.filter(((_, cavities)) => not cavities.is_empty()).map(((problem, cavities)) => {
+    "{dimension.name} {problem} in {words.cavities(cavities, setup)}."
+  })
+}
+
+fn unmeasured(dimension: Dimension, setup: Setup) -> List<Int> {
+  setup.cavity_numbers().filter(cavity => not dimension.is_measured_in(cavity))
 }
 
 fn errors(found: Diagnosis) -> List<Text> {

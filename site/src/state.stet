@@ -2,6 +2,7 @@
 import storage
 import extra/undo
 import ./example
+import ./rules/jobs { jobs_in }
 import ./rules/plan { Plan }
 import ./rules/review
 import ./rules/trial { Trial }
@@ -20,6 +21,7 @@ pub live dimensions = @trial.dimensions
 pub live forecast = @trial.forecast()
 pub live failures = review.failures(@dimensions, @forecast)
 pub live tally = review.tally(@dimensions, @failures)
+pub live jobs = jobs_in(@trial.plan, @dimensions, @setup.cavity_numbers())
 
 var chosen_id: Int? = none
 

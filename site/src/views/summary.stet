@@ -6,6 +6,7 @@ pub view Summary() {
   <dl class="stats">
     <AtTheTrial/>
     <AfterThePlan/>
+    <SteelWork/>
     <Shrinkage/>
   </dl>
 }
@@ -37,6 +38,19 @@ view AfterThePlan() {
     } else {
       <dd>"after the plan so far"</dd>
     }
+  </div>
+}
+
+view SteelWork() {
+  live cuts = state.jobs.count(job => job.removal > 0)
+  live welds = state.jobs.count(job => job.removal < 0)
+
+  <div id="steel-work">
+    <dt>"Steel work"</dt>
+    <dd>{@cuts.with_noun("cut", "cuts")}</dd>
+    <dd class.warning={@welds > 0}>
+      if @welds == 0 { "and no welding" } else { "and {@welds.with_noun("weld", "welds")}" }
+    </dd>
   </div>
 }
 

@@ -1,5 +1,7 @@
 // The bar along the top of every screen.
 import icons { Icon }
+import widgets/tabs
+import ../screen { Screen }
 import ../state
 
 pub view TopBar() {
@@ -7,6 +9,15 @@ pub view TopBar() {
     <span class="brand">
       <Icon name={icons.ruler_dimension_line}/>"Mold Trial Correction Sheet"
     </span>
+    <tabs.Tabs
+      id="screens"
+      aria-label="Screens"
+      items={Screen.all}
+      selected={screen.current}
+      on.select={screen.show(value)}
+    >
+      view label(item) { {item.label} }
+    </tabs.Tabs>
     <div class="tools">
       <button
         class="ghost icon"

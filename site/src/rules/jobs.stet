@@ -1,0 +1,48 @@
+// Turns a plan into the toolroom's list of jobs.
+import ./dimension { Dimension }
+import ./plan { Plan }
+import ./units { Mm }
+
+// One depth of work on the steel of the dimension `id`, in all the cavities that get it.
+pub data Job { id: Int, removal: Mm, cavities: List<Int> }
+
+fn jobs_for(id: Int, cavities: [Int], plan: Plan) -> List<Job> {
+  claim every job in result {
+    job.id == id
+      and job.removal != 0
+      and every it in job.cavities { plan.removal(id, it) == job.removal }
+  }
+
+  claim every it in cavities {
+    plan.removal(id, it) == 0 or any job in result { job.cavities.has(it) }
+  }
+
+  var depths = List<Mm>()
+  for cavity in cavities {
+    depth = plan.removal(id, cavity)
+    if depth != 0 and not depths.has(depth) { depths.push(depth) }
+  }
+
+  depths.map(removal => {
+    Job { id, removal, cavities: cavities.filter(it => plan.removal(id, it) == removal) }
+  })
+}
+
+// Welds come first, since their heat can move steel that has already been cut to size.
+pub fn jobs_in(plan: Plan, dimensions: [Dimension], cavities: [Int]) -> List<Job> {
+  // The toolroom is told nothing but what was planned, and none of that is left out.
+  claim every job in result {
+    job.removal != 0 and every it in job.cavities { plan.removal(job.id, it) == job.removal }
+  }
+
+  claim every dimension in dimensions {
+    every it in cavities {
+      plan.removal(dimension.id, it) == 0
+        or any job in result { job.id == dimension.id and job.cavities.has(it) }
+    }
+  }
+
+  var found = dimensions.flat_map(dimension => jobs_for(dimension.id, cavities, plan))
+  found.sort_by(job => job.removal > 0)
+  found
+}

@@ -1,0 +1,10 @@
+// Which of the page's screens is showing.
+
+pub table Screen | label: Str {
+  corrections    | "Corrections"
+  sheet          | "Toolroom sheet"
+}
+
+pub var current = Screen.corrections
+
+pub fn show(screen: Screen) { @current = screen }

@@ -1,0 +1,123 @@
+// The instructions for the toolroom, laid out as they're printed.
+import icons { Icon }
+import ../findings { loose_ends }
+import ../rules/dimension { distinct_cavities }
+import ../rules/review
+import ../rules/shrinkage
+import ../state
+import ../words
+import ./failure_table { FailureTable }
+import ./job_card { JobCard }
+import ./term { Heading, Term }
+
+pub view Sheet() {
+  <div class="row controls">
+    <label>
+      <input
+        type="checkbox"
+        role="switch"
+        checked={term.shows_chinese}
+        on.change={term.show_chinese(checked)}
+      />
+      "Add Chinese headings"
+    </label>
+    <button class="primary end" on.click={Window.print()}>
+      <Icon name={icons.printer}/>"Print"
+    </button>
+  </div>
+  <article class="paper light">
+    <h1><Term heading={:sheet}/></h1>
+    <TitleBlock/>
+    <Unsettled/>
+    <SteelWork/>
+    <ProcessChange/>
+    <Concessions/>
+    <div class="signatures">
+      for heading in [Heading.prepared, :approved, :toolmaker] {
+        <span><Term heading={heading}/></span>
+      }
+    </div>
+    <h2><Term heading={:failures}/></h2>
+    <FailureTable/>
+  </article>
+}
+
+view TitleBlock() {
+  live setup = state.setup
+  live shrank = if shrinkage.of_part(state.dimensions) is some(estimate) {
+    "{estimate}% (planned {@setup.planned_shrinkage}%)"
+  } else {
+    "planned {@setup.planned_shrinkage}%"
+  }
+
+  <dl class="title-block">
+    <div><dt><Term heading={:mold}/></dt><dd>{@setup.mold}</dd></div>
+    <div><dt><Term heading={:part}/></dt><dd>{@setup.part}</dd></div>
+    <div><dt><Term heading={:material}/></dt><dd>{@setup.material}</dd></div>
+    <div><dt><Term heading={:trial}/></dt><dd>"T{@setup.round}"</dd></div>
+    <div><dt><Term heading={:shrinkage}/></dt><dd>{@shrank}</dd></div>
+  </dl>
+}
+
+// Whoever holds the paper has to see what the plan leaves open, before any steel is touched.
+view Unsettled() {
+  live warnings = state.dimensions.flat_map(it => loose_ends(it, state.forecast, state.setup))
+
+  if not @warnings.is_empty() {
+    <div class="unsettled">
+      <h2><Term heading={:unsettled}/></h2>
+      <ul>
+        for i, warning in @warnings key i { <li>{warning}</li> }
+      </ul>
+    </div>
+  }
+}
+
+view SteelWork() {
+  <h2><Term heading={:steel_work}/></h2>
+  if state.jobs.is_empty() {
+    <p>"No steel work is planned."</p>
+  } else {
+    <p class="muted">
+      "Sizes are in mm. Each depth is the total across the dimension, not per side."
+    </p>
+    <ol>
+      for job in state.jobs key "{job.id} {job.removal}" { <JobCard job={job}/> }
+    </ol>
+  }
+}
+
+view ProcessChange() {
+  change = state.trial.plan.process
+  now = state.forecast.shrinkage
+
+  <h2><Term heading={:process}/></h2>
+  <p id="process">
+    if change == 0 {
+      "Run the next trial at the same settings."
+    } else {
+      "{words.packing(change)}, to take the shrinkage from {now}% to {now + change}%."
+      if not state.jobs.is_empty() {
+        " The steel work counts on this, so prove it on the press before any steel is touched."
+      }
+    }
+  </p>
+}
+
+view Concessions() {
+  live conceded = state.dimensions.filter(it => review.outcome(state.forecast, it) == :conceded)
+
+  if not @conceded.is_empty() {
+    <h2><Term heading={:concessions}/></h2>
+    <ul id="concessions">
+      for dimension in @conceded {
+        (lower, upper) = state.forecast.limits_needed(dimension)
+        cavities = distinct_cavities(state.forecast.misses(dimension))
+        <li>
+          <b>{dimension.name}</b>
+          ", {words.cavities(cavities, state.setup)}: accept {lower} – {upper} in place of {words.limits(dimension.limits)}."
+        </li>
+      }
+    </ul>
+  }
+}

@@ -1,0 +1,71 @@
+import test_tabs { css, open_tab }
+
+with test_tabs
+
+test "the sheet gives each job's sizes, the process change and the concession" {
+  tab = open_tab("/")
+  tab.click("Suggest a plan")
+  expect tab.texts(css("#steel-work dd")) == ["2 cuts", "and 1 weld"]
+  tab.click("Toolroom sheet")
+  expect tab.texts(css(".title-block dd"))
+    == ["DG-2417", "Sensor cover", "PC/ABS", "T1", "0.62% (planned 0.50%)"]
+  expect tab.texts(css(".job h3")) == [
+    "Weld 0.065 · Latch core, cavity 3",
+    "Cut 0.080 · Cavity side walls, all cavities",
+    "Cut 0.035 · Boss pocket, cavity 2",
+  ]
+  expect tab.texts(css(".job p"))[..2] == [
+    "Weld up and refinish, to make Latch slot larger. The drawing asks for 6.000 – 6.060.",
+    "Remove steel, to make Outer width larger. The drawing asks for 41.950 – 42.050. This also moves Side wall.",
+  ]
+  expect tab.texts(css(".job tbody tr:has(b)")) == [
+    "3 5.998 6.063 5.961 6.030",
+    "1 42.150 42.230 41.888 41.997",
+    "2 42.153 42.233 41.894 42.003",
+    "3 42.148 42.228 41.885 41.994",
+    "4 42.151 42.231 41.892 42.001",
+    "2 5.037 5.072 5.004 5.043",
+  ]
+  expect tab.texts(css("#process"))[0]
+    .starts_with("Pack harder, to take the shrinkage from 0.62% to 0.55%.")
+  expect tab.texts(css("#concessions li"))
+    == ["Height, all cavities: accept 11.935 – 12.050 in place of 11.950 – 12.050."]
+  expect tab.count(css(".unsettled")) == 0
+}
+
+test "cutting a hole's core makes the steel smaller" {
+  tab = open_tab("/")
+  tab.click("Work on Inner width")
+  tab.type("Drag Cavity 2", "-20")
+  tab.click("Toolroom sheet")
+  expect tab.texts(css(".job h3")) == ["Cut 0.020 · Core side walls, cavity 2"]
+  expect tab.texts(css(".job p"))[0].starts_with("Remove steel, to make Inner width smaller.")
+  expect tab.texts(css(".job tbody tr:has(b)")) == ["2 38.212 38.192 37.978 37.958"]
+}
+
+test "the sheet warns of whatever the plan leaves open or spoils" {
+  tab = open_tab("/")
+  tab.click("Work on Height")
+  tab.type("Drag Cavity 2", "60")
+  tab.click("Toolroom sheet")
+  expect tab.texts(css(".unsettled li")) == [
+    "Outer width is still out of limits in all cavities.",
+    "Overall length is still out of limits in all cavities.",
+    "Height is still out of limits in cavities 1, 3 and 4.",
+    "Floor thickness has good samples that this plan would push out of limits in cavity 2.",
+    "Latch slot is still out of limits in cavity 3.",
+    "Screw boss is still out of limits in cavity 2.",
+  ]
+}
+
+test "a printout has every failing sample, and none of the controls" {
+  tab = open_tab("/")
+  tab.click("Suggest a plan")
+  tab.click("Toolroom sheet")
+  tab.click("Add Chinese headings")
+  expect tab.is_visible("Print") and tab.is_visible("Undo")
+  tab.set_printing(true)
+  expect tab.texts(css("h1")) == ["Mold correction sheet 改模通知单"]
+  expect tab.count(css(".failures .badge")) == 40
+  expect not tab.is_visible("Print") and not tab.is_visible("Undo")
+}
