@@ -22,14 +22,14 @@ data Row {
 pub Row is fields.Fields
 
 const columns = [
-  data_table.column("name", "Dimension"),
-  data_table.column("cavity", "Cavity"),
-  data_table.column("shot", "Shot"),
-  data_table.column("measured", "Measured"),
-  data_table.column("miss", "Out by"),
-  data_table.column("note", "Note"),
-  data_table.column("forecast", "After plan"),
-  data_table.column("outcome", "Outcome"),
+  data_table.column("name", "Dimension", width: 140),
+  data_table.column("cavity", "Cavity", width: 76),
+  data_table.column("shot", "Shot", width: 64),
+  data_table.column("measured", "Measured", width: 92),
+  data_table.column("miss", "Out by", width: 80),
+  data_table.column("note", "Note", width: 124),
+  data_table.column("forecast", "After plan", width: 92),
+  data_table.column("outcome", "Outcome", width: 116),
 ]
 
 fn row_for(failure: Failure) -> Row {
@@ -48,7 +48,7 @@ fn row_for(failure: Failure) -> Row {
 }
 
 fn note_for(failure: Failure) -> Text {
-  if failure.miss == 0 { return "Passed at the trial" }
+  if failure.miss == 0 { return "Was passing" }
   if failure.has_good_average { "Average passes" } else { "" }
 }
 

@@ -1,13 +1,20 @@
 .controls,
 .paper {
   width: 100%;
-  max-width: 54rem;
+  max-width: 57rem;
   margin-inline: auto;
 }
 
 .paper {
+  --background: white;
+
   color: var(--foreground);
   background: white;
+}
+
+.paper :global(:is(td, th)) {
+  height: auto;
+  padding-block: 0.25rem;
 }
 
 h1 {

@@ -29,8 +29,8 @@ pub view Sheet() {
     <h1><Term heading={:sheet}/></h1>
     <TitleBlock/>
     <Unsettled/>
-    <SteelWork/>
     <ProcessChange/>
+    <SteelWork/>
     <Concessions/>
     <div class="signatures">
       for heading in [Heading.prepared, :approved, :toolmaker] {
