@@ -14,6 +14,17 @@ main.flow {
   max-width: 84rem;
 }
 
+dialog:has(.fields) {
+  width: 36rem;
+}
+
+.fields {
+  display: grid;
+  grid-template-columns: repeat(auto-fit, minmax(13rem, 1fr));
+  gap: 0.875rem 1rem;
+  align-items: start;
+}
+
 .badge.work-cut {
   color: var(--cut);
   background: color-mix(in srgb, var(--cut) 13%, transparent);

@@ -1,4 +1,5 @@
 // A correction sheet for the first parts out of an injection mold.
+import widgets/dialog
 import widgets/shortcuts { Command }
 import widgets/tabs
 import widgets/toasts
@@ -6,6 +7,7 @@ import widgets/tooltips
 import ./screen
 import ./state
 import ./views/corrections { Corrections }
+import ./views/drawing { Drawing }
 import ./views/sheet { Sheet }
 import ./views/top_bar { TopBar }
 
@@ -32,11 +34,13 @@ view Page() {
     <tabs.Panel id="screens">
       <main class="flow">
         match screen.current {
+          :drawing => <Drawing/>
           :corrections => <Corrections/>
           :sheet => <Sheet/>
         }
       </main>
     </tabs.Panel>
+    <dialog.ConfirmDialog/>
     <toasts.ToastList/>
     <tooltips.Tooltips/>
   </div>

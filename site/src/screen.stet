@@ -1,6 +1,7 @@
 // Which of the page's screens is showing.
 
 pub table Screen | label: Str {
+  drawing | "Drawing"
   corrections    | "Corrections"
   sheet          | "Toolroom sheet"
 }

@@ -1,0 +1,81 @@
+import test_tabs { BrowserTab, css, open_tab, role }
+
+with test_tabs
+
+fn open_drawing() -> BrowserTab {
+  tab = open_tab("/")
+  tab.click("Drawing")
+  tab
+}
+
+fn rows(tab: BrowserTab) -> List<Text> { tab.texts(css("tbody tr:has(button)")) }
+
+test "a dimension is added with its limits and its link" {
+  tab = open_drawing()
+  tab.click("Add a dimension")
+  tab.type("Name", " Rib ")
+  tab.type("Lower limit, mm", "0.95")
+  tab.type("Upper limit, mm", "1.000")
+  tab.click("Latch slot")
+  tab.type("Share of Latch slot", "50")
+  tab.click("Save")
+  expect rows(tab)[2]
+    == "Side wall Outer 1.940 2.060 None of its own Outer width 50%, Inner width 50%"
+  expect rows(tab)[8] == "Rib Outer 0.950 1.000 Rib steel Latch slot 50%"
+
+  // The rib hasn't been measured, so the slot's weld can no longer be called safe.
+  tab.click("Corrections")
+  tab.click("Work on Latch slot")
+  expect tab.is_visible("Rib would move too, so measure it in cavity 3 first.")
+}
+
+test "a form that's half filled says what it needs, and saves nothing" {
+  tab = open_drawing()
+  tab.click("Add a dimension")
+  tab.click("Save")
+  expect tab.is_visible("Give the dimension a name.")
+  tab.type("Name", "height")
+  tab.click("Save")
+  expect tab.is_visible("Another dimension has that name.")
+  tab.type("Name", "Rib")
+  tab.type("Lower limit, mm", "1")
+  tab.type("Upper limit, mm", "1")
+  tab.click("Save")
+  expect tab.is_visible("Enter both limits, with the lower one below the upper.")
+  tab.press("escape")
+  expect rows(tab).size == 8 and tab.is_disabled("Undo")
+}
+
+test "wider limits pass the samples that were already measured" {
+  tab = open_drawing()
+  tab.click("Edit Height")
+  tab.type("Lower limit, mm", "11.93")
+  tab.click("Save")
+  tab.click("Corrections")
+  expect tab.texts(css("#at-the-trial dd"))[0] == "32 of 96"
+}
+
+test "removing a dimension asks first, takes its links, and can be undone" {
+  tab = open_drawing()
+  tab.click("Remove Height")
+  tab.click("Remove")
+  expect rows(tab)[4] == "Floor thickness Outer, critical 1.450 1.550 None of its own"
+  tab.click("Undo")
+  expect rows(tab)[5].ends_with("Height 100%")
+}
+
+test "fewer cavities drop measurements only after a yes" {
+  tab = open_drawing()
+  tab.click("Edit the trial")
+  tab.type("Cavities", "0")
+  tab.click("Save")
+  expect tab.is_disabled("Undo") and tab.has_text(css("dialog"), "from 1 to 128")
+  tab.type("Cavities", "3")
+  tab.click("Save")
+  expect tab.is_visible("Drop 32 measurements?")
+  tab.press("escape")
+  expect tab.value("Cavities") == "3" and tab.is_disabled("Undo")
+  tab.click("Save")
+  tab.click("Drop")
+  expect tab.is_visible("DG-2417 · Trial T1 · PC/ABS · 3 cavities × 3 shots")
+}
