@@ -8,6 +8,7 @@ import ./screen
 import ./state
 import ./views/corrections { Corrections }
 import ./views/drawing { Drawing }
+import ./views/measurements { Measurements }
 import ./views/sheet { Sheet }
 import ./views/top_bar { TopBar }
 
@@ -35,6 +36,7 @@ view Page() {
       <main class="flow">
         match screen.current {
           :drawing => <Drawing/>
+          :measurements => <Measurements/>
           :corrections => <Corrections/>
           :sheet => <Sheet/>
         }

@@ -1,7 +1,8 @@
 // Which of the page's screens is showing.
 
 pub table Screen | label: Str {
-  drawing | "Drawing"
+  drawing        | "Drawing"
+  measurements   | "Measurements"
   corrections    | "Corrections"
   sheet          | "Toolroom sheet"
 }

@@ -50,7 +50,9 @@ pub view DimensionForm(editing: Dimension?, on.close) {
 
   <dialog.AlertDialog aria-label="Dimension" on.close={on.close()}>
     <form on.submit={submit()}>
-      <h2>if editing is some(it) { "Edit {it.name}" } else { "Add a dimension" }</h2>
+      <h2>
+        if editing is some(it) { "Edit {it.name}" } else { "Add a dimension" }
+      </h2>
       <div class="fields">
         <label>"Name" <input value={edit @name}/></label>
         <label>
@@ -63,7 +65,9 @@ pub view DimensionForm(editing: Dimension?, on.close) {
         <label>"Lower limit, mm" <input inputmode="decimal" value={edit @lower}/></label>
         <label>"Upper limit, mm" <input inputmode="decimal" value={edit @upper}/></label>
       </div>
-      <label><input type="checkbox" checked={edit @is_critical}/>"Critical, so no concession"</label>
+      <label>
+        <input type="checkbox" checked={edit @is_critical}/>"Critical, so no concession"
+      </label>
       <label><input type="checkbox" checked={edit @has_own_steel}/>"It has steel of its own"</label>
       if @has_own_steel {
         <label>"Name of the steel" <input placeholder="Core pin" value={edit @steel_name}/></label>
@@ -94,12 +98,21 @@ view LinkFields(sources: List<Dimension>, edit links: List<Link>) {
         at = @links.find_where(link => link.source == source.id)
         <div class="row">
           <label>
-            <input type="checkbox" checked={at is not none} on.change={set_linked(source.id, checked)}/>
+            <input
+              type="checkbox"
+              checked={at is not none}
+              on.change={set_linked(source.id, checked)}
+            />
             {source.name}
           </label>
           if at is some(index) {
             <span class="input end">
-              <input aria-label="Share of {source.name}" inputmode="numeric" required value={edit @links[index].share}/>
+              <input
+                aria-label="Share of {source.name}"
+                inputmode="numeric"
+                required
+                value={edit @links[index].share}
+              />
               <span>"%"</span>
             </span>
           }

@@ -48,6 +48,13 @@ type Form = setup | dimension(Dimension?)
 pub view Drawing() {
   var open_form: Form? = none
 
+  // Saving a form that was opened before another tab's change would undo that change.
+  task close_stale_form {
+    restart on state.trial
+
+    @open_form = none
+  }
+
   action save_setup(setup: Setup) {
     skip if running
 

@@ -1,4 +1,4 @@
-import test_tabs { BrowserTab, css, open_tab, role }
+import test_tabs { BrowserTab, becomes_true, css, open_tab }
 
 with test_tabs
 
@@ -78,4 +78,18 @@ test "fewer cavities drop measurements only after a yes" {
   tab.click("Save")
   tab.click("Drop")
   expect tab.is_visible("DG-2417 · Trial T1 · PC/ABS · 3 cavities × 3 shots")
+}
+
+test "a form closes when another tab changes the trial, and Undo can't erase that change" {
+  first = open_drawing()
+  first.click("Remove Screw boss")
+  first.click("Remove")
+  first.click("Edit Height")
+  expect first.count(css("dialog form")) == 1
+
+  second = open_drawing()
+  second.click("Remove Latch slot")
+  second.click("Remove")
+  expect becomes_true(5s, () => first.count(css("dialog form")) == 0)
+  expect rows(first).size == 6 and first.is_disabled("Undo")
 }

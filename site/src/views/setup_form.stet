@@ -4,6 +4,7 @@ import ../rules/trial { Setup, max_shots }
 
 pub view SetupForm(title: Str, setup: Setup, on.save: Setup, on.close) {
   <dialog.AlertDialog aria-label={title} on.close={on.close()}>
+    // allow(unchecked-edit): the drawing's screen closes this form if the saved trial changes.
     <form on.submit={await on.save(form)}>
       <h2>{title}</h2>
       <div class="fields">
@@ -11,7 +12,9 @@ pub view SetupForm(title: Str, setup: Setup, on.save: Setup, on.close) {
         <label>"Mold number" <input name="mold" value={setup.mold}/></label>
         <label>"Material" <input name="material" value={setup.material}/></label>
         <label>"Trial number" <input name="round" inputmode="numeric" value={setup.round}/></label>
-        <label>"Cavities" <input name="cavities" inputmode="numeric" value={setup.cavities}/></label>
+        <label>
+          "Cavities" <input name="cavities" inputmode="numeric" value={setup.cavities}/>
+        </label>
         <label>
           "Shots per cavity, up to {max_shots}"
           <input name="shots" inputmode="numeric" value={setup.shots}/>

@@ -1,0 +1,26 @@
+.readings {
+  max-height: calc(100dvh - 14rem);
+  min-height: 16rem;
+}
+
+.readings :global(td) {
+  border-inline-end: 1px solid var(--border);
+}
+
+/* A dimension's first cavity is the only row that repeats nothing. */
+.readings :global(tr:not(:has(.repeated)) > td) {
+  border-top: 1px solid var(--input);
+}
+
+.repeated {
+  color: var(--muted-foreground);
+}
+
+.out {
+  margin-inline: -0.3rem;
+  padding: 0.1rem 0.3rem;
+  font-weight: 600;
+  color: var(--destructive);
+  background: var(--destructive-soft);
+  border-radius: 4px;
+}

@@ -1,0 +1,129 @@
+// The screen where steel sizes and samples are typed or pasted in, as in a spreadsheet.
+import fields
+import extra/data_table
+import extra/data_table/grid
+import ../rules/dimension { Dimension }
+import ../rules/trial { Setup, max_shots }
+import ../rules/units { Length, Mm }
+import ../state
+import ../words
+import ./no_dimensions { NoDimensions }
+
+// One dimension in one cavity. A table's column can't be an item of a list, so each shot that a
+// trial may have is a field.
+data Row {
+  id: Int,
+  name: Text,
+  limits: Text,
+  cavity: Int,
+  steel: Length?,
+  shot_1: Length?,
+  shot_2: Length?,
+  shot_3: Length?,
+  shot_4: Length?,
+  shot_5: Length?,
+  shot_6: Length?,
+  shot_7: Length?,
+  shot_8: Length?,
+  shot_9: Length?,
+  shot_10: Length?,
+  average: Mm?,
+}
+
+pub Row is fields.Fields
+
+fn Row.shots(self) -> [Length?; max_shots] {
+  [@shot_1, @shot_2, @shot_3, @shot_4, @shot_5, @shot_6, @shot_7, @shot_8, @shot_9, @shot_10]
+}
+
+fn row_for(dimension: Dimension, cavity: Int) -> Row {
+  var shots: [Length?; max_shots] = [none; max_shots]
+  for sample in dimension.samples_in(cavity) { shots[sample.shot - 1] = sample.size }
+  Row {
+    id: dimension.id,
+    name: dimension.name,
+    limits: words.limits(dimension.limits),
+    cavity,
+    steel: dimension.steel_sizes.get(cavity),
+    shot_1: shots[0],
+    shot_2: shots[1],
+    shot_3: shots[2],
+    shot_4: shots[3],
+    shot_5: shots[4],
+    shot_6: shots[5],
+    shot_7: shots[6],
+    shot_8: shots[7],
+    shot_9: shots[8],
+    shot_10: shots[9],
+    average: dimension.average_in(cavity),
+  }
+}
+
+// The rows keep the drawing's order, so that a pasted block lands where it's expected to.
+fn columns_for(setup: Setup) -> List<data_table.Column> {
+  var columns: List<data_table.Column> = [
+    data_table.column("name", "Dimension", sortable: false, width: 150),
+    data_table.column("cavity", "Cavity", sortable: false, width: 72),
+    size_column("steel", "Steel"),
+  ]
+  for shot in 1..=setup.shots { columns.push(size_column("shot_{shot}", "Shot {shot}")) }
+
+  columns.push(size_column("average", "Average"))
+  columns.push(data_table.column("limits", "Limits", sortable: false, width: 150))
+  columns
+}
+
+fn size_column(field: Str, label: Str) -> data_table.Column {
+  data_table.column(field, label, sortable: false, width: 96, numeric: true)
+}
+
+pub view Measurements() {
+  <header>
+    <hgroup>
+      <h1>"Measurements"</h1>
+      <p>"Pick a cell and type a size in mm, or paste a block from a spreadsheet."</p>
+    </hgroup>
+    <span id="count" class="muted">
+      "{state.tally.measured.with_noun("sample", "samples")}, {state.tally.failed} out of limits"
+    </span>
+  </header>
+  if state.dimensions.is_empty() { <NoDimensions/> } else { <Readings/> }
+}
+
+view Readings() {
+  live rows = state.dimensions.flat_map(dimension => {
+    state.setup.cavity_numbers().map(cavity => row_for(dimension, cavity))
+  })
+
+  live columns = columns_for(state.setup)
+  live table = data_table.table(@rows, row => "{row.id}-{row.cavity}", @columns, is_paged: false)
+  live cursor = grid.cursor(
+    @table,
+    can_edit: (_, field) => field == "steel" or field.starts_with("shot_"),
+    on.edit: record(value.map(it => it.after)),
+  )
+
+  <grid.Grid table={@table} cursor={@cursor} label="Measurements" class="readings pin-first">
+    view cell(row, field) {
+      <span
+        class.repeated={row.cavity > 1 and field is "name" | "limits"}
+        class.out={is_out(row, field)}
+      >
+        {@table.cell_text(row, field)}
+      </span>
+      if is_out(row, field) { <span class="sr-only">" out of limits"</span> }
+    }
+  </grid.Grid>
+}
+
+fn record(rows: List<Row>) {
+  state.change(
+    trial => for row in rows { trial.record(row.id, row.cavity, row.steel, row.shots()) }
+  )
+}
+
+fn is_out(row: Row, field: Str) -> Bool {
+  shot = field.strip_prefix("shot_")?.to_int() else return false
+  size = row.shots()[shot - 1] else return false
+  state.trial.dimension(row.id) is some(dimension) and not dimension.limits.accepts(size)
+}

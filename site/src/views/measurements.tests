@@ -1,0 +1,50 @@
+import test_tabs { BrowserTab, css, open_tab }
+
+with test_tabs
+
+fn open_at(cell: Str) -> BrowserTab {
+  tab = open_tab("/")
+  tab.click("Measurements")
+  tab.click(css("td", text: cell))
+  tab
+}
+
+fn enter(tab: BrowserTab, text: Str) {
+  tab.press("enter")
+  tab.type(css(".readings input"), text)
+  tab.press("enter")
+}
+
+fn row(tab: BrowserTab, index: Int) -> Text {
+  tab.texts(css(".readings tbody tr:has(span)"))[index]
+}
+
+test "a typed sample is judged at once, and changes its cavity's average" {
+  tab = open_at("37.972")
+  enter(tab, "38.1")
+  expect row(tab, 4)
+    == "Inner width 1 38.210 38.100 out of limits 37.981 37.976 38.019 37.940 – 38.060"
+  expect tab.texts(css("#count")) == ["96 samples, 41 out of limits"]
+}
+
+test "a block that's pasted from a spreadsheet is one step to undo" {
+  tab = open_at("42.150")
+  tab.paste(css(".readings table"), "42.26\t42\t42.01\t42.02\n42.27\t41.99\t\t42.01\n")
+  expect row(tab, 0) == "Outer width 1 42.260 42.000 42.010 42.020 42.010 41.950 – 42.050"
+  expect row(tab, 1) == "Outer width 2 42.270 41.990 42.010 42.000 41.950 – 42.050"
+  expect tab.texts(css("#count")) == ["95 samples, 34 out of limits"]
+  tab.click("Undo")
+  expect tab.texts(css("#count")) == ["96 samples, 40 out of limits"] and tab.is_disabled("Undo")
+}
+
+test "what isn't a size is refused" {
+  tab = open_at("37.972")
+  for text in ["abc", "-1", "0", "37.9721"] {
+    enter(tab, text)
+    tab.press("escape")
+    expect tab.is_disabled("Undo")
+  }
+
+  tab.press("delete")
+  expect tab.texts(css("#count")) == ["95 samples, 40 out of limits"]
+}
