@@ -9,6 +9,7 @@ import ./state
 import ./views/corrections { Corrections }
 import ./views/drawing { Drawing }
 import ./views/measurements { Measurements }
+import ./views/notice { Notice }
 import ./views/sheet { Sheet }
 import ./views/top_bar { TopBar }
 
@@ -32,6 +33,7 @@ view Page() {
     }
   >
     <TopBar/>
+    <Notice/>
     <tabs.Panel id="screens">
       <main class="flow">
         match screen.current {

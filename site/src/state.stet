@@ -7,10 +7,12 @@ import ./rules/plan { Plan }
 import ./rules/review
 import ./rules/trial { Trial }
 
+const first_trial = example.sensor_cover()
+
 // An Undo would erase what another tab has done, so its changes end this tab's history.
 live store = storage.slot(
   "trial",
-  example.sensor_cover(),
+  first_trial,
   from_text: Trial.read,
   on.outside_change: forget_history(),
 )
@@ -22,6 +24,9 @@ pub live forecast = @trial.forecast()
 pub live failures = review.failures(@dimensions, @forecast)
 pub live tally = review.tally(@dimensions, @failures)
 pub live jobs = jobs_in(@trial.plan, @dimensions, @setup.cavity_numbers())
+
+pub live is_example = @setup == first_trial.setup and @dimensions == first_trial.dimensions
+pub live is_unreadable = @store.is_unreadable
 
 var chosen_id: Int? = none
 

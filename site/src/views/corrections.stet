@@ -8,6 +8,7 @@ import ../words
 import ./bench { Bench }
 import ./dimension_list { DimensionList }
 import ./failure_table { FailureTable }
+import ./no_dimensions { NoDimensions }
 import ./process { Process }
 import ./summary { Summary }
 
@@ -38,6 +39,10 @@ pub view Corrections() {
       if state.trial.plan.is_empty() { "Suggest a plan" } else { "Suggest the rest" }
     </button>
   </header>
+  if state.dimensions.is_empty() { <NoDimensions/> } else { <Workspace/> }
+}
+
+view Workspace() {
   <Summary/>
   <div class="workspace">
     <div class="stack"><DimensionList/><Process/></div>

@@ -3,6 +3,7 @@ import icons { Icon }
 import widgets/tabs
 import ../screen { Screen }
 import ../state
+import ./trial_menu { TrialMenu }
 
 pub view TopBar() {
   <header class="top-bar">
@@ -37,6 +38,7 @@ pub view TopBar() {
       >
         <Icon name={icons.redo_2}/>
       </button>
+      <TrialMenu/>
     </div>
   </header>
 }
