@@ -35,7 +35,22 @@ dialog:has(.fields) {
   background: color-mix(in srgb, var(--weld) 13%, transparent);
 }
 
+@media print {
+  :root {
+    --background: white;
+  }
+
+  /* A data table reaches a little past its parent on each side. */
+  main.flow {
+    padding: 0 0.75rem;
+  }
+}
+
 @media screen {
+  main.flow {
+    padding-top: 1.25rem;
+  }
+
   section > .failures {
     max-height: 32rem;
   }

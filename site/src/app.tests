@@ -17,3 +17,13 @@ test "a failing sample is listed even though its cavity's average passes" {
   expect tab.texts(css(".failures tr")).filter(row => row.starts_with("Screw boss"))
     == ["Screw boss 2 2 4.991 −0.009 Average passes 4.991 Unsettled"]
 }
+
+test "every screen fits a phone" {
+  tab = open_tab("/")
+  tab.click("Suggest a plan")
+  tab.resize(360, 740)
+  for name in ["Drawing", "Measurements", "Toolroom sheet", "Corrections"] {
+    tab.click(name)
+    expect not tab.overflows_horizontally(css("html"))
+  }
+}

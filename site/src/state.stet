@@ -10,12 +10,8 @@ import ./rules/trial { Trial }
 const first_trial = example.sensor_cover()
 
 // An Undo would erase what another tab has done, so its changes end this tab's history.
-live store = storage.slot(
-  "trial",
-  first_trial,
-  from_text: Trial.read,
-  on.outside_change: forget_history(),
-)
+live store =
+  storage.slot("trial", first_trial, from_text: Trial.read, on.outside_change: forget_history())
 
 pub live trial = @store.value
 pub live setup = @trial.setup

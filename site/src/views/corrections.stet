@@ -3,6 +3,7 @@ import icons { Icon }
 import widgets/toasts
 import ../rules/advice
 import ../rules/plan { Plan }
+import ../screen
 import ../state
 import ../words
 import ./bench { Bench }
@@ -34,10 +35,16 @@ pub view Corrections() {
     >
       "Clear the plan"
     </button>
-    <button class="primary" disabled={state.tally.unsettled == 0} on.click={suggest_plan()}>
-      <Icon name={icons.wand_sparkles}/>
-      if state.trial.plan.is_empty() { "Suggest a plan" } else { "Suggest the rest" }
-    </button>
+    if state.tally.unsettled == 0 and not state.trial.plan.is_empty() {
+      <button class="primary" on.click={screen.show(:sheet)}>
+        "See the sheet" <Icon name={icons.arrow_right}/>
+      </button>
+    } else {
+      <button class="primary" disabled={state.tally.unsettled == 0} on.click={suggest_plan()}>
+        <Icon name={icons.wand_sparkles}/>
+        if state.trial.plan.is_empty() { "Suggest a plan" } else { "Suggest the rest" }
+      </button>
+    }
   </header>
   if state.dimensions.is_empty() { <NoDimensions/> } else { <Workspace/> }
 }

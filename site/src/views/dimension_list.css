@@ -2,7 +2,8 @@
   margin: 0;
   padding: 0;
   list-style: none;
-  overflow: hidden;
+  max-height: max(27rem, 100dvh - 24rem);
+  overflow: auto;
   background: var(--card);
   border: 1px solid var(--border);
   border-radius: var(--radius);

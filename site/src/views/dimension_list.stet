@@ -5,6 +5,12 @@ import ../words
 import ./outcome_badge { OutcomeBadge }
 import ./strip { Strip }
 
+// In a narrow window the bench is below the list, where its change wouldn't be seen.
+fn open(id: Int) {
+  state.choose(id)
+  if Window.matches_media("(max-width: 62rem)") { Window.scroll_to("bench") }
+}
+
 pub view DimensionList() {
   <ul class="dimensions" aria-label="Dimensions">
     for dimension in state.dimensions {
@@ -13,7 +19,7 @@ pub view DimensionList() {
           class="plain"
           aria-label="Work on {dimension.name}"
           aria-current={state.chosen?.id == some(dimension.id)}
-          on.click={state.choose(dimension.id)}
+          on.click={open(dimension.id)}
         >
           <span class="name">
             <b>{dimension.name}</b>

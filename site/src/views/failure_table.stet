@@ -22,13 +22,13 @@ data Row {
 pub Row is fields.Fields
 
 const columns = [
-  data_table.column("name", "Dimension", width: 140),
-  data_table.column("cavity", "Cavity", width: 76),
-  data_table.column("shot", "Shot", width: 64),
-  data_table.column("measured", "Measured", width: 92),
-  data_table.column("miss", "Out by", width: 80),
+  data_table.column("name", "Dimension", width: 128),
+  data_table.column("cavity", "Cavity", width: 88),
+  data_table.column("shot", "Shot", width: 76),
+  data_table.column("measured", "Measured", width: 108),
+  data_table.column("miss", "Out by", width: 88),
   data_table.column("note", "Note", width: 124),
-  data_table.column("forecast", "After plan", width: 92),
+  data_table.column("forecast", "After plan", width: 108),
   data_table.column("outcome", "Outcome", width: 116),
 ]
 
@@ -52,9 +52,10 @@ fn note_for(failure: Failure) -> Text {
   if failure.has_good_average { "Average passes" } else { "" }
 }
 
-pub view FailureTable() {
+pub view FailureTable(is_sortable: Bool = true) {
+  live shown = columns.map(column => data_table.Column { ..column, sortable: is_sortable })
   live rows = state.failures.map(row_for)
-  live table = data_table.table(@rows, row => row.id, columns, is_paged: false)
+  live table = data_table.table(@rows, row => row.id, @shown, is_paged: false)
 
   <data_table.Table
     table={@table}

@@ -41,6 +41,7 @@ pub view JobCard(job: Job) {
           " · {dimension.steel_name else ""}, {words.cavities(job.cavities, state.setup)}"
         </h3>
         <p>{instruction(job, dimension)}<Links job={job} dimension={dimension}/></p>
+        <p class="muted">"The drawing asks for {words.limits(dimension.limits)}."</p>
       </div>
       <Section kind={dimension.kind} removal={job.removal}/>
     </div>
@@ -51,7 +52,7 @@ pub view JobCard(job: Job) {
 fn instruction(job: Job, dimension: Dimension) -> Text {
   method = if job.removal > 0 { "Remove steel" } else { "Weld up and refinish" }
   direction = if growth_from(dimension.kind, job.removal) > 0 { "larger" } else { "smaller" }
-  "{method}, to make {dimension.name} {direction}. The drawing asks for {words.limits(dimension.limits)}."
+  "{method}, to make {dimension.name} {direction}."
 }
 
 view Links(job: Job, dimension: Dimension) {

@@ -1,19 +1,18 @@
 .controls,
 .paper {
   width: 100%;
-  max-width: 57rem;
+  max-width: 59rem;
   margin-inline: auto;
 }
 
 .paper {
-  --background: white;
-
   color: var(--foreground);
   background: white;
 }
 
 .paper :global(:is(td, th)) {
   height: auto;
+  background: white;
   padding-block: 0.25rem;
 }
 

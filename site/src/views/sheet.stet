@@ -38,7 +38,7 @@ pub view Sheet() {
       }
     </div>
     <h2><Term heading={:failures}/></h2>
-    <FailureTable/>
+    <FailureTable is_sortable={false}/>
   </article>
 }
 

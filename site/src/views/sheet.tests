@@ -5,7 +5,7 @@ with test_tabs
 test "the sheet gives each job's sizes, the process change and the concession" {
   tab = open_tab("/")
   tab.click("Suggest a plan")
-  expect tab.texts(css("#steel-work dd")) == ["2 cuts", "and 1 weld"]
+  expect tab.texts(css("#steel-work dd")) == ["2 cuts, 1 weld", "welding is slow and costly"]
   tab.click("Toolroom sheet")
   expect tab.texts(css(".title-block dd"))
     == ["DG-2417", "Sensor cover", "PC/ABS", "T1", "0.62% (planned 0.50%)"]
@@ -14,9 +14,11 @@ test "the sheet gives each job's sizes, the process change and the concession" {
     "Cut 0.080 · Cavity side walls, all cavities",
     "Cut 0.035 · Boss pocket, cavity 2",
   ]
-  expect tab.texts(css(".job p"))[..2] == [
-    "Weld up and refinish, to make Latch slot larger. The drawing asks for 6.000 – 6.060.",
-    "Remove steel, to make Outer width larger. The drawing asks for 41.950 – 42.050. This also moves Side wall.",
+  expect tab.texts(css(".job p"))[..4] == [
+    "Weld up and refinish, to make Latch slot larger.",
+    "The drawing asks for 6.000 – 6.060.",
+    "Remove steel, to make Outer width larger. This also moves Side wall.",
+    "The drawing asks for 41.950 – 42.050.",
   ]
   expect tab.texts(css(".job tbody tr:has(b)")) == [
     "3 5.998 6.063 5.961 6.030",
@@ -68,4 +70,14 @@ test "a printout has every failing sample, and none of the controls" {
   expect tab.texts(css("h1")) == ["Mold correction sheet 改模通知单"]
   expect tab.count(css(".failures .badge")) == 40
   expect not tab.is_visible("Print") and not tab.is_visible("Undo")
+}
+
+test "the printout's tables fit across a sheet of A4" {
+  tab = open_tab("/")
+  tab.click("Suggest a plan")
+  tab.click("Toolroom sheet")
+  tab.resize(718, 1000)
+  tab.set_printing(true)
+  expect tab.bounding_box(css(".failures table")).width <= 718.0
+  expect not tab.overflows_horizontally(css("html"))
 }

@@ -47,9 +47,12 @@ view SteelWork() {
 
   <div id="steel-work">
     <dt>"Steel work"</dt>
-    <dd>{@cuts.with_noun("cut", "cuts")}</dd>
-    <dd class.warning={@welds > 0}>
-      if @welds == 0 { "and no welding" } else { "and {@welds.with_noun("weld", "welds")}" }
+    <dd>
+      "{@cuts.with_noun("cut", "cuts")}, "
+      <span class.weld={@welds > 0}>{@welds.with_noun("weld", "welds")}</span>
+    </dd>
+    <dd>
+      if @welds == 0 { "no steel to add" } else { "welding is slow and costly" }
     </dd>
   </div>
 }

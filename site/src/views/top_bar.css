@@ -22,6 +22,38 @@
   margin-inline-start: auto;
 }
 
+.top-bar > :global([role="tablist"]) {
+  border: 0;
+  box-shadow: none;
+}
+
+@media (max-width: 62rem) {
+  .top-bar {
+    gap: 0.25rem 0.5rem;
+    padding-top: 0.5rem;
+  }
+
+  .top-bar > :global([role="tablist"]) {
+    order: 1;
+    width: 100%;
+  }
+}
+
+@media (max-width: 40rem) {
+  .top-bar > :global([role="tablist"]) {
+    gap: 0;
+    justify-content: space-between;
+  }
+
+  .top-bar :global([role="tab"]) {
+    font-size: 0.85rem;
+  }
+
+  .tools {
+    gap: 0;
+  }
+}
+
 @media print {
   .top-bar {
     display: none;

@@ -8,7 +8,8 @@ import ./trial_menu { TrialMenu }
 pub view TopBar() {
   <header class="top-bar">
     <span class="brand">
-      <Icon name={icons.ruler_dimension_line}/>"Mold Trial Correction Sheet"
+      <Icon name={icons.ruler_dimension_line}/>
+      <span class="wide-only">"Mold Trial Correction Sheet"</span>
     </span>
     <tabs.Tabs
       id="screens"

@@ -61,7 +61,7 @@ test "a saved file opens with its plan, and someone's own trial is only replaced
   expect file.name == "DG-2417 T1.json"
   tab.click("Clear the plan")
   open_text(tab, file.text().replace("Sensor cover", "Lid"))
-  expect tab.texts(css("h1")) == ["Lid"] and tab.texts(css("#steel-work dd"))[0] == "2 cuts"
+  expect tab.texts(css("h1")) == ["Lid"] and tab.texts(css("#steel-work dd"))[0] == "2 cuts, 1 weld"
 
   tab.click("Trial")
   tab.click("Open the example")

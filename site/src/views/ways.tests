@@ -76,7 +76,7 @@ test "a suggested plan settles the example, and its failing samples are still co
   expect tab.texts(css("#at-the-trial dd"))[0] == "40 of 96"
   expect tab.texts(css("#after-the-plan dd")) == ["0", "and 12 under concession"]
   expect tab.texts(css(".failures tr")).has("Outer width 1 1 41.884 −0.066 41.993 Fixed by plan")
-  expect tab.is_disabled("Suggest the rest") and tab.count(css(".toast")) == 0
+  expect tab.is_visible("See the sheet") and tab.count(css(".toast")) == 0
   tab.click("Clear the plan")
   expect tab.texts(css("#after-the-plan dd"))[0] == "40"
 }
