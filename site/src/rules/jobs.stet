@@ -18,7 +18,12 @@ fn jobs_for(id: Int, cavities: [Int], plan: Plan) -> List<Job> {
   }
 
   var depths = List<Mm>()
-  for cavity in cavities {
+  for at, cavity in cavities {
+    invariant not depths.has(0)
+    invariant every it in cavities[..at] {
+      plan.removal(id, it) == 0 or depths.has(plan.removal(id, it))
+    }
+
     depth = plan.removal(id, cavity)
     if depth != 0 and not depths.has(depth) { depths.push(depth) }
   }
