@@ -29,6 +29,11 @@ pub fn cost_of(fix: Fix, forecast: Forecast, target: Dimension) -> Cost {
   }
 }
 
+// How far the shrinkage can be lowered. No packing makes a part larger than its steel.
+pub fn packing_room(forecast: Forecast, range: ProcessRange) -> Percent {
+  min(Percent(range), Percent(forecast.shrinkage))
+}
+
 // Of the settings that settle `target` and harm nothing, this takes the middle one.
 fn process_proposal(
   dimensions: [Dimension],
@@ -37,7 +42,7 @@ fn process_proposal(
   range: ProcessRange,
 ) -> Advice {
   var settling = List<Fix>()
-  for step in -range.units..=range.units {
+  for step in -packing_room(forecast, range).units..=range.units {
     fix = Fix.process(ProcessChange(Percent.units(step)))
     if applied(forecast, fix).misses(target).is_empty() { settling.push(fix) }
   }
@@ -118,11 +123,13 @@ fn settle(
   for advice in ways_to_settle(dimensions, start, target, range) {
     invariant worsens_nothing(dimensions, start, forecast)
 
-    // Two fixes that are each safe may not be safe together, so each is vetted again in its turn.
-    :open(fix) = vetted(dimensions, forecast, advice) else continue
-    if Int(cost_of(fix, start, target)) <= Int(budget) and is_needed(fix, forecast, target) {
-      forecast = applied(forecast, fix)
-    }
+    :open(fix) = advice else continue
+    is_affordable = Int(cost_of(fix, start, target)) <= Int(budget)
+    if not is_affordable or not is_needed(fix, forecast, target) { continue }
+
+    // Two fixes that are each safe may not be safe together, so each is checked again in its turn.
+    after = applied(forecast, fix)
+    if safety.first_harmed(dimensions, forecast, after) is none { forecast = after }
   }
 
   forecast

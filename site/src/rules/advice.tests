@@ -21,8 +21,16 @@ test "the ways come from the cheapest, and a near miss is conceded before it's w
 test "the process isn't changed if that would push another dimension out" {
   short = measured(1, :outer, 99.9, 100.1, [[99.85]])
   full = measured(2, :hole, 79.95, 80.05, [[80.04]])
-  ways = ways_to_settle([short, full], untouched, short, 0.1)
+  ways = ways_to_settle([short, full], Forecast { shrinkage: 0.5 }, short, 0.1)
   expect ways.last() == some(:closed(:harms(:process(-0.05), "Size 2")))
+}
+
+test "the process is never asked to take the shrinkage below nothing" {
+  short = measured(1, :outer, 99.9, 100.1, [[99.85]])
+  expect ways_to_settle([short], Forecast { shrinkage: 0.05 }, short, 0.1)[0]
+    == :open(:process(-0.05))
+  expect ways_to_settle([short], Forecast { shrinkage: 0.04 }, short, 0.1)
+    .has(:closed(:beyond_process))
 }
 
 test "a critical dimension with no steel to work on is left unsettled" {

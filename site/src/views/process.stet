@@ -1,4 +1,5 @@
 // Tries a change of process, which scales every dimension in every cavity.
+import ../rules/advice { packing_room }
 import ../rules/plan { ProcessChange }
 import ../rules/units { Percent }
 import ../state
@@ -26,7 +27,7 @@ pub view Process() {
       aria-label="Process"
       aria-valuetext={@outcome}
       min={-@range.units}
-      max={@range.units}
+      max={packing_room(state.forecast, @range).units}
       disabled={@range == 0}
       value={-@change.units}
       on.input={pack(value)}
