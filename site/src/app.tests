@@ -27,3 +27,9 @@ test "every screen fits a phone" {
     expect not tab.overflows_horizontally(css("html"))
   }
 }
+
+test "clicking and typing at random never breaks the page" {
+  set_time_limit(180s)
+  tab = open_tab("/")
+  tab.run_random_steps(60)
+}

@@ -72,3 +72,41 @@ test "a saved trial reads back, unless it contradicts itself" {
     expect text.contains(good) and Trial.read(text.replace(good, bad)) is none
   }
 }
+
+// Few ids and cavities, so that the edits often meet.
+type Id = Int where 1 <= it <= 3
+
+type Edit =
+  | define(id: Id, has_steel: Bool, source: Id)
+  | remove(Id)
+  | record(id: Id, cavity: Id, steel: Length?, shot: Length?)
+  | resize(cavities: Id, range: ProcessRange)
+  | suggest
+  | advance
+
+fn make(edit trial: Trial, step: Edit) {
+  match step {
+    :define(id, has_steel, source) => trial.define(Dimension {
+      ..measured(id, :outer, 0.001, 0.1, []),
+      steel_name: if has_steel { "Insert" } else { none },
+      links: [Link { source, share: 50 }],
+    })
+    :remove(id) => trial.remove(id)
+    :record(id, cavity, steel, shot) =>
+      trial.record(id, min(cavity, trial.setup.cavities), steel, [shot])
+    :resize(cavities, process_range) => trial.set_setup(Setup { cavities, process_range })
+    :suggest => {
+      settled = advice.settle_all(trial.dimensions, trial.forecast(), trial.setup.process_range)
+      trial.set_plan(settled.plan)
+    }
+    :advance => trial.advance()
+  }
+}
+
+test "no run of edits leaves a trial that couldn't be opened again" (steps: [Edit; 8]) {
+  var trial = bushing()
+  for step in steps {
+    make(edit trial, step)
+    expect Trial.read(json.encode(trial)) == some(trial)
+  }
+}

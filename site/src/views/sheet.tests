@@ -81,3 +81,17 @@ test "the printout's tables fit across a sheet of A4" {
   expect tab.bounding_box(css(".failures table")).width <= 718.0
   expect not tab.overflows_horizontally(css("html"))
 }
+
+test "a finished size takes in the work that reaches it through a link" {
+  tab = open_tab("/")
+  tab.type("Drag Cavity 1", "60")
+  tab.click("Work on Overall length")
+  tab.type("Drag Cavity 1", "20")
+  tab.click("Drawing")
+  tab.click("Edit Overall length")
+  tab.click(css("dialog label", text: "Outer width"))
+  tab.click("Save")
+  tab.click("Toolroom sheet")
+  expect tab.texts(css(".job tbody tr:has(b)"))[1] == "1 86.432 86.512 85.901 85.981"
+  expect tab.texts(css(".job p"))[2].ends_with("include linked work from other jobs.")
+}

@@ -26,7 +26,10 @@ view AfterThePlan() {
 
   <div id="after-the-plan">
     <dt>"Still unsettled"</dt>
-    <dd class.danger={@tally.unsettled > 0} class.success={@tally.unsettled == 0 and @tally.measured > 0}>
+    <dd
+      class.danger={@tally.unsettled > 0}
+      class.success={@tally.unsettled == 0 and @tally.measured > 0}
+    >
       "{@tally.unsettled}"
     </dd>
     if @tally.pushed_out > 0 {

@@ -80,3 +80,26 @@ test "a suggested plan settles the example, and its failing samples are still co
   tab.click("Clear the plan")
   expect tab.texts(css("#after-the-plan dd"))[0] == "40"
 }
+
+test "a miss that has no safe fix is left on the list, and the page says so" {
+  tab = open_tab("/")
+  tab.click("Drawing")
+  tab.click("Edit Height")
+  tab.click("Critical, so no concession")
+  tab.click("Save")
+  tab.click("Corrections")
+  tab.click("Suggest a plan")
+  expect tab.is_visible("No safe fix was found for 12 samples.")
+  expect tab.texts(css(".dimensions .badge"))[4..6] == ["Unsettled", "Passes"]
+}
+
+test "a double click takes one way, and not the next that moves into its place" {
+  tab = open_tab("/")
+  tab.click("Measurements")
+  tab.click(css("td", text: "41.884 out of limits"))
+  tab.paste(css(".readings table"), "41.85\t41.85\t41.85")
+  tab.click("Corrections")
+  expect tab.texts(css(".ways b"))[..2] == ["Cut 0.110", "Cut 0.150"]
+  tab.double_click(css(".best"))
+  expect tab.texts(css("#steel-work dd"))[0] == "1 cut, 0 welds"
+}
