@@ -19,6 +19,7 @@ test "a cut that's made by hand shows the linked dimension that it pushes out" {
   expect tab.texts(css(".linked .standing > *")) == ["Passes", "takes 100% of this work"]
   tab.type("Drag All cavities", "50")
   expect tab.texts(css(".linked .badge")) == ["Pushed out"]
+  expect tab.count(css(".linked .dot.out")) == 12
   expect tab.attribute(css("#bench svg[role=img]"), "aria-label")
     == some("A cut makes the part larger")
   expect tab.texts(css("#after-the-plan dd")) == ["40", "the plan fails 12 good samples"]
@@ -26,4 +27,17 @@ test "a cut that's made by hand shows the linked dimension that it pushes out" {
   tab.click("Floor thickness")
   expect tab.texts(css(".linked .standing > *")) == ["Fixed by plan", "passes on 100% of its work"]
   expect tab.count(css("#bench input")) == 0
+}
+
+test "the sketch puts a cut in the steel, and a weld where there was plastic" {
+  tab = open_tab("/")
+
+  // The faces are at 44 and 116. An outer dimension has steel outside them, and a hole between.
+  tab.type("Drag Cavity 1", "20")
+  expect tab.count(css(`rect.cut:is([x="32"], [x="116"])`)) == 2
+  tab.click("Work on Inner width")
+  tab.type("Drag Cavity 1", "-20")
+  expect tab.count(css(`rect.cut:is([x="44"], [x="104"])`)) == 2
+  tab.type("Drag Cavity 1", "20")
+  expect tab.count(css(`rect.weld:is([x="32"], [x="116"])`)) == 2
 }

@@ -66,3 +66,16 @@ test "a correction of over ten millimeters is refused" {
   expect tab.is_visible("A correction can be at most 10.000 mm.")
   expect tab.value("Steel size change for Cavity 1") == "0.000" and tab.is_disabled("Undo")
 }
+
+test "two drags of one slider are two steps to undo" {
+  tab = open_tab("/")
+  slider = css(`[aria-label="Drag Cavity 2"]`)
+  for part in [0.5, 0.7] {
+    tab.point_at(slider, tab.bounding_box(slider).width * part, 8.0)
+    tab.pointer_down()
+    tab.pointer_up()
+  }
+
+  tab.click("Undo")
+  expect tab.texts(css(".lane .badge")) == ["Cut 0.106"]
+}

@@ -48,3 +48,16 @@ test "what isn't a size is refused" {
   tab.press("delete")
   expect tab.texts(css("#count")) == ["95 samples, 40 out of limits"]
 }
+
+test "each of ten shots keeps its own column" {
+  tab = open_tab("/")
+  tab.click("Drawing")
+  tab.click("Edit the trial")
+  tab.type("Shots per cavity, up to 10", "10")
+  tab.click("Save")
+  tab.click("Measurements")
+  tab.click(css("td", text: "38.210"))
+  shots = List.filled_by(10, index => "38.00{index}")
+  tab.paste(css(".readings table"), "38.2\t{shots.join("\t")}")
+  expect row(tab, 4) == "Inner width 1 38.200 {shots.join(" ")} 38.005 37.940 – 38.060"
+}
