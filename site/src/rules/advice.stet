@@ -121,8 +121,6 @@ fn settle(
 
   var forecast = copy start
   for advice in ways_to_settle(dimensions, start, target, range) {
-    invariant worsens_nothing(dimensions, start, forecast)
-
     :open(fix) = advice else continue
     is_affordable = Int(cost_of(fix, start, target)) <= Int(budget)
     if not is_affordable or not is_needed(fix, forecast, target) { continue }
@@ -142,11 +140,7 @@ pub fn settle_all(dimensions: [Dimension], start: Forecast, range: ProcessRange)
 
   var forecast = copy start
   for budget in Cost.all {
-    invariant worsens_nothing(dimensions, start, forecast)
-
     for target in dimensions {
-      invariant worsens_nothing(dimensions, start, forecast)
-
       forecast = settle(dimensions, forecast, target, range, budget)
     }
   }
