@@ -7,6 +7,10 @@
   border-inline-end: 1px solid var(--border);
 }
 
+.readings :global(tr > :first-child) {
+  padding-inline-start: 0.625rem;
+}
+
 /* A dimension's first cavity is the only row that repeats nothing. */
 .readings :global(tr:not(:has(.repeated)) > td) {
   border-top: 1px solid var(--input);
