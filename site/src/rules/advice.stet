@@ -1,5 +1,6 @@
 // What the page suggests: the ways to settle one dimension, and a plan for the whole part.
 import ./dimension { Dimension }
+import ./doubt { is_doubtful_anywhere }
 import ./fix { Advice, Fix, applied }
 import ./forecast { Forecast }
 import ./plan { ProcessChange }
@@ -94,6 +95,10 @@ pub fn ways_to_settle(
     if advice is :open(fix) { is_harmless(dimensions, forecast, applied(forecast, fix)) }
   }
 
+  claim every it in dimensions {
+    if is_doubtful_anywhere(it) { not result.has(:open(:concession(it.id))) }
+  }
+
   var proposed = proposals(dimensions, forecast, target, range)
   proposed.sort_by(advice => match advice {
     :open(fix) => Int(cost_of(fix, forecast, target))
@@ -137,6 +142,11 @@ fn settle(
 // fix before any gets a dearer one, since one change of process often settles several.
 pub fn settle_all(dimensions: [Dimension], start: Forecast, range: ProcessRange) -> Forecast {
   claim keeps_passing(dimensions, start, result) and worsens_nothing(dimensions, start, result)
+  claim every it in dimensions {
+    if is_doubtful_anywhere(it) {
+      result.plan.concessions.has(it.id) == start.plan.concessions.has(it.id)
+    }
+  }
 
   var forecast = copy start
   for budget in Cost.all {

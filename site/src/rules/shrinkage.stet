@@ -1,5 +1,6 @@
 // Estimates how much the plastic shrank, from the steel and the parts that came off it.
 import ./dimension { Dimension }
+import ./doubt { is_doubtful }
 import ./forecast { Shrinkage }
 import ./units { Mm, Percent, divide_rounded, whole }
 
@@ -35,5 +36,7 @@ pub fn of_part(dimensions: [Dimension]) -> Shrinkage? {
 
 // The cavities that were left out of the estimates, and whose numbers need a second look.
 pub fn doubtful_cavities(dimension: Dimension) -> List<Int> {
+  claim every cavity: Int { result.has(cavity) == is_doubtful(dimension, cavity) }
+
   pairs(dimension).filter(pair => not pair.is_believable()).map(pair => pair.cavity)
 }

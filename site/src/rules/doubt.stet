@@ -1,0 +1,15 @@
+// Readings that can't be trusted. No plastic is a tenth away from its steel, so when a sample is,
+// either it or the steel size was mistyped.
+import ./dimension { Dimension }
+
+// The mold maker's rule: some sample is under 90% or over 110% of its cavity's steel size.
+pub spec fn is_doubtful(dimension: Dimension, cavity: Int) -> Bool {
+  steel = dimension.steel_sizes.get(cavity) else return false
+  any it in dimension.samples {
+    it.cavity == cavity and not (90 * steel.units <= 100 * it.size.units <= 110 * steel.units)
+  }
+}
+
+pub spec fn is_doubtful_anywhere(dimension: Dimension) -> Bool {
+  any it in dimension.samples { is_doubtful(dimension, it.cavity) }
+}
