@@ -70,6 +70,10 @@ fn refusal(obstacle: Obstacle, trial: Trial) -> Wording {
       "Nothing within ±{setup.process_range}% of shrinkage brings every sample in.",
     )
     :critical => ("No concession", "This dimension is critical.")
+    :doubtful_limits(cavities) => (
+      "No concession",
+      "This dimension is doubtful in {words.cavities(cavities, setup)}, so check its readings first.",
+    )
   }
 
   Wording { title: heading, detail: reason }

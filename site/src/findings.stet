@@ -1,8 +1,8 @@
 // Says in plain sentences what the measurements of a dimension show.
 import ./rules/diagnosis { CavityError, Diagnosis, diagnose }
 import ./rules/dimension { Dimension, distinct_cavities }
+import ./rules/doubt { doubtful_cavities }
 import ./rules/forecast { Forecast }
-import ./rules/shrinkage
 import ./rules/trial { Setup }
 import ./rules/units { Mm }
 import ./words
@@ -16,7 +16,7 @@ pub fn findings(dimension: Dimension, setup: Setup) -> List<Text> {
     )
   }
 
-  for cavity in shrinkage.doubtful_cavities(dimension) {
+  for cavity in doubtful_cavities(dimension) {
     sentences.push(
       "In cavity {cavity} the steel and the parts differ by over 10%, so check for a typing slip."
     )

@@ -1,7 +1,7 @@
 // What the page suggests: the ways to settle one dimension, and a plan for the whole part.
 import ./dimension { Dimension }
-import ./doubt { is_doubtful_anywhere }
-import ./fix { Advice, Fix, applied }
+import ./doubt { doubtful_cavities, is_doubtful_anywhere }
+import ./fix { Advice, Fix, Obstacle, applied }
 import ./forecast { Forecast }
 import ./plan { ProcessChange }
 import ./safety { is_harmless, keeps_passing, worsens_nothing }
@@ -75,11 +75,23 @@ fn proposals(
   found
 }
 
-// Closes a way that would do harm, whichever search proposed it.
+fn doubt_about(dimensions: [Dimension], fix: Fix) -> Obstacle? {
+  :concession(id) = fix else return none
+  for it in dimensions {
+    if it.id != id { continue }
+    cavities = doubtful_cavities(it)
+    if not cavities.is_empty() { return :doubtful_limits(cavities) }
+  }
+
+  none
+}
+
+// Closes a way that would do harm or that rests on a doubt, whichever search proposed it.
 fn vetted(dimensions: [Dimension], forecast: Forecast, advice: Advice) -> Advice {
   claim if result is :open(fix) { is_harmless(dimensions, forecast, applied(forecast, fix)) }
 
   :open(fix) = advice else return advice
+  if doubt_about(dimensions, fix) is some(obstacle) { return :closed(obstacle) }
   harmed = safety.first_harmed(dimensions, forecast, applied(forecast, fix)) else return advice
   :closed(:harms(fix, dimensions[harmed].name))
 }
@@ -99,13 +111,14 @@ pub fn ways_to_settle(
     if is_doubtful_anywhere(it) { not result.has(:open(:concession(it.id))) }
   }
 
-  var proposed = proposals(dimensions, forecast, target, range)
-  proposed.sort_by(advice => match advice {
+  var ways = proposals(dimensions, forecast, target, range)
+    .map(advice => vetted(dimensions, forecast, advice))
+  ways.sort_by(advice => match advice {
     :open(fix) => Int(cost_of(fix, forecast, target))
     :closed(_) => Cost.all.size
   })
 
-  proposed.map(advice => vetted(dimensions, forecast, advice))
+  ways
 }
 
 // Whether `target` still has a miss that the fix is meant for.

@@ -81,6 +81,8 @@ pub fn Dimension.failing_samples(self) -> List<Sample> {
 
 // The cavities that these samples came from, in order.
 pub fn distinct_cavities(samples: [Sample]) -> List<Int> {
+  claim every cavity: Int { result.has(cavity) == samples.any(it => it.cavity == cavity) }
+
   var cavities = List<Int>()
   for sample in samples {
     if not cavities.has(sample.cavity) { cavities.push(sample.cavity) }

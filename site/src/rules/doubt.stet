@@ -1,6 +1,6 @@
 // Readings that can't be trusted. No plastic is a tenth away from its steel, so when a sample is,
 // either it or the steel size was mistyped.
-import ./dimension { Dimension }
+import ./dimension { Dimension, Sample, distinct_cavities }
 
 // The mold maker's rule: some sample is under 90% or over 110% of its cavity's steel size.
 pub spec fn is_doubtful(dimension: Dimension, cavity: Int) -> Bool {
@@ -12,4 +12,16 @@ pub spec fn is_doubtful(dimension: Dimension, cavity: Int) -> Bool {
 
 pub spec fn is_doubtful_anywhere(dimension: Dimension) -> Bool {
   any it in dimension.samples { is_doubtful(dimension, it.cavity) }
+}
+
+fn is_far_from_steel(dimension: Dimension, sample: Sample) -> Bool {
+  steel = dimension.steel_sizes.get(sample.cavity) else return false
+  (sample.size - steel).abs() * 10 > steel
+}
+
+// Each sample is judged by itself, since an average can hide one bad shot.
+pub fn doubtful_cavities(dimension: Dimension) -> List<Int> {
+  claim every cavity: Int { result.has(cavity) == is_doubtful(dimension, cavity) }
+
+  distinct_cavities(dimension.samples.filter(sample => is_far_from_steel(dimension, sample)))
 }

@@ -18,6 +18,8 @@ pub type Obstacle =
   | no_steel
   | beyond_process
   | critical
+  // The dimension is doubtful in these cavities, so the limits that it needs aren't known.
+  | doubtful_limits(cavities: List<Int>)
 
 pub type Advice = open(Fix) | closed(Obstacle)
 

@@ -9,7 +9,10 @@ import ../state
 pub view Ways(dimension: Dimension) {
   live is_conceded = state.forecast.is_conceded(dimension)
   live ways = ways_to_settle(state.dimensions, state.forecast, dimension, state.setup.process_range)
-    .filter(advice => not (@is_conceded and advice is :open(:concession(_))))
+    .filter(
+      advice => not (@is_conceded
+        and advice is :open(:concession(_)) | :closed(:doubtful_limits(_)))
+    )
 
   <div class="stack settling" tabindex="-1">
     <Planned dimension={dimension}/>
