@@ -1,7 +1,7 @@
 // Trials that have a mistyped size in them, from the Corrections screen to the toolroom's sheet.
 import json
 import test_tabs { BrowserTab, css, open_blank_tab }
-import ./rules/dimension { Dimension }
+import ./rules/dimension { Dimension, Link }
 import ./rules/fixtures { measured, with_steel }
 import ./rules/trial { Setup, Trial }
 import ./rules/units { Length }
@@ -33,6 +33,11 @@ fn offered(tab: BrowserTab) -> List<Text> { tab.texts(css(".ways li:not(.closed)
 
 fn listed(tab: BrowserTab) -> List<Text> { tab.texts(css(".failures tr:has(.badge)")) }
 
+fn unsettled(tab: BrowserTab) -> Text { tab.texts(css("#after-the-plan dd"))[0] }
+
+// Each job's heading, and then its rows: the cavity, the steel now and finished, and the part.
+fn jobs(tab: BrowserTab) -> List<Text> { tab.texts(css(".job h3, .job tbody tr:has(b)")) }
+
 test "one mistyped shot in ten gives no shrinkage and no concession, until it's corrected" {
   shots: List<Length> = [20, 2, 20, 20, 20, 20, 20, 20, 20, 20]
   tab = open_with(Setup { cavities: 1, shots: 10 }, [length([20.1], [shots])])
@@ -46,4 +51,68 @@ test "one mistyped shot in ten gives no shrinkage and no concession, until it's 
   retype(tab, "2.000 out of limits", "20")
   expect tab.texts(css("#shrinkage dd"))[0] == "0.50%" and listed(tab).is_empty()
   expect not tab.has_text(css(".findings"), "check for a typing slip")
+}
+
+test "a mistyped cavity gets no cut unless it's set by hand, and the next one gets its own" {
+  tab = open_with(Setup { cavities: 3, shots: 1 }, [
+    length([20.1, 20.1, 20.1], [[20], [12], [19.9]]),
+  ])
+  expect tab.texts(css("#shrinkage dd"))[0] == "0.75%"
+  expect offered(tab) == ["Cut 0.100"]
+  tab.click("Suggest a plan")
+  expect unsettled(tab) == "1"
+  tab.click("Toolroom sheet")
+  suggested: List<Text> = ["Cut 0.100 · Insert 1, cavity 3", "3 20.100 20.200 19.900 19.999"]
+  expect jobs(tab) == suggested and tab.count(css("#concessions")) == 0
+  expect listed(tab) == [
+    "Length 2 1 12.000 −7.950 12.000 Unsettled",
+    "Length 3 1 19.900 −0.050 19.999 Fixed by plan",
+  ]
+
+  tab.click("Corrections")
+  tab.type("Steel size change for Cavity 2", "0.5")
+  tab.press("enter")
+  tab.click("Suggest the rest")
+  tab.click("Toolroom sheet")
+  expect jobs(tab)
+    == ["Cut 0.500 · Insert 1, cavity 2", "2 20.100 20.600 12.000 12.496"] + suggested
+}
+
+test "a mistyped hole doesn't have its core pin cut to less than nothing" {
+  hole = with_steel(measured(1, :hole, 0.95, 1.05, [[3]]), [1])
+  tab = open_with(Setup { cavities: 1, shots: 1 }, [hole])
+  expect offered(tab).is_empty()
+  tab.click("Suggest a plan")
+  expect tab.is_disabled("Clear the plan") and unsettled(tab) == "1"
+}
+
+test "a mistyped steel size gets no cut, until it's corrected" {
+  tab = open_with(Setup { cavities: 1, shots: 1 }, [length([2.01], [[19.9]])])
+  expect offered(tab).is_empty()
+
+  retype(tab, "2.010", "20.1")
+  tab.click("Suggest a plan")
+  tab.click("Toolroom sheet")
+  expect jobs(tab) == ["Cut 0.100 · Insert 1, cavity 1", "1 20.100 20.200 19.900 19.999"]
+}
+
+test "a height isn't cut while the floor that it would move is mistyped" {
+  height = Dimension {
+    ..with_steel(measured(1, :outer, 11.95, 12.05, [[11.9]]), [12]),
+    name: "Height",
+    is_critical: true,
+  }
+
+  floor = Dimension {
+    ..with_steel(measured(2, :outer, 1.45, 1.55, [[0.154]]), [1.55]),
+    name: "Floor",
+    is_critical: true,
+    steel_name: none,
+    links: [Link { source: 1, share: 100 }],
+  }
+
+  tab = open_with(Setup { cavities: 1, shots: 1 }, [height, floor])
+  expect offered(tab).is_empty()
+  tab.click("Suggest a plan")
+  expect tab.is_disabled("Clear the plan") and unsettled(tab) == "2"
 }
