@@ -1,6 +1,8 @@
 // What the page suggests: the ways to settle one dimension, and a plan for the whole part.
 import ./dimension { Dimension }
-import ./doubt { doubtful_cavities, is_doubtful_anywhere }
+import ./doubt {
+  doubtful_cavities, is_doubtful_anywhere, keeps_doubtful_work, moves_nothing_doubtful,
+}
 import ./fix { Advice, Fix, Obstacle, applied }
 import ./forecast { Forecast }
 import ./plan { ProcessChange }
@@ -107,6 +109,13 @@ pub fn ways_to_settle(
     if advice is :open(fix) { is_harmless(dimensions, forecast, applied(forecast, fix)) }
   }
 
+  claim every advice in result {
+    if advice is :open(fix) {
+      moves_nothing_doubtful(dimensions, forecast.plan, applied(forecast, fix).plan)
+        and keeps_doubtful_work(dimensions, forecast.plan, applied(forecast, fix).plan)
+    }
+  }
+
   claim every it in dimensions {
     if is_doubtful_anywhere(it) { not result.has(:open(:concession(it.id))) }
   }
@@ -155,6 +164,8 @@ fn settle(
 // fix before any gets a dearer one, since one change of process often settles several.
 pub fn settle_all(dimensions: [Dimension], start: Forecast, range: ProcessRange) -> Forecast {
   claim keeps_passing(dimensions, start, result) and worsens_nothing(dimensions, start, result)
+  claim moves_nothing_doubtful(dimensions, start.plan, result.plan)
+  claim keeps_doubtful_work(dimensions, start.plan, result.plan)
   claim every it in dimensions {
     if is_doubtful_anywhere(it) {
       result.plan.concessions.has(it.id) == start.plan.concessions.has(it.id)

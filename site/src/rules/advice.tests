@@ -106,3 +106,44 @@ test "a suggested plan settles everything, and fails no good part" (
     expect settled.misses(it).all(sample => it.failing_samples().has(sample))
   }
 }
+
+// The steel that each open way would work on, as its dimension's id and the cavity.
+fn worked(ways: [Advice]) -> List<(Int, Int)> {
+  var places = List<(Int, Int)>()
+  for advice in ways {
+    if advice is :open(:steel(work)) { places.append(work.cavities.map(it => (work.source, it))) }
+  }
+
+  places.sorted()
+}
+
+type OneOfThree = Int where 1 <= it <= 3
+
+test "a mistyped steel size holds back the steel work that would reach it, and nothing else" (
+  cavities: [Cavity; 3],
+  share: Share,
+  slipped_id: OneOfThree,
+  slipped_cavity: OneOfThree,
+) {
+  sound = part(cavities, share)
+  var slipped = copy sound
+  slipped[slipped_id - 1].steel_sizes[slipped_cavity] = 2.01
+
+  // The wall is the third, and follows both of the others.
+  held: List<(Int, Int)> = if slipped_id == 3 {
+    [(1, slipped_cavity), (2, slipped_cavity)]
+  } else {
+    [(slipped_id, slipped_cavity)]
+  }
+
+  start = Forecast { shrinkage: 0.6 }
+  for at, target in slipped {
+    usual = ways_to_settle(sound, start, sound[at], 0.1)
+    ways = ways_to_settle(slipped, start, target, 0.1)
+    expect worked(ways) == worked(usual).filter(place => not held.has(place))
+    expect ways.filter(it => it is :open(:process(_)))
+      == usual.filter(it => it is :open(:process(_)))
+    concession = Advice.open(:concession(target.id))
+    expect ways.has(concession) == (usual.has(concession) and target.id != slipped_id)
+  }
+}

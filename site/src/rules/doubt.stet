@@ -1,6 +1,8 @@
 // Readings that can't be trusted. No plastic is a tenth away from its steel, so when a sample is,
 // either it or the steel size was mistyped.
 import ./dimension { Dimension, Sample, distinct_cavities }
+import ./forecast { total_removal }
+import ./plan { Plan }
 
 // The mold maker's rule: some sample is under 90% or over 110% of its cavity's steel size.
 pub spec fn is_doubtful(dimension: Dimension, cavity: Int) -> Bool {
@@ -12,6 +14,30 @@ pub spec fn is_doubtful(dimension: Dimension, cavity: Int) -> Bool {
 
 pub spec fn is_doubtful_anywhere(dimension: Dimension) -> Bool {
   any it in dimension.samples { is_doubtful(dimension, it.cavity) }
+}
+
+// No dimension's steel moves in a cavity where it's doubtful, by its own work or through a link.
+pub spec fn moves_nothing_doubtful(dimensions: [Dimension], before: Plan, after: Plan) -> Bool {
+  every it in dimensions {
+    every cavity: Int {
+      if is_doubtful(it, cavity) {
+        total_removal(after, it, cavity) == total_removal(before, it, cavity)
+      }
+    }
+  }
+}
+
+// Each depth that reaches a doubtful dimension stays as it was planned, so two changes can't cancel.
+pub spec fn keeps_doubtful_work(dimensions: [Dimension], before: Plan, after: Plan) -> Bool {
+  every it in dimensions {
+    every cavity: Int {
+      every id: Int {
+        if is_doubtful(it, cavity) and (id == it.id or it.follows(id)) {
+          after.removal(id, cavity) == before.removal(id, cavity)
+        }
+      }
+    }
+  }
 }
 
 fn is_far_from_steel(dimension: Dimension, sample: Sample) -> Bool {
