@@ -41,9 +41,11 @@ fn detail(fix: Fix, target: Dimension, trial: Trial) -> Text {
 }
 
 fn place(work: SteelWork, trial: Trial) -> Text {
-  steel =
-    trial.dimension(work.source)?.steel_name else panic("only a dimension’s own steel is worked")
-  "{steel}, in {words.cavities(work.cavities, trial.setup)}"
+  "{steel_name(work.source, trial)}, in {words.cavities(work.cavities, trial.setup)}"
+}
+
+fn steel_name(source: Int, trial: Trial) -> Text {
+  trial.dimension(source)?.steel_name else panic("only a dimension’s own steel is worked")
 }
 
 fn refusal(obstacle: Obstacle, trial: Trial) -> Wording {
@@ -65,6 +67,10 @@ fn refusal(obstacle: Obstacle, trial: Trial) -> Wording {
       "The miss in {words.cavities(cavities, setup)} is too large to correct. Check the numbers.",
     )
     :no_steel => ("No steel to work on", "Give it steel of its own, or a link, on the drawing.")
+    :doubtful_steel(hold) => (
+      "No cut or weld",
+      "{steel_name(hold.source, trial)} moves {hold.name}, which is doubtful in {words.cavities(hold.cavities, setup)}. Check its readings first.",
+    )
     :beyond_process => (
       "No process change",
       "Nothing within ±{setup.process_range}% of shrinkage brings every sample in.",

@@ -31,6 +31,8 @@ fn retype(tab: BrowserTab, cell: Str, size: Str) {
 
 fn offered(tab: BrowserTab) -> List<Text> { tab.texts(css(".ways li:not(.closed) b")) }
 
+fn refused(tab: BrowserTab) -> List<Text> { tab.texts(css(".ways li.closed > *")) }
+
 fn listed(tab: BrowserTab) -> List<Text> { tab.texts(css(".failures tr:has(.badge)")) }
 
 fn unsettled(tab: BrowserTab) -> Text { tab.texts(css("#after-the-plan dd"))[0] }
@@ -59,6 +61,14 @@ test "a mistyped cavity gets no cut unless it's set by hand, and the next one ge
   ])
   expect tab.texts(css("#shrinkage dd"))[0] == "0.75%"
   expect offered(tab) == ["Cut 0.100"]
+  expect refused(tab) == [
+    "No cut or weld",
+    "Insert 1 moves Length, which is doubtful in cavity 2. Check its readings first.",
+    "No process change",
+    "Nothing within ±0.10% of shrinkage brings every sample in.",
+    "No concession",
+    "This dimension is doubtful in cavity 2, so check its readings first.",
+  ]
   tab.click("Suggest a plan")
   expect unsettled(tab) == "1"
   tab.click("Toolroom sheet")
@@ -113,6 +123,8 @@ test "a height isn't cut while the floor that it would move is mistyped" {
 
   tab = open_with(Setup { cavities: 1, shots: 1 }, [height, floor])
   expect offered(tab).is_empty()
+  expect refused(tab)[1]
+    == "Insert 1 moves Floor, which is doubtful in cavity 1. Check its readings first."
   tab.click("Suggest a plan")
   expect tab.is_disabled("Clear the plan") and unsettled(tab) == "2"
 }

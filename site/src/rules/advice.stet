@@ -1,9 +1,7 @@
 // What the page suggests: the ways to settle one dimension, and a plan for the whole part.
 import ./dimension { Dimension }
-import ./doubt {
-  doubtful_cavities, is_doubtful_anywhere, keeps_doubtful_work, moves_nothing_doubtful,
-}
-import ./fix { Advice, Fix, Obstacle, applied }
+import ./doubt { is_doubtful_anywhere, keeps_doubtful_work, moves_nothing_doubtful }
+import ./fix { Advice, Fix, applied }
 import ./forecast { Forecast }
 import ./plan { ProcessChange }
 import ./safety { is_harmless, keeps_passing, worsens_nothing }
@@ -66,7 +64,7 @@ fn proposals(
 
   var found = List<Advice>()
   for source in dimensions {
-    if source.has_own_steel() and (source.id == target.id or target.follows(source.id)) {
+    if source.has_own_steel() and target.moves_with(source.id) {
       found.append(steel_search.proposals(dimensions, forecast, target, source.id))
     }
   }
@@ -77,23 +75,12 @@ fn proposals(
   found
 }
 
-fn doubt_about(dimensions: [Dimension], fix: Fix) -> Obstacle? {
-  :concession(id) = fix else return none
-  for it in dimensions {
-    if it.id != id { continue }
-    cavities = doubtful_cavities(it)
-    if not cavities.is_empty() { return :doubtful_limits(cavities) }
-  }
-
-  none
-}
-
 // Closes a way that would do harm or that rests on a doubt, whichever search proposed it.
 fn vetted(dimensions: [Dimension], forecast: Forecast, advice: Advice) -> Advice {
   claim if result is :open(fix) { is_harmless(dimensions, forecast, applied(forecast, fix)) }
 
   :open(fix) = advice else return advice
-  if doubt_about(dimensions, fix) is some(obstacle) { return :closed(obstacle) }
+  if doubt.obstacle_to(dimensions, fix) is some(obstacle) { return :closed(obstacle) }
   harmed = safety.first_harmed(dimensions, forecast, applied(forecast, fix)) else return advice
   :closed(:harms(fix, dimensions[harmed].name))
 }

@@ -1,6 +1,6 @@
 import ./dimension { Kind, Link, Share }
 import ./fix { SteelWork }
-import ./fixtures { measured }
+import ./fixtures { measured, with_steel }
 import ./plan { Plan }
 import ./units { Length, Mm }
 
@@ -48,6 +48,15 @@ test "two cuts that each fit a shared wall aren't both made in full" {
   settled = settle_all([outside, inside, wall], untouched, 0)
   expect settled.plan.removal(1, 1) == 0.08 and settled.plan.removal(2, 1) == 0
   expect settled.is_conceded(inside) and settled.misses(wall).is_empty()
+}
+
+test "a suggestion doesn't take back or change what was planned for a doubtful dimension" {
+  length = with_steel(measured(1, :outer, 19.95, 20.05, [[20]]), [2.01])
+  overcut = applied(untouched, steel(0.5))
+  expect settle_all([length], overcut, 0.1) == overcut
+
+  conceded = applied(overcut, :concession(1))
+  expect settle_all([length], conceded, 0.1) == conceded
 }
 
 // Generated parts have a height, a bore and a wall that's linked to both, all close to their

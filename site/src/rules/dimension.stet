@@ -58,6 +58,8 @@ pub fn Dimension.has_own_steel(self) -> Bool { @steel_name is not none }
 
 pub fn Dimension.follows(self, source: Int) -> Bool { @links.any(link => link.source == source) }
 
+pub fn Dimension.moves_with(self, source: Int) -> Bool { @id == source or @follows(source) }
+
 pub fn Dimension.samples_in(self, cavity: Int) -> List<Sample> {
   @samples.filter(sample => sample.cavity == cavity)
 }

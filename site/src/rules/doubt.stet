@@ -1,6 +1,7 @@
 // Readings that can't be trusted. No plastic is a tenth away from its steel, so when a sample is,
 // either it or the steel size was mistyped.
 import ./dimension { Dimension, Sample, distinct_cavities }
+import ./fix { Fix, Hold, Obstacle }
 import ./forecast { total_removal }
 import ./plan { Plan }
 
@@ -27,7 +28,8 @@ pub spec fn moves_nothing_doubtful(dimensions: [Dimension], before: Plan, after:
   }
 }
 
-// Each depth that reaches a doubtful dimension stays as it was planned, so two changes can't cancel.
+// Each depth that reaches a doubtful dimension stays as it was planned, so two changes can't
+// cancel.
 pub spec fn keeps_doubtful_work(dimensions: [Dimension], before: Plan, after: Plan) -> Bool {
   every it in dimensions {
     every cavity: Int {
@@ -50,4 +52,31 @@ pub fn doubtful_cavities(dimension: Dimension) -> List<Int> {
   claim every cavity: Int { result.has(cavity) == is_doubtful(dimension, cavity) }
 
   distinct_cavities(dimension.samples.filter(sample => is_far_from_steel(dimension, sample)))
+}
+
+// The doubts that stand in the way of work on the steel of `source`, in any of `cavities`.
+pub fn holds_on(dimensions: [Dimension], source: Int, cavities: [Int]) -> List<Hold> {
+  var holds = List<Hold>()
+  for it in dimensions {
+    if not it.moves_with(source) { continue }
+    doubtful = doubtful_cavities(it).filter(cavity => cavities.has(cavity))
+    if not doubtful.is_empty() {
+      holds.push(Hold { source, name: it.name, cavities: doubtful })
+    }
+  }
+
+  holds
+}
+
+// The doubt that a fix would rest on. A change of process is let through, since it can be undone.
+pub fn obstacle_to(dimensions: [Dimension], fix: Fix) -> Obstacle? {
+  match fix {
+    :steel(work) => :doubtful_steel(try holds_on(dimensions, work.source, work.cavities).first())
+    :process(_) => none
+    :concession(id) => {
+      conceded =
+        try dimensions.first_where(it => it.id == id and not doubtful_cavities(it).is_empty())
+      :doubtful_limits(doubtful_cavities(conceded))
+    }
+  }
 }

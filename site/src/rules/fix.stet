@@ -7,6 +7,9 @@ pub data SteelWork { source: Int, cavities: List<Int>, removal: Removal }
 
 pub type Fix = steel(SteelWork) | process(ProcessChange) | concession(id: Int)
 
+// The steel of `source` would move the dimension that's named, in cavities where that's doubtful.
+pub data Hold { source: Int, name: Text, cavities: List<Int> }
+
 pub type Obstacle =
   // The fix would work, but it would harm the dimension that's named.
   | harms(fix: Fix, name: Text)
@@ -16,6 +19,7 @@ pub type Obstacle =
   | scatter(cavities: List<Int>)
   | too_deep(cavities: List<Int>)
   | no_steel
+  | doubtful_steel(Hold)
   | beyond_process
   | critical
   // The dimension is doubtful in these cavities, so the limits that it needs aren't known.

@@ -1,6 +1,7 @@
 // Finds how much steel to cut or add, to bring a dimension in without harming those linked to it.
 import ./diagnosis
 import ./dimension { Dimension, Sample, distinct_cavities }
+import ./doubt
 import ./fix { Advice, SteelWork }
 import ./forecast { Forecast }
 import ./plan { Removal, deepest, removal_for }
@@ -85,7 +86,7 @@ fn search(
 
   wanted = SteelWork { ..place, removal: depths.best() }
   for other in dimensions {
-    if other.id == target.id or not (other.id == source or other.follows(source)) { continue }
+    if other.id == target.id or not other.moves_with(source) { continue }
     if cavities.first_where(it => not other.is_measured_in(it)) is some(cavity) {
       return :closed(:unmeasured(wanted, other.name, cavity))
     }
@@ -100,14 +101,14 @@ fn search(
 
 // Cavities that only share the common error get one depth if they can, so that the toolroom has
 // one setup for them. An odd cavity gets its own.
-pub fn proposals(
+fn search_in_groups(
   dimensions: [Dimension],
   forecast: Forecast,
   target: Dimension,
   source: Int,
+  failing: [Int],
 ) -> List<Advice> {
   found = diagnosis.diagnose(target) else return []
-  failing = distinct_cavities(forecast.misses(target))
   odd = found.odd_cavities().map(it => it.cavity).filter(cavity => failing.has(cavity))
   alike = failing.filter(cavity => not odd.has(cavity))
   for_odd = odd.map(cavity => search(dimensions, forecast, target, source, [cavity]))
@@ -119,4 +120,18 @@ pub fn proposals(
   apart = alike.map(cavity => search(dimensions, forecast, target, source, [cavity]))
   is_one_obstacle = together is :closed(:harms(_, _)) and apart.all(it => it is :closed(_))
   (if is_one_obstacle { [together] } else { apart }) + for_odd
+}
+
+// Cavities that a doubt holds back are set aside first, so that the rest can still share a depth.
+pub fn proposals(
+  dimensions: [Dimension],
+  forecast: Forecast,
+  target: Dimension,
+  source: Int,
+) -> List<Advice> {
+  failing = distinct_cavities(forecast.misses(target))
+  holds = doubt.holds_on(dimensions, source, failing)
+  free = failing.filter(cavity => not holds.any(hold => hold.cavities.has(cavity)))
+  search_in_groups(dimensions, forecast, target, source, free)
+    + holds.map(hold => Advice.closed(:doubtful_steel(hold)))
 }

@@ -1,5 +1,6 @@
 import ./dimension { Link }
-import ./fixtures { measured }
+import ./fix { Hold }
+import ./fixtures { measured, with_steel }
 import ./units { Length }
 
 fn advice_for(dimensions: List<Dimension>, target: Int = 0) -> List<Advice> {
@@ -58,4 +59,19 @@ test "steel can't mend scatter, or a miss of over ten millimeters" {
   expect advice_for([height([[11.9, 12.01]])]) == [:closed(:scatter([1]))]
   expect advice_for([height([[1.2]])]) == [:closed(:too_deep([1]))]
   expect advice_for([height([[120]])]) == [:closed(:too_deep([1]))]
+}
+
+fn held(name: Text, cavities: List<Int>) -> Advice {
+  :closed(:doubtful_steel(Hold { source: 1, name, cavities }))
+}
+
+test "a doubtful link holds back its cavity even if it passes, and the rest still share a depth" {
+  mistyped = with_steel(floor([[1.46], [1.46], [1.46]]), [1.47, 14.7, 1.47])
+  expect advice_for([height([[11.93], [11.93], [11.93]]), mistyped])
+    == [:open(:steel(work([1, 3], 0.055))), held("Size 2", [2])]
+}
+
+test "a dimension isn't settled through steel whose own dimension is doubtful" {
+  mistyped = with_steel(height([[12]]), [1.2])
+  expect advice_for([mistyped, floor([[1.43]])], target: 1) == [held("Size 1", [1])]
 }
