@@ -35,6 +35,8 @@ fn refused(tab: BrowserTab) -> List<Text> { tab.texts(css(".ways li.closed > *")
 
 fn listed(tab: BrowserTab) -> List<Text> { tab.texts(css(".failures tr:has(.badge)")) }
 
+fn warnings(tab: BrowserTab) -> List<Text> { tab.texts(css(".doubts li")) }
+
 fn unsettled(tab: BrowserTab) -> Text { tab.texts(css("#after-the-plan dd"))[0] }
 
 // Each job's heading, and then its rows: the cavity, the steel now and finished, and the part.
@@ -49,10 +51,14 @@ test "one mistyped shot in ten gives no shrinkage and no concession, until it's 
   tab.click("Toolroom sheet")
   expect tab.count(css("#concessions")) == 0
   expect listed(tab) == ["Length 1 2 2.000 −17.950 2.000 Unsettled"]
+  expect warnings(tab)
+    == ["Length is doubtful in cavity 1: the steel is 20.100, but shot 2 is 2.000."]
 
   retype(tab, "2.000 out of limits", "20")
   expect tab.texts(css("#shrinkage dd"))[0] == "0.50%" and listed(tab).is_empty()
   expect not tab.has_text(css(".findings"), "check for a typing slip")
+  tab.click("Toolroom sheet")
+  expect tab.count(css(".doubts")) == 0
 }
 
 test "a mistyped cavity gets no cut unless it's set by hand, and the next one gets its own" {
@@ -78,6 +84,8 @@ test "a mistyped cavity gets no cut unless it's set by hand, and the next one ge
     "Length 2 1 12.000 −7.950 12.000 Unsettled",
     "Length 3 1 19.900 −0.050 19.999 Fixed by plan",
   ]
+  warning = "Length is doubtful in cavity 2: the steel is 20.100, but shot 1 is 12.000."
+  expect warnings(tab) == [warning]
 
   tab.click("Corrections")
   tab.type("Steel size change for Cavity 2", "0.5")
@@ -86,6 +94,9 @@ test "a mistyped cavity gets no cut unless it's set by hand, and the next one ge
   tab.click("Toolroom sheet")
   expect jobs(tab)
     == ["Cut 0.500 · Insert 1, cavity 2", "2 20.100 20.600 12.000 12.496"] + suggested
+  tab.set_printing(true)
+  expect warnings(tab) == [warning]
+  expect tab.bounding_box(css(".doubts")).y < tab.bounding_box(css("h2", text: "Steel work")).y
 }
 
 test "a mistyped hole doesn't have its core pin cut to less than nothing" {
@@ -94,6 +105,9 @@ test "a mistyped hole doesn't have its core pin cut to less than nothing" {
   expect offered(tab).is_empty()
   tab.click("Suggest a plan")
   expect tab.is_disabled("Clear the plan") and unsettled(tab) == "1"
+  tab.click("Toolroom sheet")
+  expect warnings(tab)
+    == ["Size 1 is doubtful in cavity 1: the steel is 1.000, but shot 1 is 3.000."]
 }
 
 test "a mistyped steel size gets no cut, until it's corrected" {
@@ -104,6 +118,17 @@ test "a mistyped steel size gets no cut, until it's corrected" {
   tab.click("Suggest a plan")
   tab.click("Toolroom sheet")
   expect jobs(tab) == ["Cut 0.100 · Insert 1, cavity 1", "1 20.100 20.200 19.900 19.999"]
+  expect warnings(tab).is_empty()
+}
+
+test "clearing the steel size ends the doubt" {
+  tab = open_with(Setup { cavities: 1, shots: 1 }, [length([2.01], [[19.9]])])
+  expect warnings(tab).size == 1
+  tab.click("Measurements")
+  tab.click(css("td", text: "2.010"))
+  tab.press("delete")
+  tab.click("Corrections")
+  expect warnings(tab).is_empty() and offered(tab)[0] == "Cut 0.100"
 }
 
 test "a height isn't cut while the floor that it would move is mistyped" {
@@ -122,9 +147,21 @@ test "a height isn't cut while the floor that it would move is mistyped" {
   }
 
   tab = open_with(Setup { cavities: 1, shots: 1 }, [height, floor])
+  expect tab.attribute(css("#bench"), "aria-label") == some("Height")
+  expect warnings(tab)
+    == ["Floor is doubtful in cavity 1: the steel is 1.550, but shot 1 is 0.154."]
   expect offered(tab).is_empty()
   expect refused(tab)[1]
     == "Insert 1 moves Floor, which is doubtful in cavity 1. Check its readings first."
   tab.click("Suggest a plan")
   expect tab.is_disabled("Clear the plan") and unsettled(tab) == "2"
+}
+
+test "the sheet warns of a sample that passes, if it's over a tenth from its steel" {
+  passing = with_steel(measured(1, :outer, 17.95, 18.05, [[18], [17.999]]), [20, 20])
+  tab = open_with(Setup { cavities: 2, shots: 1 }, [passing])
+  tab.click("Toolroom sheet")
+  expect listed(tab).is_empty()
+  expect warnings(tab)
+    == ["Size 1 is doubtful in cavity 2: the steel is 20.000, but shot 1 is 17.999."]
 }

@@ -32,7 +32,7 @@ test "the sheet gives each job's sizes, the process change and the concession" {
     .starts_with("Pack harder, to take the shrinkage from 0.62% to 0.55%.")
   expect tab.texts(css("#concessions li"))
     == ["Height, all cavities: accept 11.935 – 12.050 in place of 11.950 – 12.050."]
-  expect tab.count(css(".unsettled")) == 0
+  expect tab.count(css(".unsettled")) == 0 and tab.count(css(".doubts")) == 0
 }
 
 test "cutting a hole's core makes the steel smaller" {
