@@ -1,8 +1,9 @@
 // Trials that have a mistyped size in them, from the Corrections screen to the toolroom's sheet.
 import json
-import test_tabs { BrowserTab, css, open_blank_tab }
+import test_tabs { BrowserTab, css, open_blank_tab, open_tab }
 import ./rules/dimension { Dimension, Link }
 import ./rules/fixtures { measured, with_steel }
+import ./rules/plan { Plan }
 import ./rules/trial { Setup, Trial }
 import ./rules/units { Length }
 
@@ -164,4 +165,48 @@ test "the sheet warns of a sample that passes, if it's over a tenth from its ste
   expect listed(tab).is_empty()
   expect warnings(tab)
     == ["Size 1 is doubtful in cavity 2: the steel is 20.000, but shot 1 is 17.999."]
+}
+
+// No plan, and then one for each kind of fix.
+fn plans() -> List<Plan> {
+  var worked = Plan {}
+  worked.set_removal(1, [1], 0.1)
+  worked.set_removal(1, [2], -0.1)
+  [Plan {}, worked, Plan { process: 0.1 }, Plan { concessions: Set.of([1, 2]) }]
+}
+
+// Each bit of `slips` puts a slip in one cavity of one dimension. Gives the warnings that are due.
+fn mistype(edit trial: Trial, slips: Int) -> List<Text> {
+  var due = List<Text>()
+  for bit, (id, cavity) in [(1, 1), (1, 2), (2, 1), (2, 2)] {
+    if (slips >> bit) & 1 == 0 {
+      trial.record(id, cavity, 20.1, [20, 19.9, 20])
+      continue
+    }
+
+    trial.record(id, cavity, 20.1, [2, 19.9, 200])
+    due.push(
+      "Size {id} is doubtful in cavity {cavity}: the steel is 20.100, but shot 1 is 2.000 and shot 3 is 200.000."
+    )
+  }
+
+  due
+}
+
+test "the sheet names each doubtful dimension and cavity, and no other, whatever the plan" {
+  set_time_limit(120s)
+  var trial = Trial(Setup { cavities: 2 })
+  trial.define(measured(1, :outer, 19.95, 20.05, []))
+  trial.define(Dimension { ..measured(2, :hole, 1, 201, []), steel_name: none })
+  tab = open_tab("/")
+  tab.click("Toolroom sheet")
+  for slips in 0..16 {
+    due = mistype(edit trial, slips)
+    for plan in plans() {
+      trial.set_plan(plan)
+      tab.store(:local, "trial", json.encode(trial))
+      expect warnings(tab) == due
+      expect listed(tab).count(line => line.contains(" 200.000 +")) == (slips & 3).count_ones()
+    }
+  }
 }
