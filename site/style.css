@@ -54,4 +54,10 @@ dialog:has(.fields) {
   section > .failures {
     max-height: 32rem;
   }
+
+  /* A long list would push the bench off the Corrections screen. The sheet shows all of it. */
+  main > .doubts ul {
+    max-height: 9rem;
+    overflow: auto;
+  }
 }

@@ -69,7 +69,7 @@ fn refusal(obstacle: Obstacle, trial: Trial) -> Wording {
     :no_steel => ("No steel to work on", "Give it steel of its own, or a link, on the drawing.")
     :doubtful_steel(hold) => (
       "No cut or weld",
-      "{steel_name(hold.source, trial)} moves {hold.name}, which is doubtful in {words.cavities(hold.cavities, setup)}. Check its readings first.",
+      "{steel_name(hold.source, trial)}: work here would move {hold.name}, which is doubtful in {words.cavities(hold.cavities, setup)}. Check its readings first.",
     )
     :beyond_process => (
       "No process change",

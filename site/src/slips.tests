@@ -70,7 +70,7 @@ test "a mistyped cavity gets no cut unless it's set by hand, and the next one ge
   expect offered(tab) == ["Cut 0.100"]
   expect refused(tab) == [
     "No cut or weld",
-    "Insert 1 moves Length, which is doubtful in cavity 2. Check its readings first.",
+    "Insert 1: work here would move Length, which is doubtful in cavity 2. Check its readings first.",
     "No process change",
     "Nothing within ±0.10% of shrinkage brings every sample in.",
     "No concession",
@@ -125,7 +125,7 @@ test "a mistyped steel size gets no cut, until it's corrected" {
 test "clearing the steel size ends the doubt" {
   tab = open_with(Setup { cavities: 1, shots: 1 }, [length([2.01], [[19.9]])])
   expect warnings(tab).size == 1
-  tab.click("Measurements")
+  tab.click("Check the readings")
   tab.click(css("td", text: "2.010"))
   tab.press("delete")
   tab.click("Corrections")
@@ -153,7 +153,7 @@ test "a height isn't cut while the floor that it would move is mistyped" {
     == ["Floor is doubtful in cavity 1: the steel is 1.550, but shot 1 is 0.154."]
   expect offered(tab).is_empty()
   expect refused(tab)[1]
-    == "Insert 1 moves Floor, which is doubtful in cavity 1. Check its readings first."
+    == "Insert 1: work here would move Floor, which is doubtful in cavity 1. Check its readings first."
   tab.click("Suggest a plan")
   expect tab.is_disabled("Clear the plan") and unsettled(tab) == "2"
 }
@@ -165,6 +165,18 @@ test "the sheet warns of a sample that passes, if it's over a tenth from its ste
   expect listed(tab).is_empty()
   expect warnings(tab)
     == ["Size 1 is doubtful in cavity 2: the steel is 20.000, but shot 1 is 17.999."]
+}
+
+test "a concession that was planned before the slip stays, and is printed under the warning" {
+  tab = open_with(Setup { cavities: 1, shots: 1 }, [length([20.1], [[20.075]])])
+  tab.click("Suggest a plan")
+  retype(tab, "20.100", "2.01")
+  expect tab.is_visible("Withdraw the concession") and not refused(tab).has("No concession")
+  tab.click("Toolroom sheet")
+  expect tab.texts(css(".doubts li, #concessions li")) == [
+    "Length is doubtful in cavity 1: the steel is 2.010, but shot 1 is 20.075.",
+    "Length, cavity 1: accept 19.950 – 20.075 in place of 19.950 – 20.050.",
+  ]
 }
 
 // No plan, and then one for each kind of fix.

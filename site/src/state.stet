@@ -2,6 +2,7 @@
 import storage
 import extra/undo
 import ./example
+import ./rules/doubt
 import ./rules/jobs { jobs_in }
 import ./rules/plan { Plan }
 import ./rules/review
@@ -19,6 +20,7 @@ pub live dimensions = @trial.dimensions
 pub live forecast = @trial.forecast()
 pub live failures = review.failures(@dimensions, @forecast)
 pub live tally = review.tally(@dimensions, @failures)
+pub live doubts = doubt.doubts(@dimensions)
 pub live jobs = jobs_in(@trial.plan, @dimensions, @setup.cavity_numbers())
 
 pub live is_example = @setup == first_trial.setup and @dimensions == first_trial.dimensions

@@ -4,6 +4,7 @@ import ./dimension { Dimension, Sample, distinct_cavities }
 import ./fix { Fix, Hold, Obstacle }
 import ./forecast { total_removal }
 import ./plan { Plan }
+import ./units { Length }
 
 // The mold maker's rule: some sample is under 90% or over 110% of its cavity's steel size.
 pub spec fn is_doubtful(dimension: Dimension, cavity: Int) -> Bool {
@@ -52,6 +53,32 @@ pub fn doubtful_cavities(dimension: Dimension) -> List<Int> {
   claim every cavity: Int { result.has(cavity) == is_doubtful(dimension, cavity) }
 
   distinct_cavities(dimension.samples.filter(sample => is_far_from_steel(dimension, sample)))
+}
+
+// A cavity's steel size, and the samples that are too far from it.
+pub data Doubt { id: Int, name: Text, cavity: Int, steel: Length, samples: List<Sample> }
+
+fn doubt_in(dimension: Dimension, cavity: Int) -> Doubt {
+  steel = dimension.steel_sizes.get(cavity) else panic("a doubtful cavity has a steel size")
+  samples = dimension.samples_in(cavity).filter(sample => is_far_from_steel(dimension, sample))
+  Doubt { id: dimension.id, name: dimension.name, cavity, steel, samples }
+}
+
+// What the page warns of. It isn't given the plan, so no plan can take a line off it.
+pub fn doubts(dimensions: [Dimension]) -> List<Doubt> {
+  claim every it in dimensions {
+    every cavity: Int {
+      if is_doubtful(it, cavity) {
+        any line in result { line.id == it.id and line.name == it.name and line.cavity == cavity }
+      }
+    }
+  }
+
+  claim every line in result {
+    any it in dimensions { it.id == line.id and is_doubtful(it, line.cavity) }
+  }
+
+  dimensions.flat_map(it => doubtful_cavities(it).map(cavity => doubt_in(it, cavity)))
 }
 
 // The doubts that stand in the way of work on the steel of `source`, in any of `cavities`.

@@ -8,6 +8,7 @@ import ../state
 import ../words
 import ./bench { Bench }
 import ./dimension_list { DimensionList }
+import ./doubts { Doubts }
 import ./failure_table { FailureTable }
 import ./no_dimensions { NoDimensions }
 import ./process { Process }
@@ -51,6 +52,10 @@ pub view Corrections() {
 
 view Workspace() {
   <Summary/>
+  <Doubts>
+    "A sample that’s over 10% from its steel points to a typing slip. Until it’s corrected, no steel work or concession that rests on it is offered. "
+    <button class="link" on.click={screen.show(:measurements)}>"Check the readings"</button>
+  </Doubts>
   <div class="workspace">
     <div class="stack"><DimensionList/><Process/></div>
     if state.chosen is some(dimension) { <Bench key={dimension.id} dimension={dimension}/> }

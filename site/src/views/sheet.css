@@ -64,7 +64,12 @@ dd {
   border: 2px solid var(--destructive);
 }
 
-.unsettled h2 {
+.paper > :global(.doubts) {
+  margin-top: 1.25rem;
+}
+
+.unsettled h2,
+:global(.doubts) h2 {
   margin-top: 0;
   padding: 0;
   color: var(--destructive);

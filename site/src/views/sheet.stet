@@ -6,6 +6,7 @@ import ../rules/review
 import ../rules/shrinkage
 import ../state
 import ../words
+import ./doubts { Doubts }
 import ./failure_table { FailureTable }
 import ./job_card { JobCard }
 import ./term { Heading, Term }
@@ -28,6 +29,12 @@ pub view Sheet() {
   <article class="paper light">
     <h1><Term heading={:sheet}/></h1>
     <TitleBlock/>
+    <Doubts>
+      <h2><Term heading={:doubts}/></h2>
+      <p>
+        "A sample that’s over 10% from its steel points to a typing slip. Any work or concession below that rests on one may be wrong."
+      </p>
+    </Doubts>
     <Unsettled/>
     <ProcessChange/>
     <SteelWork/>

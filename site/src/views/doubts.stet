@@ -1,0 +1,21 @@
+// Warns of each doubtful dimension and cavity, with the readings to check.
+import ../rules/doubt { Doubt }
+import ../state
+import ../words
+
+// `children` goes above the list, and says what the warning means on that screen.
+pub view Doubts(children: view()) {
+  if not state.doubts.is_empty() {
+    <div class="doubts">
+      children()
+      <ul aria-label="Doubtful readings">
+        for it in state.doubts key "{it.id} {it.cavity}" { <li>{warning(it)}</li> }
+      </ul>
+    </div>
+  }
+}
+
+fn warning(it: Doubt) -> Text {
+  shots = words.series(it.samples.map(sample => "shot {sample.shot} is {sample.size}"))
+  "{it.name} is doubtful in cavity {it.cavity}: the steel is {it.steel}, but {shots}."
+}
