@@ -82,6 +82,19 @@ test "the printout's tables fit across a sheet of A4" {
   expect not tab.overflows_horizontally(css("html"))
 }
 
+test "each Fixed by plan label shows whole, on screen and on paper" {
+  tab = open_tab("/")
+  tab.click("Suggest a plan")
+  tab.click("Toolroom sheet")
+  labels = css(".failures td", text: "Fixed by plan")
+  for (width, is_printing) in [(1366, false), (718, true)] {
+    tab.resize(width, 3000)
+    tab.set_printing(is_printing)
+    expect tab.count(labels) == 28 and not tab.overflows_horizontally(labels)
+    expect not tab.overflows_horizontally(css(".failures"))
+  }
+}
+
 test "a finished size takes in the work that reaches it through a link" {
   tab = open_tab("/")
   tab.type("Drag Cavity 1", "60")
