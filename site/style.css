@@ -25,6 +25,15 @@ dialog:has(.fields) {
   align-items: start;
 }
 
+/* A column grows to fit its cells, in any font, where a data table would cut them off. */
+.failures table {
+  table-layout: auto;
+}
+
+.failures :is(td, th) {
+  max-width: none;
+}
+
 .badge.work-cut {
   color: var(--cut);
   background: color-mix(in srgb, var(--cut) 13%, transparent);

@@ -22,7 +22,7 @@ data Row {
 pub Row is fields.Fields
 
 const columns = [
-  data_table.column("name", "Dimension", width: 128),
+  data_table.column("name", "Dimension", width: 128, cell_class: "wrap"),
   data_table.column("cavity", "Cavity", width: 88),
   data_table.column("shot", "Shot", width: 76),
   data_table.column("measured", "Measured", width: 108),
