@@ -18,7 +18,7 @@ pub table Heading | english: Str                | chinese: Str {
   part_expected   | "Part expected"             | "预计尺寸"
   process         | "Process"                   | "调机"
   concessions     | "Concessions to ask for"    | "特采申请"
-  doubts          | "Check these readings first" | "存疑数据，请先核对"
+  doubts          | "Readings to check first"   | "存疑数据，请先核对"
   unsettled       | "Not settled by this sheet" | "未解决项目"
   failures        | "Failing samples"           | "不合格样品"
   prepared        | "Prepared by"               | "制表"
