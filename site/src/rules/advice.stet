@@ -1,6 +1,8 @@
 // What the page suggests: the ways to settle one dimension, and a plan for the whole part.
 import ./dimension { Dimension }
-import ./doubt { is_doubtful_anywhere, keeps_doubtful_work, moves_nothing_doubtful }
+import ./doubt {
+  avoids_doubts, is_doubtful_anywhere, keeps_doubtful_concessions, keeps_doubtful_work,
+}
 import ./fix { Advice, Fix, applied }
 import ./forecast { Forecast }
 import ./plan { ProcessChange }
@@ -78,6 +80,7 @@ fn proposals(
 // Closes a way that would do harm or that rests on a doubt, whichever search proposed it.
 fn vetted(dimensions: [Dimension], forecast: Forecast, advice: Advice) -> Advice {
   claim if result is :open(fix) { is_harmless(dimensions, forecast, applied(forecast, fix)) }
+  claim if result is :open(fix) { avoids_doubts(dimensions, fix) }
 
   :open(fix) = advice else return advice
   if doubt.obstacle_to(dimensions, fix) is some(obstacle) { return :closed(obstacle) }
@@ -98,7 +101,7 @@ pub fn ways_to_settle(
 
   claim every advice in result {
     if advice is :open(fix) {
-      moves_nothing_doubtful(dimensions, forecast.plan, applied(forecast, fix).plan)
+      avoids_doubts(dimensions, fix)
         and keeps_doubtful_work(dimensions, forecast.plan, applied(forecast, fix).plan)
     }
   }
@@ -113,6 +116,14 @@ pub fn ways_to_settle(
     :open(fix) => Int(cost_of(fix, forecast, target))
     :closed(_) => Cost.all.size
   })
+
+  prove every advice in ways {
+    if advice is :open(fix) {
+      keeps_doubtful_work(dimensions, forecast.plan, applied(forecast, fix).plan)
+    }
+  } by {
+    if advice is :open(fix) { doubt.avoiding_doubts_keeps_them(dimensions, forecast, fix) }
+  }
 
   ways
 }
@@ -132,6 +143,8 @@ fn settle(
   budget: Cost,
 ) -> Forecast {
   claim worsens_nothing(dimensions, start, result)
+  claim keeps_doubtful_work(dimensions, start.plan, result.plan)
+  claim keeps_doubtful_concessions(dimensions, start.plan, result.plan)
 
   var forecast = copy start
   for advice in ways_to_settle(dimensions, start, target, range) {
@@ -141,6 +154,7 @@ fn settle(
 
     // Two fixes that are each safe may not be safe together, so each is checked again in its turn.
     after = applied(forecast, fix)
+    proof doubt.avoiding_doubts_keeps_them(dimensions, forecast, fix)
     if safety.first_harmed(dimensions, forecast, after) is none { forecast = after }
   }
 
@@ -151,13 +165,8 @@ fn settle(
 // fix before any gets a dearer one, since one change of process often settles several.
 pub fn settle_all(dimensions: [Dimension], start: Forecast, range: ProcessRange) -> Forecast {
   claim keeps_passing(dimensions, start, result) and worsens_nothing(dimensions, start, result)
-  claim moves_nothing_doubtful(dimensions, start.plan, result.plan)
   claim keeps_doubtful_work(dimensions, start.plan, result.plan)
-  claim every it in dimensions {
-    if is_doubtful_anywhere(it) {
-      result.plan.concessions.has(it.id) == start.plan.concessions.has(it.id)
-    }
-  }
+  claim keeps_doubtful_concessions(dimensions, start.plan, result.plan)
 
   var forecast = copy start
   for budget in Cost.all {

@@ -1,8 +1,8 @@
 // Readings that can't be trusted. No plastic is a tenth away from its steel, so when a sample is,
 // either it or the steel size was mistyped.
 import ./dimension { Dimension, Sample, distinct_cavities }
-import ./fix { Fix, Hold, Obstacle }
-import ./forecast { total_removal }
+import ./fix { Fix, Hold, Obstacle, applied }
+import ./forecast { Forecast, finished_steel }
 import ./plan { Plan }
 import ./units { Length }
 
@@ -18,19 +18,8 @@ pub spec fn is_doubtful_anywhere(dimension: Dimension) -> Bool {
   any it in dimension.samples { is_doubtful(dimension, it.cavity) }
 }
 
-// No dimension's steel moves in a cavity where it's doubtful, by its own work or through a link.
-pub spec fn moves_nothing_doubtful(dimensions: [Dimension], before: Plan, after: Plan) -> Bool {
-  every it in dimensions {
-    every cavity: Int {
-      if is_doubtful(it, cavity) {
-        total_removal(after, it, cavity) == total_removal(before, it, cavity)
-      }
-    }
-  }
-}
-
-// Each depth that reaches a doubtful dimension stays as it was planned, so two changes can't
-// cancel.
+// Each depth that reaches a dimension where it's doubtful, directly or through a link, is
+// unchanged.
 pub spec fn keeps_doubtful_work(dimensions: [Dimension], before: Plan, after: Plan) -> Bool {
   every it in dimensions {
     every cavity: Int {
@@ -41,6 +30,47 @@ pub spec fn keeps_doubtful_work(dimensions: [Dimension], before: Plan, after: Pl
       }
     }
   }
+}
+
+// A concession for a doubtful dimension is neither added nor withdrawn.
+pub spec fn keeps_doubtful_concessions(dimensions: [Dimension], before: Plan, after: Plan) -> Bool {
+  every it in dimensions {
+    if is_doubtful_anywhere(it) {
+      after.concessions.has(it.id) == before.concessions.has(it.id)
+    }
+  }
+}
+
+// Whether a fix stays clear of every doubt, which doesn't depend on the plan that it's added to.
+pub spec fn avoids_doubts(dimensions: [Dimension], fix: Fix) -> Bool {
+  every it in dimensions {
+    match fix {
+      :steel(work) => not it.moves_with(work.source)
+        or every cavity in work.cavities { not is_doubtful(it, cavity) }
+      :process(_) => true
+      :concession(id) => id != it.id or not is_doubtful_anywhere(it)
+    }
+  }
+}
+
+pub proof fn avoiding_doubts_keeps_them(dimensions: [Dimension], before: Forecast, fix: Fix) {
+  claim if avoids_doubts(dimensions, fix) {
+    keeps_doubtful_work(dimensions, before.plan, applied(before, fix).plan)
+      and keeps_doubtful_concessions(dimensions, before.plan, applied(before, fix).plan)
+  }
+}
+
+// So the toolroom is given no new size to finish a doubtful dimension's steel to.
+pub proof fn doubtful_steel_stays_put(
+  dimensions: [Dimension],
+  before: Plan,
+  after: Plan,
+  dimension: Dimension,
+  cavity: Int,
+) {
+  require keeps_doubtful_work(dimensions, before, after)
+  require dimensions.has(dimension) and is_doubtful(dimension, cavity)
+  claim finished_steel(after, dimension, cavity) == finished_steel(before, dimension, cavity)
 }
 
 fn is_far_from_steel(dimension: Dimension, sample: Sample) -> Bool {
@@ -69,7 +99,9 @@ pub fn doubts(dimensions: [Dimension]) -> List<Doubt> {
   claim every it in dimensions {
     every cavity: Int {
       if is_doubtful(it, cavity) {
-        any line in result { line.id == it.id and line.name == it.name and line.cavity == cavity }
+        any line in result {
+          line.id == it.id and line.name == it.name and line.cavity == cavity
+        }
       }
     }
   }
@@ -83,6 +115,10 @@ pub fn doubts(dimensions: [Dimension]) -> List<Doubt> {
 
 // The doubts that stand in the way of work on the steel of `source`, in any of `cavities`.
 pub fn holds_on(dimensions: [Dimension], source: Int, cavities: [Int]) -> List<Hold> {
+  claim result.is_empty() == every it in dimensions {
+    not it.moves_with(source) or every cavity in cavities { not is_doubtful(it, cavity) }
+  }
+
   var holds = List<Hold>()
   for it in dimensions {
     if not it.moves_with(source) { continue }
@@ -97,6 +133,8 @@ pub fn holds_on(dimensions: [Dimension], source: Int, cavities: [Int]) -> List<H
 
 // The doubt that a fix would rest on. A change of process is let through, since it can be undone.
 pub fn obstacle_to(dimensions: [Dimension], fix: Fix) -> Obstacle? {
+  claim if result is none { avoids_doubts(dimensions, fix) }
+
   match fix {
     :steel(work) => :doubtful_steel(try holds_on(dimensions, work.source, work.cavities).first())
     :process(_) => none

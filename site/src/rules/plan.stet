@@ -28,6 +28,14 @@ pub fn Plan.shared_removal(self, id: Int, cavities: [Int]) -> Mm? {
 }
 
 pub fn Plan.set_removal(edit self, id: Int, cavities: [Int], removal: Removal) {
+  claim every other: Int {
+    every cavity: Int {
+      if other != id or not cavities.has(cavity) {
+        @removal(other, cavity) == old @removal(other, cavity)
+      }
+    }
+  }
+
   for cavity in cavities {
     if removal == 0 {
       _ = @removals.swap_remove((id, cavity))
