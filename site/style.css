@@ -63,10 +63,4 @@ dialog:has(.fields) {
   section > .failures {
     max-height: 32rem;
   }
-
-  /* A long list would push the bench off the Corrections screen. The sheet shows all of it. */
-  main > .doubts ul {
-    max-height: 9rem;
-    overflow: auto;
-  }
 }
