@@ -9,10 +9,7 @@ import ../state
 pub view Ways(dimension: Dimension) {
   live is_conceded = state.forecast.is_conceded(dimension)
   live ways = ways_to_settle(state.dimensions, state.forecast, dimension, state.setup.process_range)
-    .filter(
-      advice => not (@is_conceded
-        and advice is :open(:concession(_)) | :closed(:doubtful_limits(_)))
-    )
+    .filter(advice => not (@is_conceded and is_about_conceding(advice)))
 
   <div class="stack settling" tabindex="-1">
     <Planned dimension={dimension}/>
@@ -24,6 +21,11 @@ pub view Ways(dimension: Dimension) {
       </ul>
     }
   </div>
+}
+
+// Once a concession is in the plan, a card that offered or refused one would contradict it.
+fn is_about_conceding(advice: Advice) -> Bool {
+  advice is :open(:concession(_)) | :closed(:doubtful_limits(_))
 }
 
 view Way(advice: Advice, dimension: Dimension, is_best: Bool) {
