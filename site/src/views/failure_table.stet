@@ -5,6 +5,7 @@ import ../rules/review { Failure, Outcome }
 import ../rules/units { Mm }
 import ../state
 import ../words
+import ./long_table { LongTable }
 import ./outcome_badge { OutcomeBadge }
 
 data Row {
@@ -52,17 +53,17 @@ fn note_for(failure: Failure) -> Text {
   if failure.has_good_average { "Average passes" } else { "" }
 }
 
-pub view FailureTable(is_sortable: Bool = true) {
-  live shown = columns.map(column => data_table.Column { ..column, sortable: is_sortable })
+pub view FailureTable(is_on_sheet: Bool = false) {
+  live shown = columns.map(column => data_table.Column { ..column, sortable: not is_on_sheet })
   live rows = state.failures.map(row_for)
   live table = data_table.table(@rows, row => row.id, @shown, is_paged: false)
 
-  <data_table.Table
+  <LongTable
     table={@table}
     label="Failing samples"
     empty="No sample is outside its limits."
     class="failures pin-first"
-    cards={false}
+    is_on_sheet={is_on_sheet}
   >
     view cell(row, field) {
       match field {
@@ -71,5 +72,5 @@ pub view FailureTable(is_sortable: Bool = true) {
         else => "{@table.cell_text(row, field)}"
       }
     }
-  </data_table.Table>
+  </LongTable>
 }

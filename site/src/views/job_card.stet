@@ -8,6 +8,7 @@ import ../rules/plan { growth_from }
 import ../rules/units { Mm }
 import ../state
 import ../words
+import ./long_table { LongTable }
 import ./section { Section }
 import ./term { Heading, Term }
 
@@ -72,7 +73,7 @@ view Sizes(job: Job, dimension: Dimension) {
   live rows = job.cavities.map(cavity => row_for(cavity, dimension, state.forecast))
   live table = data_table.table(@rows, row => "{row.cavity}", @columns, is_paged: false)
 
-  <data_table.Table table={@table} label="Sizes for {dimension.name}" cards={false}>
+  <LongTable table={@table} label="Sizes for {dimension.name}" is_on_sheet={true}>
     view cell(row, field) {
       text = @table.cell_text(row, field)
       if text.is_empty() {
@@ -83,5 +84,5 @@ view Sizes(job: Job, dimension: Dimension) {
         "{text}"
       }
     }
-  </data_table.Table>
+  </LongTable>
 }

@@ -45,7 +45,7 @@ pub view Sheet() {
       }
     </div>
     <h2><Term heading={:failures}/></h2>
-    <FailureTable is_sortable={false}/>
+    <FailureTable is_on_sheet={true}/>
   </article>
 }
 
