@@ -1,5 +1,5 @@
 // One dimension of the drawing, with the steel that forms it and the parts that were measured.
-import ./units { Length, Mm }
+import ./units { Length, Mm, is_nearest }
 
 // An outer dimension is measured across plastic, as a length or a wall is. A hole is measured
 // across the gap that steel leaves, as a bore, a slot or a pocket is.
@@ -18,13 +18,20 @@ pub fn Limits.accepts(self, size: Mm) -> Bool { @lower <= size <= @upper }
 pub fn Limits.miss(self, size: Mm) -> Mm {
   claim (result == 0) == (@lower <= size <= @upper)
   claim @lower <= size - result <= @upper
+  claim if size > @upper { result == size - @upper }
+  claim if size < @lower { result == size - @lower }
 
   if size > @upper { return size - @upper }
   if size < @lower { return size - @lower }
   0
 }
 
-pub fn Limits.middle(self) -> Mm { Mm.units((@lower.units + @upper.units) / 2) }
+// It's the lower of the two, if the middle falls between microns.
+pub fn Limits.middle(self) -> Mm {
+  claim 0 <= (@upper.units - result.units) - (result.units - @lower.units) <= 1
+
+  Mm.units((@lower.units + @upper.units) / 2)
+}
 
 pub fn Limits.width(self) -> Mm { @upper - @lower }
 
@@ -71,6 +78,12 @@ pub fn Dimension.is_measured_in(self, cavity: Int) -> Bool {
 pub fn Dimension.measured_cavities(self) -> List<Int> { distinct_cavities(@samples) }
 
 pub fn Dimension.average_in(self, cavity: Int) -> Mm? {
+  spec shots = @samples.filter(it => it.cavity == cavity)
+  claim (result is none) == shots.is_empty()
+  claim if result is some(average) {
+    is_nearest(average.units, shots.sum(it => it.size.units), shots.size)
+  }
+
   units.mean(@samples_in(cavity).map(sample => Mm(sample.size)))
 }
 

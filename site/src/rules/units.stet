@@ -11,10 +11,16 @@ pub type Percent = Decimal(2)
 // 100%, in a Percent's units.
 pub const whole = 10_000
 
+// Whether `rounded` is within a half of `amount` ÷ `divisor`.
+pub spec fn is_nearest(rounded: Int, amount: Int, divisor: Int) -> Bool {
+  -divisor <= 2 * (rounded * divisor - amount) <= divisor
+}
+
 // Divides to the nearest whole number. A half goes away from zero, so that a cut and a weld of the
 // same depth move a part equally far.
 pub fn divide_rounded(amount: Int, divisor: Int) -> Int {
   require divisor > 0
+  claim is_nearest(result, amount, divisor)
 
   if amount >= 0 {
     (2 * amount + divisor) / (2 * divisor)
@@ -24,6 +30,11 @@ pub fn divide_rounded(amount: Int, divisor: Int) -> Int {
 }
 
 pub fn mean(sizes: [Mm]) -> Mm? {
+  claim (result is none) == sizes.is_empty()
+  claim if result is some(average) {
+    is_nearest(average.units, sizes.sum(size => size.units), sizes.size)
+  }
+
   if sizes.is_empty() { return none }
   Mm.units(divide_rounded(sizes.sum(size => size.units), sizes.size))
 }
