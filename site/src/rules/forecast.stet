@@ -1,14 +1,22 @@
 // What the next trial's parts should measure, if a plan is carried out.
 import ./dimension { Dimension, Link, Sample }
 import ./plan { Plan, growth_from }
-import ./units { Mm, Percent, divide_rounded, whole }
+import ./units { Mm, Percent, divide_rounded, is_nearest, whole }
 
 pub type Shrinkage = Percent where 0 <= it <= 10, "must be from 0 to 10"
 
 pub data Forecast { shrinkage: Shrinkage, plan: Plan = Plan {} }
 
+// A dimension's own depth and its share of each linked one, in hundredths of a micron.
+pub spec fn exact_removal(plan: Plan, dimension: Dimension, cavity: Int) -> Int {
+  100 * plan.removal(dimension.id, cavity).units
+    + dimension.links.sum(link => link.share * plan.removal(link.source, cavity).units)
+}
+
 // The steel that a dimension loses in one cavity, by its own correction and through its links.
 pub fn total_removal(plan: Plan, dimension: Dimension, cavity: Int) -> Mm {
+  claim is_nearest(result.units, exact_removal(plan, dimension, cavity), 100)
+
   own = 100 * plan.removal(dimension.id, cavity).units
   linked = dimension.links.sum(link => removal_through(plan, link, cavity))
   Mm.units(divide_rounded(own + linked, 100))
@@ -21,6 +29,15 @@ fn removal_through(plan: Plan, link: Link, cavity: Int) -> Int {
 
 // What the steel should measure when the toolroom has finished, if it was measured before.
 pub fn finished_steel(plan: Plan, dimension: Dimension, cavity: Int) -> Mm? {
+  claim (result is none) == not dimension.steel_sizes.has(cavity)
+  claim if result is some(finished) and dimension.steel_sizes.get(cavity) is some(measured) {
+    removed = exact_removal(plan, dimension, cavity)
+    match dimension.kind {
+      :outer => is_nearest(finished.units - measured.units, removed, 100)
+      :hole => is_nearest(measured.units - finished.units, removed, 100)
+    }
+  }
+
   now = try dimension.steel_sizes.get(cavity)
   now + growth_from(dimension.kind, total_removal(plan, dimension, cavity))
 }
@@ -74,6 +91,22 @@ pub fn Forecast.limits_needed(self, dimension: Dimension) -> (Mm, Mm) {
 // A dimension that has since been marked critical isn't conceded, whatever the plan says.
 pub fn Forecast.is_conceded(self, dimension: Dimension) -> Bool {
   @plan.concessions.has(dimension.id) and not dimension.is_critical
+}
+
+// The toolroom is never sent the wrong way, or less far than its job says. Only opposite work on
+// linked steel can take some of that depth back.
+pub proof fn steel_is_finished_the_right_way(plan: Plan, dimension: Dimension, cavity: Int) {
+  spec depth = plan.removal(dimension.id, cavity).units
+  spec has_linked_cut = any link in dimension.links { plan.removal(link.source, cavity) > 0 }
+  spec has_linked_weld = any link in dimension.links { plan.removal(link.source, cavity) < 0 }
+  claim if finished_steel(plan, dimension, cavity) is some(finished)
+      and dimension.steel_sizes.get(cavity) is some(measured) {
+    growth = finished.units - measured.units
+    match dimension.kind {
+      :outer => (has_linked_weld or growth >= depth) and (has_linked_cut or growth <= depth)
+      :hole => (has_linked_weld or growth <= -depth) and (has_linked_cut or growth >= -depth)
+    }
+  }
 }
 
 // Removing more steel, from any faces at all, never shrinks an outer dimension or enlarges a hole.

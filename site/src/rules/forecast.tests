@@ -1,4 +1,4 @@
-import ./fixtures { measured }
+import ./fixtures { measured, with_steel }
 
 fn sizes(forecast: Forecast, dimension: Dimension) -> List<Mm> {
   dimension.samples.map(sample => forecast.size(dimension, sample))
@@ -9,6 +9,16 @@ test "a cut enlarges an outer dimension and shrinks a hole, less the shrinkage, 
   forecast.plan.set_removal(1, [2], 0.1)
   expect sizes(forecast, measured(1, :outer, 9, 11, [[10], [10, 10.02]])) == [10, 10.098, 10.118]
   expect sizes(forecast, measured(1, :hole, 9, 11, [[10], [10, 10.02]])) == [10, 9.902, 9.922]
+}
+
+test "a cut finishes an outer dimension's steel larger and a hole's smaller, and a weld doesn't" {
+  var plan = Plan {}
+  plan.set_removal(1, [1], 0.1)
+  plan.set_removal(1, [2], -0.03)
+  outer = with_steel(measured(1, :outer, 9, 11, []), [10, 10, 10])
+  expect [1, 2, 3].filter_map(it => finished_steel(plan, outer, it)) == [10.1, 9.97, 10]
+  hole = Dimension { ..outer, kind: :hole }
+  expect [1, 2, 3].filter_map(it => finished_steel(plan, hole, it)) == [9.9, 10.03, 10]
 }
 
 test "a wall takes its share of the work on each of its faces" {

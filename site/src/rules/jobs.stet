@@ -1,5 +1,7 @@
 // Turns a plan into the toolroom's list of jobs.
+import fields
 import ./dimension { Dimension }
+import ./forecast { Forecast, finished_steel }
 import ./plan { Plan }
 import ./units { Mm }
 
@@ -50,4 +52,37 @@ pub fn jobs_in(plan: Plan, dimensions: [Dimension], cavities: [Int]) -> List<Job
   var found = dimensions.flat_map(dimension => jobs_for(dimension.id, cavities, plan))
   found.sort_by(job => job.removal > 0)
   found
+}
+
+// One cavity's line under a job.
+pub data CavitySizes {
+  cavity: Int,
+  steel_now: Mm?,
+  finish_to: Mm?,
+  part_now: Mm?,
+  part_expected: Mm?,
+}
+
+pub CavitySizes is fields.Fields
+
+pub fn Job.sizes(self, dimension: Dimension, forecast: Forecast) -> List<CavitySizes> {
+  claim result.size == @cavities.size
+  claim every at, line in result {
+    line.cavity == @cavities[at]
+      and line.steel_now?.units == dimension.steel_sizes.get(line.cavity)?.units
+      and line.finish_to == finished_steel(forecast.plan, dimension, line.cavity)
+  }
+
+  @cavities.map(cavity => sizes_in(cavity, dimension, forecast))
+}
+
+fn sizes_in(cavity: Int, dimension: Dimension, forecast: Forecast) -> CavitySizes {
+  average = dimension.average_in(cavity)
+  CavitySizes {
+    cavity,
+    steel_now: dimension.steel_sizes.get(cavity).map(size => Mm(size)),
+    finish_to: finished_steel(forecast.plan, dimension, cavity),
+    part_now: average,
+    part_expected: average.map(size => size + forecast.shift(dimension, cavity)),
+  }
 }

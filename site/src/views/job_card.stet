@@ -1,34 +1,17 @@
 // One job on the toolroom's sheet.
-import fields
 import extra/data_table
 import ../rules/dimension { Dimension }
-import ../rules/forecast { Forecast, finished_steel, total_removal }
+import ../rules/forecast { total_removal }
 import ../rules/jobs { Job }
 import ../rules/plan { growth_from }
-import ../rules/units { Mm }
 import ../state
 import ../words
 import ./long_table { LongTable }
 import ./section { Section }
 import ./term { Heading, Term }
 
-data Row { cavity: Int, steel_now: Mm?, finish_to: Mm?, part_now: Mm?, part_expected: Mm? }
-
-pub Row is fields.Fields
-
-// Each of these is named as its field of Row is.
+// Each of these is named as its field of CavitySizes is.
 const headings: List<Heading> = [:cavity, :steel_now, :finish_to, :part_now, :part_expected]
-
-fn row_for(cavity: Int, dimension: Dimension, forecast: Forecast) -> Row {
-  average = dimension.average_in(cavity)
-  Row {
-    cavity,
-    steel_now: dimension.steel_sizes.get(cavity).map(size => Mm(size)),
-    finish_to: finished_steel(forecast.plan, dimension, cavity),
-    part_now: average,
-    part_expected: average.map(size => size + forecast.shift(dimension, cavity)),
-  }
-}
 
 pub view JobCard(job: Job) {
   dimension = state.trial.dimension(job.id) else return
@@ -70,7 +53,7 @@ view Sizes(job: Job, dimension: Dimension) {
     data_table.column(it.name, term.label(it, term.shows_chinese), sortable: false)
   })
 
-  live rows = job.cavities.map(cavity => row_for(cavity, dimension, state.forecast))
+  live rows = job.sizes(dimension, state.forecast)
   live table = data_table.table(@rows, row => "{row.cavity}", @columns, is_paged: false)
 
   <LongTable table={@table} label="Sizes for {dimension.name}" is_on_sheet={true}>
