@@ -45,6 +45,12 @@ pub fn finished_steel(plan: Plan, dimension: Dimension, cavity: Int) -> Mm? {
 // The plastic that fills a cut shrinks like the rest, so the part moves a little less than the
 // steel.
 fn Forecast.steel_shift(self, dimension: Dimension, cavity: Int) -> Mm {
+  spec plastic = total_removal(@plan, dimension, cavity).units * (whole - @shrinkage.units)
+  claim match dimension.kind {
+    :outer => is_nearest(result.units, plastic, whole)
+    :hole => is_nearest(-result.units, plastic, whole)
+  }
+
   removed = total_removal(@plan, dimension, cavity)
   filled = divide_rounded(removed.units * (whole - @shrinkage.units), whole)
   growth_from(dimension.kind, Mm.units(filled))
@@ -52,6 +58,8 @@ fn Forecast.steel_shift(self, dimension: Dimension, cavity: Int) -> Mm {
 
 // The process scales the whole part, holes and all, in every cavity.
 fn Forecast.process_shift(self, dimension: Dimension) -> Mm {
+  claim is_nearest(-result.units, dimension.limits.middle().units * @plan.process.units, whole)
+
   Mm.units(-divide_rounded(dimension.limits.middle().units * @plan.process.units, whole))
 }
 
@@ -107,6 +115,39 @@ pub proof fn steel_is_finished_the_right_way(plan: Plan, dimension: Dimension, c
       :hole => (has_linked_weld or growth <= -depth) and (has_linked_cut or growth >= -depth)
     }
   }
+}
+
+// A sample moves by its steel's change less the shrinkage, and by the process's share of the
+// drawing's size. Rounding three times leaves it within a micron and a half of that.
+pub proof fn a_part_moves_as_far_as_its_steel(
+  forecast: Forecast,
+  dimension: Dimension,
+  sample: Sample,
+) {
+  // These are in millionths of a micron.
+  spec moved = 1_000_000 * (forecast.size(dimension, sample).units - sample.size.units)
+  spec by_steel =
+    exact_removal(forecast.plan, dimension, sample.cavity) * (10_000 - forecast.shrinkage.units)
+  spec by_process = -100 * dimension.limits.middle().units * forecast.plan.process.units
+  claim match dimension.kind {
+    :outer => -1_500_000 <= moved - (by_process + by_steel) <= 1_500_000
+    :hole => -1_500_000 <= moved - (by_process - by_steel) <= 1_500_000
+  }
+}
+
+// Even a cut of one micron enlarges an outer dimension or shrinks a hole, and a weld does the
+// opposite. Neither moves the part further than the steel.
+pub proof fn any_work_moves_the_part(forecast: Forecast, dimension: Dimension, sample: Sample) {
+  require forecast.plan.process == 0
+
+  spec removed = total_removal(forecast.plan, dimension, sample.cavity).units
+  spec moved = forecast.size(dimension, sample).units - sample.size.units
+  claim match dimension.kind {
+    :outer => (moved > 0) == (removed > 0) and (moved < 0) == (removed < 0)
+    :hole => (moved < 0) == (removed > 0) and (moved > 0) == (removed < 0)
+  }
+
+  claim moved.abs() <= removed.abs()
 }
 
 // Removing more steel, from any faces at all, never shrinks an outer dimension or enlarges a hole.

@@ -73,6 +73,11 @@ pub fn Job.sizes(self, dimension: Dimension, forecast: Forecast) -> List<CavityS
       and line.finish_to == finished_steel(forecast.plan, dimension, line.cavity)
   }
 
+  claim every line in result {
+    line.part_now == dimension.average_in(line.cavity)
+      and line.part_expected == line.part_now.map(it => it + forecast.shift(dimension, line.cavity))
+  }
+
   @cavities.map(cavity => sizes_in(cavity, dimension, forecast))
 }
 
