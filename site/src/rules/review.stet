@@ -1,6 +1,7 @@
 // Says how each sample and each dimension stands, as measured and after the plan.
 import ./dimension { Dimension, Sample }
 import ./forecast { Forecast }
+import ./safety { is_within }
 import ./units { Mm }
 
 // From the best to the worst.
@@ -15,6 +16,37 @@ pub table Outcome | label: Str      | tone: Literal {
 
 pub fn Outcome.needs_attention(self) -> Bool { self is :unsettled | :pushed_out }
 
+spec fn passed_trial(dimension: Dimension, sample: Sample) -> Bool {
+  is_within(dimension, sample.size)
+}
+
+spec fn passes_after(forecast: Forecast, dimension: Dimension, sample: Sample) -> Bool {
+  is_within(dimension, forecast.size(dimension, sample))
+}
+
+spec fn has_concession(forecast: Forecast, dimension: Dimension) -> Bool {
+  forecast.plan.concessions.has(dimension.id) and not dimension.is_critical
+}
+
+// What each label tells the reader about a sample.
+spec fn is_true_of(
+  label: Outcome,
+  forecast: Forecast,
+  dimension: Dimension,
+  sample: Sample,
+) -> Bool {
+  before = passed_trial(dimension, sample)
+  after = passes_after(forecast, dimension, sample)
+  match label {
+    :unmeasured => false
+    :passes => before and after
+    :fixed => not before and after
+    :conceded => not after and has_concession(forecast, dimension)
+    :unsettled => not before and not after and not has_concession(forecast, dimension)
+    :pushed_out => before and not after and not has_concession(forecast, dimension)
+  }
+}
+
 table outcome_from(passed: Bool, will_pass: Bool, is_conceded: Bool) -> Outcome {
   true  | true  | _     => :passes
   false | true  | _     => :fixed
@@ -24,6 +56,8 @@ table outcome_from(passed: Bool, will_pass: Bool, is_conceded: Bool) -> Outcome 
 }
 
 pub fn sample_outcome(forecast: Forecast, dimension: Dimension, sample: Sample) -> Outcome {
+  claim is_true_of(result, forecast, dimension, sample)
+
   passed = dimension.limits.accepts(sample.size)
   outcome_from(passed, forecast.passes(dimension, sample), forecast.is_conceded(dimension))
 }
@@ -34,8 +68,32 @@ pub fn outcome(forecast: Forecast, dimension: Dimension) -> Outcome {
     every it in dimension.samples { dimension.limits.lower <= it.size <= dimension.limits.upper }
   }
 
+  // "Fixed by plan" means that some sample failed, and that every one is in limits after the plan.
+  spec all_passed = every it in dimension.samples { passed_trial(dimension, it) }
+  spec all_will_pass = every it in dimension.samples { passes_after(forecast, dimension, it) }
+  claim (result == :fixed) == (not all_passed and all_will_pass)
+  claim (result == :passes) == (all_passed and all_will_pass and not dimension.samples.is_empty())
+  claim (result == :unmeasured) == dimension.samples.is_empty()
+  claim (result == :conceded) == (not all_will_pass and has_concession(forecast, dimension))
+  claim (result == :pushed_out)
+    == any it in dimension.samples { is_true_of(:pushed_out, forecast, dimension, it) }
+
   var worst = Outcome.unmeasured
-  for sample in dimension.samples {
+  for at, sample in dimension.samples {
+    invariant (worst == :unmeasured) == (at == 0)
+    invariant (worst is :unmeasured | :passes)
+      == every it in dimension.samples[..at] { is_true_of(:passes, forecast, dimension, it) }
+
+    invariant (worst is :unmeasured | :passes | :fixed)
+      == every it in dimension.samples[..at] { passes_after(forecast, dimension, it) }
+
+    invariant (worst == :pushed_out)
+      == any it in dimension.samples[..at] { is_true_of(:pushed_out, forecast, dimension, it) }
+
+    invariant if worst is :conceded | :unsettled | :pushed_out {
+      (worst == :conceded) == has_concession(forecast, dimension)
+    }
+
     found = sample_outcome(forecast, dimension, sample)
     if Int(found) > Int(worst) { worst = found }
   }

@@ -3,7 +3,7 @@ import ./dimension { Dimension, Sample }
 import ./forecast { Forecast }
 import ./units { Mm }
 
-spec fn is_within(dimension: Dimension, size: Mm) -> Bool {
+pub spec fn is_within(dimension: Dimension, size: Mm) -> Bool {
   dimension.limits.lower <= size <= dimension.limits.upper
 }
 
