@@ -114,7 +114,23 @@ pub data Failure {
   outcome: Outcome,
 }
 
+// Whether `line` is this sample's, with the right figures and the right label.
+spec fn describes(line: Failure, forecast: Forecast, dimension: Dimension, sample: Sample) -> Bool {
+  over = max(0, sample.size.units - dimension.limits.upper.units)
+  under = max(0, dimension.limits.lower.units - sample.size.units)
+  average = dimension.average_in(sample.cavity) else return false
+  line.id == dimension.id
+    and line.name == dimension.name
+    and line.sample == sample
+    and line.miss.units == over - under
+    and line.has_good_average == is_within(dimension, average)
+    and line.forecast == forecast.size(dimension, sample)
+    and is_true_of(line.outcome, forecast, dimension, sample)
+}
+
 fn failure(forecast: Forecast, dimension: Dimension, sample: Sample) -> Failure {
+  claim describes(result, forecast, dimension, sample)
+
   average = dimension.average_in(sample.cavity) else panic("the sample's cavity has an average")
   Failure {
     id: dimension.id,
@@ -138,6 +154,19 @@ pub fn failures(dimensions: [Dimension], forecast: Forecast) -> List<Failure> {
   }
 
   claim every line in result { line.outcome != :passes }
+  claim every it in dimensions {
+    every sample in it.samples {
+      if not passed_trial(it, sample) or not passes_after(forecast, it, sample) {
+        any line in result { describes(line, forecast, it, sample) }
+      }
+    }
+  }
+
+  claim every line in result {
+    any it in dimensions {
+      any sample in it.samples { describes(line, forecast, it, sample) }
+    }
+  }
 
   var lines = List<Failure>()
   for dimension in dimensions {
