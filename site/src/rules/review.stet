@@ -168,9 +168,24 @@ pub fn failures(dimensions: [Dimension], forecast: Forecast) -> List<Failure> {
     }
   }
 
+  // No sample has two lines, so a count of lines is a count of samples.
+  claim every group: Group {
+    lines_in(group, result) == samples_in(group, dimensions, forecast)
+  }
+
   var lines = List<Failure>()
-  for dimension in dimensions {
-    for sample in dimension.samples {
+  for done, dimension in dimensions {
+    invariant every group: Group {
+      lines_in(group, lines) == samples_in(group, dimensions[..done], forecast)
+    }
+
+    for at, sample in dimension.samples {
+      invariant every group: Group {
+        lines_in(group, lines)
+          == samples_in(group, dimensions[..done], forecast)
+            + dimension.samples[..at].count(it => is_in(group, forecast, dimension, it))
+      }
+
       if sample_outcome(forecast, dimension, sample) != :passes {
         lines.push(failure(forecast, dimension, sample))
       }
@@ -180,6 +195,35 @@ pub fn failures(dimensions: [Dimension], forecast: Forecast) -> List<Failure> {
   lines
 }
 
+// The samples that the page counts. One can be in several groups.
+type Group = listed | failed | unsettled | conceded | pushed_out
+
+spec fn is_in(group: Group, forecast: Forecast, dimension: Dimension, sample: Sample) -> Bool {
+  before = passed_trial(dimension, sample)
+  after = passes_after(forecast, dimension, sample)
+  match group {
+    :listed => not before or not after
+    :failed => not before
+    :unsettled => not after and not has_concession(forecast, dimension)
+    :conceded => not after and has_concession(forecast, dimension)
+    :pushed_out => before and not after
+  }
+}
+
+spec fn samples_in(group: Group, dimensions: [Dimension], forecast: Forecast) -> Int {
+  dimensions.sum(it => it.samples.count(sample => is_in(group, forecast, it, sample)))
+}
+
+fn lines_in(group: Group, lines: [Failure]) -> Int {
+  lines.count(line => match group {
+    :listed => true
+    :failed => line.miss != 0
+    :unsettled => line.outcome.needs_attention()
+    :conceded => line.outcome == :conceded
+    :pushed_out => line.miss == 0
+  })
+}
+
 // Counts of samples.
 pub data Tally { measured: Int, failed: Int, unsettled: Int, conceded: Int, pushed_out: Int }
 
@@ -187,9 +231,22 @@ pub data Tally { measured: Int, failed: Int, unsettled: Int, conceded: Int, push
 pub fn tally(dimensions: [Dimension], lines: [Failure]) -> Tally {
   Tally {
     measured: dimensions.sum(it => it.samples.size),
-    failed: lines.count(line => line.miss != 0),
-    unsettled: lines.count(line => line.outcome.needs_attention()),
-    conceded: lines.count(line => line.outcome == :conceded),
-    pushed_out: lines.count(line => line.miss == 0),
+    failed: lines_in(:failed, lines),
+    unsettled: lines_in(:unsettled, lines),
+    conceded: lines_in(:conceded, lines),
+    pushed_out: lines_in(:pushed_out, lines),
+  }
+}
+
+// The tally is taken from the list, and comes out as it would from the samples themselves.
+pub proof fn the_tally_counts_every_sample(dimensions: [Dimension], forecast: Forecast) {
+  claim if failures(dimensions, forecast) returns lines
+      and tally(dimensions, lines) returns counts {
+    lines.size == samples_in(:listed, dimensions, forecast)
+      and counts.measured == dimensions.sum(it => it.samples.size)
+      and counts.failed == samples_in(:failed, dimensions, forecast)
+      and counts.unsettled == samples_in(:unsettled, dimensions, forecast)
+      and counts.conceded == samples_in(:conceded, dimensions, forecast)
+      and counts.pushed_out == samples_in(:pushed_out, dimensions, forecast)
   }
 }
