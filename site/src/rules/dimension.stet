@@ -1,5 +1,5 @@
 // One dimension of the drawing, with the steel that forms it and the parts that were measured.
-import ./units { Length, Mm, is_nearest }
+import ./units { Length, Mm, is_nearest, quotient }
 
 // An outer dimension is measured across plastic, as a length or a wall is. A hole is measured
 // across the gap that steel leaves, as a bore, a slot or a pocket is.
@@ -82,6 +82,7 @@ pub fn Dimension.average_in(self, cavity: Int) -> Mm? {
   claim (result is none) == shots.is_empty()
   claim if result is some(average) {
     is_nearest(average.units, shots.sum(it => it.size.units), shots.size)
+      and average.units == quotient(shots.sum(it => it.size.units), shots.size)
   }
 
   units.mean(@samples_in(cavity).map(sample => Mm(sample.size)))

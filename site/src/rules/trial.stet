@@ -56,6 +56,9 @@ pub fn Trial.unused_id(self) -> Int {
 
 // Until steel and parts have both been measured, the planned shrinkage stands in for the estimate.
 pub fn Trial.forecast(self) -> Forecast {
+  claim identical(result.plan, @plan)
+  claim result.shrinkage == (shrinkage.of_part(@dimensions) else @setup.planned_shrinkage)
+
   Forecast { shrinkage: shrinkage.of_part(@dimensions) else @setup.planned_shrinkage, plan: @plan }
 }
 

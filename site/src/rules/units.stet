@@ -16,11 +16,19 @@ pub spec fn is_nearest(rounded: Int, amount: Int, divisor: Int) -> Bool {
   -divisor <= 2 * (rounded * divisor - amount) <= divisor
 }
 
+// `amount` ÷ `divisor`, with a half taken away from zero.
+pub spec fn quotient(amount: Int, divisor: Int) -> Int {
+  if divisor <= 0 { return 0 }
+  size = amount.abs() / divisor + if 2 * (amount.abs() % divisor) >= divisor { 1 } else { 0 }
+  if amount < 0 { -size } else { size }
+}
+
 // Divides to the nearest whole number. A half goes away from zero, so that a cut and a weld of the
 // same depth move a part equally far.
 pub fn divide_rounded(amount: Int, divisor: Int) -> Int {
   require divisor > 0
   claim is_nearest(result, amount, divisor)
+  claim result == quotient(amount, divisor)
 
   if amount >= 0 {
     (2 * amount + divisor) / (2 * divisor)
@@ -33,6 +41,10 @@ pub fn mean(sizes: [Mm]) -> Mm? {
   claim (result is none) == sizes.is_empty()
   claim if result is some(average) {
     is_nearest(average.units, sizes.sum(size => size.units), sizes.size)
+  }
+
+  claim if result is some(average) {
+    average.units == quotient(sizes.sum(size => size.units), sizes.size)
   }
 
   if sizes.is_empty() { return none }
