@@ -3,10 +3,11 @@ import storage
 import extra/undo
 import ./example
 import ./rules/doubt
+import ./rules/fix { Fix }
 import ./rules/jobs { jobs_in }
 import ./rules/plan { Plan }
 import ./rules/review
-import ./rules/trial { Trial }
+import ./rules/trial { Trial, is_safely_corrected }
 
 const first_trial = example.sensor_cover()
 
@@ -43,11 +44,17 @@ pub live can_redo = @history.can_redo()
 
 // Every edit comes through here, so every edit is saved and can be undone.
 pub fn save(take changed: Trial, slider: Text? = none) {
+  claim before keep(kept) { identical(kept, changed) }
+  claim if changed != old @trial { keep called }
+
   if changed == @trial { return }
   if slider is none or slider != @gesture { @history.record(@trial) }
   @gesture = slider
-  @store.set(changed)
+  keep(changed)
 }
+
+// A claim can't name the slot's own method, so it names this.
+fn keep(kept: Trial) { @store.set(kept) }
 
 pub fn end_drag() { @gesture = none }
 
@@ -63,15 +70,32 @@ pub fn change_plan(make_change: fn(edit Plan), slider: Text? = none) {
   change(it => it.set_plan(plan), slider: slider)
 }
 
+// The page's advice gets into the plan only through this and the next, as package.stet requires.
+pub fn take_fix(fix: Fix) {
+  claim before save(changed, _) { is_safely_corrected(old @trial, changed) }
+  claim before save(changed, _) { identical(changed, (old @trial).with_fix(fix)) }
+  claim save.calls.size == 1
+
+  save(@trial.with_fix(fix))
+}
+
+pub fn take_suggested_plan() {
+  claim before save(changed, _) { is_safely_corrected(old @trial, changed) }
+  claim before save(changed, _) { identical(changed, (old @trial).with_suggested_plan()) }
+  claim save.calls.size == 1
+
+  save(@trial.with_suggested_plan())
+}
+
 pub fn undo_edit() {
   var earlier = copy @trial
-  if @history.undo(edit earlier) { @store.set(earlier) }
+  if @history.undo(edit earlier) { keep(earlier) }
   end_drag()
 }
 
 pub fn redo_edit() {
   var later = copy @trial
-  if @history.redo(edit later) { @store.set(later) }
+  if @history.redo(edit later) { keep(later) }
   end_drag()
 }
 

@@ -3,10 +3,10 @@ import ./dimension { Dimension }
 import ./doubt {
   avoids_doubts, is_doubtful_anywhere, keeps_doubtful_concessions, keeps_doubtful_work,
 }
-import ./fix { Advice, Fix, applied }
+import ./fix { Advice, Fix, Obstacle, applied }
 import ./forecast { Forecast }
 import ./plan { ProcessChange }
-import ./safety { is_harmless, keeps_passing, worsens_nothing }
+import ./safety { is_harmless }
 import ./steel_search
 import ./units { Percent }
 
@@ -77,15 +77,33 @@ fn proposals(
   found
 }
 
+// What has to hold of a plan that the page's own advice has changed.
+pub spec fn is_safe_change(dimensions: [Dimension], before: Forecast, after: Forecast) -> Bool {
+  after.shrinkage == before.shrinkage
+    and is_harmless(dimensions, before, after)
+    and keeps_doubtful_work(dimensions, before.plan, after.plan)
+    and keeps_doubtful_concessions(dimensions, before.plan, after.plan)
+}
+
+// Why a fix can't be added to the plan. It's the one check that every offer has to pass.
+pub fn objection_to(dimensions: [Dimension], forecast: Forecast, fix: Fix) -> Obstacle? {
+  claim if result is none { is_safe_change(dimensions, forecast, applied(forecast, fix)) }
+  claim if result is none { avoids_doubts(dimensions, fix) }
+
+  if doubt.obstacle_to(dimensions, fix) is some(obstacle) { return obstacle }
+  proof doubt.avoiding_doubts_keeps_them(dimensions, forecast, fix)
+  harmed = try safety.first_harmed(dimensions, forecast, applied(forecast, fix))
+  :harms(fix, dimensions[harmed].name)
+}
+
 // Closes a way that would do harm or that rests on a doubt, whichever search proposed it.
 fn vetted(dimensions: [Dimension], forecast: Forecast, advice: Advice) -> Advice {
   claim if result is :open(fix) { is_harmless(dimensions, forecast, applied(forecast, fix)) }
   claim if result is :open(fix) { avoids_doubts(dimensions, fix) }
+  claim if result is :open(fix) { objection_to(dimensions, forecast, fix) is none }
 
   :open(fix) = advice else return advice
-  if doubt.obstacle_to(dimensions, fix) is some(obstacle) { return :closed(obstacle) }
-  harmed = safety.first_harmed(dimensions, forecast, applied(forecast, fix)) else return advice
-  :closed(:harms(fix, dimensions[harmed].name))
+  :closed(objection_to(dimensions, forecast, fix) else return advice)
 }
 
 // The open ways come first, from the cheapest. There are none at all if `target` has no misses.
@@ -108,6 +126,11 @@ pub fn ways_to_settle(
 
   claim every it in dimensions {
     if is_doubtful_anywhere(it) { not result.has(:open(:concession(it.id))) }
+  }
+
+  // So a way that's offered isn't refused when it's taken.
+  claim every advice in result {
+    if advice is :open(fix) { objection_to(dimensions, forecast, fix) is none }
   }
 
   var ways = proposals(dimensions, forecast, target, range)
@@ -142,9 +165,7 @@ fn settle(
   range: ProcessRange,
   budget: Cost,
 ) -> Forecast {
-  claim worsens_nothing(dimensions, start, result)
-  claim keeps_doubtful_work(dimensions, start.plan, result.plan)
-  claim keeps_doubtful_concessions(dimensions, start.plan, result.plan)
+  claim is_safe_change(dimensions, start, result)
 
   var forecast = copy start
   for advice in ways_to_settle(dimensions, start, target, range) {
@@ -153,9 +174,7 @@ fn settle(
     if not is_affordable or not is_needed(fix, forecast, target) { continue }
 
     // Two fixes that are each safe may not be safe together, so each is checked again in its turn.
-    after = applied(forecast, fix)
-    proof doubt.avoiding_doubts_keeps_them(dimensions, forecast, fix)
-    if safety.first_harmed(dimensions, forecast, after) is none { forecast = after }
+    if objection_to(dimensions, forecast, fix) is none { forecast = applied(forecast, fix) }
   }
 
   forecast
@@ -164,9 +183,7 @@ fn settle(
 // Adds to the plan until nothing more can be settled. Every dimension gets its chance at a cheap
 // fix before any gets a dearer one, since one change of process often settles several.
 pub fn settle_all(dimensions: [Dimension], start: Forecast, range: ProcessRange) -> Forecast {
-  claim keeps_passing(dimensions, start, result) and worsens_nothing(dimensions, start, result)
-  claim keeps_doubtful_work(dimensions, start.plan, result.plan)
-  claim keeps_doubtful_concessions(dimensions, start.plan, result.plan)
+  claim is_safe_change(dimensions, start, result)
 
   var forecast = copy start
   for budget in Cost.all {

@@ -28,6 +28,15 @@ pub type Obstacle =
 pub type Advice = open(Fix) | closed(Obstacle)
 
 pub fn applied(before: Forecast, fix: Fix) -> Forecast {
+  claim result.shrinkage == before.shrinkage
+  claim match fix {
+    :steel(work) => every it in work.cavities {
+      result.plan.removal(work.source, it) == work.removal
+    }
+    :process(change) => result.plan.process == change
+    :concession(id) => result.plan.concessions.has(id)
+  }
+
   var after = copy before
   match fix {
     :steel(work) => after.plan.set_removal(work.source, work.cavities, work.removal)

@@ -36,6 +36,8 @@ pub fn Plan.set_removal(edit self, id: Int, cavities: [Int], removal: Removal) {
     }
   }
 
+  claim every cavity in cavities { @removal(id, cavity) == removal }
+
   for cavity in cavities {
     if removal == 0 {
       _ = @removals.swap_remove((id, cavity))

@@ -1,7 +1,8 @@
 // Everything that's known about one mold trial, and the edits that can be made to it.
 import json { Json }
-import ./advice { ProcessRange }
+import ./advice { ProcessRange, is_safe_change, objection_to, settle_all }
 import ./dimension { Dimension, Sample }
+import ./fix { Fix, applied }
 import ./forecast { Forecast, Shrinkage, finished_steel }
 import ./plan { Plan }
 import ./shrinkage
@@ -67,6 +68,34 @@ pub fn Trial.set_plan(edit self, take plan: Plan) {
   claim identical(@dimensions, old @dimensions)
 
   @plan = plan
+}
+
+// Only the plan differs, and each trial is judged by the forecast that the page would show for it.
+pub spec fn is_safely_corrected(before: Trial, after: Trial) -> Bool {
+  identical(after.setup, before.setup)
+    and identical(after.dimensions, before.dimensions)
+    and is_safe_change(before.dimensions, before.forecast(), after.forecast())
+}
+
+// The fix is checked again, since the plan may have changed since it was offered.
+pub fn Trial.with_fix(self, fix: Fix) -> Trial {
+  claim is_safely_corrected(self, result)
+  claim if objection_to(@dimensions, @forecast(), fix) is none {
+    identical(result.plan, applied(@forecast(), fix).plan)
+  } else {
+    identical(result, self)
+  }
+
+  forecast = @forecast()
+  if objection_to(@dimensions, forecast, fix) is not none { return self }
+  Trial { ..self, plan: applied(forecast, fix).plan }
+}
+
+pub fn Trial.with_suggested_plan(self) -> Trial {
+  claim is_safely_corrected(self, result)
+  claim identical(result.plan, settle_all(@dimensions, @forecast(), @setup.process_range).plan)
+
+  Trial { ..self, plan: settle_all(@dimensions, @forecast(), @setup.process_range).plan }
 }
 
 // How many measurements are in cavities or shots that `setup` doesn't have.

@@ -1,4 +1,5 @@
 import ./dimension { Limits, Link }
+import ./fix { SteelWork }
 import ./fixtures { measured, with_steel }
 
 // A bore, and a wall that follows it, with a cut planned in the second of two cavities.
@@ -73,6 +74,30 @@ test "a saved trial reads back, unless it contradicts itself" {
   }
 }
 
+test "a fix that was safe when it was offered is refused once the plan has used up its room" {
+  var trial = Trial(Setup { cavities: 1, planned_shrinkage: 0 })
+  trial.define(measured(1, :outer, 41.95, 42.05, [[41.89]]))
+  trial.define(measured(2, :hole, 37.95, 38.05, [[38.11]]))
+  links = [Link { source: 1, share: 50 }, Link { source: 2, share: 50 }]
+  trial.define(Dimension { ..measured(3, :outer, 1.95, 2.05, [[2]]), links, steel_name: none })
+  outside = Fix.steel(SteelWork { source: 1, cavities: [1], removal: 0.08 })
+  inside = Fix.steel(SteelWork { source: 2, cavities: [1], removal: 0.08 })
+  expect trial.with_fix(inside).plan.removal(2, 1) == 0.08
+
+  cut = trial.with_fix(outside)
+  expect cut.plan.removal(1, 1) == 0.08 and cut.with_fix(inside) == cut
+}
+
+test "a fix that was offered before a slip was typed is refused after it" {
+  var trial = Trial(Setup { cavities: 1 })
+  trial.define(with_steel(measured(1, :outer, 19.95, 20.05, [[19.9]]), [20.1]))
+  cut = Fix.steel(SteelWork { source: 1, cavities: [1], removal: 0.1 })
+  expect trial.with_fix(cut) != trial and trial.with_fix(:concession(1)) != trial
+
+  trial.record(1, 1, 2.01, [19.9])
+  expect trial.with_fix(cut) == trial and trial.with_fix(:concession(1)) == trial
+}
+
 // Few ids and cavities, so that the edits often meet.
 type Id = Int where 1 <= it <= 3
 
@@ -95,10 +120,7 @@ fn make(edit trial: Trial, step: Edit) {
     :record(id, cavity, steel, shot) =>
       trial.record(id, min(cavity, trial.setup.cavities), steel, [shot])
     :resize(cavities, process_range) => trial.set_setup(Setup { cavities, process_range })
-    :suggest => {
-      settled = advice.settle_all(trial.dimensions, trial.forecast(), trial.setup.process_range)
-      trial.set_plan(settled.plan)
-    }
+    :suggest => trial = trial.with_suggested_plan()
     :advance => trial.advance()
   }
 }

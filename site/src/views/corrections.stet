@@ -1,7 +1,6 @@
 // The screen where misses are looked into and corrections are tried.
 import icons { Icon }
 import widgets/toasts
-import ../rules/advice
 import ../rules/plan { Plan }
 import ../screen
 import ../state
@@ -15,8 +14,10 @@ import ./process { Process }
 import ./summary { Summary }
 
 fn suggest_plan() {
-  plan = advice.settle_all(state.dimensions, state.forecast, state.setup.process_range).plan
-  state.change(it => it.set_plan(plan))
+  claim state.take_suggested_plan.calls.size == 1
+  claim never uses state.save except [state.take_suggested_plan]
+
+  state.take_suggested_plan()
   left = state.tally.unsettled
   if left > 0 {
     toasts.show("No safe fix was found for {left.with_noun("sample", "samples")}.", kind: :warning)

@@ -3,7 +3,7 @@ import icons { Icon }
 import ../advice_words { wording }
 import ../rules/advice { ways_to_settle }
 import ../rules/dimension { Dimension }
-import ../rules/fix { Advice, Fix, applied }
+import ../rules/fix { Advice, Fix }
 import ../state
 
 pub view Ways(dimension: Dimension) {
@@ -33,9 +33,12 @@ view Way(advice: Advice, dimension: Dimension, is_best: Bool) {
 
   // The cards move up once one is taken, so the second half of a double click would take another.
   fn take_up(fix: Fix, clicks: Int) {
+    claim never uses state.save except [state.take_fix]
+    claim before state.take_fix(taken) { identical(taken, fix) }
+    claim state.take_fix.calls.size == if clicks > 1 { 0 } else { 1 }
+
     if clicks > 1 { return }
-    plan = applied(state.forecast, fix).plan
-    state.change(it => it.set_plan(plan))
+    state.take_fix(fix)
   }
 
   <li class.closed={advice is :closed(_)}>

@@ -1,4 +1,6 @@
 import test_tabs { BrowserTab, css, open_tab }
+import ../rules/plan { Plan }
+import ../rules/trial { Trial }
 
 with test_tabs
 
@@ -79,6 +81,23 @@ test "a suggested plan settles the example, and its failing samples are still co
   expect tab.is_visible("See the sheet") and tab.count(css(".toast")) == 0
   tab.click("Clear the plan")
   expect tab.texts(css("#after-the-plan dd"))[0] == "40"
+}
+
+fn saved_plan(tab: BrowserTab) -> Plan? { Trial.read(try tab.stored(:local, "trial"))?.plan }
+
+test "the browser keeps just the fix on the card, and then just the rest of the suggested plan" {
+  tab = open_tab("/")
+  tab.click(css(".best"))
+  var plan = Plan {}
+  plan.set_removal(1, [1, 2, 3, 4], 0.11)
+  expect saved_plan(tab) == some(plan)
+
+  tab.click("Suggest the rest")
+  plan.set_removal(7, [3], -0.065)
+  plan.set_removal(8, [2], 0.035)
+  plan.process = -0.07
+  plan.set_concession(5, true)
+  expect saved_plan(tab) == some(plan)
 }
 
 test "a miss that has no safe fix is left on the list, and the page says so" {
