@@ -6,7 +6,7 @@ import ./doubt {
 import ./fix { Advice, Fix, Obstacle, applied }
 import ./forecast { Forecast }
 import ./plan { ProcessChange }
-import ./safety { is_harmless }
+import ./safety { concedes_nothing_critical, is_harmless, keeps_unmeasured_work }
 import ./steel_search
 import ./units { Percent }
 
@@ -83,6 +83,8 @@ pub spec fn is_safe_change(dimensions: [Dimension], before: Forecast, after: For
     and is_harmless(dimensions, before, after)
     and keeps_doubtful_work(dimensions, before.plan, after.plan)
     and keeps_doubtful_concessions(dimensions, before.plan, after.plan)
+    and keeps_unmeasured_work(dimensions, before.plan, after.plan)
+    and concedes_nothing_critical(dimensions, before.plan, after.plan)
 }
 
 // Why a fix can't be added to the plan. It's the one check that every offer has to pass.
@@ -91,6 +93,7 @@ pub fn objection_to(dimensions: [Dimension], forecast: Forecast, fix: Fix) -> Ob
   claim if result is none { avoids_doubts(dimensions, fix) }
 
   if doubt.obstacle_to(dimensions, fix) is some(obstacle) { return obstacle }
+  if safety.obstacle_to(dimensions, forecast, fix) is some(obstacle) { return obstacle }
   proof doubt.avoiding_doubts_keeps_them(dimensions, forecast, fix)
   harmed = try safety.first_harmed(dimensions, forecast, applied(forecast, fix))
   :harms(fix, dimensions[harmed].name)

@@ -1,6 +1,8 @@
 // The check that every suggestion has to pass. The searches elsewhere only propose.
 import ./dimension { Dimension, Sample }
+import ./fix { Fix, Obstacle, applied }
 import ./forecast { Forecast }
+import ./plan { Plan }
 import ./units { Mm }
 
 pub spec fn is_within(dimension: Dimension, size: Mm) -> Bool {
@@ -66,4 +68,50 @@ pub fn first_harmed(dimensions: [Dimension], before: Forecast, after: Forecast) 
   claim if result is some(at) { at < dimensions.size }
 
   dimensions.find_where(it => it.samples.any(sample => is_harmed(it, sample, before, after)))
+}
+
+// The checks above say nothing of a dimension where it has no samples, so no depth that reaches it
+// there is changed.
+pub spec fn keeps_unmeasured_work(dimensions: [Dimension], before: Plan, after: Plan) -> Bool {
+  every it in dimensions {
+    every cavity: Int {
+      every id: Int {
+        if not it.is_measured_in(cavity) and (id == it.id or it.follows(id)) {
+          after.removal(id, cavity) == before.removal(id, cavity)
+        }
+      }
+    }
+  }
+}
+
+pub spec fn concedes_nothing_critical(dimensions: [Dimension], before: Plan, after: Plan) -> Bool {
+  every it in dimensions {
+    if it.is_critical and after.concessions.has(it.id) { before.concessions.has(it.id) }
+  }
+}
+
+// What rules a fix out, whatever the samples measure.
+pub fn obstacle_to(dimensions: [Dimension], before: Forecast, fix: Fix) -> Obstacle? {
+  claim if result is none {
+    keeps_unmeasured_work(dimensions, before.plan, applied(before, fix).plan)
+      and concedes_nothing_critical(dimensions, before.plan, applied(before, fix).plan)
+  }
+
+  match fix {
+    :steel(work) => {
+      for it in dimensions {
+        if not it.moves_with(work.source) { continue }
+        cavity = work.cavities.first_where(number => not it.is_measured_in(number)) else continue
+        return :unmeasured(work, it.name, cavity)
+      }
+
+      none
+    }
+    :process(_) => none
+    :concession(id) => if dimensions.any(it => it.id == id and it.is_critical) {
+      :critical
+    } else {
+      none
+    }
+  }
 }

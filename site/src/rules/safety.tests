@@ -1,4 +1,5 @@
 import ./dimension { Link }
+import ./fix { SteelWork }
 import ./fixtures { measured }
 import ./plan { Removal }
 import ./units { Length }
@@ -27,4 +28,18 @@ test "a linked sample that already fails may get better, but not worse" {
 test "a smaller overcut still harms a part that passed at the trial" {
   expect first_harmed([floor_of([1.52])], cut(0.2), cut(0.1)) == some(0)
   expect first_harmed([floor_of([1.52])], cut(0.2), cut(0.02)) is none
+}
+
+test "steel work is ruled out only in a cavity where a dimension that it moves has no samples" {
+  floor = [floor_of([1.5])]
+  work = SteelWork { source: 1, cavities: [1, 2], removal: 0.01 }
+  expect obstacle_to(floor, cut(0), :steel(work)) == some(:unmeasured(work, "Size 2", 2))
+  expect obstacle_to(floor, cut(0), :steel(SteelWork { ..work, cavities: [1] })) is none
+  expect obstacle_to(floor, cut(0), :steel(SteelWork { ..work, source: 3 })) is none
+}
+
+test "a concession is ruled out only for a critical dimension" {
+  critical = [Dimension { ..floor_of([1.6]), is_critical: true }]
+  expect obstacle_to(critical, cut(0), :concession(2)) == some(:critical)
+  expect obstacle_to(critical, cut(0), :concession(1)) is none
 }
