@@ -88,7 +88,18 @@ pub fn doubtful_cavities(dimension: Dimension) -> List<Int> {
 // A cavity's steel size, and the samples that are too far from it.
 pub data Doubt { id: Int, name: Text, cavity: Int, steel: Length, samples: List<Sample> }
 
+// The line gives its cavity's steel size, and just those of its samples that are over 10% from it.
+spec fn has_the_readings(line: Doubt, dimension: Dimension) -> Bool {
+  steel = line.steel.units
+  dimension.steel_sizes.get(line.cavity) == some(line.steel) and every it: Sample {
+    is_far = not (90 * steel <= 100 * it.size.units <= 110 * steel)
+    line.samples.has(it) == (dimension.samples.has(it) and it.cavity == line.cavity and is_far)
+  }
+}
+
 fn doubt_in(dimension: Dimension, cavity: Int) -> Doubt {
+  claim has_the_readings(result, dimension)
+
   steel = dimension.steel_sizes.get(cavity) else panic("a doubtful cavity has a steel size")
   samples = dimension.samples_in(cavity).filter(sample => is_far_from_steel(dimension, sample))
   Doubt { id: dimension.id, name: dimension.name, cavity, steel, samples }
@@ -107,7 +118,9 @@ pub fn doubts(dimensions: [Dimension]) -> List<Doubt> {
   }
 
   claim every line in result {
-    any it in dimensions { it.id == line.id and is_doubtful(it, line.cavity) }
+    any it in dimensions {
+      it.id == line.id and is_doubtful(it, line.cavity) and has_the_readings(line, it)
+    }
   }
 
   dimensions.flat_map(it => doubtful_cavities(it).map(cavity => doubt_in(it, cavity)))

@@ -86,6 +86,11 @@ pub fn Forecast.misses(self, dimension: Dimension) -> List<Sample> {
 // The drawing's limits, widened just enough to take in every sample after the plan.
 pub fn Forecast.limits_needed(self, dimension: Dimension) -> (Mm, Mm) {
   claim every it in dimension.samples { result.0 <= @size(dimension, it) <= result.1 }
+  claim result.0 <= dimension.limits.lower and result.1 >= dimension.limits.upper
+  claim result.0 == dimension.limits.lower
+    or any it in dimension.samples { @size(dimension, it) == result.0 }
+  claim result.1 == dimension.limits.upper
+    or any it in dimension.samples { @size(dimension, it) == result.1 }
 
   var lower = Mm(dimension.limits.lower), upper = Mm(dimension.limits.upper)
   for sample in dimension.samples {

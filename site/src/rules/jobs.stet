@@ -8,6 +8,14 @@ import ./units { Mm }
 // One depth of work on the steel of the dimension `id`, in all the cavities that get it.
 pub data Job { id: Int, removal: Mm, cavities: List<Int> }
 
+spec fn has_no_repeats(jobs: [Job]) -> Bool {
+  every later in 0..jobs.size {
+    every earlier in 0..later {
+      jobs[earlier].id != jobs[later].id or jobs[earlier].removal != jobs[later].removal
+    }
+  }
+}
+
 fn jobs_for(id: Int, cavities: [Int], plan: Plan) -> List<Job> {
   claim every job in result {
     job.id == id
@@ -19,9 +27,15 @@ fn jobs_for(id: Int, cavities: [Int], plan: Plan) -> List<Job> {
     plan.removal(id, it) == 0 or any job in result { job.cavities.has(it) }
   }
 
+  claim has_no_repeats(result)
+
   var depths = List<Mm>()
   for at, cavity in cavities {
     invariant not depths.has(0)
+    invariant every later in 0..depths.size {
+      every earlier in 0..later { depths[earlier] != depths[later] }
+    }
+
     invariant every it in cavities[..at] {
       plan.removal(id, it) == 0 or depths.has(plan.removal(id, it))
     }
@@ -49,7 +63,24 @@ pub fn jobs_in(plan: Plan, dimensions: [Dimension], cavities: [Int]) -> List<Job
     }
   }
 
-  var found = dimensions.flat_map(dimension => jobs_for(dimension.id, cavities, plan))
+  // No job is given twice, which would have the toolroom cut twice as deep.
+  spec has_distinct_ids = every later in 0..dimensions.size {
+    every earlier in 0..later { dimensions[earlier].id != dimensions[later].id }
+  }
+
+  claim if has_distinct_ids { has_no_repeats(result) }
+
+  var found = List<Job>()
+  for at, dimension in dimensions {
+    invariant every job in found {
+      any it in dimensions[..at] { it.id == job.id }
+    }
+
+    invariant if has_distinct_ids { has_no_repeats(found) }
+
+    found.append(jobs_for(dimension.id, cavities, plan))
+  }
+
   found.sort_by(job => job.removal > 0)
   found
 }
