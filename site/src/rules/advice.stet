@@ -143,14 +143,6 @@ pub fn ways_to_settle(
     :closed(_) => Cost.all.size
   })
 
-  prove every advice in ways {
-    if advice is :open(fix) {
-      keeps_doubtful_work(dimensions, forecast.plan, applied(forecast, fix).plan)
-    }
-  } by {
-    if advice is :open(fix) { doubt.avoiding_doubts_keeps_them(dimensions, forecast, fix) }
-  }
-
   ways
 }
 

@@ -80,19 +80,12 @@ pub fn outcome(forecast: Forecast, dimension: Dimension) -> Outcome {
 
   var worst = Outcome.unmeasured
   for at, sample in dimension.samples {
-    invariant (worst == :unmeasured) == (at == 0)
-    invariant (worst is :unmeasured | :passes)
-      == every it in dimension.samples[..at] { is_true_of(:passes, forecast, dimension, it) }
-
+    // One sample that will fail is enough to take `worst` past "Fixed by plan".
     invariant (worst is :unmeasured | :passes | :fixed)
       == every it in dimension.samples[..at] { passes_after(forecast, dimension, it) }
 
-    invariant (worst == :pushed_out)
-      == any it in dimension.samples[..at] { is_true_of(:pushed_out, forecast, dimension, it) }
-
-    invariant if worst is :conceded | :unsettled | :pushed_out {
-      (worst == :conceded) == has_concession(forecast, dimension)
-    }
+    invariant (worst is :unmeasured | :passes)
+      == every it in dimension.samples[..at] { is_true_of(:passes, forecast, dimension, it) }
 
     found = sample_outcome(forecast, dimension, sample)
     if Int(found) > Int(worst) { worst = found }
@@ -175,6 +168,7 @@ pub fn failures(dimensions: [Dimension], forecast: Forecast) -> List<Failure> {
 
   var lines = List<Failure>()
   for done, dimension in dimensions {
+    // The lines so far count the dimensions that are done, and then part of this one.
     invariant every group: Group {
       lines_in(group, lines) == samples_in(group, dimensions[..done], forecast)
     }

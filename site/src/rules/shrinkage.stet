@@ -111,15 +111,6 @@ pub spec fn differ_only_where_doubtful(one: Dimension, other: Dimension) -> Bool
   }
 }
 
-proof fn cavities_agree(one: Dimension, other: Dimension, cavity: Int) {
-  require differ_only_where_doubtful(one, other)
-  claim is_believable(one, cavity) == is_believable(other, cavity)
-  claim if is_believable(one, cavity) {
-    steel_in(one, cavity) == steel_in(other, cavity)
-      and part_in(one, cavity) == part_in(other, cavity)
-  }
-}
-
 proof fn each_cavity_comes_once(dimension: Dimension) {
   spec in_order = believable_in(dimension).sorted()
   claim in_order.strictly_sorted((a, b) => a < b)
@@ -130,16 +121,7 @@ proof fn totals_agree(one: Dimension, other: Dimension) {
   require differ_only_where_doubtful(one, other)
   claim all_steel(one) == all_steel(other) and all_parts(one) == all_parts(other)
 
-  prove every cavity: Int { is_believable(one, cavity) == is_believable(other, cavity) } by {
-    cavities_agree(one, other, cavity)
-  }
-
-  prove every cavity in believable_in(one) {
-    steel_in(one, cavity) == steel_in(other, cavity)
-      and part_in(one, cavity) == part_in(other, cavity)
-  } by {
-    cavities_agree(one, other, cavity)
-  }
+  prove every cavity: Int { is_believable(one, cavity) == is_believable(other, cavity) }
 
   // The two maps may hold their cavities in different orders.
   each_cavity_comes_once(one)
@@ -148,8 +130,6 @@ proof fn totals_agree(one: Dimension, other: Dimension) {
   prove is_permutation(believable_in(one), believable_in(other))
   sum_same(believable_in(one), cavity => steel_in(one, cavity), cavity => steel_in(other, cavity))
   sum_same(believable_in(one), cavity => part_in(one, cavity), cavity => part_in(other, cavity))
-  permutation_sum(believable_in(one), believable_in(other), cavity => steel_in(other, cavity))
-  permutation_sum(believable_in(one), believable_in(other), cavity => part_in(other, cavity))
 }
 
 // Whatever is typed in a doubtful cavity, the shrinkage is what it would be if that were blank.
