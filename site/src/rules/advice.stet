@@ -6,7 +6,9 @@ import ./doubt {
 import ./fix { Advice, Fix, Obstacle, applied }
 import ./forecast { Forecast }
 import ./plan { ProcessChange }
-import ./safety { concedes_nothing_critical, is_harmless, keeps_unmeasured_work }
+import ./safety {
+  concedes_nothing_critical, is_harmless, keeps_steel_sizes_real, keeps_unmeasured_work,
+}
 import ./steel_search
 import ./units { Percent }
 
@@ -85,6 +87,7 @@ pub spec fn is_safe_change(dimensions: [Dimension], before: Forecast, after: For
     and keeps_doubtful_concessions(dimensions, before.plan, after.plan)
     and keeps_unmeasured_work(dimensions, before.plan, after.plan)
     and concedes_nothing_critical(dimensions, before.plan, after.plan)
+    and keeps_steel_sizes_real(dimensions, before.plan, after.plan)
 }
 
 // Why a fix can't be added to the plan. It's the one check that every offer has to pass.
@@ -95,7 +98,12 @@ pub fn objection_to(dimensions: [Dimension], forecast: Forecast, fix: Fix) -> Ob
   if doubt.obstacle_to(dimensions, fix) is some(obstacle) { return obstacle }
   if safety.obstacle_to(dimensions, forecast, fix) is some(obstacle) { return obstacle }
   proof doubt.avoiding_doubts_keeps_them(dimensions, forecast, fix)
-  harmed = try safety.first_harmed(dimensions, forecast, applied(forecast, fix))
+  after = applied(forecast, fix)
+  if safety.first_used_up(dimensions, forecast.plan, after.plan) is some(cavity) {
+    return :too_deep([cavity])
+  }
+
+  harmed = try safety.first_harmed(dimensions, forecast, after)
   :harms(fix, dimensions[harmed].name)
 }
 

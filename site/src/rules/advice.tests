@@ -59,6 +59,15 @@ test "a suggestion doesn't take back or change what was planned for a doubtful d
   expect settle_all([length], conceded, 0.1) == conceded
 }
 
+test "a mistyped drawing limit doesn't have a core pin cut to nothing" {
+  hole = with_steel(measured(1, :hole, 0.02, 0.08, [[1.05]]), [1])
+  expect ways_to_settle([hole], untouched, hole, 0)
+    == [:open(:concession(1)), :closed(:too_deep([1])), :closed(:beyond_process)]
+  expect settle_all([hole], untouched, 0).plan.removals.is_empty()
+  expect objection_to([hole], untouched, steel(1)) == some(:too_deep([1]))
+  expect objection_to([hole], untouched, steel(0.999)) is none
+}
+
 // Generated parts have a height, a bore and a wall that's linked to both, all close to their
 // limits.
 type Error = Int where -90 <= it <= 90

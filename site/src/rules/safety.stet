@@ -1,7 +1,7 @@
 // The check that every suggestion has to pass. The searches elsewhere only propose.
 import ./dimension { Dimension, Sample }
 import ./fix { Fix, Obstacle, applied }
-import ./forecast { Forecast }
+import ./forecast { Forecast, finished_steel }
 import ./plan { Plan }
 import ./units { Mm }
 
@@ -114,4 +114,32 @@ pub fn obstacle_to(dimensions: [Dimension], before: Forecast, fix: Fix) -> Obsta
       none
     }
   }
+}
+
+// No steel that had a size above zero is to be finished to nothing, or to less.
+pub spec fn keeps_steel_sizes_real(dimensions: [Dimension], before: Plan, after: Plan) -> Bool {
+  every it in dimensions {
+    every cavity, _ in it.steel_sizes {
+      if is_used_up(after, it, cavity) { is_used_up(before, it, cavity) }
+    }
+  }
+}
+
+fn is_used_up(plan: Plan, dimension: Dimension, cavity: Int) -> Bool {
+  claim result == (finished_steel(plan, dimension, cavity) is some(size) and size.units < 1)
+
+  finished_steel(plan, dimension, cavity) is some(size) and size <= 0
+}
+
+// A cavity where a steel size would come to nothing. A mistyped drawing limit can ask for that.
+pub fn first_used_up(dimensions: [Dimension], before: Plan, after: Plan) -> Int? {
+  claim (result is none) == keeps_steel_sizes_real(dimensions, before, after)
+
+  for it in dimensions {
+    for cavity, _ in it.steel_sizes {
+      if is_used_up(after, it, cavity) and not is_used_up(before, it, cavity) { return cavity }
+    }
+  }
+
+  none
 }
