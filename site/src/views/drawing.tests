@@ -93,3 +93,21 @@ test "a form closes when another tab changes the trial, and Undo can't erase tha
   expect becomes_true(5s, () => first.count(css("dialog form")) == 0)
   expect rows(first).size == 6 and first.is_disabled("Undo")
 }
+
+test "a yes to removing one dimension doesn't remove another that has since taken its place" {
+  first = open_drawing()
+  first.click("Remove Screw boss")
+
+  second = open_drawing()
+  second.click("Remove Screw boss")
+  second.click("Remove")
+  second.click("Add a dimension")
+  second.type("Name", "Rib")
+  second.type("Lower limit, mm", "1")
+  second.type("Upper limit, mm", "2")
+  second.click("Save")
+  expect becomes_true(5s, () => first.has_text(css("tbody"), "Rib"))
+
+  first.click("Remove")
+  expect rows(first)[7..] == ["Rib Outer 1.000 2.000 Rib steel"]
+}
