@@ -9,4 +9,7 @@ limits site
   only site/src/state may use site/src/rules/trial.Trial.with_fix
   only site/src/state may use site/src/rules/trial.Trial.with_suggested_plan
 
+  // Every question checks that its answer is still about the same trial.
+  only site/src/views/question may use widgets/dialog.confirm
+
 ui site/

@@ -2,13 +2,13 @@
 import fields
 import icons { Icon }
 import extra/data_table
-import widgets/dialog
 import ../rules/dimension { Dimension }
 import ../rules/trial { Setup, Trial }
 import ../rules/units { Mm }
 import ../state
 import ../words
 import ./dimension_form { DimensionForm }
+import ./question
 import ./setup_form { SetupForm }
 
 data Row { id: Int, name: Text, kind: Text, lower: Mm, upper: Mm, steel: Text, links: Text }
@@ -59,10 +59,9 @@ pub view Drawing() {
     skip if running
 
     lost = state.trial.readings_outside(setup)
-    question = "Drop {lost.with_noun("measurement", "measurements")}?"
+    title = "Drop {lost.with_noun("measurement", "measurements")}?"
     detail = "They’re in cavities or shots that the trial would no longer have."
-    if lost == 0
-        or await dialog.confirm(question, detail: detail, accept: "Drop", is_destructive: true) {
+    if lost == 0 or await question.confirm(title, detail, "Drop") {
       state.change(it => it.set_setup(setup))
       @open_form = none
     }
@@ -102,12 +101,7 @@ view DimensionTable(on.edit: Int) {
     skip if running
 
     detail = "Its measurements, links and corrections go with it."
-    if await dialog.confirm(
-      "Remove {name}?",
-      detail: detail,
-      accept: "Remove",
-      is_destructive: true,
-    ) {
+    if await question.confirm("Remove {name}?", detail, "Remove") {
       state.change(it => it.remove(id))
     }
   }

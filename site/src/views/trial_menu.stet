@@ -3,7 +3,6 @@ import browser
 import icons { Icon }
 import json
 import uploads
-import widgets/dialog
 import widgets/menus { Menu, MenuItem }
 import widgets/toasts
 import ../example
@@ -11,6 +10,7 @@ import ../rules/trial { Setup, Trial }
 import ../screen { Screen }
 import ../state
 import ../words
+import ./question
 import ./setup_form { SetupForm }
 
 var is_starting = false
@@ -22,10 +22,8 @@ pub fn start_new() { @is_starting = true }
 fn replace_with(take trial: Trial, next: Screen) -> Bool {
   if not state.is_example and not state.dimensions.is_empty() {
     detail = "To keep it, cancel and save it to a file first."
-    question = "Replace {words.title(state.setup)}, trial T{state.setup.round}?"
-    if not await dialog.confirm(question, detail: detail, accept: "Replace", is_destructive: true) {
-      return false
-    }
+    title = "Replace {words.title(state.setup)}, trial T{state.setup.round}?"
+    if not await question.confirm(title, detail, "Replace") { return false }
   }
 
   state.save(trial)
@@ -53,7 +51,7 @@ action start_next_trial() {
   skip if running
 
   detail = "The steel sizes become those on the toolroom’s sheet, and the samples and the plan are cleared. To keep them, cancel and save this trial to a file first."
-  if await dialog.confirm("Start the next trial?", detail: detail, accept: "Start") {
+  if await question.confirm("Start the next trial?", detail, "Start", is_destructive: false) {
     state.change(it => it.advance())
     screen.show(:measurements)
   }
