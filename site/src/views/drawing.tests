@@ -111,3 +111,16 @@ test "a yes to removing one dimension doesn't remove another that has since take
   first.click("Remove")
   expect rows(first)[7..] == ["Rib Outer 1.000 2.000 Rib steel"]
 }
+
+test "a dimension's steel isn't taken away without a word about the links to it" {
+  tab = open_drawing()
+  tab.click("Edit Height")
+  tab.click("It has steel of its own")
+  tab.click("Save")
+  expect rows(tab)[5].ends_with("Height 100%")
+  expect tab.is_visible("Drop 1 link?")
+  expect tab.has_text(css("body"), "Floor thickness would no longer move with Height.")
+  tab.click("Drop")
+  expect rows(tab)[5] == "Floor thickness Outer, critical 1.450 1.550 None of its own"
+  expect tab.count(css("dialog form")) == 0
+}
