@@ -1,4 +1,6 @@
+import json
 import test_tabs { BrowserTab, becomes_true, css, open_tab }
+import ../example
 
 with test_tabs
 
@@ -123,4 +125,58 @@ test "a dimension's steel isn't taken away without a word about the links to it"
   tab.click("Drop")
   expect rows(tab)[5] == "Floor thickness Outer, critical 1.450 1.550 None of its own"
   expect tab.count(css("dialog form")) == 0
+}
+
+// The example, with a plan of every kind, and work in a fifth cavity that has no measurements.
+fn planned_example() -> Trial {
+  var trial = example.sensor_cover().with_suggested_plan()
+  trial.set_setup(Setup { ..trial.setup, cavities: 5 })
+  var plan = copy trial.plan
+  plan.set_removal(4, [5], 0.05)
+  trial.set_plan(plan)
+  trial
+}
+
+// All that no form shows: the measurements, the plan, and the links of dimensions but `edited`.
+fn unseen(trial: Trial, edited: Str) -> Text {
+  parts = trial.dimensions.map(it => {
+    links = if it.name == edited { [] } else { it.links.map(link => link.source) }
+    "{it.samples.size} {it.steel_sizes.size} {json.encode(links)}"
+  })
+
+  plan = trial.plan
+  "{parts.join(";")} {plan.removals.size} {plan.process} {plan.concessions.size}"
+}
+
+// Saves the open form, and says yes to any question.
+fn expect_question_only_for_a_loss(tab: BrowserTab, edited: Str) {
+  tab.click("Save")
+  is_asked = tab.is_visible("Drop")
+  if is_asked { tab.click("Drop") }
+  saved = Trial.read(tab.stored(:local, "trial") else "") else panic("the trial can be read")
+  expect saved != planned_example()
+  expect is_asked == (unseen(saved, edited) != unseen(planned_example(), edited))
+  tab.click("Undo")
+}
+
+test "a form asks first just when saving it would lose something that it doesn't show" {
+  set_time_limit(240s)
+  tab = open_drawing()
+  tab.store(:local, "trial", json.encode(planned_example()))
+  for (field, text) in [
+    ("cavities", "3"), ("cavities", "4"), ("cavities", "6"), ("shots", "2"), ("shots", "4"),
+    ("process_range", "0.06"), ("process_range", "0.07"), ("planned_shrinkage", "0"),
+  ] {
+    tab.click("Edit the trial")
+    tab.type(css("[name={field}]"), text)
+    expect_question_only_for_a_loss(tab, "")
+  }
+
+  for dimension in planned_example().dimensions {
+    for box in ["It has steel of its own", "Critical, so no concession"] {
+      tab.click("Edit {dimension.name}")
+      tab.click(box)
+      expect_question_only_for_a_loss(tab, dimension.name)
+    }
+  }
 }
