@@ -6,7 +6,7 @@ import ../rules/units { Length }
 import ../state
 
 // `editing` is none for a new dimension.
-pub view DimensionForm(editing: Dimension?, on.close) {
+pub view DimensionForm(editing: Dimension?, on.save: Dimension, on.close) {
   var name = editing?.name else ""
   var kind = editing?.kind else Kind.outer
   var lower: Length? = editing?.limits.lower
@@ -44,8 +44,7 @@ pub view DimensionForm(editing: Dimension?, on.close) {
       links: @links,
     }
 
-    state.change(it => it.define(dimension))
-    on.close()
+    on.save(dimension)
   }
 
   <dialog.AlertDialog aria-label="Dimension" on.close={on.close()}>

@@ -2,6 +2,7 @@
 import fields
 import icons { Icon }
 import extra/data_table
+import ../losses { losses }
 import ../rules/dimension { Dimension }
 import ../rules/trial { Setup, Trial }
 import ../rules/units { Mm }
@@ -55,16 +56,29 @@ pub view Drawing() {
     @open_form = none
   }
 
+  fn save_after_asking(changed: Trial) {
+    lost = losses(state.trial, changed)
+    title = "Drop {words.series(lost.map(it => it.what))}?"
+    if lost.is_empty() or await question.confirm(title, lost.map(it => it.why).join(" "), "Drop") {
+      state.save(changed)
+      @open_form = none
+    }
+  }
+
   action save_setup(setup: Setup) {
     skip if running
 
-    lost = state.trial.readings_outside(setup)
-    title = "Drop {lost.with_noun("measurement", "measurements")}?"
-    detail = "They’re in cavities or shots that the trial would no longer have."
-    if lost == 0 or await question.confirm(title, detail, "Drop") {
-      state.change(it => it.set_setup(setup))
-      @open_form = none
-    }
+    var changed = copy state.trial
+    changed.set_setup(setup)
+    await save_after_asking(changed)
+  }
+
+  action save_dimension(dimension: Dimension) {
+    skip if running
+
+    var changed = copy state.trial
+    changed.define(dimension)
+    await save_after_asking(changed)
   }
 
   <header>
@@ -88,6 +102,7 @@ pub view Drawing() {
     :dimension(editing) => <DimensionForm
       key={editing?.id else 0}
       editing={editing}
+      on.save={save_dimension(value)}
       on.close={@open_form = none}
     />
   }

@@ -180,3 +180,15 @@ test "a form asks first just when saving it would lose something that it doesn't
     }
   }
 }
+
+test "a question names each thing that would be lost, and a no keeps them all" {
+  tab = open_drawing()
+  tab.store(:local, "trial", json.encode(planned_example()))
+  tab.click("Edit the trial")
+  tab.type("Cavities", "3")
+  tab.type(css("[name=process_range]"), "0.05")
+  tab.click("Save")
+  expect tab.is_visible("Drop 32 measurements, planned steel work and some of the process change?")
+  tab.press("escape")
+  expect tab.value("Cavities") == "3" and tab.is_disabled("Undo")
+}
