@@ -40,3 +40,9 @@ test "less shrinkage enlarges holes and outer dimensions alike, in proportion to
   expect sizes(forecast, measured(1, :outer, 99, 101, [[100], [99.9]])) == [100.1, 100]
   expect sizes(forecast, measured(2, :hole, 9, 11, [[10]])) == [10.01]
 }
+
+test "a far upper limit doesn't make the process fix a boss that it barely moves" {
+  forecast = Forecast { shrinkage: 0.62, plan: Plan { process: -0.07 } }
+  boss = measured(1, :outer, 5, 50.8, [[4.991]])
+  expect sizes(forecast, boss) == [4.994] and forecast.misses(boss).size == 1
+}
