@@ -1,5 +1,5 @@
 // What the next trial's parts should measure, if a plan is carried out.
-import ./dimension { Dimension, Link, Sample }
+import ./dimension { Dimension, Limits, Link, Sample }
 import ./plan { Plan, growth_from }
 import ./units { Mm, Percent, divide_rounded, is_nearest, whole }
 
@@ -189,4 +189,14 @@ pub proof fn other_steel_changes_nothing(
   }
 
   claim after.size(dimension, sample) == before.size(dimension, sample)
+}
+
+// The plastic doesn't know what the drawing asks for, so no limit has a say in where a sample goes.
+pub proof fn limits_move_nothing(
+  forecast: Forecast,
+  dimension: Dimension,
+  sample: Sample,
+  limits: Limits,
+) {
+  claim forecast.size(Dimension { ..dimension, limits }, sample) == forecast.size(dimension, sample)
 }
