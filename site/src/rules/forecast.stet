@@ -57,21 +57,21 @@ fn Forecast.steel_shift(self, dimension: Dimension, cavity: Int) -> Mm {
 }
 
 // The process scales the whole part, holes and all, in every cavity.
-fn Forecast.process_shift(self, dimension: Dimension) -> Mm {
-  claim is_nearest(-result.units, dimension.limits.middle().units * @plan.process.units, whole)
+fn Forecast.process_shift(self, size: Mm) -> Mm {
+  claim is_nearest(-result.units, size.units * @plan.process.units, whole)
 
-  Mm.units(-divide_rounded(dimension.limits.middle().units * @plan.process.units, whole))
+  Mm.units(-divide_rounded(size.units * @plan.process.units, whole))
 }
 
-pub fn Forecast.shift(self, dimension: Dimension, cavity: Int) -> Mm {
-  @steel_shift(dimension, cavity) + @process_shift(dimension)
+// What a part from this cavity should measure next time, if it measured `size` at the trial.
+pub fn Forecast.moved(self, dimension: Dimension, cavity: Int, size: Mm) -> Mm {
+  size + @steel_shift(dimension, cavity) + @process_shift(size)
 }
 
-// Every shot from a cavity moves together, so no correction narrows their scatter.
 pub fn Forecast.size(self, dimension: Dimension, sample: Sample) -> Mm {
   claim if @plan == Plan {} { result == sample.size }
 
-  sample.size + @shift(dimension, sample.cavity)
+  @moved(dimension, sample.cavity, sample.size)
 }
 
 pub fn Forecast.passes(self, dimension: Dimension, sample: Sample) -> Bool {
@@ -122,8 +122,8 @@ pub proof fn steel_is_finished_the_right_way(plan: Plan, dimension: Dimension, c
   }
 }
 
-// A sample moves by its steel's change less the shrinkage, and by the process's share of the
-// drawing's size. Rounding three times leaves it within a micron and a half of that.
+// A sample moves by its steel's change less the shrinkage, and by the process's share of its
+// measured size. Rounding three times leaves it within a micron and a half of that.
 pub proof fn a_part_moves_as_far_as_its_steel(
   forecast: Forecast,
   dimension: Dimension,
@@ -133,7 +133,7 @@ pub proof fn a_part_moves_as_far_as_its_steel(
   spec moved = 1_000_000 * (forecast.size(dimension, sample).units - sample.size.units)
   spec by_steel =
     exact_removal(forecast.plan, dimension, sample.cavity) * (10_000 - forecast.shrinkage.units)
-  spec by_process = -100 * dimension.limits.middle().units * forecast.plan.process.units
+  spec by_process = -100 * sample.size.units * forecast.plan.process.units
   claim match dimension.kind {
     :outer => -1_500_000 <= moved - (by_process + by_steel) <= 1_500_000
     :hole => -1_500_000 <= moved - (by_process - by_steel) <= 1_500_000

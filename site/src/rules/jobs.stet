@@ -106,7 +106,7 @@ pub fn Job.sizes(self, dimension: Dimension, forecast: Forecast) -> List<CavityS
 
   claim every line in result {
     line.part_now == dimension.average_in(line.cavity)
-      and line.part_expected == line.part_now.map(it => it + forecast.shift(dimension, line.cavity))
+      and line.part_expected == line.part_now.map(it => forecast.moved(dimension, line.cavity, it))
   }
 
   @cavities.map(cavity => sizes_in(cavity, dimension, forecast))
@@ -119,6 +119,6 @@ fn sizes_in(cavity: Int, dimension: Dimension, forecast: Forecast) -> CavitySize
     steel_now: dimension.steel_sizes.get(cavity).map(size => Mm(size)),
     finish_to: finished_steel(forecast.plan, dimension, cavity),
     part_now: average,
-    part_expected: average.map(size => size + forecast.shift(dimension, cavity)),
+    part_expected: average.map(size => forecast.moved(dimension, cavity, size)),
   }
 }

@@ -136,7 +136,7 @@ fn resting_size(forecast: Forecast, dimension: Dimension, cavities: [Int]) -> Mm
   var untouched = copy forecast
   untouched.plan.clear_steel(dimension.id)
   averages = cavities.filter_map(cavity => {
-    (try dimension.average_in(cavity)) + untouched.shift(dimension, cavity)
+    untouched.moved(dimension, cavity, try dimension.average_in(cavity))
   })
 
   units.median(averages) else dimension.limits.middle()
