@@ -68,6 +68,27 @@ test "a mistyped drawing limit doesn't have a core pin cut to nothing" {
   expect objection_to([hole], untouched, steel(0.999)) is none
 }
 
+// A floor that has steel of its own, and is listed before the height that it follows.
+fn floor_and_height(floor: Length, height: Length) -> List<Dimension> {
+  links = [Link { source: 1, share: 100 }]
+  [
+    Dimension { ..measured(2, :outer, 1.45, 1.55, [[floor]]), links },
+    measured(1, :outer, 11.95, 12.05, [[height]]),
+  ]
+}
+
+test "one weld that settles a height and its floor is all that's suggested" {
+  expect settle_all(floor_and_height(1.6, 12.1), untouched, 0) == applied(untouched, steel(-0.1))
+  expect settle_all(floor_and_height(1.62, 12.12), untouched, 0) == applied(untouched, steel(-0.12))
+}
+
+test "a wall isn't welded if the weld of a bore that it follows settles it too" {
+  bore = measured(1, :hole, 9.95, 10.05, [[9.88]])
+  links = [Link { source: 1, share: 50 }]
+  wall = Dimension { ..measured(2, :outer, 1.95, 2.05, [[2.08]]), links }
+  expect settle_all([wall, bore], untouched, 0) == applied(untouched, steel(-0.12))
+}
+
 // Generated parts have a height, a bore and a wall that's linked to both, all close to their
 // limits.
 type Error = Int where -90 <= it <= 90
