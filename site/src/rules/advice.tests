@@ -146,6 +146,37 @@ test "a suggested plan settles everything, and fails no good part" (
   }
 }
 
+// Here the wall has steel too, so it can be settled by itself or by either of the others.
+fn part_with_wall_steel(cavities: [Cavity], share: Share) -> List<Dimension> {
+  part(cavities, share).map(it => Dimension { ..it, steel_name: "Insert" })
+}
+
+test "leaving out any of a suggested plan's steel work would leave some sample out of limits" (
+  cavities: [Cavity; 3],
+  share: Share,
+  has_process: Bool,
+) {
+  dimensions = part_with_wall_steel(cavities, share)
+  settled = settle_all(dimensions, Forecast { shrinkage: 0.6 }, if has_process { 0.3 } else { 0 })
+  for (id, cavity), _ in settled.plan.removals {
+    var without = copy settled
+    without.plan.set_removal(id, [cavity], 0)
+    expect dimensions.any(
+      it => it.moves_with(id) and without.misses(it).any(miss => miss.cavity == cavity)
+    )
+  }
+}
+
+test "a suggested plan is the same wherever the drawing lists a linked dimension" (
+  cavities: [Cavity; 3],
+  share: Share,
+) {
+  [height, bore, wall] = part_with_wall_steel(cavities, share) else panic("there are three")
+  start = Forecast { shrinkage: 0.6 }
+  expect settle_all([wall, height, bore], start, 0.1)
+    == settle_all([height, bore, wall], start, 0.1)
+}
+
 // The steel that each open way would work on, as its dimension's id and the cavity.
 fn worked(ways: [Advice]) -> List<(Int, Int)> {
   var places = List<(Int, Int)>()
