@@ -3,9 +3,9 @@ import ./dimension { Dimension }
 import ./doubt {
   avoids_doubts, is_doubtful_anywhere, keeps_doubtful_concessions, keeps_doubtful_work,
 }
-import ./fix { Advice, Fix, Obstacle, applied }
+import ./fix { Advice, Fix, Obstacle, SteelWork, applied }
 import ./forecast { Forecast }
-import ./plan { ProcessChange }
+import ./plan { Plan, ProcessChange }
 import ./safety {
   concedes_nothing_critical, is_harmless, keeps_steel_sizes_real, keeps_unmeasured_work,
 }
@@ -66,12 +66,12 @@ fn proposals(
 ) -> List<Advice> {
   if forecast.misses(target).is_empty() { return [] }
 
-  var found = List<Advice>()
-  for source in dimensions {
-    if source.has_own_steel() and target.moves_with(source.id) {
-      found.append(steel_search.proposals(dimensions, forecast, target, source.id))
-    }
-  }
+  // Its own steel comes first, wherever the drawing lists it.
+  sources =
+    dimensions.filter(it => it.has_own_steel() and target.moves_with(it.id)).map(it => it.id)
+  var found = sources
+    .sorted_by(id => id != target.id)
+    .flat_map(source => steel_search.proposals(dimensions, forecast, target, source))
 
   if found.is_empty() { found.push(:closed(:no_steel)) }
   found.push(process_proposal(dimensions, forecast, target, range))
@@ -183,17 +183,55 @@ fn settle(
   forecast
 }
 
+// Whether every sample that this steel moves, in this cavity, would pass with no work done on it.
+fn is_spare(dimensions: [Dimension], forecast: Forecast, source: Int, cavity: Int) -> Bool {
+  without = applied(forecast, no_work(source, cavity))
+  dimensions.all(it => {
+    not it.moves_with(source) or it.samples_in(cavity).all(sample => without.passes(it, sample))
+  })
+}
+
+fn no_work(source: Int, cavity: Int) -> Fix {
+  :steel(SteelWork { source, cavities: [cavity], removal: 0 })
+}
+
+// Takes back the work that was added to `start`, where later fixes have done its job. Welds go
+// first, and taking one back can leave more to spare.
+fn without_spare_work(dimensions: [Dimension], start: Plan, settled: Forecast) -> Forecast {
+  claim is_safe_change(dimensions, settled, result)
+
+  var forecast = copy settled
+  loop {
+    added = forecast.plan.removals.keys()
+      .filter(place => not start.removals.has(place))
+      .sorted_by(((source, cavity)) => forecast.plan.removal(source, cavity))
+    var has_changed = false
+    for (source, cavity) in added {
+      fix = no_work(source, cavity)
+      if is_spare(dimensions, forecast, source, cavity)
+          and objection_to(dimensions, forecast, fix) is none {
+        forecast = applied(forecast, fix)
+        has_changed = true
+      }
+    }
+
+    if not has_changed { return forecast }
+  }
+}
+
 // Adds to the plan until nothing more can be settled. Every dimension gets its chance at a cheap
-// fix before any gets a dearer one, since one change of process often settles several.
+// fix before any gets a dearer one, since one change of process often settles several. One with
+// links waits for those with fewer, whose work may settle it too.
 pub fn settle_all(dimensions: [Dimension], start: Forecast, range: ProcessRange) -> Forecast {
   claim is_safe_change(dimensions, start, result)
 
   var forecast = copy start
+  targets = dimensions.sorted_by(it => it.links.size)
   for budget in Cost.all {
-    for target in dimensions {
+    for target in targets {
       forecast = settle(dimensions, forecast, target, range, budget)
     }
   }
 
-  forecast
+  without_spare_work(dimensions, start.plan, forecast)
 }

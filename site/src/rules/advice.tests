@@ -89,6 +89,11 @@ test "a wall isn't welded if the weld of a bore that it follows settles it too" 
   expect settle_all([wall, bore], untouched, 0) == applied(untouched, steel(-0.12))
 }
 
+test "work that was set by hand stays in a suggested plan, even if no sample needs it" {
+  by_hand = applied(untouched, steel(0.01))
+  expect settle_all(floor_and_height(1.5, 12), by_hand, 0) == by_hand
+}
+
 // Generated parts have a height, a bore and a wall that's linked to both, all close to their
 // limits.
 type Error = Int where -90 <= it <= 90
