@@ -108,3 +108,31 @@ test "a finished size takes in the work that reaches it through a link" {
   expect tab.texts(css(".job tbody tr:has(b)"))[1] == "1 86.432 86.512 85.901 85.981"
   expect tab.texts(css(".job p"))[2].ends_with("include linked work from other jobs.")
 }
+
+test "the sheet warns of a cut by hand that would leave no steel" {
+  tab = open_tab("/")
+  tab.click("Work on Latch slot")
+  tab.type("Steel size change for Cavity 1", "-7")
+  tab.press("enter")
+  tab.click("Toolroom sheet")
+  expect tab.texts(css(".job tbody tr:has(b)")) == ["1 6.066 -0.934 6.029 -0.928"]
+  expect tab.texts(css(".unsettled li"))
+    .has("Latch slot would have a steel size of zero or less in cavity 1.")
+}
+
+test "the sheet warns when a later measurement leaves no room for the planned packing" {
+  tab = open_tab("/")
+  tab.click("Drawing")
+  tab.click("Edit the trial")
+  tab.type(css("[name=process_range]"), "1")
+  tab.click("Save")
+  tab.click("Corrections")
+  tab.type("Process", "60")
+  tab.click("Measurements")
+  tab.click(css("td", text: "86.432"))
+  tab.paste(css(".readings table"), "86.2\n86.2\n86.2\n86.2")
+  tab.click("Toolroom sheet")
+  expect tab.texts(css("#process")) == ["Pack harder, to take the shrinkage from 0.50% to -0.10%."]
+  expect tab.texts(css(".unsettled li"))[0]
+    == "No packing takes the shrinkage below zero, so the sizes expected here can’t be reached."
+}
