@@ -1,4 +1,10 @@
+import json
 import test_tabs { css, open_tab }
+import ../rules/dimension { Dimension, Link }
+import ../rules/fixtures { measured, with_steel }
+import ../rules/plan { Plan, ProcessChange, Removal }
+import ../rules/trial { Setup, Trial }
+import ../rules/units { Mm, Percent }
 
 with test_tabs
 
@@ -135,4 +141,31 @@ test "the sheet warns when a later measurement leaves no room for the planned pa
   expect tab.texts(css("#process")) == ["Pack harder, to take the shrinkage from 0.50% to -0.10%."]
   expect tab.texts(css(".unsettled li"))[0]
     == "No packing takes the shrinkage below zero, so the sizes expected here can’t be reached."
+}
+
+// A pin with 1 mm of steel, and a wall with 0.4 that takes half of its work. Both shrank by 0.5%.
+fn pin_and_wall(plan: Plan) -> Trial {
+  var trial = Trial(Setup { cavities: 1, process_range: 1 })
+  trial.define(with_steel(measured(1, :hole, 0.001, 9, [[0.995]]), [1]))
+  wall = with_steel(measured(2, :outer, 0.001, 9, [[0.398]]), [0.4])
+  trial.define(Dimension { ..wall, links: [Link { source: 1, share: 50 }] })
+  trial.set_plan(plan)
+  trial
+}
+
+test "the sheet warns just when a steel size would come to nothing, or the shrinkage to less" {
+  set_time_limit(120s)
+  tab = open_tab("/")
+  tab.click("Toolroom sheet")
+  for removal in [-10_000, -800, -798, 0, 999, 1000, 10_000] {
+    for process in [-100, -51, -50, 0, 100] {
+      var plan = Plan { process: ProcessChange(Percent.units(process)) }
+      plan.set_removal(1, [1], Removal(Mm.units(removal)))
+      tab.store(:local, "trial", json.encode(pin_and_wall(plan)))
+      said = tab.texts(css(".unsettled li"))
+      expect said.any(it => it.starts_with("Size 1 would have a steel size")) == (removal >= 1000)
+      expect said.any(it => it.starts_with("Size 2 would have a steel size")) == (removal <= -800)
+      expect said.any(it => it.starts_with("No packing")) == (process < -50)
+    }
+  }
 }
