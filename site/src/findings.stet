@@ -3,6 +3,7 @@ import ./rules/diagnosis { CavityError, Diagnosis, diagnose }
 import ./rules/dimension { Dimension, distinct_cavities }
 import ./rules/doubt { doubtful_cavities }
 import ./rules/forecast { Forecast }
+import ./rules/safety { is_used_up }
 import ./rules/trial { Setup }
 import ./rules/units { Mm }
 import ./words
@@ -30,13 +31,25 @@ pub fn findings(dimension: Dimension, setup: Setup) -> List<Text> {
   sentences
 }
 
-// What a plan leaves open in a dimension. A good part that it would fail is named even under a
-// concession, since the plan is what spoils it.
-pub fn loose_ends(dimension: Dimension, forecast: Forecast, setup: Setup) -> List<Text> {
+// What a plan leaves open, and whatever it asks for that can't be done.
+pub fn loose_ends(dimensions: [Dimension], forecast: Forecast, setup: Setup) -> List<Text> {
+  var sentences = List<Text>()
+  if forecast.shrinkage + forecast.plan.process < 0 {
+    sentences.push("No packing takes the shrinkage below zero, so the sizes expected here can’t be reached.")
+  }
+
+  sentences + dimensions.flat_map(it => loose_ends_in(it, forecast, setup))
+}
+
+// A good part that the plan would fail is named even under a concession, since the plan is what
+// spoils it.
+fn loose_ends_in(dimension: Dimension, forecast: Forecast, setup: Setup) -> List<Text> {
   misses = forecast.misses(dimension)
   spoiled = distinct_cavities(misses.filter(it => dimension.limits.accepts(it.size)))
   still_out = distinct_cavities(misses.filter(it => not dimension.limits.accepts(it.size)))
+  used_up = setup.cavity_numbers().filter(cavity => is_used_up(forecast.plan, dimension, cavity))
   problems: List<(Text, List<Int>)> = [
+    ("would have a steel size of zero or less", used_up),
     ("has good samples that this plan would push out of limits", spoiled),
     ("is still out of limits", if forecast.is_conceded(dimension) { [] } else { still_out }),
     ("hasn’t been measured", unmeasured(dimension, setup)),

@@ -125,7 +125,7 @@ pub spec fn keeps_steel_sizes_real(dimensions: [Dimension], before: Plan, after:
   }
 }
 
-fn is_used_up(plan: Plan, dimension: Dimension, cavity: Int) -> Bool {
+pub fn is_used_up(plan: Plan, dimension: Dimension, cavity: Int) -> Bool {
   claim result == (finished_steel(plan, dimension, cavity) is some(size) and size.units < 1)
 
   finished_steel(plan, dimension, cavity) is some(size) and size <= 0

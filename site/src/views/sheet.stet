@@ -68,7 +68,7 @@ view TitleBlock() {
 
 // Whoever holds the paper has to see what the plan leaves open, before any steel is touched.
 view Unsettled() {
-  live warnings = state.dimensions.flat_map(it => loose_ends(it, state.forecast, state.setup))
+  live warnings = loose_ends(state.dimensions, state.forecast, state.setup)
 
   if not @warnings.is_empty() {
     <div class="unsettled">
