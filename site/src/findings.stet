@@ -35,7 +35,9 @@ pub fn findings(dimension: Dimension, setup: Setup) -> List<Text> {
 pub fn loose_ends(dimensions: [Dimension], forecast: Forecast, setup: Setup) -> List<Text> {
   var sentences = List<Text>()
   if forecast.shrinkage + forecast.plan.process < 0 {
-    sentences.push("No packing takes the shrinkage below zero, so the sizes expected here can’t be reached.")
+    sentences.push(
+      "No packing takes the shrinkage below zero, so the sizes expected here can’t be reached."
+    )
   }
 
   sentences + dimensions.flat_map(it => loose_ends_in(it, forecast, setup))
