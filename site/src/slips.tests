@@ -222,3 +222,77 @@ test "the sheet names each doubtful dimension and cavity, and no other, whatever
     }
   }
 }
+
+// Changes a dimension's limits on the drawing, and comes back to the Corrections screen.
+fn redraw(tab: BrowserTab, name: Str, lower: Str, upper: Str) {
+  tab.click("Drawing")
+  tab.click("Edit {name}")
+  tab.type("Lower limit, mm", lower)
+  tab.type("Upper limit, mm", upper)
+  tab.click("Save")
+  tab.click("Corrections")
+}
+
+test "a mistyped limit gets the boss no cut and no concession, until it's corrected" {
+  set_time_limit(120s)
+  tab = open_tab("/")
+  redraw(tab, "Screw boss", "5", "50.8")
+  tab.click("Suggest a plan")
+  expect unsettled(tab) == "1"
+  due: List<Text> = [
+    "Screw boss is doubtful in cavity 1: the upper limit is 50.800, but shot 1 is 5.036, shot 2 is 5.044 and shot 3 is 5.040.",
+    "Screw boss is doubtful in cavity 2: the upper limit is 50.800, but shot 1 is 5.012, shot 2 is 4.991 and shot 3 is 5.009.",
+    "Screw boss is doubtful in cavity 3: the upper limit is 50.800, but shot 1 is 5.034, shot 2 is 5.041 and shot 3 is 5.037.",
+    "Screw boss is doubtful in cavity 4: the upper limit is 50.800, but shot 1 is 5.043, shot 2 is 5.038 and shot 3 is 5.045.",
+  ]
+  expect warnings(tab) == due
+  tab.click("Toolroom sheet")
+  expect warnings(tab) == due
+  expect tab.has_text(css("#process"), "from 0.62% to 0.55%")
+  others: List<Text> = [
+    "Weld 0.065 · Latch core, cavity 3",
+    "Cut 0.080 · Cavity side walls, all cavities",
+  ]
+  expect tab.texts(css(".job h3")) == others and tab.texts(css("#concessions b")) == ["Height"]
+  tab.set_printing(true)
+  expect listed(tab).filter(line => line.ends_with("Unsettled"))
+    == ["Screw boss 2 2 4.991 −0.009 Average passes 4.994 Unsettled"]
+  tab.set_printing(false)
+
+  redraw(tab, "Screw boss", "5", "5.08")
+  expect warnings(tab).is_empty()
+  tab.click("Suggest the rest")
+  tab.click("Toolroom sheet")
+  expect tab.texts(css(".job h3")) == others + ["Cut 0.035 · Boss pocket, cavity 2"]
+}
+
+test "a hole with mistyped limits is doubtful, with its steel size or without" {
+  hole = with_steel(measured(1, :hole, 0.09, 0.11, [[0.995]]), [1])
+  tab = open_with(Setup { cavities: 1, shots: 1 }, [hole])
+  expect offered(tab).is_empty() and tab.texts(css("#shrinkage dd"))[0] == "No estimate"
+  tab.click("Toolroom sheet")
+  warning = "Size 1 is doubtful in cavity 1: the lower limit is 0.090 and the upper limit is 0.110, but shot 1 is 0.995."
+  expect warnings(tab) == [warning]
+
+  tab.click("Measurements")
+  tab.click(css("td", text: "1.000"))
+  tab.press("delete")
+  expect tab.count(css("td", text: "1.000")) == 0
+  tab.click("Corrections")
+  expect warnings(tab) == [warning] and offered(tab).is_empty()
+
+  redraw(tab, "Size 1", "0.99", "1.01")
+  expect warnings(tab).is_empty() and listed(tab).is_empty()
+}
+
+test "the sheet warns of a passing sample that's over 0.500 and over a tenth from a limit" {
+  rib = Dimension { ..measured(1, :outer, 1.9, 2.5, [[2], [1.999]]), name: "Rib" }
+  span = Dimension { ..measured(2, :outer, 19.9, 22, [[20], [19.999]]), name: "Span" }
+  tab = open_with(Setup { cavities: 2, shots: 1 }, [rib, span])
+  tab.click("Toolroom sheet")
+  expect listed(tab).is_empty()
+  expect warnings(tab) == [
+    "Rib is doubtful in cavity 2: the upper limit is 2.500, but shot 1 is 1.999.",
+    "Span is doubtful in cavity 2: the upper limit is 22.000, but shot 1 is 19.999.",
+  ]
+}
