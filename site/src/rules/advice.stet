@@ -117,6 +117,18 @@ fn vetted(dimensions: [Dimension], forecast: Forecast, advice: Advice) -> Advice
   :closed(objection_to(dimensions, forecast, fix) else return advice)
 }
 
+// Whatever was mistyped, the work doesn't count on moving a part by over both 0.500 and a tenth of
+// its size to have it within limits.
+spec fn is_modest(dimensions: [Dimension], work: SteelWork, after: Forecast) -> Bool {
+  every it in dimensions {
+    every sample in it.samples {
+      moved = (after.size(it, sample).units - sample.size.units).abs()
+      is_reached = it.moves_with(work.source) and work.cavities.has(sample.cavity)
+      if is_reached and after.passes(it, sample) { moved <= 500 or 10 * moved <= sample.size.units }
+    }
+  }
+}
+
 // The open ways come first, from the cheapest. There are none at all if `target` has no misses.
 pub fn ways_to_settle(
   dimensions: [Dimension],
@@ -132,6 +144,12 @@ pub fn ways_to_settle(
     if advice is :open(fix) {
       avoids_doubts(dimensions, fix)
         and keeps_doubtful_work(dimensions, forecast.plan, applied(forecast, fix).plan)
+    }
+  }
+
+  claim every advice in result {
+    if advice is :open(:steel(work)) {
+      is_modest(dimensions, work, applied(forecast, :steel(work)))
     }
   }
 

@@ -6,12 +6,27 @@ import ./forecast { Forecast, finished_steel }
 import ./plan { Plan }
 import ./units { Length }
 
-// The mold maker's rule: some sample is under 90% or over 110% of its cavity's steel size.
+// The sample is under 90% or over 110% of its cavity's steel size.
+spec fn belies_steel(dimension: Dimension, sample: Sample) -> Bool {
+  steel = dimension.steel_sizes.get(sample.cavity) else return false
+  not (90 * steel.units <= 100 * sample.size.units <= 110 * steel.units)
+}
+
+// The limit is over 500 microns from the sample, and is under 90% or over 110% of it.
+spec fn belies_limit(limit: Length, sample: Sample) -> Bool {
+  size = sample.size.units
+  not (size - 500 <= limit.units <= size + 500 or 90 * size <= 100 * limit.units <= 110 * size)
+}
+
+spec fn is_suspect(dimension: Dimension, sample: Sample) -> Bool {
+  belies_steel(dimension, sample)
+    or belies_limit(dimension.limits.lower, sample)
+    or belies_limit(dimension.limits.upper, sample)
+}
+
+// The mold maker's rule: some sample there is too far from its steel size, or from either limit.
 pub spec fn is_doubtful(dimension: Dimension, cavity: Int) -> Bool {
-  steel = dimension.steel_sizes.get(cavity) else return false
-  any it in dimension.samples {
-    it.cavity == cavity and not (90 * steel.units <= 100 * it.size.units <= 110 * steel.units)
-  }
+  any it in dimension.samples { it.cavity == cavity and is_suspect(dimension, it) }
 }
 
 pub spec fn is_doubtful_anywhere(dimension: Dimension) -> Bool {
