@@ -1,7 +1,7 @@
 // Says in plain sentences what the measurements of a dimension show.
 import ./rules/diagnosis { CavityError, Diagnosis, diagnose }
 import ./rules/dimension { Dimension, distinct_cavities }
-import ./rules/doubt { doubtful_cavities }
+import ./rules/doubt { doubts_about }
 import ./rules/forecast { Forecast }
 import ./rules/safety { is_used_up }
 import ./rules/trial { Setup }
@@ -17,9 +17,10 @@ pub fn findings(dimension: Dimension, setup: Setup) -> List<Text> {
     )
   }
 
-  for cavity in doubtful_cavities(dimension) {
+  for it in doubts_about(dimension) {
+    figure = if it.steel is none { "a limit" } else { "the steel" }
     sentences.push(
-      "In cavity {cavity} the steel and the parts differ by over 10%, so check for a typing slip."
+      "In cavity {it.cavity} {figure} and the parts differ by over 10%, so check for a typing slip."
     )
   }
 

@@ -26,3 +26,8 @@ test "scatter, typing slips and missing cavities are pointed out" {
   ]
   expect said([[]]) == ["No part has been measured for this dimension yet."]
 }
+
+test "a slip that only the limits show isn't put down to the steel" {
+  expect said([[1]]).last()
+    == some("In cavity 1 a limit and the parts differ by over 10%, so check for a typing slip.")
+}

@@ -52,8 +52,9 @@ test "one mistyped shot in ten gives no shrinkage and no concession, until it's 
   tab.click("Toolroom sheet")
   expect tab.count(css("#concessions")) == 0
   expect listed(tab) == ["Length 1 2 2.000 −17.950 2.000 Unsettled"]
-  expect warnings(tab)
-    == ["Length is doubtful in cavity 1: the steel is 20.100, but shot 2 is 2.000."]
+  expect warnings(tab) == [
+    "Length is doubtful in cavity 1: the steel is 20.100, the lower limit is 19.950 and the upper limit is 20.050, but shot 2 is 2.000.",
+  ]
 
   retype(tab, "2.000 out of limits", "20")
   expect tab.texts(css("#shrinkage dd"))[0] == "0.50%" and listed(tab).is_empty()
@@ -85,7 +86,7 @@ test "a mistyped cavity gets no cut unless it's set by hand, and the next one ge
     "Length 2 1 12.000 −7.950 12.000 Unsettled",
     "Length 3 1 19.900 −0.050 19.999 Fixed by plan",
   ]
-  warning = "Length is doubtful in cavity 2: the steel is 20.100, but shot 1 is 12.000."
+  warning = "Length is doubtful in cavity 2: the steel is 20.100, the lower limit is 19.950 and the upper limit is 20.050, but shot 1 is 12.000."
   expect warnings(tab) == [warning]
 
   tab.click("Corrections")
@@ -107,8 +108,9 @@ test "a mistyped hole doesn't have its core pin cut to less than nothing" {
   tab.click("Suggest a plan")
   expect tab.is_disabled("Clear the plan") and unsettled(tab) == "1"
   tab.click("Toolroom sheet")
-  expect warnings(tab)
-    == ["Size 1 is doubtful in cavity 1: the steel is 1.000, but shot 1 is 3.000."]
+  expect warnings(tab) == [
+    "Size 1 is doubtful in cavity 1: the steel is 1.000, the lower limit is 0.950 and the upper limit is 1.050, but shot 1 is 3.000.",
+  ]
 }
 
 test "a mistyped steel size gets no cut, until it's corrected" {
@@ -149,8 +151,9 @@ test "a height isn't cut while the floor that it would move is mistyped" {
 
   tab = open_with(Setup { cavities: 1, shots: 1 }, [height, floor])
   expect tab.attribute(css("#bench"), "aria-label") == some("Height")
-  expect warnings(tab)
-    == ["Floor is doubtful in cavity 1: the steel is 1.550, but shot 1 is 0.154."]
+  expect warnings(tab) == [
+    "Floor is doubtful in cavity 1: the steel is 1.550, the lower limit is 1.450 and the upper limit is 1.550, but shot 1 is 0.154.",
+  ]
   expect offered(tab).is_empty()
   expect refused(tab)[1]
     == "Insert 1: work here would move Floor, which is doubtful in cavity 1. Check its readings first."
@@ -188,18 +191,25 @@ fn plans() -> List<Plan> {
 }
 
 // Each bit of `slips` puts a slip in one cavity of one dimension. Gives the warnings that are due.
+// The first dimension's slips break both rules. The second's break one each, and its samples pass.
 fn mistype(edit trial: Trial, slips: Int) -> List<Text> {
+  both = "the steel is 20.100, the lower limit is 19.950 and the upper limit is 20.050, but shot 1 is 2.000 and shot 3 is 200.000"
+  places: List<(Int, Int, Length, List<Length?>, Text)> = [
+    (1, 1, 20.1, [2, 19.9, 200], both),
+    (1, 2, 20.1, [2, 19.9, 200], both),
+    (2, 1, 18, [20, 19.8, 20], "the steel is 18.000, but shot 1 is 20.000 and shot 3 is 20.000"),
+    (2, 2, 20.1, [20, 19.05, 20], "the upper limit is 21.000, but shot 2 is 19.050"),
+  ]
+
   var due = List<Text>()
-  for bit, (id, cavity) in [(1, 1), (1, 2), (2, 1), (2, 2)] {
+  for bit, (id, cavity, steel, shots, readings) in places {
     if (slips >> bit) & 1 == 0 {
       trial.record(id, cavity, 20.1, [20, 19.9, 20])
       continue
     }
 
-    trial.record(id, cavity, 20.1, [2, 19.9, 200])
-    due.push(
-      "Size {id} is doubtful in cavity {cavity}: the steel is 20.100, but shot 1 is 2.000 and shot 3 is 200.000."
-    )
+    trial.record(id, cavity, steel, shots)
+    due.push("Size {id} is doubtful in cavity {cavity}: {readings}.")
   }
 
   due
@@ -209,7 +219,7 @@ test "the sheet names each doubtful dimension and cavity, and no other, whatever
   set_time_limit(120s)
   var trial = Trial(Setup { cavities: 2 })
   trial.define(measured(1, :outer, 19.95, 20.05, []))
-  trial.define(Dimension { ..measured(2, :hole, 1, 201, []), steel_name: none })
+  trial.define(Dimension { ..measured(2, :hole, 19, 21, []), steel_name: none })
   tab = open_tab("/")
   tab.click("Toolroom sheet")
   for slips in 0..16 {
@@ -281,6 +291,8 @@ test "a hole with mistyped limits is doubtful, with its steel size or without" {
   tab.click("Corrections")
   expect warnings(tab) == [warning] and offered(tab).is_empty()
 
+  tab.click("Check the limits")
+  expect tab.is_visible("Edit Size 1")
   redraw(tab, "Size 1", "0.99", "1.01")
   expect warnings(tab).is_empty() and listed(tab).is_empty()
 }

@@ -61,11 +61,17 @@ test "a suggestion doesn't take back or change what was planned for a doubtful d
 
 test "a mistyped drawing limit doesn't have a core pin cut to nothing" {
   hole = with_steel(measured(1, :hole, 0.02, 0.08, [[1.05]]), [1])
+  expect ways_to_settle([hole], untouched, hole, 0).all(it => it is :closed(_))
+  expect settle_all([hole], untouched, 0) == untouched
+}
+
+test "nor does a slip in a limit that's too small to be doubted" {
+  hole = with_steel(measured(1, :hole, 0.01, 0.03, [[0.42]]), [0.4])
   expect ways_to_settle([hole], untouched, hole, 0)
     == [:open(:concession(1)), :closed(:too_deep([1])), :closed(:beyond_process)]
   expect settle_all([hole], untouched, 0).plan.removals.is_empty()
-  expect objection_to([hole], untouched, steel(1)) == some(:too_deep([1]))
-  expect objection_to([hole], untouched, steel(0.999)) is none
+  expect objection_to([hole], untouched, steel(0.4)) == some(:too_deep([1]))
+  expect objection_to([hole], untouched, steel(0.399)) is none
 }
 
 // A floor that has steel of its own, and is listed before the height that it follows.

@@ -1,5 +1,5 @@
-// Readings that can't be trusted. No plastic is a tenth away from its steel, so when a sample is,
-// either it or the steel size was mistyped.
+// Readings that can't be trusted. No plastic is a tenth away from its steel, or far from either of
+// the drawing's limits, so when a sample is, one of the two figures was mistyped.
 import ./dimension { Dimension, Sample, distinct_cavities }
 import ./fix { Fix, Hold, Obstacle, applied }
 import ./forecast { Forecast, finished_steel }
@@ -93,31 +93,68 @@ fn is_far_from_steel(dimension: Dimension, sample: Sample) -> Bool {
   (sample.size - steel).abs() * 10 > steel
 }
 
+fn is_far_from_limit(limit: Length, sample: Sample) -> Bool {
+  distance = (sample.size - limit).abs()
+  distance > 0.5 and distance * 10 > sample.size
+}
+
+fn is_far(dimension: Dimension, sample: Sample) -> Bool {
+  is_far_from_steel(dimension, sample)
+    or is_far_from_limit(dimension.limits.lower, sample)
+    or is_far_from_limit(dimension.limits.upper, sample)
+}
+
 // Each sample is judged by itself, since an average can hide one bad shot.
 pub fn doubtful_cavities(dimension: Dimension) -> List<Int> {
   claim every cavity: Int { result.has(cavity) == is_doubtful(dimension, cavity) }
 
-  distinct_cavities(dimension.samples.filter(sample => is_far_from_steel(dimension, sample)))
+  distinct_cavities(dimension.samples.filter(sample => is_far(dimension, sample)))
 }
 
-// A cavity's steel size, and the samples that are too far from it.
-pub data Doubt { id: Int, name: Text, cavity: Int, steel: Length, samples: List<Sample> }
+// The samples to check in one cavity. Its steel size and each limit are given only if one of those
+// samples is too far from them.
+pub data Doubt {
+  id: Int,
+  name: Text,
+  cavity: Int,
+  steel: Length?,
+  lower: Length?,
+  upper: Length?,
+  samples: List<Sample>,
+}
 
-// The line gives its cavity's steel size, and just those of its samples that are over 10% from it.
 spec fn has_the_readings(line: Doubt, dimension: Dimension) -> Bool {
-  steel = line.steel.units
-  dimension.steel_sizes.get(line.cavity) == some(line.steel) and every it: Sample {
-    is_far = not (90 * steel <= 100 * it.size.units <= 110 * steel)
-    line.samples.has(it) == (dimension.samples.has(it) and it.cavity == line.cavity and is_far)
-  }
+  (lower, upper) = (dimension.limits.lower, dimension.limits.upper)
+  has_steel = any it in line.samples { belies_steel(dimension, it) }
+  has_lower = any it in line.samples { belies_limit(lower, it) }
+  has_upper = any it in line.samples { belies_limit(upper, it) }
+  line.steel == (if has_steel { dimension.steel_sizes.get(line.cavity) } else { none })
+    and line.lower == (if has_lower { some(lower) } else { none })
+    and line.upper == (if has_upper { some(upper) } else { none })
+    and every it: Sample {
+      line.samples.has(it)
+        == (dimension.samples.has(it) and it.cavity == line.cavity and is_suspect(dimension, it))
+    }
 }
 
 fn doubt_in(dimension: Dimension, cavity: Int) -> Doubt {
   claim has_the_readings(result, dimension)
 
-  steel = dimension.steel_sizes.get(cavity) else panic("a doubtful cavity has a steel size")
-  samples = dimension.samples_in(cavity).filter(sample => is_far_from_steel(dimension, sample))
-  Doubt { id: dimension.id, name: dimension.name, cavity, steel, samples }
+  samples = dimension.samples_in(cavity).filter(sample => is_far(dimension, sample))
+  has_steel = samples.any(sample => is_far_from_steel(dimension, sample))
+  Doubt {
+    id: dimension.id,
+    name: dimension.name,
+    cavity,
+    steel: if has_steel { dimension.steel_sizes.get(cavity) } else { none },
+    lower: limit_to_check(dimension.limits.lower, samples),
+    upper: limit_to_check(dimension.limits.upper, samples),
+    samples,
+  }
+}
+
+fn limit_to_check(limit: Length, samples: [Sample]) -> Length? {
+  if samples.any(sample => is_far_from_limit(limit, sample)) { limit } else { none }
 }
 
 // What the page warns of. It isn't given the plan, so no plan can take a line off it.
@@ -138,7 +175,11 @@ pub fn doubts(dimensions: [Dimension]) -> List<Doubt> {
     }
   }
 
-  dimensions.flat_map(it => doubtful_cavities(it).map(cavity => doubt_in(it, cavity)))
+  dimensions.flat_map(doubts_about)
+}
+
+pub fn doubts_about(dimension: Dimension) -> List<Doubt> {
+  doubtful_cavities(dimension).map(cavity => doubt_in(dimension, cavity))
 }
 
 // The doubts that stand in the way of work on the steel of `source`, in any of `cavities`.

@@ -131,7 +131,7 @@ pub fn is_used_up(plan: Plan, dimension: Dimension, cavity: Int) -> Bool {
   finished_steel(plan, dimension, cavity) is some(size) and size <= 0
 }
 
-// A cavity where a steel size would come to nothing. A mistyped drawing limit can ask for that.
+// A cavity where a steel size would come to nothing. A slip in a small limit can ask for that.
 pub fn first_used_up(dimensions: [Dimension], before: Plan, after: Plan) -> Int? {
   claim (result is none) == keeps_steel_sizes_real(dimensions, before, after)
 

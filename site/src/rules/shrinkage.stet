@@ -100,9 +100,10 @@ pub fn of_part(dimensions: [Dimension]) -> Shrinkage? {
   Shrinkage.of(try pooled(dimensions))
 }
 
-// The two may differ in any cavity that's doubtful or unmeasured in both, and in no other.
+// The two have the same limits. They may differ in any cavity that's doubtful or unmeasured in
+// both, and in no other.
 pub spec fn differ_only_where_doubtful(one: Dimension, other: Dimension) -> Bool {
-  every cavity: Int {
+  one.limits == other.limits and every cavity: Int {
     if is_believable(one, cavity) or is_believable(other, cavity) {
       one.steel_sizes.get(cavity) == other.steel_sizes.get(cavity)
         and one.samples.filter(it => it.cavity == cavity)

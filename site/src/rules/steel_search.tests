@@ -57,8 +57,8 @@ test "a dimension can be settled through the steel that it follows" {
 
 test "steel can't mend scatter, or a miss of over ten millimeters" {
   expect advice_for([height([[11.9, 12.01]])]) == [:closed(:scatter([1]))]
-  expect advice_for([height([[1.2]])]) == [:closed(:too_deep([1]))]
-  expect advice_for([height([[120]])]) == [:closed(:too_deep([1]))]
+  expect advice_for([measured(1, :outer, 199.9, 200.1, [[189]])]) == [:closed(:too_deep([1]))]
+  expect advice_for([measured(1, :outer, 199.9, 200.1, [[211]])]) == [:closed(:too_deep([1]))]
 }
 
 fn held(name: Text, cavities: List<Int>) -> Advice {
@@ -74,4 +74,8 @@ test "a doubtful link holds back its cavity even if it passes, and the rest stil
 test "a dimension isn't settled through steel whose own dimension is doubtful" {
   mistyped = with_steel(height([[12]]), [1.2])
   expect advice_for([mistyped, floor([[1.43]])], target: 1) == [held("Size 1", [1])]
+}
+
+test "a sample that's far from its limits is held back, even with no steel size" {
+  expect advice_for([height([[1.2], [120]])]) == [held("Size 1", [1, 2])]
 }

@@ -54,8 +54,11 @@ pub view Corrections() {
 view Workspace() {
   <Summary/>
   <Doubts>
-    "A sample that’s over 10% from its steel points to a typing slip. Until it’s corrected, no steel work or concession that rests on it is offered. "
+    "A sample that’s far from its steel or from a limit points to a typing slip. Until it’s corrected, no steel work or concession that rests on it is offered. "
     <button class="link" on.click={screen.show(:measurements)}>"Check the readings"</button>
+    if state.doubts.any(it => it.lower is not none or it.upper is not none) {
+      " · " <button class="link" on.click={screen.show(:drawing)}>"Check the limits"</button>
+    }
   </Doubts>
   <div class="workspace">
     <div class="stack"><DimensionList/><Process/></div>

@@ -1,5 +1,6 @@
 // Warns of each doubtful dimension and cavity, with the readings to check.
 import ../rules/doubt { Doubt }
+import ../rules/units { Length }
 import ../state
 import ../words
 
@@ -16,6 +17,12 @@ pub view Doubts(children: view()) {
 }
 
 fn warning(it: Doubt) -> Text {
+  figures: List<(Text, Length?)> = [
+    ("steel", it.steel),
+    ("lower limit", it.lower),
+    ("upper limit", it.upper),
+  ]
+  expected = words.series(figures.filter_map(((name, size)) => "the {name} is {try size}"))
   shots = words.series(it.samples.map(sample => "shot {sample.shot} is {sample.size}"))
-  "{it.name} is doubtful in cavity {it.cavity}: the steel is {it.steel}, but {shots}."
+  "{it.name} is doubtful in cavity {it.cavity}: {expected}, but {shots}."
 }

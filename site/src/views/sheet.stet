@@ -32,7 +32,7 @@ pub view Sheet() {
     <Doubts>
       <h2><Term heading={:doubts}/></h2>
       <p>
-        "A sample that’s over 10% from its steel points to a typing slip. Any work or concession below that rests on one may be wrong."
+        "A sample that’s far from its steel or from a limit points to a typing slip. Any work or concession below that rests on one may be wrong."
       </p>
     </Doubts>
     <Unsettled/>

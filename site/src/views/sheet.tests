@@ -146,8 +146,8 @@ test "the sheet warns when a later measurement leaves no room for the planned pa
 // A pin with 1 mm of steel, and a wall with 0.4 that takes half of its work. Both shrank by 0.5%.
 fn pin_and_wall(plan: Plan) -> Trial {
   var trial = Trial(Setup { cavities: 1, process_range: 1 })
-  trial.define(with_steel(measured(1, :hole, 0.001, 9, [[0.995]]), [1]))
-  wall = with_steel(measured(2, :outer, 0.001, 9, [[0.398]]), [0.4])
+  trial.define(with_steel(measured(1, :hole, 0.5, 1.4, [[0.995]]), [1]))
+  wall = with_steel(measured(2, :outer, 0.001, 0.8, [[0.398]]), [0.4])
   trial.define(Dimension { ..wall, links: [Link { source: 1, share: 50 }] })
   trial.set_plan(plan)
   trial
