@@ -1,9 +1,10 @@
 // Steel sizes that are a little off, from the Corrections screen to the toolroom's sheet.
 import json
 import test_tabs { BrowserTab, css, open_tab }
-import ./rules/fixtures { measured, with_steel }
+import ./rules/dimension { Kind }
+import ./rules/fixtures { measured, plans, with_steel }
 import ./rules/trial { Setup, Trial }
-import ./rules/units { Length }
+import ./rules/units { Length, Mm }
 
 with test_tabs
 
@@ -48,4 +49,38 @@ test "a gap that's 0.100 from the median isn't odd, and a micron more is, though
   tab.store(:local, "trial", json.encode(three_cavities(20.201)))
   expect warnings(tab) == [warning("Size 1", 2, "0.201", "0.100")]
   expect tab.is_visible("No sample is outside its limits.")
+}
+
+// The first three cavities differ in size, but each has a gap of 0.150. The other three have no gap
+// to go by: one is doubtful, one has no samples, and one has no steel size.
+fn part_with_slip(slipped_id: Int, cavity: Int, slip: Mm) -> Trial {
+  shots: List<List<Length>> = [[19.99, 20.01], [19.7], [20.3], [12], [], [20]]
+  var trial = Trial(Setup { cavities: 6, shots: 2 })
+  for id in 1..=2 {
+    var steel: List<Length> = [20.15, 19.85, 20.45, 20.15, 21]
+    if id == slipped_id { steel[cavity - 1] += slip }
+    kind = if id == 1 { Kind.outer } else { Kind.hole }
+    trial.define(with_steel(measured(id, kind, 19.95, 20.05, shots), steel))
+  }
+
+  trial
+}
+
+test "the sheet names any steel size that's over 0.100 off, and no other, whatever the plan" {
+  set_time_limit(180s)
+  slips: List<Mm> = [-0.36, -0.101, -0.1, 0.1, 0.101]
+  tab = open_tab("/")
+  tab.click("Toolroom sheet")
+  for (id, cavity) in [(1, 1), (1, 3), (2, 2), (2, 3)] {
+    for slip in slips {
+      var trial = part_with_slip(id, cavity, slip)
+      due = warning("Size {id}", cavity, "{slip + 0.15}", "0.150")
+      for plan in plans() {
+        trial.set_plan(plan)
+        tab.store(:local, "trial", json.encode(trial))
+        expect warnings(tab) == if slip.abs() > 0.1 { [due] } else { [] }
+        expect tab.count(css(".doubts li")) == 2
+      }
+    }
+  }
 }

@@ -2,8 +2,7 @@
 import json
 import test_tabs { BrowserTab, css, open_blank_tab, open_tab }
 import ./rules/dimension { Dimension, Link }
-import ./rules/fixtures { measured, with_steel }
-import ./rules/plan { Plan }
+import ./rules/fixtures { measured, plans, with_steel }
 import ./rules/trial { Setup, Trial }
 import ./rules/units { Length }
 
@@ -180,14 +179,6 @@ test "a concession that was planned before the slip stays, and is printed under 
     "Length is doubtful in cavity 1: the steel is 2.010, but shot 1 is 20.075.",
     "Length, cavity 1: accept 19.950 – 20.075 in place of 19.950 – 20.050.",
   ]
-}
-
-// No plan, and then one for each kind of fix.
-fn plans() -> List<Plan> {
-  var worked = Plan {}
-  worked.set_removal(1, [1], 0.1)
-  worked.set_removal(1, [2], -0.1)
-  [Plan {}, worked, Plan { process: 0.1 }, Plan { concessions: Set.of([1, 2]) }]
 }
 
 // Each bit of `slips` puts a slip in one cavity of one dimension. Gives the warnings that are due.

@@ -1,5 +1,6 @@
 // Small dimensions for the rules' tests to start from.
 import ./dimension { Dimension, Kind, Limits, Sample }
+import ./plan { Plan }
 import ./units { Length }
 
 // A dimension with steel of its own, and a list of shots for each cavity.
@@ -24,4 +25,12 @@ pub fn measured(
 pub fn with_steel(take dimension: Dimension, sizes: List<Length>) -> Dimension {
   for index, size in sizes { dimension.steel_sizes[index + 1] = size }
   dimension
+}
+
+// No plan, and then one for each kind of fix, for a part with two dimensions and two cavities.
+pub fn plans() -> List<Plan> {
+  var worked = Plan {}
+  worked.set_removal(1, [1], 0.1)
+  worked.set_removal(1, [2], -0.1)
+  [Plan {}, worked, Plan { process: 0.1 }, Plan { concessions: Set.of([1, 2]) }]
 }
