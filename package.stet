@@ -9,6 +9,9 @@ limits site
   only site/src/state may use site/src/rules/trial.Trial.with_fix
   only site/src/state may use site/src/rules/trial.Trial.with_suggested_plan
 
+  // An odd gap is only a warning, so no estimate, offer or suggestion can use it.
+  only site/src/state may use site/src/rules/gap.odd_gaps
+
   // Every question checks that its answer is still about the same trial.
   only site/src/views/question may use widgets/dialog.confirm
 

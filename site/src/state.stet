@@ -4,6 +4,7 @@ import extra/undo
 import ./example
 import ./rules/doubt
 import ./rules/fix { Fix }
+import ./rules/gap
 import ./rules/jobs { jobs_in }
 import ./rules/plan { Plan }
 import ./rules/review
@@ -22,6 +23,7 @@ pub live forecast = @trial.forecast()
 pub live failures = review.failures(@dimensions, @forecast)
 pub live tally = review.tally(@dimensions, @failures)
 pub live doubts = doubt.doubts(@dimensions)
+pub live odd_gaps = gap.odd_gaps(@dimensions)
 pub live jobs = jobs_in(@trial.plan, @dimensions, @setup.cavity_numbers())
 
 pub live is_example = @setup == first_trial.setup and @dimensions == first_trial.dimensions

@@ -5,21 +5,21 @@ import ./forecast { Shrinkage }
 import ./units { Mm, Percent, divide_rounded, quotient, whole }
 
 // Its steel and its parts were both measured, and there's no doubt about them.
-spec fn is_believable(dimension: Dimension, cavity: Int) -> Bool {
+pub spec fn is_believable(dimension: Dimension, cavity: Int) -> Bool {
   dimension.steel_sizes.has(cavity)
     and dimension.is_measured_in(cavity)
     and not is_doubtful(dimension, cavity)
 }
 
-spec fn believable_in(dimension: Dimension) -> [Int] {
+pub spec fn believable_in(dimension: Dimension) -> [Int] {
   dimension.steel_sizes.keys().filter(cavity => is_believable(dimension, cavity))
 }
 
-spec fn steel_in(dimension: Dimension, cavity: Int) -> Int {
+pub spec fn steel_in(dimension: Dimension, cavity: Int) -> Int {
   dimension.steel_sizes.get(cavity)?.units else 0
 }
 
-spec fn part_in(dimension: Dimension, cavity: Int) -> Int {
+pub spec fn part_in(dimension: Dimension, cavity: Int) -> Int {
   shots = dimension.samples.filter(it => it.cavity == cavity)
   quotient(shots.sum(it => it.size.units), shots.size)
 }
@@ -40,9 +40,9 @@ pub spec fn estimate(dimensions: [Dimension]) -> Int? {
 }
 
 // A cavity's steel size, and the average of its parts.
-data Pair { steel: Mm, part: Mm }
+pub data Pair { steel: Mm, part: Mm }
 
-fn pair_in(dimension: Dimension, cavity: Int) -> Pair {
+pub fn pair_in(dimension: Dimension, cavity: Int) -> Pair {
   claim result.steel.units == steel_in(dimension, cavity) and result.steel > 0
   claim result.part.units == part_in(dimension, cavity)
 
@@ -52,16 +52,21 @@ fn pair_in(dimension: Dimension, cavity: Int) -> Pair {
 }
 
 // A doubtful cavity is left out whole, since the slip may be in its steel size.
+pub fn believable_cavities(dimension: Dimension) -> List<Int> {
+  claim identical(result, believable_in(dimension))
+  claim every cavity: Int { result.has(cavity) == is_believable(dimension, cavity) }
+
+  doubtful = doubtful_cavities(dimension)
+  dimension.steel_sizes.keys()
+    .filter(cavity => dimension.is_measured_in(cavity) and not doubtful.has(cavity))
+}
+
 fn pairs(dimension: Dimension) -> List<Pair> {
   claim result.sum(pair => pair.steel.units) == all_steel(dimension)
   claim result.sum(pair => pair.part.units) == all_parts(dimension)
   claim every pair in result { pair.steel > 0 }
 
-  doubtful = doubtful_cavities(dimension)
-  cavities = dimension.steel_sizes.keys()
-    .filter(cavity => dimension.is_measured_in(cavity) and not doubtful.has(cavity))
-  prove identical(cavities, believable_in(dimension))
-  cavities.map(cavity => pair_in(dimension, cavity))
+  believable_cavities(dimension).map(cavity => pair_in(dimension, cavity))
 }
 
 // Sizes are added before they're divided. A micron of error is a large share of a small dimension,

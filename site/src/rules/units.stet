@@ -51,9 +51,38 @@ pub fn mean(sizes: [Mm]) -> Mm? {
   Mm.units(divide_rounded(sizes.sum(size => size.units), sizes.size))
 }
 
+// Whether `size` would be at position `at`, counted from 0, if the sizes were put in order.
+spec fn comes_at(size: Mm, at: Int, sizes: [Mm]) -> Bool {
+  sizes.count(it => it < size) <= at < sizes.count(it => it <= size)
+}
+
+proof fn sorting_ranks(in_order: [Mm], at: Int) {
+  require in_order.sorted((a, b) => a < b) and 0 <= at < in_order.size
+  claim comes_at(in_order[at], at, in_order)
+
+  prove in_order[at..].count(it => it < in_order[at]) == 0
+  prove in_order[..at + 1].count(it => it <= in_order[at]) == at + 1
+}
+
+// The middle size, or halfway between the middle two.
 pub fn median(sizes: [Mm]) -> Mm? {
+  claim (result is none) == sizes.is_empty()
+  claim if result is some(middle) {
+    any low in sizes {
+      any high in sizes {
+        comes_at(low, (sizes.size - 1) / 2, sizes)
+          and comes_at(high, sizes.size / 2, sizes)
+          and middle.units == quotient(low.units + high.units, 2)
+      }
+    }
+  }
+
   if sizes.is_empty() { return none }
   in_order = sizes.sorted()
+  proof sorting_ranks(in_order, (sizes.size - 1) / 2)
+  proof sorting_ranks(in_order, sizes.size / 2)
+  prove comes_at(in_order[(sizes.size - 1) / 2], (sizes.size - 1) / 2, sizes)
+  prove comes_at(in_order[sizes.size / 2], sizes.size / 2, sizes)
   mean([in_order[(sizes.size - 1) / 2], in_order[sizes.size / 2]])
 }
 

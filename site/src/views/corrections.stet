@@ -10,6 +10,7 @@ import ./dimension_list { DimensionList }
 import ./doubts { Doubts }
 import ./failure_table { FailureTable }
 import ./no_dimensions { NoDimensions }
+import ./odd_gaps { OddGaps }
 import ./process { Process }
 import ./summary { Summary }
 
@@ -60,6 +61,10 @@ view Workspace() {
       " · " <button class="link" on.click={screen.show(:drawing)}>"Check the limits"</button>
     }
   </Doubts>
+  <OddGaps>
+    "A gap is a cavity’s steel size less its average. An odd one points to a typing slip or to poor cooling, and doesn’t change what’s offered. "
+    <button class="link" on.click={screen.show(:measurements)}>"Check the steel sizes"</button>
+  </OddGaps>
   <div class="workspace">
     <div class="stack"><DimensionList/><Process/></div>
     if state.chosen is some(dimension) { <Bench key={dimension.id} dimension={dimension}/> }

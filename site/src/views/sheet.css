@@ -64,16 +64,20 @@ dd {
   border: 2px solid var(--destructive);
 }
 
-.paper > :global(.doubts) {
+.paper > :global(:is(.doubts, .odd-gaps)) {
   margin-top: 1.25rem;
 }
 
 .unsettled h2,
-:global(.doubts) h2 {
+:global(:is(.doubts, .odd-gaps)) h2 {
   margin-top: 0;
   padding: 0;
   color: var(--destructive);
   border: 0;
+}
+
+:global(.odd-gaps) h2 {
+  color: var(--warning);
 }
 
 .signatures {

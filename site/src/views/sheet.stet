@@ -9,6 +9,7 @@ import ../words
 import ./doubts { Doubts }
 import ./failure_table { FailureTable }
 import ./job_card { JobCard }
+import ./odd_gaps { OddGaps }
 import ./term { Heading, Term }
 
 pub view Sheet() {
@@ -35,6 +36,12 @@ pub view Sheet() {
         "A sample that’s far from its steel or from a limit points to a typing slip. Any work or concession below that rests on one may be wrong."
       </p>
     </Doubts>
+    <OddGaps>
+      <h2><Term heading={:odd_gaps}/></h2>
+      <p>
+        "A gap is a cavity’s steel size less its average. An odd one points to a typing slip or to poor cooling. If a steel size is wrong, so is its “Finish to”."
+      </p>
+    </OddGaps>
     <Unsettled/>
     <ProcessChange/>
     <SteelWork/>

@@ -1,29 +1,30 @@
 // The sheet's headings, which can carry the words that a Dongguan toolroom uses beside the English.
 import storage
 
-pub table Heading | english: Str                | chinese: Str {
-  sheet           | "Mold correction sheet"     | "改模通知单"
-  mold            | "Mold"                      | "模具编号"
-  part            | "Part"                      | "产品名称"
-  material        | "Material"                  | "材料"
-  trial           | "Trial"                     | "试模次数"
-  shrinkage       | "Shrinkage"                 | "缩水率"
-  steel_work      | "Steel work"                | "改模内容"
-  cut             | "Cut"                       | "减铁加胶"
-  weld            | "Weld"                      | "烧焊减胶"
-  cavity          | "Cavity"                    | "穴号"
-  steel_now       | "Steel now"                 | "现钢料尺寸"
-  finish_to       | "Finish to"                 | "修改至"
-  part_now        | "Part now"                  | "实测平均"
-  part_expected   | "Part expected"             | "预计尺寸"
-  process         | "Process"                   | "调机"
-  concessions     | "Concessions to ask for"    | "特采申请"
-  doubts          | "Readings to check first"   | "存疑数据，请先核对"
-  unsettled       | "Not settled by this sheet" | "未解决项目"
-  failures        | "Failing samples"           | "不合格样品"
-  prepared        | "Prepared by"               | "制表"
-  approved        | "Approved by"               | "审核"
-  toolmaker       | "Toolmaker"                 | "钳工"
+pub table Heading | english: Str                 | chinese: Str {
+  sheet           | "Mold correction sheet"      | "改模通知单"
+  mold            | "Mold"                       | "模具编号"
+  part            | "Part"                       | "产品名称"
+  material        | "Material"                   | "材料"
+  trial           | "Trial"                      | "试模次数"
+  shrinkage       | "Shrinkage"                  | "缩水率"
+  steel_work      | "Steel work"                 | "改模内容"
+  cut             | "Cut"                        | "减铁加胶"
+  weld            | "Weld"                       | "烧焊减胶"
+  cavity          | "Cavity"                     | "穴号"
+  steel_now       | "Steel now"                  | "现钢料尺寸"
+  finish_to       | "Finish to"                  | "修改至"
+  part_now        | "Part now"                   | "实测平均"
+  part_expected   | "Part expected"              | "预计尺寸"
+  process         | "Process"                    | "调机"
+  concessions     | "Concessions to ask for"     | "特采申请"
+  doubts          | "Readings to check first"    | "存疑数据，请先核对"
+  odd_gaps        | "Steel sizes to check first" | "钢料尺寸异常，请先核对"
+  unsettled       | "Not settled by this sheet"  | "未解决项目"
+  failures        | "Failing samples"            | "不合格样品"
+  prepared        | "Prepared by"                | "制表"
+  approved        | "Approved by"                | "审核"
+  toolmaker       | "Toolmaker"                  | "钳工"
 }
 
 live choice = storage.slot("shows-chinese", false)
