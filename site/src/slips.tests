@@ -299,3 +299,42 @@ test "the sheet warns of a passing sample that's over 0.500 and over a tenth fro
     "Span is doubtful in cavity 2: the upper limit is 22.000, but shot 1 is 19.999.",
   ]
 }
+
+// The floor has no steel of its own, and its sample of 1.450 was typed as 0.145.
+fn height_and_mistyped_floor(heights: List<List<Length>>) -> List<Dimension> {
+  height = with_steel(measured(1, :outer, 11.95, 12.05, heights), [12])
+  floors: List<List<Length>> = [[0.145], [1.55]]
+  floor = Dimension {
+    ..with_steel(measured(2, :outer, 1.4, 1.6, floors[..heights.size]), [1.46]),
+    name: "Floor",
+    steel_name: none,
+    links: [Link { source: 1, share: 100 }],
+  }
+
+  [Dimension { ..height, name: "Height" }, floor]
+}
+
+test "a height gets no concession while a mistyped floor holds back its cut" {
+  tab = open_with(Setup { cavities: 1, shots: 1 }, height_and_mistyped_floor([[11.9]]))
+  tab.click("Suggest a plan")
+  expect tab.is_disabled("Clear the plan") and unsettled(tab) == "2"
+  expect offered(tab) == ["Ask for a concession"] and tab.texts(css(".ways button")) == ["Try this"]
+
+  retype(tab, "0.145 out of limits", "1.45")
+  tab.click("Suggest a plan")
+  tab.click("Toolroom sheet")
+  expect jobs(tab) == ["Cut 0.100 · Insert 1, cavity 1", "1 12.000 12.100 11.900 11.999"]
+  expect tab.count(css("#concessions")) == 0
+}
+
+test "a waiting dimension's weld is the suggestion, and its concession can be taken and stays" {
+  tab = open_with(Setup { cavities: 2, shots: 1 }, height_and_mistyped_floor([[11.93], [12.07]]))
+  expect offered(tab) == ["Ask for a concession", "Weld 0.070"]
+  expect tab.texts(css(".ways button")) == ["Try this", "Try the suggestion"]
+  tab.click("Suggest a plan")
+  expect tab.texts(css("#steel-work dd"))[0] == "0 cuts, 1 weld" and unsettled(tab) == "2"
+
+  tab.click(css(".ways button"))
+  tab.click("Suggest the rest")
+  expect tab.is_visible("Withdraw the concession") and unsettled(tab) == "1"
+}
