@@ -2,6 +2,7 @@
 import ./dimension { Dimension }
 import ./doubt {
   avoids_doubts, is_doubtful_anywhere, keeps_doubtful_concessions, keeps_doubtful_work,
+  keeps_waiting_concessions,
 }
 import ./fix { Advice, Fix, Obstacle, SteelWork, applied }
 import ./forecast { Forecast }
@@ -242,6 +243,7 @@ fn without_spare_work(dimensions: [Dimension], start: Plan, settled: Forecast) -
 // links waits for those with fewer, whose work may settle it too.
 pub fn settle_all(dimensions: [Dimension], start: Forecast, range: ProcessRange) -> Forecast {
   claim is_safe_change(dimensions, start, result)
+  claim keeps_waiting_concessions(dimensions, start, result)
 
   var forecast = copy start
   targets = dimensions.sorted_by(it => it.links.size)

@@ -228,3 +228,23 @@ test "a mistyped steel size holds back the steel work that would reach it, and n
     expect ways.has(concession) == (usual.has(concession) and target.id != slipped_id)
   }
 }
+
+test "a slip leaves each dimension that it holds back to wait, and the rest are all settled" (
+  cavities: [Cavity; 3],
+  share: Share,
+  slipped_id: OneOfThree,
+  slipped_cavity: OneOfThree,
+) {
+  var slipped = part(cavities, share)
+  slipped[slipped_id - 1].steel_sizes[slipped_cavity] = 2.01
+  settled = settle_all(slipped, Forecast { shrinkage: 0.6 }, 0.1)
+  for it in slipped {
+    // The wall shares steel with both of the others, which share none with each other.
+    shares_steel = it.id == slipped_id or it.id == 3 or slipped_id == 3
+    if shares_steel and settled.misses(it).any(miss => miss.cavity == slipped_cavity) {
+      expect not settled.is_conceded(it)
+    } else if it.id != slipped_id {
+      expect settled.misses(it).is_empty() or settled.is_conceded(it)
+    }
+  }
+}

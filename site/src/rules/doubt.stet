@@ -68,6 +68,31 @@ pub spec fn avoids_doubts(dimensions: [Dimension], fix: Fix) -> Bool {
   }
 }
 
+// A doubt holds back work on some steel that moves `target`, in a cavity where it's still out of
+// limits.
+pub spec fn is_waiting(dimensions: [Dimension], forecast: Forecast, target: Dimension) -> Bool {
+  any sample in target.samples {
+    not forecast.passes(target, sample) and any steel in dimensions {
+      steel.has_own_steel()
+        and target.moves_with(steel.id)
+        and any it in dimensions { it.moves_with(steel.id) and is_doubtful(it, sample.cavity) }
+    }
+  }
+}
+
+// A dimension that's waiting after the change has a concession just if it had one before.
+pub spec fn keeps_waiting_concessions(
+  dimensions: [Dimension],
+  before: Forecast,
+  after: Forecast,
+) -> Bool {
+  every it in dimensions {
+    if is_waiting(dimensions, after, it) {
+      after.plan.concessions.has(it.id) == before.plan.concessions.has(it.id)
+    }
+  }
+}
+
 pub proof fn avoiding_doubts_keeps_them(dimensions: [Dimension], before: Forecast, fix: Fix) {
   claim if avoids_doubts(dimensions, fix) {
     keeps_doubtful_work(dimensions, before.plan, applied(before, fix).plan)
