@@ -1,8 +1,8 @@
 // What the page suggests: the ways to settle one dimension, and a plan for the whole part.
 import ./dimension { Dimension }
 import ./doubt {
-  avoids_doubts, is_doubtful_anywhere, keeps_doubtful_concessions, keeps_doubtful_work,
-  keeps_waiting_concessions,
+  avoids_doubts, is_doubtful_anywhere, is_premature, keeps_doubtful_concessions,
+  keeps_doubtful_work, keeps_waiting_concessions,
 }
 import ./fix { Advice, Fix, Obstacle, SteelWork, applied }
 import ./forecast { Forecast }
@@ -173,6 +173,15 @@ pub fn ways_to_settle(
   ways
 }
 
+// Which of `ways` to mark as the suggestion. It's the first that's open and needn't wait.
+pub fn suggestion_among(ways: [Advice], dimensions: [Dimension], forecast: Forecast) -> Size? {
+  claim if result is some(at) {
+    ways[at] is :open(fix) and not is_premature(dimensions, forecast, fix)
+  }
+
+  ways.find_where(advice => advice is :open(fix) and not is_premature(dimensions, forecast, fix))
+}
+
 // Whether `target` still has a miss that the fix is meant for.
 fn is_needed(fix: Fix, forecast: Forecast, target: Dimension) -> Bool {
   if forecast.is_conceded(target) { return false }
@@ -188,12 +197,14 @@ fn settle(
   budget: Cost,
 ) -> Forecast {
   claim is_safe_change(dimensions, start, result)
+  claim keeps_waiting_concessions(dimensions, start, result)
 
   var forecast = copy start
   for advice in ways_to_settle(dimensions, start, target, range) {
     :open(fix) = advice else continue
     is_affordable = Int(cost_of(fix, start, target)) <= Int(budget)
     if not is_affordable or not is_needed(fix, forecast, target) { continue }
+    if is_premature(dimensions, forecast, fix) { continue }
 
     // Two fixes that are each safe may not be safe together, so each is checked again in its turn.
     if objection_to(dimensions, forecast, fix) is none { forecast = applied(forecast, fix) }
@@ -218,6 +229,7 @@ fn no_work(source: Int, cavity: Int) -> Fix {
 // first, and taking one back can leave more to spare.
 fn without_spare_work(dimensions: [Dimension], start: Plan, settled: Forecast) -> Forecast {
   claim is_safe_change(dimensions, settled, result)
+  claim identical(result.plan.concessions, settled.plan.concessions)
 
   var forecast = copy settled
   loop {
@@ -248,7 +260,13 @@ pub fn settle_all(dimensions: [Dimension], start: Forecast, range: ProcessRange)
   var forecast = copy start
   targets = dimensions.sorted_by(it => it.links.size)
   for budget in Cost.all {
+    invariant is_safe_change(dimensions, start, forecast)
+    invariant keeps_waiting_concessions(dimensions, start, forecast)
+
     for target in targets {
+      invariant is_safe_change(dimensions, start, forecast)
+      invariant keeps_waiting_concessions(dimensions, start, forecast)
+
       forecast = settle(dimensions, forecast, target, range, budget)
     }
   }

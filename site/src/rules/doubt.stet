@@ -68,15 +68,19 @@ pub spec fn avoids_doubts(dimensions: [Dimension], fix: Fix) -> Bool {
   }
 }
 
-// A doubt holds back work on some steel that moves `target`, in a cavity where it's still out of
-// limits.
+// A doubt holds back work on some steel that moves `target`, in this cavity.
+spec fn is_held_back(dimensions: [Dimension], target: Dimension, cavity: Int) -> Bool {
+  any steel in dimensions {
+    steel.has_own_steel()
+      and target.moves_with(steel.id)
+      and any it in dimensions { it.moves_with(steel.id) and is_doubtful(it, cavity) }
+  }
+}
+
+// A dimension waits while it's held back in a cavity where it's still out of limits.
 pub spec fn is_waiting(dimensions: [Dimension], forecast: Forecast, target: Dimension) -> Bool {
-  any sample in target.samples {
-    not forecast.passes(target, sample) and any steel in dimensions {
-      steel.has_own_steel()
-        and target.moves_with(steel.id)
-        and any it in dimensions { it.moves_with(steel.id) and is_doubtful(it, sample.cavity) }
-    }
+  any it in target.samples {
+    is_held_back(dimensions, target, it.cavity) and not forecast.passes(target, it)
   }
 }
 
@@ -238,4 +242,41 @@ pub fn obstacle_to(dimensions: [Dimension], fix: Fix) -> Obstacle? {
       :doubtful_limits(doubtful_cavities(conceded))
     }
   }
+}
+
+fn held_back_cavities(dimensions: [Dimension], target: Dimension) -> List<Int> {
+  claim every cavity: Int {
+    result.has(cavity) == is_held_back(dimensions, target, cavity)
+  }
+
+  sources = dimensions.filter(it => it.has_own_steel() and target.moves_with(it.id))
+  var held = List<Int>()
+  for at, it in dimensions {
+    invariant every cavity: Int {
+      held.has(cavity) == any other in dimensions[..at] {
+        sources.any(steel => other.moves_with(steel.id)) and is_doubtful(other, cavity)
+      }
+    }
+
+    if sources.any(steel => it.moves_with(steel.id)) { held.append(doubtful_cavities(it)) }
+  }
+
+  held
+}
+
+fn waits(dimensions: [Dimension], forecast: Forecast, target: Dimension) -> Bool {
+  claim result == is_waiting(dimensions, forecast, target)
+
+  held = held_back_cavities(dimensions, target)
+  target.samples.any(it => held.has(it.cavity) and not forecast.passes(target, it))
+}
+
+// A waiting dimension's concession is offered but not suggested, since the work that's held back
+// may make it needless.
+pub fn is_premature(dimensions: [Dimension], forecast: Forecast, fix: Fix) -> Bool {
+  claim result == any it in dimensions {
+    fix == :concession(it.id) and is_waiting(dimensions, forecast, it)
+  }
+
+  fix is :concession(id) and dimensions.any(it => it.id == id and waits(dimensions, forecast, it))
 }

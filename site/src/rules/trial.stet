@@ -2,6 +2,7 @@
 import json { Json }
 import ./advice { ProcessRange, is_safe_change, objection_to, settle_all }
 import ./dimension { Dimension, Sample }
+import ./doubt { keeps_waiting_concessions }
 import ./fix { Fix, applied }
 import ./forecast { Forecast, Shrinkage, finished_steel }
 import ./plan { Plan }
@@ -93,6 +94,7 @@ pub fn Trial.with_fix(self, fix: Fix) -> Trial {
 
 pub fn Trial.with_suggested_plan(self) -> Trial {
   claim is_safely_corrected(self, result)
+  claim keeps_waiting_concessions(@dimensions, @forecast(), result.forecast())
   claim identical(result.plan, settle_all(@dimensions, @forecast(), @setup.process_range).plan)
 
   Trial { ..self, plan: settle_all(@dimensions, @forecast(), @setup.process_range).plan }

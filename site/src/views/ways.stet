@@ -1,7 +1,7 @@
 // The ways to settle the dimension on the bench, and the ones that the plan already has.
 import icons { Icon }
 import ../advice_words { wording }
-import ../rules/advice { ways_to_settle }
+import ../rules/advice { suggestion_among, ways_to_settle }
 import ../rules/dimension { Dimension }
 import ../rules/fix { Advice, Fix }
 import ../state
@@ -10,13 +10,18 @@ pub view Ways(dimension: Dimension) {
   live is_conceded = state.forecast.is_conceded(dimension)
   live ways = ways_to_settle(state.dimensions, state.forecast, dimension, state.setup.process_range)
     .filter(advice => not (@is_conceded and is_about_conceding(advice)))
+  live best = suggestion_among(@ways, state.dimensions, state.forecast)
 
   <div class="stack settling" tabindex="-1">
     <Planned dimension={dimension}/>
     if not @ways.is_empty() {
       <ul class="ways" aria-label="Ways to settle {dimension.name}">
         for i, advice in @ways key i {
-          <Way advice={advice} dimension={dimension} is_best={i == 0 and not @is_conceded}/>
+          <Way
+            advice={advice}
+            dimension={dimension}
+            is_best={@best == some(i) and not @is_conceded}
+          />
         }
       </ul>
     }
