@@ -338,3 +338,34 @@ test "a waiting dimension's weld is the suggestion, and its concession can be ta
   tab.click("Suggest the rest")
   expect tab.is_visible("Withdraw the concession") and unsettled(tab) == "1"
 }
+
+fn errors(tab: BrowserTab) -> List<Text> { tab.texts(css(".lane .error")) }
+
+test "a mistyped cavity has no say in the errors, so no sound one is blamed" {
+  tab = open_with(Setup { cavities: 3, shots: 1 }, [
+    length([20.1, 20.1, 20.1], [[20], [12], [19.9]]),
+  ])
+  expect tab.texts(css(".findings")) == [
+    "Common error: the typical cavity runs 0.050 under the middle of the limits. Local error: cavities 1 and 3 are 0.100 apart. In cavity 2 the steel and the parts differ by over 10%, so check for a typing slip.",
+  ]
+  expect errors(tab) == ["−0.050 common", "+0.050 local", "doubtful", "−0.050 local"]
+  expect tab.count(css(".lane:not(.all) .dot")) == 3
+  expect not tab.screen().contains("gate") and not tab.screen().contains("cooling")
+}
+
+test "a boss that's doubtful in every cavity is given no error, and isn't called unmeasured" {
+  tab = open_tab("/")
+  redraw(tab, "Screw boss", "5", "50.8")
+  tab.click("Work on Screw boss")
+  expect errors(tab) == List.filled(5, "doubtful") and tab.count(css(".lane.all .dot")) == 12
+  slips = List.filled_by(4, at => {
+    "In cavity {at + 1} a limit and the parts differ by over 10%, so check for a typing slip."
+  })
+
+  expect tab.texts(css(".findings")) == [slips.join(" ")]
+}
+
+test "a doubtful cavity and a blank one are told apart on the chart" {
+  tab = open_with(Setup { cavities: 2, shots: 1 }, [length([], [[], [12]])])
+  expect errors(tab) == ["doubtful", "not measured", "doubtful"]
+}
