@@ -1,5 +1,6 @@
 // Splits a dimension's error into what all its cavities share and what each has by itself.
 import ./dimension { Dimension, Limits }
+import ./doubt { is_doubtful }
 import ./units { Mm }
 
 pub data CavityError {
@@ -16,11 +17,22 @@ pub data CavityError {
 // `common` is how far the typical cavity is from the middle of the limits.
 pub data Diagnosis { limits: Limits, common: Mm, cavities: List<CavityError> }
 
+spec fn is_sound(dimension: Dimension, cavity: Int) -> Bool {
+  dimension.is_measured_in(cavity) and not is_doubtful(dimension, cavity)
+}
+
 // The typical cavity is the median. A mean would spread one bad cavity's error over the good ones.
 pub fn diagnose(dimension: Dimension) -> Diagnosis? {
   claim if result is some(found) {
     every it in found.cavities {
       dimension.limits.middle() + found.common + it.local == it.average
+    }
+  }
+
+  claim (result is none) == every it in dimension.samples { is_doubtful(dimension, it.cavity) }
+  claim if result is some(found) {
+    every cavity: Int {
+      found.cavities.any(it => it.cavity == cavity) == is_sound(dimension, cavity)
     }
   }
 

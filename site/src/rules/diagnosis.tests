@@ -1,3 +1,4 @@
+import ./dimension { Sample }
 import ./fixtures { measured, with_steel }
 import ./units { Length }
 
@@ -36,3 +37,36 @@ test "a cavity is unstable once its shots are spread wider than the limits" {
 }
 
 expect diagnose(measured(1, :outer, 9, 11, [])) is none
+
+// In microns, from a steel size of 10.050 and a part of 10.
+type Error = Int where -200 <= it <= 200
+type Slip = in_steel | in_shot | in_shot_with_no_steel
+data Cavity { steel: Error?, part: Error?, slip: Slip? }
+
+test "the errors and the typical steel are what they'd be if the doubtful cavities were blank" (
+  cavities: [Cavity; 5],
+) {
+  var typed = measured(1, :outer, 9.95, 10.05, [])
+  var blank = copy typed
+  for at, it in cavities {
+    cavity = at + 1
+    (steel, part): (Int?, Int?) = match it.slip {
+      none => (it.steel, it.part)
+      some(:in_steel) => (some(90_000), it.part else 0)
+      some(:in_shot) => (it.steel else 0, some(-9000))
+      some(:in_shot_with_no_steel) => (none, some(9000))
+    }
+
+    enter(edit typed, cavity, steel, part)
+    if it.slip is none { enter(edit blank, cavity, steel, part) }
+  }
+
+  expect diagnose(typed) == diagnose(blank)
+}
+
+fn enter(edit dimension: Dimension, cavity: Int, steel: Int?, part: Int?) {
+  if steel is some(error) { dimension.steel_sizes[cavity] = Mm.units(10_050 + error) }
+  if part is some(error) {
+    dimension.samples.push(Sample { cavity, shot: 1, size: Mm.units(10_000 + error) })
+  }
+}
