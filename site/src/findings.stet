@@ -1,5 +1,5 @@
 // Says in plain sentences what the measurements of a dimension show.
-import ./rules/diagnosis { CavityError, Diagnosis, diagnose }
+import ./rules/diagnosis { CavityError, Diagnosis, diagnose, scatter, unstable_cavities }
 import ./rules/dimension { Dimension, distinct_cavities }
 import ./rules/doubt { doubts_about }
 import ./rules/forecast { Forecast }
@@ -9,11 +9,12 @@ import ./rules/units { Mm }
 import ./words
 
 pub fn findings(dimension: Dimension, setup: Setup) -> List<Text> {
-  found = diagnose(dimension) else return ["No part has been measured for this dimension yet."]
-  var sentences = errors(found)
-  for it in found.unstable_cavities() {
+  if dimension.samples.is_empty() { return ["No part has been measured for this dimension yet."] }
+
+  var sentences: List<Text> = if diagnose(dimension) is some(found) { errors(found) } else { [] }
+  for cavity in unstable_cavities(dimension) {
     sentences.push(
-      "Cavity {it.cavity} scatters by {it.scatter} from shot to shot, which is wider than the limits."
+      "Cavity {cavity} scatters by {scatter(dimension, cavity)} from shot to shot, which is wider than the limits."
     )
   }
 

@@ -19,7 +19,7 @@ test "with one or two cavities, none is blamed" {
 }
 
 test "scatter, typing slips and missing cavities are pointed out" {
-  expect said([[9.9, 10.1], [], []], steel: [100.5])[1..] == [
+  expect said([[9.9, 10.1], [], []], steel: [100.5]) == [
     "Cavity 1 scatters by 0.200 from shot to shot, which is wider than the limits.",
     "In cavity 1 the steel and the parts differ by over 10%, so check for a typing slip.",
     "There are no samples from cavities 2 and 3.",
@@ -28,6 +28,6 @@ test "scatter, typing slips and missing cavities are pointed out" {
 }
 
 test "a slip that only the limits show isn't put down to the steel" {
-  expect said([[1]]).last()
-    == some("In cavity 1 a limit and the parts differ by over 10%, so check for a typing slip.")
+  expect said([[1]])
+    == ["In cavity 1 a limit and the parts differ by over 10%, so check for a typing slip."]
 }

@@ -1,15 +1,13 @@
 // Splits a dimension's error into what all its cavities share and what each has by itself.
 import ./dimension { Dimension, Limits }
-import ./doubt { is_doubtful }
-import ./units { Mm }
+import ./doubt { doubtful_cavities, is_doubtful }
+import ./units { Length, Mm }
 
 pub data CavityError {
   key cavity: Int,
   average: Mm,
   // How far the average is from the typical cavity's.
   local: Mm,
-  // From its smallest shot to its largest.
-  scatter: Mm,
   // How far its steel is from the typical cavity's, if enough of it was measured to say.
   steel_offset: Mm?,
 }
@@ -21,7 +19,22 @@ spec fn is_sound(dimension: Dimension, cavity: Int) -> Bool {
   dimension.is_measured_in(cavity) and not is_doubtful(dimension, cavity)
 }
 
+fn sound_cavities(dimension: Dimension) -> List<Int> {
+  claim every cavity: Int { result.has(cavity) == is_sound(dimension, cavity) }
+
+  doubtful = doubtful_cavities(dimension)
+  dimension.measured_cavities().filter(cavity => not doubtful.has(cavity))
+}
+
+fn sound_steel(dimension: Dimension) -> Map<Int, Length> {
+  doubtful = doubtful_cavities(dimension)
+  var sizes = copy dimension.steel_sizes
+  sizes.retain((cavity, _) => not doubtful.has(cavity))
+  sizes
+}
+
 // The typical cavity is the median. A mean would spread one bad cavity's error over the good ones.
+// A doubtful cavity counts as blank, so there's no diagnosis if every measured one is doubtful.
 pub fn diagnose(dimension: Dimension) -> Diagnosis? {
   claim if result is some(found) {
     every it in found.cavities {
@@ -36,32 +49,42 @@ pub fn diagnose(dimension: Dimension) -> Diagnosis? {
     }
   }
 
-  numbers = dimension.measured_cavities()
-  typical = try units.median(numbers.filter_map(cavity => dimension.average_in(cavity)))
+  numbers = sound_cavities(dimension)
+  if numbers.is_empty() { return none }
+  typical = units.median(numbers.filter_map(cavity => dimension.average_in(cavity)))
+    else panic("a measured cavity has an average")
+  steel_sizes = sound_steel(dimension)
   var cavities = List<CavityError>()
-  for cavity in numbers {
+  for at, cavity in numbers {
+    invariant cavities.map(it => it.cavity) == numbers[..at]
+
     average = dimension.average_in(cavity) else panic("a measured cavity has an average")
     cavities.push(CavityError {
       cavity,
       average,
       local: average - typical,
-      scatter: scatter(dimension, cavity),
-      steel_offset: steel_offset(dimension, cavity),
+      steel_offset: steel_offset(steel_sizes, cavity),
     })
   }
 
   Diagnosis { limits: dimension.limits, common: typical - dimension.limits.middle(), cavities }
 }
 
+// From a cavity's smallest shot to its largest.
 pub fn scatter(dimension: Dimension, cavity: Int) -> Mm {
   sizes = dimension.samples_in(cavity).map(sample => Mm(sample.size))
   (sizes.max() else 0) - (sizes.min() else 0)
 }
 
-fn steel_offset(dimension: Dimension, cavity: Int) -> Mm? {
-  if dimension.steel_sizes.size < 2 { return none }
-  typical = try units.median(dimension.steel_sizes.values().map(size => Mm(size)))
-  (try dimension.steel_sizes.get(cavity)) - typical
+// No steel size would fit all the shots of such a cavity within the limits.
+pub fn unstable_cavities(dimension: Dimension) -> List<Int> {
+  dimension.measured_cavities().filter(it => scatter(dimension, it) > dimension.limits.width())
+}
+
+fn steel_offset(steel_sizes: Map<Int, Length>, cavity: Int) -> Mm? {
+  if steel_sizes.size < 2 { return none }
+  typical = try units.median(steel_sizes.values().map(size => Mm(size)))
+  (try steel_sizes.get(cavity)) - typical
 }
 
 // An error is worth naming once it takes up more than half the room on its side of the middle.
@@ -71,11 +94,6 @@ pub fn Diagnosis.has_common_error(self) -> Bool { @matters(@common) }
 
 pub fn Diagnosis.odd_cavities(self) -> List<CavityError> {
   @cavities.filter(it => @matters(it.local))
-}
-
-// No steel size would fit all the shots of such a cavity within the limits.
-pub fn Diagnosis.unstable_cavities(self) -> List<CavityError> {
-  @cavities.filter(it => it.scatter > @limits.width())
 }
 
 // Whether the cavity's steel is off in the same direction as its parts, by at least half as much.

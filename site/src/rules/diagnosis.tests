@@ -1,6 +1,5 @@
 import ./dimension { Sample }
 import ./fixtures { measured, with_steel }
-import ./units { Length }
 
 fn diagnosis_of(cavities: List<List<Length>>, steel: List<Length> = []) -> Diagnosis {
   diagnose(with_steel(measured(1, :outer, 9.95, 10.05, cavities), steel)) else panic("no samples")
@@ -32,8 +31,7 @@ test "an odd cavity is put down to its steel only if that's off the same way" {
 }
 
 test "a cavity is unstable once its shots are spread wider than the limits" {
-  found = diagnosis_of([[9.95, 10.05], [9.95, 10.051]])
-  expect found.unstable_cavities().map(it => it.cavity) == [2]
+  expect unstable_cavities(measured(1, :outer, 9.95, 10.05, [[9.95, 10.05], [9.95, 10.051]])) == [2]
 }
 
 expect diagnose(measured(1, :outer, 9, 11, [])) is none

@@ -50,6 +50,11 @@ b {
   font-weight: 600;
 }
 
+.error.doubtful {
+  color: var(--destructive);
+  font-weight: 600;
+}
+
 .entry {
   display: flex;
   gap: 0.5rem;

@@ -2,6 +2,7 @@
 import widgets/toasts
 import ../rules/diagnosis { diagnose }
 import ../rules/dimension { Dimension }
+import ../rules/doubt { doubtful_cavities }
 import ../rules/forecast { Forecast }
 import ../rules/plan { Removal, deepest, growth_from, removal_for }
 import ../rules/units { Mm }
@@ -14,6 +15,7 @@ import ./work_badge { WorkBadge }
 pub view CavityChart(dimension: Dimension) {
   live found = diagnose(dimension)
   live odd = (@found?.odd_cavities() else []).map(it => it.cavity)
+  live doubtful = doubtful_cavities(dimension)
 
   <div class="chart">
     <Heading dimension={dimension}/>
@@ -25,6 +27,7 @@ pub view CavityChart(dimension: Dimension) {
         error={@found?.common}
         error_kind="common"
         is_notable={@found?.has_common_error() else false}
+        is_doubtful={@found is none and not @doubtful.is_empty()}
       />
     }
     for cavity in state.setup.cavity_numbers() {
@@ -35,6 +38,7 @@ pub view CavityChart(dimension: Dimension) {
         error={@found?.cavities.first_where(it => it.cavity == cavity)?.local}
         error_kind="local"
         is_notable={@odd.has(cavity)}
+        is_doubtful={@doubtful.has(cavity)}
       />
     }
   </div>
@@ -64,6 +68,7 @@ view Lane(
   error: Mm?,
   error_kind: Str,
   is_notable: Bool,
+  is_doubtful: Bool,
 ) {
   live samples = dimension.samples.filter(sample => cavities.has(sample.cavity))
   live removal = state.trial.plan.shared_removal(dimension.id, cavities)
@@ -81,8 +86,14 @@ view Lane(
   <div class="lane" class.all={cavities.size > 1}>
     <span class="who">
       <b>{label}</b>
-      <small class="number error" class.notable={is_notable}>
-        if error is some(amount) { "{words.signed(amount)} {error_kind}" } else { "not measured" }
+      <small class="number error" class.notable={is_notable} class.doubtful={is_doubtful}>
+        if error is some(amount) {
+          "{words.signed(amount)} {error_kind}"
+        } else if is_doubtful {
+          "doubtful"
+        } else {
+          "not measured"
+        }
       </small>
     </span>
     <div class="plot">
