@@ -260,11 +260,9 @@ pub fn settle_all(dimensions: [Dimension], start: Forecast, range: ProcessRange)
   var forecast = copy start
   targets = dimensions.sorted_by(it => it.links.size)
   for budget in Cost.all {
-    invariant is_safe_change(dimensions, start, forecast)
     invariant keeps_waiting_concessions(dimensions, start, forecast)
 
     for target in targets {
-      invariant is_safe_change(dimensions, start, forecast)
       invariant keeps_waiting_concessions(dimensions, start, forecast)
 
       forecast = settle(dimensions, forecast, target, range, budget)

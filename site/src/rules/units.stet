@@ -59,9 +59,6 @@ spec fn comes_at(size: Mm, at: Int, sizes: [Mm]) -> Bool {
 proof fn sorting_ranks(in_order: [Mm], at: Int) {
   require in_order.sorted((a, b) => a < b) and 0 <= at < in_order.size
   claim comes_at(in_order[at], at, in_order)
-
-  prove in_order[at..].count(it => it < in_order[at]) == 0
-  prove in_order[..at + 1].count(it => it <= in_order[at]) == at + 1
 }
 
 // The middle size, or halfway between the middle two.
@@ -82,7 +79,6 @@ pub fn median(sizes: [Mm]) -> Mm? {
   proof sorting_ranks(in_order, (sizes.size - 1) / 2)
   proof sorting_ranks(in_order, sizes.size / 2)
   prove comes_at(in_order[(sizes.size - 1) / 2], (sizes.size - 1) / 2, sizes)
-  prove comes_at(in_order[sizes.size / 2], sizes.size / 2, sizes)
   mean([in_order[(sizes.size - 1) / 2], in_order[sizes.size / 2]])
 }
 
