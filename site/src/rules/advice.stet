@@ -252,7 +252,7 @@ fn without_spare_work(dimensions: [Dimension], start: Plan, settled: Forecast) -
 
 // Adds to the plan until nothing more can be settled. Every dimension gets its chance at a cheap
 // fix before any gets a dearer one, since one change of process often settles several. One with
-// links waits for those with fewer, whose work may settle it too.
+// links comes after those with fewer, whose work may settle it too.
 pub fn settle_all(dimensions: [Dimension], start: Forecast, range: ProcessRange) -> Forecast {
   claim is_safe_change(dimensions, start, result)
   claim keeps_waiting_concessions(dimensions, start, result)
