@@ -369,3 +369,20 @@ test "a doubtful cavity and a blank one are told apart on the chart" {
   tab = open_with(Setup { cavities: 2, shots: 1 }, [length([], [[], [12]])])
   expect errors(tab) == ["doubtful", "not measured", "doubtful"]
 }
+
+fn marked_rows(tab: BrowserTab) -> List<Text> { tab.texts(css(".readings tr:has(.doubtful)")) }
+
+test "the grid marks each doubtful row, passing or not, and no plain miss, until it's corrected" {
+  tab = open_with(Setup { cavities: 4, shots: 1 }, [
+    length([20.1, 20.175, 2.01, 20.25], [[2], [20.075], [20], [20.15]]),
+    measured(2, :outer, 9.95, 10.05, [[10], [10], [9.9], [10]]),
+  ])
+  tab.click("Check the readings")
+  passing = "Doubtful Length 3 2.010 20.000 20.000 19.950 – 20.050"
+  expect marked_rows(tab)
+    == ["Doubtful Length 1 20.100 2.000 out of limits 2.000 19.950 – 20.050", passing]
+
+  retype(tab, "2.000 out of limits", "20")
+  tab.click("Check the readings")
+  expect marked_rows(tab) == [passing]
+}

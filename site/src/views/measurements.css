@@ -28,3 +28,13 @@
   background: var(--destructive-soft);
   border-radius: 4px;
 }
+
+.doubtful {
+  font-size: 0.85em;
+  font-weight: 600;
+  color: var(--destructive);
+}
+
+.readings :global(tr:has(.doubtful) > :first-child) {
+  box-shadow: inset 3px 0 var(--destructive);
+}

@@ -3,6 +3,7 @@ import fields
 import extra/data_table
 import extra/data_table/grid
 import ../rules/dimension { Dimension }
+import ../rules/doubt { doubtful_cavities }
 import ../rules/trial { Setup, max_shots }
 import ../rules/units { Length, Mm }
 import ../state
@@ -28,6 +29,7 @@ data Row {
   shot_9: Length?,
   shot_10: Length?,
   average: Mm?,
+  is_doubtful: Bool,
 }
 
 pub Row is fields.Fields
@@ -36,7 +38,7 @@ fn Row.shots(self) -> [Length?; max_shots] {
   [@shot_1, @shot_2, @shot_3, @shot_4, @shot_5, @shot_6, @shot_7, @shot_8, @shot_9, @shot_10]
 }
 
-fn row_for(dimension: Dimension, cavity: Int) -> Row {
+fn row_for(dimension: Dimension, cavity: Int, is_doubtful: Bool) -> Row {
   var shots: [Length?; max_shots] = [none; max_shots]
   for sample in dimension.samples_in(cavity) { shots[sample.shot - 1] = sample.size }
   Row {
@@ -56,6 +58,7 @@ fn row_for(dimension: Dimension, cavity: Int) -> Row {
     shot_9: shots[8],
     shot_10: shots[9],
     average: dimension.average_in(cavity),
+    is_doubtful,
   }
 }
 
@@ -92,7 +95,8 @@ pub view Measurements() {
 
 view Readings() {
   live rows = state.dimensions.flat_map(dimension => {
-    state.setup.cavity_numbers().map(cavity => row_for(dimension, cavity))
+    doubtful = doubtful_cavities(dimension)
+    state.setup.cavity_numbers().map(cavity => row_for(dimension, cavity, doubtful.has(cavity)))
   })
 
   live columns = columns_for(state.setup)
@@ -105,6 +109,8 @@ view Readings() {
 
   <grid.Grid table={@table} cursor={@cursor} label="Measurements" class="readings pin-first">
     view cell(row, field) {
+      // The mark comes first, where a long name can't push it out of sight.
+      if row.is_doubtful and field == "name" { <b class="doubtful">"Doubtful"</b> " " }
       <span
         class.repeated={row.cavity > 1 and field is "name" | "limits"}
         class.out={is_out(row, field)}
