@@ -33,9 +33,9 @@ fn detail(fix: Fix, target: Dimension, trial: Trial) -> Text {
     :process(change) if change == 0 => "It passes at the trial’s own settings."
     :process(change) =>
       "{words.packing(change)}, for a shrinkage of {forecast.shrinkage + change}%."
-    :concession(_) => {
-      (lower, upper) = forecast.limits_needed(target)
-      "The customer would have to accept {lower} – {upper}."
+    :concession(request) => {
+      (lower, upper) = forecast.limits_needed(target, request.cavities)
+      "The customer would have to accept {lower} – {upper} in {words.cavities(request.cavities, trial.setup)}."
     }
   }
 }

@@ -48,14 +48,14 @@ pub fn loose_ends(dimensions: [Dimension], forecast: Forecast, setup: Setup) -> 
 // A good part that the plan would fail is named even under a concession, since the plan is what
 // spoils it.
 fn loose_ends_in(dimension: Dimension, forecast: Forecast, setup: Setup) -> List<Text> {
-  misses = forecast.misses(dimension)
+  (misses, unsettled) = (forecast.misses(dimension), forecast.unsettled(dimension))
   spoiled = distinct_cavities(misses.filter(it => dimension.limits.accepts(it.size)))
-  still_out = distinct_cavities(misses.filter(it => not dimension.limits.accepts(it.size)))
+  still_out = distinct_cavities(unsettled.filter(it => not dimension.limits.accepts(it.size)))
   used_up = setup.cavity_numbers().filter(cavity => is_used_up(forecast.plan, dimension, cavity))
   problems: List<(Text, List<Int>)> = [
     ("would have a steel size of zero or less", used_up),
     ("has good samples that this plan would push out of limits", spoiled),
-    ("is still out of limits", if forecast.is_conceded(dimension) { [] } else { still_out }),
+    ("is still out of limits", still_out),
     ("hasn’t been measured", unmeasured(dimension, setup)),
   ]
 

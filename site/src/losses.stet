@@ -31,6 +31,14 @@ pub fn losses(before: Trial, after: Trial) -> List<Loss> {
     })
   }
 
+  requests = before.plan.concessions.size - after.plan.concessions.size
+  if requests > 0 {
+    found.push(Loss {
+      what: requests.with_noun("request", "requests"),
+      why: "The plan asks for a concession in cavities that the trial would no longer have.",
+    })
+  }
+
   if before.plan.process != after.plan.process {
     found.push(Loss {
       what: "some of the process change",

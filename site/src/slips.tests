@@ -67,7 +67,8 @@ test "a mistyped cavity gets no cut unless it's set by hand, and the next one ge
     length([20.1, 20.1, 20.1], [[20], [12], [19.9]]),
   ])
   expect tab.texts(css("#shrinkage dd"))[0] == "0.75%"
-  expect offered(tab) == ["Cut 0.100"]
+  expect offered(tab) == ["Cut 0.100", "Ask for a concession"]
+  expect tab.is_visible("The customer would have to accept 19.900 – 20.050 in cavity 3.")
   expect refused(tab) == [
     "No cut or weld",
     "Insert 1: work here would move Length, which is doubtful in cavity 2. Check its readings first.",
@@ -327,16 +328,21 @@ test "a height gets no concession while a mistyped floor holds back its cut" {
   expect tab.count(css("#concessions")) == 0
 }
 
-test "a waiting dimension's weld is the suggestion, and its concession can be taken and stays" {
+test "a waiting cavity's request can be taken and stays, but only the other's is suggested" {
   tab = open_with(Setup { cavities: 2, shots: 1 }, height_and_mistyped_floor([[11.93], [12.07]]))
-  expect offered(tab) == ["Ask for a concession", "Weld 0.070"]
-  expect tab.texts(css(".ways button")) == ["Try this", "Try the suggestion"]
+  expect offered(tab) == ["Ask for a concession", "Ask for a concession", "Weld 0.070"]
+  expect tab.texts(css(".ways li:has(.best) small"))
+    == ["The customer would have to accept 11.950 – 12.070 in cavity 2."]
   tab.click("Suggest a plan")
-  expect tab.texts(css("#steel-work dd"))[0] == "0 cuts, 1 weld" and unsettled(tab) == "2"
+  expect tab.texts(css("#steel-work dd"))[0] == "0 cuts, 0 welds" and unsettled(tab) == "2"
+  expect tab.texts(css(".ways button")) == ["Try this", "Try this"]
 
-  tab.click(css(".ways button"))
+  tab.click(
+    "Try: Ask for a concession. The customer would have to accept 11.930 – 12.050 in cavity 1."
+  )
   tab.click("Suggest the rest")
-  expect tab.is_visible("Withdraw the concession") and unsettled(tab) == "1"
+  expect tab.is_visible("The customer is asked to accept 11.930 – 12.070 in all cavities.")
+  expect unsettled(tab) == "1"
 }
 
 fn errors(tab: BrowserTab) -> List<Text> { tab.texts(css(".lane .error")) }

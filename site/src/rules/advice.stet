@@ -1,12 +1,13 @@
 // What the page suggests: the ways to settle one dimension, and a plan for the whole part.
 import ./dimension { Dimension }
 import ./doubt {
-  avoids_doubts, is_doubtful_anywhere, is_premature, keeps_doubtful_concessions,
-  keeps_doubtful_work, keeps_waiting_concessions,
+  avoids_doubts, is_doubtful, is_premature, keeps_doubtful_concessions, keeps_doubtful_work,
+  keeps_waiting_concessions,
 }
-import ./fix { Advice, Fix, Obstacle, SteelWork, applied }
+import ./fix { Advice, Fix, Obstacle, Request, SteelWork, applied }
 import ./forecast { Forecast }
 import ./plan { Plan, ProcessChange }
+import ./requests
 import ./safety {
   concedes_nothing_critical, is_harmless, keeps_steel_sizes_real, keeps_unmeasured_work,
 }
@@ -19,18 +20,14 @@ pub type ProcessRange = Percent where 0 <= it <= 1, "must be from 0 to 1"
 // From the cheapest to the last resort.
 pub type Cost = free | cut | small_concession | weld | large_concession
 
-// A customer is likely to accept a miss of up to a quarter of the tolerance.
 pub fn cost_of(fix: Fix, forecast: Forecast, target: Dimension) -> Cost {
   match fix {
     :steel(work) if work.removal > 0 => :cut
     :steel(work) if work.removal < 0 => :weld
     :steel(_) | :process(_) => :free
-    :concession(_) => {
-      is_small = target.samples.all(sample => {
-        target.limits.miss(forecast.size(target, sample)).abs() * 4 <= target.limits.width()
-      })
-
-      if is_small { :small_concession } else { :large_concession }
+    :concession(request) => {
+      is_large = requests.large_cavities(forecast, target).any(it => request.cavities.has(it))
+      if is_large { :large_concession } else { :small_concession }
     }
   }
 }
@@ -40,6 +37,13 @@ pub fn packing_room(forecast: Forecast, range: ProcessRange) -> Percent {
   min(Percent(range), Percent(forecast.shrinkage))
 }
 
+// The cavities that a change of process has to bring in. The requested ones count only when there
+// are no others.
+fn process_cavities(forecast: Forecast, target: Dimension) -> List<Int> {
+  unsettled = forecast.unsettled_cavities(target)
+  if unsettled.is_empty() { forecast.conceded_cavities(target) } else { unsettled }
+}
+
 // Of the settings that settle `target` and harm nothing, this takes the middle one.
 fn process_proposal(
   dimensions: [Dimension],
@@ -47,10 +51,13 @@ fn process_proposal(
   target: Dimension,
   range: ProcessRange,
 ) -> Advice {
+  cavities = process_cavities(forecast, target)
+  samples = target.samples.filter(sample => cavities.has(sample.cavity))
   var settling = List<Fix>()
   for step in -packing_room(forecast, range).units..=range.units {
     fix = Fix.process(ProcessChange(Percent.units(step)))
-    if applied(forecast, fix).misses(target).is_empty() { settling.push(fix) }
+    after = applied(forecast, fix)
+    if samples.all(sample => after.passes(target, sample)) { settling.push(fix) }
   }
 
   gentlest = settling.min_by(fix => applied(forecast, fix).plan.process.abs())
@@ -65,19 +72,22 @@ fn proposals(
   target: Dimension,
   range: ProcessRange,
 ) -> List<Advice> {
-  if forecast.misses(target).is_empty() { return [] }
+  (unsettled, conceded) = (forecast.unsettled_cavities(target), forecast.conceded_cavities(target))
+  if unsettled.is_empty() and conceded.is_empty() { return [] }
 
   // Its own steel comes first, wherever the drawing lists it.
   sources =
     dimensions.filter(it => it.has_own_steel() and target.moves_with(it.id)).map(it => it.id)
-  var found = sources
-    .sorted_by(id => id != target.id)
-    .flat_map(source => steel_search.proposals(dimensions, forecast, target, source))
+
+  // Work in a requested cavity is offered by itself, since it's never the suggestion.
+  var found = sources.sorted_by(id => id != target.id).flat_map(source => {
+    steel_search.proposals(dimensions, forecast, target, source, unsettled)
+      + steel_search.proposals(dimensions, forecast, target, source, conceded)
+  })
 
   if found.is_empty() { found.push(:closed(:no_steel)) }
   found.push(process_proposal(dimensions, forecast, target, range))
-  found.push(if target.is_critical { :closed(:critical) } else { :open(:concession(target.id)) })
-  found
+  found + requests.proposals(dimensions, forecast, target)
 }
 
 // What has to hold of a plan that the page's own advice has changed.
@@ -130,6 +140,14 @@ spec fn is_modest(dimensions: [Dimension], work: SteelWork, after: Forecast) -> 
   }
 }
 
+spec fn may_be_asked(dimensions: [Dimension], request: Request) -> Bool {
+  every it in dimensions {
+    every cavity in request.cavities {
+      if it.id == request.id { not it.is_critical and not is_doubtful(it, cavity) }
+    }
+  }
+}
+
 // The open ways come first, from the cheapest. There are none at all if `target` has no misses.
 pub fn ways_to_settle(
   dimensions: [Dimension],
@@ -154,8 +172,8 @@ pub fn ways_to_settle(
     }
   }
 
-  claim every it in dimensions {
-    if is_doubtful_anywhere(it) { not result.has(:open(:concession(it.id))) }
+  claim every advice in result {
+    if advice is :open(:concession(request)) { may_be_asked(dimensions, request) }
   }
 
   // So a way that's offered isn't refused when it's taken.
@@ -173,19 +191,39 @@ pub fn ways_to_settle(
   ways
 }
 
-// Which of `ways` to mark as the suggestion. It's the first that's open and needn't wait.
-pub fn suggestion_among(ways: [Advice], dimensions: [Dimension], forecast: Forecast) -> Size? {
+// Which of `ways` to mark as the suggestion. It's the first that's open, needed and needn't wait.
+pub fn suggestion_among(
+  ways: [Advice],
+  dimensions: [Dimension],
+  forecast: Forecast,
+  target: Dimension,
+) -> Size? {
   claim if result is some(at) {
     ways[at] is :open(fix) and not is_premature(dimensions, forecast, fix)
   }
 
-  ways.find_where(advice => advice is :open(fix) and not is_premature(dimensions, forecast, fix))
+  unsettled = forecast.unsettled_cavities(target)
+  ways.find_where(advice => {
+    advice is :open(fix)
+      and needed_part(fix, unsettled) == some(fix)
+      and not is_premature(dimensions, forecast, fix)
+  })
 }
 
-// Whether `target` still has a miss that the fix is meant for.
-fn is_needed(fix: Fix, forecast: Forecast, target: Dimension) -> Bool {
-  if forecast.is_conceded(target) { return false }
-  forecast.misses(target).any(sample => fix is not :steel(work) or work.cavities.has(sample.cavity))
+// The fix, for just those of its cavities that are still unsettled.
+fn needed_part(fix: Fix, unsettled: [Int]) -> Fix? {
+  cavities: List<Int> = match fix {
+    :steel(work) => work.cavities.filter(it => unsettled.has(it))
+    :process(_) => unsettled
+    :concession(request) => request.cavities.filter(it => unsettled.has(it))
+  }
+
+  if cavities.is_empty() { return none }
+  match fix {
+    :steel(work) => Fix.steel(SteelWork { ..work, cavities })
+    :process(_) => fix
+    :concession(request) => Fix.concession(Request { ..request, cavities })
+  }
 }
 
 // Takes each way to settle `target` that's still needed and costs no more than `budget`.
@@ -201,9 +239,9 @@ fn settle(
 
   var forecast = copy start
   for advice in ways_to_settle(dimensions, start, target, range) {
-    :open(fix) = advice else continue
-    is_affordable = Int(cost_of(fix, start, target)) <= Int(budget)
-    if not is_affordable or not is_needed(fix, forecast, target) { continue }
+    :open(offered) = advice else continue
+    if Int(cost_of(offered, start, target)) > Int(budget) { continue }
+    fix = needed_part(offered, forecast.unsettled_cavities(target)) else continue
     if is_premature(dimensions, forecast, fix) { continue }
 
     // Two fixes that are each safe may not be safe together, so each is checked again in its turn.

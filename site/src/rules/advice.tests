@@ -1,6 +1,6 @@
 import ./dimension { Kind, Link, Share }
 import ./fix { SteelWork }
-import ./fixtures { measured, with_steel }
+import ./fixtures { measured, request, with_steel }
 import ./plan { Plan }
 import ./units { Length, Mm }
 
@@ -11,11 +11,11 @@ fn steel(removal: Mm) -> Fix { :steel(SteelWork { source: 1, cavities: [1], remo
 test "the ways come from the cheapest, and a near miss is conceded before it's welded" {
   long = measured(1, :outer, 99.9, 100.1, [[100.12]])
   expect ways_to_settle([long], untouched, long, 0.1)
-    == [:open(:process(0.06)), :open(:concession(1)), :open(steel(-0.12))]
+    == [:open(:process(0.06)), :open(request(1, [1])), :open(steel(-0.12))]
 
   far = measured(1, :outer, 99.9, 100.1, [[100.3]])
   expect ways_to_settle([far], untouched, far, 0.1)
-    == [:open(steel(-0.3)), :open(:concession(1)), :closed(:beyond_process)]
+    == [:open(steel(-0.3)), :open(request(1, [1])), :closed(:beyond_process)]
 }
 
 test "the process isn't changed if that would push another dimension out" {
@@ -47,7 +47,7 @@ test "two cuts that each fit a shared wall aren't both made in full" {
   wall = Dimension { ..measured(3, :outer, 1.95, 2.05, [[2]]), links, steel_name: none }
   settled = settle_all([outside, inside, wall], untouched, 0)
   expect settled.plan.removal(1, 1) == 0.08 and settled.plan.removal(2, 1) == 0
-  expect settled.is_conceded(inside) and settled.misses(wall).is_empty()
+  expect settled.is_conceded(inside, 1) and settled.misses(wall).is_empty()
 }
 
 test "a suggestion doesn't take back or change what was planned for a doubtful dimension" {
@@ -55,7 +55,7 @@ test "a suggestion doesn't take back or change what was planned for a doubtful d
   overcut = applied(untouched, steel(0.5))
   expect settle_all([length], overcut, 0.1) == overcut
 
-  conceded = applied(overcut, :concession(1))
+  conceded = applied(overcut, request(1, [1]))
   expect settle_all([length], conceded, 0.1) == conceded
 }
 
@@ -68,7 +68,7 @@ test "a mistyped drawing limit doesn't have a core pin cut to nothing" {
 test "nor does a slip in a limit that's too small to be doubted" {
   hole = with_steel(measured(1, :hole, 0.01, 0.03, [[0.42]]), [0.4])
   expect ways_to_settle([hole], untouched, hole, 0)
-    == [:open(:concession(1)), :closed(:too_deep([1])), :closed(:beyond_process)]
+    == [:open(request(1, [1])), :closed(:too_deep([1])), :closed(:beyond_process)]
   expect settle_all([hole], untouched, 0).plan.removals.is_empty()
   expect objection_to([hole], untouched, steel(0.4)) == some(:too_deep([1]))
   expect objection_to([hole], untouched, steel(0.399)) is none
@@ -140,7 +140,7 @@ test "each open way settles what it's for" (cavities: [Cavity; 3], share: Share)
   for target in dimensions {
     for advice in ways_to_settle(dimensions, start, target, 0.1) {
       :open(fix) = advice else continue
-      expect not is_needed(fix, applied(start, fix), target)
+      expect needed_part(fix, applied(start, fix).unsettled_cavities(target)) is none
     }
   }
 }
@@ -152,7 +152,7 @@ test "a suggested plan settles everything, and fails no good part" (
   dimensions = part(cavities, share)
   settled = settle_all(dimensions, Forecast { shrinkage: 0.6 }, 0.1)
   for it in dimensions {
-    expect settled.misses(it).is_empty() or settled.is_conceded(it)
+    expect settled.misses(it).all(miss => settled.is_conceded(it, miss.cavity))
     expect settled.misses(it).all(sample => it.failing_samples().has(sample))
   }
 }
@@ -198,6 +198,16 @@ fn worked(ways: [Advice]) -> List<(Int, Int)> {
   places.sorted()
 }
 
+// The same for the requests that the open ways would make.
+fn asked(ways: [Advice]) -> List<(Int, Int)> {
+  var places = List<(Int, Int)>()
+  for advice in ways {
+    if advice is :open(:concession(wish)) { places.append(wish.cavities.map(it => (wish.id, it))) }
+  }
+
+  places.sorted()
+}
+
 type OneOfThree = Int where 1 <= it <= 3
 
 test "a mistyped steel size holds back the steel work that would reach it, and nothing else" (
@@ -224,12 +234,11 @@ test "a mistyped steel size holds back the steel work that would reach it, and n
     expect worked(ways) == worked(usual).filter(place => not held.has(place))
     expect ways.filter(it => it is :open(:process(_)))
       == usual.filter(it => it is :open(:process(_)))
-    concession = Advice.open(:concession(target.id))
-    expect ways.has(concession) == (usual.has(concession) and target.id != slipped_id)
+    expect asked(ways) == asked(usual).filter(place => place != (slipped_id, slipped_cavity))
   }
 }
 
-test "a slip leaves each dimension that it holds back to wait, and the rest are all settled" (
+test "a slip leaves each dimension that it holds back to wait in that cavity, and the rest are all settled" (
   cavities: [Cavity; 3],
   share: Share,
   slipped_id: OneOfThree,
@@ -241,10 +250,44 @@ test "a slip leaves each dimension that it holds back to wait, and the rest are 
   for it in slipped {
     // The wall shares steel with both of the others, which share none with each other.
     shares_steel = it.id == slipped_id or it.id == 3 or slipped_id == 3
-    if shares_steel and settled.misses(it).any(miss => miss.cavity == slipped_cavity) {
-      expect not settled.is_conceded(it)
-    } else if it.id != slipped_id {
-      expect settled.misses(it).is_empty() or settled.is_conceded(it)
+    for miss in settled.misses(it) {
+      is_held = shares_steel and miss.cavity == slipped_cavity
+      expect settled.is_conceded(it, miss.cavity) == not is_held
     }
   }
+}
+
+test "a quarter of the tolerance is small and a micron more is large, in any shot of a cavity" {
+  length = measured(1, :outer, 19.95, 20.05, [[20], [20.075], [20.06, 20.076], [19.925], [19.924]])
+  expect ways_to_settle([length], untouched, length, 0).filter(it => it is :open(:concession(_)))
+    == [:open(request(1, [2, 4])), :open(request(1, [3, 5]))]
+}
+
+test "a requested cavity's weld is offered by itself, and is never suggested" {
+  length = measured(1, :outer, 19.95, 20.05, [[20.1], [20.1]])
+  start = applied(untouched, request(1, [1]))
+  ways = ways_to_settle([length], start, length, 0)
+  second = Fix.steel(SteelWork { source: 1, cavities: [2], removal: -0.1 })
+  expect ways[..3] == [:open(second), :open(steel(-0.1)), :open(request(1, [2]))]
+  settled = settle_all([length], start, 0)
+  expect settled == applied(start, second)
+
+  left = ways_to_settle([length], settled, length, 0)
+  expect left[0] == :open(steel(-0.1)) and suggestion_among(left, [length], settled, length) is none
+}
+
+test "the process can settle one cavity, though it can't bring in another that's requested" {
+  long = measured(1, :outer, 99.9, 100.1, [[100.12], [100.3]])
+  expect ways_to_settle([long], untouched, long, 0.1).has(:closed(:beyond_process))
+  start = applied(untouched, request(1, [2]))
+  expect settle_all([long], start, 0.1) == applied(start, :process(0.06))
+}
+
+test "a cavity that a linked weld leaves barely out is requested, and not welded with the next" {
+  height = measured(1, :outer, 11.95, 12.05, [[12.1], [12]])
+  links = [Link { source: 1, share: 20 }]
+  floor = Dimension { ..measured(2, :outer, 1.45, 1.55, [[1.59], [1.58]]), links }
+  settled = settle_all([height, floor], untouched, 0)
+  expect settled.plan.concessions == Set.of([(2, 1)])
+  expect settled.plan.removals.keys().sorted() == [(1, 1), (2, 2)]
 }

@@ -29,10 +29,6 @@ pub spec fn is_doubtful(dimension: Dimension, cavity: Int) -> Bool {
   any it in dimension.samples { it.cavity == cavity and is_suspect(dimension, it) }
 }
 
-pub spec fn is_doubtful_anywhere(dimension: Dimension) -> Bool {
-  any it in dimension.samples { is_doubtful(dimension, it.cavity) }
-}
-
 // Each depth that reaches a dimension where it's doubtful, directly or through a link, is
 // unchanged.
 pub spec fn keeps_doubtful_work(dimensions: [Dimension], before: Plan, after: Plan) -> Bool {
@@ -47,11 +43,11 @@ pub spec fn keeps_doubtful_work(dimensions: [Dimension], before: Plan, after: Pl
   }
 }
 
-// A concession for a doubtful dimension is neither added nor withdrawn.
+// Where a dimension is doubtful, a request for it is neither added nor withdrawn.
 pub spec fn keeps_doubtful_concessions(dimensions: [Dimension], before: Plan, after: Plan) -> Bool {
   every it in dimensions {
-    if is_doubtful_anywhere(it) {
-      after.concessions.has(it.id) == before.concessions.has(it.id)
+    every cavity: Int {
+      if is_doubtful(it, cavity) { after.asks(it.id, cavity) == before.asks(it.id, cavity) }
     }
   }
 }
@@ -63,7 +59,8 @@ pub spec fn avoids_doubts(dimensions: [Dimension], fix: Fix) -> Bool {
       :steel(work) => not it.moves_with(work.source)
         or every cavity in work.cavities { not is_doubtful(it, cavity) }
       :process(_) => true
-      :concession(id) => id != it.id or not is_doubtful_anywhere(it)
+      :concession(request) => request.id != it.id
+        or every cavity in request.cavities { not is_doubtful(it, cavity) }
     }
   }
 }
@@ -77,22 +74,28 @@ spec fn is_held_back(dimensions: [Dimension], target: Dimension, cavity: Int) ->
   }
 }
 
-// A dimension waits while it's held back in a cavity where it's still out of limits.
-pub spec fn is_waiting(dimensions: [Dimension], forecast: Forecast, target: Dimension) -> Bool {
-  any it in target.samples {
-    is_held_back(dimensions, target, it.cavity) and not forecast.passes(target, it)
-  }
+// A dimension waits in a cavity where it's held back and still out of limits.
+pub spec fn is_waiting(
+  dimensions: [Dimension],
+  forecast: Forecast,
+  target: Dimension,
+  cavity: Int,
+) -> Bool {
+  is_held_back(dimensions, target, cavity)
+    and any it in target.samples { it.cavity == cavity and not forecast.passes(target, it) }
 }
 
-// A dimension that's waiting after the change has a concession just if it had one before.
+// Wherever a dimension is waiting after the change, it has a request just if it had one before.
 pub spec fn keeps_waiting_concessions(
   dimensions: [Dimension],
   before: Forecast,
   after: Forecast,
 ) -> Bool {
   every it in dimensions {
-    if is_waiting(dimensions, after, it) {
-      after.plan.concessions.has(it.id) == before.plan.concessions.has(it.id)
+    every cavity: Int {
+      if is_waiting(dimensions, after, it, cavity) {
+        after.plan.asks(it.id, cavity) == before.plan.asks(it.id, cavity)
+      }
     }
   }
 }
@@ -236,10 +239,14 @@ pub fn obstacle_to(dimensions: [Dimension], fix: Fix) -> Obstacle? {
   match fix {
     :steel(work) => :doubtful_steel(try holds_on(dimensions, work.source, work.cavities).first())
     :process(_) => none
-    :concession(id) => {
-      conceded =
-        try dimensions.first_where(it => it.id == id and not doubtful_cavities(it).is_empty())
-      :doubtful_limits(doubtful_cavities(conceded))
+    :concession(request) => {
+      for it in dimensions {
+        if it.id != request.id { continue }
+        doubtful = doubtful_cavities(it).filter(cavity => request.cavities.has(cavity))
+        if not doubtful.is_empty() { return :doubtful_limits(doubtful) }
+      }
+
+      none
     }
   }
 }
@@ -264,19 +271,33 @@ fn held_back_cavities(dimensions: [Dimension], target: Dimension) -> List<Int> {
   held
 }
 
-fn waits(dimensions: [Dimension], forecast: Forecast, target: Dimension) -> Bool {
-  claim result == is_waiting(dimensions, forecast, target)
-
-  held = held_back_cavities(dimensions, target)
-  target.samples.any(it => held.has(it.cavity) and not forecast.passes(target, it))
-}
-
-// A waiting dimension's concession is offered but not suggested, since the work that's held back
-// may make it needless.
-pub fn is_premature(dimensions: [Dimension], forecast: Forecast, fix: Fix) -> Bool {
-  claim result == any it in dimensions {
-    fix == :concession(it.id) and is_waiting(dimensions, forecast, it)
+pub fn waiting_cavities(
+  dimensions: [Dimension],
+  forecast: Forecast,
+  target: Dimension,
+) -> List<Int> {
+  claim every cavity: Int {
+    result.has(cavity) == is_waiting(dimensions, forecast, target, cavity)
   }
 
-  fix is :concession(id) and dimensions.any(it => it.id == id and waits(dimensions, forecast, it))
+  held = held_back_cavities(dimensions, target)
+  distinct_cavities(
+    target.samples.filter(it => held.has(it.cavity) and not forecast.passes(target, it))
+  )
+}
+
+// A request in a waiting cavity is offered but not suggested, since the work that's held back may
+// make it needless.
+pub fn is_premature(dimensions: [Dimension], forecast: Forecast, fix: Fix) -> Bool {
+  claim result
+    == (fix is :concession(request) and any it in dimensions {
+      it.id == request.id
+        and any cavity in request.cavities { is_waiting(dimensions, forecast, it, cavity) }
+    })
+
+  :concession(request) = fix else return false
+  dimensions.any(it => {
+    it.id == request.id
+      and waiting_cavities(dimensions, forecast, it).any(cavity => request.cavities.has(cavity))
+  })
 }

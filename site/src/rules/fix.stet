@@ -5,7 +5,10 @@ import ./plan { ProcessChange, Removal, Work }
 // Work on the steel of the dimension `source`. It replaces whatever was planned there.
 pub data SteelWork { source: Int, cavities: List<Int>, removal: Removal }
 
-pub type Fix = steel(SteelWork) | process(ProcessChange) | concession(id: Int)
+// Asks the customer to accept the dimension `id` as it comes out in these cavities.
+pub data Request { id: Int, cavities: List<Int> }
+
+pub type Fix = steel(SteelWork) | process(ProcessChange) | concession(Request)
 
 // The steel of `source` would move the dimension that's named, in cavities where that's doubtful.
 pub data Hold { source: Int, name: Text, cavities: List<Int> }
@@ -34,14 +37,14 @@ pub fn applied(before: Forecast, fix: Fix) -> Forecast {
       result.plan.removal(work.source, it) == work.removal
     }
     :process(change) => result.plan.process == change
-    :concession(id) => result.plan.concessions.has(id)
+    :concession(request) => every it in request.cavities { result.plan.asks(request.id, it) }
   }
 
   var after = copy before
   match fix {
     :steel(work) => after.plan.set_removal(work.source, work.cavities, work.removal)
     :process(change) => after.plan.process = change
-    :concession(id) => after.plan.set_concession(id, true)
+    :concession(request) => after.plan.set_concession(request.id, request.cavities, true)
   }
 
   after

@@ -1,5 +1,6 @@
 // Small dimensions for the rules' tests to start from.
 import ./dimension { Dimension, Kind, Limits, Sample }
+import ./fix { Fix, Request }
 import ./plan { Plan }
 import ./units { Length }
 
@@ -27,10 +28,17 @@ pub fn with_steel(take dimension: Dimension, sizes: List<Length>) -> Dimension {
   dimension
 }
 
+pub fn request(id: Int, cavities: List<Int>) -> Fix { :concession(Request { id, cavities }) }
+
 // No plan, and then one for each kind of fix, for a part with two dimensions and two cavities.
 pub fn plans() -> List<Plan> {
   var worked = Plan {}
   worked.set_removal(1, [1], 0.1)
   worked.set_removal(1, [2], -0.1)
-  [Plan {}, worked, Plan { process: 0.1 }, Plan { concessions: Set.of([1, 2]) }]
+  [
+    Plan {},
+    worked,
+    Plan { process: 0.1 },
+    Plan { concessions: Set.of([(1, 1), (1, 2), (2, 1), (2, 2)]) },
+  ]
 }

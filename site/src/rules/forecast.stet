@@ -1,5 +1,5 @@
 // What the next trial's parts should measure, if a plan is carried out.
-import ./dimension { Dimension, Limits, Link, Sample }
+import ./dimension { Dimension, Limits, Link, Sample, distinct_cavities }
 import ./plan { Plan, growth_from }
 import ./units { Mm, Percent, divide_rounded, is_nearest, whole }
 
@@ -83,17 +83,21 @@ pub fn Forecast.misses(self, dimension: Dimension) -> List<Sample> {
   dimension.samples.filter(sample => not @passes(dimension, sample))
 }
 
-// The drawing's limits, widened just enough to take in every sample after the plan.
-pub fn Forecast.limits_needed(self, dimension: Dimension) -> (Mm, Mm) {
-  claim every it in dimension.samples { result.0 <= @size(dimension, it) <= result.1 }
+// The drawing's limits, widened just enough to take in these cavities' samples after the plan.
+pub fn Forecast.limits_needed(self, dimension: Dimension, cavities: [Int]) -> (Mm, Mm) {
+  claim every it in dimension.samples {
+    if cavities.has(it.cavity) { result.0 <= @size(dimension, it) <= result.1 }
+  }
+
   claim result.0 <= dimension.limits.lower and result.1 >= dimension.limits.upper
   claim result.0 == dimension.limits.lower
-    or any it in dimension.samples { @size(dimension, it) == result.0 }
+    or any it in dimension.samples { cavities.has(it.cavity) and @size(dimension, it) == result.0 }
   claim result.1 == dimension.limits.upper
-    or any it in dimension.samples { @size(dimension, it) == result.1 }
+    or any it in dimension.samples { cavities.has(it.cavity) and @size(dimension, it) == result.1 }
 
   var lower = Mm(dimension.limits.lower), upper = Mm(dimension.limits.upper)
   for sample in dimension.samples {
+    if not cavities.has(sample.cavity) { continue }
     lower = min(lower, @size(dimension, sample))
     upper = max(upper, @size(dimension, sample))
   }
@@ -102,8 +106,26 @@ pub fn Forecast.limits_needed(self, dimension: Dimension) -> (Mm, Mm) {
 }
 
 // A dimension that has since been marked critical isn't conceded, whatever the plan says.
-pub fn Forecast.is_conceded(self, dimension: Dimension) -> Bool {
-  @plan.concessions.has(dimension.id) and not dimension.is_critical
+pub fn Forecast.is_conceded(self, dimension: Dimension, cavity: Int) -> Bool {
+  @plan.asks(dimension.id, cavity) and not dimension.is_critical
+}
+
+// The misses that a request covers.
+pub fn Forecast.conceded(self, dimension: Dimension) -> List<Sample> {
+  @misses(dimension).filter(sample => @is_conceded(dimension, sample.cavity))
+}
+
+// The misses that still need a fix or a request.
+pub fn Forecast.unsettled(self, dimension: Dimension) -> List<Sample> {
+  @misses(dimension).filter(sample => not @is_conceded(dimension, sample.cavity))
+}
+
+pub fn Forecast.conceded_cavities(self, dimension: Dimension) -> List<Int> {
+  distinct_cavities(@conceded(dimension))
+}
+
+pub fn Forecast.unsettled_cavities(self, dimension: Dimension) -> List<Int> {
+  distinct_cavities(@unsettled(dimension))
 }
 
 // The toolroom is never sent the wrong way, or less far than its job says. Only opposite work on

@@ -15,8 +15,8 @@ pub data Plan {
   // By the dimension's id and the cavity. Steel that's left alone has no entry.
   removals: Map<(Int, Int), Removal> = Map(),
   process: ProcessChange = 0,
-  // The ids of the dimensions that the customer is asked to accept as they come out.
-  concessions: Set<Int> = Set(),
+  // Each dimension's id and cavity that the customer is asked to accept as it comes out.
+  concessions: Set<(Int, Int)> = Set(),
 }
 
 pub fn Plan.removal(self, id: Int, cavity: Int) -> Mm { @removals.get((id, cavity)) else 0 }
@@ -47,8 +47,22 @@ pub fn Plan.set_removal(edit self, id: Int, cavities: [Int], removal: Removal) {
   }
 }
 
-pub fn Plan.set_concession(edit self, id: Int, is_asked: Bool) {
-  if is_asked { _ = @concessions.add(id) } else { _ = @concessions.swap_remove(id) }
+pub fn Plan.asks(self, id: Int, cavity: Int) -> Bool { @concessions.has((id, cavity)) }
+
+pub fn Plan.set_concession(edit self, id: Int, cavities: [Int], is_asked: Bool) {
+  claim every other: Int {
+    every cavity: Int {
+      if other != id or not cavities.has(cavity) {
+        @asks(other, cavity) == old @asks(other, cavity)
+      }
+    }
+  }
+
+  claim every cavity in cavities { @asks(id, cavity) == is_asked }
+
+  for cavity in cavities {
+    if is_asked { @concessions.add((id, cavity)) } else { @concessions.swap_remove((id, cavity)) }
+  }
 }
 
 pub fn Plan.clear_steel(edit self, id: Int) { @removals.retain((place, _) => place.0 != id) }

@@ -24,8 +24,8 @@ spec fn passes_after(forecast: Forecast, dimension: Dimension, sample: Sample) -
   is_within(dimension, forecast.size(dimension, sample))
 }
 
-spec fn has_concession(forecast: Forecast, dimension: Dimension) -> Bool {
-  forecast.plan.concessions.has(dimension.id) and not dimension.is_critical
+spec fn has_concession(forecast: Forecast, dimension: Dimension, sample: Sample) -> Bool {
+  forecast.plan.concessions.has((dimension.id, sample.cavity)) and not dimension.is_critical
 }
 
 // What each label tells the reader about a sample.
@@ -41,9 +41,9 @@ spec fn is_true_of(
     :unmeasured => false
     :passes => before and after
     :fixed => not before and after
-    :conceded => not after and has_concession(forecast, dimension)
-    :unsettled => not before and not after and not has_concession(forecast, dimension)
-    :pushed_out => before and not after and not has_concession(forecast, dimension)
+    :conceded => not after and has_concession(forecast, dimension, sample)
+    :unsettled => not before and not after and not has_concession(forecast, dimension, sample)
+    :pushed_out => before and not after and not has_concession(forecast, dimension, sample)
   }
 }
 
@@ -59,7 +59,8 @@ pub fn sample_outcome(forecast: Forecast, dimension: Dimension, sample: Sample) 
   claim is_true_of(result, forecast, dimension, sample)
 
   passed = dimension.limits.accepts(sample.size)
-  outcome_from(passed, forecast.passes(dimension, sample), forecast.is_conceded(dimension))
+  is_conceded = forecast.is_conceded(dimension, sample.cavity)
+  outcome_from(passed, forecast.passes(dimension, sample), is_conceded)
 }
 
 // A dimension stands as its worst sample does.
@@ -74,7 +75,11 @@ pub fn outcome(forecast: Forecast, dimension: Dimension) -> Outcome {
   claim (result == :fixed) == (not all_passed and all_will_pass)
   claim (result == :passes) == (all_passed and all_will_pass and not dimension.samples.is_empty())
   claim (result == :unmeasured) == dimension.samples.is_empty()
-  claim (result == :conceded) == (not all_will_pass and has_concession(forecast, dimension))
+  spec all_settled = every it in dimension.samples {
+    passes_after(forecast, dimension, it) or has_concession(forecast, dimension, it)
+  }
+
+  claim (result == :conceded) == (not all_will_pass and all_settled)
   claim (result == :pushed_out)
     == any it in dimension.samples { is_true_of(:pushed_out, forecast, dimension, it) }
 
@@ -198,8 +203,8 @@ spec fn is_in(group: Group, forecast: Forecast, dimension: Dimension, sample: Sa
   match group {
     :listed => not before or not after
     :failed => not before
-    :unsettled => not after and not has_concession(forecast, dimension)
-    :conceded => not after and has_concession(forecast, dimension)
+    :unsettled => not after and not has_concession(forecast, dimension, sample)
+    :conceded => not after and has_concession(forecast, dimension, sample)
     :pushed_out => before and not after
   }
 }

@@ -6,7 +6,7 @@ const length = measured(1, :outer, 9.95, 10.05, [[9.94, 10, 10.03]])
 fn cut(depth: Removal, is_conceded: Bool = false) -> Forecast {
   var forecast = Forecast { shrinkage: 0 }
   forecast.plan.set_removal(1, [1], depth)
-  forecast.plan.set_concession(1, is_conceded)
+  forecast.plan.set_concession(1, [1], is_conceded)
   forecast
 }
 
@@ -35,4 +35,11 @@ test "a concession settles a miss, unless the dimension is critical" {
   asked = cut(0, is_conceded: true)
   expect outcome(asked, length) == :conceded
   expect outcome(asked, Dimension { ..length, is_critical: true }) == :unsettled
+}
+
+test "a request covers its own cavity, and no other" {
+  pair = measured(1, :outer, 9.95, 10.05, [[9.94], [9.94]])
+  asked = cut(0, is_conceded: true)
+  expect failures([pair], asked).map(line => line.outcome) == [:conceded, :unsettled]
+  expect outcome(asked, pair) == :unsettled
 }

@@ -86,7 +86,9 @@ pub spec fn keeps_unmeasured_work(dimensions: [Dimension], before: Plan, after: 
 
 pub spec fn concedes_nothing_critical(dimensions: [Dimension], before: Plan, after: Plan) -> Bool {
   every it in dimensions {
-    if it.is_critical and after.concessions.has(it.id) { before.concessions.has(it.id) }
+    every cavity: Int {
+      if it.is_critical and after.asks(it.id, cavity) { before.asks(it.id, cavity) }
+    }
   }
 }
 
@@ -108,7 +110,7 @@ pub fn obstacle_to(dimensions: [Dimension], before: Forecast, fix: Fix) -> Obsta
       none
     }
     :process(_) => none
-    :concession(id) => if dimensions.any(it => it.id == id and it.is_critical) {
+    :concession(request) => if dimensions.any(it => it.id == request.id and it.is_critical) {
       :critical
     } else {
       none

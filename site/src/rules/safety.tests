@@ -1,6 +1,6 @@
 import ./dimension { Link }
 import ./fix { SteelWork }
-import ./fixtures { measured }
+import ./fixtures { measured, request }
 import ./plan { Removal }
 import ./units { Length }
 
@@ -40,6 +40,6 @@ test "steel work is ruled out only in a cavity where a dimension that it moves h
 
 test "a concession is ruled out only for a critical dimension" {
   critical = [Dimension { ..floor_of([1.6]), is_critical: true }]
-  expect obstacle_to(critical, cut(0), :concession(2)) == some(:critical)
-  expect obstacle_to(critical, cut(0), :concession(1)) is none
+  expect obstacle_to(critical, cut(0), request(2, [1])) == some(:critical)
+  expect obstacle_to(critical, cut(0), request(1, [1])) is none
 }

@@ -1,6 +1,6 @@
 // Finds how much steel to cut or add, to bring a dimension in without harming those linked to it.
 import ./diagnosis
-import ./dimension { Dimension, Sample, distinct_cavities }
+import ./dimension { Dimension, Sample }
 import ./doubt
 import ./fix { Advice, SteelWork }
 import ./forecast { Forecast }
@@ -128,8 +128,8 @@ pub fn proposals(
   forecast: Forecast,
   target: Dimension,
   source: Int,
+  failing: [Int],
 ) -> List<Advice> {
-  failing = distinct_cavities(forecast.misses(target))
   holds = doubt.holds_on(dimensions, source, failing)
   free = failing.filter(cavity => not holds.any(hold => hold.cavities.has(cavity)))
   search_in_groups(dimensions, forecast, target, source, free)

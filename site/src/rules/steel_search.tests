@@ -4,7 +4,9 @@ import ./fixtures { measured, with_steel }
 import ./units { Length }
 
 fn advice_for(dimensions: List<Dimension>, target: Int = 0) -> List<Advice> {
-  proposals(dimensions, Forecast { shrinkage: 0 }, dimensions[target], 1)
+  untouched = Forecast { shrinkage: 0 }
+  failing = untouched.unsettled_cavities(dimensions[target])
+  proposals(dimensions, untouched, dimensions[target], 1, failing)
 }
 
 fn work(cavities: List<Int>, removal: Removal) -> SteelWork {

@@ -5,7 +5,7 @@ import ./dimension { Dimension, Sample }
 import ./doubt { keeps_waiting_concessions }
 import ./fix { Fix, applied }
 import ./forecast { Forecast, Shrinkage, finished_steel }
-import ./plan { Plan }
+import ./plan { Plan, ProcessChange, Removal }
 import ./shrinkage
 import ./units { Length }
 
@@ -42,7 +42,27 @@ pub type Trial {
   pub readonly plan: Plan = Plan {},
 }
 
-pub Trial is Json
+pub Trial is Json {
+  is_saved = true
+  version = 2
+
+  fn upgrade(take old: TrialV1) -> Trial {
+    var plan = Plan { removals: old.plan.removals, process: old.plan.process }
+    for id in old.plan.concessions { plan.set_concession(id, old.setup.cavity_numbers(), true) }
+    Trial { setup: old.setup, dimensions: old.dimensions, plan }
+  }
+}
+
+// A trial as it was saved when a concession covered every cavity of its dimension.
+data TrialV1 { setup: Setup, dimensions: List<Dimension>, plan: PlanV1 = PlanV1 {} }
+
+data PlanV1 {
+  removals: Map<(Int, Int), Removal> = Map(),
+  process: ProcessChange = 0,
+  concessions: Set<Int> = Set(),
+}
+
+pub TrialV1 is Json
 
 pub fn Trial.new(take setup: Setup) -> Trial { Trial { setup, dimensions: [] } }
 
@@ -179,7 +199,7 @@ fn Trial.drop_loose_ends(edit self) {
   }
 
   @plan.removals.retain(((id, cavity), _) => with_steel.has(id) and @setup.has_cavity(cavity))
-  @plan.concessions.retain(id => ids.has(id))
+  @plan.concessions.retain(((id, cavity)) => ids.has(id) and @setup.has_cavity(cavity))
   @plan.process = @plan.process.clamp(-@setup.process_range, @setup.process_range)
 }
 

@@ -1,6 +1,6 @@
 import ./dimension { Limits, Link }
 import ./fix { SteelWork }
-import ./fixtures { measured, with_steel }
+import ./fixtures { measured, request, with_steel }
 
 // A bore, and a wall that follows it, with a cut planned in the second of two cavities.
 fn bushing() -> Trial {
@@ -10,7 +10,7 @@ fn bushing() -> Trial {
   trial.define(Dimension { ..wall, links: [Link { source: 1, share: 50 }] })
   var plan = Plan { process: 0.1 }
   plan.set_removal(1, [2], 0.2)
-  plan.set_concession(1, true)
+  plan.set_concession(1, [1, 2], true)
   trial.set_plan(plan)
   trial
 }
@@ -40,7 +40,7 @@ test "a smaller setup says how many readings it would lose, and narrows the plan
   expect trial.readings_outside(smaller) == 6
   trial.set_setup(smaller)
   expect trial.readings_outside(smaller) == 0
-  expect trial.plan.removals.is_empty() and trial.plan.process == 0.05
+  expect trial.plan == Plan { process: 0.05, concessions: Set.of([(1, 1)]) }
 }
 
 test "recording a cavity replaces only that cavity, and a blank shot keeps the others' numbers" {
@@ -92,10 +92,10 @@ test "a fix that was offered before a slip was typed is refused after it" {
   var trial = Trial(Setup { cavities: 1 })
   trial.define(with_steel(measured(1, :outer, 19.95, 20.05, [[19.9]]), [20.1]))
   cut = Fix.steel(SteelWork { source: 1, cavities: [1], removal: 0.1 })
-  expect trial.with_fix(cut) != trial and trial.with_fix(:concession(1)) != trial
+  expect trial.with_fix(cut) != trial and trial.with_fix(request(1, [1])) != trial
 
   trial.record(1, 1, 2.01, [19.9])
-  expect trial.with_fix(cut) == trial and trial.with_fix(:concession(1)) == trial
+  expect trial.with_fix(cut) == trial and trial.with_fix(request(1, [1])) == trial
 }
 
 // Few ids and cavities, so that the edits often meet.

@@ -188,7 +188,9 @@ test "a question names each thing that would be lost, and a no keeps them all" {
   tab.type("Cavities", "3")
   tab.type(css("[name=process_range]"), "0.05")
   tab.click("Save")
-  expect tab.is_visible("Drop 32 measurements, planned steel work and some of the process change?")
+  expect tab.is_visible(
+    "Drop 32 measurements, planned steel work, 1 request and some of the process change?"
+  )
   tab.press("escape")
   expect tab.value("Cavities") == "3" and tab.is_disabled("Undo")
 }

@@ -1,8 +1,6 @@
 // The instructions for the toolroom, laid out as they're printed.
 import icons { Icon }
 import ../findings { loose_ends }
-import ../rules/dimension { distinct_cavities }
-import ../rules/review
 import ../rules/shrinkage
 import ../state
 import ../words
@@ -119,14 +117,14 @@ view ProcessChange() {
 }
 
 view Concessions() {
-  live conceded = state.dimensions.filter(it => review.outcome(state.forecast, it) == :conceded)
+  live conceded = state.dimensions.filter(it => not state.forecast.conceded(it).is_empty())
 
   if not @conceded.is_empty() {
     <h2><Term heading={:concessions}/></h2>
     <ul id="concessions">
       for dimension in @conceded {
-        (lower, upper) = state.forecast.limits_needed(dimension)
-        cavities = distinct_cavities(state.forecast.misses(dimension))
+        cavities = state.forecast.conceded_cavities(dimension)
+        (lower, upper) = state.forecast.limits_needed(dimension, cavities)
         <li>
           <b>{dimension.name}</b>
           ", {words.cavities(cavities, state.setup)}: accept {lower} – {upper} in place of {words.limits(dimension.limits)}."

@@ -5,32 +5,24 @@ import ../rules/advice { suggestion_among, ways_to_settle }
 import ../rules/dimension { Dimension }
 import ../rules/fix { Advice, Fix }
 import ../state
+import ../words
 
 pub view Ways(dimension: Dimension) {
-  live is_conceded = state.forecast.is_conceded(dimension)
   live ways = ways_to_settle(state.dimensions, state.forecast, dimension, state.setup.process_range)
-    .filter(advice => not (@is_conceded and is_about_conceding(advice)))
-  live best = suggestion_among(@ways, state.dimensions, state.forecast)
+  live best = suggestion_among(@ways, state.dimensions, state.forecast, dimension)
 
   <div class="stack settling" tabindex="-1">
     <Planned dimension={dimension}/>
     if not @ways.is_empty() {
-      <ul class="ways" aria-label="Ways to settle {dimension.name}">
+      // Pressing a card ends the typing of a size, which can change the cards. They're then drawn
+      // afresh, so that the release doesn't take a fix that nobody has read.
+      <ul key={@ways} class="ways" aria-label="Ways to settle {dimension.name}">
         for i, advice in @ways key i {
-          <Way
-            advice={advice}
-            dimension={dimension}
-            is_best={@best == some(i) and not @is_conceded}
-          />
+          <Way advice={advice} dimension={dimension} is_best={@best == some(i)}/>
         }
       </ul>
     }
   </div>
-}
-
-// Once a concession is in the plan, a card that offered or refused one would contradict it.
-fn is_about_conceding(advice: Advice) -> Bool {
-  advice is :open(:concession(_)) | :closed(:doubtful_limits(_))
 }
 
 view Way(advice: Advice, dimension: Dimension, is_best: Bool) {
@@ -73,7 +65,9 @@ fn icon_for(advice: Advice) -> icons.Drawing {
 
 view Planned(dimension: Dimension) {
   live has_steel_work = state.trial.plan.removals.any(((id, _), _) => id == dimension.id)
-  live is_conceded = state.forecast.is_conceded(dimension)
+  live requested =
+    state.setup.cavity_numbers().filter(it => state.forecast.is_conceded(dimension, it))
+  live conceded = state.forecast.conceded_cavities(dimension)
   live is_in_limits =
     not dimension.samples.is_empty() and state.forecast.misses(dimension).is_empty()
 
@@ -86,14 +80,16 @@ view Planned(dimension: Dimension) {
           "With this plan, every sample is within its limits."
         }
       </span>
-    } else if @is_conceded {
-      (lower, upper) = state.forecast.limits_needed(dimension)
-      <span class="status warning">"The customer is asked to accept {lower} – {upper}."</span>
+    } else if not @conceded.is_empty() {
+      (lower, upper) = state.forecast.limits_needed(dimension, @conceded)
+      <span class="status warning">
+        "The customer is asked to accept {lower} – {upper} in {words.cavities(@conceded, state.setup)}."
+      </span>
     }
-    if @is_conceded {
+    if not @requested.is_empty() {
       <button
         class="small"
-        on.click={state.change_plan(it => it.set_concession(dimension.id, false))}
+        on.click={state.change_plan(it => it.set_concession(dimension.id, @requested, false))}
       >
         "Withdraw the concession"
       </button>

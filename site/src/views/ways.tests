@@ -12,7 +12,7 @@ test "a suggested cut settles its dimension, and the linked wall still passes" {
     "Cut 0.110",
     "Cavity side walls, in all cavities.",
     "Ask for a concession",
-    "The customer would have to accept 41.881 – 42.050.",
+    "The customer would have to accept 41.881 – 42.050 in all cavities.",
     "No process change",
     "Nothing within ±0.10% of shrinkage brings every sample in.",
   ]
@@ -29,7 +29,7 @@ test "a cut that would push the floor out isn't offered, and a concession is" {
   tab.click("Work on Height")
   expect ways(tab)[..4] == [
     "Ask for a concession",
-    "The customer would have to accept 11.927 – 12.050.",
+    "The customer would have to accept 11.927 – 12.050 in all cavities.",
     "No cut",
     "Cavity floor, in all cavities: enough to settle this would leave Floor thickness out of limits.",
   ]
@@ -96,7 +96,7 @@ test "the browser keeps just the fix on the card, and then just the rest of the 
   plan.set_removal(7, [3], -0.065)
   plan.set_removal(8, [2], 0.035)
   plan.process = -0.07
-  plan.set_concession(5, true)
+  plan.set_concession(5, [1, 2, 3, 4], true)
   expect saved_plan(tab) == some(plan)
 }
 
@@ -121,4 +121,16 @@ test "a double click takes one way, and not the next that moves into its place" 
   expect tab.texts(css(".ways b"))[..2] == ["Cut 0.110", "Cut 0.150"]
   tab.double_click(css(".best"))
   expect tab.texts(css("#steel-work dd"))[0] == "1 cut, 0 welds"
+}
+
+test "a press on a card takes nothing if the size that was being typed replaces that card" {
+  tab = open_tab("/")
+  tab.type("Drag Cavity 2", "110")
+  tab.type("Steel size change for Cavity 1", "0.11")
+  tab.point_at(css(".best"), 10.0, 10.0)
+  tab.pointer_down()
+  tab.pointer_up()
+  var plan = Plan {}
+  plan.set_removal(1, [1, 2], 0.11)
+  expect saved_plan(tab) == some(plan)
 }
