@@ -1,5 +1,6 @@
 // Asking for a concession cavity by cavity, from the Corrections screen to the papers.
 import test_tabs { BrowserTab, css, open_tab }
+import ./rules/dimension { Dimension }
 import ./trial_pages {
   labels, listed, offers, on_sheet, open_file, open_part, open_saved, standing, the_four,
 }
@@ -62,4 +63,34 @@ test "an old concession covers every cavity, in the browser or in a file" {
   expect labels(tab) == ["Concession", "Concession", "Concession"]
   expect plan_on_sheet(tab)
     == ["Length, cavities 2, 3 and 4: accept 19.950 – 20.150 in place of 19.950 – 20.050."]
+
+  tab.click("Withdraw the request for cavity 4")
+  tab.reload()
+  expect labels(tab) == ["Concession", "Concession", "Unsettled"]
+  expect plan_on_sheet(tab)
+    == ["Length, cavities 2 and 3: accept 19.950 – 20.076 in place of 19.950 – 20.050."]
+  expect tab.is_visible("Withdraw the request for cavity 1")
+}
+
+test "a row asks for its own cavity, and the rest of the plan leaves that cavity's steel alone" {
+  tab = open_part([the_four()])
+  tab.click("Ask for a concession in cavity 4")
+  expect labels(tab) == ["Unsettled", "Unsettled", "Concession"]
+  expect tab.is_focused("Withdraw the request for cavity 4")
+  tab.click("Suggest the rest")
+  expect plan_on_sheet(tab) == [
+    "Weld 0.075 · Insert 1, cavity 3",
+    "Length, cavities 2 and 4: accept 19.950 – 20.150 in place of 19.950 – 20.050.",
+  ]
+}
+
+fn can_ask(tab: BrowserTab) -> List<Bool> {
+  List.filled_by(4, at => tab.is_visible("Ask for a concession in cavity {at + 1}"))
+}
+
+test "no row can ask where nothing misses, where there's a doubt, or for a critical dimension" {
+  expect can_ask(open_part([the_four()])) == [false, true, true, true]
+  expect can_ask(open_part([the_four(first: 2)])) == [false, true, true, true]
+  expect can_ask(open_part([Dimension { ..the_four(), is_critical: true }]))
+    == List.filled(4, false)
 }

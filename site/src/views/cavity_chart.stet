@@ -5,10 +5,12 @@ import ../rules/dimension { Dimension }
 import ../rules/doubt { doubtful_cavities }
 import ../rules/forecast { Forecast }
 import ../rules/plan { Removal, deepest, growth_from, removal_for }
+import ../rules/requests { cavities_to_offer }
 import ../rules/units { Mm }
 import ../scale { Scale }
 import ../state
 import ../words
+import ./cavity_concession { CavityConcession }
 import ./strip { Strip }
 import ./work_badge { WorkBadge }
 
@@ -16,6 +18,7 @@ pub view CavityChart(dimension: Dimension) {
   live found = diagnose(dimension)
   live odd = (@found?.odd_cavities() else []).map(it => it.cavity)
   live doubtful = doubtful_cavities(dimension)
+  live offered = cavities_to_offer(state.forecast, dimension)
 
   <div class="chart">
     <Heading dimension={dimension}/>
@@ -39,7 +42,11 @@ pub view CavityChart(dimension: Dimension) {
         error_kind="local"
         is_notable={@odd.has(cavity)}
         is_doubtful={@doubtful.has(cavity)}
-      />
+      >
+        if not dimension.is_critical {
+          <CavityConcession dimension={dimension} cavity={cavity} can_ask={@offered.has(cavity)}/>
+        }
+      </Lane>
     }
   </div>
 }
@@ -69,6 +76,7 @@ view Lane(
   error_kind: Str,
   is_notable: Bool,
   is_doubtful: Bool,
+  children: view(),
 ) {
   live samples = dimension.samples.filter(sample => cavities.has(sample.cavity))
   live removal = state.trial.plan.shared_removal(dimension.id, cavities)
@@ -120,6 +128,7 @@ view Lane(
         <span class="work"><WorkBadge removal={@removal else 0}/></span>
       </span>
     }
+    children()
   </div>
 }
 
