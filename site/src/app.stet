@@ -7,6 +7,7 @@ import widgets/tooltips
 import ./screen
 import ./state
 import ./views/corrections { Corrections }
+import ./views/customer_copy { CustomerCopy }
 import ./views/drawing { Drawing }
 import ./views/measurements { Measurements }
 import ./views/notice { Notice }
@@ -41,6 +42,7 @@ view Page() {
           :measurements => <Measurements/>
           :corrections => <Corrections/>
           :sheet => <Sheet/>
+          :customer => <CustomerCopy/>
         }
       </main>
     </tabs.Panel>

@@ -22,9 +22,10 @@ test "every screen fits a phone" {
   tab = open_tab("/")
   tab.click("Suggest a plan")
   tab.resize(360, 740)
-  for name in ["Drawing", "Measurements", "Toolroom sheet", "Corrections"] {
+  for name in ["Drawing", "Measurements", "Toolroom sheet", "Customer’s copy", "Corrections"] {
     tab.click(name)
     expect not tab.overflows_horizontally(css("html"))
+    expect not tab.overflows_horizontally(css("[role=tablist]"))
   }
 }
 

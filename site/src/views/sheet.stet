@@ -1,5 +1,4 @@
 // The instructions for the toolroom, laid out as they're printed.
-import icons { Icon }
 import ../findings { loose_ends }
 import ../rules/shrinkage
 import ../state
@@ -8,26 +7,17 @@ import ./doubts { Doubts }
 import ./failure_table { FailureTable }
 import ./job_card { JobCard }
 import ./odd_gaps { OddGaps }
-import ./term { Heading, Term }
+import ./paper { Paper, Signatures }
+import ./term { Term }
 
 pub view Sheet() {
-  <div class="row controls">
-    <label>
-      <input
-        type="checkbox"
-        role="switch"
-        checked={term.shows_chinese}
-        on.change={term.show_chinese(checked)}
-      />
-      "Add Chinese headings"
-    </label>
-    <button class="primary end" on.click={Window.print()}>
-      <Icon name={icons.printer}/>"Print"
-    </button>
-  </div>
-  <article class="paper light">
-    <h1><Term heading={:sheet}/></h1>
-    <TitleBlock/>
+  live shrank = if shrinkage.of_part(state.dimensions) is some(estimate) {
+    "{estimate}% (planned {state.setup.planned_shrinkage}%)"
+  } else {
+    "planned {state.setup.planned_shrinkage}%"
+  }
+
+  <Paper title={:sheet} shrinkage={@shrank}>
     <Doubts>
       <h2><Term heading={:doubts}/></h2>
       <p>
@@ -44,31 +34,10 @@ pub view Sheet() {
     <ProcessChange/>
     <SteelWork/>
     <Concessions/>
-    <div class="signatures">
-      for heading in [Heading.prepared, :approved, :toolmaker] {
-        <span><Term heading={heading}/></span>
-      }
-    </div>
+    <Signatures headings={[:prepared, :approved, :toolmaker]}/>
     <h2><Term heading={:failures}/></h2>
     <FailureTable is_on_sheet={true}/>
-  </article>
-}
-
-view TitleBlock() {
-  live setup = state.setup
-  live shrank = if shrinkage.of_part(state.dimensions) is some(estimate) {
-    "{estimate}% (planned {@setup.planned_shrinkage}%)"
-  } else {
-    "planned {@setup.planned_shrinkage}%"
-  }
-
-  <dl class="title-block">
-    <div><dt><Term heading={:mold}/></dt><dd>{@setup.mold}</dd></div>
-    <div><dt><Term heading={:part}/></dt><dd>{@setup.part}</dd></div>
-    <div><dt><Term heading={:material}/></dt><dd>{@setup.material}</dd></div>
-    <div><dt><Term heading={:trial}/></dt><dd>"T{@setup.round}"</dd></div>
-    <div><dt><Term heading={:shrinkage}/></dt><dd>{@shrank}</dd></div>
-  </dl>
+  </Paper>
 }
 
 // Whoever holds the paper has to see what the plan leaves open, before any steel is touched.
@@ -117,12 +86,10 @@ view ProcessChange() {
 }
 
 view Concessions() {
-  live conceded = state.dimensions.filter(it => not state.forecast.conceded(it).is_empty())
-
-  if not @conceded.is_empty() {
+  if not state.requested.is_empty() {
     <h2><Term heading={:concessions}/></h2>
     <ul id="concessions">
-      for dimension in @conceded {
+      for dimension in state.requested {
         cavities = state.forecast.conceded_cavities(dimension)
         (lower, upper) = state.forecast.limits_needed(dimension, cavities)
         <li>

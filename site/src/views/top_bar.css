@@ -27,7 +27,7 @@
   box-shadow: none;
 }
 
-@media (max-width: 62rem) {
+@media (max-width: 69rem) {
   .top-bar {
     gap: 0.25rem 0.5rem;
     padding-top: 0.5rem;
@@ -41,8 +41,8 @@
 
 @media (max-width: 40rem) {
   .top-bar > :global([role="tablist"]) {
-    gap: 0;
-    justify-content: space-between;
+    flex-wrap: wrap;
+    gap: 0 1rem;
   }
 
   .top-bar :global([role="tab"]) {
