@@ -76,6 +76,10 @@ fn refusal(obstacle: Obstacle, trial: Trial) -> Wording {
       "Nothing within ±{setup.process_range}% of shrinkage brings every sample in.",
     )
     :critical => ("No concession", "This dimension is critical.")
+    :answered(cavities) => (
+      "No concession",
+      "The customer has answered for {words.cavities(cavities, setup)}. Clear the answer to ask again.",
+    )
     :doubtful_limits(cavities) => (
       "No concession",
       "This dimension is doubtful in {words.cavities(cavities, setup)}, so check its readings first.",

@@ -45,8 +45,8 @@ pub fn loose_ends(dimensions: [Dimension], forecast: Forecast, setup: Setup) -> 
   sentences + dimensions.flat_map(it => loose_ends_in(it, forecast, setup))
 }
 
-// A good part that the plan would fail is named even under a concession, since the plan is what
-// spoils it.
+// A good part that the plan would fail is named even under a request or a grant, since the plan is
+// what spoils it.
 fn loose_ends_in(dimension: Dimension, forecast: Forecast, setup: Setup) -> List<Text> {
   (misses, unsettled) = (forecast.misses(dimension), forecast.unsettled(dimension))
   spoiled = distinct_cavities(misses.filter(it => dimension.limits.accepts(it.size)))

@@ -5,7 +5,7 @@ pub table Screen | label: Str {
   measurements   | "Measurements"
   corrections    | "Corrections"
   sheet          | "Toolroom sheet"
-  customer | "Customer’s copy"
+  customer       | "Customer’s copy"
 }
 
 pub var current = Screen.corrections

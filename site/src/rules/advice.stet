@@ -9,7 +9,8 @@ import ./forecast { Forecast }
 import ./plan { Plan, ProcessChange }
 import ./requests
 import ./safety {
-  concedes_nothing_critical, is_harmless, keeps_steel_sizes_real, keeps_unmeasured_work,
+  asks_nothing_answered, concedes_nothing_critical, is_harmless, keeps_steel_sizes_real,
+  keeps_unmeasured_work,
 }
 import ./steel_search
 import ./units { Percent }
@@ -98,6 +99,7 @@ pub spec fn is_safe_change(dimensions: [Dimension], before: Forecast, after: For
     and keeps_doubtful_concessions(dimensions, before.plan, after.plan)
     and keeps_unmeasured_work(dimensions, before.plan, after.plan)
     and concedes_nothing_critical(dimensions, before.plan, after.plan)
+    and asks_nothing_answered(dimensions, before.plan, after.plan)
     and keeps_steel_sizes_real(dimensions, before.plan, after.plan)
 }
 
@@ -143,12 +145,15 @@ spec fn is_modest(dimensions: [Dimension], work: SteelWork, after: Forecast) -> 
 spec fn may_be_asked(dimensions: [Dimension], request: Request) -> Bool {
   every it in dimensions {
     every cavity in request.cavities {
-      if it.id == request.id { not it.is_critical and not is_doubtful(it, cavity) }
+      if it.id == request.id {
+        not it.is_critical and not is_doubtful(it, cavity) and not it.answers.has(cavity)
+      }
     }
   }
 }
 
-// The open ways come first, from the cheapest. There are none at all if `target` has no misses.
+// The open ways come first, from the cheapest. There are none at all if `target` has no misses
+// but granted ones.
 pub fn ways_to_settle(
   dimensions: [Dimension],
   forecast: Forecast,

@@ -1,6 +1,6 @@
 import ./dimension { Kind, Link, Share }
 import ./fix { SteelWork }
-import ./fixtures { measured, request, with_steel }
+import ./fixtures { grant, measured, request, with_answer, with_steel }
 import ./plan { Plan }
 import ./units { Length, Mm }
 
@@ -290,4 +290,13 @@ test "a cavity that a linked weld leaves barely out is requested, and not welded
   settled = settle_all([height, floor], untouched, 0)
   expect settled.plan.concessions == Set.of([(2, 1)])
   expect settled.plan.removals.keys().sorted() == [(1, 1), (2, 2)]
+}
+
+test "a refused cavity is welded, a granted one is left alone, and neither is asked about again" {
+  barely_out = measured(1, :outer, 19.95, 20.05, [[20.06], [20.06]])
+  length = with_answer(with_answer(barely_out, [1], :refused), [2], grant(19.95, 20.06))
+  expect ways_to_settle([length], untouched, length, 0)
+    == [:open(steel(-0.06)), :closed(:beyond_process), :closed(:answered([1]))]
+  expect settle_all([length], untouched, 0) == applied(untouched, steel(-0.06))
+  expect objection_to([length], untouched, request(1, [2])) == some(:answered([2]))
 }

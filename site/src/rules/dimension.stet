@@ -35,6 +35,13 @@ pub fn Limits.middle(self) -> Mm {
 
 pub fn Limits.width(self) -> Mm { @upper - @lower }
 
+pub fn Limits.takes_in(self, other: Limits) -> Bool {
+  @lower <= other.lower and other.upper <= @upper
+}
+
+// What the customer said about one dimension in one cavity.
+pub type Answer = refused | granted(Limits)
+
 // One measured part. Cavities and shots are numbered from 1, as they are in the shop.
 pub data Sample { cavity: Int, shot: Int, size: Length }
 
@@ -59,6 +66,17 @@ pub data Dimension {
   // The measured size of the steel in each cavity.
   steel_sizes: Map<Int, Length> = Map(),
   samples: List<Sample> = [],
+  // By the cavity. They're kept here and not in the plan, so no advice can change them.
+  answers: Map<Int, Answer> = Map(),
+}
+
+pub fn Dimension.can_have(self, answer: Answer) -> Bool {
+  not @is_critical and (answer is not :granted(limits) or limits.takes_in(@limits))
+}
+
+pub fn Dimension.grant_in(self, cavity: Int) -> Limits? {
+  :granted(limits) = try @answers.get(cavity) else return none
+  limits
 }
 
 pub fn Dimension.has_own_steel(self) -> Bool { @steel_name is not none }

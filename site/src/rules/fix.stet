@@ -25,6 +25,8 @@ pub type Obstacle =
   | doubtful_steel(Hold)
   | beyond_process
   | critical
+  // The customer has already answered for these cavities.
+  | answered(cavities: List<Int>)
   // The dimension is doubtful in these cavities, so the limits that it needs aren't known.
   | doubtful_limits(cavities: List<Int>)
 

@@ -1,5 +1,5 @@
 // Small dimensions for the rules' tests to start from.
-import ./dimension { Dimension, Kind, Limits, Sample }
+import ./dimension { Answer, Dimension, Kind, Limits, Sample }
 import ./fix { Fix, Request }
 import ./plan { Plan }
 import ./units { Length }
@@ -25,6 +25,13 @@ pub fn measured(
 
 pub fn with_steel(take dimension: Dimension, sizes: List<Length>) -> Dimension {
   for index, size in sizes { dimension.steel_sizes[index + 1] = size }
+  dimension
+}
+
+pub fn grant(lower: Length, upper: Length) -> Answer { :granted(Limits { lower, upper }) }
+
+pub fn with_answer(take dimension: Dimension, cavities: List<Int>, answer: Answer) -> Dimension {
+  for cavity in cavities { dimension.answers[cavity] = answer }
   dimension
 }
 

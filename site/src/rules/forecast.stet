@@ -105,9 +105,17 @@ pub fn Forecast.limits_needed(self, dimension: Dimension, cavities: [Int]) -> (M
   (lower, upper)
 }
 
-// A dimension that has since been marked critical isn't conceded, whatever the plan says.
+// A request doesn't count if its dimension is critical or its cavity has an answer, whatever the
+// plan says.
 pub fn Forecast.is_conceded(self, dimension: Dimension, cavity: Int) -> Bool {
-  @plan.asks(dimension.id, cavity) and not dimension.is_critical
+  @plan.asks(dimension.id, cavity)
+    and not dimension.is_critical
+    and not dimension.answers.has(cavity)
+}
+
+// Whether the plan leaves a sample within limits that the customer has granted for its cavity.
+pub fn Forecast.meets_grant(self, dimension: Dimension, sample: Sample) -> Bool {
+  dimension.grant_in(sample.cavity) is some(limits) and limits.accepts(@size(dimension, sample))
 }
 
 // The misses that a request covers.
@@ -117,7 +125,9 @@ pub fn Forecast.conceded(self, dimension: Dimension) -> List<Sample> {
 
 // The misses that still need a fix or a request.
 pub fn Forecast.unsettled(self, dimension: Dimension) -> List<Sample> {
-  @misses(dimension).filter(sample => not @is_conceded(dimension, sample.cavity))
+  @misses(dimension).filter(sample => {
+    not @is_conceded(dimension, sample.cavity) and not @meets_grant(dimension, sample)
+  })
 }
 
 pub fn Forecast.conceded_cavities(self, dimension: Dimension) -> List<Int> {

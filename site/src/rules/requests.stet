@@ -1,6 +1,6 @@
 // Which cavities a concession can be asked for, and which of them are offered together.
 import ./dimension { Dimension, distinct_cavities }
-import ./doubt { doubtful_cavities, waiting_cavities }
+import ./doubt { doubtful_cavities, is_doubtful, waiting_cavities }
 import ./fix { Advice, Request }
 import ./forecast { Forecast }
 
@@ -12,9 +12,14 @@ pub fn large_cavities(forecast: Forecast, target: Dimension) -> List<Int> {
 }
 
 pub fn cavities_to_offer(forecast: Forecast, target: Dimension) -> List<Int> {
+  claim every cavity in result {
+    not target.is_critical and not is_doubtful(target, cavity) and not target.answers.has(cavity)
+  }
+
   if target.is_critical { return [] }
   doubtful = doubtful_cavities(target)
-  forecast.unsettled_cavities(target).filter(cavity => not doubtful.has(cavity))
+  forecast.unsettled_cavities(target)
+    .filter(cavity => not doubtful.has(cavity) and not target.answers.has(cavity))
 }
 
 // One request for the small cavities, and one for the large. Those that wait are set apart, so that
@@ -35,7 +40,10 @@ pub fn proposals(dimensions: [Dimension], forecast: Forecast, target: Dimension)
     }
   }
 
-  doubtful = forecast.unsettled_cavities(target).filter(cavity => not offered.has(cavity))
+  left = forecast.unsettled_cavities(target).filter(cavity => not offered.has(cavity))
+  answered = left.filter(cavity => target.answers.has(cavity))
+  doubtful = left.filter(cavity => not target.answers.has(cavity))
+  if not answered.is_empty() { found.push(:closed(:answered(answered))) }
   if not doubtful.is_empty() { found.push(:closed(:doubtful_limits(doubtful))) }
   found
 }

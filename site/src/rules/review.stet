@@ -9,6 +9,7 @@ pub table Outcome | label: Str      | tone: Literal {
   unmeasured      | "Not measured"  | "muted"
   passes          | "Passes"        | "success"
   fixed           | "Fixed by plan" | "success"
+  granted         | "Granted"       | "primary"
   conceded        | "Concession"    | "warning"
   unsettled       | "Unsettled"     | "danger"
   pushed_out      | "Pushed out"    | "danger"
@@ -25,7 +26,21 @@ spec fn passes_after(forecast: Forecast, dimension: Dimension, sample: Sample) -
 }
 
 spec fn has_concession(forecast: Forecast, dimension: Dimension, sample: Sample) -> Bool {
-  forecast.plan.concessions.has((dimension.id, sample.cavity)) and not dimension.is_critical
+  forecast.plan.concessions.has((dimension.id, sample.cavity))
+    and not dimension.is_critical
+    and not dimension.answers.has(sample.cavity)
+}
+
+// The plan leaves it on or inside the limits that were granted for its own dimension and cavity.
+spec fn has_grant(forecast: Forecast, dimension: Dimension, sample: Sample) -> Bool {
+  dimension.answers.get(sample.cavity) is some(:granted(limits))
+    and limits.lower <= forecast.size(dimension, sample) <= limits.upper
+}
+
+spec fn is_settled(forecast: Forecast, dimension: Dimension, sample: Sample) -> Bool {
+  passes_after(forecast, dimension, sample)
+    or has_grant(forecast, dimension, sample)
+    or has_concession(forecast, dimension, sample)
 }
 
 // What each label tells the reader about a sample.
@@ -41,18 +56,20 @@ spec fn is_true_of(
     :unmeasured => false
     :passes => before and after
     :fixed => not before and after
+    :granted => not after and has_grant(forecast, dimension, sample)
     :conceded => not after and has_concession(forecast, dimension, sample)
-    :unsettled => not before and not after and not has_concession(forecast, dimension, sample)
-    :pushed_out => before and not after and not has_concession(forecast, dimension, sample)
+    :unsettled => not before and not is_settled(forecast, dimension, sample)
+    :pushed_out => before and not is_settled(forecast, dimension, sample)
   }
 }
 
-table outcome_from(passed: Bool, will_pass: Bool, is_conceded: Bool) -> Outcome {
-  true  | true  | _     => :passes
-  false | true  | _     => :fixed
-  _     | false | true  => :conceded
-  false | false | false => :unsettled
-  true  | false | false => :pushed_out
+table outcome_from(passed: Bool, will_pass: Bool, is_granted: Bool, is_conceded: Bool) -> Outcome {
+  true  | true  | _     | _     => :passes
+  false | true  | _     | _     => :fixed
+  _     | false | true  | _     => :granted
+  _     | false | false | true  => :conceded
+  false | false | false | false => :unsettled
+  true  | false | false | false => :pushed_out
 }
 
 pub fn sample_outcome(forecast: Forecast, dimension: Dimension, sample: Sample) -> Outcome {
@@ -60,7 +77,8 @@ pub fn sample_outcome(forecast: Forecast, dimension: Dimension, sample: Sample) 
 
   passed = dimension.limits.accepts(sample.size)
   is_conceded = forecast.is_conceded(dimension, sample.cavity)
-  outcome_from(passed, forecast.passes(dimension, sample), is_conceded)
+  is_granted = forecast.meets_grant(dimension, sample)
+  outcome_from(passed, forecast.passes(dimension, sample), is_granted, is_conceded)
 }
 
 // A dimension stands as its worst sample does.
@@ -75,11 +93,13 @@ pub fn outcome(forecast: Forecast, dimension: Dimension) -> Outcome {
   claim (result == :fixed) == (not all_passed and all_will_pass)
   claim (result == :passes) == (all_passed and all_will_pass and not dimension.samples.is_empty())
   claim (result == :unmeasured) == dimension.samples.is_empty()
-  spec all_settled = every it in dimension.samples {
-    passes_after(forecast, dimension, it) or has_concession(forecast, dimension, it)
+  spec all_accepted = every it in dimension.samples {
+    passes_after(forecast, dimension, it) or has_grant(forecast, dimension, it)
   }
 
-  claim (result == :conceded) == (not all_will_pass and all_settled)
+  spec all_settled = every it in dimension.samples { is_settled(forecast, dimension, it) }
+  claim (result == :granted) == (not all_will_pass and all_accepted)
+  claim (result == :conceded) == (not all_accepted and all_settled)
   claim (result == :pushed_out)
     == any it in dimension.samples { is_true_of(:pushed_out, forecast, dimension, it) }
 
@@ -195,7 +215,7 @@ pub fn failures(dimensions: [Dimension], forecast: Forecast) -> List<Failure> {
 }
 
 // The samples that the page counts. One can be in several groups.
-type Group = listed | failed | unsettled | conceded | pushed_out
+type Group = listed | failed | unsettled | conceded | granted | pushed_out
 
 spec fn is_in(group: Group, forecast: Forecast, dimension: Dimension, sample: Sample) -> Bool {
   before = passed_trial(dimension, sample)
@@ -203,8 +223,9 @@ spec fn is_in(group: Group, forecast: Forecast, dimension: Dimension, sample: Sa
   match group {
     :listed => not before or not after
     :failed => not before
-    :unsettled => not after and not has_concession(forecast, dimension, sample)
+    :unsettled => not is_settled(forecast, dimension, sample)
     :conceded => not after and has_concession(forecast, dimension, sample)
+    :granted => not after and has_grant(forecast, dimension, sample)
     :pushed_out => before and not after
   }
 }
@@ -219,20 +240,29 @@ fn lines_in(group: Group, lines: [Failure]) -> Int {
     :failed => line.miss != 0
     :unsettled => line.outcome.needs_attention()
     :conceded => line.outcome == :conceded
+    :granted => line.outcome == :granted
     :pushed_out => line.miss == 0
   })
 }
 
 // Counts of samples.
-pub data Tally { measured: Int, failed: Int, unsettled: Int, conceded: Int, pushed_out: Int }
+pub data Tally {
+  measured: Int,
+  failed: Int,
+  unsettled: Int,
+  conceded: Int,
+  granted: Int,
+  pushed_out: Int,
+}
 
-// `pushed_out` counts every good sample that the plan would fail, even under a concession.
+// `pushed_out` counts every good sample that the plan would fail, even under a request or a grant.
 pub fn tally(dimensions: [Dimension], lines: [Failure]) -> Tally {
   Tally {
     measured: dimensions.sum(it => it.samples.size),
     failed: lines_in(:failed, lines),
     unsettled: lines_in(:unsettled, lines),
     conceded: lines_in(:conceded, lines),
+    granted: lines_in(:granted, lines),
     pushed_out: lines_in(:pushed_out, lines),
   }
 }
@@ -246,6 +276,7 @@ pub proof fn the_tally_counts_every_sample(dimensions: [Dimension], forecast: Fo
       and counts.failed == samples_in(:failed, dimensions, forecast)
       and counts.unsettled == samples_in(:unsettled, dimensions, forecast)
       and counts.conceded == samples_in(:conceded, dimensions, forecast)
+      and counts.granted == samples_in(:granted, dimensions, forecast)
       and counts.pushed_out == samples_in(:pushed_out, dimensions, forecast)
   }
 }

@@ -1,4 +1,4 @@
-import ./fixtures { measured }
+import ./fixtures { grant, measured, with_answer }
 import ./plan { Removal }
 
 const length = measured(1, :outer, 9.95, 10.05, [[9.94, 10, 10.03]])
@@ -21,7 +21,7 @@ test "a good sample that the plan would fail joins the list" {
   lines = failures([length], cut(0.03))
   expect lines.map(line => (line.sample.shot, line.outcome)) == [(1, :fixed), (3, :pushed_out)]
   expect tally([length], lines)
-    == Tally { measured: 3, failed: 1, unsettled: 1, conceded: 0, pushed_out: 1 }
+    == Tally { measured: 3, failed: 1, unsettled: 1, conceded: 0, granted: 0, pushed_out: 1 }
 }
 
 test "a dimension stands as its worst sample does" {
@@ -42,4 +42,26 @@ test "a request covers its own cavity, and no other" {
   asked = cut(0, is_conceded: true)
   expect failures([pair], asked).map(line => line.outcome) == [:conceded, :unsettled]
   expect outcome(asked, pair) == :unsettled
+}
+
+test "a grant covers its own cavity up to its limits, and its samples are still listed" {
+  shots = measured(1, :outer, 9.95, 10.05, [[9.9, 9.899, 10.06, 10.061, 10], [9.9]])
+  granted = with_answer(shots, [1], grant(9.9, 10.06))
+  lines = failures([granted, measured(2, :outer, 9.95, 10.05, [[9.9]])], cut(0))
+  expect lines.map(line => line.outcome)
+    == [:granted, :unsettled, :granted, :unsettled, :unsettled, :unsettled]
+  expect tally([granted], failures([granted], cut(0)))
+    == Tally { measured: 6, failed: 5, unsettled: 3, conceded: 0, granted: 2, pushed_out: 0 }
+}
+
+test "a good sample that's cut into a grant is granted, but still counts as spoiled" {
+  granted = with_answer(length, [1], grant(9.95, 10.06))
+  expect outcome(cut(0.03), granted) == :granted and outcome(cut(0.031), granted) == :pushed_out
+  expect tally([granted], failures([granted], cut(0.03))).pushed_out == 1
+}
+
+test "for a dimension, Granted is worse than Fixed by plan and better than Concession" {
+  pair = with_answer(measured(1, :outer, 9.95, 10.05, [[9.94], [9.9]]), [2], grant(9.9, 10.05))
+  expect outcome(cut(0.02), pair) == :granted
+  expect outcome(cut(0, is_conceded: true), pair) == :conceded
 }

@@ -92,11 +92,27 @@ pub spec fn concedes_nothing_critical(dimensions: [Dimension], before: Plan, aft
   }
 }
 
+pub spec fn asks_nothing_answered(dimensions: [Dimension], before: Plan, after: Plan) -> Bool {
+  every it in dimensions {
+    every cavity: Int {
+      if it.answers.has(cavity) and after.asks(it.id, cavity) { before.asks(it.id, cavity) }
+    }
+  }
+}
+
 // What rules a fix out, whatever the samples measure.
 pub fn obstacle_to(dimensions: [Dimension], before: Forecast, fix: Fix) -> Obstacle? {
   claim if result is none {
     keeps_unmeasured_work(dimensions, before.plan, applied(before, fix).plan)
       and concedes_nothing_critical(dimensions, before.plan, applied(before, fix).plan)
+      and asks_nothing_answered(dimensions, before.plan, applied(before, fix).plan)
+  }
+
+  claim if result is none and fix is :concession(request) {
+    every it in dimensions {
+      it.id != request.id
+        or (not it.is_critical and every cavity in request.cavities { not it.answers.has(cavity) })
+    }
   }
 
   match fix {
@@ -110,9 +126,14 @@ pub fn obstacle_to(dimensions: [Dimension], before: Forecast, fix: Fix) -> Obsta
       none
     }
     :process(_) => none
-    :concession(request) => if dimensions.any(it => it.id == request.id and it.is_critical) {
-      :critical
-    } else {
+    :concession(request) => {
+      for it in dimensions {
+        if it.id != request.id { continue }
+        if it.is_critical { return :critical }
+        answered = request.cavities.filter(cavity => it.answers.has(cavity))
+        if not answered.is_empty() { return :answered(answered) }
+      }
+
       none
     }
   }

@@ -1,7 +1,7 @@
 // Everything that's known about one mold trial, and the edits that can be made to it.
 import json { Json }
 import ./advice { ProcessRange, is_safe_change, objection_to, settle_all }
-import ./dimension { Dimension, Sample }
+import ./dimension { Answer, Dimension, Sample }
 import ./doubt { keeps_waiting_concessions }
 import ./fix { Fix, applied }
 import ./forecast { Forecast, Shrinkage, finished_steel }
@@ -133,12 +133,15 @@ pub fn Trial.set_setup(edit self, take setup: Setup) {
   @drop_loose_ends()
 }
 
-// Adds a dimension, or changes what the drawing says about one. That keeps its measurements.
+// Adds a dimension, or changes what the drawing says about one. That keeps its measurements,
+// and the customer's answers unless they were about other limits or another kind.
 pub fn Trial.define(edit self, take dimension: Dimension) {
   if @dimensions.find_where(it => it.id == dimension.id) is some(at) {
     earlier = replace(edit @dimensions[at], dimension)
     @dimensions[at].samples = earlier.samples
     @dimensions[at].steel_sizes = earlier.steel_sizes
+    is_same = earlier.limits == @dimensions[at].limits and earlier.kind == @dimensions[at].kind
+    @dimensions[at].answers = if is_same { earlier.answers } else { Map() }
   } else {
     @dimensions.push(dimension)
   }
@@ -170,6 +173,16 @@ pub fn Trial.record(edit self, id: Int, cavity: Int, steel: Length?, shots: [Len
   }
 }
 
+// Records what the customer said, in place of these cavities' requests. None clears their answers.
+pub fn Trial.set_answer(edit self, id: Int, cavities: [Int], answer: Answer?) {
+  at = @dimensions.find_where(it => it.id == id) else return
+  edit dimension = @dimensions[at]
+  given = answer else return dimension.answers.retain((cavity, _) => not cavities.has(cavity))
+  if not dimension.can_have(given) { panic("the form only sends an answer that can be given") }
+  for cavity in cavities { dimension.answers[cavity] = given }
+  @plan.set_concession(id, cavities, false)
+}
+
 // Starts the next trial, with the steel as the plan leaves it and no parts measured yet.
 pub fn Trial.advance(edit self) {
   for edit dimension in @dimensions {
@@ -187,7 +200,8 @@ pub fn Trial.advance(edit self) {
   @setup.round = Round.of(@setup.round + 1) else @setup.round
 }
 
-// Drops whatever refers to a dimension, a cavity or a shot that's gone.
+// Drops whatever refers to a dimension, a cavity or a shot that's gone, any answer that its
+// dimension can't have, and any request that has been answered.
 fn Trial.drop_loose_ends(edit self) {
   ids = @dimensions.map(it => it.id)
   with_steel = @dimensions.filter(it => it.has_own_steel()).map(it => it.id)
@@ -196,6 +210,10 @@ fn Trial.drop_loose_ends(edit self) {
     dimension.links.retain(link => link.source != id and with_steel.has(link.source))
     dimension.samples.retain(sample => @setup.has_place_for(sample))
     dimension.steel_sizes.retain((cavity, _) => @setup.has_cavity(cavity))
+    var answers = copy dimension.answers
+    answers.retain((cavity, answer) => @setup.has_cavity(cavity) and dimension.can_have(answer))
+    @plan.set_concession(id, answers.keys(), false)
+    dimension.answers = answers
   }
 
   @plan.removals.retain(((id, cavity), _) => with_steel.has(id) and @setup.has_cavity(cavity))

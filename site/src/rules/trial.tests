@@ -1,6 +1,6 @@
 import ./dimension { Limits, Link }
 import ./fix { SteelWork }
-import ./fixtures { measured, request, with_steel }
+import ./fixtures { grant, measured, request, with_steel }
 
 // A bore, and a wall that follows it, with a cut planned in the second of two cavities.
 fn bushing() -> Trial {
@@ -98,6 +98,62 @@ test "a fix that was offered before a slip was typed is refused after it" {
   expect trial.with_fix(cut) == trial and trial.with_fix(request(1, [1])) == trial
 }
 
+fn answered_bushing() -> Trial {
+  var trial = bushing()
+  trial.set_answer(1, [2], grant(9.9, 10.2))
+  trial.set_answer(2, [1, 2], Answer.refused)
+  trial
+}
+
+fn answered(trial: Trial) -> List<List<Int>> { trial.dimensions.map(it => it.answers.keys()) }
+
+test "an answer replaces its own cavity's request, and clearing it doesn't bring that back" {
+  var trial = answered_bushing()
+  expect trial.plan.concessions == Set.of([(1, 1)]) and answered(trial) == [[2], [1, 2]]
+  trial.set_answer(1, [1, 2], none)
+  expect trial.plan.concessions == Set.of([(1, 1)]) and answered(trial) == [[], [1, 2]]
+}
+
+test "answers outlast the plan, a new name, new readings and the next trial" {
+  var trial = answered_bushing()
+  trial.set_plan(Plan {})
+  trial.define(Dimension { ..measured(1, :hole, 9.9, 10.1, []), name: "Bore" })
+  trial.record(1, 2, none, [])
+  trial.advance()
+  expect trial.dimensions.map(it => it.answers)
+    == answered_bushing().dimensions.map(it => it.answers)
+}
+
+test "other limits, another kind or being critical drops just that dimension's answers" {
+  var trial = answered_bushing()
+  trial.define(
+    each(measured(1, :hole, 9.91, 10.1, []), measured(1, :outer, 9.9, 10.1, []), Dimension {
+      ..measured(1, :hole, 9.9, 10.1, []),
+      is_critical: true,
+    })
+  )
+  expect answered(trial) == [[], [1, 2]]
+}
+
+test "a cavity that's removed takes its answers" {
+  var trial = answered_bushing()
+  trial.set_setup(Setup { cavities: 1 })
+  expect answered(trial) == [[], [1]]
+}
+
+test "a file is refused if it has an answer that the page couldn't have recorded" {
+  text = json.encode(answered_bushing())
+  expect Trial.read(text) == some(answered_bushing())
+  for (good, bad) in [
+    (`"lower":9.900,"upper":10.200`, `"lower":9.901,"upper":10.200`),
+    (`"is_critical":false`, `"is_critical":true`),
+    (`[2,"refused"]`, `[3,"refused"]`),
+    (`"concessions":[[1,1]]`, `"concessions":[[1,2]]`),
+  ] {
+    expect text.contains(good) and Trial.read(text.replace(good, bad)) is none
+  }
+}
+
 // Few ids and cavities, so that the edits often meet.
 type Id = Int where 1 <= it <= 3
 
@@ -106,6 +162,7 @@ type Edit =
   | remove(Id)
   | record(id: Id, cavity: Id, steel: Length?, shot: Length?)
   | resize(cavities: Id, range: ProcessRange)
+  | answer(id: Id, cavity: Id, is_granted: Bool)
   | suggest
   | advance
 
@@ -120,6 +177,10 @@ fn make(edit trial: Trial, step: Edit) {
     :record(id, cavity, steel, shot) =>
       trial.record(id, min(cavity, trial.setup.cavities), steel, [shot])
     :resize(cavities, process_range) => trial.set_setup(Setup { cavities, process_range })
+    :answer(id, cavity, is_granted) => {
+      answer = if is_granted { grant(0.001, 20) } else { Answer.refused }
+      trial.set_answer(id, [min(cavity, trial.setup.cavities)], answer)
+    }
     :suggest => trial = trial.with_suggested_plan()
     :advance => trial.advance()
   }

@@ -20,7 +20,13 @@ pub view CavityConcession(dimension: Dimension, cavity: Int, can_ask: Bool) {
     if @is_requested or can_ask {
       <button
         class="link"
-        aria-label={if @is_requested { "Withdraw the request for cavity {cavity}" } else { "Ask for a concession in cavity {cavity}" }}
+        aria-label={
+          if @is_requested {
+            "Withdraw the request for cavity {cavity}"
+          } else {
+            "Ask for a concession in cavity {cavity}"
+          }
+        }
         on.click={ask_or_withdraw()}
       >
         if @is_requested { "Withdraw" } else { "Ask for a concession" }

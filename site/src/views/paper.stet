@@ -28,7 +28,9 @@ pub view Paper(title: Heading, shrinkage: Text? = none, can_print: Bool = true, 
       <div><dt><Term heading={:part}/></dt><dd>{@setup.part}</dd></div>
       <div><dt><Term heading={:material}/></dt><dd>{@setup.material}</dd></div>
       <div><dt><Term heading={:trial}/></dt><dd>"T{@setup.round}"</dd></div>
-      if shrinkage is some(text) { <div><dt><Term heading={:shrinkage}/></dt><dd>{text}</dd></div> }
+      if shrinkage is some(text) {
+        <div><dt><Term heading={:shrinkage}/></dt><dd>{text}</dd></div>
+      }
     </dl>
     children()
   </article>

@@ -41,6 +41,7 @@ view AfterThePlan() {
     } else {
       <dd>"after the plan so far"</dd>
     }
+    if @tally.granted > 0 { <dd>"and {@tally.granted} granted"</dd> }
   </div>
 }
 

@@ -25,18 +25,18 @@ pub table Heading | english: Str                 | chinese: Str {
   prepared        | "Prepared by"                | "制表"
   approved        | "Approved by"                | "审核"
   toolmaker       | "Toolmaker"                  | "钳工"
-  request | "Request for concession" | "特采申请单"
-  cavities | "Cavities" | "穴号"
-  drawing_limits | "Drawing’s limits" | "图纸公差范围"
-  limits_needed | "Limits needed" | "申请放宽至"
-  shot | "Shot" | "模次"
-  measured | "Measured" | "实测尺寸"
-  expected | "Expected" | "预计尺寸"
-  answer | "Customer’s answer" | "客户意见"
-  granted | "Granted" | "同意"
-  refused | "Refused" | "不同意"
-  signature | "Customer’s signature" | "客户签名"
-  date | "Date" | "日期"
+  request         | "Request for concession"     | "特采申请单"
+  cavities        | "Cavities"                   | "穴号"
+  drawing_limits  | "Drawing’s limits"           | "图纸公差范围"
+  limits_needed   | "Limits needed"              | "申请放宽至"
+  shot            | "Shot"                       | "模次"
+  measured        | "Measured"                   | "实测尺寸"
+  expected        | "Expected"                   | "预计尺寸"
+  answer          | "Customer’s answer"          | "客户意见"
+  granted         | "Granted"                    | "同意"
+  refused         | "Refused"                    | "不同意"
+  signature       | "Customer’s signature"       | "客户签名"
+  date            | "Date"                       | "日期"
 }
 
 live choice = storage.slot("shows-chinese", false)
