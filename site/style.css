@@ -14,7 +14,7 @@ main.flow {
   max-width: 84rem;
 }
 
-dialog:has(.fields) {
+dialog:has(.fields, .multi-select) {
   width: 36rem;
 }
 

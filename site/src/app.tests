@@ -21,6 +21,7 @@ test "a failing sample is listed even though its cavity's average passes" {
 test "every screen fits a phone" {
   tab = open_tab("/")
   tab.click("Suggest a plan")
+  tab.click("Work on Height")
   tab.resize(360, 740)
   for name in ["Drawing", "Measurements", "Toolroom sheet", "Customer’s copy", "Corrections"] {
     tab.click(name)

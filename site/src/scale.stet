@@ -7,7 +7,12 @@ pub data Scale { middle: Mm, reach: Mm }
 // The plan has no say in it, so a chart holds still while a correction is dragged.
 pub fn Scale.new(dimension: Dimension) -> Scale {
   middle = dimension.limits.middle()
-  furthest = dimension.samples.map(sample => (sample.size - middle).abs()).max() else 0
+  var sizes = dimension.samples.map(sample => sample.size)
+  for _, answer in dimension.answers {
+    if answer is :granted(limits) { sizes.extend([limits.lower, limits.upper]) }
+  }
+
+  furthest = sizes.map(size => (size - middle).abs()).max() else 0
   Scale { middle, reach: max(dimension.limits.width() * 6, furthest * 5).div(4, :up) }
 }
 

@@ -47,6 +47,19 @@ pub fn labels(tab: BrowserTab) -> List<Text> { tab.texts(css(".failures .badge")
 
 pub fn standing(tab: BrowserTab) -> List<Text> { tab.texts(css("#after-the-plan dd")) }
 
+pub fn refuse(tab: BrowserTab, cavities: Str) {
+  tab.click("Customer’s answer for {cavities}")
+  tab.type("Answer", "refused")
+  tab.click("Save")
+}
+
+pub fn grant_limits(tab: BrowserTab, cavities: Str, lower: Str, upper: Str) {
+  tab.click("Customer’s answer for {cavities}")
+  tab.type("Lower limit, mm", lower)
+  tab.type("Upper limit, mm", upper)
+  tab.click("Save")
+}
+
 // Reads the toolroom's sheet, and comes back to the Corrections screen.
 pub fn on_sheet(tab: BrowserTab, selector: Str) -> List<Text> {
   tab.click("Toolroom sheet")

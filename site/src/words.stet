@@ -1,5 +1,5 @@
 // Puts numbers and lists into the page's words.
-import ./rules/dimension { Limits }
+import ./rules/dimension { Answer, Limits }
 import ./rules/trial { Setup }
 import ./rules/units { Mm, Percent }
 
@@ -9,6 +9,13 @@ pub fn signed(amount: Mm) -> Text {
 }
 
 pub fn limits(range: Limits) -> Text { "{range.lower} – {range.upper}" }
+
+pub fn answer(given: Answer) -> Text {
+  match given {
+    :refused => "Refused"
+    :granted(range) => "Granted {limits(range)}"
+  }
+}
 
 pub fn packing(shrinkage_change: Percent) -> Text {
   if shrinkage_change < 0 { "Pack harder" } else { "Pack less" }

@@ -79,6 +79,20 @@ pub fn Dimension.grant_in(self, cavity: Int) -> Limits? {
   limits
 }
 
+// Each different answer, with the cavities that have it, from the lowest cavity.
+pub fn Dimension.answer_groups(self) -> List<(Answer, List<Int>)> {
+  var groups = List<(Answer, List<Int>)>()
+  for (cavity, answer) in @answers.map((cavity, answer) => (cavity, answer)).sorted_by(it => it.0) {
+    if groups.find_where(it => it.0 == answer) is some(at) {
+      groups[at].1.push(cavity)
+    } else {
+      groups.push((answer, [cavity]))
+    }
+  }
+
+  groups
+}
+
 pub fn Dimension.has_own_steel(self) -> Bool { @steel_name is not none }
 
 pub fn Dimension.follows(self, source: Int) -> Bool { @links.any(link => link.source == source) }

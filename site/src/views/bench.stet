@@ -5,14 +5,25 @@ import ../rules/forecast { total_removal }
 import ../rules/shrinkage
 import ../state
 import ../words
+import ./answer_form { AnswerForm }
 import ./cavity_chart { CavityChart }
 import ./links { Links }
 import ./section { Section }
 import ./ways { Ways }
 
 pub view Bench(dimension: Dimension) {
+  // The cavities that the form for an answer was opened for.
+  var answering: List<Int>? = none
+
   live removals = state.setup.cavity_numbers()
     .map(cavity => { total_removal(state.trial.plan, dimension, cavity) })
+
+  // An answer that was begun before another tab's change may be about other limits.
+  task close_stale_form {
+    restart on state.trial
+
+    @answering = none
+  }
 
   <article id="bench" class="card stack" aria-label={dimension.name}>
     <div class="top">
@@ -23,12 +34,15 @@ pub view Bench(dimension: Dimension) {
       <Section kind={dimension.kind} removal={@removals.max_by(depth => depth.abs()) else 0}/>
     </div>
     <div class="lanes">
-      <CavityChart dimension={dimension}/>
+      <CavityChart dimension={dimension} on.answer={@answering = value}/>
       <Links dimension={dimension}/>
     </div>
     <Hint dimension={dimension}/>
-    <Ways dimension={dimension}/>
+    <Ways dimension={dimension} on.answer={@answering = value}/>
   </article>
+  if @answering is some(cavities) {
+    <AnswerForm dimension={dimension} first_cavities={cavities} on.close={@answering = none}/>
+  }
 }
 
 view Title(dimension: Dimension) {

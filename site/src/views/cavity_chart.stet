@@ -10,11 +10,11 @@ import ../rules/units { Mm }
 import ../scale { Scale }
 import ../state
 import ../words
-import ./cavity_concession { CavityConcession }
+import ./cavity_concession { AllConcessions, CavityConcession }
 import ./strip { Strip }
 import ./work_badge { WorkBadge }
 
-pub view CavityChart(dimension: Dimension) {
+pub view CavityChart(dimension: Dimension, on.answer: List<Int>) {
   live found = diagnose(dimension)
   live odd = (@found?.odd_cavities() else []).map(it => it.cavity)
   live doubtful = doubtful_cavities(dimension)
@@ -31,7 +31,11 @@ pub view CavityChart(dimension: Dimension) {
         error_kind="common"
         is_notable={@found?.has_common_error() else false}
         is_doubtful={@found is none and not @doubtful.is_empty()}
-      />
+      >
+        if not dimension.is_critical {
+          <AllConcessions on.answer={on.answer(state.setup.cavity_numbers())}/>
+        }
+      </Lane>
     }
     for cavity in state.setup.cavity_numbers() {
       <Lane
@@ -44,7 +48,12 @@ pub view CavityChart(dimension: Dimension) {
         is_doubtful={@doubtful.has(cavity)}
       >
         if not dimension.is_critical {
-          <CavityConcession dimension={dimension} cavity={cavity} can_ask={@offered.has(cavity)}/>
+          <CavityConcession
+            dimension={dimension}
+            cavity={cavity}
+            can_ask={@offered.has(cavity)}
+            on.answer={on.answer([cavity])}
+          />
         }
       </Lane>
     }
@@ -105,7 +114,12 @@ view Lane(
       </small>
     </span>
     <div class="plot">
-      <Strip dimension={dimension} samples={@samples} forecast={state.forecast}/>
+      <Strip
+        dimension={dimension}
+        samples={@samples}
+        forecast={state.forecast}
+        granted={if cavities is [cavity] { dimension.grant_in(cavity) } else { none }}
+      />
       if dimension.has_own_steel() {
         <Slider
           label="Drag {label}"

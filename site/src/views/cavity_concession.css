@@ -1,4 +1,3 @@
-/* It keeps its height when it's empty, so that the rows hold still while a correction is dragged. */
 .concession {
   display: flex;
   flex-wrap: wrap;
@@ -11,6 +10,11 @@
 
 button {
   font-size: inherit;
+}
+
+/* It's at the far end, where it holds still as the others come and go. */
+.answer {
+  margin-inline-start: auto;
 }
 
 @media (max-width: 40rem) {

@@ -1,9 +1,11 @@
-// What the customer is asked about one cavity, on its row of the chart.
+// What the customer is asked about one cavity, or has answered, on its row of the chart.
 import ../rules/dimension { Dimension }
 import ../rules/fix { Request }
 import ../state
+import ../words
 
-pub view CavityConcession(dimension: Dimension, cavity: Int, can_ask: Bool) {
+pub view CavityConcession(dimension: Dimension, cavity: Int, can_ask: Bool, on.answer) {
+  live answer = dimension.answers.get(cavity)
   live is_requested = state.forecast.is_conceded(dimension, cavity)
 
   // One button does both, so that it keeps the focus.
@@ -16,6 +18,18 @@ pub view CavityConcession(dimension: Dimension, cavity: Int, can_ask: Bool) {
   }
 
   <div class="concession">
+    if @answer is some(given) {
+      <span class="status" class.danger={given == :refused} class.primary={given != :refused}>
+        {words.answer(given)}
+      </span>
+      <button
+        class="link"
+        aria-label="Clear the answer for cavity {cavity}"
+        on.click={state.change(it => it.set_answer(dimension.id, [cavity], none))}
+      >
+        "Clear"
+      </button>
+    }
     if @is_requested { <span class="status warning">"Concession requested"</span> }
     if @is_requested or can_ask {
       <button
@@ -32,5 +46,24 @@ pub view CavityConcession(dimension: Dimension, cavity: Int, can_ask: Bool) {
         if @is_requested { "Withdraw" } else { "Ask for a concession" }
       </button>
     }
+    <button
+      class="link answer"
+      aria-label="Customer’s answer for cavity {cavity}"
+      on.click={on.answer()}
+    >
+      "Customer’s answer"
+    </button>
+  </div>
+}
+
+pub view AllConcessions(on.answer) {
+  <div class="concession">
+    <button
+      class="link answer"
+      aria-label="Customer’s answer for all cavities"
+      on.click={on.answer()}
+    >
+      "Customer’s answer"
+    </button>
   </div>
 }

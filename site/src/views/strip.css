@@ -11,6 +11,13 @@
   border-inline: 1px solid var(--success-mark);
 }
 
+.grant {
+  position: absolute;
+  inset-block: -3px;
+  background: color-mix(in srgb, var(--primary) 10%, transparent);
+  border: 1px dashed var(--primary);
+}
+
 .dot,
 .ring {
   position: absolute;
@@ -29,6 +36,10 @@
   background: var(--destructive);
   border-radius: 1px;
   rotate: 45deg;
+}
+
+.dot.out.granted {
+  background: var(--primary);
 }
 
 .ring {

@@ -23,6 +23,7 @@ view AtTheTrial() {
 
 view AfterThePlan() {
   live tally = state.tally
+  live also_granted: Text = if @tally.granted > 0 { ", {@tally.granted} granted" } else { "" }
 
   <div id="after-the-plan">
     <dt>"Still unsettled"</dt>
@@ -32,16 +33,18 @@ view AfterThePlan() {
     >
       "{@tally.unsettled}"
     </dd>
+    // It's all on one line, so that the chart below holds still during a drag.
     if @tally.pushed_out > 0 {
       <dd class="danger">
-        "the plan fails {@tally.pushed_out.with_noun("good sample", "good samples")}"
+        "the plan fails {@tally.pushed_out.with_noun("good sample", "good samples")}{@also_granted}"
       </dd>
     } else if @tally.conceded > 0 {
-      <dd>"and {@tally.conceded} under concession"</dd>
+      <dd>"and {@tally.conceded} under concession{@also_granted}"</dd>
+    } else if @tally.granted > 0 {
+      <dd>"and {@tally.granted} granted"</dd>
     } else {
       <dd>"after the plan so far"</dd>
     }
-    if @tally.granted > 0 { <dd>"and {@tally.granted} granted"</dd> }
   </div>
 }
 

@@ -8,6 +8,10 @@
   display: none;
 }
 
+.planned .status {
+  white-space: normal;
+}
+
 .ways {
   display: grid;
   grid-template-columns: repeat(auto-fit, minmax(13rem, 1fr));

@@ -4,15 +4,16 @@ import ../advice_words { wording }
 import ../rules/advice { suggestion_among, ways_to_settle }
 import ../rules/dimension { Dimension }
 import ../rules/fix { Advice, Fix }
+import ../rules/review
 import ../state
 import ../words
 
-pub view Ways(dimension: Dimension) {
+pub view Ways(dimension: Dimension, on.answer: List<Int>) {
   live ways = ways_to_settle(state.dimensions, state.forecast, dimension, state.setup.process_range)
   live best = suggestion_among(@ways, state.dimensions, state.forecast, dimension)
 
   <div class="stack settling" tabindex="-1">
-    <Planned dimension={dimension}/>
+    <Planned dimension={dimension} on.answer={on.answer(value)}/>
     if not @ways.is_empty() {
       // Pressing a card ends the typing of a size, which can change the cards. They're then drawn
       // afresh, so that the release doesn't take a fix that nobody has read.
@@ -63,7 +64,7 @@ fn icon_for(advice: Advice) -> icons.Drawing {
   }
 }
 
-view Planned(dimension: Dimension) {
+view Planned(dimension: Dimension, on.answer: List<Int>) {
   live has_steel_work = state.trial.plan.removals.any(((id, _), _) => id == dimension.id)
   live requested =
     state.setup.cavity_numbers().filter(it => state.forecast.is_conceded(dimension, it))
@@ -84,6 +85,11 @@ view Planned(dimension: Dimension) {
       (lower, upper) = state.forecast.limits_needed(dimension, @conceded)
       <span class="status warning">
         "The customer is asked to accept {lower} – {upper} in {words.cavities(@conceded, state.setup)}."
+      </span>
+      <button class="small" on.click={on.answer(@conceded)}>"Record the answer"</button>
+    } else if review.outcome(state.forecast, dimension) == :granted {
+      <span class="status primary">
+        "Every sample is within the drawing’s limits or the granted ones."
       </span>
     }
     if not @requested.is_empty() {

@@ -1,0 +1,142 @@
+// The customer's answers, from the form to the papers and the next trial.
+import test_tabs { BrowserTab, becomes_true, css, open_tab }
+import ./rules/dimension { Dimension }
+import ./trial_pages {
+  grant_limits, labels, length, listed, offers, on_sheet, open_file, open_part, refuse, standing,
+  the_four,
+}
+
+with test_tabs
+
+fn rows(tab: BrowserTab) -> List<Text> { tab.texts(css(".lane .status")) }
+
+fn in_form(tab: BrowserTab) -> Text {
+  "{tab.value("Lower limit, mm")} – {tab.value("Upper limit, mm")}"
+}
+
+fn can_ask(tab: BrowserTab) -> Bool {
+  tab.is_visible("Ask for a concession in cavity 2")
+    or offers(tab).any(it => it.ends_with("20.075 in cavity 2."))
+}
+
+test "a refusal replaces the request, and the cavity is welded, even after the plan is cleared" {
+  tab = open_part([the_four()])
+  expect can_ask(tab)
+  tab.click("Suggest a plan")
+  refuse(tab, "cavity 2")
+  expect rows(tab) == ["Refused"] and labels(tab)[0] == "Unsettled" and not can_ask(tab)
+  tab.click("Suggest the rest")
+  welds: List<Text> = [
+    "Weld 0.075 · Insert 1, cavities 2 and 3",
+    "2 20.175 20.100 20.075 20.000",
+    "3 20.176 20.101 20.076 20.001",
+    "Weld 0.150 · Insert 1, cavity 4",
+    "4 20.250 20.100 20.150 20.001",
+  ]
+  expect on_sheet(tab, ".job h3, .job tbody tr:has(b)") == welds
+  tab.click("Clear the plan")
+  tab.click("Suggest a plan")
+  expect on_sheet(tab, ".job h3, .job tbody tr:has(b)") == welds
+  tab.click("Customer’s copy")
+  expect tab.is_visible("There’s nothing to ask the customer.")
+}
+
+test "recording, changing and clearing an answer are each one step to undo" {
+  tab = open_part([the_four()])
+  tab.click("Ask for a concession in cavity 2")
+  refuse(tab, "cavity 2")
+  grant_limits(tab, "cavity 2", "19.9", "20.1")
+  tab.click("Clear the answer for cavity 2")
+  expect rows(tab).is_empty() and can_ask(tab)
+  for said in ["Granted 19.900 – 20.100", "Refused", "Concession requested"] {
+    tab.click("Undo")
+    expect rows(tab) == [said]
+  }
+}
+
+test "the form starts from the limits needed, and rejects any that don't take in the drawing's" {
+  set_time_limit(120s)
+  tab = open_part([the_four()])
+  tab.click("Suggest a plan")
+  tab.click("Record the answer")
+  expect in_form(tab) == "19.950 – 20.075"
+  for (lower, upper) in [("19.96", "20.075"), ("19.9", "20.049"), ("20.1", "19.9"), ("", "20.1")] {
+    tab.type("Lower limit, mm", lower)
+    tab.type("Upper limit, mm", upper)
+    tab.click("Save")
+    expect tab.is_visible("Enter limits that take in the drawing’s, 19.950 – 20.050.")
+  }
+
+  tab.click("Cancel")
+  expect rows(tab) == ["Concession requested"]
+}
+
+test "one answer is recorded or cleared for several cavities, whose limits the form follows" {
+  tab = open_part([the_four()])
+  tab.click("Customer’s answer for cavity 2")
+  tab.type("Lower limit, mm", "19.9")
+  tab.type("Cavities", "4")
+  tab.click(css("[role=option]", text: "Cavity 4"))
+  expect in_form(tab) == "19.9 – 20.150"
+  tab.click("Save")
+  expect labels(tab) == ["Granted", "Unsettled", "Granted"]
+  expect standing(tab) == ["1", "and 2 granted"]
+  tab.click("Ask for a concession in cavity 3")
+  expect standing(tab) == ["0", "and 1 under concession, 2 granted"]
+  tab.click("Undo")
+
+  tab.click("Customer’s answer for all cavities")
+  expect tab.is_visible("This replaces: Granted 19.900 – 20.150 in cavities 2 and 4.")
+  tab.click("Clear the answer")
+  expect labels(tab) == List.filled(3, "Unsettled")
+}
+
+test "a critical dimension takes no answer" {
+  expect open_part([the_four()]).count(css("#bench .answer")) == 5
+  expect open_part([Dimension { ..the_four(), is_critical: true }]).count(css("#bench .answer"))
+    == 0
+}
+
+test "the form closes when another tab changes the trial" {
+  first = open_part([the_four()])
+  first.click("Customer’s answer for cavity 2")
+  expect first.count(css("dialog form")) == 1
+  refuse(open_tab("/"), "cavity 2")
+  expect becomes_true(5s, () => first.count(css("dialog form")) == 0) and rows(first) == ["Refused"]
+}
+
+test "a sample on a granted limit needs no fix, and one a micron beyond is cut to the drawing" {
+  tab = open_part([length([19.9], [19.8])])
+  grant_limits(tab, "cavity 1", "19.8", "20.05")
+  expect listed(tab) == ["Length 1 1 19.800 −0.150 19.800 Granted"]
+  expect tab.texts(css(".dimensions .badge")) == ["Granted"]
+  expect tab.count(css(".ways")) == 0 and tab.is_disabled("Suggest a plan")
+
+  beyond = open_part([length([19.9], [19.799])])
+  grant_limits(beyond, "cavity 1", "19.8", "20.05")
+  expect labels(beyond) == ["Unsettled"]
+    and offers(beyond) == ["Cut 0.200", "Insert 1, in cavity 1."]
+  beyond.click("Suggest a plan")
+  expect listed(beyond) == ["Length 1 1 19.799 −0.151 19.998 Fixed by plan"]
+  expect on_sheet(beyond, ".job tbody tr:has(b)") == ["1 19.900 20.100 19.799 19.998"]
+}
+
+test "the chart draws a grant on its own row, and widens to hold it" {
+  tab = open_part([the_four()])
+  grant_limits(tab, "cavity 2", "19.8", "20.1")
+
+  // The chart runs from 19.750 to 20.250.
+  style = tab.attribute(css(".lane:nth-child(4) .grant"), "style") else ""
+  expect style.contains("left: 10%") and style.contains("width: 60%")
+  expect tab.count(css(".grant")) == 1 and rows(tab) == ["Granted 19.800 – 20.100"]
+}
+
+test "the sheet warns of a good sample that's cut out of the drawing, though it's granted" {
+  tab = open_part([length([20.1], [20])])
+  grant_limits(tab, "cavity 1", "19.95", "20.2")
+  tab.type("Drag Cavity 1", "100")
+  expect labels(tab) == ["Granted"]
+  expect standing(tab) == ["0", "the plan fails 1 good sample, 1 granted"]
+  expect on_sheet(tab, ".unsettled li")
+    == ["Length has good samples that this plan would push out of limits in cavity 1."]
+}
