@@ -37,6 +37,8 @@ test "a refusal replaces the request, and the cavity is welded, even after the p
   tab.click("Clear the plan")
   tab.click("Suggest a plan")
   expect on_sheet(tab, ".job h3, .job tbody tr:has(b)") == welds
+  expect on_sheet(tab, "#concessions li, #grants li, #refusals li")
+    == ["Length, cavity 2: has to be within 19.950 – 20.050."]
   tab.click("Customer’s copy")
   expect tab.is_visible("There’s nothing to ask the customer.")
 }
@@ -139,4 +141,87 @@ test "the sheet warns of a good sample that's cut out of the drawing, though it'
   expect standing(tab) == ["0", "the plan fails 1 good sample, 1 granted"]
   expect on_sheet(tab, ".unsettled li")
     == ["Length has good samples that this plan would push out of limits in cavity 1."]
+}
+
+test "the sheet lists requests, grants and refusals apart, and only what's left as unsettled" {
+  tab = open_part([length(List.filled(5, 20.2), List.filled(5, 20.1))])
+  grant_limits(tab, "cavity 5", "19.95", "20.1")
+  grant_limits(tab, "cavity 2", "19.95", "20.09")
+  grant_limits(tab, "cavity 1", "19.95", "20.1")
+  refuse(tab, "cavity 3")
+  tab.click("Ask for a concession in cavity 4")
+  tab.click("Toolroom sheet")
+  expect tab.texts(css("#concessions li"))
+    == ["Length, cavity 4: accept 19.950 – 20.100 in place of 19.950 – 20.050."]
+  expect tab.texts(css("#grants li")) == [
+    "Length, cavities 1 and 5: 19.950 – 20.100 is accepted in place of 19.950 – 20.050.",
+    "Length, cavity 2: 19.950 – 20.090 is accepted in place of 19.950 – 20.050.",
+  ]
+  expect tab.texts(css("#refusals li")) == ["Length, cavity 3: has to be within 19.950 – 20.050."]
+  expect tab.texts(css(".unsettled li")) == ["Length is still out of limits in cavities 2 and 3."]
+}
+
+test "a grant lasts into the next trial and through a file, until the limits are changed" {
+  set_time_limit(120s)
+  tab = open_part([the_four()])
+  tab.click("Suggest a plan")
+  tab.click("Customer’s answer for cavity 2")
+  expect in_form(tab) == "19.950 – 20.075"
+  tab.click("Save")
+  tab.click("Trial")
+  tab.click("Start this mold’s next trial")
+  tab.click("Start")
+  tab.click(css(".readings tr:not(:has(.repeated)) td:nth-child(4)"))
+  tab.paste(css(".readings table"), "20\n20.07\n20.07\n20")
+  tab.click("Corrections")
+  due: List<Text> = [
+    "Length 2 1 20.070 +0.020 20.070 Granted",
+    "Length 3 1 20.070 +0.020 20.070 Unsettled",
+  ]
+  expect listed(tab) == due and tab.is_disabled("Clear the plan")
+  expect tab.texts(css("#at-the-trial dd"))[0] == "2 of 4"
+
+  tab.click("Save to a file")
+  other = open_tab("/", browser: "phone")
+  open_file(other, tab.downloads()[0].text())
+  expect listed(other) == due and other.texts(css("#at-the-trial dd"))[0] == "2 of 4"
+
+  other.click("Drawing")
+  other.click("Edit Length")
+  other.type("Upper limit, mm", "20.06")
+  other.click("Save")
+  expect other.is_visible("Drop 1 answer?")
+  other.click("Drop")
+  other.click("Corrections")
+  expect labels(other) == ["Unsettled", "Unsettled"]
+  other.click("Undo")
+  expect listed(other) == due
+}
+
+test "another kind, being critical or one cavity less asks before it drops an answer, and a name doesn't" {
+  set_time_limit(120s)
+  tab = open_part([the_four()])
+  refuse(tab, "all cavities")
+  tab.click("Drawing")
+  tab.click("Edit Length")
+  tab.type("Name", "Span")
+  tab.click("Save")
+  expect on_sheet(tab, "#refusals li") == ["Span, all cavities: has to be within 19.950 – 20.050."]
+
+  tab.click("Drawing")
+  tab.click("Edit Span")
+  tab.type("Kind", "hole")
+  tab.click("Save")
+  expect tab.is_visible("Drop 4 answers?")
+  tab.press("escape")
+  tab.type("Kind", "outer")
+  tab.click("Critical, so no concession")
+  tab.click("Save")
+  expect tab.is_visible("Drop 4 answers?")
+  tab.press("escape")
+  tab.click("Cancel")
+  tab.click("Edit the trial")
+  tab.type("Cavities", "3")
+  tab.click("Save")
+  expect tab.is_visible("Drop 2 measurements and 1 answer?")
 }

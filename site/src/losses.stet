@@ -24,6 +24,14 @@ pub fn losses(before: Trial, after: Trial) -> List<Loss> {
     })
   }
 
+  answers = answer_count(before) - answer_count(after)
+  if answers > 0 {
+    found.push(Loss {
+      what: answers.with_noun("answer", "answers"),
+      why: "A customer’s answer goes with its cavity, or if its dimension’s limits or kind change, or that’s made critical.",
+    })
+  }
+
   if before.plan.removals != after.plan.removals {
     found.push(Loss {
       what: "planned steel work",
@@ -48,3 +56,5 @@ pub fn losses(before: Trial, after: Trial) -> List<Loss> {
 
   found
 }
+
+fn answer_count(trial: Trial) -> Int { trial.dimensions.sum(it => it.answers.size) }

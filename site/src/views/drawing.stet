@@ -115,7 +115,7 @@ view DimensionTable(on.edit: Int) {
   action remove(id: Int, name: Text) {
     skip if running
 
-    detail = "Its measurements, links and corrections go with it."
+    detail = "Its measurements, links, corrections and the customer’s answers go with it."
     if await question.confirm("Remove {name}?", detail, "Remove") {
       state.change(it => it.remove(id))
     }

@@ -34,6 +34,8 @@ pub view Sheet() {
     <ProcessChange/>
     <SteelWork/>
     <Concessions/>
+    <Grants/>
+    <Refusals/>
     <Signatures headings={[:prepared, :approved, :toolmaker]}/>
     <h2><Term heading={:failures}/></h2>
     <FailureTable is_on_sheet={true}/>
@@ -95,6 +97,42 @@ view Concessions() {
         <li>
           <b>{dimension.name}</b>
           ", {words.cavities(cavities, state.setup)}: accept {lower} – {upper} in place of {words.limits(dimension.limits)}."
+        </li>
+      }
+    </ul>
+  }
+}
+
+view Grants() {
+  live granted = state.dimensions.filter(it => it.answers.any((_, answer) => answer != :refused))
+
+  if not @granted.is_empty() {
+    <h2><Term heading={:grants}/></h2>
+    <ul id="grants">
+      for dimension in @granted {
+        for i, (answer, cavities) in dimension.answer_groups() key i {
+          :granted(limits) = answer else continue
+          <li>
+            <b>{dimension.name}</b>
+            ", {words.cavities(cavities, state.setup)}: {words.limits(limits)} is accepted in place of {words.limits(dimension.limits)}."
+          </li>
+        }
+      }
+    </ul>
+  }
+}
+
+view Refusals() {
+  live refused = state.dimensions.filter(it => it.answers.any((_, answer) => answer == :refused))
+
+  if not @refused.is_empty() {
+    <h2><Term heading={:refusals}/></h2>
+    <ul id="refusals">
+      for dimension in @refused {
+        cavities = dimension.answers.filter((_, answer) => answer == :refused).keys().sorted()
+        <li>
+          <b>{dimension.name}</b>
+          ", {words.cavities(cavities, state.setup)}: has to be within {words.limits(dimension.limits)}."
         </li>
       }
     </ul>

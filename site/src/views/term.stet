@@ -18,6 +18,8 @@ pub table Heading | english: Str                 | chinese: Str {
   part_expected   | "Part expected"              | "预计尺寸"
   process         | "Process"                    | "调机"
   concessions     | "Concessions to ask for"     | "特采申请"
+  grants          | "Concessions granted"        | "已批准特采"
+  refusals        | "Concessions refused"        | "未批准特采"
   doubts          | "Readings to check first"    | "存疑数据，请先核对"
   odd_gaps        | "Steel sizes to check first" | "钢料尺寸异常，请先核对"
   unsettled       | "Not settled by this sheet"  | "未解决项目"

@@ -50,7 +50,7 @@ action open_example() {
 action start_next_trial() {
   skip if running
 
-  detail = "The steel sizes become those on the toolroom’s sheet, and the samples and the plan are cleared. To keep them, cancel and save this trial to a file first."
+  detail = "The steel sizes become those on the toolroom’s sheet, and the samples and the plan are cleared. To keep them, cancel and save this trial to a file first. The customer’s answers stay."
   if await question.confirm("Start the next trial?", detail, "Start", is_destructive: false) {
     state.change(it => it.advance())
     screen.show(:measurements)
