@@ -1,4 +1,5 @@
 // Puts each way to settle a miss into words, and the reason when it's closed.
+import ./rules/advice { left_to_grants }
 import ./rules/dimension { Dimension }
 import ./rules/fix { Advice, Fix, Obstacle, SteelWork }
 import ./rules/plan { work_for }
@@ -9,7 +10,10 @@ pub data Wording { title: Text, detail: Text }
 
 pub fn wording(advice: Advice, target: Dimension, trial: Trial) -> Wording {
   match advice {
-    :open(fix) => Wording { title: title(fix), detail: detail(fix, target, trial) }
+    :open(fix) => Wording {
+      title: title(fix),
+      detail: detail(fix, target, trial) + shortfall(fix, target, trial),
+    }
     :closed(obstacle) => refusal(obstacle, trial)
   }
 }
@@ -30,7 +34,11 @@ fn detail(fix: Fix, target: Dimension, trial: Trial) -> Text {
   match fix {
     :steel(work) if work.removal < 0 => "{place(work, trial)}. Adding steel is slow and costly."
     :steel(work) => "{place(work, trial)}."
-    :process(change) if change == 0 => "It passes at the trial’s own settings."
+    :process(change) if change == 0 => if left_to_grants(fix, forecast, target).is_empty() {
+      "It passes at the trial’s own settings."
+    } else {
+      "Keep the trial’s own settings."
+    }
     :process(change) =>
       "{words.packing(change)}, for a shrinkage of {forecast.shrinkage + change}%."
     :concession(request) => {
@@ -38,6 +46,12 @@ fn detail(fix: Fix, target: Dimension, trial: Trial) -> Text {
       "The customer would have to accept {lower} – {upper} in {words.cavities(request.cavities, trial.setup)}."
     }
   }
+}
+
+fn shortfall(fix: Fix, target: Dimension, trial: Trial) -> Text {
+  cavities = left_to_grants(fix, trial.forecast(), target)
+  if cavities.is_empty() { return "" }
+  " It reaches only the granted limits in {words.cavities(cavities, trial.setup)}."
 }
 
 fn place(work: SteelWork, trial: Trial) -> Text {

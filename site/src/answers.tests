@@ -1,6 +1,7 @@
 // The customer's answers, from the form to the papers and the next trial.
 import test_tabs { BrowserTab, becomes_true, css, open_tab }
-import ./rules/dimension { Dimension }
+import ./rules/dimension { Dimension, Link }
+import ./rules/fixtures { grant, measured, with_answer, with_steel }
 import ./trial_pages {
   grant_limits, labels, length, listed, offers, on_sheet, open_file, open_part, refuse, standing,
   the_four,
@@ -224,4 +225,45 @@ test "another kind, being critical or one cavity less asks before it drops an an
   tab.type("Cavities", "3")
   tab.click("Save")
   expect tab.is_visible("Drop 2 measurements and 1 answer?")
+}
+
+test "a floor's grant gives a cut no more room, and a height's lets a smaller one settle it" {
+  height = with_steel(measured(1, :outer, 11.95, 12.05, [[11.9]]), [11.96])
+  floor = Dimension {
+    ..with_steel(measured(2, :outer, 1.45, 1.55, [[1.53]]), [1.538]),
+    steel_name: none,
+    links: [Link { source: 1, share: 100 }],
+  }
+
+  tab = open_part([height, with_answer(floor, [1], grant(1.45, 1.65))])
+  refuse(tab, "cavity 1")
+  tab.click("Suggest a plan")
+  expect offers(tab).is_empty() and labels(tab) == ["Unsettled"]
+
+  grant_limits(tab, "cavity 1", "11.91", "12.05")
+  expect offers(tab)
+    == ["Cut 0.015", "Insert 1, in cavity 1. It reaches only the granted limits in cavity 1."]
+  tab.click("Suggest a plan")
+  expect listed(tab) == ["Size 1 1 1 11.900 −0.050 11.915 Granted"]
+  expect tab.texts(css(".dimensions .badge")) == ["Granted", "Passes"]
+  expect on_sheet(tab, ".job tbody tr:has(b)") == ["1 11.960 11.975 11.900 11.915"]
+}
+
+test "the example's height is granted less than was asked, and one small cut does the rest" {
+  set_time_limit(120s)
+  tab = open_tab("/")
+  tab.click("Suggest a plan")
+  planned = on_sheet(tab, ".job h3")
+  tab.click("Work on Height")
+  grant_limits(tab, "all cavities", "11.94", "12.05")
+  expect standing(tab) == ["6", "and 6 granted"]
+  tab.click("Suggest the rest")
+  expect standing(tab) == ["0", "and 12 granted"]
+  expect tab.texts(css(".dimensions .badge"))[4..6] == ["Granted", "Passes"]
+  tab.click("Toolroom sheet")
+  tab.set_printing(true)
+  jobs = tab.texts(css(".job h3"))
+  expect jobs.filter(it => not planned.has(it)) == ["Cut 0.005 · Cavity floor, all cavities"]
+  expect jobs.size == planned.size + 1 and labels(tab).size == 40
+  expect tab.has_text(css("#process"), "from 0.62% to 0.55%")
 }

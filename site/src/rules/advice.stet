@@ -1,5 +1,5 @@
 // What the page suggests: the ways to settle one dimension, and a plan for the whole part.
-import ./dimension { Dimension }
+import ./dimension { Dimension, distinct_cavities }
 import ./doubt {
   avoids_doubts, is_doubtful, is_premature, keeps_doubtful_concessions, keeps_doubtful_work,
   keeps_waiting_concessions,
@@ -45,7 +45,20 @@ fn process_cavities(forecast: Forecast, target: Dimension) -> List<Int> {
   if unsettled.is_empty() { forecast.conceded_cavities(target) } else { unsettled }
 }
 
-// Of the settings that settle `target` and harm nothing, this takes the middle one.
+// The cavities that a fix is for, and that it leaves outside the drawing's limits. An open way does
+// that only where it reaches the granted ones.
+pub fn left_to_grants(fix: Fix, forecast: Forecast, target: Dimension) -> List<Int> {
+  cavities: List<Int> = match fix {
+    :steel(work) => work.cavities
+    :process(_) => process_cavities(forecast, target)
+    :concession(_) => []
+  }
+
+  distinct_cavities(applied(forecast, fix).misses(target)).filter(it => cavities.has(it))
+}
+
+// Of the settings that settle `target`, harm nothing and leave the fewest cavities to their grants,
+// this takes the middle one.
 fn process_proposal(
   dimensions: [Dimension],
   forecast: Forecast,
@@ -53,18 +66,22 @@ fn process_proposal(
   range: ProcessRange,
 ) -> Advice {
   cavities = process_cavities(forecast, target)
-  samples = target.samples.filter(sample => cavities.has(sample.cavity))
+  samples = target.samples.filter(it => cavities.has(it.cavity) or forecast.meets_grant(target, it))
   var settling = List<Fix>()
   for step in -packing_room(forecast, range).units..=range.units {
     fix = Fix.process(ProcessChange(Percent.units(step)))
     after = applied(forecast, fix)
-    if samples.all(sample => after.passes(target, sample)) { settling.push(fix) }
+    if samples.all(it => after.passes(target, it) or after.meets_grant(target, it)) {
+      settling.push(fix)
+    }
   }
 
   gentlest = settling.min_by(fix => applied(forecast, fix).plan.process.abs())
     else return :closed(:beyond_process)
   safe = settling.filter(fix => vetted(dimensions, forecast, :open(fix)) is :open(_))
-  vetted(dimensions, forecast, :open(safe.get(safe.size / 2) else gentlest))
+  fewest = safe.map(fix => left_to_grants(fix, forecast, target).size).min()
+  best = safe.filter(fix => some(left_to_grants(fix, forecast, target).size) == fewest)
+  vetted(dimensions, forecast, :open(best.get(best.size / 2) else gentlest))
 }
 
 fn proposals(

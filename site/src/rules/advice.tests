@@ -300,3 +300,80 @@ test "a refused cavity is welded, a granted one is left alone, and neither is as
   expect settle_all([length], untouched, 0) == applied(untouched, steel(-0.06))
   expect objection_to([length], untouched, request(1, [2])) == some(:answered([2]))
 }
+
+test "the process aims at the drawing, and at a grant only if its range or safety stops it" {
+  long = with_answer(measured(1, :outer, 99.9, 100.1, [[100.16]]), [1], grant(99.9, 100.13))
+  expect ways_to_settle([long], untouched, long, 0.1)[0] == :open(:process(0.08))
+  expect left_to_grants(:process(0.08), untouched, long).is_empty()
+  expect ways_to_settle([long], untouched, long, 0.05)[0] == :open(:process(0.04))
+  expect left_to_grants(:process(0.04), untouched, long) == [1]
+
+  low = with_answer(measured(2, :outer, 99.9, 100.1, [[99.93]]), [1], grant(99, 101))
+  expect ways_to_settle([long, low], untouched, long, 0.1)[0] == :open(:process(0.03))
+}
+
+test "the process doesn't settle one cavity by carrying another out of its grant" {
+  long = measured(1, :outer, 99.99, 100.01, [[100.09], [100.05]])
+  granted = with_answer(long, [2], grant(99.99, 100.05))
+  expect ways_to_settle([granted], untouched, granted, 0.1).has(:closed(:beyond_process))
+}
+
+// What the customer said about one cavity. A grant reaches this far past each limit.
+type Margin = Int where 0 <= it <= 60
+type Reply = silent | refused | granted(under: Margin, over: Margin)
+
+// The replies go to the three dimensions' cavities in turn.
+fn with_replies(take dimensions: List<Dimension>, replies: [Reply]) -> List<Dimension> {
+  for at, reply in replies {
+    dimensions[at % 3].answers[at / 3 + 1] = match reply {
+      :silent => continue
+      :refused => :refused
+      :granted(under, over) =>
+        grant(Length(Mm.units(19_950 - under)), Length(Mm.units(20_050 + over)))
+    }
+  }
+
+  dimensions
+}
+
+test "a cut or weld reaches the drawing if any safe depth does, and else the grant if any does" (
+  cavity: Cavity,
+  share: Share,
+  replies: [Reply; 3],
+) {
+  dimensions = with_replies(part([cavity], share), replies)
+  (start, height) = (Forecast { shrinkage: 1.5 }, dimensions[0])
+  if start.unsettled(height).is_empty() { return }
+
+  safe = List
+    .filled_by(601, i => applied(start, steel(Mm.units(i - 300))))
+    .filter(after => safety.first_harmed(dimensions, start, after) is none)
+  found = ways_to_settle(dimensions, start, height, 0).filter_map(advice => {
+    if advice is :open(:steel(work)) { applied(start, :steel(work)) } else { none }
+  })
+
+  expect found.any(it => it.misses(height).is_empty())
+    == safe.any(it => it.misses(height).is_empty())
+  expect found.all(it => it.unsettled(height).is_empty())
+  expect found.is_empty() == not safe.any(it => it.unsettled(height).is_empty())
+}
+
+test "with answers, each open way settles what it's for, and no answered cavity is asked about" (
+  cavities: [Cavity; 3],
+  share: Share,
+  replies: [Reply; 9],
+) {
+  dimensions = with_replies(part(cavities, share), replies)
+  start = Forecast { shrinkage: 0.6 }
+  settled = settle_all(dimensions, start, 0.1)
+  for target in dimensions {
+    for advice in ways_to_settle(dimensions, start, target, 0.1) {
+      :open(fix) = advice else continue
+      expect needed_part(fix, applied(start, fix).unsettled_cavities(target)) is none
+    }
+
+    expect settled.unsettled(target).all(it => target.answers.has(it.cavity))
+    expect target.answers.all((cavity, _) => not settled.plan.asks(target.id, cavity))
+    expect settled.misses(target).all(sample => target.failing_samples().has(sample))
+  }
+}

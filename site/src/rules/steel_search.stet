@@ -1,8 +1,8 @@
 // Finds how much steel to cut or add, to bring a dimension in without harming those linked to it.
 import ./diagnosis
-import ./dimension { Dimension, Sample }
+import ./dimension { Dimension, Limits, Sample }
 import ./doubt
-import ./fix { Advice, SteelWork }
+import ./fix { Advice, SteelWork, applied }
 import ./forecast { Forecast }
 import ./plan { Removal, deepest, removal_for }
 import ./safety
@@ -41,32 +41,66 @@ fn first_depth(holds: fn(Int) -> Bool) -> Int {
   low
 }
 
-// The depths of `work` that leave each sample no further outside its limits than `allowed` says.
+// The depths of `work` that leave each sample no further outside `limits_for` than `allowed` says.
 // A deeper cut only ever adds plastic, so they're one unbroken run, and halving finds its ends.
 fn depths_for(
   forecast: Forecast,
   work: SteelWork,
   dimension: Dimension,
+  limits_for: fn(Sample) -> Limits,
   allowed: fn(Sample) -> Mm,
 ) -> Depths {
   samples = dimension.samples.filter(sample => work.cavities.has(sample.cavity))
   var tried = copy forecast
   least = first_depth(depth => {
     tried.plan.set_removal(work.source, work.cavities, Mm.units(depth))
-    samples.all(sample => extra_plastic(tried, dimension, sample) >= -allowed(sample))
+    samples.all(
+      sample => extra_plastic(tried, dimension, sample, limits_for(sample)) >= -allowed(sample)
+    )
   })
 
   too_deep = first_depth(depth => {
     tried.plan.set_removal(work.source, work.cavities, Mm.units(depth))
-    samples.any(sample => extra_plastic(tried, dimension, sample) > allowed(sample))
+    samples.any(
+      sample => extra_plastic(tried, dimension, sample, limits_for(sample)) > allowed(sample)
+    )
   })
 
   Depths { least, most: too_deep - 1 }
 }
 
 // A sample's miss, counted as positive when the part has too much plastic there.
-fn extra_plastic(forecast: Forecast, dimension: Dimension, sample: Sample) -> Mm {
-  removal_for(dimension.kind, dimension.limits.miss(forecast.size(dimension, sample)))
+fn extra_plastic(forecast: Forecast, dimension: Dimension, sample: Sample, limits: Limits) -> Mm {
+  removal_for(dimension.kind, limits.miss(forecast.size(dimension, sample)))
+}
+
+// Safety goes by the drawing, whatever is granted.
+fn safe_depths(forecast: Forecast, work: SteelWork, dimension: Dimension) -> Depths {
+  depths_for(
+    forecast,
+    work,
+    dimension,
+    _ => dimension.limits,
+    sample => { safety.allowance(forecast, dimension, sample) },
+  )
+}
+
+// Which limits the work is to bring a dimension within, from the first choice.
+type Aim = drawing | grant
+
+fn settling_depths(forecast: Forecast, work: SteelWork, target: Dimension, aim: Aim) -> Depths {
+  if aim == :drawing {
+    return depths_for(forecast, work, target, _ => target.limits, _ => 0)
+  }
+
+  granted = depths_for(
+    forecast,
+    work,
+    target,
+    sample => target.grant_in(sample.cavity) else panic("only a granted cavity aims at its grant"),
+    _ => 0,
+  )
+  granted.overlap(safe_depths(forecast, work, target))
 }
 
 // Looks for one depth, on the steel of `source`, that settles `target` in all of `cavities`.
@@ -76,9 +110,10 @@ fn search(
   target: Dimension,
   source: Int,
   cavities: List<Int>,
+  aim: Aim,
 ) -> Advice {
   place = SteelWork { source, cavities, removal: 0 }
-  var depths = depths_for(forecast, place, target, _ => 0)
+  var depths = settling_depths(forecast, place, target, aim)
   if depths.is_empty() {
     is_scattered = cavities.any(it => diagnosis.scatter(target, it) >= target.limits.width())
     return :closed(if is_scattered { :scatter(cavities) } else { :too_deep(cavities) })
@@ -91,8 +126,7 @@ fn search(
       return :closed(:unmeasured(wanted, other.name, cavity))
     }
 
-    safe = depths_for(forecast, place, other, sample => safety.allowance(forecast, other, sample))
-    depths = depths.overlap(safe)
+    depths = depths.overlap(safe_depths(forecast, place, other))
     if depths.is_empty() { return :closed(:harms(:steel(wanted), other.name)) }
   }
 
@@ -107,19 +141,38 @@ fn search_in_groups(
   target: Dimension,
   source: Int,
   failing: [Int],
+  aim: Aim,
 ) -> List<Advice> {
+  if failing.is_empty() { return [] }
   found = diagnosis.diagnose(target) else return []
   odd = found.odd_cavities().map(it => it.cavity).filter(cavity => failing.has(cavity))
   alike = failing.filter(cavity => not odd.has(cavity))
-  for_odd = odd.map(cavity => search(dimensions, forecast, target, source, [cavity]))
+  for_odd = odd.map(cavity => search(dimensions, forecast, target, source, [cavity], aim))
   if alike.is_empty() { return for_odd }
 
-  together = search(dimensions, forecast, target, source, alike)
+  together = search(dimensions, forecast, target, source, alike, aim)
   if together is :open(_) { return [together] + for_odd }
 
-  apart = alike.map(cavity => search(dimensions, forecast, target, source, [cavity]))
+  apart = alike.map(cavity => search(dimensions, forecast, target, source, [cavity], aim))
   is_one_obstacle = together is :closed(:harms(_, _)) and apart.all(it => it is :closed(_))
   (if is_one_obstacle { [together] } else { apart }) + for_odd
+}
+
+// Whether this steel can safely bring a cavity within its granted limits, but not the drawing's.
+fn needs_grant(
+  dimensions: [Dimension],
+  forecast: Forecast,
+  target: Dimension,
+  source: Int,
+  cavity: Int,
+) -> Bool {
+  if target.grant_in(cavity) is none { return false }
+  reached = Aim.all.first_where(aim => {
+    search(dimensions, forecast, target, source, [cavity], aim) is :open(fix)
+      and safety.first_used_up(dimensions, forecast.plan, applied(forecast, fix).plan) is none
+  })
+
+  reached == some(:grant)
 }
 
 // Cavities that a doubt holds back are set aside first, so that the rest can still share a depth.
@@ -132,6 +185,9 @@ pub fn proposals(
 ) -> List<Advice> {
   holds = doubt.holds_on(dimensions, source, failing)
   free = failing.filter(cavity => not holds.any(hold => hold.cavities.has(cavity)))
-  search_in_groups(dimensions, forecast, target, source, free)
+  to_grant = free.filter(cavity => needs_grant(dimensions, forecast, target, source, cavity))
+  to_drawing = free.filter(cavity => not to_grant.has(cavity))
+  search_in_groups(dimensions, forecast, target, source, to_drawing, :drawing)
+    + search_in_groups(dimensions, forecast, target, source, to_grant, :grant)
     + holds.map(hold => Advice.closed(:doubtful_steel(hold)))
 }

@@ -1,6 +1,6 @@
 import ./dimension { Link }
 import ./fix { Hold }
-import ./fixtures { measured, with_steel }
+import ./fixtures { grant, measured, with_answer, with_steel }
 import ./units { Length }
 
 fn advice_for(dimensions: List<Dimension>, target: Int = 0) -> List<Advice> {
@@ -80,4 +80,27 @@ test "a dimension isn't settled through steel whose own dimension is doubtful" {
 
 test "a sample that's far from its limits is held back, even with no steel size" {
   expect advice_for([height([[1.2], [120]])]) == [held("Size 1", [1, 2])]
+}
+
+test "each cavity aims at the drawing if it safely can, and otherwise at its own grant" {
+  heights = height([[11.9], [11.9], [11.9], [11.9]])
+  granted = with_answer(with_answer(heights, [1, 2], grant(11.91, 12.05)), [3], grant(11.93, 12.05))
+  expect advice_for([granted, floor([[1.49], [1.53], [1.53], [1.53]])]) == [
+    :open(:steel(work([1], 0.055))),
+    :closed(:harms(:steel(work([3], 0.1)), "Size 2")),
+    :closed(:harms(:steel(work([4], 0.1)), "Size 2")),
+    :open(:steel(work([2], 0.015))),
+  ]
+}
+
+test "scattered shots are cut to their grant, but only as far as the good one stays good" {
+  wide = grant(11.91, 12.2)
+  expect advice_for([with_answer(height([[11.9, 12.03]]), [1], wide)])
+    == [:open(:steel(work([1], 0.015)))]
+  expect advice_for([with_answer(height([[11.9, 12.041]]), [1], wide)]) == [:closed(:scatter([1]))]
+}
+
+test "a pin that can't be cut to the drawing without vanishing is cut to its grant" {
+  hole = with_steel(measured(1, :hole, 0.01, 0.03, [[0.42]]), [0.4])
+  expect advice_for([with_answer(hole, [1], grant(0.01, 0.2))]) == [:open(:steel(work([1], 0.315)))]
 }
