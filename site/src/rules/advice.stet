@@ -9,8 +9,8 @@ import ./forecast { Forecast }
 import ./plan { Plan, ProcessChange }
 import ./requests
 import ./safety {
-  asks_nothing_answered, concedes_nothing_critical, is_harmless, keeps_steel_sizes_real,
-  keeps_unmeasured_work,
+  asks_nothing_answered, concedes_nothing_critical, is_harmless, keeps_passing,
+  keeps_steel_sizes_real, keeps_unmeasured_work,
 }
 import ./steel_search
 import ./units { Percent }
@@ -108,16 +108,34 @@ fn proposals(
   found + requests.proposals(dimensions, forecast, target)
 }
 
+// What has to hold of a change of plan, wherever it takes the samples.
+spec fn is_sound_change(dimensions: [Dimension], before: Plan, after: Plan) -> Bool {
+  keeps_doubtful_work(dimensions, before, after)
+    and keeps_doubtful_concessions(dimensions, before, after)
+    and keeps_unmeasured_work(dimensions, before, after)
+    and concedes_nothing_critical(dimensions, before, after)
+    and asks_nothing_answered(dimensions, before, after)
+    and keeps_steel_sizes_real(dimensions, before, after)
+}
+
 // What has to hold of a plan that the page's own advice has changed.
 pub spec fn is_safe_change(dimensions: [Dimension], before: Forecast, after: Forecast) -> Bool {
   after.shrinkage == before.shrinkage
     and is_harmless(dimensions, before, after)
-    and keeps_doubtful_work(dimensions, before.plan, after.plan)
-    and keeps_doubtful_concessions(dimensions, before.plan, after.plan)
-    and keeps_unmeasured_work(dimensions, before.plan, after.plan)
-    and concedes_nothing_critical(dimensions, before.plan, after.plan)
-    and asks_nothing_answered(dimensions, before.plan, after.plan)
-    and keeps_steel_sizes_real(dimensions, before.plan, after.plan)
+    and is_sound_change(dimensions, before.plan, after.plan)
+}
+
+fn flaw_in(dimensions: [Dimension], forecast: Forecast, fix: Fix) -> Obstacle? {
+  claim if result is none {
+    is_sound_change(dimensions, forecast.plan, applied(forecast, fix).plan)
+  }
+
+  claim if result is none { avoids_doubts(dimensions, fix) }
+
+  if doubt.obstacle_to(dimensions, fix) is some(obstacle) { return obstacle }
+  if safety.obstacle_to(dimensions, forecast, fix) is some(obstacle) { return obstacle }
+  proof doubt.avoiding_doubts_keeps_them(dimensions, forecast, fix)
+  :too_deep([try safety.first_used_up(dimensions, forecast.plan, applied(forecast, fix).plan)])
 }
 
 // Why a fix can't be added to the plan. It's the one check that every offer has to pass.
@@ -125,15 +143,8 @@ pub fn objection_to(dimensions: [Dimension], forecast: Forecast, fix: Fix) -> Ob
   claim if result is none { is_safe_change(dimensions, forecast, applied(forecast, fix)) }
   claim if result is none { avoids_doubts(dimensions, fix) }
 
-  if doubt.obstacle_to(dimensions, fix) is some(obstacle) { return obstacle }
-  if safety.obstacle_to(dimensions, forecast, fix) is some(obstacle) { return obstacle }
-  proof doubt.avoiding_doubts_keeps_them(dimensions, forecast, fix)
-  after = applied(forecast, fix)
-  if safety.first_used_up(dimensions, forecast.plan, after.plan) is some(cavity) {
-    return :too_deep([cavity])
-  }
-
-  harmed = try safety.first_harmed(dimensions, forecast, after)
+  if flaw_in(dimensions, forecast, fix) is some(obstacle) { return obstacle }
+  harmed = try safety.first_harmed(dimensions, forecast, applied(forecast, fix))
   :harms(fix, dimensions[harmed].name)
 }
 
@@ -274,10 +285,14 @@ fn settle(
 }
 
 // Whether every sample that this steel moves, in this cavity, would pass with no work done on it.
+// One that's outside the drawing's limits even with the work need only meet its grant.
 fn is_spare(dimensions: [Dimension], forecast: Forecast, source: Int, cavity: Int) -> Bool {
   without = applied(forecast, no_work(source, cavity))
   dimensions.all(it => {
-    not it.moves_with(source) or it.samples_in(cavity).all(sample => without.passes(it, sample))
+    not it.moves_with(source) or it.samples_in(cavity).all(sample => {
+      without.passes(it, sample)
+        or (without.meets_grant(it, sample) and not forecast.passes(it, sample))
+    })
   })
 }
 
@@ -286,21 +301,25 @@ fn no_work(source: Int, cavity: Int) -> Fix {
 }
 
 // Takes back the work that was added to `start`, where later fixes have done its job. Welds go
-// first, and taking one back can leave more to spare.
-fn without_spare_work(dimensions: [Dimension], start: Plan, settled: Forecast) -> Forecast {
-  claim is_safe_change(dimensions, settled, result)
+// first, and taking one back can leave more to spare. A granted sample may slip back, though no
+// further out than it was at the start.
+fn without_spare_work(dimensions: [Dimension], start: Forecast, settled: Forecast) -> Forecast {
+  proved require is_safe_change(dimensions, start, settled)
+  claim is_safe_change(dimensions, start, result)
+  claim keeps_passing(dimensions, settled, result)
   claim identical(result.plan.concessions, settled.plan.concessions)
 
   var forecast = copy settled
   loop {
     added = forecast.plan.removals.keys()
-      .filter(place => not start.removals.has(place))
+      .filter(place => not start.plan.removals.has(place))
       .sorted_by(((source, cavity)) => forecast.plan.removal(source, cavity))
     var has_changed = false
     for (source, cavity) in added {
       fix = no_work(source, cavity)
       if is_spare(dimensions, forecast, source, cavity)
-          and objection_to(dimensions, forecast, fix) is none {
+          and flaw_in(dimensions, forecast, fix) is none
+          and safety.first_harmed(dimensions, start, applied(forecast, fix)) is none {
         forecast = applied(forecast, fix)
         has_changed = true
       }
@@ -329,5 +348,5 @@ pub fn settle_all(dimensions: [Dimension], start: Forecast, range: ProcessRange)
     }
   }
 
-  without_spare_work(dimensions, start.plan, forecast)
+  without_spare_work(dimensions, start, forecast)
 }

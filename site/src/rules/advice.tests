@@ -377,3 +377,25 @@ test "with answers, each open way settles what it's for, and no answered cavity 
     expect settled.misses(target).all(sample => target.failing_samples().has(sample))
   }
 }
+
+test "a cut to a grant is taken back if a later cut reaches that grant without it" {
+  height = measured(1, :outer, 11.95, 12.05, [[11.9]])
+  rim = measured(2, :outer, 4.95, 5.05, [[4.9]])
+  floor = measured(3, :outer, 1.45, 1.55, [[1.53]])
+  base = measured(4, :outer, 7.95, 8.05, [[8]])
+
+  // The floor stops the height's own cut short, and the rim's cut moves the height a little.
+  dimensions = [
+    Dimension {
+      ..with_answer(height, [1], grant(11.91, 12.05)),
+      links: [Link { source: 2, share: 15 }],
+    },
+    Dimension { ..rim, links: [Link { source: 4, share: 10 }] },
+    Dimension { ..floor, links: [Link { source: 1, share: 100 }] },
+    base,
+  ]
+
+  settled = settle_all(dimensions, untouched, 0)
+  expect settled.plan.removals.keys() == [(2, 1)]
+  expect dimensions.all(it => settled.unsettled(it).is_empty())
+}
