@@ -2,6 +2,7 @@
 import ./rules/advice { left_to_grants }
 import ./rules/dimension { Dimension }
 import ./rules/fix { Advice, Fix, Obstacle, SteelWork }
+import ./rules/forecast { Forecast }
 import ./rules/plan { work_for }
 import ./rules/trial { Trial }
 import ./words
@@ -10,9 +11,11 @@ pub data Wording { title: Text, detail: Text }
 
 pub fn wording(advice: Advice, target: Dimension, trial: Trial) -> Wording {
   match advice {
-    :open(fix) => Wording {
-      title: title(fix),
-      detail: detail(fix, target, trial) + shortfall(fix, target, trial),
+    :open(fix) => {
+      forecast = trial.forecast()
+      short = left_to_grants(fix, forecast, target)
+      said = detail(fix, target, trial, forecast, not short.is_empty())
+      Wording { title: title(fix), detail: said + shortfall(short, trial) }
     }
     :closed(obstacle) => refusal(obstacle, trial)
   }
@@ -29,16 +32,12 @@ fn title(fix: Fix) -> Text {
   }
 }
 
-fn detail(fix: Fix, target: Dimension, trial: Trial) -> Text {
-  forecast = trial.forecast()
+fn detail(fix: Fix, target: Dimension, trial: Trial, forecast: Forecast, is_short: Bool) -> Text {
   match fix {
     :steel(work) if work.removal < 0 => "{place(work, trial)}. Adding steel is slow and costly."
     :steel(work) => "{place(work, trial)}."
-    :process(change) if change == 0 => if left_to_grants(fix, forecast, target).is_empty() {
-      "It passes at the trial’s own settings."
-    } else {
-      "Keep the trial’s own settings."
-    }
+    :process(change) if change == 0 and is_short => "Keep the trial’s own settings."
+    :process(change) if change == 0 => "It passes at the trial’s own settings."
     :process(change) =>
       "{words.packing(change)}, for a shrinkage of {forecast.shrinkage + change}%."
     :concession(request) => {
@@ -48,8 +47,7 @@ fn detail(fix: Fix, target: Dimension, trial: Trial) -> Text {
   }
 }
 
-fn shortfall(fix: Fix, target: Dimension, trial: Trial) -> Text {
-  cavities = left_to_grants(fix, trial.forecast(), target)
+fn shortfall(cavities: [Int], trial: Trial) -> Text {
   if cavities.is_empty() { return "" }
   " It reaches only the granted limits in {words.cavities(cavities, trial.setup)}."
 }
