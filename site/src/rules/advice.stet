@@ -235,6 +235,10 @@ pub fn suggestion_among(
     ways[at] is :open(fix) and not is_premature(dimensions, forecast, fix)
   }
 
+  claim if result is some(at) and ways[at] is :open(:steel(work)) {
+    every cavity in work.cavities { not forecast.is_conceded(target, cavity) }
+  }
+
   unsettled = forecast.unsettled_cavities(target)
   ways.find_where(advice => {
     advice is :open(fix)
@@ -259,6 +263,17 @@ fn needed_part(fix: Fix, unsettled: [Int]) -> Fix? {
   }
 }
 
+// Each request for `target` stays, and no depth is changed in its cavity.
+spec fn leaves_requested_steel(target: Dimension, before: Forecast, after: Forecast) -> Bool {
+  every cavity: Int {
+    if before.is_conceded(target, cavity) {
+      after.is_conceded(target, cavity) and every id: Int {
+        after.plan.removal(id, cavity) == before.plan.removal(id, cavity)
+      }
+    }
+  }
+}
+
 // Takes each way to settle `target` that's still needed and costs no more than `budget`.
 fn settle(
   dimensions: [Dimension],
@@ -269,9 +284,14 @@ fn settle(
 ) -> Forecast {
   claim is_safe_change(dimensions, start, result)
   claim keeps_waiting_concessions(dimensions, start, result)
+  claim leaves_requested_steel(target, start, result)
 
   var forecast = copy start
   for advice in ways_to_settle(dimensions, start, target, range) {
+    invariant is_safe_change(dimensions, start, forecast)
+    invariant keeps_waiting_concessions(dimensions, start, forecast)
+    invariant leaves_requested_steel(target, start, forecast)
+
     :open(offered) = advice else continue
     if Int(cost_of(offered, start, target)) > Int(budget) { continue }
     fix = needed_part(offered, forecast.unsettled_cavities(target)) else continue
@@ -284,15 +304,23 @@ fn settle(
   forecast
 }
 
-// Whether every sample that this steel moves, in this cavity, would pass with no work done on it.
-// One that's outside the drawing's limits even with the work need only meet its grant.
+// Whether every sample that this steel moves, in this cavity, would pass or meet its grant with no
+// work done on it. Work that keeps one within the drawing's limits isn't spare, whatever is
+// granted.
 fn is_spare(dimensions: [Dimension], forecast: Forecast, source: Int, cavity: Int) -> Bool {
+  claim if result {
+    keeps_passing(dimensions, forecast, applied(forecast, no_work(source, cavity)))
+  }
+
   without = applied(forecast, no_work(source, cavity))
-  dimensions.all(it => {
-    not it.moves_with(source) or it.samples_in(cavity).all(sample => {
-      without.passes(it, sample)
-        or (without.meets_grant(it, sample) and not forecast.passes(it, sample))
-    })
+  is_accepted = dimensions.all(it => {
+    not it.moves_with(source)
+      or it.samples_in(cavity)
+        .all(sample => without.passes(it, sample) or without.meets_grant(it, sample))
+  })
+
+  is_accepted and dimensions.all(it => {
+    it.samples.all(sample => not forecast.passes(it, sample) or without.passes(it, sample))
   })
 }
 
@@ -311,11 +339,15 @@ fn without_spare_work(dimensions: [Dimension], start: Forecast, settled: Forecas
 
   var forecast = copy settled
   loop {
+    invariant keeps_passing(dimensions, settled, forecast)
+
     added = forecast.plan.removals.keys()
       .filter(place => not start.plan.removals.has(place))
       .sorted_by(((source, cavity)) => forecast.plan.removal(source, cavity))
     var has_changed = false
     for (source, cavity) in added {
+      invariant keeps_passing(dimensions, settled, forecast)
+
       fix = no_work(source, cavity)
       if is_spare(dimensions, forecast, source, cavity)
           and flaw_in(dimensions, forecast, fix) is none

@@ -42,6 +42,22 @@ pub fn applied(before: Forecast, fix: Fix) -> Forecast {
     :concession(request) => every it in request.cavities { result.plan.asks(request.id, it) }
   }
 
+  // Nothing else in the plan changes.
+  claim fix is :process(_) or result.plan.process == before.plan.process
+  claim every id: Int {
+    every cavity: Int {
+      (fix is :steel(work) and work.source == id and work.cavities.has(cavity))
+        or result.plan.removal(id, cavity) == before.plan.removal(id, cavity)
+    }
+  }
+
+  claim every id: Int {
+    every cavity: Int {
+      (fix is :concession(request) and request.id == id and request.cavities.has(cavity))
+        or result.plan.asks(id, cavity) == before.plan.asks(id, cavity)
+    }
+  }
+
   var after = copy before
   match fix {
     :steel(work) => after.plan.set_removal(work.source, work.cavities, work.removal)

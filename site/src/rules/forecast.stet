@@ -135,6 +135,8 @@ pub fn Forecast.conceded_cavities(self, dimension: Dimension) -> List<Int> {
 }
 
 pub fn Forecast.unsettled_cavities(self, dimension: Dimension) -> List<Int> {
+  claim every cavity in result { not @is_conceded(dimension, cavity) }
+
   distinct_cavities(@unsettled(dimension))
 }
 

@@ -6,6 +6,15 @@ import ./forecast { Forecast }
 
 // A customer is likely to accept a miss of up to a quarter of the tolerance, and these have more.
 pub fn large_cavities(forecast: Forecast, target: Dimension) -> List<Int> {
+  spec lower = target.limits.lower.units
+  spec upper = target.limits.upper.units
+  claim every cavity: Int {
+    (not result.has(cavity)) == every it in target.samples {
+      it.cavity != cavity
+        or 5 * lower - upper <= 4 * forecast.size(target, it).units <= 5 * upper - lower
+    }
+  }
+
   distinct_cavities(target.samples.filter(sample => {
     target.limits.miss(forecast.size(target, sample)).abs() * 4 > target.limits.width()
   }))

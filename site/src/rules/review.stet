@@ -81,6 +81,14 @@ pub fn sample_outcome(forecast: Forecast, dimension: Dimension, sample: Sample) 
   outcome_from(passed, forecast.passes(dimension, sample), is_granted, is_conceded)
 }
 
+// So the customer's copy has just the samples that are labeled "Concession".
+pub proof fn requests_cover_the_conceded(forecast: Forecast, dimension: Dimension, sample: Sample) {
+  claim if forecast.conceded(dimension) returns covered {
+    covered.has(sample)
+      == (dimension.samples.has(sample) and is_true_of(:conceded, forecast, dimension, sample))
+  }
+}
+
 // A dimension stands as its worst sample does.
 pub fn outcome(forecast: Forecast, dimension: Dimension) -> Outcome {
   claim if result == :passes {

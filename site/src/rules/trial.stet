@@ -185,6 +185,9 @@ pub fn Trial.set_answer(edit self, id: Int, cavities: [Int], answer: Answer?) {
 
 // Starts the next trial, with the steel as the plan leaves it and no parts measured yet.
 pub fn Trial.advance(edit self) {
+  claim @dimensions.size == old @dimensions.size
+  claim every at, it in @dimensions { identical(it.answers, (old @dimensions)[at].answers) }
+
   for edit dimension in @dimensions {
     var finished = Map<Int, Length>()
     for cavity in @setup.cavity_numbers() {
