@@ -134,6 +134,8 @@ fn flaw_in(dimensions: [Dimension], forecast: Forecast, fix: Fix) -> Obstacle? {
 
   if doubt.obstacle_to(dimensions, fix) is some(obstacle) { return obstacle }
   if safety.obstacle_to(dimensions, forecast, fix) is some(obstacle) { return obstacle }
+
+  // A fix that avoids every doubt leaves the work and the requests there as they were.
   proof doubt.avoiding_doubts_keeps_them(dimensions, forecast, fix)
   :too_deep([try safety.first_used_up(dimensions, forecast.plan, applied(forecast, fix).plan)])
 }
@@ -374,8 +376,6 @@ pub fn settle_all(dimensions: [Dimension], start: Forecast, range: ProcessRange)
     invariant keeps_waiting_concessions(dimensions, start, forecast)
 
     for target in targets {
-      invariant keeps_waiting_concessions(dimensions, start, forecast)
-
       forecast = settle(dimensions, forecast, target, range, budget)
     }
   }
