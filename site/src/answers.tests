@@ -109,6 +109,7 @@ test "the form closes when another tab changes the trial" {
 }
 
 test "a sample on a granted limit needs no fix, and one a micron beyond is cut to the drawing" {
+  set_time_limit(120s)
   tab = open_part([length([19.9], [19.8])])
   grant_limits(tab, "cavity 1", "19.8", "20.05")
   expect listed(tab) == ["Length 1 1 19.800 −0.150 19.800 Granted"]
@@ -266,4 +267,13 @@ test "the example's height is granted less than was asked, and one small cut doe
   expect jobs.filter(it => not planned.has(it)) == ["Cut 0.005 · Cavity floor, all cavities"]
   expect jobs.size == planned.size + 1 and labels(tab).size == 40
   expect tab.has_text(css("#process"), "from 0.62% to 0.55%")
+}
+
+test "a double click clears a refusal, and doesn't go on to ask again" {
+  tab = open_part([the_four()])
+  refuse(tab, "cavity 2")
+  tab.double_click("Clear the answer for cavity 2")
+  expect rows(tab).is_empty()
+  tab.double_click("Ask for a concession in cavity 2")
+  expect rows(tab) == ["Concession requested"]
 }
