@@ -8,10 +8,8 @@ pub view CavityConcession(dimension: Dimension, cavity: Int, can_ask: Bool, on.a
   live answer = dimension.answers.get(cavity)
   live is_requested = state.forecast.is_conceded(dimension, cavity)
 
-  // One button does both, so that it keeps the focus. It also moves into the place of "Clear", so
-  // the second half of a double click is ignored.
-  fn ask_or_withdraw(clicks: Int) {
-    if clicks > 1 { return }
+  // One button does both, so that it keeps the focus.
+  fn ask_or_withdraw() {
     if @is_requested {
       state.change_plan(plan => plan.set_concession(dimension.id, [cavity], false))
     } else {
@@ -43,7 +41,7 @@ pub view CavityConcession(dimension: Dimension, cavity: Int, can_ask: Bool, on.a
             "Ask for a concession in cavity {cavity}"
           }
         }
-        on.click={ask_or_withdraw(event.click_count)}
+        on.click={ask_or_withdraw()}
       >
         if @is_requested { "Withdraw" } else { "Ask for a concession" }
       </button>
