@@ -4,8 +4,9 @@ import extra/data_table
 import extra/data_table/grid
 import ../rules/dimension { Dimension }
 import ../rules/doubt { doubtful_cavities }
+import ../rules/reading { Reading, reading_of, size_of }
 import ../rules/trial { Setup, max_shots }
-import ../rules/units { Length, Mm }
+import ../rules/units { Mm }
 import ../state
 import ../words
 import ./no_dimensions { NoDimensions }
@@ -17,36 +18,36 @@ data Row {
   name: Text,
   limits: Text,
   cavity: Int,
-  steel: Length?,
-  shot_1: Length?,
-  shot_2: Length?,
-  shot_3: Length?,
-  shot_4: Length?,
-  shot_5: Length?,
-  shot_6: Length?,
-  shot_7: Length?,
-  shot_8: Length?,
-  shot_9: Length?,
-  shot_10: Length?,
+  steel: Reading?,
+  shot_1: Reading?,
+  shot_2: Reading?,
+  shot_3: Reading?,
+  shot_4: Reading?,
+  shot_5: Reading?,
+  shot_6: Reading?,
+  shot_7: Reading?,
+  shot_8: Reading?,
+  shot_9: Reading?,
+  shot_10: Reading?,
   average: Mm?,
   is_doubtful: Bool,
 }
 
 pub Row is fields.Fields
 
-fn Row.shots(self) -> [Length?; max_shots] {
+fn Row.shots(self) -> [Reading?; max_shots] {
   [@shot_1, @shot_2, @shot_3, @shot_4, @shot_5, @shot_6, @shot_7, @shot_8, @shot_9, @shot_10]
 }
 
 fn row_for(dimension: Dimension, cavity: Int, is_doubtful: Bool) -> Row {
-  var shots: [Length?; max_shots] = [none; max_shots]
-  for sample in dimension.samples_in(cavity) { shots[sample.shot - 1] = sample.size }
+  var shots: [Reading?; max_shots] = [none; max_shots]
+  for sample in dimension.samples_in(cavity) { shots[sample.shot - 1] = reading_of(sample.size) }
   Row {
     id: dimension.id,
     name: dimension.name,
     limits: words.limits(dimension.limits),
     cavity,
-    steel: dimension.steel_sizes.get(cavity),
+    steel: dimension.steel_sizes.get(cavity).map(reading_of),
     shot_1: shots[0],
     shot_2: shots[1],
     shot_3: shots[2],
@@ -124,12 +125,15 @@ view Readings() {
 
 fn record(rows: List<Row>) {
   state.change(
-    trial => for row in rows { trial.record(row.id, row.cavity, row.steel, row.shots()) }
+    trial => for row in rows {
+      shots = row.shots().map(shot => shot.map(size_of))
+      trial.record(row.id, row.cavity, row.steel.map(size_of), shots)
+    }
   )
 }
 
 fn is_out(row: Row, field: Str) -> Bool {
   shot = field.strip_prefix("shot_")?.to_int() else return false
-  size = row.shots()[shot - 1] else return false
+  size = row.shots()[shot - 1].map(size_of) else return false
   state.trial.dimension(row.id) is some(dimension) and not dimension.limits.accepts(size)
 }

@@ -39,7 +39,7 @@ test "a block that's pasted from a spreadsheet is one step to undo" {
 
 test "what isn't a size is refused" {
   tab = open_at("37.972")
-  for text in ["abc", "-1", "0", "37.9721"] {
+  for text in ["abc", "-1", "0", "37.9721234"] {
     enter(tab, text)
     tab.press("escape")
     expect tab.is_disabled("Undo")

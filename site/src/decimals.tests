@@ -1,0 +1,172 @@
+// Sizes with more than three decimals, from the Measurements screen to the papers.
+import json
+import test_tabs { BrowserTab, css, open_tab }
+import ./rules/trial { Setup, Trial }
+import ./trial_pages { grant_limits, length, listed, on_sheet, open_file, open_part, open_saved }
+
+with test_tabs
+
+// Nothing has been measured, and the cursor is on the first steel size.
+fn open_grid(shots: Int, cavities: Int = 1) -> BrowserTab {
+  var trial = Trial(Setup { cavities, shots, process_range: 0 })
+  trial.define(length([], []))
+  tab = open_saved(json.encode(trial))
+  tab.click("Measurements")
+  tab.click(css(".readings tr:not(:has(.repeated)) td:nth-child(3)"))
+  tab
+}
+
+fn paste(tab: BrowserTab, lines: List<List<Text>>) {
+  tab.paste(css(".readings table"), lines.map(it => it.join("\t")).join("\r\n"))
+}
+
+fn type_row(tab: BrowserTab, sizes: List<Text>) {
+  for size in sizes {
+    tab.press("enter")
+    tab.type(css(".readings input"), size)
+    tab.press("tab")
+  }
+}
+
+fn rows(tab: BrowserTab) -> List<Text> { tab.texts(css(".readings tbody tr:has(span)")) }
+
+fn saved(tab: BrowserTab) -> Text { tab.stored(:local, "trial") else panic("a trial is stored") }
+
+// Each job's heading, and then its rows: the cavity, the steel now and finished, and the part.
+fn jobs(tab: BrowserTab) -> List<Text> { on_sheet(tab, ".job h3, .job tbody tr:has(b)") }
+
+fn paste_report(tab: BrowserTab) {
+  paste(tab, [
+    ["20.1003", "20.0012", "20.0031", "19.9987"],
+    ["20.2498", "20.1502", "20.1478", "20.1520"],
+  ])
+}
+
+test "a pasted report is rounded to the micron, and the plan goes by the rounded sizes" {
+  tab = open_grid(3, cavities: 2)
+  paste_report(tab)
+  expect rows(tab) == [
+    "Length 1 20.100 20.001 20.003 19.999 20.001 19.950 – 20.050",
+    "Length 2 20.250 20.150 out of limits 20.148 out of limits 20.152 out of limits 20.150 19.950 – 20.050",
+  ]
+  tab.click("Corrections")
+  expect tab.texts(css("#shrinkage dd"))[0] == "0.49%"
+  expect tab.texts(css("#at-the-trial dd"))[0] == "3 of 6"
+  tab.click("Suggest a plan")
+  expect jobs(tab) == ["Weld 0.150 · Insert 1, cavity 2", "2 20.250 20.100 20.150 20.001"]
+}
+
+test "one Undo takes back a whole report" {
+  tab = open_grid(3, cavities: 2)
+  paste_report(tab)
+  tab.click("Undo")
+  expect rows(tab) == ["Length 1 19.950 – 20.050", "Length 2 19.950 – 20.050"]
+  expect tab.is_disabled("Undo")
+}
+
+test "half a micron goes up, whether it's typed or pasted" {
+  sizes: List<Text> = ["20.1005", "20.0005", "20.00049", "19.9995", "20.012345"]
+  tab = open_grid(4)
+  if each(true, false) { type_row(tab, sizes) } else { paste(tab, [sizes]) }
+  shown: List<Text> = ["Length 1 20.101 20.001 20.000 20.000 20.012 20.003 19.950 – 20.050"]
+  expect rows(tab) == shown
+  tab.reload()
+  tab.click("Measurements")
+  expect rows(tab) == shown
+}
+
+// All that's saved and shown of one row, once it has a request.
+fn everything_from(sizes: List<Text>) -> List<Text> {
+  tab = open_grid(2)
+  paste(tab, [sizes])
+  tab.click("Corrections")
+  tab.click("Ask for a concession in cavity 1")
+  var seen: List<Text> = [saved(tab)]
+  for name in ["Drawing", "Measurements", "Corrections", "Toolroom sheet", "Customer’s copy"] {
+    tab.click(name)
+    seen.push(tab.screen())
+  }
+
+  tab.close()
+  seen
+}
+
+test "zeros after a size change no screen, no paper and nothing that's saved" {
+  padded = everything_from(["20.1000", "20.0300", "19.900000"])
+  expect padded == everything_from(["20.1", "20.03", "19.9"])
+  expect padded[2].contains("20.100 20.030 19.900") and padded[5].contains("1 2 19.900 19.900")
+}
+
+fn expect_the_cut(tab: BrowserTab) {
+  expect listed(tab) == ["Length 1 1 19.900 −0.050 20.000 Fixed by plan"]
+  expect jobs(tab) == ["Cut 0.100 · Insert 1, cavity 1", "1 20.000 20.100 19.900 20.000"]
+}
+
+test "a rounded size gives the same plan after a reload, and from a file" {
+  set_time_limit(120s)
+  tab = open_grid(1)
+  paste(tab, [["19.99962", "19.90038"]])
+  expect rows(tab) == ["Length 1 20.000 19.900 out of limits 19.900 19.950 – 20.050"]
+  tab.click("Corrections")
+  tab.click("Suggest a plan")
+  expect_the_cut(tab)
+  tab.reload()
+  expect_the_cut(tab)
+
+  tab.click("Save to a file")
+  [file] = tab.downloads() else panic("one file was saved")
+  elsewhere = open_tab("/", browser: "another")
+  open_file(elsewhere, file.text())
+  expect_the_cut(elsewhere)
+}
+
+test "a sample is judged by its rounded size" {
+  tab = open_grid(4)
+  paste(tab, [["20.1", "20.050499", "20.0505", "19.9495", "19.949499"]])
+  expect rows(tab) == [
+    "Length 1 20.100 20.050 20.051 out of limits 19.950 19.949 out of limits 20.000 19.950 – 20.050",
+  ]
+}
+
+test "a refused size changes nothing, and the message says where it is and why" {
+  (size, reason) = each(
+    ("20.0012345", "can have six decimals at most"),
+    ("abc", "This isn't in the right format."),
+    ("0.0004", "must be above 0, and at most 10,000 mm"),
+    ("0", "must be above 0, and at most 10,000 mm"),
+  )
+  tab = open_grid(2)
+  paste(tab, [["20.1003", "20.0012", size]])
+  expect tab.is_visible("Nothing was changed. In Length, Shot 2: {reason}")
+  type_row(tab, [size])
+  expect tab.is_visible("Steel: {reason}")
+  tab.press("escape")
+  expect rows(tab) == ["Length 1 19.950 – 20.050"] and tab.is_disabled("Undo")
+}
+
+test "a rounded slip is still doubtful, and is offered no cut, weld or request" {
+  tab = open_grid(1)
+  paste(tab, [["20.1003", "2.0004"]])
+  expect rows(tab) == ["Doubtful Length 1 20.100 2.000 out of limits 2.000 19.950 – 20.050"]
+  tab.click("Corrections")
+  expect tab.texts(css(".ways li b")) == ["No cut or weld", "No process change", "No concession"]
+  expect not tab.is_visible("Ask for a concession in cavity 1")
+}
+
+test "the drawing's limits, granted limits and steel size changes refuse a fourth decimal" {
+  tab = open_part([length([20.175], [20.075])])
+  before = saved(tab)
+  tab.type("Steel size change for Cavity 1", "0.0505")
+  tab.press("enter")
+  expect saved(tab) == before
+
+  grant_limits(tab, "cavity 1", "19.95", "20.0755")
+  expect tab.is_visible("The customer’s answer for Length") and saved(tab) == before
+  tab.click("Cancel")
+
+  tab.click("Drawing")
+  tab.click("Edit Length")
+  tab.type("Upper limit, mm", "20.0505")
+  tab.click("Save")
+  expect tab.is_visible("Upper limit, mm") and saved(tab) == before
+}
