@@ -25,6 +25,16 @@ dd {
   font-weight: 600;
 }
 
+/* The columns are only as wide as their text, where a data table would stretch the last one. */
+.covered :global(table) {
+  table-layout: auto;
+  width: auto;
+}
+
+.covered :global(:is(td, th)) {
+  max-width: none;
+}
+
 .answer {
   margin-top: 0.75rem;
   padding: 0.625rem 0.75rem;
@@ -54,6 +64,14 @@ dd {
   margin-inline-start: 0.375em;
   width: 5.5rem;
   border-bottom: 1px solid var(--foreground);
+}
+
+/* On a phone, a heading's Chinese goes whole onto a second line. */
+@media screen and (max-width: 40rem) {
+  .covered :global(th) {
+    white-space: normal;
+    word-break: keep-all;
+  }
 }
 
 @media print {

@@ -39,6 +39,29 @@ test "a sample is given as measured and as expected, under Chinese headings if t
   expect not tab.overflows_horizontally(css("html")) and not tab.is_visible("Print")
 }
 
+test "the measured and expected sizes are side by side, under whole headings" {
+  set_time_limit(120s)
+  tab = open_tab("/")
+  tab.click("Suggest a plan")
+  tab.click("Customer’s copy")
+  if each(false, true) { tab.click("Add Chinese headings") }
+  for (width, is_printing) in [(1280, false), (360, false), (718, true)] {
+    tab.resize(width, 1200)
+    tab.set_printing(is_printing)
+    expect covered(tab)[0] == "1 1 11.929 11.937"
+    first = ".covered tr[aria-rowindex='2']"
+    measured_box = tab.bounding_box(css("{first} td:nth-child(3) span"))
+    expected_box = tab.bounding_box(css("{first} td:nth-child(4) span"))
+
+    // Only the heading "Expected" holds them apart, and that's widest with its Chinese.
+    expect 0.0 < expected_box.x - (measured_box.x + measured_box.width) < 120.0
+    expect not tab.overflows_horizontally(css(".covered"))
+    for column in 1..=4 {
+      expect not tab.overflows_horizontally(css(".covered th:nth-child({column})"))
+    }
+  }
+}
+
 test "with no request, there's nothing to print" {
   tab = open_tab("/")
   tab.click("Customer’s copy")
