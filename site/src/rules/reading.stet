@@ -43,3 +43,30 @@ pub fn size_of(reading: Reading) -> Length {
   :size(size) = reading else panic("a reading is always a size")
   size
 }
+
+// Every size with six decimals is taken at the nearest micron, unless that's out of range.
+pub proof fn six_decimals_are_rounded(exact: FineMm) {
+  claim match Entry.read("{exact}") {
+    some(:size(size)) => -500 <= exact.units - 1000 * size.units < 500
+    some(:out_of_range(_)) => exact < 0.0005 or exact >= 10_000.0005
+    else => false
+  }
+}
+
+// A size that's already in whole microns is never moved by being written with six decimals.
+pub proof fn padding_changes_nothing(size: Length, padded: FineMm) {
+  require padded.units == 1000 * size.units
+  claim Entry.read("{padded}") == some(:size(size))
+}
+
+// Editing one cell records its whole row again, and that mustn't move the others.
+pub proof fn a_cell_keeps_its_size(size: Length) {
+  claim size_of(reading_of(size)) == size
+  claim Entry.read("{reading_of(size)}") == some(:size(size))
+
+  prove "{reading_of(size)}" == "{size}"
+  prove decimal.read_entered("{size}", 3) == some(size.units)
+  prove decimal.read("{size}", 3) == some(size.units)
+  prove decimal.read("{size}", 6) == some(1000 * size.units)
+  prove decimal.read_entered("{size}", 6) == some(1000 * size.units)
+}
