@@ -1,6 +1,6 @@
 // A steel size or a shot as it's typed or pasted, which may be finer than the micron that's kept.
 import decimal
-import ./units { Length, Mm, divide_rounded }
+import ./units { Length, Mm }
 
 // Millimeters, as a measuring machine or a conversion from inches gives them.
 type FineMm = Decimal(6)
@@ -64,6 +64,7 @@ pub proof fn a_cell_keeps_its_size(size: Length) {
   claim size_of(reading_of(size)) == size
   claim Entry.read("{reading_of(size)}") == some(:size(size))
 
+  // The cell shows three decimals, which are read back as six.
   prove "{reading_of(size)}" == "{size}"
   prove decimal.read_entered("{size}", 3) == some(size.units)
   prove decimal.read("{size}", 3) == some(size.units)
