@@ -84,3 +84,84 @@ Each of these may be deliberate, and README.md names most of them. I saw each on
   it wasn't measured, but not that the change will move it.
 - **The Measurements screen cuts names off at about 17 letters,** so two that differ only at the end
   look alike, and a refused paste still doesn't name the cavity.
+
+## 2027-01-09, a second look, at e23590d
+
+The code is the same as above, so those findings stand. I drove the built site in Chromium, and
+tried changes made while a cell is open, the answer and link forms, the steel size field, double
+clicks, the Back button, steel measured in only some cavities, and two trials in a row. I printed
+both papers to A4 PDFs, and they had every one of 960 failing and 640 requested samples. A killed
+browser lost an edit that was a second old, and kept one that was ten. About 5,000 random clicks and
+entries gave no internal error. A slider's step took 0.07 s at 20 dimensions × 16 cavities × 5
+shots, and 0.8 s at 30 × 128 × 10. I didn't try a print dialog, a Chinese font or a real input method.
+
+In the cases below the only dimension is Length, which is outer, 19.950 – 20.050, not critical, and
+has steel of its own. The process range is 0, and there's one cavity, unless the case says
+otherwise. A row is the steel size and then the shots.
+
+### Bugs, worst first
+
+**1. Correcting a refused size puts back the rest of its row as it was, and can lose the trial.**
+
+A refused size stays open in its cell, and the rest of the page can still be used.
+
+- *Input.* Two shots, and the row 20.100, 20.000, 20.000. Edit the trial to three shots, and enter
+  20.020 as shot 3. Type 20.0100001 in shot 1 and press Enter, which is refused. Click **Undo**
+  twice, so that there are two shots again. Correct the open cell to 20.010, press Enter, and reload.
+- *Right answer.* The trial opens with the row 20.100, 20.010, 20.000. Only one cell was edited, and
+  README.md says that the browser keeps the trial.
+- *What it did.* Before the reload, the grid has two shots but counts "3 samples". After it, the
+  page says "The trial that was saved in this browser couldn’t be read, so this is the example", and
+  offers no way back. A file saved before the reload is refused too: "That isn’t a trial that was
+  saved from this page." The browser's copy is also lost if it's another tab that lowers the shots.
+- *A failing sample is erased.* With the same first row, leave 20,01 refused in shot 1. In a second
+  tab, enter 20.300 as shot 2. The first tab shows it. Correct shot 1 there to 20.01, and shot 2 goes
+  back to 20.000 with no message. The sheet says "No sample is outside its limits."
+- *The last trial's sizes get into the next.* The row is 20.000, 19.900, 19.900, with Cut 0.100
+  planned. Leave 20,3 refused in shot 1, and start the next trial, which shows steel of 20.100 and
+  no shots. Correct the open cell to 20.01. The row becomes 20.000, 20.010, 19.900, with the steel
+  from before the cut and a failing sample from T1.
+
+**2. A local error is put down to the gate and cooling when the steel explains it.**
+
+- *Input.* Four cavities and one shot. Cavities 1, 2 and 4 measure 20.000, and cavity 3 measures
+  19.898. He measures the steel of the bad cavity, 20.000, and of cavity 1 to compare, 20.100. The
+  other two steel sizes are blank.
+- *Right answer.* The steel accounts for it, since it's 0.100 under a good cavity's and the part is
+  0.102 under. With 20.100 in the two blank cells, the page itself says "Its steel is 0.100 under
+  too, which accounts for it." With too few sizes to tell, it should say nothing of the steel.
+- *What it did.* "Local error: cavity 3 runs 0.102 under the typical one. Its steel doesn’t account
+  for that, so check its gate and cooling before any cut." With cavity 3's row at 20.200, 20.100, it
+  says "Its steel is 0.050 over too", though that's 0.100 over the only other steel size.
+
+**3. A granted limit that he has typed is widened when he adds a cavity.**
+
+- *Input.* Two cavities and one shot, with the rows 20.175, 20.075 and 20.250, 20.150. The customer
+  grants an upper limit of 20.075 for both. Open **Customer’s answer** on cavity 1's row, type 20.075
+  as the upper limit, add cavity 2, and save.
+- *Right answer.* Both are granted 19.950 – 20.075, and cavity 2 stays unsettled. README.md says
+  only that the form starts from the limits needed.
+- *What it did.* The field changes to 20.150 as the cavity is added, with no message, and that's
+  saved. Cavity 2's sample is "Granted", at a size that the customer never accepted. It takes a typed
+  limit that equals the one needed so far, as when the customer grants just what was asked.
+
+### For the owner to decide
+
+Each of these may be deliberate. I saw each one.
+
+- **The process range starts afresh at each trial.** With limits of 99.980 – 100.020, a range of
+  0.10 and the row 100.500, 99.900, T1's sheet packs harder by 0.09%. If T2 then measures 99.960, its
+  sheet packs harder by 0.04% more. That's 0.13% from a press that was said to have 0.10%, and
+  nothing asks him to enter what's left. Should the next trial carry it over?
+- **When half the cavities are off, the good ones are blamed too.** With averages of 20.000, 20.000,
+  19.850 and 19.850, and all the steel at 20.100, the page names a common error of 0.075 and a local
+  error in all four. It says to check the gate and cooling of the two that are dead on size. That
+  follows from README.md's median. The cuts that it offers are right.
+- **Making a dimension critical takes its request off the customer's copy without asking,** though
+  README.md says that a form asks before it drops part of the plan. Unticking it brings the request
+  back.
+- **Opening a cell with Enter and typing adds to its size.** Typing 21 that way on 20.000 makes
+  20.00021, which is rounded to 20.000, so the entry vanishes with no message.
+- **A long sheet that's printed while scrolled down can have blank pages in its list.** With 960
+  failing samples, two pages had only the headings, and a reader could take that for the list's end.
+  No row was lost.
