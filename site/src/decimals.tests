@@ -2,7 +2,9 @@
 import json
 import test_tabs { BrowserTab, css, open_tab }
 import ./rules/trial { Setup, Trial }
-import ./trial_pages { grant_limits, length, listed, on_sheet, open_file, open_part, open_saved }
+import ./trial_pages {
+  grant_limits, labels, length, listed, on_sheet, open_file, open_part, open_saved,
+}
 
 with test_tabs
 
@@ -169,4 +171,80 @@ test "the drawing's limits, granted limits and steel size changes refuse a fourt
   tab.type("Upper limit, mm", "20.0505")
   tab.click("Save")
   expect tab.is_visible("Upper limit, mm") and saved(tab) == before
+}
+
+test "a shot that's outside the limits by less than half a micron is listed, typed or pasted" {
+  sizes: List<Text> = ["20.1004", "20.0504", "19.9495", "20.050001"]
+  tab = open_grid(3)
+  if each(true, false) { type_row(tab, sizes) } else { paste(tab, [sizes]) }
+  expect rows(tab) == [
+    "Length 1 20.100 20.051 out of limits 19.949 out of limits 20.051 out of limits 20.017 19.950 – 20.050",
+  ]
+  tab.click("Corrections")
+  expect listed(tab) == [
+    "Length 1 1 20.051 +0.001 Average passes 20.051 Unsettled",
+    "Length 1 2 19.949 −0.001 Average passes 19.949 Unsettled",
+    "Length 1 3 20.051 +0.001 Average passes 20.051 Unsettled",
+  ]
+}
+
+test "a shot that's on a limit or just inside it isn't listed" {
+  tab = open_grid(4)
+  paste(tab, [["20.1", "20.0500", "19.9500", "20.0496", "19.9504"]])
+  expect rows(tab) == ["Length 1 20.100 20.050 19.950 20.050 19.950 20.000 19.950 – 20.050"]
+  tab.click("Corrections")
+  expect listed(tab).is_empty()
+}
+
+// It ends on the Measurements screen.
+fn set_limits(tab: BrowserTab, lower: Str, upper: Str) {
+  tab.click("Drawing")
+  tab.click("Edit Length")
+  tab.type("Lower limit, mm", lower)
+  tab.type("Upper limit, mm", upper)
+  tab.click("Save")
+  tab.click("Measurements")
+}
+
+fn from_a_file(tab: BrowserTab) -> BrowserTab {
+  tab.click("Save to a file")
+  elsewhere = open_tab("/", browser: "another")
+  open_file(elsewhere, tab.downloads()[0].text())
+  elsewhere
+}
+
+test "a shot is judged by the limits as they now stand, after another edit and a reopening" {
+  set_time_limit(120s)
+  var tab = open_grid(2)
+  set_limits(tab, "19.95", "20.06")
+  tab.click(css(".readings tbody td:nth-child(3)"))
+  paste(tab, [["20.1", "20.0504", "20.000"]])
+  expect rows(tab) == ["Length 1 20.100 20.050 20.000 20.025 19.950 – 20.060"]
+  tab.click(css("td", text: "20.000"))
+  type_row(tab, ["20.010"])
+  if each(true, false) { tab.reload() } else { tab = from_a_file(tab) }
+
+  set_limits(tab, "19.95", "20.05")
+  expect rows(tab) == ["Length 1 20.100 20.051 out of limits 20.010 20.031 19.950 – 20.050"]
+  tab.click("Corrections")
+  expect listed(tab) == ["Length 1 1 20.051 +0.001 Average passes 20.051 Unsettled"]
+
+  set_limits(tab, "19.95", "20.06")
+  expect rows(tab) == ["Length 1 20.100 20.050 20.010 20.030 19.950 – 20.060"]
+  tab.click("Corrections")
+  expect listed(tab).is_empty()
+}
+
+test "a shot that's just beyond its grant isn't granted" {
+  set_time_limit(120s)
+  tab = open_grid(1)
+  paste(tab, [["20.175", "20.0754"]])
+  expect rows(tab) == ["Length 1 20.175 20.076 out of limits 20.076 19.950 – 20.050"]
+  tab.click("Corrections")
+  tab.click("Ask for a concession in cavity 1")
+  expect tab.is_visible("The customer is asked to accept 19.950 – 20.076 in cavity 1.")
+  grant_limits(tab, "cavity 1", "19.95", "20.075")
+  expect labels(tab) == ["Unsettled"]
+  grant_limits(tab, "cavity 1", "19.95", "20.076")
+  expect labels(tab) == ["Granted"]
 }
