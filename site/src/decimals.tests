@@ -1,5 +1,7 @@
 // Sizes with more than three decimals, from the Measurements screen to the papers.
+import decimal
 import json
+import random
 import test_tabs { BrowserTab, css, open_tab }
 import ./rules/trial { Setup, Trial }
 import ./trial_pages {
@@ -247,4 +249,42 @@ test "a shot that's just beyond its grant isn't granted" {
   expect labels(tab) == ["Unsettled"]
   grant_limits(tab, "cavity 1", "19.95", "20.076")
   expect labels(tab) == ["Granted"]
+}
+
+// In millionths of a millimeter. It's within two microns of `near`, and often only just off one.
+fn drawn_shot(edit rng: random.Rng, near: [Int]) -> Int {
+  microns = near[rng.below(near.size)] + rng.between(-1, 1)
+  1000 * microns + [0, 1, -1, 499, 500, -500, -501, rng.between(-999, 999)][rng.below(8)]
+}
+
+// How the list's line begins for each shot that's outside the limits, which are in microns.
+fn due_lines(shots: [List<Int>], lower: Int, upper: Int) -> List<Text> {
+  var due = List<Text>()
+  for cavity, row in shots {
+    for shot, entered in row {
+      if 1000 * lower <= entered <= 1000 * upper { continue }
+      microns = if entered > 1000 * upper { entered.ceil_div(1000) } else { entered / 1000 }
+      due.push("Length {cavity + 1} {shot + 1} {decimal.text(microns, 3)}")
+    }
+  }
+
+  due
+}
+
+test "whatever is entered, and whatever the limits become, just the shots outside them are listed" {
+  set_time_limit(120s)
+  var rng = random.new(each(1, 2))
+  limits = [(19_950, 20_050), (19_940, 20_060), (19_951, 20_049), (19_949, 20_051)]
+  shots = List.filled_by(6, _ => {
+    List.filled_by(10, _ => drawn_shot(edit rng, [19_940, 19_950, 20_050, 20_060]))
+  })
+
+  tab = open_grid(10, cavities: 6)
+  paste(tab, shots.map(row => ["20.1"] + row.map(it => decimal.text(it, 6))))
+  for (lower, upper) in limits {
+    set_limits(tab, decimal.text(lower, 3), decimal.text(upper, 3))
+    if rng.chance(0.5) { tab.reload() }
+    expect on_sheet(tab, ".failures tr:has(.badge)").map(it => it.words().list()[..4].join(" "))
+      == due_lines(shots, lower, upper)
+  }
 }

@@ -1,5 +1,6 @@
 // A steel size or a shot as it's typed or pasted, which may be finer than the micron that's kept.
 import decimal
+import ./dimension { Limits }
 import ./units { Length, Mm }
 
 // Millimeters, as a measuring machine or a conversion from inches gives them.
@@ -50,6 +51,13 @@ pub proof fn six_decimals_are_rounded(exact: FineMm) {
     some(:size(size)) => -500 <= exact.units - 1000 * size.units < 500
     some(:out_of_range(_)) => exact < 0.0005 or exact >= 10_000.0005
     else => false
+  }
+}
+
+// Rounding never passes a bad part, or fails a good one.
+pub proof fn a_shot_is_judged_as_entered(exact: FineMm, limits: Limits) {
+  claim if Entry.read("{exact}") is some(:size(size)) {
+    limits.accepts(size) == (1000 * limits.lower.units <= exact.units <= 1000 * limits.upper.units)
   }
 }
 
