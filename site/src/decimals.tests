@@ -51,7 +51,7 @@ test "a pasted report is rounded to the micron, and the plan goes by the rounded
   paste_report(tab)
   expect rows(tab) == [
     "Length 1 20.100 20.001 20.003 19.999 20.001 19.950 – 20.050",
-    "Length 2 20.250 20.150 out of limits 20.148 out of limits 20.152 out of limits 20.150 19.950 – 20.050",
+    "Length 2 20.250 20.151 out of limits 20.148 out of limits 20.152 out of limits 20.150 19.950 – 20.050",
   ]
   tab.click("Corrections")
   expect tab.texts(css("#shrinkage dd"))[0] == "0.49%"
@@ -124,11 +124,11 @@ test "a rounded size gives the same plan after a reload, and from a file" {
   expect_the_cut(elsewhere)
 }
 
-test "a sample is judged by its rounded size" {
+test "a shot that's outside the limits goes away from them, on either side of half a micron" {
   tab = open_grid(4)
   paste(tab, [["20.1", "20.050499", "20.0505", "19.9495", "19.949499"]])
   expect rows(tab) == [
-    "Length 1 20.100 20.050 20.051 out of limits 19.950 19.949 out of limits 20.000 19.950 – 20.050",
+    "Length 1 20.100 20.051 out of limits 20.051 out of limits 19.949 out of limits 19.949 out of limits 20.000 19.950 – 20.050",
   ]
 }
 
@@ -287,4 +287,16 @@ test "whatever is entered, and whatever the limits become, just the shots outsid
     expect on_sheet(tab, ".failures tr:has(.badge)").map(it => it.words().list()[..4].join(" "))
       == due_lines(shots, lower, upper)
   }
+}
+
+test "opening a shot's cell loses none of its digits, and typing the size that it shows does" {
+  set_time_limit(120s)
+  tab = open_grid(2)
+  paste(tab, [["20.1", "20.0504", "20.0504"]])
+  tab.press("right")
+  tab.press("enter")
+  tab.press("tab")
+  type_row(tab, ["20.051"])
+  set_limits(tab, "19.95", "20.06")
+  expect rows(tab) == ["Length 1 20.100 20.050 20.051 20.051 19.950 – 20.060"]
 }

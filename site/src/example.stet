@@ -1,7 +1,7 @@
 // The trial that a first visit shows. Each of its dimensions needs a different kind of answer.
 import ./rules/dimension { Dimension, Limits, Link }
 import ./rules/trial { Setup, Trial }
-import ./rules/units { Length }
+import ./rules/units { Length, fine }
 
 // A row for each cavity, with its steel size and then its three shots.
 type Readings = List<[Length; 4]>
@@ -9,7 +9,7 @@ type Readings = List<[Length; 4]>
 fn add(edit trial: Trial, dimension: Dimension, readings: Readings) {
   trial.define(dimension)
   for index, row in readings {
-    trial.record(dimension.id, index + 1, row[0], [row[1], row[2], row[3]])
+    trial.record(dimension.id, index + 1, row[0], [fine(row[1]), fine(row[2]), fine(row[3])])
   }
 }
 

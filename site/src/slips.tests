@@ -4,7 +4,7 @@ import test_tabs { BrowserTab, css, open_blank_tab, open_tab }
 import ./rules/dimension { Dimension, Link }
 import ./rules/fixtures { measured, plans, with_steel }
 import ./rules/trial { Setup, Trial }
-import ./rules/units { Length }
+import ./rules/units { FineLength, Length }
 
 with test_tabs
 
@@ -186,7 +186,7 @@ test "a concession that was planned before the slip stays, and is printed under 
 // The first dimension's slips break both rules. The second's break one each, and its samples pass.
 fn mistype(edit trial: Trial, slips: Int) -> List<Text> {
   both = "the steel is 20.100, the lower limit is 19.950 and the upper limit is 20.050, but shot 1 is 2.000 and shot 3 is 200.000"
-  places: List<(Int, Int, Length, List<Length?>, Text)> = [
+  places: List<(Int, Int, Length, List<FineLength?>, Text)> = [
     (1, 1, 20.1, [2, 19.9, 200], both),
     (1, 2, 20.1, [2, 19.9, 200], both),
     (2, 1, 18, [20, 19.8, 20], "the steel is 18.000, but shot 1 is 20.000 and shot 3 is 20.000"),

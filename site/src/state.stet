@@ -10,11 +10,12 @@ import ./rules/plan { Plan }
 import ./rules/review
 import ./rules/trial { Trial, is_safely_corrected }
 
-const first_trial = example.sensor_cover()
+// This isn't a constant, since the prover can't tell that one keeps a Trial's claims.
+live first_trial = example.sensor_cover()
 
 // An Undo would erase what another tab has done, so its changes end this tab's history.
 live store =
-  storage.slot("trial", first_trial, from_text: Trial.read, on.outside_change: forget_history())
+  storage.slot("trial", @first_trial, from_text: Trial.read, on.outside_change: forget_history())
 
 pub live trial = @store.value
 pub live setup = @trial.setup
@@ -27,7 +28,7 @@ pub live odd_gaps = gap.odd_gaps(@dimensions)
 pub live requested = @dimensions.filter(it => not @forecast.conceded(it).is_empty())
 pub live jobs = jobs_in(@trial.plan, @dimensions, @setup.cavity_numbers())
 
-pub live is_example = @setup == first_trial.setup and @dimensions == first_trial.dimensions
+pub live is_example = @setup == @first_trial.setup and @dimensions == @first_trial.dimensions
 pub live is_unreadable = @store.is_unreadable
 
 var chosen_id: Int? = none

@@ -1,5 +1,5 @@
 // One dimension of the drawing, with the steel that forms it and the parts that were measured.
-import ./units { Length, Mm, is_nearest, quotient }
+import ./units { FineLength, Length, Mm, fine, is_nearest, nearest_length, quotient }
 
 // An outer dimension is measured across plastic, as a length or a wall is. A hole is measured
 // across the gap that steel leaves, as a bore, a slot or a pocket is.
@@ -26,6 +26,23 @@ pub fn Limits.miss(self, size: Mm) -> Mm {
   0
 }
 
+// A shot that's outside the limits goes away from them to a whole micron, and any other to the
+// nearest, with exactly half going up.
+pub fn Limits.rounded(self, shot: FineLength) -> Length {
+  spec added = 1000 * result.units - shot.units
+  claim if shot.units > 1000 * @upper.units {
+    0 <= added < 1000
+  } else if shot.units < 1000 * @lower.units {
+    -1000 < added <= 0
+  } else {
+    -500 < added <= 500
+  }
+
+  if shot > fine(@upper) { return Mm.units(shot.units.ceil_div(1000)) }
+  if shot < fine(@lower) { return Mm.units(shot.units.floor_div(1000)) }
+  nearest_length(shot) else panic("a shot within its limits is near a length")
+}
+
 // It's the lower of the two, if the middle falls between microns.
 pub fn Limits.middle(self) -> Mm {
   claim 0 <= (@upper.units - result.units) - (result.units - @lower.units) <= 1
@@ -43,7 +60,24 @@ pub fn Limits.takes_in(self, other: Limits) -> Bool {
 pub type Answer = refused | granted(Limits)
 
 // One measured part. Cavities and shots are numbered from 1, as they are in the shop.
-pub data Sample { cavity: Int, shot: Int, size: Length }
+pub data Sample {
+  cavity: Int,
+  shot: Int,
+  // Every rule goes by this, which is rounded for the drawing's limits as they now stand.
+  size: Length,
+  // What was entered, if that's finer than a micron. It's kept since the limits may change.
+  unrounded: FineLength? = none,
+}
+
+pub fn Sample.new(cavity: Int, shot: Int, entered: FineLength, limits: Limits) -> Sample {
+  claim result.cavity == cavity and result.shot == shot and result.entered() == entered
+  claim result.size == limits.rounded(entered)
+
+  size = limits.rounded(entered)
+  Sample { cavity, shot, size, unrounded: if fine(size) == entered { none } else { entered } }
+}
+
+pub fn Sample.entered(self) -> FineLength { @unrounded else fine(@size) }
 
 // The percentage of a cut that reaches another dimension. A cut across a diameter reaches each wall
 // by 50, and a cut in the wall reaches the diameter by 200. A link has no sign, because only the
@@ -68,6 +102,10 @@ pub data Dimension {
   samples: List<Sample> = [],
   // By the cavity. They're kept here and not in the plan, so no advice can change them.
   answers: Map<Int, Answer> = Map(),
+}
+
+pub fn Dimension.is_rounded_to_its_limits(self) -> Bool {
+  @samples.all(it => it.unrounded is not some(entered) or it.size == @limits.rounded(entered))
 }
 
 pub fn Dimension.can_have(self, answer: Answer) -> Bool {

@@ -1,81 +1,79 @@
-// A steel size or a shot as it's typed or pasted, which may be finer than the micron that's kept.
+// A steel size or a shot as it's typed or pasted, which may be finer than a micron.
 import decimal
 import ./dimension { Limits }
-import ./units { Length, Mm }
-
-// Millimeters, as a measuring machine or a conversion from inches gives them.
-type FineMm = Decimal(6)
+import ./units { FineLength, FineMm, Length, fine, nearest_length }
 
 // A number that isn't a size is still read, so that its refusal can say what's wrong with it.
-pub type Entry = size(Length) | too_fine(Text) | out_of_range(Text)
+pub type Entry = size(FineMm) | too_fine(Text) | too_large(Text)
 
 type ShortEntry = Entry where it is not :too_fine(_), "can have six decimals at most"
 
-// What a cell of the grid holds. The grid refuses any other entry, with the rule that it breaks.
-pub type Reading = ShortEntry where it is :size(_), "must be above 0, and at most 10,000 mm"
+// What the grid's cells hold. It refuses any other entry, with the rule that it breaks.
+pub type SteelReading = ShortEntry
+  where it is :size(exact) and nearest_length(exact) is not none,
+    "must be above 0, and at most 10,000 mm"
+
+pub type ShotReading = ShortEntry
+  where it is :size(exact) and FineLength.of(exact) is not none,
+    "must be above 0, and at most 10,000 mm"
 
 pub Entry is Shown, FromText {
   misfit = "This isn't in the right format."
 
   fn text(self) -> Text {
     match self {
-      :size(size) => "{size}"
-      :too_fine(written) | :out_of_range(written) => written
+      :size(exact) if exact.units % 1000 == 0 => decimal.text(exact.units / 1000, 3)
+      :size(exact) => "{exact}"
+      :too_fine(written) | :too_large(written) => written
     }
   }
 
   fn read(text: Str) -> Entry? {
     if decimal.read_entered(text, FineMm.places) is some(units) {
-      return :size(rounded(FineMm.units(units)) else return :out_of_range(text))
+      return :size(FineMm.units(units))
     }
 
     written = try decimal.split(text)
     decimals = max(written.fraction.size, -written.scale())
-    if decimals > FineMm.places { :too_fine(text) } else { :out_of_range(text) }
+    if decimals > FineMm.places { :too_fine(text) } else { :too_large(text) }
   }
 }
 
-// To the nearest micron, with exactly half going up. It's none if that isn't a length.
-fn rounded(exact: FineMm) -> Length? { Length.of(try Mm.from_decimal(exact, :half_up)) }
+pub fn steel_reading(size: Length) -> SteelReading { :size(fine(size)) }
 
-pub fn reading_of(size: Length) -> Reading { :size(size) }
+pub fn shot_reading(entered: FineLength) -> ShotReading { :size(entered) }
 
-pub fn size_of(reading: Reading) -> Length {
-  :size(size) = reading else panic("a reading is always a size")
-  size
+pub fn steel_of(reading: SteelReading) -> Length {
+  nearest_length(exact_of(reading)) else panic("a steel reading is near a length")
 }
 
-// Every size with six decimals is taken at the nearest micron, unless that's out of range.
-pub proof fn six_decimals_are_rounded(exact: FineMm) {
-  claim match Entry.read("{exact}") {
-    some(:size(size)) => -500 <= exact.units - 1000 * size.units < 500
-    some(:out_of_range(_)) => exact < 0.0005 or exact >= 10_000.0005
-    else => false
-  }
+pub fn shot_of(reading: ShotReading) -> FineLength { exact_of(reading) }
+
+fn exact_of(entry: Entry) -> FineMm {
+  :size(exact) = entry else panic("a reading is always a size")
+  exact
 }
 
-// Rounding never passes a bad part, or fails a good one.
-pub proof fn a_shot_is_judged_as_entered(exact: FineMm, limits: Limits) {
-  claim if Entry.read("{exact}") is some(:size(size)) {
-    limits.accepts(size) == (1000 * limits.lower.units <= exact.units <= 1000 * limits.upper.units)
-  }
+// Nothing is rounded on the way in.
+pub proof fn six_decimals_are_read_exactly(exact: FineMm) {
+  claim Entry.read("{exact}") == some(:size(exact))
 }
 
 // A size that's already in whole microns is never moved by being written with six decimals.
-pub proof fn padding_changes_nothing(size: Length, padded: FineMm) {
+pub proof fn padding_changes_nothing(size: Length, padded: FineMm, limits: Limits) {
   require padded.units == 1000 * size.units
-  claim Entry.read("{padded}") == some(:size(size))
+  claim Entry.read("{padded}") == some(:size(fine(size)))
+  claim steel_of(steel_reading(size)) == size and limits.rounded(fine(size)) == size
 }
 
-// Editing one cell records its whole row again, and that mustn't move the others.
-pub proof fn a_cell_keeps_its_size(size: Length) {
-  claim size_of(reading_of(size)) == size
-  claim Entry.read("{reading_of(size)}") == some(:size(size))
+// A cell's text reads back as what it holds, so opening it or copying it loses no digit.
+pub proof fn a_cell_keeps_its_size(entered: FineLength) {
+  claim shot_of(shot_reading(entered)) == entered
+  claim Entry.read("{shot_reading(entered)}") == some(:size(entered))
 
-  // The cell shows three decimals, which are read back as six.
-  prove "{reading_of(size)}" == "{size}"
-  prove decimal.read_entered("{size}", 3) == some(size.units)
-  prove decimal.read("{size}", 3) == some(size.units)
-  prove decimal.read("{size}", 6) == some(1000 * size.units)
-  prove decimal.read_entered("{size}", 6) == some(1000 * size.units)
+  // Whole microns are written with three decimals, which are read back as six.
+  spec microns = entered.units / 1000
+  prove decimal.read(decimal.text(microns, 3), 3) == some(microns)
+  prove decimal.read(decimal.text(microns, 3), 6) == some(1000 * microns)
+  prove decimal.read_entered(decimal.text(microns, 3), 6) == some(1000 * microns)
 }

@@ -1,11 +1,19 @@
 import fields
+import ./units { Mm }
 
-data Cell is fields.Fields { size: Reading }
+data SteelCell is fields.Fields { size: SteelReading }
+data ShotCell is fields.Fields { size: ShotReading }
 
-// What the grid would keep of `text`.
+// What the grid would keep of `text`, as a steel size.
 fn taken(text: Str) -> Length? {
-  cell = try fields.read<Cell>(Map.of([text], it => ("size", it)))
-  size_of(cell.size)
+  cell = try fields.read<SteelCell>(Map.of([text], it => ("size", it)))
+  steel_of(cell.size)
+}
+
+// The same as a shot, which is rounded for its limits.
+fn shot_taken(text: Str, limits: Limits = Limits { lower: 0.001, upper: 10_000 }) -> Length? {
+  cell = try fields.read<ShotCell>(Map.of([text], it => ("size", it)))
+  limits.rounded(shot_of(cell.size))
 }
 
 test "exactly half a micron goes up, and less goes down, with no rounding on the way" {
@@ -17,12 +25,27 @@ test "exactly half a micron goes up, and less goes down, with no rounding on the
 test "it's the rounded size that has to be above 0, and at most 10,000" {
   expect taken("0.0005") == some(0.001) and taken("10000.000499") == some(10_000)
   text = each("0", "0.000000", "0.000499", "-0.0004", "-0.0005", "10000.0005", "99999999999999")
-  expect Entry.read(text) == some(:out_of_range(text)) and taken(text) is none
+  expect Entry.read(text) is some(:size(_) | :too_large(_))
+  expect taken(text) is none and shot_taken(text) is none
+}
+
+test "a shot that would be rounded away from its limits to 0, or past 10,000, is refused" {
+  expect shot_taken("0.001") == some(0.001) and shot_taken("10000") == some(10_000)
+  expect shot_taken(each("0.0005", "0.000999", "10000.000001")) is none
+}
+
+test "a shot goes away from limits that it's outside, however far out it is" {
+  limits = Limits { lower: 19.95, upper: 20.05 }
+  expect shot_taken("20.1501", limits: limits) == some(20.151)
+  expect shot_taken("19.8999", limits: limits) == some(19.899)
+  expect shot_taken("20.150000", limits: limits) == some(20.15)
+  expect shot_taken("20.049999", limits: limits) == some(20.05)
 }
 
 test "a seventh decimal is refused, even if it's a zero" {
   text = each("20.0012345", "20.1000000", "20.{"1".repeat(30)}", "1e-7", "2.000001e-1")
   expect Entry.read(text) == some(:too_fine(text)) and taken(text) is none
+  expect shot_taken(text) is none
 }
 
 type Microns = Int where 1 <= it < 10_000_000
@@ -34,7 +57,8 @@ test "a size is rounded as it is by hand, by its fourth decimal alone" (
 ) {
   extra = more.zero_pad(3).first_bytes(each(1..=3))
   goes_up = extra[0] >= '5'
-  expect taken("{Mm.units(microns)}{extra}")?.units == some(microns + Int(goes_up))
+  text = "{Mm.units(microns)}{extra}"
+  expect taken(text)?.units == some(microns + Int(goes_up)) and shot_taken(text) == taken(text)
 }
 
 data Limit is fields.Fields { size: Length }
@@ -45,7 +69,9 @@ test "up to three decimals are read as a drawing's limit is, and zeros after the
 ) {
   decimals = microns.zero_pad(3).first_bytes(each(0..=3))
   as_limit = fields.read<Limit>(Map.of([decimals], it => ("size", "{whole}.{it}")))?.size
-  expect taken("{whole}.{decimals.pad_end(each(0..=6), '0')}") == as_limit
+  padded = "{whole}.{decimals.pad_end(each(0..=6), '0')}"
+  expect taken(padded) == as_limit
+  expect shot_taken(padded, limits: Limits { lower: 19.95, upper: 20.05 }) == as_limit
 }
 
 test "other ways to write a number are still read, and what isn't one still isn't" {

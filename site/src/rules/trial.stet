@@ -7,7 +7,8 @@ import ./fix { Fix, applied }
 import ./forecast { Forecast, Shrinkage, finished_steel }
 import ./plan { Plan, ProcessChange, Removal }
 import ./shrinkage
-import ./units { Length }
+import ./review { failures }
+import ./units { FineLength, Length }
 
 pub const max_shots = 10
 
@@ -41,6 +42,7 @@ pub type Trial {
   pub readonly dimensions: List<Dimension>,
   pub readonly plan: Plan = Plan {},
 }
+  claim @dimensions.all(it => it.is_rounded_to_its_limits())
 
 pub Trial is Json {
   is_saved = true
@@ -54,7 +56,8 @@ pub Trial is Json {
 }
 
 // A trial as it was saved when a concession covered every cavity of its dimension.
-data TrialV1 { setup: Setup, dimensions: List<Dimension>, plan: PlanV1 = PlanV1 {} }
+type TrialV1 { setup: Setup, dimensions: List<Dimension>, plan: PlanV1 = PlanV1 {} }
+  claim @dimensions.all(it => it.is_rounded_to_its_limits())
 
 data PlanV1 {
   removals: Map<(Int, Int), Removal> = Map(),
@@ -82,6 +85,21 @@ pub fn Trial.forecast(self) -> Forecast {
   claim result.shrinkage == (shrinkage.of_part(@dimensions) else @setup.planned_shrinkage)
 
   Forecast { shrinkage: shrinkage.of_part(@dimensions) else @setup.planned_shrinkage, plan: @plan }
+}
+
+// Rounding never passes a bad part, or fails a good one.
+pub proof fn a_shot_is_judged_as_entered(trial: Trial, dimension: Dimension, sample: Sample) {
+  require trial.dimensions.has(dimension) and dimension.samples.has(sample)
+
+  spec limits = dimension.limits
+  spec is_outside =
+    not (1000 * limits.lower.units <= sample.entered().units <= 1000 * limits.upper.units)
+  claim limits.accepts(sample.size) == not is_outside
+  claim if is_outside and failures(trial.dimensions, trial.forecast()) returns lines {
+    any line in lines {
+      line.id == dimension.id and line.sample == sample and line.miss != 0
+    }
+  }
 }
 
 // Trying a correction never changes a measurement.
@@ -136,16 +154,18 @@ pub fn Trial.set_setup(edit self, take setup: Setup) {
 // Adds a dimension, or changes what the drawing says about one. That keeps its measurements,
 // and the customer's answers unless they were about other limits or another kind.
 pub fn Trial.define(edit self, take dimension: Dimension) {
-  if @dimensions.find_where(it => it.id == dimension.id) is some(at) {
-    earlier = replace(edit @dimensions[at], dimension)
-    @dimensions[at].samples = earlier.samples
-    @dimensions[at].steel_sizes = earlier.steel_sizes
-    is_same = earlier.limits == @dimensions[at].limits and earlier.kind == @dimensions[at].kind
-    @dimensions[at].answers = if is_same { earlier.answers } else { Map() }
-  } else {
-    @dimensions.push(dimension)
+  found = @dimensions.find_where(it => it.id == dimension.id)
+  if found is some(at) {
+    earlier = @dimensions[at]
+    dimension.samples = earlier.samples
+    dimension.steel_sizes = earlier.steel_sizes
+    is_same = earlier.limits == dimension.limits and earlier.kind == dimension.kind
+    dimension.answers = if is_same { earlier.answers } else { Map() }
   }
 
+  dimension.samples =
+    dimension.samples.map(it => Sample(it.cavity, it.shot, it.entered(), dimension.limits))
+  if found is some(at) { @dimensions[at] = dimension } else { @dimensions.push(dimension) }
   @drop_loose_ends()
 }
 
@@ -155,13 +175,13 @@ pub fn Trial.remove(edit self, id: Int) {
 }
 
 // Replaces all that was measured of one dimension in one cavity.
-pub fn Trial.record(edit self, id: Int, cavity: Int, steel: Length?, shots: [Length?]) {
+pub fn Trial.record(edit self, id: Int, cavity: Int, steel: Length?, shots: [FineLength?]) {
   at = @dimensions.find_where(it => it.id == id) else return
   edit dimension = @dimensions[at]
   dimension.samples.retain(sample => sample.cavity != cavity)
   for index, shot in shots {
-    if shot is some(size) {
-      dimension.samples.push(Sample { cavity, shot: index + 1, size })
+    if shot is some(entered) {
+      dimension.samples.push(Sample(cavity, index + 1, entered, dimension.limits))
     }
   }
 

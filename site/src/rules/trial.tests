@@ -27,6 +27,25 @@ test "changing the limits keeps the measurements" {
   expect trial.dimensions[0].samples.size == 4 and trial.dimensions[0].steel_sizes.size == 2
 }
 
+test "changing the limits rounds each shot afresh, from what was entered" {
+  var trial = bushing()
+  trial.record(1, 1, none, [10.1004, 9.8996])
+  expect trial.dimensions[0].samples_in(1).map(it => it.size) == [10.101, 9.899]
+  trial.define(measured(1, :hole, 9.8, 10.2, []))
+  expect trial.dimensions[0].samples_in(1).map(it => it.size) == [10.1, 9.9]
+  trial.define(measured(1, :hole, 9.9, 10.2, []))
+  expect trial.dimensions[0].samples_in(1).map(it => it.size) == [10.1, 9.899]
+}
+
+test "a file is refused if a shot's size isn't what was entered, rounded for its limits" {
+  var trial = bushing()
+  trial.record(1, 1, none, [10.1004])
+  text = json.encode(trial)
+  expect Trial.read(text) == some(trial)
+  expect text.contains(`"size":10.101`)
+    and Trial.read(text.replace(`"size":10.101`, `"size":10.100`)) is none
+}
+
 test "a dimension that's removed leaves nothing for a new one with its id to inherit" {
   var trial = bushing()
   trial.remove(1)
@@ -160,7 +179,7 @@ type Id = Int where 1 <= it <= 3
 type Edit =
   | define(id: Id, has_steel: Bool, source: Id)
   | remove(Id)
-  | record(id: Id, cavity: Id, steel: Length?, shot: Length?)
+  | record(id: Id, cavity: Id, steel: Length?, shot: FineLength?)
   | resize(cavities: Id, range: ProcessRange)
   | answer(id: Id, cavity: Id, is_granted: Bool)
   | suggest

@@ -6,6 +6,24 @@ pub type Mm = Decimal(3)
 // A size on a drawing, a part or a piece of steel.
 pub type Length = Mm where 0 < it <= 10_000, "must be above 0, and at most 10,000 mm"
 
+// Millimeters, as a measuring machine or a conversion from inches gives them.
+pub type FineMm = Decimal(6)
+
+// A shot as it was entered. Whichever way it's rounded to the micron, it's a Length.
+pub type FineLength = FineMm where 0.001 <= it <= 10_000
+
+pub fn fine(size: Length) -> FineLength { FineMm.units(1000 * size.units) }
+
+// To the nearest micron, with exactly half going up. It's none if that isn't a length.
+pub fn nearest_length(exact: FineMm) -> Length? {
+  claim match result {
+    some(size) => -500 <= exact.units - 1000 * size.units < 500
+    none => exact < 0.0005 or exact >= 10_000.0005
+  }
+
+  Length.of(try Mm.from_decimal(exact, :half_up))
+}
+
 pub type Percent = Decimal(2)
 
 // 100%, in a Percent's units.

@@ -4,50 +4,55 @@ import extra/data_table
 import extra/data_table/grid
 import ../rules/dimension { Dimension }
 import ../rules/doubt { doubtful_cavities }
-import ../rules/reading { Reading, reading_of, size_of }
+import ../rules/reading {
+  ShotReading, SteelReading, shot_of, shot_reading, steel_of, steel_reading,
+}
 import ../rules/trial { Setup, max_shots }
-import ../rules/units { Mm }
+import ../rules/units { Length, Mm }
 import ../state
 import ../words
 import ./no_dimensions { NoDimensions }
 
 // One dimension in one cavity. A table's column can't be an item of a list, so each shot that a
-// trial may have is a field.
+// trial may have is a field. It holds the shot as it was entered, which is rounded as it's drawn.
 data Row {
   id: Int,
   name: Text,
   limits: Text,
   cavity: Int,
-  steel: Reading?,
-  shot_1: Reading?,
-  shot_2: Reading?,
-  shot_3: Reading?,
-  shot_4: Reading?,
-  shot_5: Reading?,
-  shot_6: Reading?,
-  shot_7: Reading?,
-  shot_8: Reading?,
-  shot_9: Reading?,
-  shot_10: Reading?,
+  steel: SteelReading?,
+  shot_1: ShotReading?,
+  shot_2: ShotReading?,
+  shot_3: ShotReading?,
+  shot_4: ShotReading?,
+  shot_5: ShotReading?,
+  shot_6: ShotReading?,
+  shot_7: ShotReading?,
+  shot_8: ShotReading?,
+  shot_9: ShotReading?,
+  shot_10: ShotReading?,
   average: Mm?,
   is_doubtful: Bool,
 }
 
 pub Row is fields.Fields
 
-fn Row.shots(self) -> [Reading?; max_shots] {
+fn Row.shots(self) -> [ShotReading?; max_shots] {
   [@shot_1, @shot_2, @shot_3, @shot_4, @shot_5, @shot_6, @shot_7, @shot_8, @shot_9, @shot_10]
 }
 
 fn row_for(dimension: Dimension, cavity: Int, is_doubtful: Bool) -> Row {
-  var shots: [Reading?; max_shots] = [none; max_shots]
-  for sample in dimension.samples_in(cavity) { shots[sample.shot - 1] = reading_of(sample.size) }
+  var shots: [ShotReading?; max_shots] = [none; max_shots]
+  for sample in dimension.samples_in(cavity) {
+    shots[sample.shot - 1] = shot_reading(sample.entered())
+  }
+
   Row {
     id: dimension.id,
     name: dimension.name,
     limits: words.limits(dimension.limits),
     cavity,
-    steel: dimension.steel_sizes.get(cavity).map(reading_of),
+    steel: dimension.steel_sizes.get(cavity).map(steel_reading),
     shot_1: shots[0],
     shot_2: shots[1],
     shot_3: shots[2],
@@ -110,15 +115,15 @@ view Readings() {
 
   <grid.Grid table={@table} cursor={@cursor} label="Measurements" class="readings pin-first">
     view cell(row, field) {
+      shot = shot_in(row, field)
+      is_out = shot?.is_out else false
+
       // The mark comes first, where a long name can't push it out of sight.
       if row.is_doubtful and field == "name" { <b class="doubtful">"Doubtful"</b> " " }
-      <span
-        class.repeated={row.cavity > 1 and field is "name" | "limits"}
-        class.out={is_out(row, field)}
-      >
-        {@table.cell_text(row, field)}
+      <span class.repeated={row.cavity > 1 and field is "name" | "limits"} class.out={is_out}>
+        if shot is some(it) { "{it.size}" } else { "{@table.cell_text(row, field)}" }
       </span>
-      if is_out(row, field) { <span class="sr-only">" out of limits"</span> }
+      if is_out { <span class="sr-only">" out of limits"</span> }
     }
   </grid.Grid>
 }
@@ -126,14 +131,17 @@ view Readings() {
 fn record(rows: List<Row>) {
   state.change(
     trial => for row in rows {
-      shots = row.shots().map(shot => shot.map(size_of))
-      trial.record(row.id, row.cavity, row.steel.map(size_of), shots)
+      shots = row.shots().map(shot => shot.map(shot_of))
+      trial.record(row.id, row.cavity, row.steel.map(steel_of), shots)
     }
   )
 }
 
-fn is_out(row: Row, field: Str) -> Bool {
-  shot = field.strip_prefix("shot_")?.to_int() else return false
-  size = row.shots()[shot - 1].map(size_of) else return false
-  state.trial.dimension(row.id) is some(dimension) and not dimension.limits.accepts(size)
+data ShownShot { size: Length, is_out: Bool }
+
+fn shot_in(row: Row, field: Str) -> ShownShot? {
+  number = try field.strip_prefix("shot_")?.to_int()
+  limits = try state.trial.dimension(row.id)?.limits
+  size = limits.rounded(shot_of(try row.shots()[number - 1]))
+  ShownShot { size, is_out: not limits.accepts(size) }
 }
