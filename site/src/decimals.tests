@@ -1,40 +1,13 @@
 // Sizes with more than three decimals, from the Measurements screen to the papers.
 import decimal
-import json
 import random
 import test_tabs { BrowserTab, css, open_tab }
-import ./rules/trial { Setup, Trial }
+import ./grid_pages { from_a_file, open_grid, paste, rows, saved, type_row }
 import ./trial_pages {
-  grant_limits, labels, length, listed, on_sheet, open_file, open_part, open_saved,
+  grant_limits, labels, length, listed, on_sheet, open_file, open_part,
 }
 
 with test_tabs
-
-// Nothing has been measured, and the cursor is on the first steel size.
-fn open_grid(shots: Int, cavities: Int = 1) -> BrowserTab {
-  var trial = Trial(Setup { cavities, shots, process_range: 0 })
-  trial.define(length([], []))
-  tab = open_saved(json.encode(trial))
-  tab.click("Measurements")
-  tab.click(css(".readings tr:not(:has(.repeated)) td:nth-child(3)"))
-  tab
-}
-
-fn paste(tab: BrowserTab, lines: List<List<Text>>) {
-  tab.paste(css(".readings table"), lines.map(it => it.join("\t")).join("\r\n"))
-}
-
-fn type_row(tab: BrowserTab, sizes: List<Text>) {
-  for size in sizes {
-    tab.press("enter")
-    tab.type(css(".readings input"), size)
-    tab.press("tab")
-  }
-}
-
-fn rows(tab: BrowserTab) -> List<Text> { tab.texts(css(".readings tbody tr:has(span)")) }
-
-fn saved(tab: BrowserTab) -> Text { tab.stored(:local, "trial") else panic("a trial is stored") }
 
 // Each job's heading, and then its rows: the cavity, the steel now and finished, and the part.
 fn jobs(tab: BrowserTab) -> List<Text> { on_sheet(tab, ".job h3, .job tbody tr:has(b)") }
@@ -206,13 +179,6 @@ fn set_limits(tab: BrowserTab, lower: Str, upper: Str) {
   tab.type("Upper limit, mm", upper)
   tab.click("Save")
   tab.click("Measurements")
-}
-
-fn from_a_file(tab: BrowserTab) -> BrowserTab {
-  tab.click("Save to a file")
-  elsewhere = open_tab("/", browser: "another")
-  open_file(elsewhere, tab.downloads()[0].text())
-  elsewhere
 }
 
 test "a shot is judged by the limits as they now stand, after another edit and a reopening" {

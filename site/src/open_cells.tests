@@ -1,0 +1,79 @@
+// A refused size stays open in its cell, while the rest of the page can still be used.
+import test_tabs { BrowserTab, becomes_true, css, open_tab }
+import ./grid_pages { from_a_file, open_grid, paste, rows, type_row }
+import ./trial_pages { listed }
+
+with test_tabs
+
+// The steel size is column 0, and the shots follow it.
+fn cell(column: Int, cavity: Int = 1) -> Text {
+  css(".readings tbody tr[aria-rowindex='{cavity + 1}'] td:nth-child({column + 3})")
+}
+
+fn enter(tab: BrowserTab, target: Str, text: Str) {
+  tab.click(target)
+  type_row(tab, [text])
+}
+
+// The page may have closed the cell, if it has said so.
+fn correct_shot_1(tab: BrowserTab) {
+  if tab.count(css(".readings input")) == 0 {
+    expect tab.is_visible("The size wasn’t kept in Length, cavity 1, Shot 1.")
+    return enter(tab, cell(1), "20.01")
+  }
+
+  tab.type(css(".readings input"), "20.01")
+  tab.press("enter")
+}
+
+test "a size that's corrected after an Undo brings back no shot, and the trial still opens" {
+  set_time_limit(120s)
+  var tab = open_grid(2)
+  paste(tab, [["20.100", "20.000", "20.000"]])
+  tab.click("Drawing")
+  tab.click("Edit the trial")
+  tab.type("Shots per cavity, up to 10", "3")
+  tab.click("Save")
+  tab.click("Measurements")
+  enter(tab, cell(3), "20.020")
+  enter(tab, cell(1), "20.0100001")
+  tab.click("Undo")
+  tab.click("Undo")
+  correct_shot_1(tab)
+  expect tab.texts(css("#count")) == ["2 samples, 0 out of limits"]
+
+  if each(true, false) { tab.reload() } else { tab = from_a_file(tab) }
+  tab.click("Measurements")
+  expect rows(tab) == ["Length 1 20.100 20.010 20.000 20.005 19.950 – 20.050"]
+}
+
+test "a size that's corrected after another tab's edit doesn't erase that tab's failing sample" {
+  set_time_limit(120s)
+  first = open_grid(2)
+  paste(first, [["20.100", "20.000", "20.000"]])
+  enter(first, cell(1), "20,01")
+  second = open_tab("/")
+  second.click("Measurements")
+  enter(second, cell(2), "20.300")
+  expect becomes_true(5s, () => first.is_visible("2 samples, 1 out of limits"))
+  correct_shot_1(first)
+  expect rows(first) == ["Length 1 20.100 20.010 20.300 out of limits 20.155 19.950 – 20.050"]
+  first.click("Corrections")
+  expect listed(first) == ["Length 1 2 20.300 +0.250 20.300 Unsettled"]
+}
+
+test "a size that's corrected in the next trial doesn't bring in the last one's steel or shots" {
+  set_time_limit(120s)
+  tab = open_grid(2)
+  paste(tab, [["20.000", "19.900", "19.900"]])
+  tab.click("Corrections")
+  tab.click("Suggest a plan")
+  tab.click("Measurements")
+  enter(tab, cell(1), "20,3")
+  tab.click("Trial")
+  tab.click("Start this mold’s next trial")
+  tab.click("Start")
+  correct_shot_1(tab)
+  expect rows(tab) == ["Length 1 20.100 20.010 20.010 19.950 – 20.050"]
+  expect tab.texts(css("#count")) == ["1 sample, 0 out of limits"]
+}
