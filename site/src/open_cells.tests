@@ -1,6 +1,11 @@
 // A refused size stays open in its cell, while the rest of the page can still be used.
+import json
+import random
 import test_tabs { BrowserTab, becomes_true, css, open_tab }
-import ./grid_pages { from_a_file, open_grid, paste, rows, type_row }
+import ./grid_pages { from_a_file, open_grid, paste, rows, saved, type_row }
+import ./rules/fixtures { measured, with_steel }
+import ./rules/trial { Setup, Trial }
+import ./rules/units { Length, Mm }
 import ./trial_pages { listed }
 
 with test_tabs
@@ -76,4 +81,41 @@ test "a size that's corrected in the next trial doesn't bring in the last one's 
   correct_shot_1(tab)
   expect rows(tab) == ["Length 1 20.100 20.010 20.010 19.950 – 20.050"]
   expect tab.texts(css("#count")) == ["1 sample, 0 out of limits"]
+}
+
+// Each cavity's steel size and then its shots, with up to three of each.
+fn drawn_rows(edit rng: random.Rng) -> List<List<Length>> {
+  shots = rng.between(1, 3)
+  List.filled_by(rng.between(1, 3), _ => {
+    List.filled_by(1 + shots, _ => Length(Mm.units(rng.between(19_900, 20_000))))
+  })
+}
+
+fn trial_of(sizes: [List<Length>]) -> Trial {
+  var trial = Trial(Setup { cavities: sizes.size, shots: sizes[0].size - 1 })
+  dimension = measured(1, :outer, 19.95, 20.05, sizes.map(row => row[1..].map(it => it)))
+  trial.define(with_steel(dimension, sizes.map(row => row[0])))
+  trial
+}
+
+test "whatever the trial has become, and whichever cell was open, a size changes that cell alone" {
+  set_time_limit(240s)
+  var rng = random.new(1), sizes = drawn_rows(edit rng)
+  tab = open_grid(1)
+  tab.store(:local, "trial", json.encode(trial_of(sizes)))
+  for _ in 0..12 {
+    (row, column) = (rng.below(sizes.size), rng.below(sizes[0].size))
+    enter(tab, cell(column, cavity: row + 1), "20,01")
+    sizes = drawn_rows(edit rng)
+    tab.store(:local, "trial", json.encode(trial_of(sizes)))
+
+    if row < sizes.size and column < sizes[0].size {
+      if tab.count(css(".readings input")) == 0 { tab.double_click(cell(column, cavity: row + 1)) }
+      tab.type(css(".readings input"), "20.01")
+      tab.press("enter")
+      sizes[row][column] = 20.01
+    }
+
+    expect Trial.read(saved(tab)) == some(trial_of(sizes))
+  }
 }

@@ -37,12 +37,19 @@ pub fn Setup.has_place_for(self, sample: Sample) -> Bool {
   @has_cavity(sample.cavity) and 1 <= sample.shot <= @shots
 }
 
+fn Setup.has_room_for(self, dimension: Dimension) -> Bool {
+  dimension.samples.all(sample => @has_place_for(sample))
+    and dimension.steel_sizes.all((cavity, _) => @has_cavity(cavity))
+}
+
 pub type Trial {
   pub readonly setup: Setup,
   pub readonly dimensions: List<Dimension>,
   pub readonly plan: Plan = Plan {},
 }
   claim @dimensions.all(it => it.is_rounded_to_its_limits())
+  // A size that had no cell would be hidden, and a saved trial that has one is refused.
+  claim @dimensions.all(it => @setup.has_room_for(it))
 
 pub Trial is Json {
   is_saved = true
@@ -57,7 +64,7 @@ pub Trial is Json {
 
 // A trial as it was saved when a concession covered every cavity of its dimension.
 type TrialV1 { setup: Setup, dimensions: List<Dimension>, plan: PlanV1 = PlanV1 {} }
-  claim @dimensions.all(it => it.is_rounded_to_its_limits())
+  claim @dimensions.all(it => it.is_rounded_to_its_limits() and @setup.has_room_for(it))
 
 data PlanV1 {
   removals: Map<(Int, Int), Removal> = Map(),
@@ -147,6 +154,7 @@ pub fn Trial.readings_outside(self, setup: Setup) -> Int {
 }
 
 pub fn Trial.set_setup(edit self, take setup: Setup) {
+  for edit dimension in @dimensions { drop_readings_outside(edit dimension, setup) }
   @setup = setup
   @drop_loose_ends()
 }
@@ -165,6 +173,7 @@ pub fn Trial.define(edit self, take dimension: Dimension) {
 
   dimension.samples =
     dimension.samples.map(it => Sample(it.cavity, it.shot, it.entered(), dimension.limits))
+  drop_readings_outside(edit dimension, @setup)
   if found is some(at) { @dimensions[at] = dimension } else { @dimensions.push(dimension) }
   @drop_loose_ends()
 }
@@ -223,16 +232,19 @@ pub fn Trial.advance(edit self) {
   @setup.round = Round.of(@setup.round + 1) else @setup.round
 }
 
-// Drops whatever refers to a dimension, a cavity or a shot that's gone, any answer that its
-// dimension can't have, and any request that has been answered.
+fn drop_readings_outside(edit dimension: Dimension, setup: Setup) {
+  dimension.samples.retain(sample => setup.has_place_for(sample))
+  dimension.steel_sizes.retain((cavity, _) => setup.has_cavity(cavity))
+}
+
+// Drops whatever else refers to a dimension or a cavity that's gone, any answer that its dimension
+// can't have, and any request that has been answered.
 fn Trial.drop_loose_ends(edit self) {
   ids = @dimensions.map(it => it.id)
   with_steel = @dimensions.filter(it => it.has_own_steel()).map(it => it.id)
   for edit dimension in @dimensions {
     id = dimension.id
     dimension.links.retain(link => link.source != id and with_steel.has(link.source))
-    dimension.samples.retain(sample => @setup.has_place_for(sample))
-    dimension.steel_sizes.retain((cavity, _) => @setup.has_cavity(cavity))
     var answers = copy dimension.answers
     answers.retain((cavity, answer) => @setup.has_cavity(cavity) and dimension.can_have(answer))
     @plan.set_concession(id, answers.keys(), false)
