@@ -3,9 +3,7 @@ import decimal
 import random
 import test_tabs { BrowserTab, css, open_tab }
 import ./grid_pages { from_a_file, open_grid, paste, rows, saved, type_row }
-import ./trial_pages {
-  grant_limits, labels, length, listed, on_sheet, open_file, open_part,
-}
+import ./trial_pages { grant_limits, labels, length, listed, on_sheet, open_file, open_part }
 
 with test_tabs
 

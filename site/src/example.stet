@@ -9,7 +9,10 @@ type Readings = List<[Length; 4]>
 fn add(edit trial: Trial, dimension: Dimension, readings: Readings) {
   trial.define(dimension)
   for index, row in readings {
-    trial.record(dimension.id, index + 1, row[0], [fine(row[1]), fine(row[2]), fine(row[3])])
+    trial.set_steel(dimension.id, index + 1, row[0])
+    for shot in 1..=3 {
+      trial.set_shot(dimension.id, index + 1, shot, fine(row[shot]))
+    }
   }
 }
 

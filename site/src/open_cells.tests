@@ -20,15 +20,11 @@ fn enter(tab: BrowserTab, target: Str, text: Str) {
   type_row(tab, [text])
 }
 
-// The page may have closed the cell, if it has said so.
+// The trial has changed, so the page has closed the cell, and said so.
 fn correct_shot_1(tab: BrowserTab) {
-  if tab.count(css(".readings input")) == 0 {
-    expect tab.is_visible("The size wasn’t kept in Length, cavity 1, Shot 1.")
-    return enter(tab, cell(1), "20.01")
-  }
-
-  tab.type(css(".readings input"), "20.01")
-  tab.press("enter")
+  expect tab.count(css(".readings input")) == 0
+  expect tab.is_visible("The size wasn’t kept in Length, cavity 1, Shot 1.")
+  enter(tab, cell(1), "20.01")
 }
 
 test "a size that's corrected after an Undo brings back no shot, and the trial still opens" {
@@ -108,14 +104,40 @@ test "whatever the trial has become, and whichever cell was open, a size changes
     enter(tab, cell(column, cavity: row + 1), "20,01")
     sizes = drawn_rows(edit rng)
     tab.store(:local, "trial", json.encode(trial_of(sizes)))
+    label = if column == 0 { "Steel" } else { "Shot {column}" }
+    expect tab.is_visible("The size wasn’t kept in Size 1, cavity {row + 1}, {label}.")
+    tab.click("Dismiss")
+    expect tab.count(css(".readings input")) == 0
 
     if row < sizes.size and column < sizes[0].size {
-      if tab.count(css(".readings input")) == 0 { tab.double_click(cell(column, cavity: row + 1)) }
-      tab.type(css(".readings input"), "20.01")
-      tab.press("enter")
+      enter(tab, cell(column, cavity: row + 1), "20.01")
       sizes[row][column] = 20.01
     }
 
     expect Trial.read(saved(tab)) == some(trial_of(sizes))
   }
+}
+
+fn messages(tab: BrowserTab) -> List<Text> {
+  tab.texts(css("[data-kind=warning]")).map(it => it.replace(" ×", ""))
+}
+
+test "nothing is said of a size that's kept, corrected, given up or the same as before" {
+  set_time_limit(120s)
+  tab = open_grid(2)
+  paste(tab, [["20.1", "20", "20"]])
+  enter(tab, cell(0), "20.1003")
+  enter(tab, cell(1), " 20.0")
+  enter(tab, cell(2), "20,2")
+  tab.press("escape")
+  expect tab.count(css(".readings input")) == 0
+  enter(tab, cell(1), "20,3")
+  tab.type(css(".readings input"), "20.03")
+  tab.press("enter")
+  tab.click("Undo")
+  expect messages(tab).is_empty()
+
+  enter(tab, cell(1), "20,3")
+  tab.click("Undo")
+  expect messages(tab) == ["The size wasn’t kept in Length, cavity 1, Shot 1."]
 }

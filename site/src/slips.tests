@@ -2,7 +2,7 @@
 import json
 import test_tabs { BrowserTab, css, open_blank_tab, open_tab }
 import ./rules/dimension { Dimension, Link }
-import ./rules/fixtures { measured, plans, with_steel }
+import ./rules/fixtures { measured, plans, record, with_steel }
 import ./rules/trial { Setup, Trial }
 import ./rules/units { FineLength, Length }
 
@@ -196,11 +196,11 @@ fn mistype(edit trial: Trial, slips: Int) -> List<Text> {
   var due = List<Text>()
   for bit, (id, cavity, steel, shots, readings) in places {
     if (slips >> bit) & 1 == 0 {
-      trial.record(id, cavity, 20.1, [20, 19.9, 20])
+      record(edit trial, id, cavity, 20.1, [20, 19.9, 20])
       continue
     }
 
-    trial.record(id, cavity, steel, shots)
+    record(edit trial, id, cavity, steel, shots)
     due.push("Size {id} is doubtful in cavity {cavity}: {readings}.")
   }
 

@@ -77,6 +77,8 @@ pub fn Sample.new(cavity: Int, shot: Int, entered: FineLength, limits: Limits) -
   Sample { cavity, shot, size, unrounded: if fine(size) == entered { none } else { entered } }
 }
 
+pub fn Sample.is_at(self, cavity: Int, shot: Int) -> Bool { @cavity == cavity and @shot == shot }
+
 pub fn Sample.entered(self) -> FineLength { @unrounded else fine(@size) }
 
 // The percentage of a cut that reaches another dimension. A cut across a diameter reaches each wall

@@ -2,7 +2,8 @@
 import ./dimension { Answer, Dimension, Kind, Limits, Sample }
 import ./fix { Fix, Request }
 import ./plan { Plan }
-import ./units { Length }
+import ./trial { Trial }
+import ./units { FineLength, Length }
 
 // A dimension with steel of its own, and a list of shots for each cavity.
 pub fn measured(
@@ -26,6 +27,12 @@ pub fn measured(
 pub fn with_steel(take dimension: Dimension, sizes: List<Length>) -> Dimension {
   for index, size in sizes { dimension.steel_sizes[index + 1] = size }
   dimension
+}
+
+// Enters a whole row. Any shots after the last of `shots` are cleared.
+pub fn record(edit trial: Trial, id: Int, cavity: Int, steel: Length?, shots: [FineLength?]) {
+  trial.set_steel(id, cavity, steel)
+  for shot in 1..=trial.setup.shots { trial.set_shot(id, cavity, shot, shots.get(shot - 1) else none) }
 }
 
 pub fn grant(lower: Length, upper: Length) -> Answer { :granted(Limits { lower, upper }) }

@@ -183,23 +183,65 @@ pub fn Trial.remove(edit self, id: Int) {
   @drop_loose_ends()
 }
 
-// Replaces all that was measured of one dimension in one cavity.
-pub fn Trial.record(edit self, id: Int, cavity: Int, steel: Length?, shots: [FineLength?]) {
-  at = @dimensions.find_where(it => it.id == id) else return
-  edit dimension = @dimensions[at]
-  dimension.samples.retain(sample => sample.cavity != cavity)
-  for index, shot in shots {
-    if shot is some(entered) {
-      dimension.samples.push(Sample(cavity, index + 1, entered, dimension.limits))
+// Nothing differs but the steel sizes and samples of the dimension `id`.
+spec fn differs_only_in_readings(before: Trial, after: Trial, id: Int) -> Bool {
+  identical(after.setup, before.setup)
+    and identical(after.plan, before.plan)
+    and after.dimensions.size == before.dimensions.size
+    and every at, it in after.dimensions {
+      was = before.dimensions[at]
+      identical(it, was)
+        or (it.id == id
+          and identical(it, Dimension { ..was, steel_sizes: it.steel_sizes, samples: it.samples }))
+    }
+}
+
+// Sizes are entered one at a time, so nothing can put back the rest of a row as it once was.
+pub fn Trial.set_steel(edit self, id: Int, cavity: Int, size: Length?) {
+  require @setup.has_cavity(cavity)
+  claim differs_only_in_readings(old self, self, id)
+  claim any it in @dimensions { it.id == id and it.steel_sizes.get(cavity) == size }
+  claim every at, it in @dimensions {
+    was = (old @dimensions)[at]
+    identical(it.samples, was.samples) and every other: Int {
+      other == cavity or it.steel_sizes.get(other) == was.steel_sizes.get(other)
     }
   }
 
-  dimension.samples.sort_by(sample => (sample.cavity, sample.shot))
-  if steel is some(size) {
-    dimension.steel_sizes[cavity] = size
-  } else {
-    _ = dimension.steel_sizes.swap_remove(cavity)
+  edit sizes = @dimensions[@position_of(id)].steel_sizes
+  if size is some(steel) { sizes[cavity] = steel } else { _ = sizes.swap_remove(cavity) }
+}
+
+pub fn Trial.set_shot(edit self, id: Int, cavity: Int, shot: Int, entered: FineLength?) {
+  require @setup.has_cavity(cavity) and 1 <= shot <= @setup.shots
+  claim differs_only_in_readings(old self, self, id)
+  claim any it in @dimensions {
+    it.id == id
+      and it.samples.count(sample => sample.is_at(cavity, shot)) == Int(entered is not none)
+      and every sample in it.samples {
+        not sample.is_at(cavity, shot) or some(sample.entered()) == entered
+      }
   }
+
+  claim every at, it in @dimensions {
+    was = (old @dimensions)[at]
+    identical(it.steel_sizes, was.steel_sizes) and every other: Sample {
+      other.is_at(cavity, shot) or it.samples.has(other) == was.samples.has(other)
+    }
+  }
+
+  edit dimension = @dimensions[@position_of(id)]
+  dimension.samples.retain(it => not it.is_at(cavity, shot))
+  sample = Sample(cavity, shot, entered else return, dimension.limits)
+  later = dimension.samples.find_where(
+    it => it.cavity > cavity or (it.cavity == cavity and it.shot > shot)
+  )
+  dimension.samples.insert(later else dimension.samples.size, sample)
+}
+
+fn Trial.position_of(self, id: Int) -> Size {
+  @dimensions.find_where(it => it.id == id)
+    else panic("a size is entered for a dimension that's there")
 }
 
 // Records what the customer said, in place of these cavities' requests. None clears their answers.

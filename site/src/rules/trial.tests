@@ -1,6 +1,6 @@
 import ./dimension { Limits, Link }
 import ./fix { SteelWork }
-import ./fixtures { grant, measured, request, with_steel }
+import ./fixtures { grant, measured, record, request, with_steel }
 
 // A bore, and a wall that follows it, with a cut planned in the second of two cavities.
 fn bushing() -> Trial {
@@ -29,7 +29,7 @@ test "changing the limits keeps the measurements" {
 
 test "changing the limits rounds each shot afresh, from what was entered" {
   var trial = bushing()
-  trial.record(1, 1, none, [10.1004, 9.8996])
+  record(edit trial, 1, 1, none, [10.1004, 9.8996])
   expect trial.dimensions[0].samples_in(1).map(it => it.size) == [10.101, 9.899]
   trial.define(measured(1, :hole, 9.8, 10.2, []))
   expect trial.dimensions[0].samples_in(1).map(it => it.size) == [10.1, 9.9]
@@ -39,7 +39,7 @@ test "changing the limits rounds each shot afresh, from what was entered" {
 
 test "a file is refused if a shot's size isn't what was entered, rounded for its limits" {
   var trial = bushing()
-  trial.record(1, 1, none, [10.1004])
+  record(edit trial, 1, 1, none, [10.1004])
   text = json.encode(trial)
   expect Trial.read(text) == some(trial)
   expect text.contains(`"size":10.101`)
@@ -64,9 +64,16 @@ test "a smaller setup says how many readings it would lose, and narrows the plan
 
 test "recording a cavity replaces only that cavity, and a blank shot keeps the others' numbers" {
   var trial = bushing()
-  trial.record(1, 1, none, [none, 9.95])
+  record(edit trial, 1, 1, none, [none, 9.95])
   expect trial.dimensions[0].samples.map(it => (it.cavity, it.shot)) == [(1, 2), (2, 1), (2, 2)]
   expect trial.dimensions[0].steel_sizes.keys() == [2]
+}
+
+test "a shot takes its place among the others, in whatever order they're entered" {
+  var trial = bushing()
+  trial.set_shot(2, 1, 2, 1.97)
+  trial.set_shot(2, 1, 1, 1.96)
+  expect trial.dimensions[1].samples.map(it => it.size) == [1.96, 1.97, 1.88]
 }
 
 test "the next trial starts from the finished steel" {
@@ -113,7 +120,7 @@ test "a fix that was offered before a slip was typed is refused after it" {
   cut = Fix.steel(SteelWork { source: 1, cavities: [1], removal: 0.1 })
   expect trial.with_fix(cut) != trial and trial.with_fix(request(1, [1])) != trial
 
-  trial.record(1, 1, 2.01, [19.9])
+  record(edit trial, 1, 1, 2.01, [19.9])
   expect trial.with_fix(cut) == trial and trial.with_fix(request(1, [1])) == trial
 }
 
@@ -137,7 +144,7 @@ test "answers outlast the plan, a new name, new readings and the next trial" {
   var trial = answered_bushing()
   trial.set_plan(Plan {})
   trial.define(Dimension { ..measured(1, :hole, 9.9, 10.1, []), name: "Bore" })
-  trial.record(1, 2, none, [])
+  record(edit trial, 1, 2, none, [])
   trial.advance()
   expect trial.dimensions.map(it => it.answers)
     == answered_bushing().dimensions.map(it => it.answers)
@@ -179,8 +186,9 @@ type Id = Int where 1 <= it <= 3
 type Edit =
   | define(id: Id, has_steel: Bool, source: Id)
   | remove(Id)
-  | record(id: Id, cavity: Id, steel: Length?, shot: FineLength?)
-  | resize(cavities: Id, range: ProcessRange)
+  | steel(id: Id, cavity: Id, size: Length?)
+  | shot(id: Id, cavity: Id, shot: Id, size: FineLength?)
+  | resize(cavities: Id, shots: Id, range: ProcessRange)
   | answer(id: Id, cavity: Id, is_granted: Bool)
   | suggest
   | advance
@@ -193,9 +201,12 @@ fn make(edit trial: Trial, step: Edit) {
       links: [Link { source, share: 50 }],
     })
     :remove(id) => trial.remove(id)
-    :record(id, cavity, steel, shot) =>
-      trial.record(id, min(cavity, trial.setup.cavities), steel, [shot])
-    :resize(cavities, process_range) => trial.set_setup(Setup { cavities, process_range })
+    :steel(id, _, _) | :shot(id, _, _, _) if trial.dimension(id) is none => {}
+    :steel(id, cavity, size) => trial.set_steel(id, min(cavity, trial.setup.cavities), size)
+    :shot(id, cavity, shot, size) =>
+      trial.set_shot(id, min(cavity, trial.setup.cavities), min(shot, trial.setup.shots), size)
+    :resize(cavities, shots, process_range) =>
+      trial.set_setup(Setup { cavities, shots, process_range })
     :answer(id, cavity, is_granted) => {
       answer = if is_granted { grant(0.001, 20) } else { Answer.refused }
       trial.set_answer(id, [min(cavity, trial.setup.cavities)], answer)

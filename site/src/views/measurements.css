@@ -38,3 +38,12 @@
 .readings :global(tr:has(.doubtful) > :first-child) {
   box-shadow: inset 3px 0 var(--destructive);
 }
+
+/* The grid styles a field only if it's directly inside its cell. */
+.editor :global(input) {
+  text-align: end;
+  background: none;
+  border: 0;
+  outline: 0;
+  box-shadow: none;
+}

@@ -5,13 +5,14 @@ import extra/data_table/grid
 import ../rules/dimension { Dimension }
 import ../rules/doubt { doubtful_cavities }
 import ../rules/reading {
-  ShotReading, SteelReading, shot_of, shot_reading, steel_of, steel_reading,
+  Entry, ShotReading, SteelReading, shot_of, shot_reading, steel_of, steel_reading,
 }
 import ../rules/trial { Setup, max_shots }
 import ../rules/units { Length, Mm }
 import ../state
 import ../words
 import ./no_dimensions { NoDimensions }
+import ./unkept_size
 
 // One dimension in one cavity. A table's column can't be an item of a list, so each shot that a
 // trial may have is a field. It holds the shot as it was entered, which is rounded as it's drawn.
@@ -110,8 +111,23 @@ view Readings() {
   live cursor = grid.cursor(
     @table,
     can_edit: (_, field) => field == "steel" or field.starts_with("shot_"),
-    on.edit: record(value.map(it => it.after)),
+    on.edit: record(value),
   )
+
+  // A size that was begun before the trial changed may be for another trial, or a cell that's gone.
+  task close_stale_cell {
+    restart on state.trial
+
+    if @cursor.editing is not none { @cursor.cancel() }
+  }
+
+  task follow_open_cell {
+    restart on @cursor.editing
+
+    open = @cursor.editing else return unkept_size.follow(none, false)
+    row = open.record
+    unkept_size.follow("{row.name}, cavity {row.cavity}, {open.column.label}", has_new_size(open))
+  }
 
   <grid.Grid table={@table} cursor={@cursor} label="Measurements" class="readings pin-first">
     view cell(row, field) {
@@ -125,22 +141,48 @@ view Readings() {
       </span>
       if is_out { <span class="sr-only">" out of limits"</span> }
     }
+    view editor(editing) {
+      <div class="editor" on.keydown.escape={unkept_size.forget()}>
+        <grid.Editor cursor={@cursor} editing={editing}/>
+      </div>
+    }
   </grid.Grid>
 }
 
-fn record(rows: List<Row>) {
+// The rest of each row is as the grid last saw it, so only the cells that were edited are taken.
+fn record(edits: List<grid.Edit<Row>>) {
+  unkept_size.forget()
   state.change(
-    trial => for row in rows {
-      shots = row.shots().map(shot => shot.map(shot_of))
-      trial.record(row.id, row.cavity, row.steel.map(steel_of), shots)
+    trial => for change in edits {
+      row = change.after
+      for field in change.fields {
+        match shot_number(field) {
+          some(shot) => trial.set_shot(row.id, row.cavity, shot, row.shots()[shot - 1].map(shot_of))
+          none => trial.set_steel(row.id, row.cavity, row.steel.map(steel_of))
+        }
+      }
     }
   )
+}
+
+fn shot_number(field: Str) -> Int? { field.strip_prefix("shot_")?.to_int() }
+
+data Typed is fields.Fields { entry: Entry? }
+
+// Whether what's been typed is anything but the size that the cell had.
+fn has_new_size(open: grid.Editing<Row>) -> Bool {
+  had: Entry? = match shot_number(open.column.field) {
+    some(shot) => open.record.shots()[shot - 1]
+    none => open.record.steel
+  }
+
+  fields.read<Typed>(Map.of([open.text], it => ("entry", it))) != some(Typed { entry: had })
 }
 
 data ShownShot { size: Length, is_out: Bool }
 
 fn shot_in(row: Row, field: Str) -> ShownShot? {
-  number = try field.strip_prefix("shot_")?.to_int()
+  number = try shot_number(field)
   limits = try state.trial.dimension(row.id)?.limits
   size = limits.rounded(shot_of(try row.shots()[number - 1]))
   ShownShot { size, is_out: not limits.accepts(size) }
