@@ -78,8 +78,7 @@ test "one answer is recorded or cleared for several cavities, whose limits the f
   tab = open_part([the_four()])
   tab.click("Customer’s answer for cavity 2")
   tab.type("Lower limit, mm", "19.9")
-  tab.type("Cavities", "4")
-  tab.click(css("[role=option]", text: "Cavity 4"))
+  add_cavity(tab, 4)
   expect in_form(tab) == "19.9 – 20.150"
   tab.click("Save")
   expect labels(tab) == ["Granted", "Unsettled", "Granted"]
@@ -92,6 +91,22 @@ test "one answer is recorded or cleared for several cavities, whose limits the f
   expect tab.is_visible("This replaces: Granted 19.900 – 20.150 in cavities 2 and 4.")
   tab.click("Clear the answer")
   expect labels(tab) == List.filled(3, "Unsettled")
+}
+
+fn add_cavity(tab: BrowserTab, cavity: Int) {
+  tab.type("Cavities", "{cavity}")
+  tab.click(css("[role=option]", text: "Cavity {cavity}"))
+}
+
+test "a typed limit isn't widened by another cavity, though it's the one that the form began with" {
+  tab = open_part([length([20.175, 20.25], [20.075, 20.15])])
+  tab.click("Customer’s answer for cavity 1")
+  expect in_form(tab) == "19.950 – 20.075"
+  tab.type("Upper limit, mm", "20.075")
+  add_cavity(tab, 2)
+  tab.click("Save")
+  expect rows(tab) == List.filled(2, "Granted 19.950 – 20.075")
+  expect labels(tab) == ["Granted", "Unsettled"]
 }
 
 test "a critical dimension takes no answer" {
