@@ -1,7 +1,9 @@
 // The customer's answers, from the form to the papers and the next trial.
-import test_tabs { BrowserTab, becomes_true, css, open_tab }
+import random
+import test_tabs { BrowserTab, becomes_true, css, open_tab, wait }
 import ./rules/dimension { Dimension, Link }
 import ./rules/fixtures { grant, measured, with_answer, with_steel }
+import ./rules/units { Length }
 import ./trial_pages {
   grant_limits, labels, length, listed, offers, on_sheet, open_file, open_part, refuse, standing,
   the_four,
@@ -107,6 +109,41 @@ test "a typed limit isn't widened by another cavity, though it's the one that th
   tab.click("Save")
   expect rows(tab) == List.filled(2, "Granted 19.950 – 20.075")
   expect labels(tab) == ["Granted", "Unsettled"]
+}
+
+test "in any run of choices, a typed limit stays as typed, and an untyped one follows the cavities" {
+  set_time_limit(120s)
+  var rng = random.new(each(1..=4))
+  sizes: List<Length> = [19.8, 19.9, 20.075, 20.15]
+  tab = open_part([length(List.filled(4, 20.1), sizes)])
+  var chosen = [rng.between(1, 4)].map(it => it), lower: Length? = none, upper: Length? = none
+  tab.click("Customer’s answer for cavity {chosen[0]}")
+  for _ in 0..16 {
+    cavity = rng.between(1, 4)
+    match rng.below(6) {
+      // What's typed is a limit that some choice of cavities needs.
+      0 => {
+        lower = min(sizes[cavity - 1], 19.95)
+        tab.type("Lower limit, mm", "{min(sizes[cavity - 1], 19.95)}")
+      }
+      1 => {
+        upper = max(sizes[cavity - 1], 20.05)
+        tab.type("Upper limit, mm", "{max(sizes[cavity - 1], 20.05)}")
+      }
+      _ if chosen.has(cavity) => {
+        chosen.retain(it => it != cavity)
+        tab.click("Remove: Cavity {cavity}")
+      }
+      else => {
+        chosen.push(cavity)
+        add_cavity(tab, cavity)
+      }
+    }
+
+    wait(1s)
+    needed = (chosen.map(it => sizes[it - 1]) + [19.95, 20.05]).sorted()
+    expect in_form(tab) == "{lower else needed[0]} – {upper else needed[needed.size - 1]}"
+  }
 }
 
 test "a critical dimension takes no answer" {
