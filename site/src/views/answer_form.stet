@@ -18,6 +18,8 @@ pub view AnswerForm(dimension: Dimension, first_cavities: List<Int>, on.close) {
   var verdict = Verdict.granted
   var lower: Length? = Length.of(state.forecast.limits_needed(dimension, first_cavities).0)
   var upper: Length? = Length.of(state.forecast.limits_needed(dimension, first_cavities).1)
+  var is_lower_typed = false
+  var is_upper_typed = false
   var problem: Text? = none
 
   live needed = state.forecast.limits_needed(dimension, @cavities)
@@ -30,12 +32,11 @@ pub view AnswerForm(dimension: Dimension, first_cavities: List<Int>, on.close) {
     "{words.answer(answer)} in {words.cavities(chosen, state.setup)}."
   })
 
-  // A limit follows the choice of cavities until another is typed in its place.
+  // A limit follows the choice of cavities until he types it, even as the figure that it had.
   fn choose(chosen: List<combobox.Option>) {
-    (was_lower, was_upper) = @needed
     @cavities = chosen.filter_map(it => it.value.to_int()).sorted()
-    if @lower == Length.of(was_lower) { @lower = Length.of(@needed.0) }
-    if @upper == Length.of(was_upper) { @upper = Length.of(@needed.1) }
+    if not @is_lower_typed { @lower = Length.of(@needed.0) }
+    if not @is_upper_typed { @upper = Length.of(@needed.1) }
   }
 
   fn submit() {
@@ -80,8 +81,8 @@ pub view AnswerForm(dimension: Dimension, first_cavities: List<Int>, on.close) {
       </label>
       if @verdict == :granted {
         <div class="fields">
-          <label>"Lower limit, mm" <input inputmode="decimal" value={edit @lower}/></label>
-          <label>"Upper limit, mm" <input inputmode="decimal" value={edit @upper}/></label>
+          <label>"Lower limit, mm" <input inputmode="decimal" value={edit @lower} on.input={@is_lower_typed = true}/></label>
+          <label>"Upper limit, mm" <input inputmode="decimal" value={edit @upper} on.input={@is_upper_typed = true}/></label>
         </div>
       }
       if not @earlier.is_empty() {
