@@ -1,6 +1,7 @@
 // What the page tests of requests and answers share.
 import json
 import test_tabs { BrowserTab, css, open_blank_tab }
+import ./rules/advice { ProcessRange }
 import ./rules/dimension { Dimension }
 import ./rules/fixtures { measured, with_steel }
 import ./rules/trial { Setup, Trial }
@@ -23,10 +24,10 @@ pub fn open_saved(text: Str) -> BrowserTab {
   tab
 }
 
-// A trial of one shot, whose process can't be changed.
-pub fn open_part(dimensions: List<Dimension>) -> BrowserTab {
+// A trial of one shot, whose process can't be changed unless it's given a range.
+pub fn open_part(dimensions: List<Dimension>, process_range: ProcessRange = 0) -> BrowserTab {
   cavities = dimensions[0].steel_sizes.size
-  setup = Setup { mold: "M-7", part: "Clip", material: "POM", cavities, shots: 1, process_range: 0 }
+  setup = Setup { mold: "M-7", part: "Clip", material: "POM", cavities, shots: 1, process_range }
   var trial = Trial(setup)
   for dimension in dimensions { trial.define(dimension) }
   open_saved(json.encode(trial))
