@@ -28,7 +28,9 @@ pub fn type_row(tab: BrowserTab, sizes: List<Text>) {
 
 pub fn rows(tab: BrowserTab) -> List<Text> { tab.texts(css(".readings tbody tr:has(span)")) }
 
-pub fn saved(tab: BrowserTab) -> Text { tab.stored(:local, "trial") else panic("a trial is stored") }
+pub fn saved(tab: BrowserTab) -> Text {
+  tab.stored(:local, "trial") else panic("a trial is stored")
+}
 
 pub fn from_a_file(tab: BrowserTab) -> BrowserTab {
   tab.click("Save to a file")

@@ -32,7 +32,9 @@ pub fn with_steel(take dimension: Dimension, sizes: List<Length>) -> Dimension {
 // Enters a whole row. Any shots after the last of `shots` are cleared.
 pub fn record(edit trial: Trial, id: Int, cavity: Int, steel: Length?, shots: [FineLength?]) {
   trial.set_steel(id, cavity, steel)
-  for shot in 1..=trial.setup.shots { trial.set_shot(id, cavity, shot, shots.get(shot - 1) else none) }
+  for shot in 1..=trial.setup.shots {
+    trial.set_shot(id, cavity, shot, shots.get(shot - 1) else none)
+  }
 }
 
 pub fn grant(lower: Length, upper: Length) -> Answer { :granted(Limits { lower, upper }) }

@@ -81,8 +81,14 @@ pub view AnswerForm(dimension: Dimension, first_cavities: List<Int>, on.close) {
       </label>
       if @verdict == :granted {
         <div class="fields">
-          <label>"Lower limit, mm" <input inputmode="decimal" value={edit @lower} on.input={@is_lower_typed = true}/></label>
-          <label>"Upper limit, mm" <input inputmode="decimal" value={edit @upper} on.input={@is_upper_typed = true}/></label>
+          <label>
+            "Lower limit, mm"
+            <input inputmode="decimal" value={edit @lower} on.input={@is_lower_typed = true}/>
+          </label>
+          <label>
+            "Upper limit, mm"
+            <input inputmode="decimal" value={edit @upper} on.input={@is_upper_typed = true}/>
+          </label>
         </div>
       }
       if not @earlier.is_empty() {
