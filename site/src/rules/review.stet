@@ -1,7 +1,7 @@
 // Says how each sample and each dimension stands, as measured and after the plan.
 import ./dimension { Dimension, Sample }
 import ./forecast { Forecast }
-import ./safety { is_within }
+import ./safety { is_harmless, is_within }
 import ./units { Mm }
 
 // From the best to the worst.
@@ -86,6 +86,19 @@ pub proof fn requests_cover_the_conceded(forecast: Forecast, dimension: Dimensio
   claim if forecast.conceded(dimension) returns covered {
     covered.has(sample)
       == (dimension.samples.has(sample) and is_true_of(:conceded, forecast, dimension, sample))
+  }
+}
+
+// So no offer or suggestion leaves him anything more to do about a sample that was "Granted".
+pub proof fn the_granted_stay_settled(
+  dimension: Dimension,
+  sample: Sample,
+  before: Forecast,
+  after: Forecast,
+) {
+  require dimension.samples.has(sample) and is_harmless([dimension], before, after)
+  claim if sample_outcome(before, dimension, sample) == :granted {
+    sample_outcome(after, dimension, sample) is :granted | :fixed | :passes
   }
 }
 

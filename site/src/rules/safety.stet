@@ -2,7 +2,7 @@
 import ./dimension { Dimension, Sample }
 import ./fix { Fix, Obstacle, applied }
 import ./forecast { Forecast, finished_steel }
-import ./plan { Plan }
+import ./plan { Plan, Work }
 import ./units { Mm }
 
 pub spec fn is_within(dimension: Dimension, size: Mm) -> Bool {
@@ -43,10 +43,49 @@ pub spec fn spares_good_parts(dimensions: [Dimension], before: Forecast, after: 
   }
 }
 
+// The customer would take this size, by the drawing or by a grant for the cavity.
+spec fn is_accepted(dimension: Dimension, cavity: Int, size: Mm) -> Bool {
+  is_within(dimension, size)
+    or (dimension.answers.get(cavity) is some(:granted(limits))
+      and limits.lower <= size <= limits.upper)
+}
+
+// A sample that was granted is still granted, or passes.
+spec fn keeps_grants(dimensions: [Dimension], before: Forecast, after: Forecast) -> Bool {
+  every it in dimensions {
+    every sample in it.samples {
+      if is_accepted(it, sample.cavity, before.size(it, sample)) {
+        is_accepted(it, sample.cavity, after.size(it, sample))
+      }
+    }
+  }
+}
+
+// A cut enlarges an outer dimension and shrinks a hole, and only a weld does the opposite.
+spec fn work_needed(dimension: Dimension, size: Mm) -> Work? {
+  if is_within(dimension, size) { return none }
+  if (size < dimension.limits.lower) == (dimension.kind == :outer) { Work.cut } else { Work.weld }
+}
+
+// A sample that needed a cut isn't carried out past its other limit, unless it's granted there.
+spec fn turns_no_cut_to_weld(dimensions: [Dimension], before: Forecast, after: Forecast) -> Bool {
+  every it in dimensions {
+    every sample in it.samples {
+      size = after.size(it, sample)
+      if work_needed(it, before.size(it, sample)) == some(:cut)
+          and work_needed(it, size) == some(:weld) {
+        is_accepted(it, sample.cavity, size)
+      }
+    }
+  }
+}
+
 pub spec fn is_harmless(dimensions: [Dimension], before: Forecast, after: Forecast) -> Bool {
   keeps_passing(dimensions, before, after)
     and worsens_nothing(dimensions, before, after)
     and spares_good_parts(dimensions, before, after)
+    and keeps_grants(dimensions, before, after)
+    and turns_no_cut_to_weld(dimensions, before, after)
 }
 
 // How far outside its limits a suggestion may leave a sample that it moves.
