@@ -1,5 +1,5 @@
 // The check that every suggestion has to pass. The searches elsewhere only propose.
-import ./dimension { Dimension, Sample }
+import ./dimension { Dimension, Limits, Sample }
 import ./fix { Fix, Obstacle, applied }
 import ./forecast { Forecast, finished_steel }
 import ./plan { Plan, Work }
@@ -88,17 +88,37 @@ pub spec fn is_harmless(dimensions: [Dimension], before: Forecast, after: Foreca
     and turns_no_cut_to_weld(dimensions, before, after)
 }
 
-// How far outside its limits a suggestion may leave a sample that it moves.
-pub fn allowance(before: Forecast, dimension: Dimension, sample: Sample) -> Mm {
-  as_measured = dimension.limits.miss(sample.size).abs()
-  as_planned = dimension.limits.miss(before.size(dimension, sample)).abs()
-  min(as_measured, as_planned)
+// A run of sizes, with both its ends. Unlike a drawing's limits, it can reach below zero.
+pub data Room { least: Mm, most: Mm }
+
+pub fn room_in(limits: Limits) -> Room { Room { least: limits.lower, most: limits.upper } }
+
+fn Room.overlap(self, other: Room) -> Room {
+  Room { least: max(@least, other.least), most: min(@most, other.most) }
+}
+
+// Where a suggestion may leave a sample that it moves.
+pub fn safe_room(before: Forecast, dimension: Dimension, sample: Sample) -> Room {
+  (limits, size) = (dimension.limits, before.size(dimension, sample))
+  allowance = min(limits.miss(sample.size).abs(), limits.miss(size).abs())
+  room = Room { least: limits.lower - allowance, most: limits.upper + allowance }
+  granted = dimension.grant_in(sample.cavity) else limits
+  if granted.accepts(size) { return room.overlap(room_in(granted)) }
+
+  // One that needs a cut may go only as far as is accepted, since only a weld would bring it back.
+  accepted = if granted.takes_in(limits) { granted } else { limits }
+  match dimension.kind {
+    :outer if size < limits.lower => Room { ..room, most: min(room.most, accepted.upper) }
+    :hole if size > limits.upper => Room { ..room, least: max(room.least, accepted.lower) }
+    else => room
+  }
 }
 
 fn is_harmed(dimension: Dimension, sample: Sample, before: Forecast, after: Forecast) -> Bool {
   size = after.size(dimension, sample)
-  size != before.size(dimension, sample)
-    and dimension.limits.miss(size).abs() > allowance(before, dimension, sample)
+  if size == before.size(dimension, sample) { return false }
+  room = safe_room(before, dimension, sample)
+  not (room.least <= size <= room.most)
 }
 
 // The first dimension that going from `before` to `after` would harm.

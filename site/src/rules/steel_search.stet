@@ -1,11 +1,11 @@
 // Finds how much steel to cut or add, to bring a dimension in without harming those linked to it.
 import ./diagnosis
-import ./dimension { Dimension, Limits, Sample }
+import ./dimension { Dimension, Sample }
 import ./doubt
 import ./fix { Advice, SteelWork, applied }
 import ./forecast { Forecast }
 import ./plan { Removal, deepest, removal_for }
-import ./safety
+import ./safety { Room, room_in }
 import ./units { Mm, divide_rounded }
 
 // The toolroom would rather work to a multiple of this many microns.
@@ -41,48 +41,37 @@ fn first_depth(holds: fn(Int) -> Bool) -> Int {
   low
 }
 
-// The depths of `work` that leave each sample no further outside `limits_for` than `allowed` says.
-// A deeper cut only ever adds plastic, so they're one unbroken run, and halving finds its ends.
+// The depths of `work` that leave each sample within `room_for` it. A deeper cut only ever adds
+// plastic, so they're one unbroken run, and halving finds its ends.
 fn depths_for(
   forecast: Forecast,
   work: SteelWork,
   dimension: Dimension,
-  limits_for: fn(Sample) -> Limits,
-  allowed: fn(Sample) -> Mm,
+  room_for: fn(Sample) -> Room,
 ) -> Depths {
   samples = dimension.samples.filter(sample => work.cavities.has(sample.cavity))
   var tried = copy forecast
   least = first_depth(depth => {
     tried.plan.set_removal(work.source, work.cavities, Mm.units(depth))
-    samples.all(
-      sample => extra_plastic(tried, dimension, sample, limits_for(sample)) >= -allowed(sample)
-    )
+    samples.all(sample => extra_plastic(tried, dimension, sample, room_for(sample)) >= 0)
   })
 
   too_deep = first_depth(depth => {
     tried.plan.set_removal(work.source, work.cavities, Mm.units(depth))
-    samples.any(
-      sample => extra_plastic(tried, dimension, sample, limits_for(sample)) > allowed(sample)
-    )
+    samples.any(sample => extra_plastic(tried, dimension, sample, room_for(sample)) > 0)
   })
 
   Depths { least, most: too_deep - 1 }
 }
 
-// A sample's miss, counted as positive when the part has too much plastic there.
-fn extra_plastic(forecast: Forecast, dimension: Dimension, sample: Sample, limits: Limits) -> Mm {
-  removal_for(dimension.kind, limits.miss(forecast.size(dimension, sample)))
+// How far a sample is outside `room`, counted as positive when the part has too much plastic there.
+fn extra_plastic(forecast: Forecast, dimension: Dimension, sample: Sample, room: Room) -> Mm {
+  size = forecast.size(dimension, sample)
+  removal_for(dimension.kind, size - size.clamp(room.least, room.most))
 }
 
-// Safety goes by the drawing, whatever is granted.
 fn safe_depths(forecast: Forecast, work: SteelWork, dimension: Dimension) -> Depths {
-  depths_for(
-    forecast,
-    work,
-    dimension,
-    _ => dimension.limits,
-    sample => { safety.allowance(forecast, dimension, sample) },
-  )
+  depths_for(forecast, work, dimension, sample => safety.safe_room(forecast, dimension, sample))
 }
 
 // Which limits the work is to bring a dimension within, from the first choice.
@@ -90,16 +79,13 @@ type Aim = drawing | grant
 
 fn settling_depths(forecast: Forecast, work: SteelWork, target: Dimension, aim: Aim) -> Depths {
   if aim == :drawing {
-    return depths_for(forecast, work, target, _ => target.limits, _ => 0)
+    return depths_for(forecast, work, target, _ => room_in(target.limits))
   }
 
-  granted = depths_for(
-    forecast,
-    work,
-    target,
-    sample => target.grant_in(sample.cavity) else panic("only a granted cavity aims at its grant"),
-    _ => 0,
-  )
+  granted = depths_for(forecast, work, target, sample => {
+    room_in(target.grant_in(sample.cavity) else panic("only a granted cavity aims at its grant"))
+  })
+
   granted.overlap(safe_depths(forecast, work, target))
 }
 

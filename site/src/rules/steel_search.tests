@@ -47,6 +47,13 @@ test "a cut that would push a linked dimension out is refused, in just the cavit
     == [:closed(:harms(:steel(work([1], 0.07)), "Size 2")), :open(:steel(work([2], 0.03)))]
 }
 
+test "a cut stops short of carrying a linked dimension from too small to too large" {
+  // The height needs at least 0.150, and the floor reaches its upper limit at 0.170.
+  expect advice_for([height([[11.8]]), floor([[1.38]])]) == [:open(:steel(work([1], 0.16)))]
+  granted = with_answer(floor([[1.38]]), [1], grant(1.38, 1.59))
+  expect advice_for([height([[11.8]]), granted]) == [:open(:steel(work([1], 0.18)))]
+}
+
 test "no work is suggested while a linked dimension hasn't been measured" {
   advice = advice_for([height([[11.93]]), floor([[]])])
   expect advice == [:closed(:unmeasured(work([1], 0.07), "Size 2", 1))]
