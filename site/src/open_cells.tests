@@ -141,3 +141,42 @@ test "nothing is said of a size that's kept, corrected, given up or the same as 
   tab.click("Undo")
   expect messages(tab) == ["The size wasn’t kept in Length, cavity 1, Shot 1."]
 }
+
+// Two cavities, and `text` is left in the second's shot without Enter being pressed.
+fn left_typed(text: Str) -> BrowserTab {
+  tab = open_grid(1, cavities: 2)
+  paste(tab, [["20.100", "20.000"], ["20.100", "20.000"]])
+  tab.double_click(cell(1, cavity: 2))
+  tab.type(css(".readings input"), text)
+  tab
+}
+
+const untouched: List<Text> = [
+  "Length 1 20.100 20.000 20.000 19.950 – 20.050",
+  "Length 2 20.100 20.000 20.000 19.950 – 20.050",
+]
+
+test "a refused size that's left for another screen is said not to have been kept" {
+  set_time_limit(120s)
+  tab = left_typed(each("20,2", "20.2000001"))
+  tab.click(each("Toolroom sheet", "Corrections"))
+  expect tab.is_visible("The size wasn’t kept in Length, cavity 2, Shot 1.")
+  tab.click("Measurements")
+  expect rows(tab) == untouched
+}
+
+test "a good size that's left for another screen is kept, with no message" {
+  tab = left_typed("20.2")
+  tab.click("Corrections")
+  expect listed(tab) == ["Length 2 1 20.200 +0.150 20.200 Unsettled"] and messages(tab).is_empty()
+}
+
+test "a refused paste names the dimension, the cavity and the column" {
+  tab = open_grid(1, cavities: 2)
+  before = saved(tab)
+  paste(tab, [["20.100", "20.000"], ["20.100", "abc"]])
+  expect tab.is_visible(
+    "Nothing was changed. In Length, cavity 2, Shot 1: This isn't in the right format."
+  )
+  expect saved(tab) == before
+}
