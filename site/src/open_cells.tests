@@ -1,12 +1,13 @@
 // A refused size stays open in its cell, while the rest of the page can still be used.
 import json
 import random
-import test_tabs { BrowserTab, becomes_true, css, open_tab }
+import test_tabs { BrowserTab, becomes_true, css, open_tab, wait }
 import ./grid_pages { from_a_file, open_grid, paste, rows, saved, type_row }
 import ./rules/fixtures { measured, with_steel }
 import ./rules/trial { Setup, Trial }
 import ./rules/units { Length, Mm }
-import ./trial_pages { listed }
+import ./screen { Screen }
+import ./trial_pages { listed, open_file }
 
 with test_tabs
 
@@ -163,6 +164,62 @@ test "a refused size that's left for another screen is said not to have been kep
   expect tab.is_visible("The size wasn’t kept in Length, cavity 2, Shot 1.")
   tab.click("Measurements")
   expect rows(tab) == untouched
+}
+
+type WayOut = tab_key | other_cell | reload | same_file | example | new_mold | no_dimensions
+
+fn leave(tab: BrowserTab, way: WayOut) {
+  match way {
+    :tab_key => tab.press_in("Measurements", "right")
+    :other_cell => tab.double_click(cell(0))
+    :reload => tab.reload()
+    :same_file => {
+      open_file(tab, saved(tab))
+      tab.click("Replace")
+    }
+    :example => {
+      tab.click("Trial")
+      tab.click("Open the example")
+      tab.click("Replace")
+    }
+    :new_mold => {
+      tab.click("Trial")
+      tab.click("Start a new mold")
+      tab.click("Save")
+      tab.click("Replace")
+    }
+    :no_dimensions => tab.store(:local, "trial", json.encode(Trial(Setup {})))
+  }
+}
+
+test "however a refused size is left, that's said once, and the message stays" {
+  set_time_limit(240s)
+  tab = left_typed("20,2")
+  leave(tab, each(WayOut.all))
+  said: List<Text> = ["The size wasn’t kept in Length, cavity 2, Shot 1."]
+  expect becomes_true(5s, () => messages(tab) == said)
+  wait(1m)
+  for it in Screen.all { tab.click(it.label) }
+  expect messages(tab) == said
+  tab.reload()
+  expect messages(tab).is_empty()
+}
+
+test "whichever screen a refused size is left for, and whatever is wrong with it, that's said" {
+  set_time_limit(240s)
+  tab = open_grid(2, cavities: 2)
+  others = Screen.all.filter(it => it != :measurements)
+  for at, text in ["abc", "0", "-1", "10001", "20.1mm", "20.1000000"] {
+    (column, cavity) = (at % 3, at / 3 + 1)
+    tab.click(cell(column, cavity: cavity))
+    tab.press("enter")
+    tab.type(css(".readings input"), text)
+    tab.click(others[at % others.size].label)
+    label = if column == 0 { "Steel" } else { "Shot {column}" }
+    expect messages(tab) == ["The size wasn’t kept in Length, cavity {cavity}, {label}."]
+    tab.click("Dismiss")
+    tab.click("Measurements")
+  }
 }
 
 test "a good size that's left for another screen is kept, with no message" {
