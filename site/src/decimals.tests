@@ -112,7 +112,7 @@ test "a refused size changes nothing, and the message says where it is and why" 
   )
   tab = open_grid(2)
   paste(tab, [["20.1003", "20.0012", size]])
-  expect tab.is_visible("Nothing was changed. In Length, Shot 2: {reason}")
+  expect tab.is_visible("Nothing was changed. In Length, cavity 1, Shot 2: {reason}")
   type_row(tab, [size])
   expect tab.is_visible("Steel: {reason}")
   tab.press("escape")

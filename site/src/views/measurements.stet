@@ -19,6 +19,8 @@ import ./unkept_size
 data Row {
   id: Int,
   name: Text,
+  // The dimension and the cavity, for messages.
+  place: Text,
   limits: Text,
   cavity: Int,
   steel: SteelReading?,
@@ -51,6 +53,7 @@ fn row_for(dimension: Dimension, cavity: Int, is_doubtful: Bool) -> Row {
   Row {
     id: dimension.id,
     name: dimension.name,
+    place: "{dimension.name}, cavity {cavity}",
     limits: words.limits(dimension.limits),
     cavity,
     steel: dimension.steel_sizes.get(cavity).map(steel_reading),
@@ -72,6 +75,8 @@ fn row_for(dimension: Dimension, cavity: Int, is_doubtful: Bool) -> Row {
 // The rows keep the drawing's order, so that a pasted block lands where it's expected to.
 fn columns_for(setup: Setup) -> List<data_table.Column> {
   var columns: List<data_table.Column> = [
+    // The grid's messages call a row by its first column, even if that's hidden.
+    data_table.column("place", "Place", hidden: true),
     data_table.column("name", "Dimension", sortable: false, width: 150),
     data_table.column("cavity", "Cavity", sortable: false, width: 72),
     size_column("steel", "Steel"),
@@ -125,8 +130,7 @@ view Readings() {
     restart on @cursor.editing
 
     open = @cursor.editing else return unkept_size.follow(none, false)
-    row = open.record
-    unkept_size.follow("{row.name}, cavity {row.cavity}, {open.column.label}", has_new_size(open))
+    unkept_size.follow("{open.record.place}, {open.column.label}", has_new_size(open))
   }
 
   <grid.Grid table={@table} cursor={@cursor} label="Measurements" class="readings pin-first">
