@@ -59,6 +59,13 @@ pub proof fn six_decimals_are_read_exactly(exact: FineMm) {
   claim Entry.read("{exact}") == some(:size(exact))
 }
 
+// A number is refused just when it wouldn't be rounded to a length. A shot that's under 0.001 or
+// over 10,000 is outside any limits, and so would go further out.
+pub proof fn only_what_is_no_length_is_refused(exact: FineMm) {
+  claim (SteelReading.of(Entry.size(exact)) is none) == (exact < 0.0005 or exact >= 10_000.0005)
+  claim (ShotReading.of(Entry.size(exact)) is none) == (exact < 0.001 or exact > 10_000)
+}
+
 // A size that's already in whole microns is never moved by being written with six decimals.
 pub proof fn padding_changes_nothing(size: Length, padded: FineMm, limits: Limits) {
   require padded.units == 1000 * size.units

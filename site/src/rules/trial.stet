@@ -6,8 +6,8 @@ import ./doubt { keeps_waiting_concessions }
 import ./fix { Fix, applied }
 import ./forecast { Forecast, Shrinkage, finished_steel }
 import ./plan { Plan, ProcessChange, Removal }
-import ./shrinkage
 import ./review { failures }
+import ./shrinkage
 import ./units { FineLength, Length }
 
 pub const max_shots = 10
