@@ -1,33 +1,32 @@
 // The customer's answers, from the form to the papers and the next trial.
 import random
 import test_tabs { BrowserTab, becomes_true, css, open_tab, wait }
+import ./helpers/shown { cavity_statuses, jobs, labels, listed, on_sheet, open_cards, standing }
+import ./helpers/steps { cell_at, from_a_file, go_to_next_trial, grant_limits, paste, refuse }
+import ./helpers/trials { length, open_part, the_four }
 import ./rules/dimension { Dimension, Link }
 import ./rules/fixtures { grant, measured, with_answer, with_steel }
 import ./rules/units { Length }
-import ./trial_pages {
-  grant_limits, labels, length, listed, offers, on_sheet, open_file, open_part, refuse, standing,
-  the_four,
-}
 
 with test_tabs
-
-fn rows(tab: BrowserTab) -> List<Text> { tab.texts(css(".lane .status")) }
 
 fn in_form(tab: BrowserTab) -> Text {
   "{tab.value("Lower limit, mm")} – {tab.value("Upper limit, mm")}"
 }
 
-fn can_ask(tab: BrowserTab) -> Bool {
+fn is_request_offered_in_2(tab: BrowserTab) -> Bool {
   tab.is_visible("Ask for a concession in cavity 2")
-    or offers(tab).any(it => it.ends_with("20.075 in cavity 2."))
+    or open_cards(tab).any(it => it.ends_with("20.075 in cavity 2."))
 }
 
 test "a refusal replaces the request, and the cavity is welded, even after the plan is cleared" {
   tab = open_part([the_four()])
-  expect can_ask(tab)
+  expect is_request_offered_in_2(tab)
   tab.click("Suggest a plan")
   refuse(tab, "cavity 2")
-  expect rows(tab) == ["Refused"] and labels(tab)[0] == "Unsettled" and not can_ask(tab)
+  expect cavity_statuses(tab) == ["Refused"]
+    and labels(tab)[0] == "Unsettled"
+    and not is_request_offered_in_2(tab)
   tab.click("Suggest the rest")
   welds: List<Text> = [
     "Weld 0.075 · Insert 1, cavities 2 and 3",
@@ -36,10 +35,10 @@ test "a refusal replaces the request, and the cavity is welded, even after the p
     "Weld 0.150 · Insert 1, cavity 4",
     "4 20.250 20.100 20.150 20.001",
   ]
-  expect on_sheet(tab, ".job h3, .job tbody tr:has(b)") == welds
+  expect jobs(tab) == welds
   tab.click("Clear the plan")
   tab.click("Suggest a plan")
-  expect on_sheet(tab, ".job h3, .job tbody tr:has(b)") == welds
+  expect jobs(tab) == welds
   expect on_sheet(tab, "#concessions li, #grants li, #refusals li")
     == ["Length, cavity 2: has to be within 19.950 – 20.050."]
   tab.click("Customer’s copy")
@@ -52,10 +51,10 @@ test "recording, changing and clearing an answer are each one step to undo" {
   refuse(tab, "cavity 2")
   grant_limits(tab, "cavity 2", "19.9", "20.1")
   tab.click("Clear the answer for cavity 2")
-  expect rows(tab).is_empty() and can_ask(tab)
+  expect cavity_statuses(tab).is_empty() and is_request_offered_in_2(tab)
   for said in ["Granted 19.900 – 20.100", "Refused", "Concession requested"] {
     tab.click("Undo")
-    expect rows(tab) == [said]
+    expect cavity_statuses(tab) == [said]
   }
 }
 
@@ -73,7 +72,7 @@ test "the form starts from the limits needed, and rejects any that don't take in
   }
 
   tab.click("Cancel")
-  expect rows(tab) == ["Concession requested"]
+  expect cavity_statuses(tab) == ["Concession requested"]
 }
 
 test "one answer is recorded or cleared for several cavities, whose limits the form follows" {
@@ -101,13 +100,13 @@ fn add_cavity(tab: BrowserTab, cavity: Int) {
 }
 
 test "a typed limit isn't widened by another cavity, though it's the one that the form began with" {
-  tab = open_part([length([20.175, 20.25], [20.075, 20.15])])
+  tab = open_part([length([20.175, 20.25], [[20.075], [20.15]])])
   tab.click("Customer’s answer for cavity 1")
   expect in_form(tab) == "19.950 – 20.075"
   tab.type("Upper limit, mm", "20.075")
   add_cavity(tab, 2)
   tab.click("Save")
-  expect rows(tab) == List.filled(2, "Granted 19.950 – 20.075")
+  expect cavity_statuses(tab) == List.filled(2, "Granted 19.950 – 20.075")
   expect labels(tab) == ["Granted", "Unsettled"]
 }
 
@@ -115,7 +114,7 @@ test "in any run of choices, a typed limit stays as typed, and an untyped one fo
   set_time_limit(120s)
   var rng = random.new(each(1..=4))
   sizes: List<Length> = [19.8, 19.9, 20.075, 20.15]
-  tab = open_part([length(List.filled(4, 20.1), sizes)])
+  tab = open_part([length(List.filled(4, 20.1), sizes.map(it => [it]))])
   var chosen = [rng.between(1, 4)].map(it => it), lower: Length? = none, upper: Length? = none
   tab.click("Customer’s answer for cavity {chosen[0]}")
   for _ in 0..16 {
@@ -157,21 +156,22 @@ test "the form closes when another tab changes the trial" {
   first.click("Customer’s answer for cavity 2")
   expect first.count(css("dialog form")) == 1
   refuse(open_tab("/"), "cavity 2")
-  expect becomes_true(5s, () => first.count(css("dialog form")) == 0) and rows(first) == ["Refused"]
+  expect becomes_true(5s, () => first.count(css("dialog form")) == 0)
+    and cavity_statuses(first) == ["Refused"]
 }
 
 test "a sample on a granted limit needs no fix, and one a micron beyond is cut to the drawing" {
   set_time_limit(120s)
-  tab = open_part([length([19.9], [19.8])])
+  tab = open_part([length([19.9], [[19.8]])])
   grant_limits(tab, "cavity 1", "19.8", "20.05")
   expect listed(tab) == ["Length 1 1 19.800 −0.150 19.800 Granted"]
   expect tab.texts(css(".dimensions .badge")) == ["Granted"]
   expect tab.count(css(".ways")) == 0 and tab.is_disabled("Suggest a plan")
 
-  beyond = open_part([length([19.9], [19.799])])
+  beyond = open_part([length([19.9], [[19.799]])])
   grant_limits(beyond, "cavity 1", "19.8", "20.05")
   expect labels(beyond) == ["Unsettled"]
-    and offers(beyond) == ["Cut 0.200", "Insert 1, in cavity 1."]
+    and open_cards(beyond) == ["Cut 0.200", "Insert 1, in cavity 1."]
   beyond.click("Suggest a plan")
   expect listed(beyond) == ["Length 1 1 19.799 −0.151 19.998 Fixed by plan"]
   expect on_sheet(beyond, ".job tbody tr:has(b)") == ["1 19.900 20.100 19.799 19.998"]
@@ -184,11 +184,11 @@ test "the chart draws a grant on its own row, and widens to hold it" {
   // The chart runs from 19.750 to 20.250.
   style = tab.attribute(css(".lane:nth-child(4) .grant"), "style") else ""
   expect style.contains("left: 10%") and style.contains("width: 60%")
-  expect tab.count(css(".grant")) == 1 and rows(tab) == ["Granted 19.800 – 20.100"]
+  expect tab.count(css(".grant")) == 1 and cavity_statuses(tab) == ["Granted 19.800 – 20.100"]
 }
 
 test "the sheet warns of a good sample that's cut out of the drawing, though it's granted" {
-  tab = open_part([length([20.1], [20])])
+  tab = open_part([length([20.1], [[20]])])
   grant_limits(tab, "cavity 1", "19.95", "20.2")
   tab.type("Drag Cavity 1", "100")
   expect labels(tab) == ["Granted"]
@@ -198,7 +198,7 @@ test "the sheet warns of a good sample that's cut out of the drawing, though it'
 }
 
 test "the sheet lists requests, grants and refusals apart, and only what's left as unsettled" {
-  tab = open_part([length(List.filled(5, 20.2), List.filled(5, 20.1))])
+  tab = open_part([length(List.filled(5, 20.2), List.filled(5, [20.1]))])
   grant_limits(tab, "cavity 5", "19.95", "20.1")
   grant_limits(tab, "cavity 2", "19.95", "20.09")
   grant_limits(tab, "cavity 1", "19.95", "20.1")
@@ -222,11 +222,9 @@ test "a grant lasts into the next trial and through a file, until the limits are
   tab.click("Customer’s answer for cavity 2")
   expect in_form(tab) == "19.950 – 20.075"
   tab.click("Save")
-  tab.click("Trial")
-  tab.click("Start this mold’s next trial")
-  tab.click("Start")
-  tab.click(css(".readings tr:not(:has(.repeated)) td:nth-child(4)"))
-  tab.paste(css(".readings table"), "20\n20.07\n20.07\n20")
+  go_to_next_trial(tab)
+  tab.click(cell_at(1))
+  paste(tab, [["20"], ["20.07"], ["20.07"], ["20"]])
   tab.click("Corrections")
   due: List<Text> = [
     "Length 2 1 20.070 +0.020 20.070 Granted",
@@ -235,9 +233,7 @@ test "a grant lasts into the next trial and through a file, until the limits are
   expect listed(tab) == due and tab.is_disabled("Clear the plan")
   expect tab.texts(css("#at-the-trial dd"))[0] == "2 of 4"
 
-  tab.click("Save to a file")
-  other = open_tab("/", browser: "phone")
-  open_file(other, tab.downloads()[0].text())
+  other = from_a_file(tab)
   expect listed(other) == due and other.texts(css("#at-the-trial dd"))[0] == "2 of 4"
 
   other.click("Drawing")
@@ -291,10 +287,10 @@ test "a floor's grant gives a cut no more room, and a height's lets a smaller on
   tab = open_part([height, with_answer(floor, [1], grant(1.45, 1.65))])
   refuse(tab, "cavity 1")
   tab.click("Suggest a plan")
-  expect offers(tab).is_empty() and labels(tab) == ["Unsettled"]
+  expect open_cards(tab).is_empty() and labels(tab) == ["Unsettled"]
 
   grant_limits(tab, "cavity 1", "11.91", "12.05")
-  expect offers(tab)
+  expect open_cards(tab)
     == ["Cut 0.015", "Insert 1, in cavity 1. It reaches only the granted limits in cavity 1."]
   tab.click("Suggest a plan")
   expect listed(tab) == ["Size 1 1 1 11.900 −0.050 11.915 Granted"]
@@ -315,9 +311,9 @@ test "the example's height is granted less than was asked, and one small cut doe
   expect tab.texts(css(".dimensions .badge"))[4..6] == ["Granted", "Passes"]
   tab.click("Toolroom sheet")
   tab.set_printing(true)
-  jobs = tab.texts(css(".job h3"))
-  expect jobs.filter(it => not planned.has(it)) == ["Cut 0.005 · Cavity floor, all cavities"]
-  expect jobs.size == planned.size + 1 and labels(tab).size == 40
+  headings = tab.texts(css(".job h3"))
+  expect headings.filter(it => not planned.has(it)) == ["Cut 0.005 · Cavity floor, all cavities"]
+  expect headings.size == planned.size + 1 and labels(tab).size == 40
   expect tab.has_text(css("#process"), "from 0.62% to 0.55%")
 }
 
@@ -325,7 +321,7 @@ test "a double click clears a refusal, and doesn't go on to ask again" {
   tab = open_part([the_four()])
   refuse(tab, "cavity 2")
   tab.double_click("Clear the answer for cavity 2")
-  expect rows(tab).is_empty()
+  expect cavity_statuses(tab).is_empty()
   tab.double_click("Ask for a concession in cavity 2")
-  expect rows(tab) == ["Concession requested"]
+  expect cavity_statuses(tab) == ["Concession requested"]
 }

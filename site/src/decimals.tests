@@ -1,14 +1,15 @@
 // Sizes with more than three decimals, from the Measurements screen to the papers.
 import decimal
 import random
-import test_tabs { BrowserTab, css, open_tab }
-import ./grid_pages { from_a_file, open_grid, paste, rows, saved, type_row }
-import ./trial_pages { grant_limits, labels, length, listed, on_sheet, open_file, open_part }
+import test_tabs { BrowserTab, css }
+import ./helpers/shown { grid_rows, jobs, labels, listed, on_sheet, saved }
+import ./helpers/steps {
+  cell_at, cell_showing, change_steel, from_a_file, grant_limits, paste, set_limits, type_in,
+  type_row,
+}
+import ./helpers/trials { length, open_grid, open_part }
 
 with test_tabs
-
-// Each job's heading, and then its rows: the cavity, the steel now and finished, and the part.
-fn jobs(tab: BrowserTab) -> List<Text> { on_sheet(tab, ".job h3, .job tbody tr:has(b)") }
 
 fn paste_report(tab: BrowserTab) {
   paste(tab, [
@@ -20,7 +21,7 @@ fn paste_report(tab: BrowserTab) {
 test "a pasted report is rounded to the micron, and the plan goes by the rounded sizes" {
   tab = open_grid(3, cavities: 2)
   paste_report(tab)
-  expect rows(tab) == [
+  expect grid_rows(tab) == [
     "Length 1 20.100 20.001 20.003 19.999 20.001 19.950 – 20.050",
     "Length 2 20.250 20.151 out of limits 20.148 out of limits 20.152 out of limits 20.150 19.950 – 20.050",
   ]
@@ -35,7 +36,7 @@ test "one Undo takes back a whole report" {
   tab = open_grid(3, cavities: 2)
   paste_report(tab)
   tab.click("Undo")
-  expect rows(tab) == ["Length 1 19.950 – 20.050", "Length 2 19.950 – 20.050"]
+  expect grid_rows(tab) == ["Length 1 19.950 – 20.050", "Length 2 19.950 – 20.050"]
   expect tab.is_disabled("Undo")
 }
 
@@ -44,10 +45,10 @@ test "half a micron goes up, whether it's typed or pasted" {
   tab = open_grid(4)
   if each(true, false) { type_row(tab, sizes) } else { paste(tab, [sizes]) }
   shown: List<Text> = ["Length 1 20.101 20.001 20.000 20.000 20.012 20.003 19.950 – 20.050"]
-  expect rows(tab) == shown
+  expect grid_rows(tab) == shown
   tab.reload()
   tab.click("Measurements")
-  expect rows(tab) == shown
+  expect grid_rows(tab) == shown
 }
 
 // All that's saved and shown of one row, once it has a request.
@@ -81,24 +82,19 @@ test "a rounded size gives the same plan after a reload, and from a file" {
   set_time_limit(120s)
   tab = open_grid(1)
   paste(tab, [["19.99962", "19.90038"]])
-  expect rows(tab) == ["Length 1 20.000 19.900 out of limits 19.900 19.950 – 20.050"]
+  expect grid_rows(tab) == ["Length 1 20.000 19.900 out of limits 19.900 19.950 – 20.050"]
   tab.click("Corrections")
   tab.click("Suggest a plan")
   expect_the_cut(tab)
   tab.reload()
   expect_the_cut(tab)
-
-  tab.click("Save to a file")
-  [file] = tab.downloads() else panic("one file was saved")
-  elsewhere = open_tab("/", browser: "another")
-  open_file(elsewhere, file.text())
-  expect_the_cut(elsewhere)
+  expect_the_cut(from_a_file(tab))
 }
 
 test "a shot that's outside the limits goes away from them, on either side of half a micron" {
   tab = open_grid(4)
   paste(tab, [["20.1", "20.050499", "20.0505", "19.9495", "19.949499"]])
-  expect rows(tab) == [
+  expect grid_rows(tab) == [
     "Length 1 20.100 20.051 out of limits 20.051 out of limits 19.949 out of limits 19.949 out of limits 20.000 19.950 – 20.050",
   ]
 }
@@ -116,23 +112,22 @@ test "a refused size changes nothing, and the message says where it is and why" 
   type_row(tab, [size])
   expect tab.is_visible("Steel: {reason}")
   tab.press("escape")
-  expect rows(tab) == ["Length 1 19.950 – 20.050"] and tab.is_disabled("Undo")
+  expect grid_rows(tab) == ["Length 1 19.950 – 20.050"] and tab.is_disabled("Undo")
 }
 
 test "a rounded slip is still doubtful, and is offered no cut, weld or request" {
   tab = open_grid(1)
   paste(tab, [["20.1003", "2.0004"]])
-  expect rows(tab) == ["Doubtful Length 1 20.100 2.000 out of limits 2.000 19.950 – 20.050"]
+  expect grid_rows(tab) == ["Doubtful Length 1 20.100 2.000 out of limits 2.000 19.950 – 20.050"]
   tab.click("Corrections")
   expect tab.texts(css(".ways li b")) == ["No cut or weld", "No process change", "No concession"]
   expect not tab.is_visible("Ask for a concession in cavity 1")
 }
 
 test "the drawing's limits, granted limits and steel size changes refuse a fourth decimal" {
-  tab = open_part([length([20.175], [20.075])])
+  tab = open_part([length([20.175], [[20.075]])])
   before = saved(tab)
-  tab.type("Steel size change for Cavity 1", "0.0505")
-  tab.press("enter")
+  change_steel(tab, "Cavity 1", "0.0505")
   expect saved(tab) == before
 
   grant_limits(tab, "cavity 1", "19.95", "20.0755")
@@ -150,7 +145,7 @@ test "a shot that's outside the limits by less than half a micron is listed, typ
   sizes: List<Text> = ["20.1004", "20.0504", "19.9495", "20.050001"]
   tab = open_grid(3)
   if each(true, false) { type_row(tab, sizes) } else { paste(tab, [sizes]) }
-  expect rows(tab) == [
+  expect grid_rows(tab) == [
     "Length 1 20.100 20.051 out of limits 19.949 out of limits 20.051 out of limits 20.017 19.950 – 20.050",
   ]
   tab.click("Corrections")
@@ -164,39 +159,30 @@ test "a shot that's outside the limits by less than half a micron is listed, typ
 test "a shot that's on a limit or just inside it isn't listed" {
   tab = open_grid(4)
   paste(tab, [["20.1", "20.0500", "19.9500", "20.0496", "19.9504"]])
-  expect rows(tab) == ["Length 1 20.100 20.050 19.950 20.050 19.950 20.000 19.950 – 20.050"]
+  expect grid_rows(tab) == ["Length 1 20.100 20.050 19.950 20.050 19.950 20.000 19.950 – 20.050"]
   tab.click("Corrections")
   expect listed(tab).is_empty()
-}
-
-// It ends on the Measurements screen.
-fn set_limits(tab: BrowserTab, lower: Str, upper: Str) {
-  tab.click("Drawing")
-  tab.click("Edit Length")
-  tab.type("Lower limit, mm", lower)
-  tab.type("Upper limit, mm", upper)
-  tab.click("Save")
-  tab.click("Measurements")
 }
 
 test "a shot is judged by the limits as they now stand, after another edit and a reopening" {
   set_time_limit(120s)
   var tab = open_grid(2)
-  set_limits(tab, "19.95", "20.06")
-  tab.click(css(".readings tbody td:nth-child(3)"))
+  set_limits(tab, "Length", "19.95", "20.06")
+  tab.click(cell_at(0))
   paste(tab, [["20.1", "20.0504", "20.000"]])
-  expect rows(tab) == ["Length 1 20.100 20.050 20.000 20.025 19.950 – 20.060"]
-  tab.click(css("td", text: "20.000"))
-  type_row(tab, ["20.010"])
+  expect grid_rows(tab) == ["Length 1 20.100 20.050 20.000 20.025 19.950 – 20.060"]
+  type_in(tab, cell_showing("20.000"), "20.010")
   if each(true, false) { tab.reload() } else { tab = from_a_file(tab) }
 
-  set_limits(tab, "19.95", "20.05")
-  expect rows(tab) == ["Length 1 20.100 20.051 out of limits 20.010 20.031 19.950 – 20.050"]
+  tab.click("Measurements")
+  set_limits(tab, "Length", "19.95", "20.05")
+  expect grid_rows(tab) == ["Length 1 20.100 20.051 out of limits 20.010 20.031 19.950 – 20.050"]
   tab.click("Corrections")
   expect listed(tab) == ["Length 1 1 20.051 +0.001 Average passes 20.051 Unsettled"]
 
-  set_limits(tab, "19.95", "20.06")
-  expect rows(tab) == ["Length 1 20.100 20.050 20.010 20.030 19.950 – 20.060"]
+  tab.click("Measurements")
+  set_limits(tab, "Length", "19.95", "20.06")
+  expect grid_rows(tab) == ["Length 1 20.100 20.050 20.010 20.030 19.950 – 20.060"]
   tab.click("Corrections")
   expect listed(tab).is_empty()
 }
@@ -205,7 +191,7 @@ test "a shot that's just beyond its grant isn't granted" {
   set_time_limit(120s)
   tab = open_grid(1)
   paste(tab, [["20.175", "20.0754"]])
-  expect rows(tab) == ["Length 1 20.175 20.076 out of limits 20.076 19.950 – 20.050"]
+  expect grid_rows(tab) == ["Length 1 20.175 20.076 out of limits 20.076 19.950 – 20.050"]
   tab.click("Corrections")
   tab.click("Ask for a concession in cavity 1")
   expect tab.is_visible("The customer is asked to accept 19.950 – 20.076 in cavity 1.")
@@ -246,7 +232,7 @@ test "whatever is entered, and whatever the limits become, just the shots outsid
   tab = open_grid(10, cavities: 6)
   paste(tab, shots.map(row => ["20.1"] + row.map(it => decimal.text(it, 6))))
   for (lower, upper) in limits {
-    set_limits(tab, decimal.text(lower, 3), decimal.text(upper, 3))
+    set_limits(tab, "Length", decimal.text(lower, 3), decimal.text(upper, 3))
     if rng.chance(0.5) { tab.reload() }
     expect on_sheet(tab, ".failures tr:has(.badge)").map(it => it.words().list()[..4].join(" "))
       == due_lines(shots, lower, upper)
@@ -261,6 +247,6 @@ test "opening a shot's cell loses none of its digits, and typing the size that i
   tab.press("enter")
   tab.press("tab")
   type_row(tab, ["20.051"])
-  set_limits(tab, "19.95", "20.06")
-  expect rows(tab) == ["Length 1 20.100 20.050 20.051 20.051 19.950 – 20.060"]
+  set_limits(tab, "Length", "19.95", "20.06")
+  expect grid_rows(tab) == ["Length 1 20.100 20.050 20.051 20.051 19.950 – 20.060"]
 }

@@ -1,31 +1,23 @@
 // A refused size stays open in its cell, while the rest of the page can still be used.
-import json
 import random
 import test_tabs { BrowserTab, becomes_true, css, open_tab, wait }
-import ./grid_pages { from_a_file, open_grid, paste, rows, saved, type_row }
+import ./helpers/shown { grid_rows, listed, messages, saved }
+import ./helpers/steps {
+  begin_size, cell_at, choose_file, from_a_file, go_to_next_trial, paste, replace_trial, type_in,
+}
+import ./helpers/trials { open_grid, trial_of }
 import ./rules/fixtures { measured, with_steel }
 import ./rules/trial { Setup, Trial }
 import ./rules/units { Length, Mm }
 import ./screen { Screen }
-import ./trial_pages { listed, open_file }
 
 with test_tabs
-
-// The steel size is column 0, and the shots follow it.
-fn cell(column: Int, cavity: Int = 1) -> Text {
-  css(".readings tbody tr[aria-rowindex='{cavity + 1}'] td:nth-child({column + 3})")
-}
-
-fn enter(tab: BrowserTab, target: Str, text: Str) {
-  tab.click(target)
-  type_row(tab, [text])
-}
 
 // The trial has changed, so the page has closed the cell, and said so.
 fn correct_shot_1(tab: BrowserTab) {
   expect tab.count(css(".readings input")) == 0
   expect tab.is_visible("The size wasn’t kept in Length, cavity 1, Shot 1.")
-  enter(tab, cell(1), "20.01")
+  type_in(tab, cell_at(1), "20.01")
 }
 
 test "a size that's corrected after an Undo brings back no shot, and the trial still opens" {
@@ -37,8 +29,8 @@ test "a size that's corrected after an Undo brings back no shot, and the trial s
   tab.type("Shots per cavity, up to 10", "3")
   tab.click("Save")
   tab.click("Measurements")
-  enter(tab, cell(3), "20.020")
-  enter(tab, cell(1), "20.0100001")
+  type_in(tab, cell_at(3), "20.020")
+  type_in(tab, cell_at(1), "20.0100001")
   tab.click("Undo")
   tab.click("Undo")
   correct_shot_1(tab)
@@ -46,20 +38,20 @@ test "a size that's corrected after an Undo brings back no shot, and the trial s
 
   if each(true, false) { tab.reload() } else { tab = from_a_file(tab) }
   tab.click("Measurements")
-  expect rows(tab) == ["Length 1 20.100 20.010 20.000 20.005 19.950 – 20.050"]
+  expect grid_rows(tab) == ["Length 1 20.100 20.010 20.000 20.005 19.950 – 20.050"]
 }
 
 test "a size that's corrected after another tab's edit doesn't erase that tab's failing sample" {
   set_time_limit(120s)
   first = open_grid(2)
   paste(first, [["20.100", "20.000", "20.000"]])
-  enter(first, cell(1), "20,01")
+  type_in(first, cell_at(1), "20,01")
   second = open_tab("/")
   second.click("Measurements")
-  enter(second, cell(2), "20.300")
+  type_in(second, cell_at(2), "20.300")
   expect becomes_true(5s, () => first.is_visible("2 samples, 1 out of limits"))
   correct_shot_1(first)
-  expect rows(first) == ["Length 1 20.100 20.010 20.300 out of limits 20.155 19.950 – 20.050"]
+  expect grid_rows(first) == ["Length 1 20.100 20.010 20.300 out of limits 20.155 19.950 – 20.050"]
   first.click("Corrections")
   expect listed(first) == ["Length 1 2 20.300 +0.250 20.300 Unsettled"]
 }
@@ -71,12 +63,10 @@ test "a size that's corrected in the next trial doesn't bring in the last one's 
   tab.click("Corrections")
   tab.click("Suggest a plan")
   tab.click("Measurements")
-  enter(tab, cell(1), "20,3")
-  tab.click("Trial")
-  tab.click("Start this mold’s next trial")
-  tab.click("Start")
+  type_in(tab, cell_at(1), "20,3")
+  go_to_next_trial(tab)
   correct_shot_1(tab)
-  expect rows(tab) == ["Length 1 20.100 20.010 20.010 19.950 – 20.050"]
+  expect grid_rows(tab) == ["Length 1 20.100 20.010 20.010 19.950 – 20.050"]
   expect tab.texts(css("#count")) == ["1 sample, 0 out of limits"]
 }
 
@@ -88,57 +78,52 @@ fn drawn_rows(edit rng: random.Rng) -> List<List<Length>> {
   })
 }
 
-fn trial_of(sizes: [List<Length>]) -> Trial {
-  var trial = Trial(Setup { cavities: sizes.size, shots: sizes[0].size - 1 })
+fn trial_with_rows(sizes: [List<Length>]) -> Trial {
+  setup = Setup { cavities: sizes.size, shots: sizes[0].size - 1 }
   dimension = measured(1, :outer, 19.95, 20.05, sizes.map(row => row[1..].map(it => it)))
-  trial.define(with_steel(dimension, sizes.map(row => row[0])))
-  trial
+  trial_of(setup, [with_steel(dimension, sizes.map(row => row[0]))])
 }
 
 test "whatever the trial has become, and whichever cell was open, a size changes that cell alone" {
   set_time_limit(240s)
   var rng = random.new(1), sizes = drawn_rows(edit rng)
   tab = open_grid(1)
-  tab.store(:local, "trial", json.encode(trial_of(sizes)))
+  replace_trial(tab, trial_with_rows(sizes))
   for _ in 0..12 {
     (row, column) = (rng.below(sizes.size), rng.below(sizes[0].size))
-    enter(tab, cell(column, cavity: row + 1), "20,01")
+    type_in(tab, cell_at(column, cavity: row + 1), "20,01")
     sizes = drawn_rows(edit rng)
-    tab.store(:local, "trial", json.encode(trial_of(sizes)))
+    replace_trial(tab, trial_with_rows(sizes))
     label = if column == 0 { "Steel" } else { "Shot {column}" }
     expect tab.is_visible("The size wasn’t kept in Size 1, cavity {row + 1}, {label}.")
     tab.click("Dismiss")
     expect tab.count(css(".readings input")) == 0
 
     if row < sizes.size and column < sizes[0].size {
-      enter(tab, cell(column, cavity: row + 1), "20.01")
+      type_in(tab, cell_at(column, cavity: row + 1), "20.01")
       sizes[row][column] = 20.01
     }
 
-    expect Trial.read(saved(tab)) == some(trial_of(sizes))
+    expect Trial.read(saved(tab)) == some(trial_with_rows(sizes))
   }
-}
-
-fn messages(tab: BrowserTab) -> List<Text> {
-  tab.texts(css("[data-kind=warning]")).map(it => it.replace(" ×", ""))
 }
 
 test "nothing is said of a size that's kept, corrected, given up or the same as before" {
   set_time_limit(120s)
   tab = open_grid(2)
   paste(tab, [["20.1", "20", "20"]])
-  enter(tab, cell(0), "20.1003")
-  enter(tab, cell(1), " 20.0")
-  enter(tab, cell(2), "20,2")
+  type_in(tab, cell_at(0), "20.1003")
+  type_in(tab, cell_at(1), " 20.0")
+  type_in(tab, cell_at(2), "20,2")
   tab.press("escape")
   expect tab.count(css(".readings input")) == 0
-  enter(tab, cell(1), "20,3")
+  type_in(tab, cell_at(1), "20,3")
   tab.type(css(".readings input"), "20.03")
   tab.press("enter")
   tab.click("Undo")
   expect messages(tab).is_empty()
 
-  enter(tab, cell(1), "20,3")
+  type_in(tab, cell_at(1), "20,3")
   tab.click("Undo")
   expect messages(tab) == ["The size wasn’t kept in Length, cavity 1, Shot 1."]
 }
@@ -147,7 +132,7 @@ test "nothing is said of a size that's kept, corrected, given up or the same as 
 fn left_typed(text: Str) -> BrowserTab {
   tab = open_grid(1, cavities: 2)
   paste(tab, [["20.100", "20.000"], ["20.100", "20.000"]])
-  tab.double_click(cell(1, cavity: 2))
+  tab.double_click(cell_at(1, cavity: 2))
   tab.type(css(".readings input"), text)
   tab
 }
@@ -163,7 +148,7 @@ test "a refused size that's left for another screen is said not to have been kep
   tab.click(each("Toolroom sheet", "Corrections"))
   expect tab.is_visible("The size wasn’t kept in Length, cavity 2, Shot 1.")
   tab.click("Measurements")
-  expect rows(tab) == untouched
+  expect grid_rows(tab) == untouched
 }
 
 type WayOut = tab_key | other_cell | reload | same_file | example | new_mold | no_dimensions
@@ -171,10 +156,10 @@ type WayOut = tab_key | other_cell | reload | same_file | example | new_mold | n
 fn leave(tab: BrowserTab, way: WayOut) {
   match way {
     :tab_key => tab.press_in("Measurements", "right")
-    :other_cell => tab.double_click(cell(0))
+    :other_cell => tab.double_click(cell_at(0))
     :reload => tab.reload()
     :same_file => {
-      open_file(tab, saved(tab))
+      choose_file(tab, saved(tab))
       tab.click("Replace")
     }
     :example => {
@@ -188,7 +173,7 @@ fn leave(tab: BrowserTab, way: WayOut) {
       tab.click("Save")
       tab.click("Replace")
     }
-    :no_dimensions => tab.store(:local, "trial", json.encode(Trial(Setup {})))
+    :no_dimensions => replace_trial(tab, Trial(Setup {}))
   }
 }
 
@@ -211,9 +196,8 @@ test "whichever screen a refused size is left for, and whatever is wrong with it
   others = Screen.all.filter(it => it != :measurements)
   for at, text in ["abc", "0", "-1", "10001", "20.1mm", "20.1000000"] {
     (column, cavity) = (at % 3, at / 3 + 1)
-    tab.click(cell(column, cavity: cavity))
-    tab.press("enter")
-    tab.type(css(".readings input"), text)
+    tab.click(cell_at(column, cavity: cavity))
+    begin_size(tab, text)
     tab.click(others[at % others.size].label)
     label = if column == 0 { "Steel" } else { "Shot {column}" }
     expect messages(tab) == ["The size wasn’t kept in Length, cavity {cavity}, {label}."]

@@ -1,6 +1,8 @@
 // A long table draws only the rows in view, so these check that the printout still gets them all.
-import json
-import test_tabs { BrowserTab, css, open_tab }
+import test_tabs { BrowserTab, css }
+import ./helpers/shown { listed }
+import ./helpers/steps { replace_trial }
+import ./helpers/trials { open_example_at }
 import ./rules/fixtures { measured, with_steel }
 import ./rules/plan { Plan }
 import ./rules/trial { Setup, Trial }
@@ -19,9 +21,8 @@ fn open_sheet(dimensions: Int, setup: Setup) -> BrowserTab {
   }
 
   trial.set_plan(plan)
-  tab = open_tab("/")
-  tab.click("Toolroom sheet")
-  tab.store(:local, "trial", json.encode(trial))
+  tab = open_example_at("Toolroom sheet")
+  replace_trial(tab, trial)
   tab
 }
 
@@ -37,7 +38,7 @@ fn expect_whole_printout(tab: BrowserTab, dimensions: Int, setup: Setup) {
   }
 
   tab.set_printing(true)
-  printed = tab.texts(css(".failures tr:has(.badge)"))
+  printed = listed(tab)
   expect printed.size == failures.size
   expect printed == failures
   expect tab.texts(css(".job tbody tr:has(b)")) == sizes

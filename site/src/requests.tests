@@ -1,9 +1,9 @@
 // Asking for a concession cavity by cavity, from the Corrections screen to the papers.
 import test_tabs { BrowserTab, css, open_tab }
+import ./helpers/shown { labels, listed, on_sheet, open_cards, standing }
+import ./helpers/steps { choose_file }
+import ./helpers/trials { open_part, open_saved, the_four }
 import ./rules/dimension { Dimension }
-import ./trial_pages {
-  labels, listed, offers, on_sheet, open_file, open_part, open_saved, standing, the_four,
-}
 
 with test_tabs
 
@@ -17,7 +17,7 @@ fn plan_on_sheet(tab: BrowserTab) -> List<Text> { on_sheet(tab, ".job h3, #conce
 
 test "a cavity that's barely out is requested, and only the others are welded" {
   tab = open_part([the_four()])
-  expect offers(tab).filter(it => it.starts_with("The customer")) == [
+  expect open_cards(tab).filter(it => it.starts_with("The customer")) == [
     "The customer would have to accept 19.950 – 20.075 in cavity 2.",
     "The customer would have to accept 19.950 – 20.150 in cavities 3 and 4.",
   ]
@@ -56,7 +56,7 @@ test "an old concession covers every cavity, in the browser or in a file" {
     open_saved(saved_before)
   } else {
     example = open_tab("/")
-    open_file(example, saved_before)
+    choose_file(example, saved_before)
     example
   }
 
@@ -84,13 +84,13 @@ test "a row asks for its own cavity, and the rest of the plan leaves that cavity
   ]
 }
 
-fn can_ask(tab: BrowserTab) -> List<Bool> {
+fn rows_that_can_ask(tab: BrowserTab) -> List<Bool> {
   List.filled_by(4, at => tab.is_visible("Ask for a concession in cavity {at + 1}"))
 }
 
 test "no row can ask where nothing misses, where there's a doubt, or for a critical dimension" {
-  expect can_ask(open_part([the_four()])) == [false, true, true, true]
-  expect can_ask(open_part([the_four(first: 2)])) == [false, true, true, true]
-  expect can_ask(open_part([Dimension { ..the_four(), is_critical: true }]))
+  expect rows_that_can_ask(open_part([the_four()])) == [false, true, true, true]
+  expect rows_that_can_ask(open_part([the_four(first: 2)])) == [false, true, true, true]
+  expect rows_that_can_ask(open_part([Dimension { ..the_four(), is_critical: true }]))
     == List.filled(4, false)
 }

@@ -1,6 +1,10 @@
 // Trials that have a mistyped size in them, from the Corrections screen to the toolroom's sheet.
-import json
-import test_tabs { BrowserTab, css, open_blank_tab, open_tab }
+import test_tabs { BrowserTab, css, open_tab }
+import ./helpers/shown {
+  chart_errors, closed_cards, doubt_warnings, jobs, listed, open_titles, standing,
+}
+import ./helpers/steps { cell_showing, change_steel, paste_over, replace_trial, set_limits }
+import ./helpers/trials { length, open_example_at, open_part }
 import ./rules/dimension { Dimension, Link }
 import ./rules/fixtures { measured, plans, record, with_steel }
 import ./rules/trial { Setup, Trial }
@@ -8,54 +12,21 @@ import ./rules/units { FineLength, Length }
 
 with test_tabs
 
-fn length(steel: List<Length>, cavities: List<List<Length>>) -> Dimension {
-  Dimension { ..with_steel(measured(1, :outer, 19.95, 20.05, cavities), steel), name: "Length" }
-}
-
-fn open_with(setup: Setup, dimensions: List<Dimension>) -> BrowserTab {
-  var trial = Trial(setup)
-  for dimension in dimensions { trial.define(dimension) }
-  tab = open_blank_tab()
-  tab.store(:local, "trial", json.encode(trial))
-  tab.visit("/")
-  tab
-}
-
-// Replaces a cell of the grid, and comes back to the Corrections screen.
-fn retype(tab: BrowserTab, cell: Str, size: Str) {
-  tab.click("Measurements")
-  tab.click(css("td", text: cell))
-  tab.paste(css(".readings table"), size)
-  tab.click("Corrections")
-}
-
-fn offered(tab: BrowserTab) -> List<Text> { tab.texts(css(".ways li:not(.closed) b")) }
-
-fn refused(tab: BrowserTab) -> List<Text> { tab.texts(css(".ways li.closed > *")) }
-
-fn listed(tab: BrowserTab) -> List<Text> { tab.texts(css(".failures tr:has(.badge)")) }
-
-fn warnings(tab: BrowserTab) -> List<Text> { tab.texts(css(".doubts li")) }
-
-fn unsettled(tab: BrowserTab) -> Text { tab.texts(css("#after-the-plan dd"))[0] }
-
-// Each job's heading, and then its rows: the cavity, the steel now and finished, and the part.
-fn jobs(tab: BrowserTab) -> List<Text> { tab.texts(css(".job h3, .job tbody tr:has(b)")) }
-
 test "one mistyped shot in ten gives no shrinkage and no concession, until it's corrected" {
   shots: List<Length> = [20, 2, 20, 20, 20, 20, 20, 20, 20, 20]
-  tab = open_with(Setup { cavities: 1, shots: 10 }, [length([20.1], [shots])])
+  tab = open_part([length([20.1], [shots])], process_range: 0.1)
   expect tab.texts(css("#shrinkage dd"))[0] == "No estimate"
-  expect tab.has_text(css(".findings"), "check for a typing slip") and offered(tab).is_empty()
+  expect tab.has_text(css(".findings"), "check for a typing slip") and open_titles(tab).is_empty()
   tab.click("Suggest a plan")
   tab.click("Toolroom sheet")
   expect tab.count(css("#concessions")) == 0
   expect listed(tab) == ["Length 1 2 2.000 −17.950 2.000 Unsettled"]
-  expect warnings(tab) == [
+  expect doubt_warnings(tab) == [
     "Length is doubtful in cavity 1: the steel is 20.100, the lower limit is 19.950 and the upper limit is 20.050, but shot 2 is 2.000.",
   ]
 
-  retype(tab, "2.000 out of limits", "20")
+  tab.click("Corrections")
+  paste_over(tab, "2.000 out of limits", [["20"]])
   expect tab.texts(css("#shrinkage dd"))[0] == "0.50%" and listed(tab).is_empty()
   expect not tab.has_text(css(".findings"), "check for a typing slip")
   tab.click("Toolroom sheet")
@@ -63,13 +34,11 @@ test "one mistyped shot in ten gives no shrinkage and no concession, until it's 
 }
 
 test "a mistyped cavity gets no cut unless it's set by hand, and the next one gets its own" {
-  tab = open_with(Setup { cavities: 3, shots: 1 }, [
-    length([20.1, 20.1, 20.1], [[20], [12], [19.9]]),
-  ])
+  tab = open_part([length([20.1, 20.1, 20.1], [[20], [12], [19.9]])], process_range: 0.1)
   expect tab.texts(css("#shrinkage dd"))[0] == "0.75%"
-  expect offered(tab) == ["Cut 0.100", "Ask for a concession"]
+  expect open_titles(tab) == ["Cut 0.100", "Ask for a concession"]
   expect tab.is_visible("The customer would have to accept 19.900 – 20.050 in cavity 3.")
-  expect refused(tab) == [
+  expect closed_cards(tab) == [
     "No cut or weld",
     "Insert 1: work here would move Length, which is doubtful in cavity 2. Check its readings first.",
     "No process change",
@@ -78,7 +47,7 @@ test "a mistyped cavity gets no cut unless it's set by hand, and the next one ge
     "This dimension is doubtful in cavity 2, so check its readings first.",
   ]
   tab.click("Suggest a plan")
-  expect unsettled(tab) == "1"
+  expect standing(tab)[0] == "1"
   tab.click("Toolroom sheet")
   suggested: List<Text> = ["Cut 0.100 · Insert 1, cavity 3", "3 20.100 20.200 19.900 19.999"]
   expect jobs(tab) == suggested and tab.count(css("#concessions")) == 0
@@ -87,51 +56,50 @@ test "a mistyped cavity gets no cut unless it's set by hand, and the next one ge
     "Length 3 1 19.900 −0.050 19.999 Fixed by plan",
   ]
   warning = "Length is doubtful in cavity 2: the steel is 20.100, the lower limit is 19.950 and the upper limit is 20.050, but shot 1 is 12.000."
-  expect warnings(tab) == [warning]
+  expect doubt_warnings(tab) == [warning]
 
   tab.click("Corrections")
-  tab.type("Steel size change for Cavity 2", "0.5")
-  tab.press("enter")
+  change_steel(tab, "Cavity 2", "0.5")
   tab.click("Suggest the rest")
   tab.click("Toolroom sheet")
   expect jobs(tab)
     == ["Cut 0.500 · Insert 1, cavity 2", "2 20.100 20.600 12.000 12.496"] + suggested
   tab.set_printing(true)
-  expect warnings(tab) == [warning]
+  expect doubt_warnings(tab) == [warning]
   expect tab.bounding_box(css(".doubts")).y < tab.bounding_box(css("h2", text: "Steel work")).y
 }
 
 test "a mistyped hole doesn't have its core pin cut to less than nothing" {
   hole = with_steel(measured(1, :hole, 0.95, 1.05, [[3]]), [1])
-  tab = open_with(Setup { cavities: 1, shots: 1 }, [hole])
-  expect offered(tab).is_empty()
+  tab = open_part([hole], process_range: 0.1)
+  expect open_titles(tab).is_empty()
   tab.click("Suggest a plan")
-  expect tab.is_disabled("Clear the plan") and unsettled(tab) == "1"
+  expect tab.is_disabled("Clear the plan") and standing(tab)[0] == "1"
   tab.click("Toolroom sheet")
-  expect warnings(tab) == [
+  expect doubt_warnings(tab) == [
     "Size 1 is doubtful in cavity 1: the steel is 1.000, the lower limit is 0.950 and the upper limit is 1.050, but shot 1 is 3.000.",
   ]
 }
 
 test "a mistyped steel size gets no cut, until it's corrected" {
-  tab = open_with(Setup { cavities: 1, shots: 1 }, [length([2.01], [[19.9]])])
-  expect offered(tab).is_empty()
+  tab = open_part([length([2.01], [[19.9]])], process_range: 0.1)
+  expect open_titles(tab).is_empty()
 
-  retype(tab, "2.010", "20.1")
+  paste_over(tab, "2.010", [["20.1"]])
   tab.click("Suggest a plan")
   tab.click("Toolroom sheet")
   expect jobs(tab) == ["Cut 0.100 · Insert 1, cavity 1", "1 20.100 20.200 19.900 19.999"]
-  expect warnings(tab).is_empty()
+  expect doubt_warnings(tab).is_empty()
 }
 
 test "clearing the steel size ends the doubt" {
-  tab = open_with(Setup { cavities: 1, shots: 1 }, [length([2.01], [[19.9]])])
-  expect warnings(tab).size == 1
+  tab = open_part([length([2.01], [[19.9]])], process_range: 0.1)
+  expect doubt_warnings(tab).size == 1
   tab.click("Check the readings")
-  tab.click(css("td", text: "2.010"))
+  tab.click(cell_showing("2.010"))
   tab.press("delete")
   tab.click("Corrections")
-  expect warnings(tab).is_empty() and offered(tab)[0] == "Cut 0.100"
+  expect doubt_warnings(tab).is_empty() and open_titles(tab)[0] == "Cut 0.100"
 }
 
 test "a height isn't cut while the floor that it would move is mistyped" {
@@ -149,32 +117,32 @@ test "a height isn't cut while the floor that it would move is mistyped" {
     links: [Link { source: 1, share: 100 }],
   }
 
-  tab = open_with(Setup { cavities: 1, shots: 1 }, [height, floor])
+  tab = open_part([height, floor], process_range: 0.1)
   expect tab.attribute(css("#bench"), "aria-label") == some("Height")
-  expect warnings(tab) == [
+  expect doubt_warnings(tab) == [
     "Floor is doubtful in cavity 1: the steel is 1.550, the lower limit is 1.450 and the upper limit is 1.550, but shot 1 is 0.154.",
   ]
-  expect offered(tab).is_empty()
-  expect refused(tab)[1]
+  expect open_titles(tab).is_empty()
+  expect closed_cards(tab)[1]
     == "Insert 1: work here would move Floor, which is doubtful in cavity 1. Check its readings first."
   tab.click("Suggest a plan")
-  expect tab.is_disabled("Clear the plan") and unsettled(tab) == "2"
+  expect tab.is_disabled("Clear the plan") and standing(tab)[0] == "2"
 }
 
 test "the sheet warns of a sample that passes, if it's over a tenth from its steel" {
   passing = with_steel(measured(1, :outer, 17.95, 18.05, [[18], [17.999]]), [20, 20])
-  tab = open_with(Setup { cavities: 2, shots: 1 }, [passing])
+  tab = open_part([passing], process_range: 0.1)
   tab.click("Toolroom sheet")
   expect listed(tab).is_empty()
-  expect warnings(tab)
+  expect doubt_warnings(tab)
     == ["Size 1 is doubtful in cavity 2: the steel is 20.000, but shot 1 is 17.999."]
 }
 
 test "a concession that was planned before the slip stays, and is printed under the warning" {
-  tab = open_with(Setup { cavities: 1, shots: 1 }, [length([20.1], [[20.075]])])
+  tab = open_part([length([20.1], [[20.075]])], process_range: 0.1)
   tab.click("Suggest a plan")
-  retype(tab, "20.100", "2.01")
-  expect tab.is_visible("Withdraw the concession") and not refused(tab).has("No concession")
+  paste_over(tab, "20.100", [["2.01"]])
+  expect tab.is_visible("Withdraw the concession") and not closed_cards(tab).has("No concession")
   tab.click("Toolroom sheet")
   expect tab.texts(css(".doubts li, #concessions li")) == [
     "Length is doubtful in cavity 1: the steel is 2.010, but shot 1 is 20.075.",
@@ -212,44 +180,33 @@ test "the sheet names each doubtful dimension and cavity, and no other, whatever
   var trial = Trial(Setup { cavities: 2 })
   trial.define(measured(1, :outer, 19.95, 20.05, []))
   trial.define(Dimension { ..measured(2, :hole, 19, 21, []), steel_name: none })
-  tab = open_tab("/")
-  tab.click("Toolroom sheet")
+  tab = open_example_at("Toolroom sheet")
   for slips in 0..16 {
     due = mistype(edit trial, slips)
     for plan in plans() {
       trial.set_plan(plan)
-      tab.store(:local, "trial", json.encode(trial))
-      expect warnings(tab) == due
+      replace_trial(tab, trial)
+      expect doubt_warnings(tab) == due
       expect listed(tab).count(line => line.contains(" 200.000 +")) == (slips & 3).count_ones()
     }
   }
 }
 
-// Changes a dimension's limits on the drawing, and comes back to the Corrections screen.
-fn redraw(tab: BrowserTab, name: Str, lower: Str, upper: Str) {
-  tab.click("Drawing")
-  tab.click("Edit {name}")
-  tab.type("Lower limit, mm", lower)
-  tab.type("Upper limit, mm", upper)
-  tab.click("Save")
-  tab.click("Corrections")
-}
-
 test "a mistyped limit gets the boss no cut and no concession, until it's corrected" {
   set_time_limit(120s)
   tab = open_tab("/")
-  redraw(tab, "Screw boss", "5", "50.8")
+  set_limits(tab, "Screw boss", "5", "50.8")
   tab.click("Suggest a plan")
-  expect unsettled(tab) == "1"
+  expect standing(tab)[0] == "1"
   due: List<Text> = [
     "Screw boss is doubtful in cavity 1: the upper limit is 50.800, but shot 1 is 5.036, shot 2 is 5.044 and shot 3 is 5.040.",
     "Screw boss is doubtful in cavity 2: the upper limit is 50.800, but shot 1 is 5.012, shot 2 is 4.991 and shot 3 is 5.009.",
     "Screw boss is doubtful in cavity 3: the upper limit is 50.800, but shot 1 is 5.034, shot 2 is 5.041 and shot 3 is 5.037.",
     "Screw boss is doubtful in cavity 4: the upper limit is 50.800, but shot 1 is 5.043, shot 2 is 5.038 and shot 3 is 5.045.",
   ]
-  expect warnings(tab) == due
+  expect doubt_warnings(tab) == due
   tab.click("Toolroom sheet")
-  expect warnings(tab) == due
+  expect doubt_warnings(tab) == due
   expect tab.has_text(css("#process"), "from 0.62% to 0.55%")
   others: List<Text> = [
     "Weld 0.065 · Latch core, cavity 3",
@@ -261,8 +218,9 @@ test "a mistyped limit gets the boss no cut and no concession, until it's correc
     == ["Screw boss 2 2 4.991 −0.009 Average passes 4.994 Unsettled"]
   tab.set_printing(false)
 
-  redraw(tab, "Screw boss", "5", "5.08")
-  expect warnings(tab).is_empty()
+  tab.click("Corrections")
+  set_limits(tab, "Screw boss", "5", "5.08")
+  expect doubt_warnings(tab).is_empty()
   tab.click("Suggest the rest")
   tab.click("Toolroom sheet")
   expect tab.texts(css(".job h3")) == others + ["Cut 0.035 · Boss pocket, cavity 2"]
@@ -270,32 +228,33 @@ test "a mistyped limit gets the boss no cut and no concession, until it's correc
 
 test "a hole with mistyped limits is doubtful, with its steel size or without" {
   hole = with_steel(measured(1, :hole, 0.09, 0.11, [[0.995]]), [1])
-  tab = open_with(Setup { cavities: 1, shots: 1 }, [hole])
-  expect offered(tab).is_empty() and tab.texts(css("#shrinkage dd"))[0] == "No estimate"
+  tab = open_part([hole], process_range: 0.1)
+  expect open_titles(tab).is_empty() and tab.texts(css("#shrinkage dd"))[0] == "No estimate"
   tab.click("Toolroom sheet")
   warning = "Size 1 is doubtful in cavity 1: the lower limit is 0.090 and the upper limit is 0.110, but shot 1 is 0.995."
-  expect warnings(tab) == [warning]
+  expect doubt_warnings(tab) == [warning]
 
   tab.click("Measurements")
-  tab.click(css("td", text: "1.000"))
+  tab.click(cell_showing("1.000"))
   tab.press("delete")
-  expect tab.count(css("td", text: "1.000")) == 0
+  expect tab.count(cell_showing("1.000")) == 0
   tab.click("Corrections")
-  expect warnings(tab) == [warning] and offered(tab).is_empty()
+  expect doubt_warnings(tab) == [warning] and open_titles(tab).is_empty()
 
   tab.click("Check the limits")
   expect tab.is_visible("Edit Size 1")
-  redraw(tab, "Size 1", "0.99", "1.01")
-  expect warnings(tab).is_empty() and listed(tab).is_empty()
+  set_limits(tab, "Size 1", "0.99", "1.01")
+  tab.click("Corrections")
+  expect doubt_warnings(tab).is_empty() and listed(tab).is_empty()
 }
 
 test "the sheet warns of a passing sample that's over 0.500 and over a tenth from a limit" {
   rib = Dimension { ..measured(1, :outer, 1.9, 2.5, [[2], [1.999]]), name: "Rib" }
   span = Dimension { ..measured(2, :outer, 19.9, 22, [[20], [19.999]]), name: "Span" }
-  tab = open_with(Setup { cavities: 2, shots: 1 }, [rib, span])
+  tab = open_part([rib, span], process_range: 0.1)
   tab.click("Toolroom sheet")
   expect listed(tab).is_empty()
-  expect warnings(tab) == [
+  expect doubt_warnings(tab) == [
     "Rib is doubtful in cavity 2: the upper limit is 2.500, but shot 1 is 1.999.",
     "Span is doubtful in cavity 2: the upper limit is 22.000, but shot 1 is 19.999.",
   ]
@@ -316,12 +275,13 @@ fn height_and_mistyped_floor(heights: List<List<Length>>) -> List<Dimension> {
 }
 
 test "a height gets no concession while a mistyped floor holds back its cut" {
-  tab = open_with(Setup { cavities: 1, shots: 1 }, height_and_mistyped_floor([[11.9]]))
+  tab = open_part(height_and_mistyped_floor([[11.9]]), process_range: 0.1)
   tab.click("Suggest a plan")
-  expect tab.is_disabled("Clear the plan") and unsettled(tab) == "2"
-  expect offered(tab) == ["Ask for a concession"] and tab.texts(css(".ways button")) == ["Try this"]
+  expect tab.is_disabled("Clear the plan") and standing(tab)[0] == "2"
+  expect open_titles(tab) == ["Ask for a concession"]
+    and tab.texts(css(".ways button")) == ["Try this"]
 
-  retype(tab, "0.145 out of limits", "1.45")
+  paste_over(tab, "0.145 out of limits", [["1.45"]])
   tab.click("Suggest a plan")
   tab.click("Toolroom sheet")
   expect jobs(tab) == ["Cut 0.100 · Insert 1, cavity 1", "1 12.000 12.100 11.900 11.999"]
@@ -329,12 +289,12 @@ test "a height gets no concession while a mistyped floor holds back its cut" {
 }
 
 test "a waiting cavity's request can be taken and stays, but only the other's is suggested" {
-  tab = open_with(Setup { cavities: 2, shots: 1 }, height_and_mistyped_floor([[11.93], [12.07]]))
-  expect offered(tab) == ["Ask for a concession", "Ask for a concession", "Weld 0.070"]
+  tab = open_part(height_and_mistyped_floor([[11.93], [12.07]]), process_range: 0.1)
+  expect open_titles(tab) == ["Ask for a concession", "Ask for a concession", "Weld 0.070"]
   expect tab.texts(css(".ways li:has(.best) small"))
     == ["The customer would have to accept 11.950 – 12.070 in cavity 2."]
   tab.click("Suggest a plan")
-  expect tab.texts(css("#steel-work dd"))[0] == "0 cuts, 0 welds" and unsettled(tab) == "2"
+  expect tab.texts(css("#steel-work dd"))[0] == "0 cuts, 0 welds" and standing(tab)[0] == "2"
   expect tab.texts(css(".ways button")) == ["Try this", "Try this"]
 
   tab.click(
@@ -342,28 +302,24 @@ test "a waiting cavity's request can be taken and stays, but only the other's is
   )
   tab.click("Suggest the rest")
   expect tab.is_visible("The customer is asked to accept 11.930 – 12.070 in all cavities.")
-  expect unsettled(tab) == "1"
+  expect standing(tab)[0] == "1"
 }
 
-fn errors(tab: BrowserTab) -> List<Text> { tab.texts(css(".lane .error")) }
-
 test "a mistyped cavity has no say in the errors, so no sound one is blamed" {
-  tab = open_with(Setup { cavities: 3, shots: 1 }, [
-    length([20.1, 20.1, 20.1], [[20], [12], [19.9]]),
-  ])
+  tab = open_part([length([20.1, 20.1, 20.1], [[20], [12], [19.9]])], process_range: 0.1)
   expect tab.texts(css(".findings")) == [
     "Common error: the typical cavity runs 0.050 under the middle of the limits. Local error: cavities 1 and 3 are 0.100 apart. In cavity 2 the steel and the parts differ by over 10%, so check for a typing slip.",
   ]
-  expect errors(tab) == ["−0.050 common", "+0.050 local", "doubtful", "−0.050 local"]
+  expect chart_errors(tab) == ["−0.050 common", "+0.050 local", "doubtful", "−0.050 local"]
   expect tab.count(css(".lane:not(.all) .dot")) == 3
   expect not tab.screen().contains("gate") and not tab.screen().contains("cooling")
 }
 
 test "a boss that's doubtful in every cavity is given no error, and isn't called unmeasured" {
   tab = open_tab("/")
-  redraw(tab, "Screw boss", "5", "50.8")
+  set_limits(tab, "Screw boss", "5", "50.8")
   tab.click("Work on Screw boss")
-  expect errors(tab) == List.filled(5, "doubtful") and tab.count(css(".lane.all .dot")) == 12
+  expect chart_errors(tab) == List.filled(5, "doubtful") and tab.count(css(".lane.all .dot")) == 12
   slips = List.filled_by(4, at => {
     "In cavity {at + 1} a limit and the parts differ by over 10%, so check for a typing slip."
   })
@@ -372,23 +328,27 @@ test "a boss that's doubtful in every cavity is given no error, and isn't called
 }
 
 test "a doubtful cavity and a blank one are told apart on the chart" {
-  tab = open_with(Setup { cavities: 2, shots: 1 }, [length([], [[], [12]])])
-  expect errors(tab) == ["doubtful", "not measured", "doubtful"]
+  tab = open_part([length([], [[], [12]])], process_range: 0.1)
+  expect chart_errors(tab) == ["doubtful", "not measured", "doubtful"]
 }
 
 fn marked_rows(tab: BrowserTab) -> List<Text> { tab.texts(css(".readings tr:has(.doubtful)")) }
 
 test "the grid marks each doubtful row, passing or not, and no plain miss, until it's corrected" {
-  tab = open_with(Setup { cavities: 4, shots: 1 }, [
-    length([20.1, 20.175, 2.01, 20.25], [[2], [20.075], [20], [20.15]]),
-    measured(2, :outer, 9.95, 10.05, [[10], [10], [9.9], [10]]),
-  ])
+  tab = open_part(
+    [
+      length([20.1, 20.175, 2.01, 20.25], [[2], [20.075], [20], [20.15]]),
+      measured(2, :outer, 9.95, 10.05, [[10], [10], [9.9], [10]]),
+    ],
+    process_range: 0.1,
+  )
   tab.click("Check the readings")
   passing = "Doubtful Length 3 2.010 20.000 20.000 19.950 – 20.050"
   expect marked_rows(tab)
     == ["Doubtful Length 1 20.100 2.000 out of limits 2.000 19.950 – 20.050", passing]
 
-  retype(tab, "2.000 out of limits", "20")
+  tab.click("Corrections")
+  paste_over(tab, "2.000 out of limits", [["20"]])
   tab.click("Check the readings")
   expect marked_rows(tab) == [passing]
 }

@@ -55,14 +55,14 @@ test "the errors and the typical steel are what they'd be if the doubtful caviti
       some(:in_shot_with_no_steel) => (none, some(9000))
     }
 
-    enter(edit typed, cavity, steel, part)
-    if it.slip is none { enter(edit blank, cavity, steel, part) }
+    add_readings(edit typed, cavity, steel, part)
+    if it.slip is none { add_readings(edit blank, cavity, steel, part) }
   }
 
   expect diagnose(typed) == diagnose(blank)
 }
 
-fn enter(edit dimension: Dimension, cavity: Int, steel: Int?, part: Int?) {
+fn add_readings(edit dimension: Dimension, cavity: Int, steel: Int?, part: Int?) {
   if steel is some(error) { dimension.steel_sizes[cavity] = Mm.units(10_050 + error) }
   if part is some(error) {
     dimension.samples.push(Sample { cavity, shot: 1, size: Mm.units(10_000 + error) })

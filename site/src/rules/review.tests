@@ -1,7 +1,7 @@
 import ./fixtures { grant, measured, with_answer }
 import ./plan { Removal }
 
-const length = measured(1, :outer, 9.95, 10.05, [[9.94, 10, 10.03]])
+const three_shots = measured(1, :outer, 9.95, 10.05, [[9.94, 10, 10.03]])
 
 fn cut(depth: Removal, is_conceded: Bool = false) -> Forecast {
   var forecast = Forecast { shrinkage: 0 }
@@ -11,30 +11,31 @@ fn cut(depth: Removal, is_conceded: Bool = false) -> Forecast {
 }
 
 test "a failing sample is listed though its average passes, and stays listed once it's fixed" {
-  [line] = failures([length], cut(0)) else panic("one sample fails")
+  [line] = failures([three_shots], cut(0)) else panic("one sample fails")
   expect line.sample.shot == 1 and line.miss == -0.01 and line.has_good_average
   expect line.outcome == :unsettled
-  expect failures([length], cut(0.015)) == [Failure { ..line, forecast: 9.955, outcome: :fixed }]
+  expect failures([three_shots], cut(0.015))
+    == [Failure { ..line, forecast: 9.955, outcome: :fixed }]
 }
 
 test "a good sample that the plan would fail joins the list" {
-  lines = failures([length], cut(0.03))
+  lines = failures([three_shots], cut(0.03))
   expect lines.map(line => (line.sample.shot, line.outcome)) == [(1, :fixed), (3, :pushed_out)]
-  expect tally([length], lines)
+  expect tally([three_shots], lines)
     == Tally { measured: 3, failed: 1, unsettled: 1, conceded: 0, granted: 0, pushed_out: 1 }
 }
 
 test "a dimension stands as its worst sample does" {
-  expect outcome(cut(0), length) == :unsettled and outcome(cut(0.015), length) == :fixed
-  expect outcome(cut(0.03), length) == :pushed_out
+  expect outcome(cut(0), three_shots) == :unsettled and outcome(cut(0.015), three_shots) == :fixed
+  expect outcome(cut(0.03), three_shots) == :pushed_out
   expect outcome(cut(0), measured(1, :outer, 9, 11, [])) == :unmeasured
   expect outcome(cut(0), measured(1, :outer, 9, 11, [[10]])) == :passes
 }
 
 test "a concession settles a miss, unless the dimension is critical" {
   asked = cut(0, is_conceded: true)
-  expect outcome(asked, length) == :conceded
-  expect outcome(asked, Dimension { ..length, is_critical: true }) == :unsettled
+  expect outcome(asked, three_shots) == :conceded
+  expect outcome(asked, Dimension { ..three_shots, is_critical: true }) == :unsettled
 }
 
 test "a request covers its own cavity, and no other" {
@@ -55,7 +56,7 @@ test "a grant covers its own cavity up to its limits, and its samples are still 
 }
 
 test "a good sample that's cut into a grant is granted, but still counts as spoiled" {
-  granted = with_answer(length, [1], grant(9.95, 10.06))
+  granted = with_answer(three_shots, [1], grant(9.95, 10.06))
   expect outcome(cut(0.03), granted) == :granted and outcome(cut(0.031), granted) == :pushed_out
   expect tally([granted], failures([granted], cut(0.03))).pushed_out == 1
 }

@@ -1,4 +1,5 @@
 import test_tabs { css, open_tab }
+import ../helpers/shown { standing }
 
 with test_tabs
 
@@ -22,7 +23,7 @@ test "a cut that's made by hand shows the linked dimension that it pushes out" {
   expect tab.count(css(".linked .dot.out")) == 12
   expect tab.attribute(css("#bench svg[role=img]"), "aria-label")
     == some("A cut makes the part larger")
-  expect tab.texts(css("#after-the-plan dd")) == ["40", "the plan fails 12 good samples"]
+  expect standing(tab) == ["40", "the plan fails 12 good samples"]
 
   tab.click("Floor thickness")
   expect tab.texts(css(".linked .standing > *")) == ["Fixed by plan", "passes on 100% of its work"]

@@ -1,34 +1,33 @@
 import test_tabs { css, open_tab }
+import ../helpers/shown { chart_errors, standing }
+import ../helpers/steps { change_steel }
 
 with test_tabs
 
 test "the chart splits a dimension's error into common and local parts" {
   tab = open_tab("/")
   tab.click("Work on Latch slot")
-  expect tab.texts(css(".lane .error"))
+  expect chart_errors(tab)
     == ["−0.001 common", "0.000 local", "+0.001 local", "−0.068 local", "−0.001 local"]
   expect tab.texts(css(".lane .notable")) == ["−0.068 local"]
 }
 
 test "enlarging an outer dimension is a cut, and enlarging a hole is a weld" {
   tab = open_tab("/")
-  tab.type("Steel size change for All cavities", "0.1")
-  tab.press("enter")
+  change_steel(tab, "All cavities", "0.1")
   expect tab.texts(css(".lane .badge")) == List.filled(5, "Cut 0.100")
-  expect tab.texts(css("#after-the-plan dd"))[0] == "28"
+  expect standing(tab)[0] == "28"
 
   tab.click("Work on Latch slot")
-  tab.type("Steel size change for Cavity 3", "0.07")
-  tab.press("enter")
+  change_steel(tab, "Cavity 3", "0.07")
   expect tab.texts(css(".lane .badge")) == ["Weld 0.070"]
   expect tab.value("Steel size change for All cavities") == ""
-  expect tab.texts(css("#after-the-plan dd"))[0] == "25"
+  expect standing(tab)[0] == "25"
 }
 
 test "a sample is drawn where the plan would put it, with a ring where it was" {
   tab = open_tab("/")
-  tab.type("Steel size change for Cavity 1", "0.1")
-  tab.press("enter")
+  change_steel(tab, "Cavity 1", "0.1")
 
   // The chart runs from 41.850 to 42.150, and the first shot goes from 41.884 to 41.983.
   lane = ".lane:nth-child(3)"
@@ -61,8 +60,7 @@ test "a whole drag is one step to undo, and the plan outlasts a reload" {
 
 test "a correction of over ten millimeters is refused" {
   tab = open_tab("/")
-  tab.type("Steel size change for Cavity 1", "42")
-  tab.press("enter")
+  change_steel(tab, "Cavity 1", "42")
   expect tab.is_visible("A correction can be at most 10.000 mm.")
   expect tab.value("Steel size change for Cavity 1") == "0.000" and tab.is_disabled("Undo")
 }

@@ -1,10 +1,10 @@
-import json
 import test_tabs { BrowserTab, css, open_tab }
+import ../helpers/steps { replace_trial }
+import ../helpers/trials { open_example_at, open_part, the_four }
 import ../rules/fixtures { measured }
 import ../rules/plan { Plan }
 import ../rules/trial { Setup, Trial }
 import ../rules/units { Length }
-import ../trial_pages { open_part, open_saved, the_four }
 
 with test_tabs
 
@@ -63,8 +63,7 @@ test "the measured and expected sizes are side by side, under whole headings" {
 }
 
 test "with no request, there's nothing to print" {
-  tab = open_tab("/")
-  tab.click("Customer’s copy")
+  tab = open_example_at("Customer’s copy")
   expect tab.is_visible("There’s nothing to ask the customer.") and tab.is_disabled("Print")
 }
 
@@ -77,9 +76,8 @@ fn open_copy(dimensions: Int, shots: List<List<Length>>) -> BrowserTab {
   }
 
   trial.set_plan(plan)
-  tab = open_tab("/")
-  tab.click("Customer’s copy")
-  tab.store(:local, "trial", json.encode(trial))
+  tab = open_example_at("Customer’s copy")
+  replace_trial(tab, trial)
   tab
 }
 

@@ -1,19 +1,16 @@
 import json
-import test_tabs { BrowserTab, becomes_true, css, open_tab }
+import test_tabs { BrowserTab, becomes_true, css }
 import ../example
+import ../helpers/shown { saved }
+import ../helpers/steps { replace_trial }
+import ../helpers/trials { open_example_at }
 
 with test_tabs
 
-fn open_drawing() -> BrowserTab {
-  tab = open_tab("/")
-  tab.click("Drawing")
-  tab
-}
-
-fn rows(tab: BrowserTab) -> List<Text> { tab.texts(css("tbody tr:has(button)")) }
+fn drawing_rows(tab: BrowserTab) -> List<Text> { tab.texts(css("tbody tr:has(button)")) }
 
 test "a dimension is added with its limits and its link" {
-  tab = open_drawing()
+  tab = open_example_at("Drawing")
   tab.click("Add a dimension")
   tab.type("Name", " Rib ")
   tab.type("Lower limit, mm", "0.95")
@@ -21,9 +18,9 @@ test "a dimension is added with its limits and its link" {
   tab.click("Latch slot")
   tab.type("Share of Latch slot", "50")
   tab.click("Save")
-  expect rows(tab)[2]
+  expect drawing_rows(tab)[2]
     == "Side wall Outer 1.940 2.060 None of its own Outer width 50%, Inner width 50%"
-  expect rows(tab)[8] == "Rib Outer 0.950 1.000 Rib steel Latch slot 50%"
+  expect drawing_rows(tab)[8] == "Rib Outer 0.950 1.000 Rib steel Latch slot 50%"
 
   // The rib hasn't been measured, so the slot's weld can no longer be called safe.
   tab.click("Corrections")
@@ -32,7 +29,7 @@ test "a dimension is added with its limits and its link" {
 }
 
 test "a form that's half filled says what it needs, and saves nothing" {
-  tab = open_drawing()
+  tab = open_example_at("Drawing")
   tab.click("Add a dimension")
   tab.click("Save")
   expect tab.is_visible("Give the dimension a name.")
@@ -45,11 +42,11 @@ test "a form that's half filled says what it needs, and saves nothing" {
   tab.click("Save")
   expect tab.is_visible("Enter both limits, with the lower one below the upper.")
   tab.press("escape")
-  expect rows(tab).size == 8 and tab.is_disabled("Undo")
+  expect drawing_rows(tab).size == 8 and tab.is_disabled("Undo")
 }
 
 test "wider limits pass the samples that were already measured" {
-  tab = open_drawing()
+  tab = open_example_at("Drawing")
   tab.click("Edit Height")
   tab.type("Lower limit, mm", "11.93")
   tab.click("Save")
@@ -58,16 +55,16 @@ test "wider limits pass the samples that were already measured" {
 }
 
 test "removing a dimension asks first, takes its links, and can be undone" {
-  tab = open_drawing()
+  tab = open_example_at("Drawing")
   tab.click("Remove Height")
   tab.click("Remove")
-  expect rows(tab)[4] == "Floor thickness Outer, critical 1.450 1.550 None of its own"
+  expect drawing_rows(tab)[4] == "Floor thickness Outer, critical 1.450 1.550 None of its own"
   tab.click("Undo")
-  expect rows(tab)[5].ends_with("Height 100%")
+  expect drawing_rows(tab)[5].ends_with("Height 100%")
 }
 
 test "fewer cavities drop measurements only after a yes" {
-  tab = open_drawing()
+  tab = open_example_at("Drawing")
   tab.click("Edit the trial")
   tab.type("Cavities", "0")
   tab.click("Save")
@@ -83,24 +80,24 @@ test "fewer cavities drop measurements only after a yes" {
 }
 
 test "a form closes when another tab changes the trial, and Undo can't erase that change" {
-  first = open_drawing()
+  first = open_example_at("Drawing")
   first.click("Remove Screw boss")
   first.click("Remove")
   first.click("Edit Height")
   expect first.count(css("dialog form")) == 1
 
-  second = open_drawing()
+  second = open_example_at("Drawing")
   second.click("Remove Latch slot")
   second.click("Remove")
   expect becomes_true(5s, () => first.count(css("dialog form")) == 0)
-  expect rows(first).size == 6 and first.is_disabled("Undo")
+  expect drawing_rows(first).size == 6 and first.is_disabled("Undo")
 }
 
 test "a yes to removing one dimension doesn't remove another that has since taken its place" {
-  first = open_drawing()
+  first = open_example_at("Drawing")
   first.click("Remove Screw boss")
 
-  second = open_drawing()
+  second = open_example_at("Drawing")
   second.click("Remove Screw boss")
   second.click("Remove")
   second.click("Add a dimension")
@@ -111,19 +108,19 @@ test "a yes to removing one dimension doesn't remove another that has since take
   expect becomes_true(5s, () => first.has_text(css("tbody"), "Rib"))
 
   first.click("Remove")
-  expect rows(first)[7..] == ["Rib Outer 1.000 2.000 Rib steel"]
+  expect drawing_rows(first)[7..] == ["Rib Outer 1.000 2.000 Rib steel"]
 }
 
 test "a dimension's steel isn't taken away without a word about the links to it" {
-  tab = open_drawing()
+  tab = open_example_at("Drawing")
   tab.click("Edit Height")
   tab.click("It has steel of its own")
   tab.click("Save")
-  expect rows(tab)[5].ends_with("Height 100%")
+  expect drawing_rows(tab)[5].ends_with("Height 100%")
   expect tab.is_visible("Drop 1 link?")
   expect tab.has_text(css("body"), "Floor thickness would no longer move with Height.")
   tab.click("Drop")
-  expect rows(tab)[5] == "Floor thickness Outer, critical 1.450 1.550 None of its own"
+  expect drawing_rows(tab)[5] == "Floor thickness Outer, critical 1.450 1.550 None of its own"
   expect tab.count(css("dialog form")) == 0
 }
 
@@ -153,16 +150,16 @@ fn expect_question_only_for_a_loss(tab: BrowserTab, edited: Str) {
   tab.click("Save")
   is_asked = tab.is_visible("Drop")
   if is_asked { tab.click("Drop") }
-  saved = Trial.read(tab.stored(:local, "trial") else "") else panic("the trial can be read")
-  expect saved != planned_example()
-  expect is_asked == (unseen(saved, edited) != unseen(planned_example(), edited))
+  kept = Trial.read(saved(tab)) else panic("the trial can be read")
+  expect kept != planned_example()
+  expect is_asked == (unseen(kept, edited) != unseen(planned_example(), edited))
   tab.click("Undo")
 }
 
 test "a form asks first just when saving it would lose something that it doesn't show" {
   set_time_limit(240s)
-  tab = open_drawing()
-  tab.store(:local, "trial", json.encode(planned_example()))
+  tab = open_example_at("Drawing")
+  replace_trial(tab, planned_example())
   for (field, text) in [
     ("cavities", "3"), ("cavities", "4"), ("cavities", "6"), ("shots", "2"), ("shots", "4"),
     ("process_range", "0.06"), ("process_range", "0.07"), ("planned_shrinkage", "0"),
@@ -182,8 +179,8 @@ test "a form asks first just when saving it would lose something that it doesn't
 }
 
 test "a question names each thing that would be lost, and a no keeps them all" {
-  tab = open_drawing()
-  tab.store(:local, "trial", json.encode(planned_example()))
+  tab = open_example_at("Drawing")
+  replace_trial(tab, planned_example())
   tab.click("Edit the trial")
   tab.type("Cavities", "3")
   tab.type(css("[name=process_range]"), "0.05")

@@ -1,5 +1,6 @@
-import json
-import test_tabs { BrowserTab, css, open_blank_tab }
+import test_tabs { BrowserTab, css }
+import ../helpers/shown { labels }
+import ../helpers/trials { open_trial }
 import ../rules/dimension { Dimension }
 import ../rules/fixtures { measured }
 import ../rules/plan { Plan }
@@ -18,11 +19,8 @@ fn open_widest() -> BrowserTab {
   plan.set_removal(1, [1], 0.02)
   trial.set_plan(plan)
 
-  tab = open_blank_tab()
-  tab.store(:local, "trial", json.encode(trial))
-  tab.visit("/")
-  expect tab.texts(css(".failures .badge"))
-    == ["Fixed by plan", "Pushed out", "Concession", "Unsettled"]
+  tab = open_trial(trial)
+  expect labels(tab) == ["Fixed by plan", "Pushed out", "Concession", "Unsettled"]
   expect tab.is_visible("Average passes") and tab.is_visible("Was passing")
   tab
 }

@@ -1,7 +1,9 @@
 import json
-import test_tabs { BrowserTab, becomes_true, css, open_blank_tab }
+import test_tabs { BrowserTab, becomes_true, css }
 import ../example
-import ../rules/trial { Setup, Trial }
+import ../helpers/shown { saved }
+import ../helpers/trials { open_saved }
+import ../rules/trial { Setup }
 
 with test_tabs
 
@@ -39,9 +41,7 @@ fn saved_as(part: Str) -> Text {
 }
 
 fn ask(step: Step) -> BrowserTab {
-  tab = open_blank_tab()
-  tab.store(:local, "trial", saved_as("Lid"))
-  tab.visit("/")
+  tab = open_saved(saved_as("Lid"))
   tab.click("Drawing")
   begin(tab, step)
   tab
@@ -52,7 +52,7 @@ test "a yes is acted on if the trial is still the one that was asked about" {
   step = each(Step.all)
   tab = ask(step)
   tab.click(step.yes)
-  expect tab.stored(:local, "trial") != some(saved_as("Lid"))
+  expect saved(tab) != saved_as("Lid")
 }
 
 test "no yes touches a trial that another tab saved while the question was open" {
@@ -62,6 +62,6 @@ test "no yes touches a trial that another tab saved while the question was open"
   tab.store(:local, "trial", saved_as("Base"))
   expect becomes_true(5s, () => tab.texts(css("h1")) == ["Base"])
   tab.click(step.yes)
-  expect tab.stored(:local, "trial") == some(saved_as("Base"))
+  expect saved(tab) == saved_as("Base")
   expect tab.is_visible("The trial changed while that question was open, so nothing was done.")
 }

@@ -1,5 +1,6 @@
-import json
 import test_tabs { css, open_tab }
+import ../helpers/steps { change_steel, paste_over, replace_trial }
+import ../helpers/trials { open_example_at, trial_of }
 import ../rules/dimension { Dimension, Link }
 import ../rules/fixtures { measured, with_steel }
 import ../rules/plan { Plan, ProcessChange, Removal }
@@ -92,11 +93,11 @@ test "each Fixed by plan label shows whole, on screen and on paper" {
   tab = open_tab("/")
   tab.click("Suggest a plan")
   tab.click("Toolroom sheet")
-  labels = css(".failures td", text: "Fixed by plan")
+  fixed = css(".failures td", text: "Fixed by plan")
   for (width, is_printing) in [(1366, false), (718, true)] {
     tab.resize(width, 3000)
     tab.set_printing(is_printing)
-    expect tab.count(labels) == 28 and not tab.overflows_horizontally(labels)
+    expect tab.count(fixed) == 28 and not tab.overflows_horizontally(fixed)
     expect not tab.overflows_horizontally(css(".failures"))
   }
 }
@@ -118,8 +119,7 @@ test "a finished size takes in the work that reaches it through a link" {
 test "the sheet warns of a cut by hand that would leave no steel" {
   tab = open_tab("/")
   tab.click("Work on Latch slot")
-  tab.type("Steel size change for Cavity 1", "-7")
-  tab.press("enter")
+  change_steel(tab, "Cavity 1", "-7")
   tab.click("Toolroom sheet")
   expect tab.texts(css(".job tbody tr:has(b)")) == ["1 6.066 -0.934 6.029 -0.928"]
   expect tab.texts(css(".unsettled li"))
@@ -127,16 +127,13 @@ test "the sheet warns of a cut by hand that would leave no steel" {
 }
 
 test "the sheet warns when a later measurement leaves no room for the planned packing" {
-  tab = open_tab("/")
-  tab.click("Drawing")
+  tab = open_example_at("Drawing")
   tab.click("Edit the trial")
   tab.type(css("[name=process_range]"), "1")
   tab.click("Save")
   tab.click("Corrections")
   tab.type("Process", "60")
-  tab.click("Measurements")
-  tab.click(css("td", text: "86.432"))
-  tab.paste(css(".readings table"), "86.2\n86.2\n86.2\n86.2")
+  paste_over(tab, "86.432", [["86.2"], ["86.2"], ["86.2"], ["86.2"]])
   tab.click("Toolroom sheet")
   expect tab.texts(css("#process")) == ["Pack harder, to take the shrinkage from 0.50% to -0.10%."]
   expect tab.texts(css(".unsettled li"))[0]
@@ -145,23 +142,20 @@ test "the sheet warns when a later measurement leaves no room for the planned pa
 
 // A pin with 1 mm of steel, and a wall with 0.4 that takes half of its work. Both shrank by 0.5%.
 fn pin_and_wall(plan: Plan) -> Trial {
-  var trial = Trial(Setup { cavities: 1, process_range: 1 })
-  trial.define(with_steel(measured(1, :hole, 0.5, 1.4, [[0.995]]), [1]))
+  pin = with_steel(measured(1, :hole, 0.5, 1.4, [[0.995]]), [1])
   wall = with_steel(measured(2, :outer, 0.001, 0.8, [[0.398]]), [0.4])
-  trial.define(Dimension { ..wall, links: [Link { source: 1, share: 50 }] })
-  trial.set_plan(plan)
-  trial
+  linked = Dimension { ..wall, links: [Link { source: 1, share: 50 }] }
+  trial_of(Setup { cavities: 1, process_range: 1 }, [pin, linked], plan: plan)
 }
 
 test "the sheet warns just when a steel size would come to nothing, or the shrinkage to less" {
   set_time_limit(120s)
-  tab = open_tab("/")
-  tab.click("Toolroom sheet")
+  tab = open_example_at("Toolroom sheet")
   for removal in [-10_000, -800, -798, 0, 999, 1000, 10_000] {
     for process in [-100, -51, -50, 0, 100] {
       var plan = Plan { process: ProcessChange(Percent.units(process)) }
       plan.set_removal(1, [1], Removal(Mm.units(removal)))
-      tab.store(:local, "trial", json.encode(pin_and_wall(plan)))
+      replace_trial(tab, pin_and_wall(plan))
       said = tab.texts(css(".unsettled li"))
       expect said.any(it => it.starts_with("Size 1 would have a steel size")) == (removal >= 1000)
       expect said.any(it => it.starts_with("Size 2 would have a steel size")) == (removal <= -800)

@@ -1,12 +1,8 @@
-import json
-import test_tabs { BrowserTab, css, open_tab }
+import test_tabs { css, open_tab }
+import ../helpers/shown { grid_rows }
+import ../helpers/steps { cell_at, choose_file, go_to_next_trial, paste }
 
 with test_tabs
-
-fn open_text(tab: BrowserTab, text: Str) {
-  tab.add_file("trial.json", "application/json", text.bytes)
-  tab.type(css("input[type=file]"), "trial.json")
-}
 
 test "a new mold goes from an empty drawing to the toolroom's sheet" {
   set_time_limit(120s)
@@ -29,8 +25,8 @@ test "a new mold goes from an empty drawing to the toolroom's sheet" {
   tab.click("Save")
 
   tab.click("Measurements")
-  tab.click(css(".readings tr:not(:has(.repeated)) td:nth-child(3)"))
-  tab.paste(css(".readings table"), "10.2\t10.09\t10.11\n10.2\t10.1\t10.1")
+  tab.click(cell_at(0))
+  paste(tab, [["10.2", "10.09", "10.11"], ["10.2", "10.1", "10.1"]])
   tab.click("Corrections")
   expect tab.texts(css("#shrinkage dd"))[0] == "0.98%"
   tab.click("Suggest a plan")
@@ -42,11 +38,9 @@ test "a new mold goes from an empty drawing to the toolroom's sheet" {
 test "the next trial starts from the finished steel, with no samples" {
   tab = open_tab("/")
   tab.click("Suggest a plan")
-  tab.click("Trial")
-  tab.click("Start this mold’s next trial")
-  tab.click("Start")
+  go_to_next_trial(tab)
   expect tab.texts(css("#count")) == ["0 samples, 0 out of limits"]
-  expect tab.texts(css(".readings tbody tr:has(span)"))[0] == "Outer width 1 42.230 41.950 – 42.050"
+  expect grid_rows(tab)[0] == "Outer width 1 42.230 41.950 – 42.050"
   tab.click("Corrections")
   expect tab.texts(css(".dimensions .badge")) == List.filled(8, "Not measured")
   expect tab.texts(css("#shrinkage dd")) == ["No estimate", "using the planned 0.50%"]
@@ -60,7 +54,7 @@ test "a saved file opens with its plan, and someone's own trial is only replaced
   [file] = tab.downloads() else panic("one file was saved")
   expect file.name == "DG-2417 T1.json"
   tab.click("Clear the plan")
-  open_text(tab, file.text().replace("Sensor cover", "Lid"))
+  choose_file(tab, file.text().replace("Sensor cover", "Lid"))
   expect tab.texts(css("h1")) == ["Lid"] and tab.texts(css("#steel-work dd"))[0] == "2 cuts, 1 weld"
 
   tab.click("Trial")
@@ -72,7 +66,7 @@ test "a saved file opens with its plan, and someone's own trial is only replaced
 
 test "a damaged file changes nothing" {
   tab = open_tab("/")
-  open_text(tab, json.encode(example.sensor_cover()).replace(`"cavities":4`, `"cavities":2`))
+  choose_file(tab, json.encode(example.sensor_cover()).replace(`"cavities":4`, `"cavities":2`))
   expect tab.is_visible("That isn’t a trial that was saved from this page.")
   expect tab.is_disabled("Undo")
 }

@@ -1,14 +1,15 @@
 import test_tabs { BrowserTab, css, open_tab }
+import ../helpers/shown { cards, saved, standing }
+import ../helpers/steps { paste_over }
+import ../helpers/trials { open_example_at }
 import ../rules/plan { Plan }
 import ../rules/trial { Trial }
 
 with test_tabs
 
-fn ways(tab: BrowserTab) -> List<Text> { tab.texts(css(".ways li > :not(button)")) }
-
 test "a suggested cut settles its dimension, and the linked wall still passes" {
   tab = open_tab("/")
-  expect ways(tab) == [
+  expect cards(tab) == [
     "Cut 0.110",
     "Cavity side walls, in all cavities.",
     "Ask for a concession",
@@ -18,7 +19,7 @@ test "a suggested cut settles its dimension, and the linked wall still passes" {
   ]
   tab.click(css(".best"))
   expect tab.texts(css(".dimensions .badge"))[..3] == ["Fixed by plan", "Passes", "Passes"]
-  expect ways(tab).is_empty()
+  expect cards(tab).is_empty()
     and tab.is_visible("With this plan, every sample is within its limits.")
   tab.click("Take back the steel work")
   expect tab.is_disabled("Clear the plan")
@@ -27,7 +28,7 @@ test "a suggested cut settles its dimension, and the linked wall still passes" {
 test "a cut that would push the floor out isn't offered, and a concession is" {
   tab = open_tab("/")
   tab.click("Work on Height")
-  expect ways(tab)[..4] == [
+  expect cards(tab)[..4] == [
     "Ask for a concession",
     "The customer would have to accept 11.927 – 12.050 in all cavities.",
     "No cut",
@@ -35,26 +36,26 @@ test "a cut that would push the floor out isn't offered, and a concession is" {
   ]
   expect tab.count(css(".ways button")) == 1
   tab.click(css(".best"))
-  expect tab.texts(css("#after-the-plan dd")) == ["28", "and 12 under concession"]
+  expect standing(tab) == ["28", "and 12 under concession"]
   tab.click("Withdraw the concession")
-  expect tab.texts(css("#after-the-plan dd"))[0] == "40"
+  expect standing(tab)[0] == "40"
 }
 
 test "a critical hole that's too small can only be welded" {
   tab = open_tab("/")
   tab.click("Work on Latch slot")
-  expect ways(tab)[..2]
+  expect cards(tab)[..2]
     == ["Weld 0.070", "Latch core, in cavity 3. Adding steel is slow and costly."]
-  expect ways(tab)[4..] == ["No concession", "This dimension is critical."]
+  expect cards(tab)[4..] == ["No concession", "This dimension is critical."]
 }
 
 test "an overcut is answered with a smaller cut, and not with a weld" {
   tab = open_tab("/")
   tab.type("Drag All cavities", "200")
-  expect ways(tab)[0] == "Cut 0.110"
+  expect cards(tab)[0] == "Cut 0.110"
   tab.click("Work on Inner width")
   tab.type("Drag Cavity 1", "-100")
-  expect ways(tab)[0] == "Leave the steel alone"
+  expect cards(tab)[0] == "Leave the steel alone"
 }
 
 test "the process moves every dimension, and the suggestion sets its slider" {
@@ -76,14 +77,14 @@ test "a suggested plan settles the example, and its failing samples are still co
     "Fixed by plan",
   ]
   expect tab.texts(css("#at-the-trial dd"))[0] == "40 of 96"
-  expect tab.texts(css("#after-the-plan dd")) == ["0", "and 12 under concession"]
+  expect standing(tab) == ["0", "and 12 under concession"]
   expect tab.texts(css(".failures tr")).has("Outer width 1 1 41.884 −0.066 41.993 Fixed by plan")
   expect tab.is_visible("See the sheet") and tab.count(css(".toast")) == 0
   tab.click("Clear the plan")
-  expect tab.texts(css("#after-the-plan dd"))[0] == "40"
+  expect standing(tab)[0] == "40"
 }
 
-fn saved_plan(tab: BrowserTab) -> Plan? { Trial.read(try tab.stored(:local, "trial"))?.plan }
+fn saved_plan(tab: BrowserTab) -> Plan? { Trial.read(saved(tab))?.plan }
 
 test "the browser keeps just the fix on the card, and then just the rest of the suggested plan" {
   tab = open_tab("/")
@@ -101,8 +102,7 @@ test "the browser keeps just the fix on the card, and then just the rest of the 
 }
 
 test "a miss that has no safe fix is left on the list, and the page says so" {
-  tab = open_tab("/")
-  tab.click("Drawing")
+  tab = open_example_at("Drawing")
   tab.click("Edit Height")
   tab.click("Critical, so no concession")
   tab.click("Save")
@@ -114,10 +114,7 @@ test "a miss that has no safe fix is left on the list, and the page says so" {
 
 test "a double click takes one way, and not the next that moves into its place" {
   tab = open_tab("/")
-  tab.click("Measurements")
-  tab.click(css("td", text: "41.884 out of limits"))
-  tab.paste(css(".readings table"), "41.85\t41.85\t41.85")
-  tab.click("Corrections")
+  paste_over(tab, "41.884 out of limits", [["41.85", "41.85", "41.85"]])
   expect tab.texts(css(".ways b"))[..2] == ["Cut 0.110", "Cut 0.150"]
   tab.double_click(css(".best"))
   expect tab.texts(css("#steel-work dd"))[0] == "1 cut, 0 welds"
