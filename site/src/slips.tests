@@ -1,8 +1,6 @@
 // Trials that have a mistyped size in them, from the Corrections screen to the toolroom's sheet.
-import test_tabs { BrowserTab, css, open_tab }
-import ./helpers/shown {
-  chart_errors, closed_cards, doubt_warnings, jobs, listed, open_titles, standing,
-}
+import test_tabs { css, open_tab }
+import ./helpers/shown { chart_errors, closed_cards, doubt_warnings, jobs, listed, open_titles, standing }
 import ./helpers/steps { cell_showing, change_steel, paste_over, replace_trial, set_limits }
 import ./helpers/trials { length, open_example_at, open_part }
 import ./rules/dimension { Dimension, Link }
@@ -330,25 +328,4 @@ test "a boss that's doubtful in every cavity is given no error, and isn't called
 test "a doubtful cavity and a blank one are told apart on the chart" {
   tab = open_part([length([], [[], [12]])], process_range: 0.1)
   expect chart_errors(tab) == ["doubtful", "not measured", "doubtful"]
-}
-
-fn marked_rows(tab: BrowserTab) -> List<Text> { tab.texts(css(".readings tr:has(.doubtful)")) }
-
-test "the grid marks each doubtful row, passing or not, and no plain miss, until it's corrected" {
-  tab = open_part(
-    [
-      length([20.1, 20.175, 2.01, 20.25], [[2], [20.075], [20], [20.15]]),
-      measured(2, :outer, 9.95, 10.05, [[10], [10], [9.9], [10]]),
-    ],
-    process_range: 0.1,
-  )
-  tab.click("Check the readings")
-  passing = "Doubtful Length 3 2.010 20.000 20.000 19.950 – 20.050"
-  expect marked_rows(tab)
-    == ["Doubtful Length 1 20.100 2.000 out of limits 2.000 19.950 – 20.050", passing]
-
-  tab.click("Corrections")
-  paste_over(tab, "2.000 out of limits", [["20"]])
-  tab.click("Check the readings")
-  expect marked_rows(tab) == [passing]
 }

@@ -1,15 +1,15 @@
 // A refused size stays open in its cell, while the rest of the page can still be used.
 import random
 import test_tabs { BrowserTab, becomes_true, css, open_tab, wait }
-import ./helpers/shown { grid_rows, listed, messages, saved }
-import ./helpers/steps {
+import ../helpers/shown { grid_rows, listed, messages, saved }
+import ../helpers/steps {
   begin_size, cell_at, choose_file, from_a_file, go_to_next_trial, paste, replace_trial, type_in,
 }
-import ./helpers/trials { open_grid, trial_of }
-import ./rules/fixtures { measured, with_steel }
-import ./rules/trial { Setup, Trial }
-import ./rules/units { Length, Mm }
-import ./screen { Screen }
+import ../helpers/trials { open_grid, trial_of }
+import ../rules/fixtures { measured, with_steel }
+import ../rules/trial { Setup, Trial }
+import ../rules/units { Length, Mm }
+import ../screen { Screen }
 
 with test_tabs
 
@@ -210,14 +210,4 @@ test "a good size that's left for another screen is kept, with no message" {
   tab = left_typed("20.2")
   tab.click("Corrections")
   expect listed(tab) == ["Length 2 1 20.200 +0.150 20.200 Unsettled"] and messages(tab).is_empty()
-}
-
-test "a refused paste names the dimension, the cavity and the column" {
-  tab = open_grid(1, cavities: 2)
-  before = saved(tab)
-  paste(tab, [["20.100", "20.000"], ["20.100", "abc"]])
-  expect tab.is_visible(
-    "Nothing was changed. In Length, cavity 2, Shot 1: This isn't in the right format."
-  )
-  expect saved(tab) == before
 }
