@@ -1,6 +1,8 @@
 // Trials that have a mistyped size in them, from the Corrections screen to the toolroom's sheet.
 import test_tabs { css, open_tab }
-import ./helpers/shown { chart_errors, closed_cards, doubt_warnings, jobs, listed, open_titles, standing }
+import ./helpers/shown {
+  chart_errors, closed_cards, doubt_warnings, jobs, listed, open_titles, standing,
+}
 import ./helpers/steps { cell_showing, change_steel, paste_over, replace_trial, set_limits }
 import ./helpers/trials { length, open_example_at, open_part }
 import ./rules/dimension { Dimension, Link }

@@ -60,3 +60,6 @@ pub fn on_sheet(tab: BrowserTab, selector: Str) -> List<Text> {
 
 // Each job's heading, and then its rows: the cavity, the steel now and finished, and the part.
 pub fn jobs(tab: BrowserTab) -> List<Text> { on_sheet(tab, ".job h3, .job tbody tr:has(b)") }
+
+// Each job's heading, and then each request.
+pub fn plan_on_sheet(tab: BrowserTab) -> List<Text> { on_sheet(tab, ".job h3, #concessions li") }

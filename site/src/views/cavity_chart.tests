@@ -1,6 +1,7 @@
 import test_tabs { css, open_tab }
-import ../helpers/shown { chart_errors, standing }
-import ../helpers/steps { change_steel }
+import ../helpers/shown { cavity_statuses, chart_errors, standing }
+import ../helpers/steps { change_steel, grant_limits }
+import ../helpers/trials { open_part, the_four }
 
 with test_tabs
 
@@ -76,4 +77,14 @@ test "two drags of one slider are two steps to undo" {
 
   tab.click("Undo")
   expect tab.texts(css(".lane .badge")) == ["Cut 0.106"]
+}
+
+test "the chart draws a grant on its own row, and widens to hold it" {
+  tab = open_part([the_four()])
+  grant_limits(tab, "cavity 2", "19.8", "20.1")
+
+  // The chart runs from 19.750 to 20.250.
+  style = tab.attribute(css(".lane:nth-child(4) .grant"), "style") else ""
+  expect style.contains("left: 10%") and style.contains("width: 60%")
+  expect tab.count(css(".grant")) == 1 and cavity_statuses(tab) == ["Granted 19.800 – 20.100"]
 }

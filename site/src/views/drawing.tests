@@ -1,9 +1,9 @@
 import json
 import test_tabs { BrowserTab, becomes_true, css }
 import ../example
-import ../helpers/shown { saved }
-import ../helpers/steps { replace_trial }
-import ../helpers/trials { open_example_at }
+import ../helpers/shown { on_sheet, saved }
+import ../helpers/steps { refuse, replace_trial }
+import ../helpers/trials { open_example_at, open_part, the_four }
 
 with test_tabs
 
@@ -190,4 +190,32 @@ test "a question names each thing that would be lost, and a no keeps them all" {
   )
   tab.press("escape")
   expect tab.value("Cavities") == "3" and tab.is_disabled("Undo")
+}
+
+test "another kind, being critical or one cavity less asks before it drops an answer, and a name doesn't" {
+  set_time_limit(120s)
+  tab = open_part([the_four()])
+  refuse(tab, "all cavities")
+  tab.click("Drawing")
+  tab.click("Edit Length")
+  tab.type("Name", "Span")
+  tab.click("Save")
+  expect on_sheet(tab, "#refusals li") == ["Span, all cavities: has to be within 19.950 – 20.050."]
+
+  tab.click("Drawing")
+  tab.click("Edit Span")
+  tab.type("Kind", "hole")
+  tab.click("Save")
+  expect tab.is_visible("Drop 4 answers?")
+  tab.press("escape")
+  tab.type("Kind", "outer")
+  tab.click("Critical, so no concession")
+  tab.click("Save")
+  expect tab.is_visible("Drop 4 answers?")
+  tab.press("escape")
+  tab.click("Cancel")
+  tab.click("Edit the trial")
+  tab.type("Cavities", "3")
+  tab.click("Save")
+  expect tab.is_visible("Drop 2 measurements and 1 answer?")
 }

@@ -1,6 +1,7 @@
 import test_tabs { css, open_tab }
-import ../helpers/steps { change_steel, paste_over, replace_trial }
-import ../helpers/trials { open_example_at, trial_of }
+import ../helpers/shown { labels, on_sheet, standing }
+import ../helpers/steps { change_steel, grant_limits, paste_over, refuse, replace_trial }
+import ../helpers/trials { length, open_example_at, open_part, trial_of }
 import ../rules/dimension { Dimension, Link }
 import ../rules/fixtures { measured, with_steel }
 import ../rules/plan { Plan, ProcessChange, Removal }
@@ -162,4 +163,32 @@ test "the sheet warns just when a steel size would come to nothing, or the shrin
       expect said.any(it => it.starts_with("No packing")) == (process < -50)
     }
   }
+}
+
+test "the sheet warns of a good sample that's cut out of the drawing, though it's granted" {
+  tab = open_part([length([20.1], [[20]])])
+  grant_limits(tab, "cavity 1", "19.95", "20.2")
+  tab.type("Drag Cavity 1", "100")
+  expect labels(tab) == ["Granted"]
+  expect standing(tab) == ["0", "the plan fails 1 good sample, 1 granted"]
+  expect on_sheet(tab, ".unsettled li")
+    == ["Length has good samples that this plan would push out of limits in cavity 1."]
+}
+
+test "the sheet lists requests, grants and refusals apart, and only what's left as unsettled" {
+  tab = open_part([length(List.filled(5, 20.2), List.filled(5, [20.1]))])
+  grant_limits(tab, "cavity 5", "19.95", "20.1")
+  grant_limits(tab, "cavity 2", "19.95", "20.09")
+  grant_limits(tab, "cavity 1", "19.95", "20.1")
+  refuse(tab, "cavity 3")
+  tab.click("Ask for a concession in cavity 4")
+  tab.click("Toolroom sheet")
+  expect tab.texts(css("#concessions li"))
+    == ["Length, cavity 4: accept 19.950 – 20.100 in place of 19.950 – 20.050."]
+  expect tab.texts(css("#grants li")) == [
+    "Length, cavities 1 and 5: 19.950 – 20.100 is accepted in place of 19.950 – 20.050.",
+    "Length, cavity 2: 19.950 – 20.090 is accepted in place of 19.950 – 20.050.",
+  ]
+  expect tab.texts(css("#refusals li")) == ["Length, cavity 3: has to be within 19.950 – 20.050."]
+  expect tab.texts(css(".unsettled li")) == ["Length is still out of limits in cavities 2 and 3."]
 }

@@ -1,6 +1,7 @@
 import test_tabs { css, open_tab }
-import ../helpers/shown { grid_rows }
+import ../helpers/shown { grid_rows, labels, plan_on_sheet }
 import ../helpers/steps { cell_at, choose_file, go_to_next_trial, paste }
+import ../helpers/trials { open_saved }
 
 with test_tabs
 
@@ -76,4 +77,34 @@ test "damaged storage is reported" {
   tab.store(:local, "trial", "nonsense")
   tab.reload()
   expect tab.has_text(css(".notice"), "couldn’t be read")
+}
+
+// The four with a concession on Length, as the page saved it before requests were by cavity.
+const saved_before = `{"setup":{"mold":"","part":"","material":"","round":1,"cavities":4,"shots":1,`
+  + `"planned_shrinkage":0.50,"process_range":0.00},"dimensions":[{"id":1,"name":"Length",`
+  + `"kind":"outer","limits":{"lower":19.950,"upper":20.050},"steel_name":"Insert 1",`
+  + `"is_critical":false,"links":[],"steel_sizes":[[1,20.100],[2,20.175],[3,20.176],[4,20.250]],`
+  + `"samples":[{"cavity":1,"shot":1,"size":20.000},{"cavity":2,"shot":1,"size":20.075},`
+  + `{"cavity":3,"shot":1,"size":20.076},{"cavity":4,"shot":1,"size":20.150}]}],`
+  + `"plan":{"removals":[],"process":0.00,"concessions":[1]}}`
+
+test "an old concession covers every cavity, in the browser or in a file" {
+  tab = if each(false, true) {
+    open_saved(saved_before)
+  } else {
+    example = open_tab("/")
+    choose_file(example, saved_before)
+    example
+  }
+
+  expect labels(tab) == ["Concession", "Concession", "Concession"]
+  expect plan_on_sheet(tab)
+    == ["Length, cavities 2, 3 and 4: accept 19.950 – 20.150 in place of 19.950 – 20.050."]
+
+  tab.click("Withdraw the request for cavity 4")
+  tab.reload()
+  expect labels(tab) == ["Concession", "Concession", "Unsettled"]
+  expect plan_on_sheet(tab)
+    == ["Length, cavities 2 and 3: accept 19.950 – 20.076 in place of 19.950 – 20.050."]
+  expect tab.is_visible("Withdraw the request for cavity 1")
 }
