@@ -1,7 +1,7 @@
 import test_tabs { css, open_tab }
 import ../helpers/shown { cavity_statuses, chart_errors, standing }
-import ../helpers/steps { change_steel, grant_limits }
-import ../helpers/trials { open_part, the_four }
+import ../helpers/steps { change_steel, grant_limits, set_limits }
+import ../helpers/trials { length, open_part, the_four }
 
 with test_tabs
 
@@ -87,4 +87,31 @@ test "the chart draws a grant on its own row, and widens to hold it" {
   style = tab.attribute(css(".lane:nth-child(4) .grant"), "style") else ""
   expect style.contains("left: 10%") and style.contains("width: 60%")
   expect tab.count(css(".grant")) == 1 and cavity_statuses(tab) == ["Granted 19.800 – 20.100"]
+}
+
+test "a mistyped cavity has no say in the errors, so no sound one is blamed" {
+  tab = open_part([length([20.1, 20.1, 20.1], [[20], [12], [19.9]])], process_range: 0.1)
+  expect tab.texts(css(".findings")) == [
+    "Common error: the typical cavity runs 0.050 under the middle of the limits. Local error: cavities 1 and 3 are 0.100 apart. In cavity 2 the steel and the parts differ by over 10%, so check for a typing slip.",
+  ]
+  expect chart_errors(tab) == ["−0.050 common", "+0.050 local", "doubtful", "−0.050 local"]
+  expect tab.count(css(".lane:not(.all) .dot")) == 3
+  expect not tab.screen().contains("gate") and not tab.screen().contains("cooling")
+}
+
+test "a boss that's doubtful in every cavity is given no error, and isn't called unmeasured" {
+  tab = open_tab("/")
+  set_limits(tab, "Screw boss", "5", "50.8")
+  tab.click("Work on Screw boss")
+  expect chart_errors(tab) == List.filled(5, "doubtful") and tab.count(css(".lane.all .dot")) == 12
+  slips = List.filled_by(4, at => {
+    "In cavity {at + 1} a limit and the parts differ by over 10%, so check for a typing slip."
+  })
+
+  expect tab.texts(css(".findings")) == [slips.join(" ")]
+}
+
+test "a doubtful cavity and a blank one are told apart on the chart" {
+  tab = open_part([length([], [[], [12]])], process_range: 0.1)
+  expect chart_errors(tab) == ["doubtful", "not measured", "doubtful"]
 }

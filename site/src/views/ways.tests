@@ -1,9 +1,12 @@
 import test_tabs { BrowserTab, css, open_tab }
-import ../helpers/shown { cards, saved, standing }
+import ../helpers/shown { cards, jobs, open_titles, saved, standing }
 import ../helpers/steps { paste_over }
-import ../helpers/trials { open_example_at }
+import ../helpers/trials { open_example_at, open_part }
+import ../rules/dimension { Link }
+import ../rules/fixtures { measured, with_steel }
 import ../rules/plan { Plan }
 import ../rules/trial { Trial }
+import ../rules/units { Length }
 
 with test_tabs
 
@@ -130,4 +133,49 @@ test "a press on a card takes nothing if the size that was being typed replaces 
   var plan = Plan {}
   plan.set_removal(1, [1, 2], 0.11)
   expect saved_plan(tab) == some(plan)
+}
+
+// The floor has no steel of its own, and its sample of 1.450 was typed as 0.145.
+fn height_and_mistyped_floor(heights: List<List<Length>>) -> List<Dimension> {
+  height = with_steel(measured(1, :outer, 11.95, 12.05, heights), [12])
+  floors: List<List<Length>> = [[0.145], [1.55]]
+  floor = Dimension {
+    ..with_steel(measured(2, :outer, 1.4, 1.6, floors[..heights.size]), [1.46]),
+    name: "Floor",
+    steel_name: none,
+    links: [Link { source: 1, share: 100 }],
+  }
+
+  [Dimension { ..height, name: "Height" }, floor]
+}
+
+test "a height gets no concession while a mistyped floor holds back its cut" {
+  tab = open_part(height_and_mistyped_floor([[11.9]]), process_range: 0.1)
+  tab.click("Suggest a plan")
+  expect tab.is_disabled("Clear the plan") and standing(tab)[0] == "2"
+  expect open_titles(tab) == ["Ask for a concession"]
+    and tab.texts(css(".ways button")) == ["Try this"]
+
+  paste_over(tab, "0.145 out of limits", [["1.45"]])
+  tab.click("Suggest a plan")
+  tab.click("Toolroom sheet")
+  expect jobs(tab) == ["Cut 0.100 · Insert 1, cavity 1", "1 12.000 12.100 11.900 11.999"]
+  expect tab.count(css("#concessions")) == 0
+}
+
+test "a waiting cavity's request can be taken and stays, but only the other's is suggested" {
+  tab = open_part(height_and_mistyped_floor([[11.93], [12.07]]), process_range: 0.1)
+  expect open_titles(tab) == ["Ask for a concession", "Ask for a concession", "Weld 0.070"]
+  expect tab.texts(css(".ways li:has(.best) small"))
+    == ["The customer would have to accept 11.950 – 12.070 in cavity 2."]
+  tab.click("Suggest a plan")
+  expect tab.texts(css("#steel-work dd"))[0] == "0 cuts, 0 welds" and standing(tab)[0] == "2"
+  expect tab.texts(css(".ways button")) == ["Try this", "Try this"]
+
+  tab.click(
+    "Try: Ask for a concession. The customer would have to accept 11.930 – 12.050 in cavity 1."
+  )
+  tab.click("Suggest the rest")
+  expect tab.is_visible("The customer is asked to accept 11.930 – 12.070 in all cavities.")
+  expect standing(tab)[0] == "1"
 }

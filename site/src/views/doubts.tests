@@ -1,14 +1,12 @@
 // Trials that have a mistyped size in them, from the Corrections screen to the toolroom's sheet.
 import test_tabs { css, open_tab }
-import ./helpers/shown {
-  chart_errors, closed_cards, doubt_warnings, jobs, listed, open_titles, standing,
-}
-import ./helpers/steps { cell_showing, change_steel, paste_over, replace_trial, set_limits }
-import ./helpers/trials { length, open_example_at, open_part }
-import ./rules/dimension { Dimension, Link }
-import ./rules/fixtures { measured, plans, record, with_steel }
-import ./rules/trial { Setup, Trial }
-import ./rules/units { FineLength, Length }
+import ../helpers/shown { closed_cards, doubt_warnings, jobs, listed, open_titles, standing }
+import ../helpers/steps { cell_showing, change_steel, paste_over, replace_trial, set_limits }
+import ../helpers/trials { length, open_example_at, open_part }
+import ../rules/dimension { Dimension, Link }
+import ../rules/fixtures { measured, plans, record, with_steel }
+import ../rules/trial { Setup, Trial }
+import ../rules/units { FineLength }
 
 with test_tabs
 
@@ -55,8 +53,8 @@ test "a mistyped cavity gets no cut unless it's set by hand, and the next one ge
     "Length 2 1 12.000 −7.950 12.000 Unsettled",
     "Length 3 1 19.900 −0.050 19.999 Fixed by plan",
   ]
-  warning = "Length is doubtful in cavity 2: the steel is 20.100, the lower limit is 19.950 and the upper limit is 20.050, but shot 1 is 12.000."
-  expect doubt_warnings(tab) == [warning]
+  due = "Length is doubtful in cavity 2: the steel is 20.100, the lower limit is 19.950 and the upper limit is 20.050, but shot 1 is 12.000."
+  expect doubt_warnings(tab) == [due]
 
   tab.click("Corrections")
   change_steel(tab, "Cavity 2", "0.5")
@@ -65,7 +63,7 @@ test "a mistyped cavity gets no cut unless it's set by hand, and the next one ge
   expect jobs(tab)
     == ["Cut 0.500 · Insert 1, cavity 2", "2 20.100 20.600 12.000 12.496"] + suggested
   tab.set_printing(true)
-  expect doubt_warnings(tab) == [warning]
+  expect doubt_warnings(tab) == [due]
   expect tab.bounding_box(css(".doubts")).y < tab.bounding_box(css("h2", text: "Steel work")).y
 }
 
@@ -231,15 +229,15 @@ test "a hole with mistyped limits is doubtful, with its steel size or without" {
   tab = open_part([hole], process_range: 0.1)
   expect open_titles(tab).is_empty() and tab.texts(css("#shrinkage dd"))[0] == "No estimate"
   tab.click("Toolroom sheet")
-  warning = "Size 1 is doubtful in cavity 1: the lower limit is 0.090 and the upper limit is 0.110, but shot 1 is 0.995."
-  expect doubt_warnings(tab) == [warning]
+  due = "Size 1 is doubtful in cavity 1: the lower limit is 0.090 and the upper limit is 0.110, but shot 1 is 0.995."
+  expect doubt_warnings(tab) == [due]
 
   tab.click("Measurements")
   tab.click(cell_showing("1.000"))
   tab.press("delete")
   expect tab.count(cell_showing("1.000")) == 0
   tab.click("Corrections")
-  expect doubt_warnings(tab) == [warning] and open_titles(tab).is_empty()
+  expect doubt_warnings(tab) == [due] and open_titles(tab).is_empty()
 
   tab.click("Check the limits")
   expect tab.is_visible("Edit Size 1")
@@ -258,76 +256,4 @@ test "the sheet warns of a passing sample that's over 0.500 and over a tenth fro
     "Rib is doubtful in cavity 2: the upper limit is 2.500, but shot 1 is 1.999.",
     "Span is doubtful in cavity 2: the upper limit is 22.000, but shot 1 is 19.999.",
   ]
-}
-
-// The floor has no steel of its own, and its sample of 1.450 was typed as 0.145.
-fn height_and_mistyped_floor(heights: List<List<Length>>) -> List<Dimension> {
-  height = with_steel(measured(1, :outer, 11.95, 12.05, heights), [12])
-  floors: List<List<Length>> = [[0.145], [1.55]]
-  floor = Dimension {
-    ..with_steel(measured(2, :outer, 1.4, 1.6, floors[..heights.size]), [1.46]),
-    name: "Floor",
-    steel_name: none,
-    links: [Link { source: 1, share: 100 }],
-  }
-
-  [Dimension { ..height, name: "Height" }, floor]
-}
-
-test "a height gets no concession while a mistyped floor holds back its cut" {
-  tab = open_part(height_and_mistyped_floor([[11.9]]), process_range: 0.1)
-  tab.click("Suggest a plan")
-  expect tab.is_disabled("Clear the plan") and standing(tab)[0] == "2"
-  expect open_titles(tab) == ["Ask for a concession"]
-    and tab.texts(css(".ways button")) == ["Try this"]
-
-  paste_over(tab, "0.145 out of limits", [["1.45"]])
-  tab.click("Suggest a plan")
-  tab.click("Toolroom sheet")
-  expect jobs(tab) == ["Cut 0.100 · Insert 1, cavity 1", "1 12.000 12.100 11.900 11.999"]
-  expect tab.count(css("#concessions")) == 0
-}
-
-test "a waiting cavity's request can be taken and stays, but only the other's is suggested" {
-  tab = open_part(height_and_mistyped_floor([[11.93], [12.07]]), process_range: 0.1)
-  expect open_titles(tab) == ["Ask for a concession", "Ask for a concession", "Weld 0.070"]
-  expect tab.texts(css(".ways li:has(.best) small"))
-    == ["The customer would have to accept 11.950 – 12.070 in cavity 2."]
-  tab.click("Suggest a plan")
-  expect tab.texts(css("#steel-work dd"))[0] == "0 cuts, 0 welds" and standing(tab)[0] == "2"
-  expect tab.texts(css(".ways button")) == ["Try this", "Try this"]
-
-  tab.click(
-    "Try: Ask for a concession. The customer would have to accept 11.930 – 12.050 in cavity 1."
-  )
-  tab.click("Suggest the rest")
-  expect tab.is_visible("The customer is asked to accept 11.930 – 12.070 in all cavities.")
-  expect standing(tab)[0] == "1"
-}
-
-test "a mistyped cavity has no say in the errors, so no sound one is blamed" {
-  tab = open_part([length([20.1, 20.1, 20.1], [[20], [12], [19.9]])], process_range: 0.1)
-  expect tab.texts(css(".findings")) == [
-    "Common error: the typical cavity runs 0.050 under the middle of the limits. Local error: cavities 1 and 3 are 0.100 apart. In cavity 2 the steel and the parts differ by over 10%, so check for a typing slip.",
-  ]
-  expect chart_errors(tab) == ["−0.050 common", "+0.050 local", "doubtful", "−0.050 local"]
-  expect tab.count(css(".lane:not(.all) .dot")) == 3
-  expect not tab.screen().contains("gate") and not tab.screen().contains("cooling")
-}
-
-test "a boss that's doubtful in every cavity is given no error, and isn't called unmeasured" {
-  tab = open_tab("/")
-  set_limits(tab, "Screw boss", "5", "50.8")
-  tab.click("Work on Screw boss")
-  expect chart_errors(tab) == List.filled(5, "doubtful") and tab.count(css(".lane.all .dot")) == 12
-  slips = List.filled_by(4, at => {
-    "In cavity {at + 1} a limit and the parts differ by over 10%, so check for a typing slip."
-  })
-
-  expect tab.texts(css(".findings")) == [slips.join(" ")]
-}
-
-test "a doubtful cavity and a blank one are told apart on the chart" {
-  tab = open_part([length([], [[], [12]])], process_range: 0.1)
-  expect chart_errors(tab) == ["doubtful", "not measured", "doubtful"]
 }

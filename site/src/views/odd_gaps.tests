@@ -1,12 +1,12 @@
 // Steel sizes that are a little off, from the Corrections screen to the toolroom's sheet.
 import test_tabs { css, open_tab }
-import ./helpers/shown { gap_warnings }
-import ./helpers/steps { paste_over, replace_trial }
-import ./helpers/trials { open_example_at, trial_of }
-import ./rules/dimension { Kind }
-import ./rules/fixtures { measured, plans, with_steel }
-import ./rules/trial { Setup, Trial }
-import ./rules/units { Length, Mm }
+import ../helpers/shown { gap_warnings }
+import ../helpers/steps { paste_over, replace_trial }
+import ../helpers/trials { open_example_at, trial_of }
+import ../rules/dimension { Kind }
+import ../rules/fixtures { measured, plans, with_steel }
+import ../rules/trial { Setup, Trial }
+import ../rules/units { Length, Mm }
 
 with test_tabs
 

@@ -1,12 +1,12 @@
 // A long table draws only the rows in view, so these check that the printout still gets them all.
 import test_tabs { BrowserTab, css }
-import ./helpers/shown { listed }
-import ./helpers/steps { replace_trial }
-import ./helpers/trials { open_example_at }
-import ./rules/fixtures { measured, with_steel }
-import ./rules/plan { Plan }
-import ./rules/trial { Setup, Trial }
-import ./rules/units { Length }
+import ../helpers/shown { listed }
+import ../helpers/steps { replace_trial }
+import ../helpers/trials { open_example_at }
+import ../rules/fixtures { measured, with_steel }
+import ../rules/plan { Plan }
+import ../rules/trial { Setup, Trial }
+import ../rules/units { Length }
 
 with test_tabs
 
