@@ -138,3 +138,14 @@ test "a grant lasts into the next trial and through a file, until the limits are
   other.click("Undo")
   expect listed(other) == due
 }
+
+test "an answer for no cavity isn't saved, and the request stays" {
+  tab = open_part([length([20.175], [[20.075]])])
+  tab.click("Ask for a concession in cavity 1")
+  tab.click("Record the answer")
+  tab.click("Remove: Cavity 1")
+  tab.click("Save")
+  expect tab.count(css("dialog form")) == 1 and tab.is_visible("Choose at least one cavity.")
+  tab.click("Cancel")
+  expect labels(tab) == ["Concession"]
+}

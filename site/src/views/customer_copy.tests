@@ -95,3 +95,11 @@ test "a printout has each of 640 covered samples" {
   tab.set_printing(true)
   expect covered(tab) == List.filled_by(640, at => "{at % 320 / 5 + 1} {at % 5 + 1} 9.900 9.900")
 }
+
+test "Chinese headings that are chosen on the sheet outlast a reload, and apply here too" {
+  tab = open_example_at("Toolroom sheet")
+  tab.click("Add Chinese headings")
+  tab.reload()
+  tab.click("Customer’s copy")
+  expect tab.texts(css("h1")) == ["Request for concession 特采申请单"]
+}

@@ -1,7 +1,7 @@
 import test_tabs { css, open_tab }
 import ../helpers/shown { labels, on_sheet, standing }
 import ../helpers/steps { change_steel, grant_limits, paste_over, refuse, replace_trial }
-import ../helpers/trials { length, open_example_at, open_part, trial_of }
+import ../helpers/trials { length, open_example_at, open_part, open_trial, trial_of }
 import ../rules/dimension { Dimension, Link }
 import ../rules/fixtures { measured, with_steel }
 import ../rules/plan { Plan, ProcessChange, Removal }
@@ -191,4 +191,16 @@ test "the sheet lists requests, grants and refusals apart, and only what's left 
   ]
   expect tab.texts(css("#refusals li")) == ["Length, cavity 3: has to be within 19.950 – 20.050."]
   expect tab.texts(css(".unsettled li")) == ["Length is still out of limits in cavities 2 and 3."]
+}
+
+test "the sheet says which steel sizes and which cavities haven't been measured" {
+  setup = Setup { cavities: 2, shots: 1, process_range: 0 }
+  tab = open_trial(trial_of(setup, [length([], [[19.9], []])]))
+  tab.click("Suggest a plan")
+  tab.click("Toolroom sheet")
+  expect tab.texts(css(".job h3")) == ["Cut 0.100 · Insert 1, cavity 1"]
+  expect tab.texts(css(".job tbody tr[aria-rowindex] td"))
+    == ["1", "not measured", "not measured", "19.900", "20.000"]
+  expect tab.texts(css(".title-block dd")).last() == some("planned 0.50%")
+  expect tab.texts(css(".unsettled li")) == ["Length hasn’t been measured in cavity 2."]
 }

@@ -1,7 +1,9 @@
 import test_tabs { css, open_tab }
 import ../helpers/shown { grid_rows, labels, plan_on_sheet }
-import ../helpers/steps { cell_at, choose_file, go_to_next_trial, paste }
-import ../helpers/trials { open_saved }
+import ../helpers/steps { cell_at, change_steel, choose_file, go_to_next_trial, paste }
+import ../helpers/trials { open_saved, open_trial, trial_of }
+import ../rules/dimension { Dimension }
+import ../rules/fixtures { measured, with_steel }
 
 with test_tabs
 
@@ -107,4 +109,16 @@ test "an old concession covers every cavity, in the browser or in a file" {
   expect plan_on_sheet(tab)
     == ["Length, cavities 2 and 3: accept 19.950 – 20.076 in place of 19.950 – 20.050."]
   expect tab.is_visible("Withdraw the request for cavity 1")
+}
+
+test "the trial after T99 is still T99, and steel that was cut to nothing starts blank" {
+  bore = with_steel(measured(1, :hole, 0.95, 1.05, [[1], [1]]), [1.005, 1.005])
+  setup = Setup { round: 99, cavities: 2, shots: 1, process_range: 0 }
+  tab = open_trial(trial_of(setup, [Dimension { ..bore, name: "Bore" }]))
+  change_steel(tab, "Cavity 1", "-1.005")
+  change_steel(tab, "Cavity 2", "-1.004")
+  go_to_next_trial(tab)
+  expect grid_rows(tab) == ["Bore 1 0.950 – 1.050", "Bore 2 0.001 0.950 – 1.050"]
+  tab.click("Corrections")
+  expect tab.is_visible("Trial T99 · 2 cavities × 1 shot")
 }

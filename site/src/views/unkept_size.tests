@@ -211,3 +211,15 @@ test "a good size that's left for another screen is kept, with no message" {
   tab.click("Corrections")
   expect listed(tab) == ["Length 2 1 20.200 +0.150 20.200 Unsettled"] and messages(tab).is_empty()
 }
+
+test "an open cell shows the digits that were kept, and nothing is said if it's left as it was" {
+  tab = open_grid(1)
+  paste(tab, [["20.1004", "20.0504"]])
+  tab.double_click(cell_at(0))
+  expect tab.value(css(".readings input")) == "20.100"
+  tab.double_click(cell_at(1))
+  expect tab.value(css(".readings input")) == "20.050400"
+  tab.click("Corrections")
+  expect messages(tab).is_empty()
+  expect listed(tab) == ["Length 1 1 20.051 +0.001 20.051 Unsettled"]
+}

@@ -1,7 +1,9 @@
 import test_tabs { BrowserTab, css, open_tab }
-import ../helpers/shown { cards, jobs, open_titles, saved, standing }
-import ../helpers/steps { paste_over }
-import ../helpers/trials { open_example_at, open_part }
+import ../helpers/shown {
+  cards, closed_cards, jobs, listed, open_cards, open_titles, saved, standing,
+}
+import ../helpers/steps { paste_over, refuse }
+import ../helpers/trials { length, open_example_at, open_part }
 import ../rules/dimension { Link }
 import ../rules/fixtures { measured, with_steel }
 import ../rules/plan { Plan }
@@ -178,4 +180,39 @@ test "a waiting cavity's request can be taken and stays, but only the other's is
   tab.click("Suggest the rest")
   expect tab.is_visible("The customer is asked to accept 11.930 – 12.070 in all cavities.")
   expect standing(tab)[0] == "1"
+}
+
+test "packing by hand that pushes a good sample out is answered by leaving the process alone" {
+  long = with_steel(measured(1, :outer, 99.95, 100.05, [[100]]), [100.5])
+  tab = open_part([Dimension { ..long, name: "Length" }], process_range: 0.1)
+  tab.type("Process", "10")
+  expect listed(tab) == ["Length 1 1 100.000 0.000 Was passing 100.100 Pushed out"]
+  expect tab.texts(css(".ways li:has(.best) > :not(button)"))
+    == ["Leave the process alone", "It passes at the trial’s own settings."]
+  tab.click(css(".best"))
+  expect saved_plan(tab) == some(Plan {}) and tab.is_visible("Every sample is within its limits.")
+}
+
+test "no steel size fits shots that vary too much, or a miss that's too large" {
+  scattered = open_part([length([20.1], [[19.94, 20.06]])])
+  expect closed_cards(scattered)[..2]
+    == ["No steel size fits", "The shots from cavity 1 vary too much. Steady the process first."]
+
+  far = with_steel(measured(1, :outer, 199.9, 200.1, [[189]]), [189.95])
+  expect closed_cards(open_part([Dimension { ..far, name: "Length" }]))[..2]
+    == ["No steel size fits", "The miss in cavity 1 is too large to correct. Check the numbers."]
+}
+
+test "every card is closed for a refused dimension that has no steel and no link" {
+  tab = open_part([Dimension { ..length([20.175], [[20.075]]), steel_name: none }])
+  refuse(tab, "cavity 1")
+  expect open_cards(tab).is_empty()
+  expect closed_cards(tab) == [
+    "No steel to work on",
+    "Give it steel of its own, or a link, on the drawing.",
+    "No process change",
+    "Nothing within ±0.00% of shrinkage brings every sample in.",
+    "No concession",
+    "The customer has answered for cavity 1. Clear the answer to ask again.",
+  ]
 }
