@@ -28,7 +28,7 @@ fn title(fix: Fix) -> Text {
       none => "Leave the steel alone"
     }
     :process(change) => if change == 0 { "Leave the process alone" } else { "Change the process" }
-    :concession(_) => "Ask for a concession"
+    :request(_) => "Ask for a concession"
   }
 }
 
@@ -40,7 +40,7 @@ fn detail(fix: Fix, target: Dimension, trial: Trial, forecast: Forecast, is_shor
     :process(change) if change == 0 => "It passes at the trial’s own settings."
     :process(change) =>
       "{words.packing(change)}, for a shrinkage of {forecast.shrinkage + change}%."
-    :concession(request) => {
+    :request(request) => {
       (lower, upper) = forecast.limits_needed(target, request.cavities)
       "The customer would have to accept {lower} – {upper} in {words.cavities(request.cavities, trial.setup)}."
     }

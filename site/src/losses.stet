@@ -39,7 +39,7 @@ pub fn losses(before: Trial, after: Trial) -> List<Loss> {
     })
   }
 
-  requests = before.plan.concessions.size - after.plan.concessions.size
+  requests = before.plan.requests.size - after.plan.requests.size
   if requests > 0 {
     found.push(Loss {
       what: requests.with_noun("request", "requests"),

@@ -25,7 +25,7 @@ pub live failures = review.failures(@dimensions, @forecast)
 pub live tally = review.tally(@dimensions, @failures)
 pub live doubts = doubt.doubts(@dimensions)
 pub live odd_gaps = gap.odd_gaps(@dimensions)
-pub live requested = @dimensions.filter(it => not @forecast.conceded(it).is_empty())
+pub live covered_dimensions = @dimensions.filter(it => not @forecast.covered_misses(it).is_empty())
 pub live jobs = jobs_in(@trial.plan, @dimensions, @setup.cavity_numbers())
 
 pub live is_example = @setup == @first_trial.setup and @dimensions == @first_trial.dimensions

@@ -1,16 +1,16 @@
 // What the page suggests: the ways to settle one dimension, and a plan for the whole part.
 import ./dimension { Dimension, distinct_cavities }
 import ./doubt {
-  avoids_doubts, is_doubtful, is_premature, keeps_doubtful_concessions, keeps_doubtful_work,
-  keeps_waiting_concessions,
+  avoids_doubts, is_doubtful, is_premature, keeps_doubtful_requests, keeps_doubtful_work,
+  keeps_waiting_requests,
 }
 import ./fix { Advice, Fix, Obstacle, Request, SteelWork, applied }
 import ./forecast { Forecast }
 import ./plan { Plan, ProcessChange }
 import ./requests
 import ./safety {
-  asks_nothing_answered, concedes_nothing_critical, is_harmless, keeps_passing,
-  keeps_steel_sizes_real, keeps_unmeasured_work,
+  is_harmless, keeps_passing, keeps_steel_sizes_real, keeps_unmeasured_work,
+  requests_nothing_answered, requests_nothing_critical,
 }
 import ./steel_search
 import ./units { Percent }
@@ -19,16 +19,16 @@ import ./units { Percent }
 pub type ProcessRange = Percent where 0 <= it <= 1, "must be from 0 to 1"
 
 // From the cheapest to the last resort.
-pub type Cost = free | cut | small_concession | weld | large_concession
+pub type Cost = free | cut | small_request | weld | large_request
 
 pub fn cost_of(fix: Fix, forecast: Forecast, target: Dimension) -> Cost {
   match fix {
     :steel(work) if work.removal > 0 => :cut
     :steel(work) if work.removal < 0 => :weld
     :steel(_) | :process(_) => :free
-    :concession(request) => {
+    :request(request) => {
       is_large = requests.large_cavities(forecast, target).any(it => request.cavities.has(it))
-      if is_large { :large_concession } else { :small_concession }
+      if is_large { :large_request } else { :small_request }
     }
   }
 }
@@ -42,7 +42,7 @@ pub fn packing_room(forecast: Forecast, range: ProcessRange) -> Percent {
 // are no others.
 fn process_cavities(forecast: Forecast, target: Dimension) -> List<Int> {
   unsettled = forecast.unsettled_cavities(target)
-  if unsettled.is_empty() { forecast.conceded_cavities(target) } else { unsettled }
+  if unsettled.is_empty() { forecast.covered_cavities(target) } else { unsettled }
 }
 
 // The cavities that a fix is for, and that it leaves outside the drawing's limits. An open way does
@@ -51,7 +51,7 @@ pub fn left_to_grants(fix: Fix, forecast: Forecast, target: Dimension) -> List<I
   cavities: List<Int> = match fix {
     :steel(work) => work.cavities
     :process(_) => process_cavities(forecast, target)
-    :concession(_) => []
+    :request(_) => []
   }
 
   distinct_cavities(applied(forecast, fix).misses(target)).filter(it => cavities.has(it))
@@ -90,8 +90,8 @@ fn proposals(
   target: Dimension,
   range: ProcessRange,
 ) -> List<Advice> {
-  (unsettled, conceded) = (forecast.unsettled_cavities(target), forecast.conceded_cavities(target))
-  if unsettled.is_empty() and conceded.is_empty() { return [] }
+  (unsettled, covered) = (forecast.unsettled_cavities(target), forecast.covered_cavities(target))
+  if unsettled.is_empty() and covered.is_empty() { return [] }
 
   // Its own steel comes first, wherever the drawing lists it.
   sources =
@@ -100,7 +100,7 @@ fn proposals(
   // Work in a requested cavity is offered by itself, since it's never the suggestion.
   var found = sources.sorted_by(id => id != target.id).flat_map(source => {
     steel_search.proposals(dimensions, forecast, target, source, unsettled)
-      + steel_search.proposals(dimensions, forecast, target, source, conceded)
+      + steel_search.proposals(dimensions, forecast, target, source, covered)
   })
 
   if found.is_empty() { found.push(:closed(:no_steel)) }
@@ -111,10 +111,10 @@ fn proposals(
 // What has to hold of a change of plan, wherever it takes the samples.
 spec fn is_sound_change(dimensions: [Dimension], before: Plan, after: Plan) -> Bool {
   keeps_doubtful_work(dimensions, before, after)
-    and keeps_doubtful_concessions(dimensions, before, after)
+    and keeps_doubtful_requests(dimensions, before, after)
     and keeps_unmeasured_work(dimensions, before, after)
-    and concedes_nothing_critical(dimensions, before, after)
-    and asks_nothing_answered(dimensions, before, after)
+    and requests_nothing_critical(dimensions, before, after)
+    and requests_nothing_answered(dimensions, before, after)
     and keeps_steel_sizes_real(dimensions, before, after)
 }
 
@@ -172,7 +172,7 @@ spec fn is_modest(dimensions: [Dimension], work: SteelWork, after: Forecast) -> 
   }
 }
 
-spec fn may_be_asked(dimensions: [Dimension], request: Request) -> Bool {
+spec fn may_be_requested(dimensions: [Dimension], request: Request) -> Bool {
   every it in dimensions {
     every cavity in request.cavities {
       if it.id == request.id {
@@ -208,7 +208,7 @@ pub fn ways_to_settle(
   }
 
   claim every advice in result {
-    if advice is :open(:concession(request)) { may_be_asked(dimensions, request) }
+    if advice is :open(:request(request)) { may_be_requested(dimensions, request) }
   }
 
   // So a way that's offered isn't refused when it's taken.
@@ -238,7 +238,7 @@ pub fn suggestion_among(
   }
 
   claim if result is some(at) and ways[at] is :open(:steel(work)) {
-    every cavity in work.cavities { not forecast.is_conceded(target, cavity) }
+    every cavity in work.cavities { not forecast.is_requested(target, cavity) }
   }
 
   unsettled = forecast.unsettled_cavities(target)
@@ -254,22 +254,22 @@ fn needed_part(fix: Fix, unsettled: [Int]) -> Fix? {
   cavities: List<Int> = match fix {
     :steel(work) => work.cavities.filter(it => unsettled.has(it))
     :process(_) => unsettled
-    :concession(request) => request.cavities.filter(it => unsettled.has(it))
+    :request(request) => request.cavities.filter(it => unsettled.has(it))
   }
 
   if cavities.is_empty() { return none }
   match fix {
     :steel(work) => Fix.steel(SteelWork { ..work, cavities })
     :process(_) => fix
-    :concession(request) => Fix.concession(Request { ..request, cavities })
+    :request(request) => Fix.request(Request { ..request, cavities })
   }
 }
 
 // Each request for `target` stays, and no depth is changed in its cavity.
 spec fn leaves_requested_steel(target: Dimension, before: Forecast, after: Forecast) -> Bool {
   every cavity: Int {
-    if before.is_conceded(target, cavity) {
-      after.is_conceded(target, cavity) and every id: Int {
+    if before.is_requested(target, cavity) {
+      after.is_requested(target, cavity) and every id: Int {
         after.plan.removal(id, cavity) == before.plan.removal(id, cavity)
       }
     }
@@ -285,13 +285,13 @@ fn settle(
   budget: Cost,
 ) -> Forecast {
   claim is_safe_change(dimensions, start, result)
-  claim keeps_waiting_concessions(dimensions, start, result)
+  claim keeps_waiting_requests(dimensions, start, result)
   claim leaves_requested_steel(target, start, result)
 
   var forecast = copy start
   for advice in ways_to_settle(dimensions, start, target, range) {
     invariant is_safe_change(dimensions, start, forecast)
-    invariant keeps_waiting_concessions(dimensions, start, forecast)
+    invariant keeps_waiting_requests(dimensions, start, forecast)
     invariant leaves_requested_steel(target, start, forecast)
 
     :open(offered) = advice else continue
@@ -337,7 +337,7 @@ fn without_spare_work(dimensions: [Dimension], start: Forecast, settled: Forecas
   proved require is_safe_change(dimensions, start, settled)
   claim is_safe_change(dimensions, start, result)
   claim keeps_passing(dimensions, settled, result)
-  claim identical(result.plan.concessions, settled.plan.concessions)
+  claim identical(result.plan.requests, settled.plan.requests)
 
   var forecast = copy settled
   loop {
@@ -368,12 +368,12 @@ fn without_spare_work(dimensions: [Dimension], start: Forecast, settled: Forecas
 // links comes after those with fewer, whose work may settle it too.
 pub fn settle_all(dimensions: [Dimension], start: Forecast, range: ProcessRange) -> Forecast {
   claim is_safe_change(dimensions, start, result)
-  claim keeps_waiting_concessions(dimensions, start, result)
+  claim keeps_waiting_requests(dimensions, start, result)
 
   var forecast = copy start
   targets = dimensions.sorted_by(it => it.links.size)
   for budget in Cost.all {
-    invariant keeps_waiting_concessions(dimensions, start, forecast)
+    invariant keeps_waiting_requests(dimensions, start, forecast)
 
     for target in targets {
       forecast = settle(dimensions, forecast, target, range, budget)

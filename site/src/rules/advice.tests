@@ -8,7 +8,7 @@ const untouched = Forecast { shrinkage: 0 }
 
 fn steel(removal: Mm) -> Fix { :steel(SteelWork { source: 1, cavities: [1], removal }) }
 
-test "the ways come from the cheapest, and a near miss is conceded before it's welded" {
+test "the ways come from the cheapest, and a near miss is requested before it's welded" {
   long = measured(1, :outer, 99.9, 100.1, [[100.12]])
   expect ways_to_settle([long], untouched, long, 0.1)
     == [:open(:process(0.06)), :open(request(1, [1])), :open(steel(-0.12))]
@@ -47,7 +47,7 @@ test "two cuts that each fit a shared wall aren't both made in full" {
   wall = Dimension { ..measured(3, :outer, 1.95, 2.05, [[2]]), links, steel_name: none }
   settled = settle_all([outside, inside, wall], untouched, 0)
   expect settled.plan.removal(1, 1) == 0.08 and settled.plan.removal(2, 1) == 0
-  expect settled.is_conceded(inside, 1) and settled.misses(wall).is_empty()
+  expect settled.is_requested(inside, 1) and settled.misses(wall).is_empty()
 }
 
 test "a suggestion doesn't take back or change what was planned for a doubtful dimension" {
@@ -55,8 +55,8 @@ test "a suggestion doesn't take back or change what was planned for a doubtful d
   overcut = applied(untouched, steel(0.5))
   expect settle_all([length], overcut, 0.1) == overcut
 
-  conceded = applied(overcut, request(1, [1]))
-  expect settle_all([length], conceded, 0.1) == conceded
+  requested = applied(overcut, request(1, [1]))
+  expect settle_all([length], requested, 0.1) == requested
 }
 
 test "a mistyped drawing limit doesn't have a core pin cut to nothing" {
@@ -152,7 +152,7 @@ test "a suggested plan settles everything, and fails no good part" (
   dimensions = part(cavities, share)
   settled = settle_all(dimensions, Forecast { shrinkage: 0.6 }, 0.1)
   for it in dimensions {
-    expect settled.misses(it).all(miss => settled.is_conceded(it, miss.cavity))
+    expect settled.misses(it).all(miss => settled.is_requested(it, miss.cavity))
     expect settled.misses(it).all(sample => it.failing_samples().has(sample))
   }
 }
@@ -199,10 +199,10 @@ fn worked(ways: [Advice]) -> List<(Int, Int)> {
 }
 
 // The same for the requests that the open ways would make.
-fn asked(ways: [Advice]) -> List<(Int, Int)> {
+fn requested_places(ways: [Advice]) -> List<(Int, Int)> {
   var places = List<(Int, Int)>()
   for advice in ways {
-    if advice is :open(:concession(wish)) { places.append(wish.cavities.map(it => (wish.id, it))) }
+    if advice is :open(:request(wish)) { places.append(wish.cavities.map(it => (wish.id, it))) }
   }
 
   places.sorted()
@@ -234,7 +234,8 @@ test "a mistyped steel size holds back the steel work that would reach it, and n
     expect worked(ways) == worked(usual).filter(place => not held.has(place))
     expect ways.filter(it => it is :open(:process(_)))
       == usual.filter(it => it is :open(:process(_)))
-    expect asked(ways) == asked(usual).filter(place => place != (slipped_id, slipped_cavity))
+    expect requested_places(ways)
+      == requested_places(usual).filter(place => place != (slipped_id, slipped_cavity))
   }
 }
 
@@ -252,14 +253,14 @@ test "a slip leaves each dimension that it holds back to wait in that cavity, an
     shares_steel = it.id == slipped_id or it.id == 3 or slipped_id == 3
     for miss in settled.misses(it) {
       is_held = shares_steel and miss.cavity == slipped_cavity
-      expect settled.is_conceded(it, miss.cavity) == not is_held
+      expect settled.is_requested(it, miss.cavity) == not is_held
     }
   }
 }
 
 test "a quarter of the tolerance is small and a micron more is large, in any shot of a cavity" {
   length = measured(1, :outer, 19.95, 20.05, [[20], [20.075], [20.06, 20.076], [19.925], [19.924]])
-  expect ways_to_settle([length], untouched, length, 0).filter(it => it is :open(:concession(_)))
+  expect ways_to_settle([length], untouched, length, 0).filter(it => it is :open(:request(_)))
     == [:open(request(1, [2, 4])), :open(request(1, [3, 5]))]
 }
 
@@ -288,7 +289,7 @@ test "a cavity that a linked weld leaves barely out is requested, and not welded
   links = [Link { source: 1, share: 20 }]
   floor = Dimension { ..measured(2, :outer, 1.45, 1.55, [[1.59], [1.58]]), links }
   settled = settle_all([height, floor], untouched, 0)
-  expect settled.plan.concessions == Set.of([(2, 1)])
+  expect settled.plan.requests == Set.of([(2, 1)])
   expect settled.plan.removals.keys().sorted() == [(1, 1), (2, 2)]
 }
 
@@ -373,7 +374,7 @@ test "with answers, each open way settles what it's for, and no answered cavity 
     }
 
     expect settled.unsettled(target).all(it => target.answers.has(it.cavity))
-    expect target.answers.all((cavity, _) => not settled.plan.asks(target.id, cavity))
+    expect target.answers.all((cavity, _) => not settled.plan.has_request(target.id, cavity))
     expect settled.misses(target).all(sample => target.failing_samples().has(sample))
   }
 }

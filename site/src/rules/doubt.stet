@@ -44,10 +44,12 @@ pub spec fn keeps_doubtful_work(dimensions: [Dimension], before: Plan, after: Pl
 }
 
 // Where a dimension is doubtful, a request for it is neither added nor withdrawn.
-pub spec fn keeps_doubtful_concessions(dimensions: [Dimension], before: Plan, after: Plan) -> Bool {
+pub spec fn keeps_doubtful_requests(dimensions: [Dimension], before: Plan, after: Plan) -> Bool {
   every it in dimensions {
     every cavity: Int {
-      if is_doubtful(it, cavity) { after.asks(it.id, cavity) == before.asks(it.id, cavity) }
+      if is_doubtful(it, cavity) {
+        after.has_request(it.id, cavity) == before.has_request(it.id, cavity)
+      }
     }
   }
 }
@@ -59,7 +61,7 @@ pub spec fn avoids_doubts(dimensions: [Dimension], fix: Fix) -> Bool {
       :steel(work) => not it.moves_with(work.source)
         or every cavity in work.cavities { not is_doubtful(it, cavity) }
       :process(_) => true
-      :concession(request) => request.id != it.id
+      :request(request) => request.id != it.id
         or every cavity in request.cavities { not is_doubtful(it, cavity) }
     }
   }
@@ -86,7 +88,7 @@ pub spec fn is_waiting(
 }
 
 // Wherever a dimension is waiting after the change, it has a request just if it had one before.
-pub spec fn keeps_waiting_concessions(
+pub spec fn keeps_waiting_requests(
   dimensions: [Dimension],
   before: Forecast,
   after: Forecast,
@@ -94,7 +96,7 @@ pub spec fn keeps_waiting_concessions(
   every it in dimensions {
     every cavity: Int {
       if is_waiting(dimensions, after, it, cavity) {
-        after.plan.asks(it.id, cavity) == before.plan.asks(it.id, cavity)
+        after.plan.has_request(it.id, cavity) == before.plan.has_request(it.id, cavity)
       }
     }
   }
@@ -103,7 +105,7 @@ pub spec fn keeps_waiting_concessions(
 pub proof fn avoiding_doubts_keeps_them(dimensions: [Dimension], before: Forecast, fix: Fix) {
   claim if avoids_doubts(dimensions, fix) {
     keeps_doubtful_work(dimensions, before.plan, applied(before, fix).plan)
-      and keeps_doubtful_concessions(dimensions, before.plan, applied(before, fix).plan)
+      and keeps_doubtful_requests(dimensions, before.plan, applied(before, fix).plan)
   }
 }
 
@@ -239,7 +241,7 @@ pub fn obstacle_to(dimensions: [Dimension], fix: Fix) -> Obstacle? {
   match fix {
     :steel(work) => :doubtful_steel(try holds_on(dimensions, work.source, work.cavities).first())
     :process(_) => none
-    :concession(request) => {
+    :request(request) => {
       for it in dimensions {
         if it.id != request.id { continue }
         doubtful = doubtful_cavities(it).filter(cavity => request.cavities.has(cavity))
@@ -290,12 +292,12 @@ pub fn waiting_cavities(
 // make it needless.
 pub fn is_premature(dimensions: [Dimension], forecast: Forecast, fix: Fix) -> Bool {
   claim result
-    == (fix is :concession(request) and any it in dimensions {
+    == (fix is :request(request) and any it in dimensions {
       it.id == request.id
         and any cavity in request.cavities { is_waiting(dimensions, forecast, it, cavity) }
     })
 
-  :concession(request) = fix else return false
+  :request(request) = fix else return false
   dimensions.any(it => {
     it.id == request.id
       and waiting_cavities(dimensions, forecast, it).any(cavity => request.cavities.has(cavity))

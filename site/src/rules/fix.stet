@@ -8,7 +8,7 @@ pub data SteelWork { source: Int, cavities: List<Int>, removal: Removal }
 // Asks the customer to accept the dimension `id` as it comes out in these cavities.
 pub data Request { id: Int, cavities: List<Int> }
 
-pub type Fix = steel(SteelWork) | process(ProcessChange) | concession(Request)
+pub type Fix = steel(SteelWork) | process(ProcessChange) | request(Request)
 
 // The steel of `source` would move the dimension that's named, in cavities where that's doubtful.
 pub data Hold { source: Int, name: Text, cavities: List<Int> }
@@ -39,7 +39,7 @@ pub fn applied(before: Forecast, fix: Fix) -> Forecast {
       result.plan.removal(work.source, it) == work.removal
     }
     :process(change) => result.plan.process == change
-    :concession(request) => every it in request.cavities { result.plan.asks(request.id, it) }
+    :request(request) => every it in request.cavities { result.plan.has_request(request.id, it) }
   }
 
   // Nothing else in the plan changes.
@@ -53,8 +53,8 @@ pub fn applied(before: Forecast, fix: Fix) -> Forecast {
 
   claim every id: Int {
     every cavity: Int {
-      (fix is :concession(request) and request.id == id and request.cavities.has(cavity))
-        or result.plan.asks(id, cavity) == before.plan.asks(id, cavity)
+      (fix is :request(request) and request.id == id and request.cavities.has(cavity))
+        or result.plan.has_request(id, cavity) == before.plan.has_request(id, cavity)
     }
   }
 
@@ -62,7 +62,7 @@ pub fn applied(before: Forecast, fix: Fix) -> Forecast {
   match fix {
     :steel(work) => after.plan.set_removal(work.source, work.cavities, work.removal)
     :process(change) => after.plan.process = change
-    :concession(request) => after.plan.set_concession(request.id, request.cavities, true)
+    :request(request) => after.plan.set_request(request.id, request.cavities, true)
   }
 
   after

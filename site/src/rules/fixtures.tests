@@ -44,7 +44,7 @@ pub fn with_answer(take dimension: Dimension, cavities: List<Int>, answer: Answe
   dimension
 }
 
-pub fn request(id: Int, cavities: List<Int>) -> Fix { :concession(Request { id, cavities }) }
+pub fn request(id: Int, cavities: List<Int>) -> Fix { :request(Request { id, cavities }) }
 
 // No plan, and then one for each kind of fix, for a part with two dimensions and two cavities.
 pub fn plans() -> List<Plan> {
@@ -55,6 +55,6 @@ pub fn plans() -> List<Plan> {
     Plan {},
     worked,
     Plan { process: 0.1 },
-    Plan { concessions: Set.of([(1, 1), (1, 2), (2, 1), (2, 2)]) },
+    Plan { requests: Set.of([(1, 1), (1, 2), (2, 1), (2, 2)]) },
   ]
 }

@@ -107,8 +107,8 @@ pub fn Forecast.limits_needed(self, dimension: Dimension, cavities: [Int]) -> (M
 
 // A request doesn't count if its dimension is critical or its cavity has an answer, whatever the
 // plan says.
-pub fn Forecast.is_conceded(self, dimension: Dimension, cavity: Int) -> Bool {
-  @plan.asks(dimension.id, cavity)
+pub fn Forecast.is_requested(self, dimension: Dimension, cavity: Int) -> Bool {
+  @plan.has_request(dimension.id, cavity)
     and not dimension.is_critical
     and not dimension.answers.has(cavity)
 }
@@ -118,24 +118,25 @@ pub fn Forecast.meets_grant(self, dimension: Dimension, sample: Sample) -> Bool 
   dimension.grant_in(sample.cavity) is some(limits) and limits.accepts(@size(dimension, sample))
 }
 
-// The misses that a request covers.
-pub fn Forecast.conceded(self, dimension: Dimension) -> List<Sample> {
-  @misses(dimension).filter(sample => @is_conceded(dimension, sample.cavity))
+// The misses that a request covers, which are labeled "Concession". The customer hasn't answered.
+pub fn Forecast.covered_misses(self, dimension: Dimension) -> List<Sample> {
+  @misses(dimension).filter(sample => @is_requested(dimension, sample.cavity))
 }
 
 // The misses that still need a fix or a request.
 pub fn Forecast.unsettled(self, dimension: Dimension) -> List<Sample> {
   @misses(dimension).filter(sample => {
-    not @is_conceded(dimension, sample.cavity) and not @meets_grant(dimension, sample)
+    not @is_requested(dimension, sample.cavity) and not @meets_grant(dimension, sample)
   })
 }
 
-pub fn Forecast.conceded_cavities(self, dimension: Dimension) -> List<Int> {
-  distinct_cavities(@conceded(dimension))
+// A requested cavity that the plan brings within limits has nothing to cover, so it isn't here.
+pub fn Forecast.covered_cavities(self, dimension: Dimension) -> List<Int> {
+  distinct_cavities(@covered_misses(dimension))
 }
 
 pub fn Forecast.unsettled_cavities(self, dimension: Dimension) -> List<Int> {
-  claim every cavity in result { not @is_conceded(dimension, cavity) }
+  claim every cavity in result { not @is_requested(dimension, cavity) }
 
   distinct_cavities(@unsettled(dimension))
 }

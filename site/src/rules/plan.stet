@@ -1,4 +1,5 @@
 // The corrections that are being tried. A plan never touches the measurements.
+import json { Json }
 import ./dimension { Kind }
 import ./units { Mm, Percent }
 
@@ -16,8 +17,10 @@ pub data Plan {
   removals: Map<(Int, Int), Removal> = Map(),
   process: ProcessChange = 0,
   // Each dimension's id and cavity that the customer is asked to accept as it comes out.
-  concessions: Set<(Int, Int)> = Set(),
+  requests: Set<(Int, Int)> = Set(),
 }
+
+pub Plan is Json { requests as "concessions" }
 
 pub fn Plan.removal(self, id: Int, cavity: Int) -> Mm { @removals.get((id, cavity)) else 0 }
 
@@ -47,21 +50,21 @@ pub fn Plan.set_removal(edit self, id: Int, cavities: [Int], removal: Removal) {
   }
 }
 
-pub fn Plan.asks(self, id: Int, cavity: Int) -> Bool { @concessions.has((id, cavity)) }
+pub fn Plan.has_request(self, id: Int, cavity: Int) -> Bool { @requests.has((id, cavity)) }
 
-pub fn Plan.set_concession(edit self, id: Int, cavities: [Int], is_asked: Bool) {
+pub fn Plan.set_request(edit self, id: Int, cavities: [Int], is_requested: Bool) {
   claim every other: Int {
     every cavity: Int {
       if other != id or not cavities.has(cavity) {
-        @asks(other, cavity) == old @asks(other, cavity)
+        @has_request(other, cavity) == old @has_request(other, cavity)
       }
     }
   }
 
-  claim every cavity in cavities { @asks(id, cavity) == is_asked }
+  claim every cavity in cavities { @has_request(id, cavity) == is_requested }
 
   for cavity in cavities {
-    if is_asked { @concessions.add((id, cavity)) } else { @concessions.swap_remove((id, cavity)) }
+    if is_requested { @requests.add((id, cavity)) } else { @requests.swap_remove((id, cavity)) }
   }
 }
 

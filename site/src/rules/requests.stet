@@ -44,7 +44,7 @@ pub fn proposals(dimensions: [Dimension], forecast: Forecast, target: Dimension)
     for is_large in [false, true] {
       cavities = offered.filter(it => waiting.has(it) == is_waiting and large.has(it) == is_large)
       if not cavities.is_empty() {
-        found.push(:open(:concession(Request { id: target.id, cavities })))
+        found.push(:open(:request(Request { id: target.id, cavities })))
       }
     }
   }

@@ -10,7 +10,7 @@ pub table Outcome | label: Str      | tone: Literal {
   passes          | "Passes"        | "success"
   fixed           | "Fixed by plan" | "success"
   granted         | "Granted"       | "primary"
-  conceded        | "Concession"    | "warning"
+  covered         | "Concession"    | "warning"
   unsettled       | "Unsettled"     | "danger"
   pushed_out      | "Pushed out"    | "danger"
 }
@@ -25,8 +25,8 @@ spec fn passes_after(forecast: Forecast, dimension: Dimension, sample: Sample) -
   is_within(dimension, forecast.size(dimension, sample))
 }
 
-spec fn has_concession(forecast: Forecast, dimension: Dimension, sample: Sample) -> Bool {
-  forecast.plan.concessions.has((dimension.id, sample.cavity))
+spec fn has_request(forecast: Forecast, dimension: Dimension, sample: Sample) -> Bool {
+  forecast.plan.requests.has((dimension.id, sample.cavity))
     and not dimension.is_critical
     and not dimension.answers.has(sample.cavity)
 }
@@ -40,7 +40,7 @@ spec fn has_grant(forecast: Forecast, dimension: Dimension, sample: Sample) -> B
 spec fn is_settled(forecast: Forecast, dimension: Dimension, sample: Sample) -> Bool {
   passes_after(forecast, dimension, sample)
     or has_grant(forecast, dimension, sample)
-    or has_concession(forecast, dimension, sample)
+    or has_request(forecast, dimension, sample)
 }
 
 // What each label tells the reader about a sample.
@@ -57,17 +57,17 @@ spec fn is_true_of(
     :passes => before and after
     :fixed => not before and after
     :granted => not after and has_grant(forecast, dimension, sample)
-    :conceded => not after and has_concession(forecast, dimension, sample)
+    :covered => not after and has_request(forecast, dimension, sample)
     :unsettled => not before and not is_settled(forecast, dimension, sample)
     :pushed_out => before and not is_settled(forecast, dimension, sample)
   }
 }
 
-table outcome_from(passed: Bool, will_pass: Bool, is_granted: Bool, is_conceded: Bool) -> Outcome {
+table outcome_from(passed: Bool, will_pass: Bool, is_granted: Bool, is_requested: Bool) -> Outcome {
   true  | true  | _     | _     => :passes
   false | true  | _     | _     => :fixed
   _     | false | true  | _     => :granted
-  _     | false | false | true  => :conceded
+  _     | false | false | true  => :covered
   false | false | false | false => :unsettled
   true  | false | false | false => :pushed_out
 }
@@ -76,16 +76,20 @@ pub fn sample_outcome(forecast: Forecast, dimension: Dimension, sample: Sample) 
   claim is_true_of(result, forecast, dimension, sample)
 
   passed = dimension.limits.accepts(sample.size)
-  is_conceded = forecast.is_conceded(dimension, sample.cavity)
+  is_requested = forecast.is_requested(dimension, sample.cavity)
   is_granted = forecast.meets_grant(dimension, sample)
-  outcome_from(passed, forecast.passes(dimension, sample), is_granted, is_conceded)
+  outcome_from(passed, forecast.passes(dimension, sample), is_granted, is_requested)
 }
 
 // So the customer's copy has just the samples that are labeled "Concession".
-pub proof fn requests_cover_the_conceded(forecast: Forecast, dimension: Dimension, sample: Sample) {
-  claim if forecast.conceded(dimension) returns covered {
+pub proof fn covered_misses_have_the_label(
+  forecast: Forecast,
+  dimension: Dimension,
+  sample: Sample,
+) {
+  claim if forecast.covered_misses(dimension) returns covered {
     covered.has(sample)
-      == (dimension.samples.has(sample) and is_true_of(:conceded, forecast, dimension, sample))
+      == (dimension.samples.has(sample) and is_true_of(:covered, forecast, dimension, sample))
   }
 }
 
@@ -120,7 +124,7 @@ pub fn outcome(forecast: Forecast, dimension: Dimension) -> Outcome {
 
   spec all_settled = every it in dimension.samples { is_settled(forecast, dimension, it) }
   claim (result == :granted) == (not all_will_pass and all_accepted)
-  claim (result == :conceded) == (not all_accepted and all_settled)
+  claim (result == :covered) == (not all_accepted and all_settled)
   claim (result == :pushed_out)
     == any it in dimension.samples { is_true_of(:pushed_out, forecast, dimension, it) }
 
@@ -236,7 +240,7 @@ pub fn failures(dimensions: [Dimension], forecast: Forecast) -> List<Failure> {
 }
 
 // The samples that the page counts. One can be in several groups.
-type Group = listed | failed | unsettled | conceded | granted | pushed_out
+type Group = listed | failed | unsettled | covered | granted | pushed_out
 
 spec fn is_in(group: Group, forecast: Forecast, dimension: Dimension, sample: Sample) -> Bool {
   before = passed_trial(dimension, sample)
@@ -245,7 +249,7 @@ spec fn is_in(group: Group, forecast: Forecast, dimension: Dimension, sample: Sa
     :listed => not before or not after
     :failed => not before
     :unsettled => not is_settled(forecast, dimension, sample)
-    :conceded => not after and has_concession(forecast, dimension, sample)
+    :covered => not after and has_request(forecast, dimension, sample)
     :granted => not after and has_grant(forecast, dimension, sample)
     :pushed_out => before and not after
   }
@@ -260,7 +264,7 @@ fn lines_in(group: Group, lines: [Failure]) -> Int {
     :listed => true
     :failed => line.miss != 0
     :unsettled => line.outcome.needs_attention()
-    :conceded => line.outcome == :conceded
+    :covered => line.outcome == :covered
     :granted => line.outcome == :granted
     :pushed_out => line.miss == 0
   })
@@ -271,7 +275,7 @@ pub data Tally {
   measured: Int,
   failed: Int,
   unsettled: Int,
-  conceded: Int,
+  covered: Int,
   granted: Int,
   pushed_out: Int,
 }
@@ -282,7 +286,7 @@ pub fn tally(dimensions: [Dimension], lines: [Failure]) -> Tally {
     measured: dimensions.sum(it => it.samples.size),
     failed: lines_in(:failed, lines),
     unsettled: lines_in(:unsettled, lines),
-    conceded: lines_in(:conceded, lines),
+    covered: lines_in(:covered, lines),
     granted: lines_in(:granted, lines),
     pushed_out: lines_in(:pushed_out, lines),
   }
@@ -296,7 +300,7 @@ pub proof fn the_tally_counts_every_sample(dimensions: [Dimension], forecast: Fo
       and counts.measured == dimensions.sum(it => it.samples.size)
       and counts.failed == samples_in(:failed, dimensions, forecast)
       and counts.unsettled == samples_in(:unsettled, dimensions, forecast)
-      and counts.conceded == samples_in(:conceded, dimensions, forecast)
+      and counts.covered == samples_in(:covered, dimensions, forecast)
       and counts.granted == samples_in(:granted, dimensions, forecast)
       and counts.pushed_out == samples_in(:pushed_out, dimensions, forecast)
   }

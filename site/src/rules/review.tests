@@ -3,10 +3,10 @@ import ./plan { Removal }
 
 const three_shots = measured(1, :outer, 9.95, 10.05, [[9.94, 10, 10.03]])
 
-fn cut(depth: Removal, is_conceded: Bool = false) -> Forecast {
+fn cut(depth: Removal, is_requested: Bool = false) -> Forecast {
   var forecast = Forecast { shrinkage: 0 }
   forecast.plan.set_removal(1, [1], depth)
-  forecast.plan.set_concession(1, [1], is_conceded)
+  forecast.plan.set_request(1, [1], is_requested)
   forecast
 }
 
@@ -22,7 +22,7 @@ test "a good sample that the plan would fail joins the list" {
   lines = failures([three_shots], cut(0.03))
   expect lines.map(line => (line.sample.shot, line.outcome)) == [(1, :fixed), (3, :pushed_out)]
   expect tally([three_shots], lines)
-    == Tally { measured: 3, failed: 1, unsettled: 1, conceded: 0, granted: 0, pushed_out: 1 }
+    == Tally { measured: 3, failed: 1, unsettled: 1, covered: 0, granted: 0, pushed_out: 1 }
 }
 
 test "a dimension stands as its worst sample does" {
@@ -33,15 +33,15 @@ test "a dimension stands as its worst sample does" {
 }
 
 test "a concession settles a miss, unless the dimension is critical" {
-  asked = cut(0, is_conceded: true)
-  expect outcome(asked, three_shots) == :conceded
+  asked = cut(0, is_requested: true)
+  expect outcome(asked, three_shots) == :covered
   expect outcome(asked, Dimension { ..three_shots, is_critical: true }) == :unsettled
 }
 
 test "a request covers its own cavity, and no other" {
   pair = measured(1, :outer, 9.95, 10.05, [[9.94], [9.94]])
-  asked = cut(0, is_conceded: true)
-  expect failures([pair], asked).map(line => line.outcome) == [:conceded, :unsettled]
+  asked = cut(0, is_requested: true)
+  expect failures([pair], asked).map(line => line.outcome) == [:covered, :unsettled]
   expect outcome(asked, pair) == :unsettled
 }
 
@@ -52,7 +52,7 @@ test "a grant covers its own cavity up to its limits, and its samples are still 
   expect lines.map(line => line.outcome)
     == [:granted, :unsettled, :granted, :unsettled, :unsettled, :unsettled]
   expect tally([granted], failures([granted], cut(0)))
-    == Tally { measured: 6, failed: 5, unsettled: 3, conceded: 0, granted: 2, pushed_out: 0 }
+    == Tally { measured: 6, failed: 5, unsettled: 3, covered: 0, granted: 2, pushed_out: 0 }
 }
 
 test "a good sample that's cut into a grant is granted, but still counts as spoiled" {
@@ -64,5 +64,5 @@ test "a good sample that's cut into a grant is granted, but still counts as spoi
 test "for a dimension, Granted is worse than Fixed by plan and better than Concession" {
   pair = with_answer(measured(1, :outer, 9.95, 10.05, [[9.94], [9.9]]), [2], grant(9.9, 10.05))
   expect outcome(cut(0.02), pair) == :granted
-  expect outcome(cut(0, is_conceded: true), pair) == :conceded
+  expect outcome(cut(0, is_requested: true), pair) == :covered
 }

@@ -143,18 +143,20 @@ pub spec fn keeps_unmeasured_work(dimensions: [Dimension], before: Plan, after: 
   }
 }
 
-pub spec fn concedes_nothing_critical(dimensions: [Dimension], before: Plan, after: Plan) -> Bool {
+pub spec fn requests_nothing_critical(dimensions: [Dimension], before: Plan, after: Plan) -> Bool {
   every it in dimensions {
     every cavity: Int {
-      if it.is_critical and after.asks(it.id, cavity) { before.asks(it.id, cavity) }
+      if it.is_critical and after.has_request(it.id, cavity) { before.has_request(it.id, cavity) }
     }
   }
 }
 
-pub spec fn asks_nothing_answered(dimensions: [Dimension], before: Plan, after: Plan) -> Bool {
+pub spec fn requests_nothing_answered(dimensions: [Dimension], before: Plan, after: Plan) -> Bool {
   every it in dimensions {
     every cavity: Int {
-      if it.answers.has(cavity) and after.asks(it.id, cavity) { before.asks(it.id, cavity) }
+      if it.answers.has(cavity) and after.has_request(it.id, cavity) {
+        before.has_request(it.id, cavity)
+      }
     }
   }
 }
@@ -163,11 +165,11 @@ pub spec fn asks_nothing_answered(dimensions: [Dimension], before: Plan, after: 
 pub fn obstacle_to(dimensions: [Dimension], before: Forecast, fix: Fix) -> Obstacle? {
   claim if result is none {
     keeps_unmeasured_work(dimensions, before.plan, applied(before, fix).plan)
-      and concedes_nothing_critical(dimensions, before.plan, applied(before, fix).plan)
-      and asks_nothing_answered(dimensions, before.plan, applied(before, fix).plan)
+      and requests_nothing_critical(dimensions, before.plan, applied(before, fix).plan)
+      and requests_nothing_answered(dimensions, before.plan, applied(before, fix).plan)
   }
 
-  claim if result is none and fix is :concession(request) {
+  claim if result is none and fix is :request(request) {
     every it in dimensions {
       it.id != request.id
         or (not it.is_critical and every cavity in request.cavities { not it.answers.has(cavity) })
@@ -185,7 +187,7 @@ pub fn obstacle_to(dimensions: [Dimension], before: Forecast, fix: Fix) -> Obsta
       none
     }
     :process(_) => none
-    :concession(request) => {
+    :request(request) => {
       for it in dimensions {
         if it.id != request.id { continue }
         if it.is_critical { return :critical }

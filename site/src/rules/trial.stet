@@ -2,7 +2,7 @@
 import json { Json }
 import ./advice { ProcessRange, is_safe_change, objection_to, settle_all }
 import ./dimension { Answer, Dimension, Sample }
-import ./doubt { keeps_waiting_concessions }
+import ./doubt { keeps_waiting_requests }
 import ./fix { Fix, applied }
 import ./forecast { Forecast, Shrinkage, finished_steel }
 import ./plan { Plan, ProcessChange, Removal }
@@ -57,7 +57,7 @@ pub Trial is Json {
 
   fn upgrade(take old: TrialV1) -> Trial {
     var plan = Plan { removals: old.plan.removals, process: old.plan.process }
-    for id in old.plan.concessions { plan.set_concession(id, old.setup.cavity_numbers(), true) }
+    for id in old.plan.concessions { plan.set_request(id, old.setup.cavity_numbers(), true) }
     Trial { setup: old.setup, dimensions: old.dimensions, plan }
   }
 }
@@ -139,7 +139,7 @@ pub fn Trial.with_fix(self, fix: Fix) -> Trial {
 
 pub fn Trial.with_suggested_plan(self) -> Trial {
   claim is_safely_corrected(self, result)
-  claim keeps_waiting_concessions(@dimensions, @forecast(), result.forecast())
+  claim keeps_waiting_requests(@dimensions, @forecast(), result.forecast())
   claim identical(result.plan, settle_all(@dimensions, @forecast(), @setup.process_range).plan)
 
   Trial { ..self, plan: settle_all(@dimensions, @forecast(), @setup.process_range).plan }
@@ -251,7 +251,7 @@ pub fn Trial.set_answer(edit self, id: Int, cavities: [Int], answer: Answer?) {
   given = answer else return dimension.answers.retain((cavity, _) => not cavities.has(cavity))
   if not dimension.can_have(given) { panic("the form only sends an answer that can be given") }
   for cavity in cavities { dimension.answers[cavity] = given }
-  @plan.set_concession(id, cavities, false)
+  @plan.set_request(id, cavities, false)
 }
 
 // Starts the next trial, with the steel as the plan leaves it and no parts measured yet.
@@ -289,12 +289,12 @@ fn Trial.drop_loose_ends(edit self) {
     dimension.links.retain(link => link.source != id and with_steel.has(link.source))
     var answers = copy dimension.answers
     answers.retain((cavity, answer) => @setup.has_cavity(cavity) and dimension.can_have(answer))
-    @plan.set_concession(id, answers.keys(), false)
+    @plan.set_request(id, answers.keys(), false)
     dimension.answers = answers
   }
 
   @plan.removals.retain(((id, cavity), _) => with_steel.has(id) and @setup.has_cavity(cavity))
-  @plan.concessions.retain(((id, cavity)) => ids.has(id) and @setup.has_cavity(cavity))
+  @plan.requests.retain(((id, cavity)) => ids.has(id) and @setup.has_cavity(cavity))
   @plan.process = @plan.process.clamp(-@setup.process_range, @setup.process_range)
 }
 

@@ -10,7 +10,7 @@ fn bushing() -> Trial {
   trial.define(Dimension { ..wall, links: [Link { source: 1, share: 50 }] })
   var plan = Plan { process: 0.1 }
   plan.set_removal(1, [2], 0.2)
-  plan.set_concession(1, [1, 2], true)
+  plan.set_request(1, [1, 2], true)
   trial.set_plan(plan)
   trial
 }
@@ -59,7 +59,7 @@ test "a smaller setup says how many readings it would lose, and narrows the plan
   expect trial.readings_outside(smaller) == 6
   trial.set_setup(smaller)
   expect trial.readings_outside(smaller) == 0
-  expect trial.plan == Plan { process: 0.05, concessions: Set.of([(1, 1)]) }
+  expect trial.plan == Plan { process: 0.05, requests: Set.of([(1, 1)]) }
 }
 
 test "recording a cavity replaces only that cavity, and a blank shot keeps the others' numbers" {
@@ -135,9 +135,9 @@ fn answered(trial: Trial) -> List<List<Int>> { trial.dimensions.map(it => it.ans
 
 test "an answer replaces its own cavity's request, and clearing it doesn't bring that back" {
   var trial = answered_bushing()
-  expect trial.plan.concessions == Set.of([(1, 1)]) and answered(trial) == [[2], [1, 2]]
+  expect trial.plan.requests == Set.of([(1, 1)]) and answered(trial) == [[2], [1, 2]]
   trial.set_answer(1, [1, 2], none)
-  expect trial.plan.concessions == Set.of([(1, 1)]) and answered(trial) == [[], [1, 2]]
+  expect trial.plan.requests == Set.of([(1, 1)]) and answered(trial) == [[], [1, 2]]
 }
 
 test "answers outlast the plan, a new name, new readings and the next trial" {

@@ -6,14 +6,14 @@ import ../words
 
 pub view CavityConcession(dimension: Dimension, cavity: Int, can_ask: Bool, on.answer) {
   live answer = dimension.answers.get(cavity)
-  live is_requested = state.forecast.is_conceded(dimension, cavity)
+  live is_requested = state.forecast.is_requested(dimension, cavity)
 
   // One button does both, so that it keeps the focus.
   fn ask_or_withdraw() {
     if @is_requested {
-      state.change_plan(plan => plan.set_concession(dimension.id, [cavity], false))
+      state.change_plan(plan => plan.set_request(dimension.id, [cavity], false))
     } else {
-      state.take_fix(:concession(Request { id: dimension.id, cavities: [cavity] }))
+      state.take_fix(:request(Request { id: dimension.id, cavities: [cavity] }))
     }
   }
 

@@ -18,14 +18,14 @@ const headings: List<Heading> = [:cavity, :shot, :measured, :expected]
 
 pub view CustomerCopy() {
   <DoubtfulRequests/>
-  <Paper title={:request} can_print={not state.requested.is_empty()}>
-    if state.requested.is_empty() {
+  <Paper title={:customer_copy} can_print={not state.covered_dimensions.is_empty()}>
+    if state.covered_dimensions.is_empty() {
       <p>"There’s nothing to ask the customer."</p>
     } else {
       <p class="muted">
         "Sizes are in mm. A sample’s expected size is what it should measure at the next trial."
       </p>
-      for dimension in state.requested { <Request dimension={dimension}/> }
+      for dimension in state.covered_dimensions { <Request dimension={dimension}/> }
       <Signatures headings={[:prepared, :signature, :date]}/>
     }
   </Paper>
@@ -33,8 +33,8 @@ pub view CustomerCopy() {
 
 // This is for the mold maker, so it's above the paper and isn't printed.
 view DoubtfulRequests() {
-  live doubtful = state.requested.filter_map(dimension => {
-    cavities = state.forecast.conceded_cavities(dimension)
+  live doubtful = state.covered_dimensions.filter_map(dimension => {
+    cavities = state.forecast.covered_cavities(dimension)
       .filter(cavity => state.doubts.any(it => it.id == dimension.id and it.cavity == cavity))
     if cavities.is_empty() { return none }
     "{dimension.name} is doubtful in {words.cavities(cavities, state.setup)}."
@@ -46,7 +46,7 @@ view DoubtfulRequests() {
 }
 
 view Request(dimension: Dimension) {
-  live cavities = state.forecast.conceded_cavities(dimension)
+  live cavities = state.forecast.covered_cavities(dimension)
   live needed = state.forecast.limits_needed(dimension, @cavities)
 
   <h2>{dimension.name}</h2>
@@ -78,7 +78,7 @@ view Samples(dimension: Dimension) {
     data_table.column(it.name, term.label(it, term.shows_chinese), sortable: false, width: 72)
   })
 
-  live rows = state.forecast.conceded(dimension).map(it => Row {
+  live rows = state.forecast.covered_misses(dimension).map(it => Row {
     cavity: it.cavity,
     shot: it.shot,
     measured: it.size,

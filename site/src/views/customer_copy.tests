@@ -72,7 +72,7 @@ fn open_copy(dimensions: Int, shots: List<List<Length>>) -> BrowserTab {
   var trial = Trial(Setup { cavities: shots.size, shots: shots[0].size }), plan = Plan {}
   for id in 1..=dimensions {
     trial.define(measured(id, :outer, 9.95, 10.05, shots))
-    plan.set_concession(id, trial.setup.cavity_numbers(), true)
+    plan.set_request(id, trial.setup.cavity_numbers(), true)
   }
 
   trial.set_plan(plan)

@@ -142,7 +142,7 @@ fn unseen(trial: Trial, edited: Str) -> Text {
   })
 
   plan = trial.plan
-  "{parts.join(";")} {plan.removals.size} {plan.process} {plan.concessions.size}"
+  "{parts.join(";")} {plan.removals.size} {plan.process} {plan.requests.size}"
 }
 
 // Saves the open form, and says yes to any question.

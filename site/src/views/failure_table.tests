@@ -15,7 +15,7 @@ fn open_widest() -> BrowserTab {
   trial.define(measured(2, :outer, 9.95, 10.05, [[10.06]]))
   largest = measured(3, :outer, 9.95, 10.05, [[10_000]])
   trial.define(Dimension { ..largest, name: "Width across the two latch hooks" })
-  var plan = Plan { concessions: Set.of([(2, 1)]) }
+  var plan = Plan { requests: Set.of([(2, 1)]) }
   plan.set_removal(1, [1], 0.02)
   trial.set_plan(plan)
 

@@ -33,7 +33,7 @@ pub view Sheet() {
     <Unsettled/>
     <ProcessChange/>
     <SteelWork/>
-    <Concessions/>
+    <Requests/>
     <Grants/>
     <Refusals/>
     <Signatures headings={[:prepared, :approved, :toolmaker]}/>
@@ -87,12 +87,12 @@ view ProcessChange() {
   </p>
 }
 
-view Concessions() {
-  if not state.requested.is_empty() {
-    <h2><Term heading={:concessions}/></h2>
+view Requests() {
+  if not state.covered_dimensions.is_empty() {
+    <h2><Term heading={:requests}/></h2>
     <ul id="concessions">
-      for dimension in state.requested {
-        cavities = state.forecast.conceded_cavities(dimension)
+      for dimension in state.covered_dimensions {
+        cavities = state.forecast.covered_cavities(dimension)
         (lower, upper) = state.forecast.limits_needed(dimension, cavities)
         <li>
           <b>{dimension.name}</b>

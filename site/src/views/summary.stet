@@ -38,8 +38,8 @@ view AfterThePlan() {
       <dd class="danger">
         "the plan fails {@tally.pushed_out.with_noun("good sample", "good samples")}{@also_granted}"
       </dd>
-    } else if @tally.conceded > 0 {
-      <dd>"and {@tally.conceded} under concession{@also_granted}"</dd>
+    } else if @tally.covered > 0 {
+      <dd>"and {@tally.covered} under concession{@also_granted}"</dd>
     } else if @tally.granted > 0 {
       <dd>"and {@tally.granted} granted"</dd>
     } else {

@@ -17,7 +17,7 @@ pub table Heading | english: Str                 | chinese: Str {
   part_now        | "Part now"                   | "实测平均"
   part_expected   | "Part expected"              | "预计尺寸"
   process         | "Process"                    | "调机"
-  concessions     | "Concessions to ask for"     | "特采申请"
+  requests        | "Concessions to ask for"     | "特采申请"
   grants          | "Concessions granted"        | "已批准特采"
   refusals        | "Concessions refused"        | "未批准特采"
   doubts          | "Readings to check first"    | "存疑数据，请先核对"
@@ -27,7 +27,7 @@ pub table Heading | english: Str                 | chinese: Str {
   prepared        | "Prepared by"                | "制表"
   approved        | "Approved by"                | "审核"
   toolmaker       | "Toolmaker"                  | "钳工"
-  request         | "Request for concession"     | "特采申请单"
+  customer_copy   | "Request for concession"     | "特采申请单"
   cavities        | "Cavities"                   | "穴号"
   drawing_limits  | "Drawing’s limits"           | "图纸公差范围"
   limits_needed   | "Limits needed"              | "申请放宽至"

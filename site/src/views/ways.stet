@@ -59,16 +59,18 @@ fn icon_for(advice: Advice) -> icons.Drawing {
   match advice {
     :open(:steel(work)) => if work.removal < 0 { icons.flame } else { icons.drill }
     :open(:process(_)) => icons.gauge
-    :open(:concession(_)) => icons.handshake
+    :open(:request(_)) => icons.handshake
     :closed(_) => icons.ban
   }
 }
 
 view Planned(dimension: Dimension, on.answer: List<Int>) {
   live has_steel_work = state.trial.plan.removals.any(((id, _), _) => id == dimension.id)
+
+  // A request stays in the plan, to be withdrawn, even where it has no miss left to cover.
   live requested =
-    state.setup.cavity_numbers().filter(it => state.forecast.is_conceded(dimension, it))
-  live conceded = state.forecast.conceded_cavities(dimension)
+    state.setup.cavity_numbers().filter(it => state.forecast.is_requested(dimension, it))
+  live covered = state.forecast.covered_cavities(dimension)
   live is_in_limits =
     not dimension.samples.is_empty() and state.forecast.misses(dimension).is_empty()
 
@@ -81,12 +83,12 @@ view Planned(dimension: Dimension, on.answer: List<Int>) {
           "With this plan, every sample is within its limits."
         }
       </span>
-    } else if not @conceded.is_empty() {
-      (lower, upper) = state.forecast.limits_needed(dimension, @conceded)
+    } else if not @covered.is_empty() {
+      (lower, upper) = state.forecast.limits_needed(dimension, @covered)
       <span class="status warning">
-        "The customer is asked to accept {lower} – {upper} in {words.cavities(@conceded, state.setup)}."
+        "The customer is asked to accept {lower} – {upper} in {words.cavities(@covered, state.setup)}."
       </span>
-      <button class="small" on.click={on.answer(@conceded)}>"Record the answer"</button>
+      <button class="small" on.click={on.answer(@covered)}>"Record the answer"</button>
     } else if review.outcome(state.forecast, dimension) == :granted {
       <span class="status primary">
         "Every sample is within the drawing’s limits or the granted ones."
@@ -95,7 +97,7 @@ view Planned(dimension: Dimension, on.answer: List<Int>) {
     if not @requested.is_empty() {
       <button
         class="small"
-        on.click={state.change_plan(it => it.set_concession(dimension.id, @requested, false))}
+        on.click={state.change_plan(it => it.set_request(dimension.id, @requested, false))}
       >
         "Withdraw the concession"
       </button>

@@ -102,7 +102,7 @@ test "the browser keeps just the fix on the card, and then just the rest of the 
   plan.set_removal(7, [3], -0.065)
   plan.set_removal(8, [2], 0.035)
   plan.process = -0.07
-  plan.set_concession(5, [1, 2, 3, 4], true)
+  plan.set_request(5, [1, 2, 3, 4], true)
   expect saved_plan(tab) == some(plan)
 }
 
