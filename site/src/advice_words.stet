@@ -17,7 +17,7 @@ pub fn wording(advice: Advice, target: Dimension, trial: Trial) -> Wording {
       said = detail(fix, target, trial, forecast, not short.is_empty())
       Wording { title: title(fix), detail: said + shortfall(short, trial) }
     }
-    :closed(obstacle) => refusal(obstacle, trial)
+    :closed(obstacle) => closed_card(obstacle, trial)
   }
 }
 
@@ -60,16 +60,16 @@ fn steel_name(source: Int, trial: Trial) -> Text {
   trial.dimension(source)?.steel_name else panic("only a dimension’s own steel is worked")
 }
 
-fn refusal(obstacle: Obstacle, trial: Trial) -> Wording {
+fn closed_card(obstacle: Obstacle, trial: Trial) -> Wording {
   setup = trial.setup
   (heading, reason): (Text, Text) = match obstacle {
     :harms(:steel(work), name) => (
-      steel_refusal(work),
+      closed_steel_title(work),
       "{place(work, trial)}: enough to settle this would leave {name} out of limits.",
     )
     :harms(_, name) => ("No process change", "It would leave {name} out of limits.")
     :unmeasured(work, name, cavity) =>
-      (steel_refusal(work), "{name} would move too, so measure it in cavity {cavity} first.")
+      (closed_steel_title(work), "{name} would move too, so measure it in cavity {cavity} first.")
     :scatter(cavities) => (
       "No steel size fits",
       "The shots from {words.cavities(cavities, setup)} vary too much. Steady the process first.",
@@ -101,6 +101,6 @@ fn refusal(obstacle: Obstacle, trial: Trial) -> Wording {
   Wording { title: heading, detail: reason }
 }
 
-fn steel_refusal(work: SteelWork) -> Text {
+fn closed_steel_title(work: SteelWork) -> Text {
   if work.removal < 0 { "No weld" } else { "No cut" }
 }

@@ -73,22 +73,22 @@ fn errors(found: Diagnosis) -> List<Text> {
     return ["The parts average {away(found.common)} the middle of the limits."]
   }
 
-  odd = found.odd_cavities()
+  local = found.local_errors()
   common = if found.has_common_error() {
     "Common error: the typical cavity runs {away(found.common)} the middle of the limits."
   } else {
     "No common error: the typical cavity runs near the middle of the limits."
   }
 
-  if odd.is_empty() { return [common, "No cavity stands apart from the rest."] }
+  if local.is_empty() { return [common, "No cavity stands apart from the rest."] }
 
-  // With no third cavity to side with either, neither can be called the odd one.
+  // With no third cavity to side with either, neither can be blamed.
   if found.cavities is [first, second] {
     gap = (first.average - second.average).abs()
     return [common, "Local error: cavities {first.cavity} and {second.cavity} are {gap} apart."]
   }
 
-  [common] + odd.map(local_error)
+  [common] + local.map(local_error)
 }
 
 fn local_error(it: CavityError) -> Text {

@@ -109,7 +109,7 @@ fn proposals(
 }
 
 // What has to hold of a change of plan, wherever it takes the samples.
-spec fn is_sound_change(dimensions: [Dimension], before: Plan, after: Plan) -> Bool {
+spec fn has_no_flaw(dimensions: [Dimension], before: Plan, after: Plan) -> Bool {
   keeps_doubtful_work(dimensions, before, after)
     and keeps_doubtful_requests(dimensions, before, after)
     and keeps_unmeasured_work(dimensions, before, after)
@@ -122,12 +122,12 @@ spec fn is_sound_change(dimensions: [Dimension], before: Plan, after: Plan) -> B
 pub spec fn is_safe_change(dimensions: [Dimension], before: Forecast, after: Forecast) -> Bool {
   after.shrinkage == before.shrinkage
     and is_harmless(dimensions, before, after)
-    and is_sound_change(dimensions, before.plan, after.plan)
+    and has_no_flaw(dimensions, before.plan, after.plan)
 }
 
 fn flaw_in(dimensions: [Dimension], forecast: Forecast, fix: Fix) -> Obstacle? {
   claim if result is none {
-    is_sound_change(dimensions, forecast.plan, applied(forecast, fix).plan)
+    has_no_flaw(dimensions, forecast.plan, applied(forecast, fix).plan)
   }
 
   claim if result is none { avoids_doubts(dimensions, fix) }

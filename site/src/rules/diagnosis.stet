@@ -15,18 +15,18 @@ pub data CavityError {
 // `common` is how far the typical cavity is from the middle of the limits.
 pub data Diagnosis { limits: Limits, common: Mm, cavities: List<CavityError> }
 
-spec fn is_sound(dimension: Dimension, cavity: Int) -> Bool {
+spec fn is_diagnosed(dimension: Dimension, cavity: Int) -> Bool {
   dimension.is_measured_in(cavity) and not is_doubtful(dimension, cavity)
 }
 
-fn sound_cavities(dimension: Dimension) -> List<Int> {
-  claim every cavity: Int { result.has(cavity) == is_sound(dimension, cavity) }
+fn cavities_to_diagnose(dimension: Dimension) -> List<Int> {
+  claim every cavity: Int { result.has(cavity) == is_diagnosed(dimension, cavity) }
 
   doubtful = doubtful_cavities(dimension)
   dimension.measured_cavities().filter(cavity => not doubtful.has(cavity))
 }
 
-fn sound_steel(dimension: Dimension) -> Map<Int, Length> {
+fn undoubted_steel(dimension: Dimension) -> Map<Int, Length> {
   doubtful = doubtful_cavities(dimension)
   var sizes = copy dimension.steel_sizes
   sizes.retain((cavity, _) => not doubtful.has(cavity))
@@ -45,15 +45,15 @@ pub fn diagnose(dimension: Dimension) -> Diagnosis? {
   claim (result is none) == every it in dimension.samples { is_doubtful(dimension, it.cavity) }
   claim if result is some(found) {
     every cavity: Int {
-      found.cavities.any(it => it.cavity == cavity) == is_sound(dimension, cavity)
+      found.cavities.any(it => it.cavity == cavity) == is_diagnosed(dimension, cavity)
     }
   }
 
-  numbers = sound_cavities(dimension)
+  numbers = cavities_to_diagnose(dimension)
   if numbers.is_empty() { return none }
   typical = units.median(numbers.filter_map(cavity => dimension.average_in(cavity)))
     else panic("a measured cavity has an average")
-  steel_sizes = sound_steel(dimension)
+  steel_sizes = undoubted_steel(dimension)
   var cavities = List<CavityError>()
   for at, cavity in numbers {
     invariant cavities.map(it => it.cavity) == numbers[..at]
@@ -92,7 +92,8 @@ fn Diagnosis.matters(self, error: Mm) -> Bool { error.abs() * 4 > @limits.width(
 
 pub fn Diagnosis.has_common_error(self) -> Bool { @matters(@common) }
 
-pub fn Diagnosis.odd_cavities(self) -> List<CavityError> {
+// The cavities whose own error is worth naming.
+pub fn Diagnosis.local_errors(self) -> List<CavityError> {
   @cavities.filter(it => @matters(it.local))
 }
 

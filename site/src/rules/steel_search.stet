@@ -120,7 +120,7 @@ fn search(
 }
 
 // Cavities that only share the common error get one depth if they can, so that the toolroom has
-// one setup for them. An odd cavity gets its own.
+// one setup for them. One with a local error gets its own.
 fn search_in_groups(
   dimensions: [Dimension],
   forecast: Forecast,
@@ -131,17 +131,17 @@ fn search_in_groups(
 ) -> List<Advice> {
   if failing.is_empty() { return [] }
   found = diagnosis.diagnose(target) else return []
-  odd = found.odd_cavities().map(it => it.cavity).filter(cavity => failing.has(cavity))
-  alike = failing.filter(cavity => not odd.has(cavity))
-  for_odd = odd.map(cavity => search(dimensions, forecast, target, source, [cavity], aim))
-  if alike.is_empty() { return for_odd }
+  local = found.local_errors().map(it => it.cavity).filter(cavity => failing.has(cavity))
+  alike = failing.filter(cavity => not local.has(cavity))
+  for_local = local.map(cavity => search(dimensions, forecast, target, source, [cavity], aim))
+  if alike.is_empty() { return for_local }
 
   together = search(dimensions, forecast, target, source, alike, aim)
-  if together is :open(_) { return [together] + for_odd }
+  if together is :open(_) { return [together] + for_local }
 
   apart = alike.map(cavity => search(dimensions, forecast, target, source, [cavity], aim))
   is_one_obstacle = together is :closed(:harms(_, _)) and apart.all(it => it is :closed(_))
-  (if is_one_obstacle { [together] } else { apart }) + for_odd
+  (if is_one_obstacle { [together] } else { apart }) + for_local
 }
 
 // Whether this steel can safely bring a cavity within its granted limits, but not the drawing's.

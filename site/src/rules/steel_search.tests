@@ -30,7 +30,7 @@ test "a tight tolerance gets a depth to the micron" {
   expect advice_for([pin]) == [:open(:steel(work([1], 0.007)))]
 }
 
-test "alike cavities share a depth, an odd one has its own, and a good one is left alone" {
+test "alike cavities share a depth, one with a local error has its own, and a good one is left alone" {
   advice = advice_for([height([[11.93], [11.92], [12.1], [11.95], [11.93]])])
   expect advice == [:open(:steel(work([1, 2, 5], 0.075))), :open(:steel(work([3], -0.1)))]
 }

@@ -16,7 +16,7 @@ import ./work_badge { WorkBadge }
 
 pub view CavityChart(dimension: Dimension, on.answer: List<Int>) {
   live found = diagnose(dimension)
-  live odd = (@found?.odd_cavities() else []).map(it => it.cavity)
+  live notable = (@found?.local_errors() else []).map(it => it.cavity)
   live doubtful = doubtful_cavities(dimension)
   live offered = cavities_to_offer(state.forecast, dimension)
 
@@ -44,7 +44,7 @@ pub view CavityChart(dimension: Dimension, on.answer: List<Int>) {
         cavities={[cavity]}
         error={@found?.cavities.first_where(it => it.cavity == cavity)?.local}
         error_kind="local"
-        is_notable={@odd.has(cavity)}
+        is_notable={@notable.has(cavity)}
         is_doubtful={@doubtful.has(cavity)}
       >
         if not dimension.is_critical {
