@@ -1,17 +1,13 @@
 // What the page suggests: the ways to settle one dimension, and a plan for the whole part.
 import ./dimension { Dimension, distinct_cavities }
 import ./doubt {
-  avoids_doubts, is_doubtful, is_premature, keeps_doubtful_requests, keeps_doubtful_work,
-  keeps_waiting_requests,
+  avoids_doubts, is_doubtful, is_premature, keeps_doubtful_work, keeps_waiting_requests,
 }
-import ./fix { Advice, Fix, Obstacle, Request, SteelWork, applied }
+import ./fix { Advice, Fix, Request, SteelWork, applied }
 import ./forecast { Forecast }
-import ./plan { Plan, ProcessChange }
+import ./plan { ProcessChange }
 import ./requests
-import ./safety {
-  is_harmless, keeps_passing, keeps_steel_sizes_real, keeps_unmeasured_work,
-  requests_nothing_answered, requests_nothing_critical,
-}
+import ./safety { flaw_in, is_harmless, is_safe_change, keeps_passing, objection_to, vetted }
 import ./steel_search
 import ./units { Percent }
 
@@ -106,58 +102,6 @@ fn proposals(
   if found.is_empty() { found.push(:closed(:no_steel)) }
   found.push(process_proposal(dimensions, forecast, target, range))
   found + requests.proposals(dimensions, forecast, target)
-}
-
-// What has to hold of a change of plan, wherever it takes the samples.
-spec fn has_no_flaw(dimensions: [Dimension], before: Plan, after: Plan) -> Bool {
-  keeps_doubtful_work(dimensions, before, after)
-    and keeps_doubtful_requests(dimensions, before, after)
-    and keeps_unmeasured_work(dimensions, before, after)
-    and requests_nothing_critical(dimensions, before, after)
-    and requests_nothing_answered(dimensions, before, after)
-    and keeps_steel_sizes_real(dimensions, before, after)
-}
-
-// What has to hold of a plan that the page's own advice has changed.
-pub spec fn is_safe_change(dimensions: [Dimension], before: Forecast, after: Forecast) -> Bool {
-  after.shrinkage == before.shrinkage
-    and is_harmless(dimensions, before, after)
-    and has_no_flaw(dimensions, before.plan, after.plan)
-}
-
-fn flaw_in(dimensions: [Dimension], forecast: Forecast, fix: Fix) -> Obstacle? {
-  claim if result is none {
-    has_no_flaw(dimensions, forecast.plan, applied(forecast, fix).plan)
-  }
-
-  claim if result is none { avoids_doubts(dimensions, fix) }
-
-  if doubt.obstacle_to(dimensions, fix) is some(obstacle) { return obstacle }
-  if safety.obstacle_to(dimensions, forecast, fix) is some(obstacle) { return obstacle }
-
-  // A fix that avoids every doubt leaves the work and the requests there as they were.
-  proof doubt.avoiding_doubts_keeps_them(dimensions, forecast, fix)
-  :too_deep([try safety.first_used_up(dimensions, forecast.plan, applied(forecast, fix).plan)])
-}
-
-// Why a fix can't be added to the plan. It's the one check that every offer has to pass.
-pub fn objection_to(dimensions: [Dimension], forecast: Forecast, fix: Fix) -> Obstacle? {
-  claim if result is none { is_safe_change(dimensions, forecast, applied(forecast, fix)) }
-  claim if result is none { avoids_doubts(dimensions, fix) }
-
-  if flaw_in(dimensions, forecast, fix) is some(obstacle) { return obstacle }
-  harmed = try safety.first_harmed(dimensions, forecast, applied(forecast, fix))
-  :harms(fix, dimensions[harmed].name)
-}
-
-// Closes a way that would do harm or that rests on a doubt, whichever search proposed it.
-fn vetted(dimensions: [Dimension], forecast: Forecast, advice: Advice) -> Advice {
-  claim if result is :open(fix) { is_harmless(dimensions, forecast, applied(forecast, fix)) }
-  claim if result is :open(fix) { avoids_doubts(dimensions, fix) }
-  claim if result is :open(fix) { objection_to(dimensions, forecast, fix) is none }
-
-  :open(fix) = advice else return advice
-  :closed(objection_to(dimensions, forecast, fix) else return advice)
 }
 
 // Whatever was mistyped, the work doesn't count on moving a part by over both 0.500 and a tenth of

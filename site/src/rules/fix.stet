@@ -1,6 +1,6 @@
 // The ways to settle a miss, and the reasons that one of them may be closed.
 import ./forecast { Forecast }
-import ./plan { ProcessChange, Removal, Work }
+import ./plan { ProcessChange, Removal }
 
 // Work on the steel of the dimension `source`. It replaces whatever was planned there.
 pub data SteelWork { source: Int, cavities: List<Int>, removal: Removal }

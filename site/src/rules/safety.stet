@@ -1,6 +1,8 @@
-// The check that every suggestion has to pass. The searches elsewhere only propose.
+// The check that every offer and suggestion has to pass, which is `objection_to`, at the end. What
+// it rules out comes first. The searches elsewhere only propose.
 import ./dimension { Dimension, Limits, Sample }
-import ./fix { Fix, Obstacle, applied }
+import ./doubt { avoids_doubts, keeps_doubtful_requests, keeps_doubtful_work }
+import ./fix { Advice, Fix, Obstacle, applied }
 import ./forecast { Forecast, finished_steel }
 import ./plan { Plan, Work }
 import ./units { Mm }
@@ -131,7 +133,7 @@ pub fn first_harmed(dimensions: [Dimension], before: Forecast, after: Forecast) 
 
 // The checks above say nothing of a dimension where it has no samples, so no depth that reaches it
 // there is changed.
-pub spec fn keeps_unmeasured_work(dimensions: [Dimension], before: Plan, after: Plan) -> Bool {
+spec fn keeps_unmeasured_work(dimensions: [Dimension], before: Plan, after: Plan) -> Bool {
   every it in dimensions {
     every cavity: Int {
       every id: Int {
@@ -143,7 +145,7 @@ pub spec fn keeps_unmeasured_work(dimensions: [Dimension], before: Plan, after: 
   }
 }
 
-pub spec fn requests_nothing_critical(dimensions: [Dimension], before: Plan, after: Plan) -> Bool {
+spec fn requests_nothing_critical(dimensions: [Dimension], before: Plan, after: Plan) -> Bool {
   every it in dimensions {
     every cavity: Int {
       if it.is_critical and after.has_request(it.id, cavity) { before.has_request(it.id, cavity) }
@@ -151,7 +153,7 @@ pub spec fn requests_nothing_critical(dimensions: [Dimension], before: Plan, aft
   }
 }
 
-pub spec fn requests_nothing_answered(dimensions: [Dimension], before: Plan, after: Plan) -> Bool {
+spec fn requests_nothing_answered(dimensions: [Dimension], before: Plan, after: Plan) -> Bool {
   every it in dimensions {
     every cavity: Int {
       if it.answers.has(cavity) and after.has_request(it.id, cavity) {
@@ -162,7 +164,7 @@ pub spec fn requests_nothing_answered(dimensions: [Dimension], before: Plan, aft
 }
 
 // What rules a fix out, whatever the samples measure.
-pub fn obstacle_to(dimensions: [Dimension], before: Forecast, fix: Fix) -> Obstacle? {
+fn obstacle_to(dimensions: [Dimension], before: Forecast, fix: Fix) -> Obstacle? {
   claim if result is none {
     keeps_unmeasured_work(dimensions, before.plan, applied(before, fix).plan)
       and requests_nothing_critical(dimensions, before.plan, applied(before, fix).plan)
@@ -201,7 +203,7 @@ pub fn obstacle_to(dimensions: [Dimension], before: Forecast, fix: Fix) -> Obsta
 }
 
 // No steel that had a size above zero is to be finished to nothing, or to less.
-pub spec fn keeps_steel_sizes_real(dimensions: [Dimension], before: Plan, after: Plan) -> Bool {
+spec fn keeps_steel_sizes_real(dimensions: [Dimension], before: Plan, after: Plan) -> Bool {
   every it in dimensions {
     every cavity, _ in it.steel_sizes {
       if is_used_up(after, it, cavity) { is_used_up(before, it, cavity) }
@@ -226,4 +228,57 @@ pub fn first_used_up(dimensions: [Dimension], before: Plan, after: Plan) -> Int?
   }
 
   none
+}
+
+// What has to hold of a change of plan, wherever it takes the samples.
+spec fn has_no_flaw(dimensions: [Dimension], before: Plan, after: Plan) -> Bool {
+  keeps_doubtful_work(dimensions, before, after)
+    and keeps_doubtful_requests(dimensions, before, after)
+    and keeps_unmeasured_work(dimensions, before, after)
+    and requests_nothing_critical(dimensions, before, after)
+    and requests_nothing_answered(dimensions, before, after)
+    and keeps_steel_sizes_real(dimensions, before, after)
+}
+
+// What has to hold of a plan that the page's own advice has changed.
+pub spec fn is_safe_change(dimensions: [Dimension], before: Forecast, after: Forecast) -> Bool {
+  after.shrinkage == before.shrinkage
+    and is_harmless(dimensions, before, after)
+    and has_no_flaw(dimensions, before.plan, after.plan)
+}
+
+// What rules a fix out, short of harming a sample.
+pub fn flaw_in(dimensions: [Dimension], forecast: Forecast, fix: Fix) -> Obstacle? {
+  claim if result is none {
+    has_no_flaw(dimensions, forecast.plan, applied(forecast, fix).plan)
+  }
+
+  claim if result is none { avoids_doubts(dimensions, fix) }
+
+  if doubt.obstacle_to(dimensions, fix) is some(obstacle) { return obstacle }
+  if obstacle_to(dimensions, forecast, fix) is some(obstacle) { return obstacle }
+
+  // A fix that avoids every doubt leaves the work and the requests there as they were.
+  proof doubt.avoiding_doubts_keeps_them(dimensions, forecast, fix)
+  :too_deep([try first_used_up(dimensions, forecast.plan, applied(forecast, fix).plan)])
+}
+
+// Why a fix can't be added to the plan. It's the one check that every offer has to pass.
+pub fn objection_to(dimensions: [Dimension], forecast: Forecast, fix: Fix) -> Obstacle? {
+  claim if result is none { is_safe_change(dimensions, forecast, applied(forecast, fix)) }
+  claim if result is none { avoids_doubts(dimensions, fix) }
+
+  if flaw_in(dimensions, forecast, fix) is some(obstacle) { return obstacle }
+  harmed = try first_harmed(dimensions, forecast, applied(forecast, fix))
+  :harms(fix, dimensions[harmed].name)
+}
+
+// Closes a way that would do harm or that rests on a doubt, whichever search proposed it.
+pub fn vetted(dimensions: [Dimension], forecast: Forecast, advice: Advice) -> Advice {
+  claim if result is :open(fix) { is_harmless(dimensions, forecast, applied(forecast, fix)) }
+  claim if result is :open(fix) { avoids_doubts(dimensions, fix) }
+  claim if result is :open(fix) { objection_to(dimensions, forecast, fix) is none }
+
+  :open(fix) = advice else return advice
+  :closed(objection_to(dimensions, forecast, fix) else return advice)
 }

@@ -1,12 +1,13 @@
 // Everything that's known about one mold trial, and the edits that can be made to it.
 import json { Json }
-import ./advice { ProcessRange, is_safe_change, objection_to, settle_all }
+import ./advice { ProcessRange, settle_all }
 import ./dimension { Answer, Dimension, Sample }
 import ./doubt { keeps_waiting_requests }
 import ./fix { Fix, applied }
 import ./forecast { Forecast, Shrinkage, finished_steel }
 import ./plan { Plan, ProcessChange, Removal }
 import ./review { failures }
+import ./safety { is_safe_change, objection_to }
 import ./shrinkage
 import ./units { FineLength, Length }
 
