@@ -5,7 +5,7 @@ limits site
   may connect to self
 
   // A button can't make a plan out of advice by itself, and so go around the checks on it.
-  only site/src/rules/ may use site/src/rules/fix.applied, site/src/rules/advice.settle_all
+  only site/src/rules/ may use site/src/rules/fix.applied, site/src/rules/suggested_plan.settle_all
   only site/src/state may use site/src/rules/trial.Trial.with_fix
   only site/src/state may use site/src/rules/trial.Trial.with_suggested_plan
 

@@ -1,9 +1,9 @@
 // Puts each way to settle a miss into words, and the reason when it's closed.
-import ./rules/advice { left_to_grants }
 import ./rules/dimension { Dimension }
 import ./rules/fix { Advice, Fix, Obstacle, SteelWork }
 import ./rules/forecast { Forecast }
 import ./rules/plan { work_for }
+import ./rules/process_search { left_to_grants }
 import ./rules/trial { Trial }
 import ./words
 

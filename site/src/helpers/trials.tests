@@ -1,10 +1,10 @@
 // What a page test starts from: a trial, and a tab that has it open.
 import json
 import test_tabs { BrowserTab, css, open_blank_tab, open_tab }
-import ../rules/advice { ProcessRange }
 import ../rules/dimension { Dimension }
 import ../rules/fixtures { measured, with_steel }
 import ../rules/plan { Plan }
+import ../rules/process_search { ProcessRange }
 import ../rules/trial { Setup, Trial }
 import ../rules/units { Length }
 

@@ -1,7 +1,9 @@
 import ./dimension { Kind, Link, Share }
-import ./fix { SteelWork }
+import ./fix { Fix }
 import ./fixtures { grant, measured, request, with_answer, with_steel }
 import ./plan { Plan }
+import ./process_search { left_to_grants }
+import ./suggested_plan { settle_all }
 import ./units { Length, Mm }
 
 const untouched = Forecast { shrinkage: 0 }

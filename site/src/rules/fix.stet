@@ -67,3 +67,19 @@ pub fn applied(before: Forecast, fix: Fix) -> Forecast {
 
   after
 }
+
+// The fix, for just those of its cavities that are still unsettled.
+pub fn needed_part(fix: Fix, unsettled: [Int]) -> Fix? {
+  cavities: List<Int> = match fix {
+    :steel(work) => work.cavities.filter(it => unsettled.has(it))
+    :process(_) => unsettled
+    :request(request) => request.cavities.filter(it => unsettled.has(it))
+  }
+
+  if cavities.is_empty() { return none }
+  match fix {
+    :steel(work) => Fix.steel(SteelWork { ..work, cavities })
+    :process(_) => fix
+    :request(request) => Fix.request(Request { ..request, cavities })
+  }
+}

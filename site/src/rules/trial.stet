@@ -1,14 +1,15 @@
 // Everything that's known about one mold trial, and the edits that can be made to it.
 import json { Json }
-import ./advice { ProcessRange, settle_all }
 import ./dimension { Answer, Dimension, Sample }
 import ./doubt { keeps_waiting_requests }
 import ./fix { Fix, applied }
 import ./forecast { Forecast, Shrinkage, finished_steel }
 import ./plan { Plan, ProcessChange, Removal }
+import ./process_search { ProcessRange }
 import ./review { failures }
 import ./safety { is_safe_change, objection_to }
 import ./shrinkage
+import ./suggested_plan { settle_all }
 import ./units { FineLength, Length }
 
 pub const max_shots = 10

@@ -1,6 +1,6 @@
 // Tries a change of process, which scales every dimension in every cavity.
-import ../rules/advice { packing_room }
 import ../rules/plan { ProcessChange }
+import ../rules/process_search { packing_room }
 import ../rules/units { Percent }
 import ../state
 import ../words
