@@ -1,9 +1,10 @@
 // Small dimensions for the rules' tests to start from.
 import ./dimension { Answer, Dimension, Kind, Limits, Sample }
-import ./fix { Fix, Request }
+import ./fix { Fix, Request, SteelWork }
+import ./forecast { Forecast }
 import ./plan { Plan }
 import ./trial { Trial }
-import ./units { FineLength, Length }
+import ./units { FineLength, Length, Mm }
 
 // A dimension with steel of its own, and a list of shots for each cavity.
 pub fn measured(
@@ -58,3 +59,9 @@ pub fn plans() -> List<Plan> {
     Plan { requests: Set.of([(1, 1), (1, 2), (2, 1), (2, 2)]) },
   ]
 }
+
+// No shrinkage and no plan.
+pub const untouched = Forecast { shrinkage: 0 }
+
+// Work on the first dimension's steel, in the first cavity.
+pub fn first_steel(removal: Mm) -> Fix { :steel(SteelWork { source: 1, cavities: [1], removal }) }

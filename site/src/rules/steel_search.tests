@@ -1,10 +1,9 @@
 import ./dimension { Link }
 import ./fix { Hold }
-import ./fixtures { grant, measured, with_answer, with_steel }
+import ./fixtures { grant, measured, untouched, with_answer, with_steel }
 import ./units { Length }
 
 fn advice_for(dimensions: List<Dimension>, target: Int = 0) -> List<Advice> {
-  untouched = Forecast { shrinkage: 0 }
   failing = untouched.unsettled_cavities(dimensions[target])
   proposals(dimensions, untouched, dimensions[target], 1, failing)
 }
