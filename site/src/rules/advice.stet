@@ -63,6 +63,7 @@ pub fn ways_to_settle(
   target: Dimension,
   range: ProcessRange,
 ) -> List<Advice> {
+  // SPEC.md's second rule, for each card: `is_harmless` includes `keeps_passing`.
   claim every advice in result {
     if advice is :open(fix) { is_harmless(dimensions, forecast, applied(forecast, fix)) }
   }

@@ -190,8 +190,9 @@ pub proof fn any_work_moves_the_part(forecast: Forecast, dimension: Dimension, s
   claim moved.abs() <= removed.abs()
 }
 
-// Removing more steel, from any faces at all, never shrinks an outer dimension or enlarges a hole.
-// Read from `deeper` back to `before`, it says the opposite of adding steel.
+// SPEC.md's first rule: "Removing steel only ever enlarges a part's outer dimension or shrinks its
+// hole." That's so for any faces at all. Read from `deeper` back to `before`, it says the opposite
+// of adding steel.
 pub proof fn cutting_only_adds_plastic(
   before: Forecast,
   deeper: Forecast,

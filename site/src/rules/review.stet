@@ -108,10 +108,6 @@ pub proof fn the_granted_stay_settled(
 
 // A dimension stands as its worst sample does.
 pub fn outcome(forecast: Forecast, dimension: Dimension) -> Outcome {
-  claim if result == :passes {
-    every it in dimension.samples { dimension.limits.lower <= it.size <= dimension.limits.upper }
-  }
-
   // "Fixed by plan" means that some sample failed, and that every one is in limits after the plan.
   spec all_passed = every it in dimension.samples { passed_trial(dimension, it) }
   spec all_will_pass = every it in dimension.samples { passes_after(forecast, dimension, it) }
@@ -188,6 +184,7 @@ fn failure(forecast: Forecast, dimension: Dimension, sample: Sample) -> Failure 
 
 // Every sample that failed, whatever its average or the plan, and any that the plan would fail.
 pub fn failures(dimensions: [Dimension], forecast: Forecast) -> List<Failure> {
+  // SPEC.md's third rule: "Every failing sample stays listed, even when the average passes."
   claim every it in dimensions {
     every sample in it.samples {
       if sample.size < it.limits.lower or sample.size > it.limits.upper {

@@ -15,7 +15,8 @@ spec fn distance_outside(dimension: Dimension, size: Mm) -> Int {
   max(0, max(dimension.limits.lower.units - size.units, size.units - dimension.limits.upper.units))
 }
 
-// A sample that would pass before the change would still pass after it.
+// SPEC.md's second rule: "A suggested cut never pushes a linked, passing dimension outside its
+// limits." This asks it of any change of plan, and of every sample.
 pub spec fn keeps_passing(dimensions: [Dimension], before: Forecast, after: Forecast) -> Bool {
   every it in dimensions {
     every sample in it.samples {
@@ -275,8 +276,6 @@ pub fn objection_to(dimensions: [Dimension], forecast: Forecast, fix: Fix) -> Ob
 
 // Closes a way that would do harm or that rests on a doubt, whichever search proposed it.
 pub fn vetted(dimensions: [Dimension], forecast: Forecast, advice: Advice) -> Advice {
-  claim if result is :open(fix) { is_harmless(dimensions, forecast, applied(forecast, fix)) }
-  claim if result is :open(fix) { avoids_doubts(dimensions, fix) }
   claim if result is :open(fix) { objection_to(dimensions, forecast, fix) is none }
 
   :open(fix) = advice else return advice

@@ -110,6 +110,7 @@ fn without_spare_work(dimensions: [Dimension], start: Forecast, settled: Forecas
 // fix before any gets a dearer one, since one change of process often settles several. One with
 // links comes after those with fewer, whose work may settle it too.
 pub fn settle_all(dimensions: [Dimension], start: Forecast, range: ProcessRange) -> Forecast {
+  // SPEC.md's second rule, for a whole plan: `is_safe_change` includes `keeps_passing`.
   claim is_safe_change(dimensions, start, result)
   claim keeps_waiting_requests(dimensions, start, result)
 
