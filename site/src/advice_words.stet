@@ -41,8 +41,8 @@ fn detail(fix: Fix, target: Dimension, trial: Trial, forecast: Forecast, is_shor
     :process(change) =>
       "{words.packing(change)}, for a shrinkage of {forecast.shrinkage + change}%."
     :request(request) => {
-      (lower, upper) = forecast.limits_needed(target, request.cavities)
-      "The customer would have to accept {lower} – {upper} in {words.cavities(request.cavities, trial.setup)}."
+      needed = forecast.limits_needed(target, request.cavities)
+      "The customer would have to accept {words.span(needed)} in {words.cavities(request.cavities, trial.setup)}."
     }
   }
 }

@@ -1,5 +1,6 @@
 // Puts numbers and lists into the page's words.
 import ./rules/dimension { Answer, Limits }
+import ./rules/span { Span }
 import ./rules/trial { Setup }
 import ./rules/units { Mm, Percent }
 
@@ -8,12 +9,14 @@ pub fn signed(amount: Mm) -> Text {
   if amount > 0 { "+{amount}" } else { "−{-amount}" }
 }
 
-pub fn limits(range: Limits) -> Text { "{range.lower} – {range.upper}" }
+pub fn span(sizes: Span) -> Text { "{sizes.lower} – {sizes.upper}" }
+
+pub fn limits(given: Limits) -> Text { span(given.span()) }
 
 pub fn answer(given: Answer) -> Text {
   match given {
     :refused => "Refused"
-    :granted(range) => "Granted {limits(range)}"
+    :granted(granted) => "Granted {limits(granted)}"
   }
 }
 

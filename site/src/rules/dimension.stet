@@ -1,4 +1,5 @@
 // One dimension of the drawing, with the steel that forms it and the parts that were measured.
+import ./span { Span }
 import ./units { FineLength, Length, Mm, fine, is_nearest, nearest_length, quotient }
 
 // An outer dimension is measured across plastic, as a length or a wall is. A hole is measured
@@ -49,6 +50,8 @@ pub fn Limits.middle(self) -> Mm {
 
   Mm.units((@lower.units + @upper.units) / 2)
 }
+
+pub fn Limits.span(self) -> Span { Span { lower: @lower, upper: @upper } }
 
 pub fn Limits.width(self) -> Mm { @upper - @lower }
 

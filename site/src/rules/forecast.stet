@@ -1,6 +1,7 @@
 // What the next trial's parts should measure, if a plan is carried out.
 import ./dimension { Dimension, Limits, Link, Sample, distinct_cavities }
 import ./plan { Plan, growth_from }
+import ./span { Span }
 import ./units { Mm, Percent, divide_rounded, is_nearest, whole }
 
 pub type Shrinkage = Percent where 0 <= it <= 10, "must be from 0 to 10"
@@ -84,16 +85,19 @@ pub fn Forecast.misses(self, dimension: Dimension) -> List<Sample> {
 }
 
 // The drawing's limits, widened just enough to take in these cavities' samples after the plan.
-pub fn Forecast.limits_needed(self, dimension: Dimension, cavities: [Int]) -> (Mm, Mm) {
+pub fn Forecast.limits_needed(self, dimension: Dimension, cavities: [Int]) -> Span {
   claim every it in dimension.samples {
-    if cavities.has(it.cavity) { result.0 <= @size(dimension, it) <= result.1 }
+    if cavities.has(it.cavity) { result.lower <= @size(dimension, it) <= result.upper }
   }
 
-  claim result.0 <= dimension.limits.lower and result.1 >= dimension.limits.upper
-  claim result.0 == dimension.limits.lower
-    or any it in dimension.samples { cavities.has(it.cavity) and @size(dimension, it) == result.0 }
-  claim result.1 == dimension.limits.upper
-    or any it in dimension.samples { cavities.has(it.cavity) and @size(dimension, it) == result.1 }
+  claim result.lower <= dimension.limits.lower and result.upper >= dimension.limits.upper
+  claim result.lower == dimension.limits.lower or any it in dimension.samples {
+    cavities.has(it.cavity) and @size(dimension, it) == result.lower
+  }
+
+  claim result.upper == dimension.limits.upper or any it in dimension.samples {
+    cavities.has(it.cavity) and @size(dimension, it) == result.upper
+  }
 
   var lower = Mm(dimension.limits.lower), upper = Mm(dimension.limits.upper)
   for sample in dimension.samples {
@@ -102,7 +106,7 @@ pub fn Forecast.limits_needed(self, dimension: Dimension, cavities: [Int]) -> (M
     upper = max(upper, @size(dimension, sample))
   }
 
-  (lower, upper)
+  Span { lower, upper }
 }
 
 // A request doesn't count if its dimension is critical or its cavity has an answer, whatever the

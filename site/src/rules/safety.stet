@@ -5,6 +5,7 @@ import ./doubt { avoids_doubts, keeps_doubtful_requests, keeps_doubtful_work }
 import ./fix { Advice, Fix, Obstacle, applied }
 import ./forecast { Forecast, finished_steel }
 import ./plan { Plan, Work }
+import ./span { Span }
 import ./units { Mm }
 
 pub spec fn is_within(dimension: Dimension, size: Mm) -> Bool {
@@ -91,28 +92,19 @@ pub spec fn is_harmless(dimensions: [Dimension], before: Forecast, after: Foreca
     and turns_no_cut_to_weld(dimensions, before, after)
 }
 
-// A run of sizes, with both its ends. Unlike a drawing's limits, it can reach below zero.
-pub data Room { least: Mm, most: Mm }
-
-pub fn room_in(limits: Limits) -> Room { Room { least: limits.lower, most: limits.upper } }
-
-fn Room.overlap(self, other: Room) -> Room {
-  Room { least: max(@least, other.least), most: min(@most, other.most) }
-}
-
 // Where a suggestion may leave a sample that it moves.
-pub fn safe_room(before: Forecast, dimension: Dimension, sample: Sample) -> Room {
+pub fn safe_room(before: Forecast, dimension: Dimension, sample: Sample) -> Span {
   (limits, size) = (dimension.limits, before.size(dimension, sample))
   allowance = min(limits.miss(sample.size).abs(), limits.miss(size).abs())
-  room = Room { least: limits.lower - allowance, most: limits.upper + allowance }
+  room = Span { lower: limits.lower - allowance, upper: limits.upper + allowance }
   granted = dimension.grant_in(sample.cavity) else limits
-  if granted.accepts(size) { return room.overlap(room_in(granted)) }
+  if granted.accepts(size) { return room.overlap(granted.span()) }
 
   // One that needs a cut may go only as far as is accepted, since only a weld would bring it back.
   accepted = if granted.takes_in(limits) { granted } else { limits }
   match dimension.kind {
-    :outer if size < limits.lower => Room { ..room, most: min(room.most, accepted.upper) }
-    :hole if size > limits.upper => Room { ..room, least: max(room.least, accepted.lower) }
+    :outer if size < limits.lower => Span { ..room, upper: min(room.upper, accepted.upper) }
+    :hole if size > limits.upper => Span { ..room, lower: max(room.lower, accepted.lower) }
     else => room
   }
 }
@@ -120,8 +112,7 @@ pub fn safe_room(before: Forecast, dimension: Dimension, sample: Sample) -> Room
 fn is_harmed(dimension: Dimension, sample: Sample, before: Forecast, after: Forecast) -> Bool {
   size = after.size(dimension, sample)
   if size == before.size(dimension, sample) { return false }
-  room = safe_room(before, dimension, sample)
-  not (room.least <= size <= room.most)
+  not safe_room(before, dimension, sample).has(size)
 }
 
 // The first dimension that going from `before` to `after` would harm.

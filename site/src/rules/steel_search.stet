@@ -5,40 +5,30 @@ import ./doubt
 import ./fix { Advice, SteelWork, applied }
 import ./forecast { Forecast }
 import ./plan { Removal, deepest, removal_for }
-import ./safety { Room, room_in }
+import ./safety
+import ./span { Span }
 import ./units { Mm, divide_rounded }
 
 // The toolroom would rather work to a multiple of this many microns.
 const toolroom_step = 5
 
-// The removals that would do, in microns. There are none if `least` is above `most`.
-data Depths { least: Int, most: Int }
-
-fn Depths.is_empty(self) -> Bool { @least > @most }
-
-fn Depths.has(self, depth: Int) -> Bool { @least <= depth <= @most }
-
-fn Depths.overlap(self, other: Depths) -> Depths {
-  Depths { least: max(@least, other.least), most: min(@most, other.most) }
-}
-
 // No work is best. After that, the middle leaves the most room for error on both sides.
-fn Depths.best(self) -> Removal {
-  if @has(0) { return 0 }
-  middle = (@least + @most) / 2
-  round = divide_rounded(middle, toolroom_step) * toolroom_step
-  Mm.units(if @has(round) { round } else { middle })
+fn best_of(depths: Span) -> Removal {
+  if depths.has(0) { return 0 }
+  middle = (depths.lower + depths.upper).units / 2
+  round = Mm.units(divide_rounded(middle, toolroom_step) * toolroom_step)
+  if depths.has(round) { round } else { Mm.units(middle) }
 }
 
 // The first depth at which `holds` is true, given that it stays true from there on.
-fn first_depth(holds: fn(Int) -> Bool) -> Int {
+fn first_depth(holds: fn(Mm) -> Bool) -> Mm {
   var low = -deepest.units, high = deepest.units + 1
   while low < high {
     middle = (low + high).floor_div(2)
-    if holds(middle) { high = middle } else { low = middle + 1 }
+    if holds(Mm.units(middle)) { high = middle } else { low = middle + 1 }
   }
 
-  low
+  Mm.units(low)
 }
 
 // The depths of `work` that leave each sample within `room_for` it. A deeper cut only ever adds
@@ -47,43 +37,44 @@ fn depths_for(
   forecast: Forecast,
   work: SteelWork,
   dimension: Dimension,
-  room_for: fn(Sample) -> Room,
-) -> Depths {
+  room_for: fn(Sample) -> Span,
+) -> Span {
   samples = dimension.samples.filter(sample => work.cavities.has(sample.cavity))
   var tried = copy forecast
-  least = first_depth(depth => {
-    tried.plan.set_removal(work.source, work.cavities, Mm.units(depth))
+  shallowest = first_depth(depth => {
+    tried.plan.set_removal(work.source, work.cavities, depth)
     samples.all(sample => extra_plastic(tried, dimension, sample, room_for(sample)) >= 0)
   })
 
   too_deep = first_depth(depth => {
-    tried.plan.set_removal(work.source, work.cavities, Mm.units(depth))
+    tried.plan.set_removal(work.source, work.cavities, depth)
     samples.any(sample => extra_plastic(tried, dimension, sample, room_for(sample)) > 0)
   })
 
-  Depths { least, most: too_deep - 1 }
+  Span { lower: shallowest, upper: too_deep - 0.001 }
 }
 
 // How far a sample is outside `room`, counted as positive when the part has too much plastic there.
-fn extra_plastic(forecast: Forecast, dimension: Dimension, sample: Sample, room: Room) -> Mm {
+fn extra_plastic(forecast: Forecast, dimension: Dimension, sample: Sample, room: Span) -> Mm {
   size = forecast.size(dimension, sample)
-  removal_for(dimension.kind, size - size.clamp(room.least, room.most))
+  removal_for(dimension.kind, size - size.clamp(room.lower, room.upper))
 }
 
-fn safe_depths(forecast: Forecast, work: SteelWork, dimension: Dimension) -> Depths {
+fn safe_depths(forecast: Forecast, work: SteelWork, dimension: Dimension) -> Span {
   depths_for(forecast, work, dimension, sample => safety.safe_room(forecast, dimension, sample))
 }
 
 // Which limits the work is to bring a dimension within, from the first choice.
 type Aim = drawing | grant
 
-fn settling_depths(forecast: Forecast, work: SteelWork, target: Dimension, aim: Aim) -> Depths {
+fn settling_depths(forecast: Forecast, work: SteelWork, target: Dimension, aim: Aim) -> Span {
   if aim == :drawing {
-    return depths_for(forecast, work, target, _ => room_in(target.limits))
+    return depths_for(forecast, work, target, _ => target.limits.span())
   }
 
   granted = depths_for(forecast, work, target, sample => {
-    room_in(target.grant_in(sample.cavity) else panic("only a granted cavity aims at its grant"))
+    limits = target.grant_in(sample.cavity) else panic("only a granted cavity aims at its grant")
+    limits.span()
   })
 
   granted.overlap(safe_depths(forecast, work, target))
@@ -105,7 +96,7 @@ fn search(
     return :closed(if is_scattered { :scatter(cavities) } else { :too_deep(cavities) })
   }
 
-  wanted = SteelWork { ..place, removal: depths.best() }
+  wanted = SteelWork { ..place, removal: best_of(depths) }
   for other in dimensions {
     if other.id == target.id or not other.moves_with(source) { continue }
     if cavities.first_where(it => not other.is_measured_in(it)) is some(cavity) {
@@ -116,7 +107,7 @@ fn search(
     if depths.is_empty() { return :closed(:harms(:steel(wanted), other.name)) }
   }
 
-  :open(:steel(SteelWork { ..place, removal: depths.best() }))
+  :open(:steel(SteelWork { ..place, removal: best_of(depths) }))
 }
 
 // Cavities that only share the common error get one depth if they can, so that the toolroom has

@@ -16,8 +16,8 @@ pub view AnswerForm(dimension: Dimension, first_cavities: List<Int>, on.close) {
   var cavities = copy first_cavities
   var search = ""
   var verdict = Verdict.granted
-  var lower: Length? = Length.of(state.forecast.limits_needed(dimension, first_cavities).0)
-  var upper: Length? = Length.of(state.forecast.limits_needed(dimension, first_cavities).1)
+  var lower: Length? = Length.of(state.forecast.limits_needed(dimension, first_cavities).lower)
+  var upper: Length? = Length.of(state.forecast.limits_needed(dimension, first_cavities).upper)
   var is_lower_typed = false
   var is_upper_typed = false
   var problem: Text? = none
@@ -35,8 +35,8 @@ pub view AnswerForm(dimension: Dimension, first_cavities: List<Int>, on.close) {
   // A limit follows the choice of cavities until he types it, even as the figure that it had.
   fn choose(chosen: List<combobox.Option>) {
     @cavities = chosen.filter_map(it => it.value.to_int()).sorted()
-    if not @is_lower_typed { @lower = Length.of(@needed.0) }
-    if not @is_upper_typed { @upper = Length.of(@needed.1) }
+    if not @is_lower_typed { @lower = Length.of(@needed.lower) }
+    if not @is_upper_typed { @upper = Length.of(@needed.upper) }
   }
 
   fn submit() {

@@ -56,7 +56,7 @@ view Request(dimension: Dimension) {
       <dd>{words.series(@cavities.map(it => "{it}"))}</dd>
     </div>
     <div><dt><Term heading={:drawing_limits}/></dt><dd>{words.limits(dimension.limits)}</dd></div>
-    <div><dt><Term heading={:limits_needed}/></dt><dd>"{@needed.0} – {@needed.1}"</dd></div>
+    <div><dt><Term heading={:limits_needed}/></dt><dd>{words.span(@needed)}</dd></div>
   </dl>
   <Samples dimension={dimension}/>
   <div class="answer">

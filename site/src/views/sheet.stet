@@ -93,10 +93,10 @@ view Requests() {
     <ul id="concessions">
       for dimension in state.covered_dimensions {
         cavities = state.forecast.covered_cavities(dimension)
-        (lower, upper) = state.forecast.limits_needed(dimension, cavities)
+        needed = state.forecast.limits_needed(dimension, cavities)
         <li>
           <b>{dimension.name}</b>
-          ", {words.cavities(cavities, state.setup)}: accept {lower} – {upper} in place of {words.limits(dimension.limits)}."
+          ", {words.cavities(cavities, state.setup)}: accept {words.span(needed)} in place of {words.limits(dimension.limits)}."
         </li>
       }
     </ul>

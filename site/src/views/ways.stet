@@ -84,9 +84,9 @@ view Planned(dimension: Dimension, on.answer: List<Int>) {
         }
       </span>
     } else if not @covered.is_empty() {
-      (lower, upper) = state.forecast.limits_needed(dimension, @covered)
+      needed = state.forecast.limits_needed(dimension, @covered)
       <span class="status warning">
-        "The customer is asked to accept {lower} – {upper} in {words.cavities(@covered, state.setup)}."
+        "The customer is asked to accept {words.span(needed)} in {words.cavities(@covered, state.setup)}."
       </span>
       <button class="small" on.click={on.answer(@covered)}>"Record the answer"</button>
     } else if review.outcome(state.forecast, dimension) == :granted {
