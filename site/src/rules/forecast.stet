@@ -122,6 +122,11 @@ pub fn Forecast.meets_grant(self, dimension: Dimension, sample: Sample) -> Bool 
   dimension.grant_in(sample.cavity) is some(limits) and limits.accepts(@size(dimension, sample))
 }
 
+// Whether the customer would take a sample as the plan leaves it, by the drawing or by a grant.
+pub fn Forecast.is_accepted(self, dimension: Dimension, sample: Sample) -> Bool {
+  @passes(dimension, sample) or @meets_grant(dimension, sample)
+}
+
 // The misses that a request covers, which are labeled "Concession". The customer hasn't answered.
 pub fn Forecast.covered_misses(self, dimension: Dimension) -> List<Sample> {
   @misses(dimension).filter(sample => @is_requested(dimension, sample.cavity))
@@ -129,8 +134,8 @@ pub fn Forecast.covered_misses(self, dimension: Dimension) -> List<Sample> {
 
 // The misses that still need a fix or a request.
 pub fn Forecast.unsettled(self, dimension: Dimension) -> List<Sample> {
-  @misses(dimension).filter(sample => {
-    not @is_requested(dimension, sample.cavity) and not @meets_grant(dimension, sample)
+  dimension.samples.filter(sample => {
+    not @is_accepted(dimension, sample) and not @is_requested(dimension, sample.cavity)
   })
 }
 

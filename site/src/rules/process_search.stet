@@ -47,9 +47,7 @@ pub fn proposal(
   for step in -packing_room(forecast, range).units..=range.units {
     fix = Fix.process(ProcessChange(Percent.units(step)))
     after = applied(forecast, fix)
-    if samples.all(it => after.passes(target, it) or after.meets_grant(target, it)) {
-      settling.push(fix)
-    }
+    if samples.all(it => after.is_accepted(target, it)) { settling.push(fix) }
   }
 
   gentlest = settling.min_by(fix => applied(forecast, fix).plan.process.abs())

@@ -94,19 +94,28 @@ pub spec fn is_harmless(dimensions: [Dimension], before: Forecast, after: Foreca
 
 // Where a suggestion may leave a sample that it moves.
 pub fn safe_room(before: Forecast, dimension: Dimension, sample: Sample) -> Span {
+  // It goes no further outside its limits than it is at the trial, or in the plan so far.
   (limits, size) = (dimension.limits, before.size(dimension, sample))
   allowance = min(limits.miss(sample.size).abs(), limits.miss(size).abs())
   room = Span { lower: limits.lower - allowance, upper: limits.upper + allowance }
-  granted = dimension.grant_in(sample.cavity) else limits
-  if granted.accepts(size) { return room.overlap(granted.span()) }
+
+  // One that meets its grant stays within that too.
+  grant = dimension.grant_in(sample.cavity)
+  if grant is some(granted) and granted.accepts(size) { return room.overlap(granted.span()) }
 
   // One that needs a cut may go only as far as is accepted, since only a weld would bring it back.
-  accepted = if granted.takes_in(limits) { granted } else { limits }
+  accepted = widened(limits, grant)
   match dimension.kind {
     :outer if size < limits.lower => Span { ..room, upper: min(room.upper, accepted.upper) }
     :hole if size > limits.upper => Span { ..room, lower: max(room.lower, accepted.lower) }
     else => room
   }
+}
+
+// A trial's grants always take in the drawing's limits. But the claims here are about any
+// Dimension, and a grant that lay apart from its limits would leave a gap that isn't accepted.
+fn widened(limits: Limits, grant: Limits?) -> Limits {
+  if grant is some(granted) and granted.takes_in(limits) { granted } else { limits }
 }
 
 fn is_harmed(dimension: Dimension, sample: Sample, before: Forecast, after: Forecast) -> Bool {

@@ -49,22 +49,20 @@ fn settle(
   forecast
 }
 
-// Whether every sample that this steel moves, in this cavity, would pass or meet its grant with no
-// work done on it. Work that keeps one within the drawing's limits isn't spare, whatever is
-// granted.
+// Whether every sample that this steel moves, in this cavity, would be accepted with no work done
+// on it. Work that keeps one within the drawing's limits isn't spare, whatever is granted.
 fn is_spare(dimensions: [Dimension], forecast: Forecast, source: Int, cavity: Int) -> Bool {
   claim if result {
     keeps_passing(dimensions, forecast, applied(forecast, no_work(source, cavity)))
   }
 
   without = applied(forecast, no_work(source, cavity))
-  is_accepted = dimensions.all(it => {
+  are_accepted = dimensions.all(it => {
     not it.moves_with(source)
-      or it.samples_in(cavity)
-        .all(sample => without.passes(it, sample) or without.meets_grant(it, sample))
+      or it.samples_in(cavity).all(sample => without.is_accepted(it, sample))
   })
 
-  is_accepted and dimensions.all(it => {
+  are_accepted and dimensions.all(it => {
     it.samples.all(sample => not forecast.passes(it, sample) or without.passes(it, sample))
   })
 }
