@@ -1,12 +1,10 @@
 // The screen where steel sizes and samples are typed or pasted in, as in a spreadsheet.
-import fields
 import extra/data_table
 import extra/data_table/grid
-import ../rules/reading { Entry }
 import ../state
 import ./measurement_rows { Row, cell_for, columns_for, rows_for }
 import ./no_dimensions { NoDimensions }
-import ./unkept_size
+import ./open_cell { OpenCellWatch }
 
 pub view Measurements() {
   <header>
@@ -28,20 +26,7 @@ view Readings() {
   live cursor =
     grid.cursor(@table, can_edit: (_, field) => cell_for(field) is not none, on.edit: record(value))
 
-  // A size that was begun before the trial changed may be for another trial, or a cell that's gone.
-  task close_stale_cell {
-    restart on state.trial
-
-    if @cursor.editing is not none { @cursor.cancel() }
-  }
-
-  task follow_open_cell {
-    restart on @cursor.editing
-
-    open = @cursor.editing else return unkept_size.follow(none, false)
-    unkept_size.follow("{open.record.place}, {open.column.label}", has_new_size(open))
-  }
-
+  <OpenCellWatch cursor={@cursor}/>
   <grid.Grid table={@table} cursor={@cursor} label="Measurements" class="readings pin-first">
     view cell(row, field) {
       shot = row.shown_shot(cell_for(field))
@@ -55,7 +40,7 @@ view Readings() {
       if is_out { <span class="sr-only">" out of limits"</span> }
     }
     view editor(editing) {
-      <div class="editor" on.keydown.escape={unkept_size.forget()}>
+      <div class="editor" on.keydown.escape={open_cell.forget()}>
         <grid.Editor cursor={@cursor} editing={editing}/>
       </div>
     }
@@ -64,18 +49,10 @@ view Readings() {
 
 // The rest of each row is as the grid last saw it, so only the cells that were edited are taken.
 fn record(edits: List<grid.Edit<Row>>) {
-  unkept_size.forget()
+  open_cell.forget()
   state.change(
     trial => for change in edits {
       for cell in change.fields.filter_map(cell_for) { change.after.enter(cell, edit trial) }
     }
   )
-}
-
-data Typed is fields.Fields { entry: Entry? }
-
-// Whether what's been typed is anything but the size that the cell had.
-fn has_new_size(open: grid.Editing<Row>) -> Bool {
-  had = open.record.entry(cell_for(open.column.field) else panic("only a size’s cell opens"))
-  fields.read<Typed>(Map.of([open.text], it => ("entry", it))) != some(Typed { entry: had })
 }
