@@ -7,12 +7,11 @@ import ../state
 import ../words
 import ./bench { Bench }
 import ./dimension_list { DimensionList }
-import ./doubts { Doubts }
 import ./failure_table { FailureTable }
 import ./no_dimensions { NoDimensions }
-import ./odd_gaps { OddGaps }
 import ./process { Process }
 import ./summary { Summary }
+import ./warnings { Doubts, OddGaps }
 
 fn suggest_plan() {
   claim state.take_suggested_plan.calls.size == 1

@@ -3,12 +3,11 @@ import ../findings { loose_ends }
 import ../rules/shrinkage
 import ../state
 import ../words
-import ./doubts { Doubts }
 import ./failure_table { FailureTable }
 import ./job_card { JobCard }
-import ./odd_gaps { OddGaps }
 import ./paper { Paper, Signatures }
 import ./term { Term }
+import ./warnings { Doubts, OddGaps }
 
 pub view Sheet() {
   live shrank = if shrinkage.of_part(state.dimensions) is some(estimate) {

@@ -1,6 +1,10 @@
-.doubts {
+div {
   padding: 0.75rem 1rem;
   border: 2px solid var(--destructive);
+}
+
+.odd-gaps {
+  border-color: var(--warning);
 }
 
 ul {

@@ -1,9 +1,0 @@
-.odd-gaps {
-  padding: 0.75rem 1rem;
-  border: 2px solid var(--warning);
-}
-
-ul {
-  margin: 0.375rem 0 0;
-  font-weight: 600;
-}
