@@ -1,20 +1,16 @@
 // The requests alone, laid out as they're printed for the customer. No steel is mentioned.
 import fields
-import extra/data_table
 import ../rules/dimension { Dimension }
 import ../rules/units { Mm }
 import ../state
 import ../words
-import ./long_table { LongTable }
 import ./paper { Paper, Signatures }
-import ./term { Heading, Term }
+import ./paper_table { PaperTable }
+import ./term { Term }
 
 data Row { cavity: Int, shot: Int, measured: Mm, expected: Mm }
 
 pub Row is fields.Fields
-
-// Each of these is named as its field of Row is.
-const headings: List<Heading> = [:cavity, :shot, :measured, :expected]
 
 pub view CustomerCopy() {
   <DoubtfulRequests/>
@@ -74,10 +70,6 @@ view Request(dimension: Dimension) {
 }
 
 view Samples(dimension: Dimension) {
-  live columns = headings.map(it => {
-    data_table.column(it.name, term.label(it, term.shows_chinese), sortable: false, width: 72)
-  })
-
   live rows = state.forecast.covered_misses(dimension).map(it => Row {
     cavity: it.cavity,
     shot: it.shot,
@@ -85,9 +77,14 @@ view Samples(dimension: Dimension) {
     expected: state.forecast.size(dimension, it),
   })
 
-  live table = data_table.table(@rows, row => "{row.cavity}-{row.shot}", @columns, is_paged: false)
-
-  <LongTable table={@table} label="Samples of {dimension.name}" class="covered" is_on_sheet={true}>
-    view cell(row, field) { <span>{@table.cell_text(row, field)}</span> }
-  </LongTable>
+  <PaperTable
+    rows={@rows}
+    id_of={row => "{row.cavity}-{row.shot}"}
+    headings={[:cavity, :shot, :measured, :expected]}
+    label="Samples of {dimension.name}"
+    column_width={72}
+    class="covered"
+  >
+    view cell(text, _) { <span>{text}</span> }
+  </PaperTable>
 }

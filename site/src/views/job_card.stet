@@ -1,17 +1,13 @@
 // One job on the toolroom's sheet.
-import extra/data_table
 import ../rules/dimension { Dimension }
 import ../rules/forecast { total_removal }
 import ../rules/jobs { Job }
 import ../rules/plan { growth_from }
 import ../state
 import ../words
-import ./long_table { LongTable }
+import ./paper_table { PaperTable }
 import ./section { Section }
 import ./term { Heading, Term }
-
-// Each of these is named as its field of CavitySizes is.
-const headings: List<Heading> = [:cavity, :steel_now, :finish_to, :part_now, :part_expected]
 
 pub view JobCard(job: Job) {
   dimension = state.trial.dimension(job.id) else return
@@ -49,16 +45,13 @@ view Links(job: Job, dimension: Dimension) {
 }
 
 view Sizes(job: Job, dimension: Dimension) {
-  live columns = headings.map(it => {
-    data_table.column(it.name, term.label(it, term.shows_chinese), sortable: false)
-  })
-
-  live rows = job.sizes(dimension, state.forecast)
-  live table = data_table.table(@rows, row => "{row.cavity}", @columns, is_paged: false)
-
-  <LongTable table={@table} label="Sizes for {dimension.name}" is_on_sheet={true}>
-    view cell(row, field) {
-      text = @table.cell_text(row, field)
+  <PaperTable
+    rows={job.sizes(dimension, state.forecast)}
+    id_of={row => "{row.cavity}"}
+    headings={[:cavity, :steel_now, :finish_to, :part_now, :part_expected]}
+    label="Sizes for {dimension.name}"
+  >
+    view cell(text, field) {
       if text.is_empty() {
         "not measured"
       } else if field == "finish_to" {
@@ -67,5 +60,5 @@ view Sizes(job: Job, dimension: Dimension) {
         "{text}"
       }
     }
-  </LongTable>
+  </PaperTable>
 }
