@@ -1,12 +1,14 @@
 // The instructions for the toolroom, laid out as they're printed.
 import ../findings { loose_ends }
+import ../rules/dimension { Dimension }
+import ../rules/forecast { Forecast }
 import ../rules/shrinkage
 import ../state
 import ../words
 import ./failure_table { FailureTable }
 import ./job_card { JobCard }
 import ./paper { Paper, Signatures }
-import ./term { Term }
+import ./term { Heading, Term }
 import ./warnings { Doubts, OddGaps }
 
 pub view Sheet() {
@@ -32,9 +34,7 @@ pub view Sheet() {
     <Unsettled/>
     <ProcessChange/>
     <SteelWork/>
-    <Requests/>
-    <Grants/>
-    <Refusals/>
+    <Concessions/>
     <Signatures headings={[:prepared, :approved, :toolmaker]}/>
     <h2><Term heading={:failures}/></h2>
     <FailureTable is_on_sheet={true}/>
@@ -86,54 +86,46 @@ view ProcessChange() {
   </p>
 }
 
-view Requests() {
-  if not state.covered_dimensions.is_empty() {
-    <h2><Term heading={:requests}/></h2>
-    <ul id="concessions">
-      for dimension in state.covered_dimensions {
-        cavities = state.forecast.covered_cavities(dimension)
-        needed = state.forecast.limits_needed(dimension, cavities)
-        <li>
-          <b>{dimension.name}</b>
-          ", {words.cavities(cavities, state.setup)}: accept {words.span(needed)} in place of {words.limits(dimension.limits)}."
-        </li>
+// What's asked or answered for some of a dimension's cavities, and the list that it goes in.
+data Line { heading: Heading, name: Text, cavities: List<Int>, terms: Text }
+
+view Concessions() {
+  live lines = state.covered_dimensions.map(it => request_line(it, state.forecast))
+    + state.dimensions.flat_map(answer_lines)
+
+  <LinesUnder heading={:requests} lines={@lines} id="concessions"/>
+  <LinesUnder heading={:grants} lines={@lines} id="grants"/>
+  <LinesUnder heading={:refusals} lines={@lines} id="refusals"/>
+}
+
+view LinesUnder(heading: Heading, lines: [Line], ...ul) {
+  live own = lines.filter(it => it.heading == heading)
+
+  if not @own.is_empty() {
+    <h2><Term heading={heading}/></h2>
+    <ul ...>
+      for i, line in @own key i {
+        <li><b>{line.name}</b> ", {words.cavities(line.cavities, state.setup)}: {line.terms}."</li>
       }
     </ul>
   }
 }
 
-view Grants() {
-  live granted = state.dimensions.filter(it => it.answers.any((_, answer) => answer != :refused))
-
-  if not @granted.is_empty() {
-    <h2><Term heading={:grants}/></h2>
-    <ul id="grants">
-      for dimension in @granted {
-        for i, (answer, cavities) in dimension.answer_groups() key i {
-          :granted(limits) = answer else continue
-          <li>
-            <b>{dimension.name}</b>
-            ", {words.cavities(cavities, state.setup)}: {words.limits(limits)} is accepted in place of {words.limits(dimension.limits)}."
-          </li>
-        }
-      }
-    </ul>
-  }
+fn request_line(dimension: Dimension, forecast: Forecast) -> Line {
+  cavities = forecast.covered_cavities(dimension)
+  needed = forecast.limits_needed(dimension, cavities)
+  terms = "accept {words.span(needed)} in place of {words.limits(dimension.limits)}"
+  Line { heading: :requests, name: dimension.name, cavities, terms }
 }
 
-view Refusals() {
-  live refused = state.dimensions.filter(it => it.answers.any((_, answer) => answer == :refused))
+fn answer_lines(dimension: Dimension) -> List<Line> {
+  drawn = words.limits(dimension.limits)
+  dimension.answer_groups().map(((answer, cavities)) => {
+    (heading, terms): (Heading, Text) = match answer {
+      :granted(limits) => (:grants, "{words.limits(limits)} is accepted in place of {drawn}")
+      :refused => (:refusals, "has to be within {drawn}")
+    }
 
-  if not @refused.is_empty() {
-    <h2><Term heading={:refusals}/></h2>
-    <ul id="refusals">
-      for dimension in @refused {
-        cavities = dimension.answers.filter((_, answer) => answer == :refused).keys().sorted()
-        <li>
-          <b>{dimension.name}</b>
-          ", {words.cavities(cavities, state.setup)}: has to be within {words.limits(dimension.limits)}."
-        </li>
-      }
-    </ul>
-  }
+    Line { heading, name: dimension.name, cavities, terms }
+  })
 }
