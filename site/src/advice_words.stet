@@ -34,7 +34,7 @@ fn title(fix: Fix) -> Text {
 
 fn detail(fix: Fix, target: Dimension, trial: Trial, forecast: Forecast, is_short: Bool) -> Text {
   match fix {
-    :steel(work) if work.removal < 0 => "{place(work, trial)}. Adding steel is slow and costly."
+    :steel(work) if work.is_weld() => "{place(work, trial)}. Adding steel is slow and costly."
     :steel(work) => "{place(work, trial)}."
     :process(change) if change == 0 and is_short => "Keep the trial’s own settings."
     :process(change) if change == 0 => "It passes at the trial’s own settings."
@@ -102,5 +102,5 @@ fn closed_card(obstacle: Obstacle, trial: Trial) -> Wording {
 }
 
 fn closed_steel_title(work: SteelWork) -> Text {
-  if work.removal < 0 { "No weld" } else { "No cut" }
+  if work.is_weld() { "No weld" } else { "No cut" }
 }

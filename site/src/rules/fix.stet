@@ -1,9 +1,11 @@
 // The ways to settle a miss, and the reasons that one of them may be closed.
 import ./forecast { Forecast }
-import ./plan { ProcessChange, Removal }
+import ./plan { ProcessChange, Removal, work_for }
 
 // Work on the steel of the dimension `source`. It replaces whatever was planned there.
 pub data SteelWork { source: Int, cavities: List<Int>, removal: Removal }
+
+pub fn SteelWork.is_weld(self) -> Bool { work_for(@removal) == some(:weld) }
 
 // Asks the customer to accept the dimension `id` as it comes out in these cavities.
 pub data Request { id: Int, cavities: List<Int> }

@@ -2,11 +2,13 @@
 import fields
 import ./dimension { Dimension }
 import ./forecast { Forecast, finished_steel }
-import ./plan { Plan }
+import ./plan { Plan, Work, work_for }
 import ./units { Mm }
 
 // One depth of work on the steel of the dimension `id`, in all the cavities that get it.
 pub data Job { id: Int, removal: Mm, cavities: List<Int> }
+
+pub fn Job.work(self) -> Work { work_for(@removal) else panic("a job has a depth") }
 
 spec fn has_no_repeats(jobs: [Job]) -> Bool {
   every later in 0..jobs.size {
@@ -81,7 +83,7 @@ pub fn jobs_in(plan: Plan, dimensions: [Dimension], cavities: [Int]) -> List<Job
     found.append(jobs_for(dimension.id, cavities, plan))
   }
 
-  found.sort_by(job => job.removal > 0)
+  found.sort_by(job => work_for(job.removal) == some(:cut))
   found
 }
 

@@ -2,7 +2,7 @@
 import ../rules/dimension { Dimension }
 import ../rules/forecast { total_removal }
 import ../rules/jobs { Job }
-import ../rules/plan { growth_from }
+import ../rules/plan { Work, growth_from }
 import ../state
 import ../words
 import ./paper_table { PaperTable }
@@ -11,13 +11,13 @@ import ./term { Heading, Term }
 
 pub view JobCard(job: Job) {
   dimension = state.trial.dimension(job.id) else return
-  work: Heading = if job.removal > 0 { :cut } else { :weld }
+  work = job.work()
 
   <li class="job">
     <div class="summary">
       <div>
         <h3>
-          <span class={work.name}><Term heading={work}/>" {job.removal.abs()}"</span>
+          <span class={work.name}><Term heading={heading_for(work)}/>" {job.removal.abs()}"</span>
           " · {dimension.steel_name else ""}, {words.cavities(job.cavities, state.setup)}"
         </h3>
         <p>{instruction(job, dimension)}<Links job={job} dimension={dimension}/></p>
@@ -29,8 +29,13 @@ pub view JobCard(job: Job) {
   </li>
 }
 
+table heading_for(work: Work) -> Heading {
+  :cut  => :cut
+  :weld => :weld
+}
+
 fn instruction(job: Job, dimension: Dimension) -> Text {
-  method = if job.removal > 0 { "Remove steel" } else { "Weld up and refinish" }
+  method = if job.work() == :cut { "Remove steel" } else { "Weld up and refinish" }
   direction = if growth_from(dimension.kind, job.removal) > 0 { "larger" } else { "smaller" }
   "{method}, to make {dimension.name} {direction}."
 }

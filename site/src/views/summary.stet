@@ -49,8 +49,8 @@ view AfterThePlan() {
 }
 
 view SteelWork() {
-  live cuts = state.jobs.count(job => job.removal > 0)
-  live welds = state.jobs.count(job => job.removal < 0)
+  live cuts = state.jobs.count(job => job.work() == :cut)
+  live welds = state.jobs.count(job => job.work() == :weld)
 
   <div id="steel-work">
     <dt>"Steel work"</dt>

@@ -57,7 +57,7 @@ view Way(advice: Advice, dimension: Dimension, is_best: Bool) {
 
 fn icon_for(advice: Advice) -> icons.Drawing {
   match advice {
-    :open(:steel(work)) => if work.removal < 0 { icons.flame } else { icons.drill }
+    :open(:steel(work)) => if work.is_weld() { icons.flame } else { icons.drill }
     :open(:process(_)) => icons.gauge
     :open(:request(_)) => icons.handshake
     :closed(_) => icons.ban
