@@ -1,4 +1,4 @@
-// "Suggest a plan", which takes the cheapest of each dimension's cards until the part is settled.
+// "Suggest a plan", which takes the cheapest of each dimension's cards until none is of use.
 import ./advice { ways_to_settle }
 import ./cost { Cost, cost_of }
 import ./dimension { Dimension }

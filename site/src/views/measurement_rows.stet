@@ -54,6 +54,7 @@ pub data Row {
   shown_shots: [ShownShot?; max_shots] = [none; max_shots],
 }
 
+// The shown shots are only drawn, so the grid needn't read them back with each edit.
 pub Row is fields.Fields { skip shown_shots }
 
 fn Row.shots(self) -> [ShotReading?; max_shots] {
